@@ -1,0 +1,113 @@
+// Finding the lines of descent that fit what a family remembers. Generations are counted `back`
+// from the applicant, so 1 is their parent, and a line is known by the id of that parent.
+import ./names
+import ./person { Person }
+
+// A person, with the keys of their names worked out once.
+pub data Entry { id: Text, person: Person, spellings: List<Text>, written: names.Written }
+
+pub fn Entry.new(id: Str, take saved: Person) -> Entry {
+  (spellings, written) = (names.spellings(saved.details), names.Written.of(saved.details))
+  Entry { id, person: saved, spellings, written }
+}
+
+// What a family remembers of one generation. A name is held as its `names.readings`.
+pub type Clue = blank | name(List<Text>)
+
+pub fn Clue.fits(self, entry: Entry) -> Bool {
+  claim result == match self {
+    :blank => true
+    :name(readings) => any reading in readings { entry.spellings.has(reading) }
+  }
+
+  match self {
+    :blank => true
+    :name(readings) => readings.any(reading => entry.spellings.has(reading))
+  }
+}
+
+// The whole register, by id, and the ways of writing the surname that its people share.
+pub data Register { entries: Map<Text, Entry>, surnames: List<Text> = [] }
+
+pub fn Register.clues(self, forebears: [Text?]) -> List<Clue> {
+  claim result.size == forebears.size
+  claim every i in 0..forebears.size { (result[i] is :blank) == (forebears[i] is none) }
+
+  forebears.map(forebear => match forebear {
+    some(name) => :name(names.readings(name, @surnames))
+    none => :blank
+  })
+}
+
+// The id of the person who is `steps` generations above `id`, if the register goes that far.
+spec fn Register.above(self, id: Text, steps: Int) -> Text? {
+  if steps <= 0 { return id }
+  child_id = try @above(id, steps - 1)
+  (try @entries.get(child_id)).person.parent_id
+}
+
+// The brief's rule: there's exactly one person for each clue, at that many generations back, and
+// each has the name that was supplied for them.
+spec fn Register.is_match(self, id: Text, clues: [Clue]) -> Bool {
+  every steps in 0..clues.size {
+    @above(id, steps) is some(forebear_id)
+      and @entries.get(forebear_id) is some(forebear)
+      and clues[steps].fits(forebear)
+  }
+}
+
+pub fn Register.fits(self, id: Text, clues: [Clue]) -> Bool {
+  claim result == @is_match(id, clues)
+
+  var next: Text? = id
+  for steps, clue in clues {
+    invariant next == @above(id, steps) and @is_match(id, clues[..steps])
+
+    forebear = @entries.get(next else return false) else return false
+    if not clue.fits(forebear) { return false }
+    next = forebear.person.parent_id
+  }
+
+  true
+}
+
+pub fn Register.fitting_lines(self, clues: [Clue]) -> List<Text> {
+  // No line is suggested that doesn't fit, and the family's true line is never left out.
+  claim every id: Text {
+    result.has(id) == (@entries.has(id) and @is_match(id, clues))
+  }
+
+  // One line is never taken for several.
+  claim every i in 0..result.size {
+    every j in 0..i { result[i] != result[j] }
+  }
+
+  @entries.keys().filter(id => @fits(id, clues))
+}
+
+// Returns the person with this id and up to `most - 1` of their ancestors, youngest first.
+pub fn Register.line(self, id: Text, most: Size = 150) -> List<Entry> {
+  claim result.size <= most
+  claim every steps in 0..result.size {
+    @above(id, steps) is some(forebear_id) and @entries.get(forebear_id) == result[steps]
+  }
+
+  var line = List<Entry>(), next: Text? = id
+  while line.size < most {
+    invariant next == @above(id, line.size) and line.size <= most
+    invariant every steps in 0..line.size {
+      @above(id, steps) is some(forebear_id) and @entries.get(forebear_id) == line[steps]
+    }
+
+    forebear = @entries.get(next else break) else break
+    line.push(forebear)
+    next = forebear.person.parent_id
+  }
+
+  line
+}
+
+// A line belongs to the branch that began most recently in it. It's "" if none has been entered.
+pub fn branch_of(line: [Entry]) -> Text {
+  line.first_where(it => not it.person.details.branch.is_blank())?.person.details.branch else ""
+}

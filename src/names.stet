@@ -1,0 +1,73 @@
+// Comparing the names that families remember with those in the register. Nothing here is a guess:
+// two spellings are the same name only if they differ in case, spacing or punctuation.
+import unicode
+import ../share/hangul
+import ./person { Details }
+
+// What's left of a name to compare. Normalizing matters for hanja too, since Korean keyboards have
+// second copies of characters with two readings, such as 金 and 李.
+pub fn key(name: Str) -> Text {
+  var letters = ""
+  for c in unicode.fold_full(unicode.nfkc(name)).chars {
+    if unicode.is_word_char(c) and not unicode.is_default_ignorable(c) { letters.push_char(c) }
+  }
+
+  letters
+}
+
+// The keys of someone's name in each script. One is empty if the register doesn't have it.
+pub data Written { hangul: Text, latin: Text, hanja: Text }
+
+pub fn Written.of(details: Details) -> Written {
+  name = key(details.name)
+  Written {
+    hangul: if hangul.has_syllables(name) { name } else { "" },
+    latin: key(hangul.romanize(name)),
+    hanja: key(details.hanja),
+  }
+}
+
+// The keys of every name that someone goes by.
+pub fn spellings(details: Details) -> List<Text> {
+  var keys = List<Text>()
+  for name in [details.name, details.hanja] + listed(details.other_names) {
+    as_written = key(name)
+    for spelling in [copy as_written, key(hangul.romanize(as_written))] {
+      if not spelling.is_empty() and not keys.has(spelling) { keys.push(spelling) }
+    }
+  }
+
+  keys
+}
+
+// The keys that a remembered name may stand for. The books leave out the surname, and families
+// often put it in, so it's read both as it is and without any of `surnames`.
+pub fn readings(remembered: Str, surnames: [Text]) -> List<Text> {
+  whole = key(remembered)
+  words = unicode.nfkc(remembered).words().list().map(word => key(word))
+  var keys = [copy whole].list()
+  for surname in surnames.map(it => key(it)) {
+    // In Latin letters a surname has to be a word of its own, or Han-su would be read as Su.
+    may_be_joined = not is_latin(surname)
+    if (may_be_joined or words.first() == surname) and whole.strip_prefix(surname) is some(given) {
+      keys.push(given)
+    }
+
+    if words.last() == surname and whole.strip_suffix(surname) is some(given) { keys.push(given) }
+  }
+
+  keys.filter(it => not it.is_empty())
+}
+
+fn is_latin(text: Str) -> Bool {
+  for c in text.chars {
+    if unicode.script(c) is :latin { return true }
+  }
+
+  false
+}
+
+// Splits a list such as "Young-soo, 청계".
+pub fn listed(names: Str) -> List<Text> {
+  names.split(',').list().map(name => Text(unicode.trim(name))).filter(name => not name.is_empty())
+}

@@ -1,0 +1,50 @@
+const surnames: List<Text> = ["한", "韓", "Han"]
+
+fn is_called(details: Details, remembered: Str) -> Bool {
+  readings(remembered, surnames).any(reading => spellings(details).has(reading))
+}
+
+fn called(name: Str) -> Details { Details { name, source: "Vol. 1" } }
+
+test "a name is found in any script, however it's spaced, with or without the surname" {
+  yeong_su = Details { ..called("영수"), hanja: "永洙", other_names: "Young-soo, 청계" }
+  remembered = each(
+    "영수",
+    " 영 수 ",
+    "한영수",
+    "한 영수",
+    "永洙",
+    "韓永洙",
+    "Yeong-su",
+    "YEONG SU",
+    "yeongsu",
+    "Han Yeong-su",
+    "Yeong-su Han",
+    "Han, Young Soo",
+    "청계",
+    "Cheong-gye",
+  )
+  expect is_called(yeong_su, remembered)
+}
+
+test "a name that's only alike isn't a match" {
+  yeong_su = Details { ..called("영수"), hanja: "永洙" }
+  remembered =
+    each("영", "영수진", "용수", "英秀", "Young-soo", "김영수", "Kim Yeong-su", "한", "", "?")
+  expect not is_called(yeong_su, remembered)
+}
+
+test "a syllable of a given name isn't taken for the surname" {
+  expect not is_called(called("수"), each("Han-su", "Hansu", "Su-han", "수한"))
+  expect is_called(called("한수"), each("한수", "한한수", "Han-su", "Han Su", "Han Han-su"))
+}
+
+test "the ways that a keyboard may encode a name make no difference" {
+  expect key("\u{F90A}") == key("金")
+  expect key(unicode.nfd("영수")) == key("영수")
+  expect is_called(called(unicode.nfd("영수")), "Yeong-su")
+  expect key("\u{3164}\u{200B}") == ""
+}
+
+// In the older romanization, ŏ is eo. Dropping its mark would turn 영수 into 용수.
+expect not is_called(called("용수"), "Yŏng-su")
