@@ -51,7 +51,8 @@ fn spell(syllable: Char) -> Text {
   "{initials[opening / vowels.size]}{vowels[opening % vowels.size]}{finals[final]}"
 }
 
-fn capitalized(word: Str) -> Text { "{word[..1].upper_ascii()}{word[1..]}" }
+// `word` has to begin with an ASCII character.
+pub fn capitalized(word: Str) -> Text { "{word[..1].upper_ascii()}{word[1..]}" }
 
 expect romanize("영수") == "Yeong-su"
 expect romanize("병철") == "Byeong-cheol"

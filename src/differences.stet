@@ -1,0 +1,127 @@
+// Working out which further name would tell several lines apart. Each line is listed youngest
+// first.
+import ../share/kin { Wanted, most_forebears }
+import ./lineage { Entry }
+import ./names { Written }
+
+// A spelling that the register lacks says nothing either way.
+spec fn conflict(a: Str, b: Str) -> Bool { not a.is_empty() and not b.is_empty() and a != b }
+
+spec fn are_named_apart(a: Written, b: Written) -> Bool {
+  conflict(a.hangul, b.hangul) or conflict(a.latin, b.latin) or conflict(a.hanja, b.hanja)
+}
+
+// Two of the lines reach this far back, and have people with different names there.
+spec fn differ_at(lines: [List<Entry>], back: Int) -> Bool {
+  any a in lines {
+    any b in lines {
+      1 <= back <= min(a.size, b.size) and are_named_apart(a[back - 1].written, b[back - 1].written)
+    }
+  }
+}
+
+pub fn is_named(forebears: [Text?], back: Int) -> Bool {
+  1 <= back <= forebears.size and forebears[back - 1] is not none
+}
+
+// The generations that the family hasn't named and where the lines differ, nearest first.
+pub fn further_names(lines: [List<Entry>], forebears: [Text?]) -> List<Wanted> {
+  claim every back in 1..=most_forebears {
+    result.any(it => it.back == back)
+      == ((back > forebears.size or forebears[back - 1] is none) and differ_at(lines, back))
+  }
+
+  claim every i in 0..result.size {
+    every j in 0..i { result[j].back < result[i].back }
+  }
+
+  var wanted = List<Wanted>()
+  for back in 1..=most_forebears {
+    if is_named(forebears, back) { continue }
+    if difference_at(lines, back) is some(difference) {
+      wanted.push(Wanted { back, in_hanja: difference is :hanja })
+    }
+  }
+
+  wanted
+}
+
+// The generations that the family has named, but where the books write that name in different
+// hanja.
+pub fn further_hanja(lines: [List<Entry>], forebears: [Text?]) -> List<Wanted> {
+  var wanted = List<Wanted>()
+  for back in 1..=most_forebears {
+    if is_named(forebears, back) and varies(lines, back, :hanja) {
+      wanted.push(Wanted { back, in_hanja: true })
+    }
+  }
+
+  wanted
+}
+
+type Difference = name | hanja
+
+fn difference_at(lines: [List<Entry>], back: Int) -> Difference? {
+  claim (result is not none) == differ_at(lines, back)
+
+  if varies(lines, back, :hangul) or varies(lines, back, :latin) { return :name }
+  if varies(lines, back, :hanja) { :hanja } else { none }
+}
+
+type Script = hangul | latin | hanja
+
+// This is empty if the line doesn't reach that far, or the register lacks that spelling.
+fn spelling_at(line: [Entry], back: Int, script: Script) -> Text {
+  if not (1 <= back <= line.size) { return "" }
+  written = line[back - 1].written
+  match script {
+    :hangul => written.hangul
+    :latin => written.latin
+    :hanja => written.hanja
+  }
+}
+
+// A common name may begin thousands of lines, so this compares each with one, and not every pair.
+fn varies(lines: [List<Entry>], back: Int, script: Script) -> Bool {
+  claim result == any a in lines {
+    any b in lines {
+      conflict(spelling_at(a, back, script), spelling_at(b, back, script))
+    }
+  }
+
+  known =
+    lines.first_where(line => not spelling_at(line, back, script).is_empty()) else return false
+  first = spelling_at(known, back, script)
+  lines.any(line => {
+    other = spelling_at(line, back, script)
+    not other.is_empty() and other != first
+  })
+}
+
+// An answer that the family might give, and how many of the lines would still fit.
+pub data Outcome { name: Text, lines_left: Int }
+
+// Lists each answer that the lines hold for `wanted`, in the order of the lines.
+pub fn outcomes(lines: [List<Entry>], wanted: Wanted) -> List<Outcome> {
+  forebears = lines.filter_map(line => line.get(wanted.back - 1))
+  var bearers = Map<Text, Int>()
+  for forebear in forebears {
+    for spelling in forebear.spellings { bearers.get_or_insert(spelling, 0) += 1 }
+  }
+
+  var answers = Map<Text, Outcome>()
+  for forebear in forebears {
+    details = forebear.person.details
+    name = if wanted.in_hanja { details.hanja } else { details.name }
+    key = names.key(name)
+    if bearers.get(key) is some(lines_left) { answers[key] = Outcome { name, lines_left } }
+  }
+
+  answers.values()
+}
+
+// Counts the lines that any answer would rule out, just because the register has nothing there.
+pub fn count_silent(lines: [List<Entry>], wanted: Wanted) -> Int {
+  script: Script = if wanted.in_hanja { :hanja } else { :latin }
+  lines.count(line => spelling_at(line, wanted.back, script).is_empty())
+}
