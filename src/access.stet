@@ -1,10 +1,35 @@
 // Who may see what. The tables are private, so queries and mutations have to get their rows from
 // these functions.
 import calls
-import server/backend { Staff }
-import server/private_rows { Reader }
+import server/backend { Staff, User }
+import server/private_rows { Private, Reader }
+import ./inquiry { Event, Inquiry }
 import ./person { Person }
 import ./state { State, registrars }
+
+// ## Applicants
+
+// Returns none if the row is someone else's.
+pub fn own<T>(user: User, stored: Private<T>) -> read T? {
+  from stored
+
+  claim if result is not none { stored.owner == user.id }
+
+  stored.read(private_rows.read_as(user.id))
+}
+
+pub fn own_inquiry(db: State, user: User, id: Str) -> Inquiry {
+  stored = db.inquiries.get(id) else fail calls.not_found()
+  own(user, stored) else fail calls.not_found()
+}
+
+// This leaves out the events that belong to the registrars.
+pub fn own_events(db: State, user: User, id: Str) -> List<Event> {
+  _ = own_inquiry(db, user, id)
+  db.history.all().under(id).values().filter_map(stored => own(user, stored))
+}
+
+// ## Registrars
 
 // A caller who may read the registrars' rows. It takes a `Staff` to make one, and the server only
 // supplies that for a registrar or an admin.

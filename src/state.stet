@@ -4,8 +4,10 @@ import server/members
 import server/private_rows { Private }
 import server/saved_state
 import server/store
+import ./inquiry { Event, Inquiry }
 import ./person { Person }
 import ./roles { Role }
+import ./rules
 
 pub type UserName = Text
   where not it.is_blank() and it.char_count() <= 100, "Enter a name of up to 100 characters."
@@ -17,6 +19,11 @@ pub type State {
   // By user id. Show these to others, and not email addresses.
   pub names: store.Table<Text, UserName> = store.Table(),
   pub register: store.Table<Text, Private<Person>, store.InMemory, RegisterIndexes> = store.Table(),
+
+  // Each is owned by its applicant.
+  pub inquiries: store.Table<Text, Private<Inquiry>, store.InMemory, InquiryIndexes> =
+    store.Table(),
+  pub history: store.Table<(Text, Text), Private<Event>> = store.Table(),  // by inquiry, in order
 }
 
 pub State is store.Tables
@@ -30,12 +37,22 @@ pub RegisterIndexes is store.Indexes<Text, Private<Person>> {
   }
 }
 
+pub data InquiryIndexes { applicant: store.Index<Text> }
+
+pub InquiryIndexes is store.Indexes<Text, Private<Inquiry>> {
+  fn add_keys(edit self, _id: Text, row: Private<Inquiry>) { @applicant.add(row.owner) }
+}
+
 pub fn State.children_of(self, parent_id: Str?) -> List<Text> {
   @register.all_with_key(it => it.parent, parent_id else "").keys()
 }
 
 pub fn State.save_person(edit self, id: Str, take saved: Person) {
   @register.put(id, Private(registrars, saved))
+}
+
+pub fn State.save_inquiry(edit self, id: Str, applicant_id: Str, take saved: Inquiry) {
+  @inquiries.put(id, Private(applicant_id, saved))
 }
 
 pub const database = saved_state.Database<State>.new()
@@ -57,34 +74,38 @@ pub State is saved_state.Stored {
   // This runs after every change, whichever mutation, job or sign-up made it. If a rule is broken,
   // nothing is saved. state.tests breaks each one on purpose.
   fn rules(before: State, after: State, edit tx: saved_state.Tx) {
-    State { names, register } = after  // A new table won't compile until it's listed here.
+    // A new table won't compile until it's listed here.
+    State { names, register: _, inquiries: _, history } = after
     is_registrar = tx.role >= Role.registrar.rank()
 
     only_own_name = names.all_changes(before.names, (member_id, _, _) => member_id == tx.user_id)
     tx.guard_rule("only a registrar can set someone else's name", only_own_name or is_registrar)
 
-    same_register = register.all_changes(before.register, (_, _, _) => false)
+    same_register = rules.leaves_register(before, after)
     kept_register =
       tx.keeps_rule("only registrars change the register", is_registrar or same_register)
     proved require kept_register
+
+    kept_inquiries = tx.keeps_rule(
+      "an inquiry is never deleted or given to someone else",
+      rules.inquiries_stay_with_applicants(before, after),
+    )
+    proved require kept_inquiries
+
+    kept_own_answers = tx.keeps_rule(
+      "only the applicant changes their answers",
+      rules.answers_are_own(before, after, tx.user_id),
+    )
+    proved require kept_own_answers
+
+    kept_history =
+      tx.keeps_rule("history is never rewritten", history.all_old_rows(before.history, _ => false))
+    proved require kept_history
   }
 
   // This runs after every change too, and on all the rows when a new release starts.
   fn invariants(before: State, after: State, edit checks: saved_state.Checks) {
-    reader = private_rows.read_as(registrars)
-    in_order = after.register.all_changes(before.register, (id, _, _) => {
-      after.follows_parent(id, reader)
-        and after.children_of(id).all(child_id => after.follows_parent(child_id, reader))
-    })
-
+    in_order = rules.generations_are_in_order(before, after)
     checks.guard_rule("everyone's parent is in the register, one generation above", in_order)
   }
-}
-
-fn State.follows_parent(self, id: Str, reader: private_rows.Reader) -> Bool {
-  row = @register.get(id) else return true
-  child = row.read(reader) else return false
-  parent_id = child.parent_id else return true
-  parent = @register.get(parent_id) else return false
-  parent.read(reader)?.generation == child.generation - 1
 }

@@ -1,5 +1,6 @@
 // These tests break each rule on purpose. The mutations never do, so nothing else would notice if a
 // rule were weakened or removed.
+import ./inquiries { remembering }
 import ./person { Details, Generation }
 
 // Rae and Sun are registrars, and everyone else is an applicant.
@@ -47,4 +48,37 @@ test "everyone's parent is in the register, one generation above" {
   )
   expect broken_rule(before, "rae", db => db.save_person(id, misplaced)) == rule
   expect broken_rule(before, "rae", db => db.register.remove("sang-ho")) == rule
+}
+
+fn asking(remembered: Str) -> Inquiry {
+  Inquiry { answers: remembering(remembered), sent_at: Moment.epoch(), changed_at: Moment.epoch() }
+}
+
+// Ann remembers that her grandfather was Sang-ho, which fits both of his sons.
+fn with_inquiry() -> State {
+  var db = with_register()
+  db.save_inquiry("q", "ann", asking("_ 상호"))
+  db
+}
+
+test "an inquiry is never deleted or given to someone else" {
+  (before, rule) = (with_inquiry(), "an inquiry is never deleted or given to someone else")
+  expect broken_rule(before, each("ann", "rae"), db => db.inquiries.remove("q")) == rule
+  expect broken_rule(before, "bo", db => db.save_inquiry("q", "bo", asking("_ 상호"))) == rule
+}
+
+test "only the applicant changes their answers" {
+  (before, rule) = (with_inquiry(), "only the applicant changes their answers")
+  (id, changed) = (each("q", "new"), asking("동수 상호"))
+  expect broken_rule(before, "ann", db => db.save_inquiry(id, "ann", changed)) is none
+  expect broken_rule(before, each("bo", "rae"), db => db.save_inquiry(id, "ann", changed)) == rule
+}
+
+test "history is never rewritten" {
+  var before = with_inquiry()
+  event = Event { at: Moment.epoch(), author_id: "ann", summary: "Sent the inquiry" }
+  before.history.insert(("q", "1"), Private("ann", event))
+  expect broken_rule(before, "rae", db => db.history.remove(("q", "1"))) is not none
+  expect broken_rule(before, "ann", db => db.history.put(("q", "1"), Private("bo", event)))
+    is not none
 }

@@ -1,0 +1,90 @@
+// What applicants do with their own inquiries. Nothing here reads the register, so no reply or
+// refusal can give away a line.
+import calls { Edit, Seen }
+import unicode
+import server/backend { Tx, User }
+import server/private_rows { Private }
+import ./access
+import ./history { ShownEvent }
+import ./inquiry { Answers, Inquiry, Stage, recite }
+import ./names
+import ./person { GivenName }
+import ./state { State }
+
+// Enough for someone who asks on behalf of relatives, and too few to flood the desk.
+const most_inquiries = 20
+
+pub data Version { id: Text, revision: Int }
+
+pub data OwnInquiry { version: Version, answers: Answers, stage: Stage, sent_at: Moment }
+
+fn OwnInquiry.new(id: Str, saved: Inquiry) -> OwnInquiry {
+  Inquiry { answers, stage, sent_at, revision, .. } = saved
+  OwnInquiry { version: Version { id, revision }, answers, stage, sent_at }
+}
+
+// Gives the newest first.
+export query mine(user: User, db: State) -> List<OwnInquiry> {
+  ids = db.inquiries.all_with_key(it => it.applicant, user.id).keys()
+  ids.reversed().map(id => OwnInquiry(id, access.own_inquiry(db, user, id)))
+}
+
+export query one(user: User, db: State, id: Text) -> OwnInquiry {
+  OwnInquiry(id, access.own_inquiry(db, user, id))
+}
+
+export query events(user: User, db: State, id: Text) -> List<ShownEvent> {
+  access.own_events(db, user, id).map(event => history.shown(db, event, is_private: false))
+}
+
+export mutation send(user: User, edit db: State, edit tx: Tx, typed: Answers) -> Text {
+  if db.inquiries.count_by(it => it.applicant, user.id) >= most_inquiries {
+    fail calls.invalid(
+      "An account can send {most_inquiries} inquiries. Change one of yours instead."
+    )
+  }
+
+  (id, answers) = (tx.new_id(), tidied(typed))
+  sent = Inquiry { answers, sent_at: tx.now, changed_at: tx.now }
+  db.inquiries.insert(id, Private(user.id, sent))
+  history.record(edit db, edit tx, id, user.id, "Sent the inquiry", recite(answers.forebears))
+  id
+}
+
+export mutation change(
+  user: User,
+  edit db: State,
+  edit tx: Tx,
+  id: Text,
+  typed: Edit<Answers>,
+) -> Answers {
+  saved = access.own_inquiry(db, user, id)
+  answers = tidied(typed.over(saved.answers))
+  if answers == saved.answers { return answers }
+
+  db.save_inquiry(id, user.id, Inquiry { ..saved.revised(tx.now), answers, stage: :open })
+  history.record(edit db, edit tx, id, user.id, "Changed the answers", recite(answers.forebears))
+  answers
+}
+
+export mutation withdraw(user: User, edit db: State, edit tx: Tx, seen: Seen<Version>) {
+  id = seen.value.id
+  saved = access.own_inquiry(db, user, id)
+  seen.check_unchanged(Version { id, revision: saved.revision })
+  if saved.stage is not :open { fail calls.invalid("This inquiry is already closed.") }
+
+  db.save_inquiry(id, user.id, Inquiry { ..saved.revised(tx.now), stage: :withdrawn })
+  history.record(edit db, edit tx, id, user.id, "Withdrew the inquiry")
+}
+
+// A mark such as "?" is a blank too. Blanks after the oldest name say nothing, so they're dropped.
+fn tidied(typed: Answers) -> Answers {
+  forebears = typed.forebears.map(name => as_name(name else ""))
+  oldest = forebears.find_last_where(name => name is not none)
+    else fail calls.invalid("Give at least one name, so that there's something to look for.")
+  Answers { ..typed, forebears: forebears[..=oldest] }
+}
+
+fn as_name(typed: Str) -> GivenName? {
+  if names.key(typed).is_empty() { none } else { GivenName.of(Text(unicode.trim(typed))) }
+}
