@@ -11,6 +11,57 @@
 
 .account { color: inherit; text-decoration: none }
 .short-form { max-width: 30rem }
+.prose { white-space: pre-line; overflow-wrap: anywhere }
+
+.name { display: inline-grid; overflow-wrap: anywhere }
+.name b { font: 600 1.05em var(--font-heading) }
+.name small { color: var(--muted-foreground); font-size: .9em }
+
+.inquiry-card { color: inherit; text-decoration: none }
+.inquiry-card:hover { border-color: var(--ring) }
+.notice { --gap: .5rem; border-inline-start: 4px solid var(--primary) }
+
+/* What a family remembers, as a row of boxes */
+.remembered { display: flex; flex-wrap: wrap; gap: .5rem; margin: 0; padding: 0; list-style: none }
+.remembered li {
+  display: grid;
+  min-width: 7.5rem;
+  padding: .5rem .75rem;
+  border: 1px solid var(--border);
+  border-radius: var(--radius);
+  background: var(--card);
+}
+.remembered small { color: var(--muted-foreground) }
+.remembered span { font: 600 1.1rem var(--font-heading); overflow-wrap: anywhere }
+.remembered .blank { border: 1px dashed var(--input); background: none }
+.remembered .blank span { font-weight: 400; font-style: italic; color: var(--muted-foreground) }
+
+/* Generations, or events, as beads on a thread */
+.chain, .history { display: grid; margin: 0; padding: 0; list-style: none; --bead-top: .4rem }
+.chain > li, .history > li { position: relative; margin: 0; padding: 0 0 1rem 1.75rem }
+.chain > li:last-child, .history > li:last-child { padding-bottom: 0 }
+.chain > li::before, .history > li::before {
+  content: "";
+  position: absolute;
+  inset: var(--bead-top) auto auto 0;
+  z-index: 1;
+  width: .75rem;
+  height: .75rem;
+  box-sizing: border-box;
+  border: 2px solid var(--primary-text);
+  border-radius: 50%;
+  background: var(--primary-text);
+}
+.chain > li:not(:last-child)::after, .history > li:not(:last-child)::after {
+  content: "";
+  position: absolute;
+  inset: var(--bead-top) auto calc(-1 * var(--bead-top)) calc(.375rem - 1px);
+  border-left: 2px solid var(--border);
+}
+.chain > li.blank::before, .history > li::before { border-color: var(--input); background: var(--card) }
+.chain i { font-weight: 400; color: var(--muted-foreground) }
+.history p { margin: 0 }
+.history .summary { font-weight: 500 }
 
 /* Signing in */
 .sign-in { width: 100%; max-width: 24rem; margin-inline: auto }

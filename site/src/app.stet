@@ -1,22 +1,27 @@
 // The page. Each screen is a view with an address, in one of the files that are imported here.
 import calls { CallError }
+import router
 import site
 import ./layout { Layout, Shell }
 import ./account_screen
+import ./answers_screens
+import ./inquiry_screens
 import ./people_screen
 import ./reset_screens
-import ./sign_in { SignInForm }
+import ./welcome { Welcome }
 
 const config = site.Config {}
 
-view Home() at "/" in Shell { <h1>"Finding Our Branch"</h1> }
+view Home() at "/" in Shell {
+  task move_on { router.replace("/inquiries") }
+}
 
 // This takes a screen's place if there's no such address, or if a query that the screen awaits is
 // refused.
 view ErrorPage(error: CallError) at else in Layout {
   // If a session has just ended, the layout is already offering a sign-in.
   if error.kind is :signed_out and not Server.session_ended {
-    <SignInForm/>
+    <Welcome/>
   } else {
     <main class="flow narrow">
       <h1>{error.message}</h1>

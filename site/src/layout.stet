@@ -38,6 +38,10 @@ pub view Shell(children: view()) in Layout {
         if @is_registrar {
           <a href="/people" aria-current={current("people")}><Icon name={icons.users}/>"People"</a>
         }
+        <a href="/inquiries" aria-current={current("inquiries")}>
+          <Icon name={icons.scroll_text}/>
+          "My inquiries"
+        </a>
       </nav>
       <div class="row">
         <a class="account row" href="/account" aria-label="Your account">
