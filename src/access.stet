@@ -4,6 +4,7 @@ import calls
 import server/backend { Staff, User }
 import server/private_rows { Private, Reader }
 import ./inquiry { Event, Inquiry }
+import ./lineage { Register }
 import ./person { Person }
 import ./state { State, registrars }
 
@@ -40,6 +41,8 @@ pub fn registrar(staff: Staff) -> Registrar {
 
   Registrar { id: staff.id, reader: private_rows.read_as(registrars) }
 }
+
+pub fn Registrar.register(self, db: State) -> Register { db.read_register(@reader) }
 
 pub fn Registrar.person(self, db: State, id: Str) -> Person {
   row = db.register.get(id) else fail calls.not_found("That person is no longer in the register.")

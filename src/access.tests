@@ -2,6 +2,7 @@ import server/access_test { Customer }
 import server/scenarios { anonymous }
 import server/two_worlds
 import ./account { joined, signed_in }
+import ./entries { line_of, profile_of }
 import ./main { play }
 import ./people { invited }
 
@@ -43,10 +44,12 @@ fn set_up_users(name: Str) -> Customer {
   expect signed_out.post("/_calls/sign_out", "").status() == 204
   ((clerk, _), (leaver, leaver_id)) =
     (invited("clerk-{name}", :registrar), invited("left-{name}", :registrar))
+  someone = admin.send(Server.entries.start_line(20, line_of("상호 동수")))
+  _ = profile_of(admin, someone)
   Customer {
     people: [user],
     staff: [copy admin, copy clerk],  // They may see every user's data.
-    staff_only: ["/_calls/people/*", "/_calls/entries/*"],
+    staff_only: ["/_calls/people/*", "/_calls/entries/*", "/_calls/register/*"],
     refused: [(signed_out, "/_calls/account/my_name"), (clerk, only_for_admins)],
     leavers: [(leaver, admin.new_call(Server.people.set_disabled(leaver_id, true)))],
   }

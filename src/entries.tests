@@ -1,22 +1,116 @@
-import server/scenarios
+import tasks
+import server/scenarios { TestClient }
 import ./account { joined, signed_in }
 import ./main { play }
+import ./people { invited }
+import ./register { Profile }
 
-pub fn line_of(names: [Str]) -> NewLine {
-  NewLine { people: names.map(name => NewPerson { name }), source: "Vol. 1, p. 1" }
+with scenarios
+
+// Reads names such as "상호/相鎬/1868 동수", oldest first. Each may have hanja, and then a year.
+pub fn line_of(written: Str, branch: Str = "") -> NewLine {
+  var people = List<NewPerson>()
+  for word in written.words() {
+    parts = word.split('/').list()
+    born = Year.of(parts.get(2)?.to_int() else 0)
+    people.push(NewPerson { name: parts[0], hanja: parts.get(1) else "", born })
+  }
+
+  NewLine { people, source: "1987 edition, vol. 3, p. 112", branch }
 }
 
-test "an applicant can't enter a line" with scenarios {
+pub fn add_below(registrar: TestClient, parent_id: Str, written: Str, branch: Str = "") -> Text {
+  registrar.send(Server.entries.add_descendants(parent_id, line_of(written, branch)))
+}
+
+pub fn profile_of(registrar: TestClient, id: Str) -> Profile {
+  registrar.send(Server.register.profile(id))
+}
+
+// The ids of those whom scenes use most.
+pub data Family { sang_ho: Text, elder: Text, middle: Text, younger: Text }
+
+// Sang-ho has three great-grandsons called Yeong-su, whom `Family` has in this order.
+//
+//     27 Sang-ho
+//     28   Byeong-cheol (Cheongju)        Byeong-guk (Andong)
+//     29     Dong-su 東洙    Dong-il        Dong-su 東秀
+//     30       Yeong-su       Yeong-su       Yeong-su
+pub fn enter_family(registrar: TestClient) -> Family {
+  sang_ho = registrar.send(Server.entries.start_line(26, line_of("규현/圭鉉/1840 상호/相鎬/1868")))
+  byeong_cheol = add_below(registrar, sang_ho, "병철/炳哲/1895", branch: "Cheongju")
+  Family {
+    elder: add_below(registrar, byeong_cheol, "동수/東洙/1921 영수/永洙/1948"),
+    middle: add_below(registrar, byeong_cheol, "동일/東一/1926 영수/永洙/1955"),
+    younger: add_below(
+      registrar,
+      sang_ho,
+      "병국/炳國/1901 동수/東秀/1929 영수/永洙/1957",
+      branch: "Andong",
+    ),
+    sang_ho,
+  }
+}
+
+test "an applicant can't enter a line, or look at the register" {
   play(() => {
-    entering = Server.entries.start_line(20, line_of(["상호", "동수"]))
-    expect joined("ann").send(entering) fails e and e.kind is :forbidden
-    expect not signed_in("admin").send(entering).is_empty()
+    (ann, family) = (joined("ann"), enter_family(signed_in("admin")))
+    expect ann.send(Server.entries.start_line(20, line_of("상호"))) fails e and e.kind is :forbidden
+    expect add_below(ann, family.elder, "은혜") fails e and e.kind is :forbidden
+    expect profile_of(ann, family.elder) fails e and e.kind is :forbidden
+    expect ann.send(Server.register.search("영수")) fails e and e.kind is :forbidden
   })
 }
 
-test "a line can't run past the last generation" with scenarios {
+test "generations are counted down from a line's first person, and up from it" {
   play(() => {
-    entering = Server.entries.start_line(150, line_of(["상호", "동수"]))
-    expect signed_in("admin").send(entering) fails e and e.message.contains("generation 151")
+    rae = signed_in("admin")
+    first = rae.send(Server.entries.start_line(20, line_of("상호")))
+    last = add_below(rae, first, "동수 영수", branch: "Andong")
+    _ = rae.send(Server.entries.add_ancestors(first, line_of("재원 규현", branch: "Main")))
+    shown = profile_of(rae, last)
+    expect shown.ancestors.map(it => (it.name, it.generation))
+      == [("재원", 18), ("규현", 19), ("상호", 20), ("동수", 21)]
+    expect shown.position.generation == 22 and shown.branch == "Andong"
+    expect profile_of(rae, first).branch == "Main"
+    expect rae.send(Server.entries.add_ancestors(first, line_of("태식"))) fails e
+      and e.message == "상호 already has a parent in the register."
+  })
+}
+
+test "a line can't run past the last generation, or before the first" {
+  play(() => {
+    rae = signed_in("admin")
+    entering = Server.entries.start_line(150, line_of("상호 동수"))
+    expect rae.send(entering) fails e and e.message.contains("generation 151")
+    founder = rae.send(Server.entries.start_line(1, line_of("상호")))
+    expect rae.send(Server.entries.add_ancestors(founder, line_of("규현"))) fails e
+      and e.message.contains("generation 0")
+  })
+}
+
+test "two registrars who enter the same child at once make one entry" {
+  play(() => {
+    simulate(only: [], () => {
+      registrars = [signed_in("admin"), invited("sun", :registrar).0]
+      parent = registrars[0].send(Server.entries.start_line(20, line_of("상호")))
+      entering = Server.entries.add_descendants(parent, line_of("동수/東洙"))
+      replies = tasks.map_index(2, i => registrars[i].post_call(entering))
+      expect replies.count(reply => reply.contains("already has a child called 동수")) == 1
+
+      _ = add_below(registrars[0], parent, "동수/東秀")
+      expect profile_of(registrars[0], parent).children.map(it => it.hanja) == ["東洙", "東秀"]
+    })
+  })
+}
+
+test "a search finds part of a name in any script, and tells namesakes apart" {
+  play(() => {
+    rae = signed_in("admin")
+    _ = enter_family(rae)
+    found = rae.send(Server.register.search(each("동", "dong", "東")))
+    expect found.people.map(it => "{it.hanja} {it.parent else ""}")
+      == ["東洙 병철", "東一 병철", "東秀 병국"]
+    expect rae.send(Server.register.search("?")).total == 0
   })
 }

@@ -27,6 +27,12 @@ pub fn Written.of(details: Details) -> Written {
   }
 }
 
+pub fn Written.differs_from(self, other: Written) -> Bool {
+  [(@hangul, other.hangul), (@latin, other.latin), (@hanja, other.hanja)].any(
+    ((a, b)) => not a.is_empty() and not b.is_empty() and a != b
+  )
+}
+
 // The keys of every name that someone goes by.
 pub fn spellings(details: Details) -> List<Text> {
   var keys = List<Text>()

@@ -10,7 +10,8 @@ fn opened<T: Copy>(stored: Private<T>?) -> T? {
 }
 
 pub fn leaves_register(before: State, after: State) -> Bool {
-  after.register.all_changes(before.register, (_, _, _) => false)
+  after.surnames == before.surnames
+    and after.register.all_changes(before.register, (_, _, _) => false)
 }
 
 pub fn generations_are_in_order(before: State, after: State) -> Bool {

@@ -1,11 +1,13 @@
 // What the server saves, and the rules that it follows. Rows are held in memory, and each change is
 // synced to a log on disk before the reply is sent.
 import server/members
-import server/private_rows { Private }
+import server/private_rows { Private, Reader }
 import server/saved_state
 import server/store
 import ./inquiry { Event, Inquiry }
-import ./person { Person }
+import ./lineage { Entry, Register }
+import ./names { listed }
+import ./person { Person, ShortText }
 import ./roles { Role }
 import ./rules
 
@@ -19,6 +21,8 @@ pub type State {
   // By user id. Show these to others, and not email addresses.
   pub names: store.Table<Text, UserName> = store.Table(),
   pub register: store.Table<Text, Private<Person>, store.InMemory, RegisterIndexes> = store.Table(),
+
+  pub surnames: ShortText = "",  // the ways of writing the lineage's surname, separated by commas
 
   // Each is owned by its applicant.
   pub inquiries: store.Table<Text, Private<Inquiry>, store.InMemory, InquiryIndexes> =
@@ -45,6 +49,17 @@ pub InquiryIndexes is store.Indexes<Text, Private<Inquiry>> {
 
 pub fn State.children_of(self, parent_id: Str?) -> List<Text> {
   @register.all_with_key(it => it.parent, parent_id else "").keys()
+}
+
+// Gives the part of the register that `reader` may see, which is all of it or none.
+pub fn State.read_register(self, reader: Reader) -> Register {
+  var entries = Map<Text, Entry>()
+  for row in @register.all() {
+    (id, stored) = (row.key(), row.value())
+    if stored.read(reader) is some(saved) { entries[id] = Entry(id, saved) }
+  }
+
+  Register { entries, surnames: listed(@surnames) }
 }
 
 pub fn State.save_person(edit self, id: Str, take saved: Person) {
@@ -75,7 +90,7 @@ pub State is saved_state.Stored {
   // nothing is saved. state.tests breaks each one on purpose.
   fn rules(before: State, after: State, edit tx: saved_state.Tx) {
     // A new table won't compile until it's listed here.
-    State { names, register: _, inquiries: _, history } = after
+    State { names, register: _, surnames: _, inquiries: _, history } = after
     is_registrar = tx.role >= Role.registrar.rank()
 
     only_own_name = names.all_changes(before.names, (member_id, _, _) => member_id == tx.user_id)

@@ -36,6 +36,7 @@ test "only registrars change the register" {
   expect broken_rule(before, "rae", db => db.save_person("new", son)) is none
   expect broken_rule(before, "ann", db => db.save_person(each("new", "dong-il"), son)) == rule
   expect broken_rule(before, "ann", db => db.register.remove("dong-su")) == rule
+  expect broken_rule(before, "ann", db => { db.surnames = "김" }) == rule
 }
 
 test "everyone's parent is in the register, one generation above" {

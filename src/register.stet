@@ -1,0 +1,100 @@
+// Looking through the register.
+import extra/viewers/trees
+import server/backend { Staff }
+import ../share/hangul
+import ./access { Registrar }
+import ./lineage { Entry, Register }
+import ./names
+import ./person { Details, Person, ShortText }
+import ./state { State }
+
+pub data Overview { size: Int, surnames: ShortText }
+
+export query overview(_: Staff, db: State) -> Overview {
+  Overview { size: db.register.size(), surnames: db.surnames }
+}
+
+// Gives the top of each line, and the children of those who are open or are above `selected`.
+export query tree(
+  staff: Staff,
+  db: State,
+  open_ids: List<Text>,
+  selected: Text?,
+) -> List<trees.Item> {
+  registrar = access.registrar(staff)
+  trees.open_items(
+    open_ids,
+    selected,
+    parent_id => db.children_of(parent_id).map(id => tree_item(db, registrar, id)),
+    id => if db.register.has(id) { registrar.person(db, id).parent_id } else { none },
+  )
+}
+
+fn tree_item(db: State, registrar: Registrar, id: Str) -> trees.Item {
+  saved = registrar.person(db, id)
+  trees.Item {
+    id,
+    label: "{hangul.romanize(saved.details.name)} {saved.details.hanja}".trim(),
+    detail: "{saved.generation}",
+    needs_children: not db.children_of(id).is_empty(),
+  }
+}
+
+// Enough about someone to tell them from a namesake.
+pub data Relative { key id: Text, name: Text, hanja: Text, generation: Int, parent: Text? }
+
+fn Relative.new(register: Register, entry: Entry) -> Relative {
+  Person { details, generation, parent_id } = entry.person
+  parent = register.entries.get(parent_id else "")?.person.details.name
+  Relative { id: entry.id, name: details.name, hanja: details.hanja, generation, parent }
+}
+
+pub data Found { people: List<Relative>, total: Int }
+
+const most_found = 50
+
+// Finds those who have `typed` in any of their names. Whole names come first, and then the oldest.
+export query search(staff: Staff, db: State, typed: ShortText) -> Found {
+  register = access.registrar(staff).register(db)
+  readings = names.readings(typed, register.surnames)
+  var found = register.entries.values()
+  found.retain(entry => entry.spellings.any(name => readings.any(part => name.contains(part))))
+  found.sort_by(
+    entry => (not entry.spellings.any(name => readings.has(name)), entry.person.generation)
+  )
+  total = found.size
+  found.truncate(most_found)
+  Found { people: found.map(entry => Relative(register, entry)), total }
+}
+
+// Where someone stands in the register, as a registrar saw it when they chose to move or remove
+// them.
+pub data Position { id: Text, name: Text, generation: Int, parent_id: Text?, child_ids: List<Text> }
+
+pub fn Position.new(db: State, id: Str, saved: Person) -> Position {
+  Person { details, generation, parent_id } = saved
+  Position { id, name: details.name, generation, parent_id, child_ids: db.children_of(id) }
+}
+
+// `ancestors` begins with the oldest.
+pub data Profile {
+  position: Position,
+  details: Details,
+  branch: Text,
+  ancestors: List<Relative>,
+  children: List<Relative>,
+}
+
+export query profile(staff: Staff, db: State, id: Text) -> Profile {
+  registrar = access.registrar(staff)
+  (saved, register) = (registrar.person(db, id), registrar.register(db))
+  line = register.line(id)
+  children = db.children_of(id).filter_map(child_id => register.entries.get(child_id))
+  Profile {
+    position: Position(db, id, saved),
+    details: saved.details,
+    branch: lineage.branch_of(line),
+    ancestors: line[1..].reversed().map(entry => Relative(register, entry)),
+    children: children.map(entry => Relative(register, entry)),
+  }
+}
