@@ -1,0 +1,82 @@
+// Putting right what was entered in the register.
+import calls { Edit, Seen }
+import server/backend { Staff }
+import ./access { Registrar }
+import ./entries
+import ./person { Details, Generation, Person, ShortText }
+import ./register { Position }
+import ./state { State }
+
+export mutation set_surnames(_: Staff, edit db: State, typed: Edit<ShortText>) -> ShortText {
+  db.surnames = typed.over(db.surnames)
+  db.surnames
+}
+
+export mutation correct(staff: Staff, edit db: State, id: Text, typed: Edit<Details>) -> Details {
+  saved = access.registrar(staff).person(db, id)
+  details = typed.over(saved.details)
+  db.save_person(id, Person { ..saved, details })
+  details
+}
+
+// Puts someone under a different parent. Their descendants go with them.
+export mutation attach(staff: Staff, edit db: State, seen: Seen<Position>, parent_id: Text) {
+  (registrar, id) = (access.registrar(staff), seen.value.id)
+  saved = person_as_seen(db, registrar, seen)
+  if saved.parent_id == parent_id { return }
+  parent = registrar.person(db, parent_id)
+  if with_descendants(db, id).has(parent_id) {
+    fail calls.invalid("Nobody can be put under themselves, or under their own descendant.")
+  }
+
+  entries.check_is_new_child(db, registrar, parent_id, saved.details)
+  db.save_person(id, Person { ..saved, parent_id })
+  renumber(edit db, registrar, id, shift: parent.generation + 1 - saved.generation)
+}
+
+// Makes someone the first of a line of their own, in this generation.
+export mutation detach(staff: Staff, edit db: State, seen: Seen<Position>, generation: Generation) {
+  (registrar, id) = (access.registrar(staff), seen.value.id)
+  saved = person_as_seen(db, registrar, seen)
+  db.save_person(id, Person { ..saved, parent_id: none })
+  renumber(edit db, registrar, id, shift: generation - saved.generation)
+}
+
+export mutation remove(staff: Staff, edit db: State, seen: Seen<Position>) {
+  (registrar, id) = (access.registrar(staff), seen.value.id)
+  saved = person_as_seen(db, registrar, seen)
+  if not db.children_of(id).is_empty() {
+    fail calls.invalid(
+      "{saved.details.name} has children in the register. Move or remove them first."
+    )
+  }
+
+  db.register.remove(id)
+}
+
+fn person_as_seen(db: State, registrar: Registrar, seen: Seen<Position>) -> Person {
+  saved = registrar.person(db, seen.value.id)
+  seen.check_unchanged(Position(db, seen.value.id, saved))
+  saved
+}
+
+fn with_descendants(db: State, id: Str) -> List<Text> {
+  var found: List<Text> = [id], done = 0
+  while done < found.size {
+    found.append(db.children_of(found[done]))
+    done += 1
+  }
+
+  found
+}
+
+fn renumber(edit db: State, registrar: Registrar, id: Str, shift: Int) {
+  if shift == 0 { return }
+  for moved_id in with_descendants(db, id) {
+    moved = registrar.person(db, moved_id)
+    db.save_person(moved_id, Person {
+      ..moved,
+      generation: entries.counted(moved.generation + shift),
+    })
+  }
+}
