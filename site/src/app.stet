@@ -6,7 +6,10 @@ import ./layout { Layout, Shell }
 import ./account_screen
 import ./answers_screens
 import ./inquiry_screens
+import ./line_screens
 import ./people_screen
+import ./person_screen
+import ./register_screen
 import ./reset_screens
 import ./welcome { Welcome }
 

@@ -36,6 +36,9 @@ pub view Shell(children: view()) in Layout {
       <a class="brand" href="/"><Icon name={icons.network}/>"Finding Our Branch"</a>
       <nav>
         if @is_registrar {
+          <a href="/register" aria-current={current("register")}>
+            <Icon name={icons.book_open}/>"Register"
+          </a>
           <a href="/people" aria-current={current("people")}><Icon name={icons.users}/>"People"</a>
         }
         <a href="/inquiries" aria-current={current("inquiries")}>

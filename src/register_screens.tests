@@ -1,0 +1,65 @@
+// What a registrar sees and does in the register.
+import test_tabs { css }
+import server/scenarios { wait }
+import ./account { joined, signed_in }
+import ./entries { enter_family }
+import ./main { play }
+
+with scenarios, test_tabs
+
+test "a registrar enters a line, and then someone above it and someone below" {
+  play(() => {
+    tab = signed_in("admin").open_tab("/register")
+    expect tab.is_visible("The register is empty")
+    tab.click("Enter a new line")
+    tab.type("First generation", "27")
+    tab.type("Name 1", "상호")
+    tab.click("Add their child")
+    tab.type("Name 2", "병철")
+    tab.type("Hanja 2", "炳哲")
+    tab.type("Year of birth 2", "1895")
+    tab.type("Book and page", "Vol. 3, p. 9")
+    tab.type("Branch that begins with the first person, if any", "Cheongju")
+    expect tab.is_visible("Generation 28: Byeong-cheol")
+    tab.click("Save the line")
+    expect tab.texts(css(".facts div"))
+      == ["Generation 28", "Branch Cheongju", "Born 1895", "Book and page Vol. 3, p. 9"]
+
+    tab.click("Enter earlier ancestors")
+    tab.type("Name 1", "규현")
+    expect tab.is_visible("Generation 26: Gyu-hyeon")
+    tab.click("Save the line")
+    tab.click("Enter descendants")
+    tab.type("Name 1", "병철")
+    tab.click("Save the line")
+    expect tab.is_visible("상호 already has a child called 병철 in the register.")
+    tab.type("Name 1", "병국")
+    tab.click("Save the line")
+    expect tab.texts(css(".ancestors li")) == ["Gyu-hyeon 규현 Gen. 26", "Sang-ho 상호 Gen. 27"]
+    expect tab.is_visible("4 people entered from the family books")
+  })
+}
+
+test "the tree opens at the person who is shown, and a search lists their namesakes" {
+  play(() => {
+    rae = signed_in("admin")
+    tab = rae.open_tab("/register/{enter_family(rae).younger}")
+    wait(1s)
+    expect tab.count(css("[role=treeitem]")) == 6  // the five in his line, and his great-uncle
+    tab.type("Find a name", "Yeong su")
+    expect tab.texts(css(".results .end")) == [
+      "Generation 30, child of Dong-su",
+      "Generation 30, child of Dong-il",
+      "Generation 30, child of Dong-su",
+    ]
+  })
+}
+
+test "an applicant isn't offered the register, and can't open it" {
+  play(() => {
+    tab = joined("ann").open_tab("/")
+    expect tab.texts(css("header nav a")) == ["My inquiries"]
+    tab.visit("/register")
+    expect not tab.has_text(css("body"), "The register") and tab.is_visible("Go to the first page")
+  })
+}
