@@ -11,6 +11,8 @@
 
 .account { color: inherit; text-decoration: none }
 .short-form { max-width: 30rem }
+.wide-form { max-width: none }
+.wide-form .columns { align-items: start }
 .prose { white-space: pre-line; overflow-wrap: anywhere }
 
 .name { display: inline-grid; overflow-wrap: anywhere }

@@ -55,6 +55,32 @@ test "the tree opens at the person who is shown, and a search lists their namesa
   })
 }
 
+test "a registrar corrects an entry, moves it and removes it" {
+  play(() => {
+    rae = signed_in("admin")
+    tab = rae.open_tab("/register/{enter_family(rae).middle}")
+    tab.click("Correct")
+    tab.type("Other names", "Young-soo")
+    tab.click("Save the entry")
+    expect tab.texts(css(".facts div")).has("Also called Young-soo")
+
+    tab.click("Move")
+    tab.type("Their parent", "병국")
+    tab.click("Byeong-guk 炳國 (Generation 28, child of Sang-ho)")
+    tab.click("Put under this parent")
+    expect tab.texts(css(".facts div"))[..2] == ["Generation 29", "Branch Andong"]
+
+    tab.click("Move")
+    tab.type("Or start a line with them, in generation", "12")
+    tab.click("Start a line")
+    expect tab.texts(css(".facts div"))[..2] == ["Generation 12", "Born 1955"]
+
+    tab.click("Remove")
+    tab.click("Remove them")
+    expect tab.address() == "/register" and tab.is_visible("9 people entered from the family books")
+  })
+}
+
 test "an applicant isn't offered the register, and can't open it" {
   play(() => {
     tab = joined("ann").open_tab("/")

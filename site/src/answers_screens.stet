@@ -18,6 +18,7 @@ view NewInquiry() at "/inquiries/new" in Shell {
     <p>"A few names are often enough. If a registrar needs one more, they'll ask you for it."</p>
   </hgroup>
   <form
+    class="wide-form"
     edits={edit @draft}
     key={1}
     on.submit={
@@ -42,6 +43,7 @@ view ChangeAnswers(id: Text) at "/inquiries/{id}/answers" in Shell {
     </p>
   </hgroup>
   <form
+    class="wide-form"
     edits={edit @draft}
     key={id}
     on.submit={

@@ -5,6 +5,7 @@ import site
 import ./layout { Layout, Shell }
 import ./account_screen
 import ./answers_screens
+import ./correction_forms
 import ./inquiry_screens
 import ./line_screens
 import ./people_screen

@@ -2,6 +2,7 @@
 import icons { Icon }
 import ../../share/hangul
 import ../../src/register { Profile, Relative }
+import ./correction_forms { EntryButtons }
 import ./parts { Name }
 import ./register_screen { RegisterLayout }
 
@@ -11,7 +12,10 @@ view PersonScreen(id: Text) at "/register/{id}" in RegisterLayout {
 
   <title>"{hangul.romanize(@details.name)} in the register"</title>
   <article class="card stack">
-    <h2 class="person-name"><Name name={@details.name} hanja={@details.hanja}/></h2>
+    <div class="row">
+      <h2 class="person-name"><Name name={@details.name} hanja={@details.hanja}/></h2>
+      <EntryButtons position={@profile.position}/>
+    </div>
     <dl class="facts">
       <Fact label="Generation" text="{@profile.position.generation}"/>
       <Fact label="Branch" text={@profile.branch}/>
@@ -21,7 +25,7 @@ view PersonScreen(id: Text) at "/register/{id}" in RegisterLayout {
     </dl>
     if not @details.note.is_blank() { <blockquote class="prose">{@details.note}</blockquote> }
   </article>
-  <div class="columns">
+  <div class="columns relatives">
     <Ancestors profile={@profile}/>
     <Children profile={@profile}/>
   </div>

@@ -13,8 +13,8 @@
     linear-gradient(transparent 50%, #c8573f 0 calc(50% + 2px), transparent 0) 0 0 / 1.6rem 20% repeat-y,
     #22335a;
 }
-.cover h1 { font-size: clamp(2rem, 4vw, 3.2rem); line-height: 1.1 }
-.cover p { font-size: 1.2rem; max-width: 28rem }
+.cover h1 { margin: 0; font-size: clamp(2rem, 4vw, 3.2rem); line-height: 1.1 }
+.cover p { margin: 0; font-size: 1.2rem; max-width: 28rem }
 .cover ol { display: grid; gap: .5rem; margin: 0; padding-inline-start: 1.3rem; color: #d5dbea }
 
 svg { width: 100%; max-width: 26rem; height: auto }
