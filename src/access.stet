@@ -48,3 +48,42 @@ pub fn Registrar.person(self, db: State, id: Str) -> Person {
   row = db.register.get(id) else fail calls.not_found("That person is no longer in the register.")
   row.read(@reader) else panic("the registrars own the whole register")
 }
+
+// An inquiry that a registrar may work on.
+pub check Case {
+  pub readonly id: Text,
+  pub readonly applicant_id: Text,
+  pub readonly inquiry: Inquiry,
+}
+
+// Returns none for the registrar's own inquiry, in which they're just an applicant.
+pub fn Registrar.open(self, id: Str, stored: Private<Inquiry>) -> Case? {
+  claim (result is none) == (stored.owner == @id)
+
+  if stored.owner == @id { return none }
+  inquiry = stored.read(private_rows.read_as(stored.owner)) else panic("that's its owner")
+  Case { id, applicant_id: stored.owner, inquiry }
+}
+
+pub fn Registrar.case(self, db: State, id: Str) -> Case {
+  stored = db.inquiries.get(id) else fail calls.not_found()
+  @open(id, stored)
+    else fail calls.forbidden("This inquiry is your own, so another registrar has to handle it.")
+}
+
+pub fn Registrar.cases(self, db: State) -> List<Case> {
+  var cases = List<Case>()
+  for row in db.inquiries.all() {
+    if @open(row.key(), row.value()) is some(case) { cases.push(case) }
+  }
+
+  cases
+}
+
+// Gives each event of a case, and whether it's hidden from the applicant.
+pub fn Case.events(self, db: State) -> List<(Event, Bool)> {
+  db.history.all().under(@id).values().map(stored => {
+    event = stored.read(private_rows.read_as(stored.owner)) else panic("that's its owner")
+    (event, stored.owner != @applicant_id)
+  })
+}

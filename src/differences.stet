@@ -3,6 +3,7 @@
 import ../share/kin { Wanted, most_forebears }
 import ./lineage { Entry }
 import ./names { Written }
+import ./person { GivenName }
 
 // A spelling that the register lacks says nothing either way.
 spec fn conflict(a: Str, b: Str) -> Bool { not a.is_empty() and not b.is_empty() and a != b }
@@ -20,12 +21,12 @@ spec fn differ_at(lines: [List<Entry>], back: Int) -> Bool {
   }
 }
 
-pub fn is_named(forebears: [Text?], back: Int) -> Bool {
+pub fn is_named(forebears: [GivenName?], back: Int) -> Bool {
   1 <= back <= forebears.size and forebears[back - 1] is not none
 }
 
 // The generations that the family hasn't named and where the lines differ, nearest first.
-pub fn further_names(lines: [List<Entry>], forebears: [Text?]) -> List<Wanted> {
+pub fn further_names(lines: [List<Entry>], forebears: [GivenName?]) -> List<Wanted> {
   claim every back in 1..=most_forebears {
     result.any(it => it.back == back)
       == ((back > forebears.size or forebears[back - 1] is none) and differ_at(lines, back))
@@ -48,7 +49,7 @@ pub fn further_names(lines: [List<Entry>], forebears: [Text?]) -> List<Wanted> {
 
 // The generations that the family has named, but where the books write that name in different
 // hanja.
-pub fn further_hanja(lines: [List<Entry>], forebears: [Text?]) -> List<Wanted> {
+pub fn further_hanja(lines: [List<Entry>], forebears: [GivenName?]) -> List<Wanted> {
   var wanted = List<Wanted>()
   for back in 1..=most_forebears {
     if is_named(forebears, back) and varies(lines, back, :hanja) {

@@ -1,6 +1,6 @@
 import ./lineage { Register, register_of }
 
-fn lines_for(register: Register, forebears: [Text?]) -> List<List<Entry>> {
+fn lines_for(register: Register, forebears: [GivenName?]) -> List<List<Entry>> {
   register.fitting_lines(register.clues(forebears)).map(id => register.line(id))
 }
 
@@ -29,7 +29,7 @@ test "the further names are the unnamed generations that differ, nearest first" 
 }
 
 test "a blank comes before the generations beyond the family's memory" {
-  forebears: List<Text?> = [none, "동수"]
+  forebears: List<GivenName?> = [none, "동수"]
   expect further_names(lines_for(cousins(), forebears), forebears) == [Wanted { back: 3 }]
 
   register = register_of([
@@ -83,7 +83,7 @@ test "a true answer keeps the family's line, and leaves as many as was foretold"
   if rows.is_empty() { return }
   register = drawn_register(rows)
   true_line = register.line("{Int(pick) % rows.size}")
-  var forebears: List<Text?> = [true_line[0].person.details.name]
+  var forebears: List<GivenName?> = [true_line[0].person.details.name]
   loop {
     lines = lines_for(register, forebears)
     wanted = further_names(lines, forebears).first() else break

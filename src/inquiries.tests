@@ -1,17 +1,12 @@
 import server/scenarios { TestClient, anonymous, kill, start }
 import ./account { joined }
+import ./lineage { forebears_in }
 import ./main { play }
 
 with scenarios
 
-// Reads names such as "영수 _ 상호", where "_" is a blank.
-pub fn remembering(remembered: Str, applicant: Str = "Grace Han") -> Answers {
-  var forebears = List<GivenName?>()
-  for name in remembered.words() {
-    forebears.push(if name == "_" { none } else { name })
-  }
-
-  Answers { applicant, forebears }
+pub fn remembering(remembered: Str) -> Answers {
+  Answers { applicant: "Grace Han", forebears: forebears_in(remembered) }
 }
 
 pub fn inquire(applicant: TestClient, remembered: Str) -> Text {

@@ -1,7 +1,7 @@
 // Finding the lines of descent that fit what a family remembers. Generations are counted `back`
 // from the applicant, so 1 is their parent, and a line is known by the id of that parent.
 import ./names
-import ./person { Person }
+import ./person { GivenName, Person }
 
 // A person, with the keys of their names worked out once.
 pub data Entry { id: Text, person: Person, spellings: List<Text>, written: names.Written }
@@ -29,7 +29,7 @@ pub fn Clue.fits(self, entry: Entry) -> Bool {
 // The whole register, by id, and the ways of writing the surname that its people share.
 pub data Register { entries: Map<Text, Entry>, surnames: List<Text> = [] }
 
-pub fn Register.clues(self, forebears: [Text?]) -> List<Clue> {
+pub fn Register.clues(self, forebears: [GivenName?]) -> List<Clue> {
   claim result.size == forebears.size
   claim every i in 0..forebears.size { (result[i] is :blank) == (forebears[i] is none) }
 

@@ -15,9 +15,14 @@ pub fn register_of(rows: [(Str, Str, Str)]) -> Register {
   Register { entries }
 }
 
-// "_" is a blank.
-pub fn clues_in(register: Register, remembered: Str) -> List<Clue> {
-  register.clues(remembered.words().list().map(it => if it == "_" { none } else { some(Text(it)) }))
+// Reads names such as "영수 _ 상호", where "_" is a blank.
+pub fn forebears_in(remembered: Str) -> List<GivenName?> {
+  var forebears = List<GivenName?>()
+  for name in remembered.words() {
+    forebears.push(if name == "_" { none } else { name })
+  }
+
+  forebears
 }
 
 // Three men are called Yeong-su. One is Sang-ho's son, and two are his grandsons.
@@ -35,7 +40,7 @@ fn cousins() -> Register {
 
 fn found(remembered: Str) -> List<Text> {
   register = cousins()
-  register.fitting_lines(clues_in(register, remembered))
+  register.fitting_lines(register.clues(forebears_in(remembered)))
 }
 
 test "every line that fits is found" {

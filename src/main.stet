@@ -21,6 +21,8 @@ import ./state { database }
 claim never uses private_rows.read_as except [
   access.own,
   access.registrar,
+  access.Registrar.open,
+  access.Case.events,
   state.State.rules,
   state.State.invariants,
 ]

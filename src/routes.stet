@@ -4,6 +4,7 @@ import server/http
 import ./account
 import ./account_mail
 import ./corrections
+import ./desk
 import ./entries
 import ./inquiries
 import ./people
@@ -22,6 +23,7 @@ pub fn config() -> http.Config {
 pub fn add(edit router: backend.Router) {
   account.add_routes(edit router)
   corrections.add_routes(edit router)
+  desk.add_routes(edit router)
   entries.add_routes(edit router)
   inquiries.add_routes(edit router)
   people.add_routes(edit router)

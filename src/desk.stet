@@ -1,0 +1,79 @@
+// What registrars see of the inquiries.
+import fields
+import server/backend { Staff }
+import ./access { Case }
+import ./account
+import ./comparison { Comparison }
+import ./history { ShownEvent }
+import ./inquiry { Answers, Stage, recite }
+import ./lineage { Register }
+import ./state { State }
+
+pub type Tray = to_review | closed
+
+// Where an inquiry stands, from the registrars' side.
+pub table Standing | label: Str          | tray: Tray {
+  one_line         | "One line fits"     | :to_review
+  several_lines    | "Several lines fit" | :to_review
+  no_line          | "No line fits"      | :to_review
+  withdrawn        | "Withdrawn"         | :closed
+}
+
+fn standing(register: Register, case: Case) -> Standing {
+  match case.inquiry.stage {
+    :withdrawn => :withdrawn
+    :open => match register.fitting_lines(register.clues(case.inquiry.answers.forebears)).size {
+      0 => :no_line
+      1 => :one_line
+      else => :several_lines
+    }
+  }
+}
+
+pub data Summary {
+  id: Text,
+  applicant: Text,
+  remembered: Text,
+  hometown: Text,
+  standing: Standing,
+  changed_at: Moment,
+}
+
+pub Summary is fields.Fields
+
+export query list(staff: Staff, db: State) -> List<Summary> {
+  registrar = access.registrar(staff)
+  register = registrar.register(db)
+  registrar.cases(db).map(case => Summary {
+    id: case.id,
+    applicant: case.inquiry.answers.applicant,
+    remembered: recite(case.inquiry.answers.forebears),
+    hometown: case.inquiry.answers.hometown,
+    standing: standing(register, case),
+    changed_at: case.inquiry.changed_at,
+  })
+}
+
+pub data Review {
+  sender: Text,
+  sent_at: Moment,
+  answers: Answers,
+  stage: Stage,
+  standing: Standing,
+  comparison: Comparison,
+  events: List<ShownEvent>,
+}
+
+export query review(staff: Staff, db: State, id: Text, page: Int = 1) -> Review {
+  registrar = access.registrar(staff)
+  (case, register) = (registrar.case(db, id), registrar.register(db))
+  Review {
+    sender: account.name_of(db, case.applicant_id),
+    sent_at: case.inquiry.sent_at,
+    answers: case.inquiry.answers,
+    stage: case.inquiry.stage,
+    standing: standing(register, case),
+    comparison: comparison.compare(register, case.inquiry, page),
+    events: case.events(db).map(((event, is_private)) => history.shown(db, event, is_private)),
+  }
+}

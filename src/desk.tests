@@ -1,0 +1,37 @@
+import calls { Edit }
+import server/scenarios { TestClient }
+import ./account { joined, signed_in }
+import ./entries { enter_family }
+import ./inquiries { inquire }
+import ./main { play }
+import ./people { invited }
+import ./corrections
+
+with scenarios
+
+pub fn reviewed(registrar: TestClient, id: Str) -> Review { registrar.send(Server.desk.review(id)) }
+
+test "the desk says how many lines fit, and follows the register and the surname" {
+  play(() => {
+    (rae, ann) = (signed_in("admin"), joined("ann"))
+    for remembered in ["영수", "영수 동일", "한영수 한동일"] { _ = inquire(ann, remembered) }
+    expect rae.send(Server.desk.list()).all(it => it.standing is :no_line)
+
+    _ = enter_family(rae)
+    expect rae.send(Server.desk.list()).map(it => it.standing)
+      == [:several_lines, :one_line, :no_line]
+    _ = rae.send(Server.corrections.set_surnames(Edit.of("", "한, Han")))
+    expect rae.send(Server.desk.list())[2].standing is :one_line
+  })
+}
+
+test "nobody is shown the lines for their own inquiry, even a registrar" {
+  play(() => {
+    (rae, (sun, _), ann) = (signed_in("admin"), invited("sun", :registrar), joined("ann"))
+    (suns, anns) = (inquire(sun, "영수"), inquire(ann, "영수"))
+    expect reviewed(ann, anns) fails e and e.kind is :forbidden
+    expect reviewed(sun, suns) fails e and e.message.contains("This inquiry is your own")
+    expect sun.send(Server.desk.list()).map(it => it.id) == [anns]
+    expect reviewed(rae, suns).sender == "sun"
+  })
+}
