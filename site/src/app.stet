@@ -2,22 +2,29 @@
 import calls { CallError }
 import router
 import site
+import ../../src/account
 import ./layout { Layout, Shell }
 import ./account_screen
 import ./answers_screens
 import ./correction_forms
+import ./desk_screen
 import ./inquiry_screens
 import ./line_screens
 import ./people_screen
 import ./person_screen
 import ./register_screen
 import ./reset_screens
+import ./review_screen
 import ./welcome { Welcome }
 
 const config = site.Config {}
 
 view Home() at "/" in Shell {
-  task move_on { router.replace("/inquiries") }
+  live is_registrar = await Server.account.is_registrar()
+
+  task move_on {
+    router.replace(if @is_registrar { "/desk" } else { "/inquiries" })
+  }
 }
 
 // This takes a screen's place if there's no such address, or if a query that the screen awaits is

@@ -36,6 +36,7 @@ pub view Shell(children: view()) in Layout {
       <a class="brand" href="/"><Icon name={icons.network}/>"Finding Our Branch"</a>
       <nav>
         if @is_registrar {
+          <a href="/desk" aria-current={current("desk")}><Icon name={icons.inbox}/>"Desk"</a>
           <a href="/register" aria-current={current("register")}>
             <Icon name={icons.book_open}/>"Register"
           </a>
