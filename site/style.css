@@ -22,6 +22,7 @@
 .inquiry-card { color: inherit; text-decoration: none }
 .inquiry-card:hover { border-color: var(--ring) }
 .notice { --gap: .5rem; border-inline-start: 4px solid var(--primary) }
+.notice.asking { border-inline-start-color: var(--warning-mark) }
 
 /* What a family remembers, as a row of boxes */
 .remembered { display: flex; flex-wrap: wrap; gap: .5rem; margin: 0; padding: 0; list-style: none }

@@ -2,7 +2,7 @@ import server/access_test { Customer }
 import server/scenarios { anonymous }
 import server/two_worlds
 import ./account { joined, signed_in }
-import ./desk { reviewed }
+import ./decisions { ask_for, version }
 import ./entries { line_of, profile_of }
 import ./inquiries { inquire }
 import ./main { play }
@@ -48,13 +48,17 @@ fn set_up_users(name: Str) -> Customer {
     (invited("clerk-{name}", :registrar), invited("left-{name}", :registrar))
   someone = admin.send(Server.entries.start_line(20, line_of("상호 동수")))
   _ = profile_of(admin, someone)
-  _ = reviewed(admin, inquire(user, "동수"))
+  id = inquire(user, "동수")
+  ask_for(admin, id, 3)
+  user.send(Server.inquiries.cannot_say(version(user, id)))
+  ask_for(admin, id, 2)
+  user.send(Server.inquiries.reply(version(user, id), "상호"))
   Customer {
     people: [user],
     staff: [copy admin, copy clerk],  // They may see every user's data.
     staff_only: [
-      "/_calls/people/*", "/_calls/corrections/*", "/_calls/desk/*", "/_calls/entries/*",
-      "/_calls/register/*",
+      "/_calls/people/*", "/_calls/corrections/*", "/_calls/decisions/*", "/_calls/desk/*",
+      "/_calls/entries/*", "/_calls/register/*",
     ],
     refused: [(signed_out, "/_calls/account/my_name"), (clerk, only_for_admins)],
     leavers: [(leaver, admin.new_call(Server.people.set_disabled(leaver_id, true)))],

@@ -20,8 +20,9 @@ pub data Comparison {
   lines: List<Line>,          // those on this page
   depth: Int,                 // how many generations are worth showing
   differences: List<Wanted>,  // the best to ask for first
-  suggestion: Suggestion?,
-  namesakes: List<Int>,  // how many people in the register fit each of the answers by itself
+  forgotten: List<Wanted>,    // those of them that the family doesn't know
+  suggestion: Suggestion?,    // the first of the rest
+  namesakes: List<Int>,       // how many people in the register fit each of the answers by itself
 }
 
 const lines_per_page = 4
@@ -33,10 +34,12 @@ pub fn compare(register: Register, inquiry: Inquiry, wanted_page: Int) -> Compar
   lines = ids.map(id => register.line(id, most: most_forebears))
 
   found = differences.further_names(lines, forebears) + differences.further_hanja(lines, forebears)
-  suggestion = found.first().map(wanted => suggest(lines, wanted))
+  suggestion = found
+    .first_where(wanted => not inquiry.has_forgotten(wanted))
+    .map(wanted => suggest(lines, wanted))
 
   // One generation more than is at issue shows whether the lines meet there.
-  at_issue = max(forebears.size, suggestion?.wanted.back else 0)
+  at_issue = max(forebears.size, (suggestion?.wanted.back else found.first()?.back) else 0)
   longest = lines.map(line => line.size).max() else 0
   depth = max(forebears.size, min(at_issue + 1, longest))
 
@@ -50,6 +53,7 @@ pub fn compare(register: Register, inquiry: Inquiry, wanted_page: Int) -> Compar
     lines: on_page.map(position => shown_line(register, ids[position], position + 1, depth)),
     depth,
     differences: found,
+    forgotten: found.filter(wanted => inquiry.has_forgotten(wanted)),
     suggestion,
     namesakes: clues.map(clue => register.entries.count((_, entry) => clue.fits(entry))),
   }

@@ -1,28 +1,35 @@
 // What registrars see of the inquiries.
 import fields
 import server/backend { Staff }
+import ../share/stage { Stage }
 import ./access { Case }
 import ./account
 import ./comparison { Comparison }
 import ./history { ShownEvent }
-import ./inquiry { Answers, Stage, recite }
+import ./inquiry { Answers, recite }
 import ./lineage { Register }
 import ./state { State }
 
-pub type Tray = to_review | closed
+pub type Tray = to_review | waiting | closed
 
 // Where an inquiry stands, from the registrars' side.
 pub table Standing | label: Str          | tray: Tray {
   one_line         | "One line fits"     | :to_review
   several_lines    | "Several lines fit" | :to_review
   no_line          | "No line fits"      | :to_review
+  asked            | "Question sent"     | :waiting
   withdrawn        | "Withdrawn"         | :closed
+}
+
+pub fn lines_for(register: Register, case: Case) -> List<Text> {
+  register.fitting_lines(register.clues(case.inquiry.answers.forebears))
 }
 
 fn standing(register: Register, case: Case) -> Standing {
   match case.inquiry.stage {
+    :asked(_) => :asked
     :withdrawn => :withdrawn
-    :open => match register.fitting_lines(register.clues(case.inquiry.answers.forebears)).size {
+    :open => match lines_for(register, case).size {
       0 => :no_line
       1 => :one_line
       else => :several_lines
@@ -54,7 +61,15 @@ export query list(staff: Staff, db: State) -> List<Summary> {
   })
 }
 
+// What a registrar's decision rests on. It's refused if any of this has changed since they saw it.
+pub data Basis { id: Text, revision: Int, line_count: Int }
+
+pub fn Basis.new(register: Register, case: Case) -> Basis {
+  Basis { id: case.id, revision: case.inquiry.revision, line_count: lines_for(register, case).size }
+}
+
 pub data Review {
+  basis: Basis,
   sender: Text,
   sent_at: Moment,
   answers: Answers,
@@ -68,6 +83,7 @@ export query review(staff: Staff, db: State, id: Text, page: Int = 1) -> Review 
   registrar = access.registrar(staff)
   (case, register) = (registrar.case(db, id), registrar.register(db))
   Review {
+    basis: Basis(register, case),
     sender: account.name_of(db, case.applicant_id),
     sent_at: case.inquiry.sent_at,
     answers: case.inquiry.answers,

@@ -3,6 +3,7 @@ import calls { Seen }
 import test_tabs { BrowserTab, css }
 import server/scenarios { becomes_true, wait }
 import ./account { joined, signed_in }
+import ./decisions { Scene, scene }
 import ./entries { add_below, enter_family, line_of }
 import ./inquiries { change_names, inquire, own }
 import ./main { play }
@@ -86,5 +87,32 @@ test "when no line fits, the desk says which name the register lacks" {
     ]
     tab.click("영수")
     expect tab.is_visible("3 people found")
+  })
+}
+
+test "a registrar asks for the suggested names until the family's reply settles it" {
+  play(() => {
+    Scene { rae, ann, id, .. } = scene("영수")
+    (desk, home) = (rae.open_tab("/desk/{id}"), ann.open_tab("/inquiries/{id}"))
+    desk.click("Ask for that name")
+    desk.type("A message, if you like", "An aunt may know.")
+    desk.click("Send the question")
+    expect becomes_true(15s, () => home.is_visible("Can you find out your grandparent's name?"))
+    expect home.is_visible("An aunt may know.") and desk.is_visible("Question sent")
+    home.click("We don't know")
+
+    expect becomes_true(15s, () => desk.is_visible("Several lines fit"))
+    expect desk.is_visible("3 lines fit. Ask for the great-grandparent's name.")
+    expect desk.has_text(css(".advice"), "also differ in the grandparent's name, which the family")
+    desk.click("Ask for that name")
+    desk.click("Send the question")
+    expect becomes_true(
+      15s,
+      () => home.is_visible("Can you find out your great-grandparent's name?"),
+    )
+    home.type("Their name", "Byeong-guk")
+    home.click("Send the name")
+    expect becomes_true(15s, () => desk.is_visible("One line fits."))
+    expect column(desk, 1) == ["Yeong-su", "Dong-su", "Byeong-guk", "Sang-ho"]
   })
 }

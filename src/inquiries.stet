@@ -4,9 +4,11 @@ import calls { Edit, Seen }
 import unicode
 import server/backend { Tx, User }
 import server/private_rows { Private }
+import ../share/kin { Wanted }
+import ../share/stage { Stage }
 import ./access
 import ./history { ShownEvent }
-import ./inquiry { Answers, Inquiry, Stage, recite }
+import ./inquiry { Answers, Inquiry, recite }
 import ./names
 import ./person { GivenName }
 import ./state { State }
@@ -62,19 +64,61 @@ export mutation change(
   answers = tidied(typed.over(saved.answers))
   if answers == saved.answers { return answers }
 
-  db.save_inquiry(id, user.id, Inquiry { ..saved.revised(tx.now), answers, stage: :open })
+  db.save_inquiry(id, user.id, saved.with_answers(answers, tx.now))
   history.record(edit db, edit tx, id, user.id, "Changed the answers", recite(answers.forebears))
   answers
 }
 
+// Puts the name that a registrar asked for in its place among the answers.
+export mutation reply(
+  user: User,
+  edit db: State,
+  edit tx: Tx,
+  seen: Seen<Version>,
+  name: GivenName,
+) {
+  (id, saved) = (seen.value.id, inquiry_as_seen(db, user, seen))
+  wanted = wanted_in(saved)
+  if as_name(name) is none {
+    fail calls.invalid("Enter the name, or say that you don't know it.", field: "name")
+  }
+
+  var typed = copy saved.answers
+  while typed.forebears.size < wanted.back { typed.forebears.push(none) }
+  typed.forebears[wanted.back - 1] = name
+  db.save_inquiry(id, user.id, Inquiry {
+    ..saved.with_answers(tidied(typed), tx.now),
+    stage: :open,
+  })
+
+  history.record(edit db, edit tx, id, user.id, "Gave the {wanted.words()}", name)
+}
+
+export mutation cannot_say(user: User, edit db: State, edit tx: Tx, seen: Seen<Version>) {
+  (id, saved) = (seen.value.id, inquiry_as_seen(db, user, seen))
+  wanted = wanted_in(saved)
+  forgotten = saved.forgotten.filter(it => it != wanted) + [wanted]
+  db.save_inquiry(id, user.id, Inquiry { ..saved.revised(tx.now), stage: :open, forgotten })
+  history.record(edit db, edit tx, id, user.id, "Didn't know the {wanted.words()}")
+}
+
 export mutation withdraw(user: User, edit db: State, edit tx: Tx, seen: Seen<Version>) {
-  id = seen.value.id
-  saved = access.own_inquiry(db, user, id)
-  seen.check_unchanged(Version { id, revision: saved.revision })
-  if saved.stage is not :open { fail calls.invalid("This inquiry is already closed.") }
+  (id, saved) = (seen.value.id, inquiry_as_seen(db, user, seen))
+  if saved.stage.is_closed() { fail calls.invalid("This inquiry is already closed.") }
 
   db.save_inquiry(id, user.id, Inquiry { ..saved.revised(tx.now), stage: :withdrawn })
   history.record(edit db, edit tx, id, user.id, "Withdrew the inquiry")
+}
+
+fn inquiry_as_seen(db: State, user: User, seen: Seen<Version>) -> Inquiry {
+  saved = access.own_inquiry(db, user, seen.value.id)
+  seen.check_unchanged(Version { id: seen.value.id, revision: saved.revision })
+  saved
+}
+
+fn wanted_in(saved: Inquiry) -> Wanted {
+  :asked(question) = saved.stage else fail calls.invalid("There's no question waiting for you.")
+  question.wanted
 }
 
 // A mark such as "?" is a blank too. Blanks after the oldest name say nothing, so they're dropped.

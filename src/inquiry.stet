@@ -1,6 +1,7 @@
 // An inquiry as it's saved. Its applicant may read all of this, so whatever is only for registrars
 // goes in another table.
 import ../share/kin { Wanted, most_forebears }
+import ../share/stage { Stage }
 import ./person { GivenName, LongText, ShortText }
 import ./state { UserName }
 
@@ -15,12 +16,11 @@ pub data Answers {
   story: LongText = "",
 }
 
-pub type Stage = open | withdrawn
-
 // `revision` goes up with each change, so that nobody acts on an inquiry that they haven't seen.
 pub data Inquiry {
   answers: Answers,
   stage: Stage = :open,
+  forgotten: List<Wanted> = [],  // what the family was asked for, and didn't know
   sent_at: Moment,
   changed_at: Moment,
   revision: Int = 1,
@@ -29,6 +29,23 @@ pub data Inquiry {
 pub fn Inquiry.revised(self, now: Moment) -> Inquiry {
   Inquiry { ..self, changed_at: now, revision: @revision + 1 }
 }
+
+// A question stands until the names change. Any change opens a closed inquiry again.
+pub fn Inquiry.with_answers(self, answers: Answers, now: Moment) -> Inquiry {
+  require answers.forebears.last() is some(some(_))
+
+  (was, names) = (@answers.forebears, answers.forebears)
+  stage = if @stage is :asked(_) and names == was { @stage } else { :open }
+  forgotten = @forgotten.filter(it => name_at(names, it.back) == name_at(was, it.back))
+  Inquiry { ..@revised(now), answers, stage, forgotten }
+}
+
+// A family that doesn't know a name doesn't know its hanja either.
+pub fn Inquiry.has_forgotten(self, wanted: Wanted) -> Bool {
+  @forgotten.any(it => it.back == wanted.back and (wanted.in_hanja or not it.in_hanja))
+}
+
+fn name_at(forebears: [GivenName?], back: Int) -> GivenName? { forebears.get(back - 1) else none }
 
 // A line in an inquiry's history.
 pub data Event { at: Moment, author_id: Text, summary: Text, detail: Text = "" }

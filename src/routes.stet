@@ -4,6 +4,7 @@ import server/http
 import ./account
 import ./account_mail
 import ./corrections
+import ./decisions
 import ./desk
 import ./entries
 import ./inquiries
@@ -23,6 +24,7 @@ pub fn config() -> http.Config {
 pub fn add(edit router: backend.Router) {
   account.add_routes(edit router)
   corrections.add_routes(edit router)
+  decisions.add_routes(edit router)
   desk.add_routes(edit router)
   entries.add_routes(edit router)
   inquiries.add_routes(edit router)

@@ -22,6 +22,11 @@ pub view Advice(answers: Forebears, comparison: Comparison, children: view()) {
         "Enter earlier generations from the books, or go by other evidence, such as years of birth."
       </p>
     }
+    if not comparison.forgotten.is_empty() {
+      <p class="muted">
+        "They also differ in the {comparison.forgotten.map(it => it.words()).join(" and the ")}, which the family doesn't know."
+      </p>
+    }
     children()
   </div>
 }

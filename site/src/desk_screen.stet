@@ -7,11 +7,13 @@ import ./layout { Shell }
 
 table title(tray: Tray) -> Str {
   :to_review => "To review"
+  :waiting   => "Waiting for the family"
   :closed    => "Closed"
 }
 
 table when_empty(tray: Tray) -> Str {
   :to_review => "No inquiry is waiting for a registrar."
+  :waiting   => "No question is waiting for an answer."
   :closed    => "No inquiry has been closed yet."
 }
 

@@ -3,9 +3,10 @@ import calls
 import icons { Icon }
 import locale
 import widgets/dialog
-import ../../src/inquiries { OwnInquiry }
-import ../../src/inquiry { Stage }
-import ./layout { Shell }
+import ../../share/kin
+import ../../share/stage { Question, Stage }
+import ../../src/inquiries { OwnInquiry, Version }
+import ./layout { Field, Shell }
 import ./parts { History, Remembered }
 
 view MyInquiries() at "/inquiries" in Shell {
@@ -47,6 +48,7 @@ view MyInquiries() at "/inquiries" in Shell {
 view StageBadge(stage: Stage) {
   match stage {
     :open => <span class="badge primary">"With the registrars"</span>
+    :asked(_) => <span class="badge warning">"A question for you"</span>
     :withdrawn => <span class="badge">"Withdrawn"</span>
   }
 }
@@ -75,10 +77,40 @@ view Progress(own: OwnInquiry) {
     :open => <Notice title="The registrars are looking for your line">
       "They compare your names with the family books. If they need one more name, the question will appear here."
     </Notice>
+    :asked(question) => <QuestionForm
+      key={question.wanted.back}
+      question={question}
+      version={own.version}
+    />
     :withdrawn => <Notice title="You withdrew this inquiry">
       "If you change your answers, it goes back to the registrars."
     </Notice>
   }
+}
+
+view QuestionForm(question: Question, version: Version) {
+  live decision = calls.deciding_on(version)
+  live back = question.wanted.back
+
+  <form
+    class="card notice asking wide-form"
+    on.submit={await Server.inquiries.reply(@decision.seen, form)}
+  >
+    <h2>"Can you find out your {question.wanted.words()}?"</h2>
+    <p class="muted">
+      "That's {@back.with_noun("generation", "generations")} above you, or your {kin.korean_term(@back)}. A family relations certificate, a gravestone or an older relative may have it. Please don't guess."
+    </p>
+    if not question.message.is_blank() { <blockquote class="prose">{question.message}</blockquote> }
+    <div class="short-form">
+      <Field label="Their name" name="name" required autocomplete="off"/>
+    </div>
+    <div class="row">
+      <button class="primary">"Send the name"</button>
+      <button type="button" on.click={await Server.inquiries.cannot_say(@decision.seen)}>
+        "We don't know"
+      </button>
+    </div>
+  </form>
 }
 
 view Notice(title: Str, children: view()) {
@@ -104,7 +136,7 @@ view OwnAnswers(own: OwnInquiry) {
     <parts.Background answers={own.answers}/>
     <div class="row">
       <a class="button" href="/inquiries/{own.version.id}/answers">"Change the answers"</a>
-      if own.stage is :open {
+      if not own.stage.is_closed() {
         <button class="ghost" on.click={await withdraw()}>"Withdraw"</button>
       }
     </div>

@@ -4,6 +4,7 @@ import extra/data_table/pagination { Pagination }
 import ../../src/desk
 import ./advice { Advice }
 import ./board { Board }
+import ./decision_forms { AskButton }
 import ./desk_screen { StandingBadge }
 import ./layout { Shell }
 import ./parts { Background, History, Remembered }
@@ -21,8 +22,15 @@ view ReviewScreen(id: Text, edit page: Int = 1) at "/desk/{id}" in Shell {
     </hgroup>
     <StandingBadge standing={@review.standing}/>
   </header>
-  if @review.stage is :open {
-    <Advice answers={@answers.forebears} comparison={@comparison}/>
+  if @review.stage is :asked(question) {
+    <p class="alert" role="status">
+      "The family has been asked for the {question.wanted.words()}, and hasn't replied yet."
+    </p>
+  }
+  if not @review.stage.is_closed() {
+    <Advice answers={@answers.forebears} comparison={@comparison}>
+      <div class="row"><AskButton review={@review}/></div>
+    </Advice>
   }
   if @comparison.line_count == 0 {
     <Remembered forebears={@answers.forebears}/>

@@ -1,0 +1,98 @@
+import calls { Edit }
+import server/scenarios { TestClient }
+import ./account { joined, signed_in }
+import ./desk { reviewed }
+import ./entries { Family, enter_family }
+import ./inquiries { Version, change_names, inquire, own }
+import ./inquiry { Answers }
+import ./main { play }
+
+with scenarios
+
+// Rae is a registrar, who has entered the family. Ann has sent the inquiry `id`.
+pub data Scene { rae: TestClient, ann: TestClient, family: Family, id: Text }
+
+pub fn scene(remembered: Str) -> Scene {
+  (rae, ann) = (signed_in("admin"), joined("ann"))
+  Scene { family: enter_family(rae), id: inquire(ann, remembered), rae, ann }
+}
+
+pub fn basis(registrar: TestClient, id: Str) -> Seen<Basis> {
+  Seen.of(reviewed(registrar, id).basis)
+}
+
+pub fn version(applicant: TestClient, id: Str) -> Seen<Version> {
+  Seen.of(own(applicant, id).version)
+}
+
+pub fn ask_for(
+  registrar: TestClient,
+  id: Str,
+  back: Back,
+  in_hanja: Bool = false,
+  message: Str = "",
+) {
+  registrar.send(Server.decisions.ask(basis(registrar, id), back, in_hanja, message))
+}
+
+test "a reply goes in the generation that was asked about, with blanks up to it" {
+  play(() => {
+    Scene { rae, ann, id, .. } = scene("영수")
+    ask_for(rae, id, 3)
+    expect reviewed(rae, id).standing is :asked
+    expect ann.send(Server.inquiries.reply(version(ann, id), "?")) fails e and e.kind is :invalid
+    ann.send(Server.inquiries.reply(version(ann, id), " 병국 "))
+    expect own(ann, id).answers.forebears == ["영수", none, "병국"]
+    expect reviewed(rae, id).standing is :one_line
+    expect ann.send(Server.inquiries.reply(version(ann, id), "병철")) fails e
+      and e.message == "There's no question waiting for you."
+  })
+}
+
+test "when the family doesn't know a name, the desk goes on to the next that would help" {
+  play(() => {
+    Scene { rae, ann, id, .. } = scene("영수 동수")
+    for wanted in [Wanted { back: 3 }, Wanted { back: 2, in_hanja: true }] {
+      expect reviewed(rae, id).comparison.suggestion?.wanted == wanted
+      ask_for(rae, id, wanted.back, in_hanja: wanted.in_hanja)
+      ann.send(Server.inquiries.cannot_say(version(ann, id)))
+    }
+
+    expect reviewed(rae, id).comparison.suggestion is none
+    change_names(ann, id, "영수")
+    expect reviewed(rae, id).comparison.suggestion?.wanted == Wanted { back: 2 }
+  })
+}
+
+test "a reply to a question that has been replaced is refused" {
+  play(() => {
+    Scene { rae, ann, id, .. } = scene("영수")
+    ask_for(rae, id, 2)
+    seen = version(ann, id)
+    ask_for(rae, id, 3)
+    expect ann.send(Server.inquiries.reply(seen, "동수")) fails e and e.code == "changed_elsewhere"
+  })
+}
+
+test "a question stands until the names change" {
+  play(() => {
+    Scene { rae, ann, id, .. } = scene("영수")
+    ask_for(rae, id, 2)
+    was = own(ann, id).answers
+    _ = ann.send(Server.inquiries.change(id, Edit.of(was, Answers { ..was, hometown: "Andong" })))
+    expect own(ann, id).stage is :asked(_)
+    change_names(ann, id, "영수 _ 병국")
+    expect own(ann, id).stage is :open
+  })
+}
+
+test "only a registrar asks, and only about an open inquiry that they've seen as it is" {
+  play(() => {
+    Scene { rae, ann, id, .. } = scene("영수")
+    asking = Server.decisions.ask(basis(rae, id), 2, false, "")
+    expect ann.send(asking) fails e and e.kind is :forbidden
+    ann.send(Server.inquiries.withdraw(version(ann, id)))
+    expect rae.send(asking) fails e and e.code == "changed_elsewhere"
+    expect ask_for(rae, id, 2) fails e and e.message == "This inquiry is closed."
+  })
+}
