@@ -3,6 +3,17 @@ import ./kin { Wanted }
 
 pub data Question { wanted: Wanted, message: Text = "" }
 
+pub data Ancestor { name: Text, hanja: Text, born: Int?, generation: Int }
+
+// Where an applicant belongs. `generation` is their own, and `line` begins with their parent.
+pub data Placement {
+  parent_id: Text,
+  generation: Int,
+  branch: Text,
+  source: Text,
+  line: List<Ancestor>,
+}
+
 pub type Stage = open | asked(Question) | withdrawn
 
 pub fn Stage.is_closed(self) -> Bool { self is not (:open | :asked(_)) }

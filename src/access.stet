@@ -1,9 +1,9 @@
 // Who may see what. The tables are private, so queries and mutations have to get their rows from
 // these functions.
 import calls
-import server/backend { Staff, User }
+import server/backend { Staff, Tx, User }
 import server/private_rows { Private, Reader }
-import ./inquiry { Event, Inquiry }
+import ./inquiry { Event, Inquiry, Proposal }
 import ./lineage { Register }
 import ./person { Person }
 import ./state { State, registrars }
@@ -42,7 +42,14 @@ pub fn registrar(staff: Staff) -> Registrar {
   Registrar { id: staff.id, reader: private_rows.read_as(registrars) }
 }
 
-pub fn Registrar.register(self, db: State) -> Register { db.read_register(@reader) }
+// The same, by the id that `State.rules` judges the change by.
+pub fn acting_registrar(staff: Staff, tx: Tx) -> Registrar {
+  Registrar { id: tx.user_id, reader: registrar(staff).reader }
+}
+
+pub fn Registrar.register(self, db: State) -> Register {
+  state.read_register(db.register, db.surnames, @reader)
+}
 
 pub fn Registrar.person(self, db: State, id: Str) -> Person {
   row = db.register.get(id) else fail calls.not_found("That person is no longer in the register.")
@@ -78,6 +85,11 @@ pub fn Registrar.cases(self, db: State) -> List<Case> {
   }
 
   cases
+}
+
+pub fn Registrar.proposal(self, db: State, case: Case) -> Proposal? {
+  stored = try db.proposals.get(case.id)
+  stored.read(@reader)
 }
 
 // Gives each event of a case, and whether it's hidden from the applicant.

@@ -7,6 +7,7 @@ import ./entries { line_of, profile_of }
 import ./inquiries { inquire }
 import ./main { play }
 import ./people { invited }
+import ./proposals { propose_line }
 
 // This fails if an applicant can see or change what's another's, or use what's only for registrars.
 // It finds each export by itself.
@@ -53,6 +54,7 @@ fn set_up_users(name: Str) -> Customer {
   user.send(Server.inquiries.cannot_say(version(user, id)))
   ask_for(admin, id, 2)
   user.send(Server.inquiries.reply(version(user, id), "상호"))
+  propose_line(admin, id, someone, reason: "The years agree.")
   Customer {
     people: [user],
     staff: [copy admin, copy clerk],  // They may see every user's data.

@@ -1,19 +1,21 @@
 // What registrars see of the inquiries.
 import fields
 import server/backend { Staff }
-import ../share/stage { Stage }
+import ../share/stage { Placement, Stage }
 import ./access { Case }
 import ./account
 import ./comparison { Comparison }
 import ./history { ShownEvent }
-import ./inquiry { Answers, recite }
+import ./inquiry { Answers, Proposal, recite }
 import ./lineage { Register }
+import ./placement
 import ./state { State }
 
 pub type Tray = to_review | waiting | closed
 
 // Where an inquiry stands, from the registrars' side.
 pub table Standing | label: Str          | tray: Tray {
+  proposed         | "Ready to confirm"  | :to_review
   one_line         | "One line fits"     | :to_review
   several_lines    | "Several lines fit" | :to_review
   no_line          | "No line fits"      | :to_review
@@ -25,10 +27,11 @@ pub fn lines_for(register: Register, case: Case) -> List<Text> {
   register.fitting_lines(register.clues(case.inquiry.answers.forebears))
 }
 
-fn standing(register: Register, case: Case) -> Standing {
+fn standing(register: Register, case: Case, is_proposed: Bool) -> Standing {
   match case.inquiry.stage {
     :asked(_) => :asked
     :withdrawn => :withdrawn
+    :open if is_proposed => :proposed
     :open => match lines_for(register, case).size {
       0 => :no_line
       1 => :one_line
@@ -56,16 +59,27 @@ export query list(staff: Staff, db: State) -> List<Summary> {
     applicant: case.inquiry.answers.applicant,
     remembered: recite(case.inquiry.answers.forebears),
     hometown: case.inquiry.answers.hometown,
-    standing: standing(register, case),
+    standing: standing(register, case, db.proposals.has(case.id)),
     changed_at: case.inquiry.changed_at,
   })
 }
 
-// What a registrar's decision rests on. It's refused if any of this has changed since they saw it.
-pub data Basis { id: Text, revision: Int, line_count: Int }
+// The placement that confirming would save.
+pub data Pending { placement: Placement, reason: Text }
 
-pub fn Basis.new(register: Register, case: Case) -> Basis {
-  Basis { id: case.id, revision: case.inquiry.revision, line_count: lines_for(register, case).size }
+// What a registrar's decision rests on. It's refused if any of this has changed since they saw it.
+pub data Basis { id: Text, revision: Int, line_count: Int, pending: Pending? }
+
+pub fn Basis.new(register: Register, case: Case, proposal: Proposal?) -> Basis {
+  Basis {
+    id: case.id,
+    revision: case.inquiry.revision,
+    line_count: lines_for(register, case).size,
+    pending: proposal.map(it => Pending {
+      placement: placement.under(register, it.parent_id),
+      reason: it.reason,
+    }),
+  }
 }
 
 pub data Review {
@@ -83,12 +97,12 @@ export query review(staff: Staff, db: State, id: Text, page: Int = 1) -> Review 
   registrar = access.registrar(staff)
   (case, register) = (registrar.case(db, id), registrar.register(db))
   Review {
-    basis: Basis(register, case),
+    basis: Basis(register, case, registrar.proposal(db, case)),
     sender: account.name_of(db, case.applicant_id),
     sent_at: case.inquiry.sent_at,
     answers: case.inquiry.answers,
     stage: case.inquiry.stage,
-    standing: standing(register, case),
+    standing: standing(register, case, db.proposals.has(case.id)),
     comparison: comparison.compare(register, case.inquiry, page),
     events: case.events(db).map(((event, is_private)) => history.shown(db, event, is_private)),
   }

@@ -12,9 +12,12 @@ import ./inquiry { Answers, Inquiry, recite }
 import ./names
 import ./person { GivenName }
 import ./state { State }
+import ./proposals
 
 // Enough for someone who asks on behalf of relatives, and too few to flood the desk.
 const most_inquiries = 20
+
+const new_answers = "The new answers canceled the proposal"
 
 pub data Version { id: Text, revision: Int }
 
@@ -66,6 +69,7 @@ export mutation change(
 
   db.save_inquiry(id, user.id, saved.with_answers(answers, tx.now))
   history.record(edit db, edit tx, id, user.id, "Changed the answers", recite(answers.forebears))
+  proposals.cancel(edit db, edit tx, id, new_answers)
   answers
 }
 
@@ -86,12 +90,10 @@ export mutation reply(
   var typed = copy saved.answers
   while typed.forebears.size < wanted.back { typed.forebears.push(none) }
   typed.forebears[wanted.back - 1] = name
-  db.save_inquiry(id, user.id, Inquiry {
-    ..saved.with_answers(tidied(typed), tx.now),
-    stage: :open,
-  })
-
+  answers = tidied(typed)
+  db.save_inquiry(id, user.id, Inquiry { ..saved.with_answers(answers, tx.now), stage: :open })
   history.record(edit db, edit tx, id, user.id, "Gave the {wanted.words()}", name)
+  if answers != saved.answers { proposals.cancel(edit db, edit tx, id, new_answers) }
 }
 
 export mutation cannot_say(user: User, edit db: State, edit tx: Tx, seen: Seen<Version>) {
@@ -108,6 +110,7 @@ export mutation withdraw(user: User, edit db: State, edit tx: Tx, seen: Seen<Ver
 
   db.save_inquiry(id, user.id, Inquiry { ..saved.revised(tx.now), stage: :withdrawn })
   history.record(edit db, edit tx, id, user.id, "Withdrew the inquiry")
+  db.proposals.remove(id)
 }
 
 fn inquiry_as_seen(db: State, user: User, seen: Seen<Version>) -> Inquiry {

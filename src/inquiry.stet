@@ -47,6 +47,10 @@ pub fn Inquiry.has_forgotten(self, wanted: Wanted) -> Bool {
 
 fn name_at(forebears: [GivenName?], back: Int) -> GivenName? { forebears.get(back - 1) else none }
 
+// A placement that hasn't been confirmed, which only registrars may know of. `reason` says why this
+// line was chosen, if others fit too.
+pub data Proposal { parent_id: Text, reason: LongText = "" }
+
 // A line in an inquiry's history.
 pub data Event { at: Moment, author_id: Text, summary: Text, detail: Text = "" }
 

@@ -23,6 +23,7 @@ claim never uses private_rows.read_as except [
   access.registrar,
   access.Registrar.open,
   access.Case.events,
+  state.State.add_to_change,
   state.State.rules,
   state.State.invariants,
 ]

@@ -2,6 +2,8 @@
 // the State before a change with the State after it. They can read every private row, so main.stet
 // lets nothing else call them.
 import server/private_rows { Private }
+import ./inquiry { Inquiry }
+import ./lineage { Register }
 import ./state { State }
 
 fn opened<T: Copy>(stored: Private<T>?) -> T? {
@@ -36,4 +38,42 @@ pub fn answers_are_own(before: State, after: State, user_id: Str) -> Bool {
   after.inquiries.all_changes(before.inquiries, (_, was, now) => {
     opened(was)?.answers == opened(now)?.answers or now?.owner == user_id
   })
+}
+
+pub fn proposals_are_sound(before: State, after: State, user_id: Str, is_registrar: Bool) -> Bool {
+  after.proposals.all_changes(before.proposals, (id, _, now) => {
+    proposal = opened(now) else return true
+    inquiry = opened(after.inquiries.get(id)) else return false
+    is_registrar
+      and after.inquiries.get(id)?.owner != user_id
+      and not inquiry.stage.is_closed()
+      and fits(whole_register(after), proposal.parent_id, inquiry)
+  })
+}
+
+pub fn changes_cancel_proposals(before: State, after: State) -> Bool {
+  after.inquiries.all_changes(before.inquiries, (id, was, now) => {
+    (some(earlier), some(inquiry)) = (opened(was), opened(now)) else return true
+    is_as_proposed = earlier.answers == inquiry.answers and not inquiry.stage.is_closed()
+    is_as_proposed or not after.proposals.has(id)
+  })
+}
+
+// Gives the ids of the inquiries whose proposed lines don't fit.
+pub fn unfitting_proposals(db: State) -> List<Text> {
+  if db.proposals.size() == 0 { return [] }
+  register = whole_register(db)
+  db.proposals.all().keys().filter(id => {
+    proposal = opened(db.proposals.get(id)) else return false
+    inquiry = opened(db.inquiries.get(id)) else return true
+    not fits(register, proposal.parent_id, inquiry)
+  })
+}
+
+fn whole_register(db: State) -> Register {
+  state.read_register(db.register, db.surnames, private_rows.read_as(state.registrars))
+}
+
+fn fits(register: Register, parent_id: Text, inquiry: Inquiry) -> Bool {
+  register.fits(parent_id, register.clues(inquiry.answers.forebears))
 }

@@ -4,10 +4,11 @@ import server/members
 import server/private_rows { Private, Reader }
 import server/saved_state
 import server/store
-import ./inquiry { Event, Inquiry }
+import ./inquiry { Event, Inquiry, Proposal }
 import ./lineage { Entry, Register }
 import ./names { listed }
 import ./person { Person, ShortText }
+import ./proposals
 import ./roles { Role }
 import ./rules
 
@@ -17,16 +18,20 @@ pub type UserName = Text
 // The owner of the private rows that only registrars may read. No account has this id.
 pub const registrars = "registrars"
 
+pub type People = store.Table<Text, Private<Person>, store.InMemory, RegisterIndexes>  // by id
+
 pub type State {
   // By user id. Show these to others, and not email addresses.
   pub names: store.Table<Text, UserName> = store.Table(),
-  pub register: store.Table<Text, Private<Person>, store.InMemory, RegisterIndexes> = store.Table(),
+  pub register: People = store.Table(),
 
   pub surnames: ShortText = "",  // the ways of writing the lineage's surname, separated by commas
 
   // Each is owned by its applicant.
   pub inquiries: store.Table<Text, Private<Inquiry>, store.InMemory, InquiryIndexes> =
     store.Table(),
+
+  pub proposals: store.Table<Text, Private<Proposal>> = store.Table(),     // by inquiry
   pub history: store.Table<(Text, Text), Private<Event>> = store.Table(),  // by inquiry, in order
 }
 
@@ -52,14 +57,14 @@ pub fn State.children_of(self, parent_id: Str?) -> List<Text> {
 }
 
 // Gives the part of the register that `reader` may see, which is all of it or none.
-pub fn State.read_register(self, reader: Reader) -> Register {
+pub fn read_register(people: People, surnames: Str, reader: Reader) -> Register {
   var entries = Map<Text, Entry>()
-  for row in @register.all() {
+  for row in people.all() {
     (id, stored) = (row.key(), row.value())
     if stored.read(reader) is some(saved) { entries[id] = Entry(id, saved) }
   }
 
-  Register { entries, surnames: listed(@surnames) }
+  Register { entries, surnames: listed(surnames) }
 }
 
 pub fn State.save_person(edit self, id: Str, take saved: Person) {
@@ -86,11 +91,24 @@ pub State is saved_state.Stored {
   keeps_jobs = true
   staff_role = Role.registrar.rank()  // The lowest rank for an export that takes `Staff`.
 
+  // This runs as part of every change, so no way of correcting the register can skip it.
+  fn add_to_change(before: State, edit after: State, edit tx: saved_state.Tx) {
+    if rules.leaves_register(before, after) { return }
+    for id in rules.unfitting_proposals(after) {
+      proposals.cancel(
+        edit after,
+        edit tx,
+        id,
+        "A correction to the register canceled the proposal",
+      )
+    }
+  }
+
   // This runs after every change, whichever mutation, job or sign-up made it. If a rule is broken,
   // nothing is saved. state.tests breaks each one on purpose.
   fn rules(before: State, after: State, edit tx: saved_state.Tx) {
     // A new table won't compile until it's listed here.
-    State { names, register: _, surnames: _, inquiries: _, history } = after
+    State { names, register: _, surnames: _, inquiries: _, proposals: _, history } = after
     is_registrar = tx.role >= Role.registrar.rank()
 
     only_own_name = names.all_changes(before.names, (member_id, _, _) => member_id == tx.user_id)
@@ -112,6 +130,18 @@ pub State is saved_state.Stored {
       rules.answers_are_own(before, after, tx.user_id),
     )
     proved require kept_own_answers
+
+    kept_proposals = tx.keeps_rule(
+      "a placement is only proposed on a line that fits, by a registrar who isn't the applicant",
+      rules.proposals_are_sound(before, after, tx.user_id, is_registrar),
+    )
+    proved require kept_proposals
+
+    kept_canceling = tx.keeps_rule(
+      "changing the answers or closing the inquiry cancels a placement that isn't confirmed",
+      rules.changes_cancel_proposals(before, after),
+    )
+    proved require kept_canceling
 
     kept_history =
       tx.keeps_rule("history is never rewritten", history.all_old_rows(before.history, _ => false))

@@ -75,6 +75,37 @@ test "only the applicant changes their answers" {
   expect broken_rule(before, each("bo", "rae"), db => db.save_inquiry(id, "ann", changed)) == rule
 }
 
+fn propose(edit db: State, parent_id: Str) {
+  db.proposals.put("q", Private(registrars, Proposal { parent_id }))
+}
+
+fn with_proposal() -> State {
+  var db = with_inquiry()
+  propose(edit db, "dong-su")
+  db
+}
+
+test "a placement is only proposed on a line that fits, by a registrar who isn't the applicant" {
+  var before = with_inquiry()
+  (fitting, unfitting) = (each("dong-su", "dong-il"), each("sang-ho", "nobody"))
+  expect broken_rule(before, "rae", db => propose(edit db, fitting)) is none
+  expect broken_rule(before, "rae", db => propose(edit db, unfitting)) is not none
+  expect broken_rule(before, each("ann", "bo"), db => propose(edit db, fitting)) is not none
+
+  before.save_inquiry("q", "rae", asking("_ 상호"))
+  expect broken_rule(before, "rae", db => propose(edit db, fitting)) is not none
+  expect broken_rule(before, "sun", db => propose(edit db, fitting)) is none
+}
+
+test "changing the answers or closing the inquiry cancels a placement that isn't confirmed" {
+  changed = each(asking("동수 상호"), Inquiry { ..asking("_ 상호"), stage: :withdrawn })
+  expect broken_rule(with_proposal(), "ann", db => db.save_inquiry("q", "ann", changed)) is not none
+  expect broken_rule(with_proposal(), "ann", db => {
+    db.save_inquiry("q", "ann", changed)
+    db.proposals.remove("q")
+  }) is none
+}
+
 test "history is never rewritten" {
   var before = with_inquiry()
   event = Event { at: Moment.epoch(), author_id: "ann", summary: "Sent the inquiry" }

@@ -10,7 +10,9 @@ import ./layout { Field, Shell }
 
 view NewInquiry() at "/inquiries/new" in Shell {
   live name = await Server.account.my_name()
-  var draft = Draft.of(Answers { applicant: @name, forebears: [none, none, none, none] })
+  var draft = Draft<Answers>.blank().preset((edit new) => {
+    new.set(Answers { applicant: @name, forebears: [none, none, none, none] })
+  })
 
   <title>"A new inquiry"</title>
   <hgroup>

@@ -1,0 +1,92 @@
+import calls { Edit }
+import server/scenarios { TestClient }
+import ./corrections { parent_of, position_of, rename }
+import ./decisions { Scene, ask_for, basis, scene, version }
+import ./desk { reviewed }
+import ./inquiries { change_names, own }
+import ./inquiry { Answers }
+import ./main { play }
+
+with scenarios
+
+pub fn propose_line(registrar: TestClient, id: Str, parent_id: Str, reason: Str = "") {
+  registrar.send(Server.decisions.propose(basis(registrar, id), parent_id, reason))
+}
+
+fn is_proposed(registrar: TestClient, id: Str) -> Bool {
+  reviewed(registrar, id).basis.pending is not none
+}
+
+test "only a line that fits can be proposed, and one of several needs a reason" {
+  play(() => {
+    Scene { rae, family, id, .. } = scene("영수 동수")
+    expect propose_line(
+      rae,
+      id,
+      each(family.middle, family.sang_ho, "nobody"),
+      reason: "A hunch",
+    ) fails e and e.message == "That line doesn't fit the family's answers."
+    expect propose_line(rae, id, family.elder, reason: " ") fails e
+      and e.message.contains("say why")
+    propose_line(rae, id, family.elder, reason: "He was born in 1948.")
+    expect reviewed(rae, id).standing is :proposed
+  })
+}
+
+type Change = fitting_name | hometown | reply | withdrawal
+
+test "any change to the answers cancels a proposal, even if its line still fits" {
+  play(() => {
+    Scene { rae, ann, family, id } = scene("영수 동일")
+    propose_line(rae, id, family.middle)
+    ask_for(rae, id, 3)
+    was = own(ann, id).answers
+    match each(Change.fitting_name, Change.hometown, Change.reply, Change.withdrawal) {
+      :fitting_name => change_names(ann, id, "영수 동일 병철")
+      :hometown => {
+        _ = ann.send(Server.inquiries.change(id, Edit.of(was, Answers {
+          ..was,
+          hometown: "Seoul",
+        })))
+      }
+      :reply => ann.send(Server.inquiries.reply(version(ann, id), "병철"))
+      :withdrawal => ann.send(Server.inquiries.withdraw(version(ann, id)))
+    }
+
+    expect not is_proposed(rae, id)
+  })
+}
+
+test "a proposal stays if the answers do, and doesn't come back when they're changed back" {
+  play(() => {
+    Scene { rae, ann, family, id } = scene("영수 동일")
+    propose_line(rae, id, family.middle)
+    change_names(ann, id, "영수 동일 _")
+    ask_for(rae, id, 3)
+    ann.send(Server.inquiries.cannot_say(version(ann, id)))
+    expect is_proposed(rae, id)
+
+    change_names(ann, id, "영수")
+    change_names(ann, id, "영수 동일")
+    expect not is_proposed(rae, id)
+    expect reviewed(rae, id).events.count(it => it.summary.contains("canceled the proposal")) == 1
+  })
+}
+
+test "a correction to the register cancels a proposal only if its line no longer fits" {
+  play(() => {
+    Scene { rae, family, id, .. } = scene("영수 _ 병국")
+    propose_line(rae, id, family.younger)
+    father = parent_of(rae, family.younger)
+    rename(rae, father, "동주")
+    expect is_proposed(rae, id)
+
+    match each(0, 1, 2) {
+      0 => rename(rae, family.younger, "영주")
+      1 => rae.send(Server.corrections.detach(position_of(rae, father), 29))
+      else => rae.send(Server.corrections.remove(position_of(rae, family.younger)))
+    }
+
+    expect not is_proposed(rae, id)
+  })
+}
