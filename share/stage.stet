@@ -14,6 +14,6 @@ pub data Placement {
   line: List<Ancestor>,
 }
 
-pub type Stage = open | asked(Question) | withdrawn
+pub type Stage = open | asked(Question) | placed(Placement) | unproven(message: Text) | withdrawn
 
 pub fn Stage.is_closed(self) -> Bool { self is not (:open | :asked(_)) }

@@ -2,11 +2,12 @@ import server/access_test { Customer }
 import server/scenarios { anonymous }
 import server/two_worlds
 import ./account { joined, signed_in }
-import ./decisions { ask_for, version }
+import ./decisions { ask_for, basis, version }
 import ./entries { line_of, profile_of }
 import ./inquiries { inquire }
 import ./main { play }
 import ./people { invited }
+import ./placement { confirm_line }
 import ./proposals { propose_line }
 
 // This fails if an applicant can see or change what's another's, or use what's only for registrars.
@@ -55,6 +56,8 @@ fn set_up_users(name: Str) -> Customer {
   ask_for(admin, id, 2)
   user.send(Server.inquiries.reply(version(user, id), "상호"))
   propose_line(admin, id, someone, reason: "The years agree.")
+  confirm_line(admin, id)
+  admin.send(Server.decisions.reopen(basis(admin, id), "We'll look again."))
   Customer {
     people: [user],
     staff: [copy admin, copy clerk],  // They may see every user's data.

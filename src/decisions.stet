@@ -10,6 +10,7 @@ import ./history
 import ./inquiry { Inquiry, Proposal }
 import ./lineage { Register }
 import ./person { LongText }
+import ./placement
 import ./proposals
 import ./state { State, registrars }
 
@@ -67,8 +68,77 @@ export mutation drop_proposal(staff: Staff, edit db: State, edit tx: Tx, seen: S
   proposals.cancel(edit db, edit tx, case.id, "Dropped the proposal")
 }
 
+export mutation confirm(staff: Staff, edit db: State, edit tx: Tx, seen: Seen<Basis>) {
+  (case, register) = open_case(db, staff, tx, seen)
+  proposal = access.registrar(staff).proposal(db, case)
+    else fail calls.invalid("There's no proposed placement to confirm.")
+  if seen.value.line_count > 1 and proposal.reason.is_blank() {
+    fail calls.invalid("Another line fits now too. Propose one of them again, and say why.")
+  }
+
+  place(edit db, edit tx, case, register, proposal.parent_id, "Confirmed the placement")
+}
+
+// Gives the family their line as it is after a correction to the register.
+export mutation update_placement(staff: Staff, edit db: State, edit tx: Tx, seen: Seen<Basis>) {
+  (case, register) = case_as_seen(db, staff, tx, seen)
+  :placed(told) = case.inquiry.stage else fail calls.invalid("This family hasn't been placed.")
+  place(edit db, edit tx, case, register, told.parent_id, "Brought the placement up to date")
+}
+
+export mutation close_unproven(
+  staff: Staff,
+  edit db: State,
+  edit tx: Tx,
+  seen: Seen<Basis>,
+  message: LongText,
+) {
+  (case, _) = open_case(db, staff, tx, seen)
+  check_explains(message)
+  move_on(edit db, edit tx, case, :unproven(message), "Closed the inquiry as unproven", message)
+}
+
+// Takes back a placement or a finding of unproven.
+export mutation reopen(
+  staff: Staff,
+  edit db: State,
+  edit tx: Tx,
+  seen: Seen<Basis>,
+  message: LongText,
+) {
+  (case, _) = case_as_seen(db, staff, tx, seen)
+  if case.inquiry.stage is not (:placed(_) | :unproven(_)) {
+    fail calls.invalid("Only an inquiry that a registrar has closed can be reopened.")
+  }
+
+  check_explains(message)
+  move_on(edit db, edit tx, case, :open, "Reopened the inquiry", message)
+}
+
+export mutation add_note(staff: Staff, edit db: State, edit tx: Tx, id: Text, note: LongText) {
+  case = access.registrar(staff).case(db, id)
+  if note.is_blank() { fail calls.invalid("Write the note first.", field: "note") }
+  history.record(edit db, edit tx, case.id, registrars, "Added a note", note)
+}
+
+fn place(
+  edit db: State,
+  edit tx: Tx,
+  case: Case,
+  register: Register,
+  parent_id: Text,
+  summary: Str,
+) {
+  check_fits(register, case, parent_id)
+  move_on(edit db, edit tx, case, :placed(placement.under(register, parent_id)), summary, "")
+}
+
+fn check_explains(message: Str) {
+  if message.is_blank() { fail calls.invalid("Tell the family why.", field: "message") }
+}
+
 fn check_fits(register: Register, case: Case, parent_id: Text) {
-  if not register.fits(parent_id, register.clues(case.inquiry.answers.forebears)) {
+  if not register.fits(parent_id, desk.clues(register, case)) {
     fail calls.invalid("That line doesn't fit the family's answers.")
   }
 }
@@ -93,4 +163,5 @@ fn open_case(db: State, staff: Staff, tx: Tx, seen: Seen<Basis>) -> (Case, Regis
 fn move_on(edit db: State, edit tx: Tx, case: Case, stage: Stage, summary: Str, detail: Str) {
   db.save_inquiry(case.id, case.applicant_id, Inquiry { ..case.inquiry.revised(tx.now), stage })
   history.record(edit db, edit tx, case.id, case.applicant_id, summary, detail)
+  if stage.is_closed() { db.proposals.remove(case.id) }
 }

@@ -7,32 +7,42 @@ import ./account
 import ./comparison { Comparison }
 import ./history { ShownEvent }
 import ./inquiry { Answers, Proposal, recite }
-import ./lineage { Register }
+import ./lineage { Clue, Register }
 import ./placement
 import ./state { State }
 
 pub type Tray = to_review | waiting | closed
 
 // Where an inquiry stands, from the registrars' side.
-pub table Standing | label: Str          | tray: Tray {
-  proposed         | "Ready to confirm"  | :to_review
-  one_line         | "One line fits"     | :to_review
-  several_lines    | "Several lines fit" | :to_review
-  no_line          | "No line fits"      | :to_review
-  asked            | "Question sent"     | :waiting
-  withdrawn        | "Withdrawn"         | :closed
+pub table Standing | label: Str             | tray: Tray {
+  outdated         | "Register has changed" | :to_review
+  proposed         | "Ready to confirm"     | :to_review
+  one_line         | "One line fits"        | :to_review
+  several_lines    | "Several lines fit"    | :to_review
+  no_line          | "No line fits"         | :to_review
+  asked            | "Question sent"        | :waiting
+  placed           | "Placed"               | :closed
+  unproven         | "Unproven"             | :closed
+  withdrawn        | "Withdrawn"            | :closed
 }
 
-pub fn lines_for(register: Register, case: Case) -> List<Text> {
-  register.fitting_lines(register.clues(case.inquiry.answers.forebears))
+pub fn clues(register: Register, case: Case) -> List<Clue> {
+  register.clues(case.inquiry.answers.forebears)
+}
+
+fn line_count(register: Register, case: Case) -> Int {
+  register.fitting_lines(clues(register, case)).size
 }
 
 fn standing(register: Register, case: Case, is_proposed: Bool) -> Standing {
   match case.inquiry.stage {
     :asked(_) => :asked
+    :placed(told) if not placement.is_current(register, told, clues(register, case)) => :outdated
+    :placed(_) => :placed
+    :unproven(_) => :unproven
     :withdrawn => :withdrawn
     :open if is_proposed => :proposed
-    :open => match lines_for(register, case).size {
+    :open => match line_count(register, case) {
       0 => :no_line
       1 => :one_line
       else => :several_lines
@@ -74,12 +84,22 @@ pub fn Basis.new(register: Register, case: Case, proposal: Proposal?) -> Basis {
   Basis {
     id: case.id,
     revision: case.inquiry.revision,
-    line_count: lines_for(register, case).size,
-    pending: proposal.map(it => Pending {
-      placement: placement.under(register, it.parent_id),
-      reason: it.reason,
-    }),
+    line_count: line_count(register, case),
+    pending: pending(register, case, proposal),
   }
+}
+
+// That's either a proposal, or a confirmed placement as the register now has it.
+fn pending(register: Register, case: Case, proposal: Proposal?) -> Pending? {
+  if case.inquiry.stage is :placed(told) {
+    remembered = clues(register, case)
+    if placement.is_current(register, told, remembered) { return none }
+    if not register.fits(told.parent_id, remembered) { return none }
+    return Pending { placement: placement.under(register, told.parent_id), reason: "" }
+  }
+
+  Proposal { parent_id, reason } = try proposal
+  Pending { placement: placement.under(register, parent_id), reason }
 }
 
 pub data Review {

@@ -64,6 +64,12 @@ export mutation change(
   typed: Edit<Answers>,
 ) -> Answers {
   saved = access.own_inquiry(db, user, id)
+  if saved.stage is :placed(_) {
+    fail calls.invalid(
+      "Your placement has been confirmed, so these answers can't be changed. If something is wrong, ask a registrar to reopen the inquiry."
+    )
+  }
+
   answers = tidied(typed.over(saved.answers))
   if answers == saved.answers { return answers }
 

@@ -59,6 +59,45 @@ pub fn changes_cancel_proposals(before: State, after: State) -> Bool {
   })
 }
 
+// All that an applicant can do is open their inquiry or withdraw it, and only until it's placed.
+pub fn decisions_are_registrars(
+  before: State,
+  after: State,
+  user_id: Str,
+  is_registrar: Bool,
+) -> Bool {
+  after.inquiries.all_changes(before.inquiries, (_, was, now) => {
+    (earlier, stage) = (opened(was)?.stage, opened(now)?.stage)
+    if stage == earlier { return true }
+    if now?.owner != user_id { return is_registrar }
+    stage is some(:open | :withdrawn) and earlier is not some(:placed(_))
+  })
+}
+
+pub fn placements_are_sound(before: State, after: State) -> Bool {
+  after.inquiries.all_changes(before.inquiries, (id, was, now) => {
+    inquiry = opened(now) else return true
+    :placed(placement) = inquiry.stage else return true
+    earlier = opened(was) else return false
+    if earlier.stage == inquiry.stage { return true }
+
+    chosen = match earlier.stage {
+      :placed(told) => some(told.parent_id)
+      else => opened(before.proposals.get(id))?.parent_id
+    }
+
+    chosen == placement.parent_id
+      and earlier.answers == inquiry.answers
+      and fits(whole_register(after), placement.parent_id, inquiry)
+  })
+}
+
+pub fn placed_answers_are_fixed(before: State, after: State) -> Bool {
+  after.inquiries.all_changes(before.inquiries, (_, was, now) => {
+    opened(was)?.stage is not some(:placed(_)) or opened(was)?.answers == opened(now)?.answers
+  })
+}
+
 // Gives the ids of the inquiries whose proposed lines don't fit.
 pub fn unfitting_proposals(db: State) -> List<Text> {
   if db.proposals.size() == 0 { return [] }

@@ -143,6 +143,24 @@ pub State is saved_state.Stored {
     )
     proved require kept_canceling
 
+    kept_decisions = tx.keeps_rule(
+      "only a registrar who isn't the applicant asks, confirms, closes or takes back a placement",
+      rules.decisions_are_registrars(before, after, tx.user_id, is_registrar),
+    )
+    proved require kept_decisions
+
+    kept_placements = tx.keeps_rule(
+      "a placement is only confirmed after it was proposed, and while its line fits",
+      rules.placements_are_sound(before, after),
+    )
+    proved require kept_placements
+
+    kept_placed_answers = tx.keeps_rule(
+      "the answers behind a confirmed placement can't be changed",
+      rules.placed_answers_are_fixed(before, after),
+    )
+    proved require kept_placed_answers
+
     kept_history =
       tx.keeps_rule("history is never rewritten", history.all_old_rows(before.history, _ => false))
     proved require kept_history

@@ -1,5 +1,7 @@
 // These tests break each rule on purpose. The mutations never do, so nothing else would notice if a
 // rule were weakened or removed.
+import ../share/kin { Wanted }
+import ../share/stage { Placement, Question, Stage }
 import ./inquiries { remembering }
 import ./person { Details, Generation }
 
@@ -104,6 +106,54 @@ test "changing the answers or closing the inquiry cancels a placement that isn't
     db.save_inquiry("q", "ann", changed)
     db.proposals.remove("q")
   }) is none
+}
+
+fn placed_under(parent_id: Str) -> Stage {
+  :placed(Placement { parent_id, generation: 22, branch: "", source: "Vol. 1", line: [] })
+}
+
+fn decide(edit db: State, stage: Stage, remembered: Str = "_ 상호") {
+  db.save_inquiry("q", db.inquiries.get("q")?.owner else "", Inquiry {
+    ..asking(remembered),
+    stage,
+  })
+
+  db.proposals.remove("q")
+}
+
+fn with_placement() -> State {
+  var db = with_inquiry()
+  decide(edit db, placed_under("dong-su"))
+  db
+}
+
+test "only a registrar who isn't the applicant asks, confirms, closes or takes back a placement" {
+  question = Question { wanted: Wanted { back: 1 } }
+  stage = each(Stage.asked(question), Stage.unproven("Sorry."), placed_under("dong-su"))
+  var before = with_proposal()
+  expect broken_rule(before, "rae", db => decide(edit db, stage)) is none
+  expect broken_rule(before, each("ann", "bo"), db => decide(edit db, stage)) is not none
+  expect broken_rule(with_placement(), "rae", db => decide(edit db, :open)) is none
+  expect broken_rule(with_placement(), "ann", db => decide(edit db, :open)) is not none
+
+  before.save_inquiry("q", "rae", asking("_ 상호"))
+  expect broken_rule(before, "rae", db => decide(edit db, stage)) is not none
+}
+
+test "a placement is only confirmed after it was proposed, and while its line fits" {
+  rule = "a placement is only confirmed after it was proposed, and while its line fits"
+  before = each(with_inquiry(), with_proposal(), with_placement())
+  expect broken_rule(before, "rae", db => decide(edit db, placed_under("dong-il"))) == rule
+
+  var unfitting = with_inquiry()
+  propose(edit unfitting, "sang-ho")
+  expect broken_rule(unfitting, "rae", db => decide(edit db, placed_under("sang-ho"))) == rule
+}
+
+test "the answers behind a confirmed placement can't be changed" {
+  stage = placed_under("dong-su")
+  expect broken_rule(with_placement(), "ann", db => decide(edit db, stage, remembered: "동일 상호"))
+    == "the answers behind a confirmed placement can't be changed"
 }
 
 test "history is never rewritten" {

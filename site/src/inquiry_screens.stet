@@ -6,6 +6,7 @@ import widgets/dialog
 import ../../share/kin
 import ../../share/stage { Question, Stage }
 import ../../src/inquiries { OwnInquiry, Version }
+import ./certificate { Certificate }
 import ./layout { Field, Shell }
 import ./parts { History, Remembered }
 
@@ -49,6 +50,8 @@ view StageBadge(stage: Stage) {
   match stage {
     :open => <span class="badge primary">"With the registrars"</span>
     :asked(_) => <span class="badge warning">"A question for you"</span>
+    :placed(_) => <span class="badge success">"Placed"</span>
+    :unproven(_) => <span class="badge">"Unproven"</span>
     :withdrawn => <span class="badge">"Withdrawn"</span>
   }
 }
@@ -82,6 +85,10 @@ view Progress(own: OwnInquiry) {
       question={question}
       version={own.version}
     />
+    :placed(placement) => <Certificate applicant={own.answers.applicant} placement={placement}/>
+    :unproven(message) => <Notice title="The registrars couldn't prove your line">
+      "{message}\n\nIf you learn another name, change your answers, and they'll look again."
+    </Notice>
     :withdrawn => <Notice title="You withdrew this inquiry">
       "If you change your answers, it goes back to the registrars."
     </Notice>
@@ -135,7 +142,9 @@ view OwnAnswers(own: OwnInquiry) {
     <Remembered forebears={own.answers.forebears}/>
     <parts.Background answers={own.answers}/>
     <div class="row">
-      <a class="button" href="/inquiries/{own.version.id}/answers">"Change the answers"</a>
+      if own.stage is not :placed(_) {
+        <a class="button" href="/inquiries/{own.version.id}/answers">"Change the answers"</a>
+      }
       if not own.stage.is_closed() {
         <button class="ghost" on.click={await withdraw()}>"Withdraw"</button>
       }

@@ -1,0 +1,127 @@
+import calls { Edit }
+import tasks
+import server/scenarios { TestClient, kill, start }
+import ./corrections { parent_of, rename }
+import ./decisions { Scene, basis, scene, version }
+import ./desk { reviewed }
+import ./entries { add_below, line_of, profile_of }
+import ./inquiries { change_names, own, remembering }
+import ./main { play }
+import ./proposals { propose_line }
+
+with scenarios
+
+pub fn confirm_line(registrar: TestClient, id: Str) {
+  registrar.send(Server.decisions.confirm(basis(registrar, id)))
+}
+
+// Ann has been placed under the youngest Yeong-su.
+pub fn placed_scene() -> Scene {
+  placed = scene("영수 _ 병국")
+  propose_line(placed.rae, placed.id, placed.family.younger)
+  confirm_line(placed.rae, placed.id)
+  placed
+}
+
+fn names_told(applicant: TestClient, id: Str) -> List<Text> {
+  :placed(told) = own(applicant, id).stage else return []
+  told.line.map(it => copy it.name)
+}
+
+test "a confirmed placement gives the family their line, and outlasts a restart" {
+  play(() => {
+    Scene { ann, id, .. } = placed_scene()
+    kill()
+    start([])
+    :placed(told) = own(ann, id).stage else never
+    expect told.generation == 31 and told.branch == "Andong"
+    expect names_told(ann, id) == ["영수", "동수", "병국", "상호", "규현"]
+    expect change_names(ann, id, "영수") fails e and e.message.contains("has been confirmed")
+    expect ann.send(Server.inquiries.withdraw(version(ann, id))) fails e and e.kind is :invalid
+  })
+}
+
+test "a placement can't be confirmed once the answers have changed, or by the applicant" {
+  play(() => {
+    Scene { rae, ann, family, id } = scene("영수 동일")
+    propose_line(rae, id, family.middle)
+    confirming = Server.decisions.confirm(basis(rae, id))
+    expect ann.send(confirming) fails e and e.kind is :forbidden
+    change_names(ann, id, "영수 동일 병철")
+    expect rae.send(confirming) fails e and e.code == "changed_elsewhere"
+    expect confirm_line(rae, id) fails e and e.message.contains("no proposed placement")
+  })
+}
+
+test "of a confirmation and a change of answers that are sent at once, just one is saved" {
+  play(() => {
+    Scene { rae, ann, family, id } = scene("영수 동일")
+    propose_line(rae, id, family.middle)
+    confirming = Server.decisions.confirm(basis(rae, id))
+    changing = Server.inquiries.change(id, Edit.of(own(ann, id).answers, remembering("영수 동수")))
+    first = each(0, 1)
+    replies = simulate(only: [], () => {
+      tasks.map_index(2, i => if i == first {
+        rae.post_call(confirming)
+      } else {
+        ann.post_call(changing)
+      })
+    })
+
+    expect replies.count(reply => reply.status() == 200) == 1
+    ended = own(ann, id)
+    expect ended.stage.is_closed() == (ended.answers.forebears == ["영수", "동일"])
+  })
+}
+
+test "a line that was the only one isn't confirmed without a reason once another fits" {
+  play(() => {
+    Scene { rae, family, id, .. } = scene("영수 동일")
+    propose_line(rae, id, family.middle)
+    confirming = Server.decisions.confirm(basis(rae, id))
+    _ = add_below(rae, family.sang_ho, "병민 동일 영수")
+    expect rae.send(confirming) fails e and e.code == "changed_elsewhere"
+    expect confirm_line(rae, id) fails e and e.message.contains("Another line fits now")
+  })
+}
+
+test "an unproven inquiry loses its proposal, and new answers open it again" {
+  play(() => {
+    Scene { rae, ann, family, id } = scene("영수 동일")
+    propose_line(rae, id, family.middle)
+    expect rae.send(Server.decisions.close_unproven(basis(rae, id), " ")) fails e
+      and e.kind is :invalid
+    rae.send(Server.decisions.close_unproven(basis(rae, id), "The years don't agree."))
+    expect own(ann, id).stage == :unproven("The years don't agree.")
+    expect confirm_line(rae, id) fails e and e.message == "This inquiry is closed."
+    change_names(ann, id, "영수 동일 병철")
+    expect reviewed(rae, id).standing is :one_line
+  })
+}
+
+test "a correction to a confirmed line is flagged, and reaches the family when a registrar says" {
+  play(() => {
+    Scene { rae, ann, family, id } = placed_scene()
+    _ = rae.send(Server.entries.add_ancestors(parent_of(rae, family.sang_ho), line_of("재원")))
+    rename(rae, family.elder, "영호")
+    expect reviewed(rae, id).standing is :placed
+
+    rename(rae, parent_of(rae, family.younger), "동주")
+    expect reviewed(rae, id).standing is :outdated and names_told(ann, id)[1] == "동수"
+    rae.send(Server.decisions.update_placement(basis(rae, id)))
+    expect reviewed(rae, id).standing is :placed
+    expect names_told(ann, id) == ["영수", "동주", "병국", "상호", "규현", "재원"]
+  })
+}
+
+test "a confirmed line that no longer fits can only be reopened" {
+  play(() => {
+    Scene { rae, ann, family, id } = placed_scene()
+    rename(rae, family.younger, "영주")
+    expect reviewed(rae, id).standing is :outdated and reviewed(rae, id).basis.pending is none
+    expect rae.send(Server.decisions.update_placement(basis(rae, id))) fails e
+      and e.message.contains("doesn't fit")
+    rae.send(Server.decisions.reopen(basis(rae, id), "We misread the book."))
+    expect own(ann, id).stage is :open and reviewed(rae, id).standing is :no_line
+  })
+}
