@@ -1,6 +1,6 @@
 /* Ruled like a page of a family book, with a registrar's red seal. */
 .certificate {
-  --seal: light-dark(#b23a26, #f0907c);
+  --seal: var(--destructive);
   display: flex;
   flex-wrap: wrap;
   align-items: center;

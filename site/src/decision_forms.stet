@@ -1,53 +1,106 @@
-// The buttons and dialogs with which a registrar acts on an inquiry.
+// The dialogs in which a registrar acts on an inquiry. Each decision begins when its dialog opens,
+// since a registrar often acts just after watching the family's reply come in. So each dialog says
+// what it rests on.
 import calls
 import widgets/dialog
+import ../../share/hangul
 import ../../share/kin { most_forebears }
+import ../../src/comparison { Line }
 import ../../src/decisions
 import ../../src/desk { Review }
 
-pub view AskButton(review: Review) {
-  live is_next_step = review.comparison.suggestion is not none and review.stage is :open
-  var is_open = false
+pub type Decision = ask | propose(Line) | close | reopen
 
-  <button class.primary={@is_next_step} on.click={@is_open = true}>
-    if @is_next_step { "Ask for that name" } else { "Ask for a name" }
-  </button>
-  if @is_open { <AskDialog review={review} on.close={@is_open = false}/> }
-}
+pub view DecisionDialog(decision: Decision, review: Review, on.close) {
+  live basis = calls.deciding_on(review.basis)
 
-// The decision begins when the dialog opens, since a registrar often asks again just after watching
-// the family's reply come in.
-view AskDialog(review: Review, on.close) {
-  live decision = calls.deciding_on(review.basis)
-  live suggested = review.comparison.suggestion?.wanted
-
-  <dialog.Dialog aria-label="Ask the family" on.close={on.close()}>
-    <form
-      on.submit={
-        await Server.decisions.ask(@decision.seen, form)
-        await on.close()
-      }
-    >
-      <h2>"Ask the family"</h2>
-      <label>
-        "Whose name"
-        <select name="back" value="{@suggested?.back else first_unnamed(review)}">
-          for back in 1..=most_forebears { <option value="{back}">{kin.title(back)}</option> }
-        </select>
-      </label>
-      <label>
-        <input type="checkbox" name="in_hanja" checked={@suggested?.in_hanja else false}/>
-        "Ask for it in hanja"
-      </label>
-      <MessageField label="A message, if you like"/>
-      <Buttons on.cancel={on.close()}>"Send the question"</Buttons>
-    </form>
+  <dialog.Dialog aria-label="Decide on this inquiry" on.close={on.close()}>
+    match decision {
+      :ask => <form
+        on.submit={
+          await Server.decisions.ask(@basis.seen, form)
+          await on.close()
+        }
+      >
+        <QuestionFields review={review}/>
+        <Buttons on.cancel={on.close()}>"Send the question"</Buttons>
+      </form>
+      :propose(line) => <form
+        on.submit={
+          await Server.decisions.propose(@basis.seen, line.parent_id, form)
+          await on.close()
+        }
+      >
+        <ProposalFields line={line} line_count={review.basis.line_count}/>
+        <Buttons on.cancel={on.close()}>"Propose it"</Buttons>
+      </form>
+      :close => <form
+        on.submit={
+          await Server.decisions.close_unproven(@basis.seen, form)
+          await on.close()
+        }
+      >
+        <h2>"Close as unproven"</h2>
+        <p class="muted">
+          "{review.basis.line_count.with_noun("line fits", "lines fit")} the answers. The family can open the inquiry again by changing them."
+        </p>
+        <MessageField label="Why it can't be proved" required/>
+        <Buttons on.cancel={on.close()}>"Close the inquiry"</Buttons>
+      </form>
+      :reopen => <form
+        on.submit={
+          await Server.decisions.reopen(@basis.seen, form)
+          await on.close()
+        }
+      >
+        <h2>"Reopen the inquiry"</h2>
+        if review.stage is :placed(_) {
+          <p class="muted">"This takes back the family's placement."</p>
+        }
+        <MessageField label="Why it's being reopened" required/>
+        <Buttons on.cancel={on.close()}>"Reopen it"</Buttons>
+      </form>
+    }
   </dialog.Dialog>
 }
 
-fn first_unnamed(review: Review) -> Int {
-  forebears = review.answers.forebears
-  min((forebears.find(none) else forebears.size) + 1, most_forebears)
+view QuestionFields(review: Review) {
+  live suggested = review.comparison.suggestion?.wanted
+  live forebears = review.answers.forebears
+  live first_unnamed = min((@forebears.find(none) else @forebears.size) + 1, most_forebears)
+
+  <h2>"Ask the family"</h2>
+  <label>
+    "Whose name"
+    <select name="back" value="{@suggested?.back else @first_unnamed}">
+      for back in 1..=most_forebears { <option value="{back}">{kin.title(back)}</option> }
+    </select>
+  </label>
+  <label>
+    <input type="checkbox" name="in_hanja" checked={@suggested?.in_hanja else false}/>
+    "Ask for it in hanja"
+  </label>
+  <MessageField label="A message, if you like"/>
+}
+
+view ProposalFields(line: Line, line_count: Int) {
+  live label = if line_count > 1 {
+    "Why this line, of the {line_count} that fit"
+  } else {
+    "What you checked, if you like"
+  }
+
+  <h2>"Propose this line"</h2>
+  <p>{line.forebears.map(it => hangul.romanize(it.details.name)).join(", child of ")}</p>
+  <div>
+    <label>
+      {@label}
+      <textarea name="reason" aria-label={@label} required={line_count > 1}></textarea>
+      <small>
+        "The family sees nothing until the placement is confirmed, and never sees this."
+      </small>
+    </label>
+  </div>
 }
 
 view MessageField(label: Str, ...textarea) {

@@ -8,7 +8,7 @@ import ../../share/stage { Question, Stage }
 import ../../src/inquiries { OwnInquiry, Version }
 import ./certificate { Certificate }
 import ./layout { Field, Shell }
-import ./parts { History, Remembered }
+import ./parts { Background, History, Notice, Remembered }
 
 view MyInquiries() at "/inquiries" in Shell {
   live mine = await Server.inquiries.mine()
@@ -120,13 +120,6 @@ view QuestionForm(question: Question, version: Version) {
   </form>
 }
 
-view Notice(title: Str, children: view()) {
-  <div class="card stack notice" role="status">
-    <h2>{title}</h2>
-    <p class="prose">children()</p>
-  </div>
-}
-
 view OwnAnswers(own: OwnInquiry) {
   live decision = calls.deciding_on(own.version)
 
@@ -140,7 +133,7 @@ view OwnAnswers(own: OwnInquiry) {
   <section class="wide">
     <h2>"What you told us"</h2>
     <Remembered forebears={own.answers.forebears}/>
-    <parts.Background answers={own.answers}/>
+    <Background answers={own.answers}/>
     <div class="row">
       if own.stage is not :placed(_) {
         <a class="button" href="/inquiries/{own.version.id}/answers">"Change the answers"</a>

@@ -51,3 +51,10 @@ pub view History(events: [ShownEvent]) {
     }
   </ol>
 }
+
+pub view Notice(title: Str, children: view()) {
+  <div class="card stack notice" role="status">
+    <h2>{title}</h2>
+    <p class="prose">children()</p>
+  </div>
+}

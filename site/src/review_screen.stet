@@ -1,50 +1,40 @@
 // Where a registrar works on one inquiry.
 import locale
 import extra/data_table/pagination { Pagination }
-import ../../src/desk
-import ./advice { Advice }
+import ../../src/decisions
+import ../../src/desk { Review }
 import ./board { Board }
-import ./decision_forms { AskButton }
+import ./decision_forms { Decision, DecisionDialog }
 import ./desk_screen { StandingBadge }
 import ./layout { Shell }
+import ./next_step { NextStep }
 import ./parts { Background, History, Remembered }
 
 view ReviewScreen(id: Text, edit page: Int = 1) at "/desk/{id}" in Shell {
   live review = await Server.desk.review(id, @page)
   live answers = @review.answers
-  live comparison = @review.comparison
+  var deciding: Decision? = none
 
   <title>"Inquiry for {@answers.applicant}"</title>
   <header>
     <hgroup>
       <h1>{@answers.applicant}</h1>
-      <p>"Sent by {@review.sender} on {locale.moment_date(@review.sent_at)}"</p>
+      <p>
+        <StandingBadge standing={@review.standing}/>
+        " Sent by {@review.sender} on {locale.moment_date(@review.sent_at)}"
+      </p>
     </hgroup>
-    <StandingBadge standing={@review.standing}/>
+    <div class="row">
+      if not @review.stage.is_closed() {
+        <button on.click={@deciding = :ask}>"Ask for a name"</button>
+        <button on.click={@deciding = :close}>"Close as unproven"</button>
+      } else if @review.stage is not :withdrawn {
+        <button on.click={@deciding = :reopen}>"Reopen"</button>
+      }
+    </div>
   </header>
-  if @review.stage is :asked(question) {
-    <p class="alert" role="status">
-      "The family has been asked for the {question.wanted.words()}, and hasn't replied yet."
-    </p>
-  }
-  if not @review.stage.is_closed() {
-    <Advice answers={@answers.forebears} comparison={@comparison}>
-      <div class="row"><AskButton review={@review}/></div>
-    </Advice>
-  }
-  if @comparison.line_count == 0 {
-    <Remembered forebears={@answers.forebears}/>
-  } else {
-    <Board answers={@answers.forebears} comparison={@comparison}/>
-  }
-  if @comparison.page_count > 1 {
-    <Pagination
-      label="Pages of lines"
-      page={@comparison.page}
-      page_count={@comparison.page_count}
-      on.change={@page = value}
-    />
-  }
+  <NextStep review={@review} on.decide={@deciding = value}/>
+  <Lines review={@review} on.page={@page = value} on.decide={@deciding = value}/>
   <div class="columns">
     <section>
       <h2>"What else the family says"</h2>
@@ -52,10 +42,63 @@ view ReviewScreen(id: Text, edit page: Int = 1) at "/desk/{id}" in Shell {
       if @answers.hometown.is_blank() and @answers.story.is_blank() {
         <p class="muted">"They gave only the names."</p>
       }
+      <NoteForm id={id}/>
     </section>
     <section>
       <h2>"History"</h2>
       <History events={@review.events}/>
     </section>
   </div>
+  if @deciding is some(decision) {
+    <DecisionDialog decision={decision} review={@review} on.close={@deciding = none}/>
+  }
+}
+
+view Lines(review: Review, on.page: Int, on.decide: Decision) {
+  live comparison = review.comparison
+
+  if @comparison.line_count == 0 {
+    <Remembered forebears={review.answers.forebears}/>
+    return
+  }
+
+  <Board answers={review.answers.forebears} comparison={@comparison}>
+    view buttons(line) {
+      if review.stage is :placed(told) {
+        if told.parent_id == line.parent_id { <span class="badge success">"Confirmed"</span> }
+      } else if review.basis.pending?.placement.parent_id == line.parent_id {
+        <span class="badge primary">"Proposed"</span>
+      } else if @comparison.line_count > 1 and not review.stage.is_closed() {
+        <button
+          class="small"
+          aria-label="Propose line {line.number}"
+          on.click={on.decide(:propose(line))}
+        >
+          "Propose"
+        </button>
+      }
+    }
+  </Board>
+  if @comparison.page_count > 1 {
+    <Pagination
+      label="Pages of lines"
+      page={@comparison.page}
+      page_count={@comparison.page_count}
+      on.change={on.page(value)}
+    />
+  }
+}
+
+view NoteForm(id: Text) {
+  <form
+    on.submit={
+      await Server.decisions.add_note(id, form)
+      form.reset()
+    }
+  >
+    <div>
+      <label>"A note for the other registrars" <textarea name="note" required></textarea></label>
+    </div>
+    <div><button>"Add the note"</button></div>
+  </form>
 }

@@ -1,0 +1,94 @@
+// How an inquiry ends, as the registrar and the family each see it.
+import test_tabs { css }
+import server/scenarios { becomes_true, wait }
+import ./corrections { parent_of, rename }
+import ./decisions { Scene, scene }
+import ./inquiries { change_names, own }
+import ./main { play }
+import ./placement { placed_scene }
+import ./proposals { propose_line }
+
+with scenarios, test_tabs
+
+test "the family sees nothing of a proposal, and their whole line once it's confirmed" {
+  play(() => {
+    Scene { rae, ann, id, .. } = scene("영수 동수")
+    (desk, home) = (rae.open_tab("/desk/{id}"), ann.open_tab("/inquiries/{id}"))
+    at_first = home.screen()
+    desk.click("Propose line 2")
+    desk.type("Why this line, of the 2 that fit", "He was born in 1957.")
+    desk.click("Propose it")
+    desk.type("A note for the other registrars", "I rang the aunt.")
+    desk.click("Add the note")
+    expect desk.is_visible("Proposed: generation 31 of the branch Andong")
+    expect desk.is_visible(
+      "Child of Yeong-su, child of Dong-su, child of Byeong-guk, child of Sang-ho."
+    )
+    expect desk.texts(css(".history .summary"))
+      == ["Added a note", "Proposed the line of 영수, 동수, 병국", "Sent the inquiry"]
+    wait(20s)
+    expect home.screen() == at_first
+
+    desk.click("Confirm the placement")
+    desk.click("Place them")
+    expect becomes_true(15s, () => home.is_visible("in generation 31 of the branch Andong"))
+    expect home.texts(css(".certificate li")) == [
+      "26 Gyu-hyeon 규현 圭鉉 born 1840",
+      "27 Sang-ho 상호 相鎬 born 1868",
+      "28 Byeong-guk 병국 炳國 born 1901",
+      "29 Dong-su 동수 東秀 born 1929",
+      "30 Yeong-su 영수 永洙 born 1957",
+      "31 Grace Han",
+    ]
+    expect home.texts(css(".history .summary")) == ["Confirmed the placement", "Sent the inquiry"]
+    expect not home.is_visible("Change the answers") and not home.is_visible("Withdraw")
+  })
+}
+
+test "a confirmation that's overtaken by new answers is refused, and the registrar is told" {
+  play(() => {
+    Scene { rae, ann, family, id } = scene("영수 동일")
+    propose_line(rae, id, family.middle)
+    desk = rae.open_tab("/desk/{id}")
+    desk.click("Confirm the placement")
+    desk.set_network(:late_request(3s))
+    desk.click("Place them")
+    change_names(ann, id, "영수 동수")
+    wait(20s)
+    expect desk.has_text(css("body"), "have changed since you saw them")
+    expect desk.is_visible("The new answers canceled the proposal") and own(ann, id).stage is :open
+  })
+}
+
+test "a registrar drops a proposal, closes the inquiry as unproven, and then reopens it" {
+  play(() => {
+    Scene { rae, ann, id, .. } = scene("영수 동일")
+    desk = rae.open_tab("/desk/{id}")
+    desk.click("Propose this line")
+    desk.click("Propose it")
+    desk.click("Drop the proposal")
+    desk.click("Close as unproven")
+    desk.type("Why it can't be proved", "The years don't agree.")
+    desk.click("Close the inquiry")
+    home = ann.open_tab("/inquiries/{id}")
+    expect home.is_visible("Unproven") and home.has_text(css(".notice"), "The years don't agree.")
+
+    desk.click("Reopen")
+    desk.type("Why it's being reopened", "Another volume has turned up.")
+    desk.click("Reopen it")
+    expect becomes_true(15s, () => home.is_visible("With the registrars"))
+    expect desk.is_visible("One line fits.")
+  })
+}
+
+test "a placement goes back to the desk when its line is corrected" {
+  play(() => {
+    Scene { rae, ann, family, id } = placed_scene()
+    rename(rae, parent_of(rae, family.younger), "동주")
+    desk = rae.open_tab("/desk")
+    expect desk.texts(css("tbody .badge")) == ["Register has changed"]
+    desk.click("Grace Han")
+    desk.click("Update the family's copy")
+    expect ann.open_tab("/inquiries/{id}").is_visible("Dong-ju") and desk.is_visible("Placed")
+  })
+}
