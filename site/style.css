@@ -13,6 +13,7 @@
 .short-form { max-width: 30rem }
 .wide-form { max-width: none }
 .wide-form .columns { align-items: start }
+blockquote { margin-inline: 0; padding-inline-start: 1rem; border-inline-start: 3px solid var(--border); color: inherit }
 .prose { white-space: pre-line; overflow-wrap: anywhere }
 
 .name { display: inline-grid; overflow-wrap: anywhere }
@@ -21,11 +22,12 @@
 
 .inquiry-card { color: inherit; text-decoration: none }
 .inquiry-card:hover { border-color: var(--ring) }
-.notice { --gap: .5rem; border-inline-start: 4px solid var(--primary) }
+.notice { --gap: .75rem; border-inline-start: 4px solid var(--primary) }
 .notice.asking { border-inline-start-color: var(--warning-mark) }
 
 /* What a family remembers, as a row of boxes */
 .remembered { display: flex; flex-wrap: wrap; gap: .5rem; margin: 0; padding: 0; list-style: none }
+section > .remembered { margin-block: .75rem 1rem }
 .remembered li {
   display: grid;
   min-width: 7.5rem;
@@ -64,7 +66,7 @@
 .chain > li.blank::before, .history > li::before { border-color: var(--input); background: var(--card) }
 .chain i { font-weight: 400; color: var(--muted-foreground) }
 .history p { margin: 0 }
-.history .summary { font-weight: 500 }
+.history .summary { font-weight: 600 }
 
 /* Signing in */
 .sign-in { width: 100%; max-width: 24rem; margin-inline: auto }

@@ -6,6 +6,7 @@ tbody tr:last-child > * { border-bottom: 0 }
 thead th { vertical-align: middle; font-size: 1rem; font-weight: 600; color: var(--foreground); background: var(--muted) }
 small { display: block; font-size: .85rem; font-weight: 400; color: var(--muted-foreground) }
 .heading { display: flex; flex-wrap: wrap; align-items: center; justify-content: space-between; gap: .5rem }
+.heading :global(button) { border: 1px solid var(--input); background: var(--card) }
 
 /* The family's answers stay in view while the lines scroll past them. */
 tr > :first-child { position: sticky; inset-inline-start: 0; z-index: 1; width: 13rem; background: var(--muted) }
@@ -13,6 +14,7 @@ tr > :first-child { position: sticky; inset-inline-start: 0; z-index: 1; width: 
 .named .answer { font-style: normal; font-weight: 600; color: var(--foreground) }
 tr.suggested > * { background: var(--warning-soft) }
 tr.suggested > th { box-shadow: inset 4px 0 var(--warning-mark) }
+.badge { margin-top: .25rem }
 tr.suggested .badge { background: var(--card) }
 
 .forebear { display: block; color: inherit; text-decoration: none }

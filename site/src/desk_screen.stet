@@ -53,11 +53,11 @@ view Inquiries(tray: Tray, rows: List<Summary>) {
   live table = data_table.table(rows, row => row.id, @columns, default_sort: @order)
 
   <div class="stack">
-    <data_table.Search table={@table}/>
+    <div class="short-form"><data_table.Search table={@table}/></div>
     <data_table.Table table={@table} label={title(tray)} empty={when_empty(tray)}>
       view cell(row, field) {
         match field {
-          "applicant" => <a class="row-link" href="/desk/{row.id}">{row.applicant}</a>
+          "applicant" => <a class="row-link" href="/desk/{row.id}"><b>{row.applicant}</b></a>
           "standing" => <StandingBadge standing={row.standing}/>
           "changed_at" => <RelativeTime at={row.changed_at} is_past={true}/>
           else => "{@table.cell_text(row, field)}"
@@ -70,6 +70,8 @@ view Inquiries(tray: Tray, rows: List<Summary>) {
 
 table tone(standing: Standing) -> Literal {
   :one_line      => "success"
+  :proposed      => "primary"
+  :outdated      => "warning"
   :several_lines => "warning"
   :no_line       => "danger"
   else           => ""

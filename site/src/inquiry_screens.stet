@@ -130,7 +130,7 @@ view OwnAnswers(own: OwnInquiry) {
     }
   }
 
-  <section class="wide">
+  <section>
     <h2>"What you told us"</h2>
     <Remembered forebears={own.answers.forebears}/>
     <Background answers={own.answers}/>
