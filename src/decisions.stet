@@ -12,6 +12,7 @@ import ./lineage { Register }
 import ./person { LongText }
 import ./placement
 import ./proposals
+import ./slips
 import ./state { State, registrars }
 
 // A new question takes the place of one that's unanswered.
@@ -24,7 +25,8 @@ export mutation ask(
   in_hanja: Bool,
   message: LongText,
 ) {
-  (case, _) = open_case(db, staff, tx, seen)
+  (case, register) = open_case(db, staff, tx, seen)
+  check_names_nobody(message, register, case)
   wanted = Wanted { back, in_hanja }
   move_on(
     edit db,
@@ -93,8 +95,9 @@ export mutation close_unproven(
   seen: Seen<Basis>,
   message: LongText,
 ) {
-  (case, _) = open_case(db, staff, tx, seen)
+  (case, register) = open_case(db, staff, tx, seen)
   check_explains(message)
+  check_names_nobody(message, register, case)
   move_on(edit db, edit tx, case, :unproven(message), "Closed the inquiry as unproven", message)
 }
 
@@ -106,12 +109,13 @@ export mutation reopen(
   seen: Seen<Basis>,
   message: LongText,
 ) {
-  (case, _) = case_as_seen(db, staff, tx, seen)
+  (case, register) = case_as_seen(db, staff, tx, seen)
   if case.inquiry.stage is not (:placed(_) | :unproven(_)) {
     fail calls.invalid("Only an inquiry that a registrar has closed can be reopened.")
   }
 
   check_explains(message)
+  check_names_nobody(message, register, case)
   move_on(edit db, edit tx, case, :open, "Reopened the inquiry", message)
 }
 
@@ -135,6 +139,14 @@ fn place(
 
 fn check_explains(message: Str) {
   if message.is_blank() { fail calls.invalid("Tell the family why.", field: "message") }
+}
+
+fn check_names_nobody(message: Str, register: Register, case: Case) {
+  word = slips.first_in(message, register, desk.clues(register, case)) else return
+  fail calls.invalid(
+    "“{word}” names someone in a line that the family mustn't see. Please leave it out.",
+    field: "message",
+  )
 }
 
 fn check_fits(register: Register, case: Case, parent_id: Text) {

@@ -1,0 +1,41 @@
+// Catches a registrar who is about to name someone from a candidate line in a message to the
+// family. Besides giving the line away, that would put the answer in their mouths. It's a net for
+// slips, and can't stop a registrar who means to tell.
+import ../share/hangul
+import ../share/kin { most_forebears }
+import ./lineage { Clue, Register }
+import ./names
+
+// Returns the first word of `message` that has a name from a line that fits, unless the family gave
+// that name themselves.
+pub fn first_in(message: Str, register: Register, clues: [Clue]) -> Text? {
+  if message.is_blank() { return none }
+  secrets = unknown_to_family(register, clues)
+  for word in message.words() {
+    // Korean joins a surname and particles to a name, as English does "'s".
+    key = names.key(word)
+    if secrets.any(name => key.contains(name)) { return word }
+  }
+
+  none
+}
+
+fn unknown_to_family(register: Register, clues: [Clue]) -> List<Text> {
+  given = clues.flat_map(clue => if clue is :name(readings) { readings.map(in_latin) } else { [] })
+  var found = Set<Text>()
+  for id in register.fitting_lines(clues) {
+    for entry in register.line(id, most: most_forebears) {
+      for spelling in entry.spellings {
+        if is_distinctive(spelling) and not given.has(in_latin(spelling)) { found.add(spelling) }
+      }
+    }
+  }
+
+  found.keys()
+}
+
+fn in_latin(key: Text) -> Text { names.key(hangul.romanize(key)) }
+
+// A shorter name, such as In-su or 민, turns up inside ordinary words. Five bytes are five Latin
+// letters, or more than one syllable of Hangul or hanja.
+fn is_distinctive(key: Str) -> Bool { key.size >= 5 }

@@ -1,0 +1,36 @@
+import server/scenarios
+import ./decisions { Scene, ask_for, basis, scene }
+import ./lineage { forebears_in, register_of }
+import ./main { play }
+
+fn slip(message: Str) -> Text? {
+  register = register_of([
+    ("top", "인수", ""),
+    ("a", "동수/東洙", "top"),
+    ("b", "태식", "top"),
+    ("a1", "영수/永洙", "a"),
+  ])
+  first_in(message, register, register.clues(forebears_in("Yeong-su")))
+}
+
+test "a name from a line that fits is caught, in any script" {
+  expect slip("Was it Dong-su?") == "Dong-su?"
+  expect slip("할아버지가 한동수이십니까?") == "한동수이십니까?"
+  expect slip("Is it written 永洙 there?") == "永洙"
+}
+
+test "the family's own names, other people's and ordinary words pass" {
+  expect slip(
+    each("Who was Yeong-su's father?", "영수 씨의 부친", "Tae-sik", "Try the insurance papers.")
+  ) is none
+}
+
+test "a question or a finding that names a candidate isn't sent" with scenarios {
+  play(() => {
+    Scene { rae, id, .. } = scene("영수")
+    expect ask_for(rae, id, 2, message: "Was he Dong-il?") fails e
+      and e.message.contains("Dong-il?")
+    closing = Server.decisions.close_unproven(basis(rae, id), "It may be 병국's line.")
+    expect rae.send(closing) fails e and e.message.contains("names someone")
+  })
+}
