@@ -9,6 +9,7 @@ import ./desk { Basis }
 import ./history
 import ./inquiry { Inquiry, Proposal }
 import ./lineage { Register }
+import ./news
 import ./person { LongText }
 import ./placement
 import ./proposals
@@ -171,9 +172,10 @@ fn open_case(db: State, staff: Staff, tx: Tx, seen: Seen<Basis>) -> (Case, Regis
   (case, register)
 }
 
-// Takes the inquiry to a new stage, which its applicant can see.
+// Takes the inquiry to a new stage, and tells its applicant.
 fn move_on(edit db: State, edit tx: Tx, case: Case, stage: Stage, summary: Str, detail: Str) {
   db.save_inquiry(case.id, case.applicant_id, Inquiry { ..case.inquiry.revised(tx.now), stage })
   history.record(edit db, edit tx, case.id, case.applicant_id, summary, detail)
   if stage.is_closed() { db.proposals.remove(case.id) }
+  news.tell(edit tx, case.applicant_id, case.id)
 }

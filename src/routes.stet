@@ -8,6 +8,7 @@ import ./decisions
 import ./desk
 import ./entries
 import ./inquiries
+import ./news
 import ./people
 import ./register
 import ./reset
@@ -34,6 +35,7 @@ pub fn add(edit router: backend.Router) {
   backend.add_sign_out(edit router, database)
   router.background(() => account_mail.send_codes(database))
   router.background(() => account_mail.send_links(database))
+  router.background(() => news.send_all())
 }
 
 // Says who sent each request.

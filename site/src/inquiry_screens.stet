@@ -78,7 +78,7 @@ view InquiryScreen(id: Text) at "/inquiries/{id}" in Shell {
 view Progress(own: OwnInquiry) {
   match own.stage {
     :open => <Notice title="The registrars are looking for your line">
-      "They compare your names with the family books. If they need one more name, the question will appear here."
+      "They compare your names with the family books. If they need one more name, or have an answer, we'll email you."
     </Notice>
     :asked(question) => <QuestionForm
       key={question.wanted.back}
