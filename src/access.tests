@@ -1,10 +1,10 @@
 import server/access_test { Customer }
-import server/scenarios { anonymous }
+import server/scenarios { TestClient, anonymous }
 import server/two_worlds
 import ./account { joined, signed_in }
-import ./decisions { ask_for, basis, version }
+import ./decisions { Scene, ask_for, basis, scene, version }
 import ./entries { line_of, profile_of }
-import ./inquiries { inquire }
+import ./inquiries { change_names, inquire }
 import ./main { play }
 import ./people { invited }
 import ./placement { confirm_line }
@@ -35,6 +35,41 @@ test "only registrars can tell what a member's email address is" with scenarios 
   })
 }
 
+test "an applicant can't tell whether the register has a line that fits them" with scenarios {
+  set_time_limit(5m)
+  two_worlds.run(play, worlds => {
+    Scene { rae, ann, family, id } = scene("영수 태식")
+    _ = worlds.secretly_either(
+      owner: rae,
+      outsiders: [ann, anonymous()],
+      () => rae.post_call(Server.entries.add_descendants(family.sang_ho, line_of("태식 영수"))),
+      () => rae.post_call(Server.entries.add_descendants(family.sang_ho, line_of("태호 영수"))),
+    )
+    change_names(ann, id, "영수 태식 상호")
+    answer_questions(rae, ann, id)
+  })
+}
+
+test "an applicant can't tell that a placement was proposed, even by canceling it" with scenarios {
+  set_time_limit(5m)
+  two_worlds.run(play, worlds => {
+    Scene { rae, ann, family, id } = scene("영수 동일")
+    proposing = Server.decisions.propose(basis(rae, id), family.middle, "The years agree.")
+    _ = worlds.secretly(owner: rae, outsiders: [ann, anonymous()], () => rae.post_call(proposing))
+    _ = ann.send(Server.inquiries.events(id))
+    answer_questions(rae, ann, id)
+    change_names(ann, id, "영수 동일 병철")
+    _ = inquire(ann, "영수")
+  })
+}
+
+fn answer_questions(registrar: TestClient, applicant: TestClient, id: Str) {
+  ask_for(registrar, id, 3)
+  applicant.send(Server.inquiries.cannot_say(version(applicant, id)))
+  ask_for(registrar, id, 2)
+  applicant.send(Server.inquiries.reply(version(applicant, id), "상호"))
+}
+
 // List what a lower role may use after `except`, so that a route that's added later is refused too.
 const only_for_admins = """
   /_calls/people/* except /_calls/people/list /_calls/people/invite /_calls/people/withdraw
@@ -51,10 +86,7 @@ fn set_up_users(name: Str) -> Customer {
   someone = admin.send(Server.entries.start_line(20, line_of("상호 동수")))
   _ = profile_of(admin, someone)
   id = inquire(user, "동수")
-  ask_for(admin, id, 3)
-  user.send(Server.inquiries.cannot_say(version(user, id)))
-  ask_for(admin, id, 2)
-  user.send(Server.inquiries.reply(version(user, id), "상호"))
+  answer_questions(admin, user, id)
   propose_line(admin, id, someone, reason: "The years agree.")
   confirm_line(admin, id)
   admin.send(Server.decisions.reopen(basis(admin, id), "We'll look again."))
