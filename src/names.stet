@@ -1,5 +1,7 @@
-// Comparing the names that families remember with those in the register. Nothing here is a guess:
-// two spellings are the same name only if they differ in case, spacing or punctuation.
+// Comparing the names that families remember with those in the register. A match is never a guess:
+// two spellings in one script are the same name only if they differ in case, spacing or
+// punctuation.
+import text_search
 import unicode
 import ../share/hangul
 import ./person { Details }
@@ -72,6 +74,20 @@ fn is_latin(text: Str) -> Bool {
 
   false
 }
+
+// Families abroad spell 영수 as Young-soo or Yŏng-su, and both have the same sound as Yeong-su
+// here. So does 용수, which is another name. So this helps a registrar to search, and never makes a
+// match.
+pub fn sound(name_key: Str) -> Text {
+  var blurred = text_search.fold(key(hangul.romanize(name_key)))
+  for (spelling, plain) in alike { blurred = blurred.replace(spelling, plain) }
+  blurred
+}
+
+const alike: [(Str, Str)] = [
+  ("ch", "j"), ("sh", "s"), ("k", "g"), ("p", "b"), ("t", "d"), ("r", "l"), ("ee", "i"),
+  ("ai", "ae"), ("ou", "o"), ("eo", "o"), ("eu", "o"), ("oo", "o"), ("u", "o"), ("wo", "o"),
+]
 
 // Splits a list such as "Young-soo, 청계".
 pub fn listed(names: Str) -> List<Text> {

@@ -48,3 +48,14 @@ test "the ways that a keyboard may encode a name make no difference" {
 
 // In the older romanization, ŏ is eo. Dropping its mark would turn 영수 into 용수.
 expect not is_called(called("용수"), "Yŏng-su")
+
+test "the usual ways of spelling a name abroad have its sound" {
+  (name, abroad) = each(
+    ("영수", "Young-soo"),
+    ("영수", "Yŏng-su"),
+    ("병철", "Byung-chul"),
+    ("기우", "Kee Woo"),
+    ("승재", "Sung-jai"),
+  )
+  expect sound(key(abroad)) == sound(name) and sound(key(abroad)) != sound("동수")
+}

@@ -53,18 +53,28 @@ pub data Found { people: List<Relative>, total: Int }
 
 const most_found = 50
 
-// Finds those who have `typed` in any of their names. Whole names come first, and then the oldest.
+// Gives the closest first, and then the oldest.
 export query search(staff: Staff, db: State, typed: ShortText) -> Found {
   register = access.registrar(staff).register(db)
   readings = names.readings(typed, register.surnames)
-  var found = register.entries.values()
-  found.retain(entry => entry.spellings.any(name => readings.any(part => name.contains(part))))
-  found.sort_by(
-    entry => (not entry.spellings.any(name => readings.has(name)), entry.person.generation)
-  )
-  total = found.size
-  found.truncate(most_found)
-  Found { people: found.map(entry => Relative(register, entry)), total }
+  sounds = readings.map(reading => names.sound(reading))
+  var found = List<(Likeness, Relative)>()
+  for _, entry in register.entries {
+    if likeness(entry, readings, sounds) is some(how) {
+      found.push((how, Relative(register, entry)))
+    }
+  }
+
+  found.sort_by(((how, relative)) => (Int(how), relative.generation))
+  Found { people: found[..min(most_found, found.size)].map(it => copy it.1), total: found.size }
+}
+
+type Likeness = whole_name | part_of_name | same_sound
+
+fn likeness(entry: Entry, readings: [Text], sounds: [Text]) -> Likeness? {
+  if entry.spellings.any(name => readings.has(name)) { return :whole_name }
+  if entry.spellings.any(name => readings.any(part => name.contains(part))) { return :part_of_name }
+  if sounds.has(names.sound(entry.written.latin)) { :same_sound } else { none }
 }
 
 // Where someone stands in the register, as a registrar saw it when they chose to move or remove
@@ -76,6 +86,8 @@ pub fn Position.new(db: State, id: Str, saved: Person) -> Position {
   Position { id, name: details.name, generation, parent_id, child_ids: db.children_of(id) }
 }
 
+pub data PlacedFamily { key inquiry_id: Text, applicant: Text }
+
 // `ancestors` begins with the oldest.
 pub data Profile {
   position: Position,
@@ -83,6 +95,7 @@ pub data Profile {
   branch: Text,
   ancestors: List<Relative>,
   children: List<Relative>,
+  placed: List<PlacedFamily>,  // the applicants who have been confirmed as this person's children
 }
 
 export query profile(staff: Staff, db: State, id: Text) -> Profile {
@@ -96,5 +109,8 @@ export query profile(staff: Staff, db: State, id: Text) -> Profile {
     branch: lineage.branch_of(line),
     ancestors: line[1..].reversed().map(entry => Relative(register, entry)),
     children: children.map(entry => Relative(register, entry)),
+    placed: registrar.cases(db)
+      .filter(case => case.inquiry.stage is :placed(told) and told.parent_id == id)
+      .map(case => PlacedFamily { inquiry_id: case.id, applicant: case.inquiry.answers.applicant }),
   }
 }

@@ -2,8 +2,10 @@
 import test_tabs { css }
 import server/scenarios { wait }
 import ./account { joined, signed_in }
+import ./decisions { Scene, scene }
 import ./entries { enter_family }
 import ./main { play }
+import ./placement { placed_scene }
 
 with scenarios, test_tabs
 
@@ -78,6 +80,32 @@ test "a registrar corrects an entry, moves it and removes it" {
     tab.click("Remove")
     tab.click("Remove them")
     expect tab.address() == "/register" and tab.is_visible("9 people entered from the family books")
+  })
+}
+
+test "a spelling from abroad is found by its sound, and matches once it's added to the entry" {
+  play(() => {
+    Scene { rae, family, id, .. } = scene("Young-soo Dong-il")
+    tab = rae.open_tab("/desk/{id}")
+    expect tab.is_visible("No line in the register fits.")
+    tab.click("Young-soo")
+    expect tab.is_visible("3 people found")
+    tab.click(css(".results a[href='/register/{family.middle}']"))
+    tab.click("Correct")
+    tab.type("Other names", "Young-soo")
+    tab.click("Save the entry")
+    tab.visit("/desk/{id}")
+    expect tab.is_visible("One line fits.")
+  })
+}
+
+test "an entry lists the families that have been placed under it" {
+  play(() => {
+    Scene { rae, family, .. } = placed_scene()
+    tab = rae.open_tab("/register/{family.younger}")
+    expect tab.texts(css(".placed")) == ["Grace Han Placed by inquiry"]
+    tab.visit("/register/{family.elder}")
+    expect tab.count(css(".placed")) == 0
   })
 }
 

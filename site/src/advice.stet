@@ -62,7 +62,9 @@ view Outcomes(suggestion: Suggestion) {
 // This lists names and not lines, since a line that nearly fits is never suggested.
 view NoLine(answers: Forebears, namesakes: [Int]) {
   <h2>"No line in the register fits."</h2>
-  <p>"Their line may not have been entered yet, or the books may spell a name in another way."</p>
+  <p>
+    "Their line may not have been entered yet, or the books may spell a name in another way. Follow a name to search for those that sound like it, and add the family's spelling to the right entry's other names."
+  </p>
   <ul class="outcomes">
     for i, answer in answers key i {
       name = answer else continue

@@ -6,3 +6,4 @@
 .relative { display: flex; flex: 1; align-items: baseline; justify-content: space-between; color: inherit; text-decoration: none }
 .relative:hover { color: var(--primary-text) }
 .relatives { column-gap: 3rem }
+.placed { flex: none }

@@ -58,10 +58,17 @@ view Ancestors(profile: Profile) {
 view Children(profile: Profile) {
   <div class="stack children">
     <h3>"Children"</h3>
-    if profile.children.is_empty() {
-      <p class="muted">"None have been entered."</p>
-    } else {
+    if not profile.children.is_empty() {
       <Relatives people={profile.children} class="list"/>
+    } else if profile.placed.is_empty() {
+      <p class="muted">"None have been entered."</p>
+    }
+    for family in profile.placed {
+      <a class="relative placed" href="/desk/{family.inquiry_id}">
+        <Name name={family.applicant}/>
+        " "
+        <span class="badge success">"Placed by inquiry"</span>
+      </a>
     }
     <div>
       <a class="button" href="/register/{profile.position.id}/descendants">
