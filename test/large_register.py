@@ -1,0 +1,98 @@
+#!/usr/bin/env python3
+"""Runs the built server with 20,000 people and 100 inquiries, and times what a registrar waits for."""
+import json, os, random, re, subprocess, time, urllib.error, urllib.request, uuid
+
+URL = os.environ["URL"]
+PASSWORD = "a-long-password"
+SLOWEST_SECONDS = 10  # This is far above the usual time, so that only a change in kind fails.
+
+
+class Client:
+    def __init__(self):
+        self.cookie = ""
+
+    def call(self, export, **arguments):
+        headers = {"content-type": "application/json", "origin": URL, "cookie": self.cookie,
+                   "idempotency-key": str(uuid.uuid4())}
+        request = urllib.request.Request(f"{URL}/_calls/{export}", json.dumps(arguments).encode(), headers)
+        try:
+            reply = urllib.request.urlopen(request, timeout=60)
+        except urllib.error.HTTPError as error:
+            raise SystemExit(f"{export} got {error.code}: {error.read().decode()}")
+        if cookies := reply.headers.get_all("set-cookie"):
+            self.cookie = "; ".join(cookie.split(";")[0] for cookie in cookies)
+        return json.loads(reply.read() or "null")
+
+    def timed(self, export, **arguments):
+        started = time.monotonic()
+        result = self.call(export, **arguments)
+        seconds = time.monotonic() - started
+        print(f"{export}: {seconds * 1000:.0f} ms")
+        assert seconds < SLOWEST_SECONDS
+        return result
+
+
+def eventually(attempt):
+    for _ in range(300):
+        try:
+            if result := attempt():
+                return result
+        except OSError:
+            pass
+        time.sleep(0.1)
+    raise SystemExit("gave up waiting for the server")
+
+
+def mailed_codes():
+    return re.findall(r"mail: +(\w{4}-\w{4}-\w{4})\n", open("server.log").read())
+
+
+def join(name):
+    applicant, earlier = Client(), len(mailed_codes())
+    details = {"name": name, "email": f"{name}@example.com", "password": PASSWORD}
+    applicant.call("account/join", **details)
+    applicant.call("account/join", **details, code=eventually(lambda: mailed_codes()[earlier:])[0])
+    return applicant
+
+
+def enter_register(registrar):
+    """Enters 500 lines of 40, and returns the names in each, oldest first."""
+    pick = random.Random(1).choice
+    lines = [[pick("영동병상규") + pick("수호철일국민준현") for _ in range(40)] for _ in range(500)]
+    for names in lines:
+        line = {"people": [{"name": name, "hanja": "永洙"} for name in names], "source": "Vol. 1"}
+        registrar.call("entries/start_line", generation=1, line=line)
+    return lines
+
+
+def main():
+    registrar = Client()
+    eventually(lambda: urllib.request.urlopen(f"{URL}/healthz"))
+    registrar.call("account/sign_in", email="admin@example.com", password=PASSWORD)
+    lines = enter_register(registrar)
+    for number in range(5):
+        applicant = join(f"applicant{number}")
+        for _ in range(20):
+            answers = {"applicant": "Grace", "forebears": [None, None, "영수"]}
+            inquiry = applicant.call("inquiries/send", typed=answers)
+
+    assert len(registrar.timed("desk/list")) == 100
+    review = registrar.timed("desk/review", id=inquiry)
+    assert review["comparison"]["line_count"] == sum(names[:-2].count("영수") for names in lines)
+    parent = review["comparison"]["lines"][0]["parent_id"]
+    registrar.timed("decisions/propose", seen=review["basis"], parent_id=parent, reason="The years.")
+    registrar.timed("register/search", typed="Young-soo")
+    registrar.timed("register/tree", open_ids=[], selected=parent)
+    registrar.timed("register/profile", id=parent)
+    registrar.timed("entries/start_line", generation=1, line={"people": [{"name": "태식"}], "source": "Vol. 2"})
+    registrar.timed("decisions/confirm", seen=registrar.call("desk/review", id=inquiry)["basis"])
+
+
+settings = {"ADMIN_EMAIL": "admin@example.com", "ADMIN_PASSWORD": PASSWORD, "DATA": "data", "SMTP": "log"}
+with open("server.log", "w") as log:
+    server = subprocess.Popen([os.environ["PROGRAM"]], env=os.environ | settings, stdout=log, stderr=log)
+    try:
+        main()
+    finally:
+        server.terminate()
+        server.wait()
