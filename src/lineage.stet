@@ -88,6 +88,8 @@ pub fn Register.fitting_lines(self, clues: [Clue]) -> List<Text> {
 // Returns the person with this id and up to `most - 1` of their ancestors, youngest first.
 pub fn Register.line(self, id: Text, most: Size = 150) -> List<Entry> {
   claim result.size <= most
+  claim result.size == most
+    or not (@above(id, result.size) is some(next_id) and @entries.has(next_id))
   claim every steps in 0..result.size {
     @above(id, steps) is some(forebear_id) and @entries.get(forebear_id) == result[steps]
   }

@@ -40,12 +40,14 @@ pub fn answers_are_own(before: State, after: State, user_id: Str) -> Bool {
   })
 }
 
+// An applicant may cancel the proposal for their own inquiry, but never make one.
 pub fn proposals_are_sound(before: State, after: State, user_id: Str, is_registrar: Bool) -> Bool {
   after.proposals.all_changes(before.proposals, (id, _, now) => {
-    proposal = opened(now) else return true
+    is_applicant = after.inquiries.get(id)?.owner == user_id
+    proposal = opened(now) else return is_registrar or is_applicant
     inquiry = opened(after.inquiries.get(id)) else return false
     is_registrar
-      and after.inquiries.get(id)?.owner != user_id
+      and not is_applicant
       and not inquiry.stage.is_closed()
       and fits(whole_register(after), proposal.parent_id, inquiry)
   })

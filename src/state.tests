@@ -94,6 +94,8 @@ test "a placement is only proposed on a line that fits, by a registrar who isn't
   expect broken_rule(before, "rae", db => propose(edit db, unfitting)) is not none
   expect broken_rule(before, each("ann", "bo"), db => propose(edit db, fitting)) is not none
 
+  expect broken_rule(with_proposal(), "bo", db => db.proposals.remove("q")) is not none
+
   before.save_inquiry("q", "rae", asking("_ 상호"))
   expect broken_rule(before, "rae", db => propose(edit db, fitting)) is not none
   expect broken_rule(before, "sun", db => propose(edit db, fitting)) is none
