@@ -41,12 +41,26 @@ fn tree_item(db: State, registrar: Registrar, id: Str) -> trees.Item {
 }
 
 // Enough about someone to tell them from a namesake.
-pub data Relative { key id: Text, name: Text, hanja: Text, generation: Int, parent: Text? }
+pub data Relative {
+  key id: Text,
+  name: Text,
+  hanja: Text,
+  born: Int?,
+  generation: Int,
+  parent: Text?,
+}
 
 fn Relative.new(register: Register, entry: Entry) -> Relative {
   Person { details, generation, parent_id } = entry.person
   parent = register.entries.get(parent_id else "")?.person.details.name
-  Relative { id: entry.id, name: details.name, hanja: details.hanja, generation, parent }
+  Relative {
+    id: entry.id,
+    name: details.name,
+    hanja: details.hanja,
+    born: details.born,
+    generation,
+    parent,
+  }
 }
 
 pub data Found { people: List<Relative>, total: Int }

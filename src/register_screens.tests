@@ -2,8 +2,9 @@
 import test_tabs { css }
 import server/scenarios { wait }
 import ./account { joined, signed_in }
+import ./corrections { parent_of }
 import ./decisions { Scene, scene }
-import ./entries { enter_family }
+import ./entries { enter_family, line_of }
 import ./main { play }
 import ./placement { placed_scene }
 
@@ -50,9 +51,9 @@ test "the tree opens at the person who is shown, and a search lists their namesa
     expect tab.count(css("[role=treeitem]")) == 6  // the five in his line, and his great-uncle
     tab.type("Find a name", "Yeong su")
     expect tab.texts(css(".results .end")) == [
-      "Generation 30, child of Dong-su",
-      "Generation 30, child of Dong-il",
-      "Generation 30, child of Dong-su",
+      "Generation 30, born 1948, child of Dong-su",
+      "Generation 30, born 1955, child of Dong-il",
+      "Generation 30, born 1957, child of Dong-su",
     ]
   })
 }
@@ -68,7 +69,7 @@ test "a registrar corrects an entry, moves it and removes it" {
 
     tab.click("Move")
     tab.type("Their parent", "병국")
-    tab.click("Byeong-guk 炳國 (Generation 28, child of Sang-ho)")
+    tab.click("Byeong-guk 炳國 (Generation 28, born 1901, child of Sang-ho)")
     tab.click("Put under this parent")
     expect tab.texts(css(".facts div"))[..2] == ["Generation 29", "Branch Andong"]
 
@@ -80,6 +81,33 @@ test "a registrar corrects an entry, moves it and removes it" {
     tab.click("Remove")
     tab.click("Remove them")
     expect tab.address() == "/register" and tab.is_visible("9 people entered from the family books")
+  })
+}
+
+test "someone can be moved under the second of two people who look the same" {
+  play(() => {
+    rae = signed_in("admin")
+    ids = ["동수", "동수", "영수"].map(
+      name => rae.send(Server.entries.start_line(20, line_of(name)))
+    )
+    tab = rae.open_tab("/register/{ids[2]}")
+    tab.click("Move")
+    tab.type("Their parent", "동수")
+    tab.click("Dong-su (Generation 20), no. 2")
+    tab.click("Put under this parent")
+    expect parent_of(rae, ids[2]) == ids[1]
+  })
+}
+
+test "the desk asks for the surname until it's set, and full names then match" {
+  play(() => {
+    tab = scene("한영수 韓東一").rae.open_tab("/desk")
+    expect tab.is_visible("No line fits")
+    tab.click("Set the surname")
+    tab.type("Ways of writing the surname", "한, 韓, Han")
+    tab.click("Save the surname")
+    tab.click("Desk")
+    expect tab.is_visible("One line fits") and not tab.is_visible("Set the surname")
   })
 }
 

@@ -2,13 +2,13 @@
 .certificate {
   display: flex;
   flex-wrap: wrap;
-  align-items: center;
+  align-items: start;
   gap: 2rem 3rem;
   padding: clamp(1rem, 4vw, 3rem);
   border: 5px double var(--input);
   background: var(--card);
 }
-.finding { flex: 1 1 18rem; display: grid; justify-items: center; gap: .5rem; text-align: center }
+.finding { flex: 1 1 18rem; padding-top: 1.5rem; display: grid; justify-items: center; gap: .5rem; text-align: center }
 .finding > * { margin: 0; max-width: 100%; overflow-wrap: anywhere }
 h2 { font: 600 2.4rem/1.15 var(--font-heading) }
 .place { font: 1.3rem var(--font-heading) }

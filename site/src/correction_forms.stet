@@ -115,16 +115,29 @@ view ParentPicker() {
     "Their parent"
     <combobox.SearchableSelect
       name="parent_id"
-      options={@found.map(results => results.people.map(option))}
+      options={@found.map(results => options(results.people))}
       no_options="Nobody has that name."
       placeholder="Type a name"
+      style.width="100%"
       required
       on.search={@typed = ShortText.of(value) else ""}
     />
   </label>
 }
 
-fn option(relative: Relative) -> combobox.Option {
-  name = "{hangul.romanize(relative.name)} {relative.hanja}"
-  combobox.Option { value: relative.id, label: "{name.trim()} ({whereabouts(relative)})" }
+// The field goes by an option's label, so namesakes whom nothing else tells apart are numbered.
+fn options(people: [Relative]) -> List<combobox.Option> {
+  var counts = Map<Text, Int>(), found = List<combobox.Option>()
+  for relative in people {
+    name = "{hangul.romanize(relative.name)} {relative.hanja}"
+    label = "{name.trim()} ({whereabouts(relative)})"
+    count = (counts.get(label) else 0) + 1
+    counts[label] = count
+    found.push(combobox.Option {
+      value: relative.id,
+      label: if count == 1 { label } else { "{label}, no. {count}" },
+    })
+  }
+
+  found
 }

@@ -3,6 +3,7 @@ import extra/data_table
 import widgets/relative_time { RelativeTime }
 import widgets/tabs
 import ../../src/desk { Standing, Summary, Tray }
+import ../../src/register
 import ./layout { Shell }
 
 table title(tray: Tray) -> Str {
@@ -19,9 +20,18 @@ table when_empty(tray: Tray) -> Str {
 
 view Desk(edit tray: Tray = :to_review) at "/desk" in Shell {
   live everything = await Server.desk.list()
+  live overview = await Server.register.overview()
 
   <title>"The inquiry desk"</title>
   <h1>"The inquiry desk"</h1>
+  if @overview.surnames.is_blank() {
+    <p class="alert">
+      <span>
+        "Names that families give with the surname won't match yet. "
+        <a href="/register">"Set the surname"</a>
+      </span>
+    </p>
+  }
   <tabs.Tabs
     id="trays"
     aria-label="Trays"

@@ -85,8 +85,10 @@ view SearchResults(typed: ShortText) {
 }
 
 pub fn whereabouts(relative: Relative) -> Text {
-  parent = relative.parent else return "Generation {relative.generation}"
-  "Generation {relative.generation}, child of {hangul.romanize(parent)}"
+  var words = "Generation {relative.generation}"
+  if relative.born is some(year) { words.add(", born {year}") }
+  if relative.parent is some(parent) { words.add(", child of {hangul.romanize(parent)}") }
+  words
 }
 
 view RegisterHome() at "/register" in RegisterLayout {
@@ -115,7 +117,7 @@ view RegisterHome() at "/register" in RegisterLayout {
   >
     <h2>"The lineage's surname"</h2>
     <p class="muted">
-      "The register holds given names, as the books do, but families often put the surname in. List each way that they may write it, with commas between, and their names will match either way."
+      "The register holds given names, as the books do, but families often put the surname in. List it in Hangul, in hanja and in each spelling that they may use, with commas between, and their names will match either way."
     </p>
     <div>
       <input
