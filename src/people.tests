@@ -23,7 +23,7 @@ test "an admin invites someone as a registrar, demotes them, and disables them"
     with scenarios, test_tabs {
   play(() => {
     (office, since) = (signed_in("admin").open_tab("/account"), checkpoint())
-    office.click("People")
+    office.click("Accounts")
     office.type("Their name", "ann")
     office.type("Their email", "ann@example.com")
     office.type("Their role", "registrar")

@@ -40,7 +40,9 @@ pub view Shell(children: view()) in Layout {
           <a href="/register" aria-current={current("register")}>
             <Icon name={icons.book_open}/>"Register"
           </a>
-          <a href="/people" aria-current={current("people")}><Icon name={icons.users}/>"People"</a>
+          <a href="/people" aria-current={current("people")}>
+            <Icon name={icons.users}/>"Accounts"
+          </a>
         }
         <a href="/inquiries" aria-current={current("inquiries")}>
           <Icon name={icons.scroll_text}/>
