@@ -8,7 +8,7 @@ import ./layout { Shell }
 
 table title(tray: Tray) -> Str {
   :to_review => "To review"
-  :waiting   => "Waiting for the family"
+  :waiting   => "Asked"
   :closed    => "Closed"
 }
 

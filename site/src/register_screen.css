@@ -5,5 +5,5 @@
 .results a { color: inherit; text-decoration: none }
 .results small { text-align: end }
 
-/* On a phone the open entry comes first, since a long tree would push it out of sight. */
-@media (max-width: 55rem) { .entry { order: -1 } }
+/* On a phone the entry is below the tree, so a tall one would push it out of sight. */
+@media (max-width: 55rem) { .tree, .results { max-height: 11rem } }
