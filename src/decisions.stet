@@ -28,15 +28,9 @@ export mutation ask(
 ) {
   (case, register) = open_case(db, staff, tx, seen)
   check_names_nobody(message, register, case)
-  wanted = Wanted { back, in_hanja }
-  move_on(
-    edit db,
-    edit tx,
-    case,
-    :asked(Question { wanted, message }),
-    "Asked for the {wanted.words()}",
-    message,
-  )
+  question = Question { wanted: Wanted { back, in_hanja }, message }
+  summary = "Asked for the {question.wanted.words()}"
+  move_on(edit db, edit tx, case, :asked(question), summary, message)
 }
 
 // Chooses a line, in place of any that was proposed before. The applicant isn't told.
@@ -56,14 +50,8 @@ export mutation propose(
 
   db.proposals.put(case.id, Private(registrars, Proposal { parent_id, reason }))
   line = register.line(parent_id, most: 3).map(entry => copy entry.person.details.name)
-  history.record(
-    edit db,
-    edit tx,
-    case.id,
-    registrars,
-    "Proposed the line of {line.join(", ")}",
-    reason,
-  )
+  summary = "Proposed the line of {line.join(", ")}"
+  history.record(edit db, edit tx, case.id, registrars, summary, reason)
 }
 
 export mutation drop_proposal(staff: Staff, edit db: State, edit tx: Tx, seen: Seen<Basis>) {
@@ -86,6 +74,10 @@ export mutation confirm(staff: Staff, edit db: State, edit tx: Tx, seen: Seen<Ba
 export mutation update_placement(staff: Staff, edit db: State, edit tx: Tx, seen: Seen<Basis>) {
   (case, register) = case_as_seen(db, staff, tx, seen)
   :placed(told) = case.inquiry.stage else fail calls.invalid("This family hasn't been placed.")
+  if placement.is_current(register, told, desk.clues(register, case)) {
+    fail calls.invalid("The family's copy is already up to date.")
+  }
+
   place(edit db, edit tx, case, register, told.parent_id, "Brought the placement up to date")
 }
 

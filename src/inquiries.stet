@@ -11,8 +11,8 @@ import ./history { ShownEvent }
 import ./inquiry { Answers, Inquiry, recite }
 import ./names
 import ./person { GivenName }
-import ./state { State }
 import ./proposals
+import ./state { State }
 
 // Enough for someone who asks on behalf of relatives, and too few to flood the desk.
 const most_inquiries = 20

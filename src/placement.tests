@@ -111,6 +111,8 @@ test "a correction to a confirmed line is flagged, and reaches the family when a
     rae.send(Server.decisions.update_placement(basis(rae, id)))
     expect reviewed(rae, id).standing is :placed
     expect names_told(ann, id) == ["영수", "동주", "병국", "상호", "규현", "재원"]
+    expect rae.send(Server.decisions.update_placement(basis(rae, id))) fails e
+      and e.message.contains("already up to date")
   })
 }
 

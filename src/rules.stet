@@ -1,6 +1,6 @@
 // The tests behind `State.rules` and `State.invariants`, which give each its name. Each compares
-// the State before a change with the State after it. They can read every private row, so main.stet
-// lets nothing else call them.
+// the State before a change with the State after it. Those that look inside rows can read every
+// private one, so the claim in main.stet keeps any export from calling them.
 import server/private_rows { Private }
 import ./inquiry { Inquiry }
 import ./lineage { Register }

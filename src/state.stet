@@ -23,8 +23,8 @@ pub type People = store.Table<Text, Private<Person>, store.InMemory, RegisterInd
 pub type State {
   // By user id. Show these to others, and not email addresses.
   pub names: store.Table<Text, UserName> = store.Table(),
-  pub register: People = store.Table(),
 
+  pub register: People = store.Table(),
   pub surnames: ShortText = "",  // the ways of writing the lineage's surname, separated by commas
 
   // Each is owned by its applicant.
@@ -94,14 +94,8 @@ pub State is saved_state.Stored {
   // This runs as part of every change, so no way of correcting the register can skip it.
   fn add_to_change(before: State, edit after: State, edit tx: saved_state.Tx) {
     if rules.leaves_register(before, after) { return }
-    for id in rules.unfitting_proposals(after) {
-      proposals.cancel(
-        edit after,
-        edit tx,
-        id,
-        "A correction to the register canceled the proposal",
-      )
-    }
+    why = "A correction to the register canceled the proposal"
+    for id in rules.unfitting_proposals(after) { proposals.cancel(edit after, edit tx, id, why) }
   }
 
   // This runs after every change, whichever mutation, job or sign-up made it. If a rule is broken,
