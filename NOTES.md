@@ -33,3 +33,27 @@ Placements:
 
 The register:
 - Everyone's parent is in the register, exactly one generation above them. So nobody is their own ancestor.
+
+## Other rules
+Names:
+- A name matches an entry's name, its hanja, any of its other names, or the Revised Romanization of any of those. Case, spaces and punctuation don't count.
+- It matches with or without a surname that the registrars have listed.
+- A name that only sounds alike, such as Young-soo for 영수, is found by the register's search. It matches only once a registrar adds it to the entry.
+- An answer with no letters or digits, such as "?", is a blank. An inquiry needs at least one name, and goes back at most 12 generations.
+
+Inquiries:
+- An account can send 20 inquiries.
+- A registrar may ask about any generation, one at a time. A question stands until the family replies, their names change, another is asked or the inquiry is closed.
+- If the family doesn't know a name, the desk suggests the next generation that differs, and after those the hanja of a name that they gave.
+- A change to any answer cancels a proposal, even to the home town. Saving the same answers doesn't.
+- Changing the answers opens an unproven or withdrawn inquiry again.
+- Proposing one of several lines takes a written reason. So does confirming, if another line has come to fit since.
+- Closing as unproven and reopening each take a message for the family. A message that names someone from a fitting line is refused, unless the family gave that name.
+- The applicant is mailed a link, with no names, whenever a registrar asks, confirms, updates a placement, closes or reopens.
+
+The register:
+- Generations run from 1 to 150. Moving someone moves their descendants, and counts their generations again.
+- A child can't be entered or moved beside a sibling of the same name, unless their hanja differ. Someone with children can't be removed.
+- A line's branch is the nearest one that begins with someone in it.
+- A correction cancels a proposal whose line no longer fits.
+- A confirmed placement is a copy, and doesn't add the applicant to the register. If its line is corrected, the inquiry comes back to the desk, where a registrar updates the family's copy or reopens it.
