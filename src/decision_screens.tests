@@ -26,6 +26,9 @@ test "the family sees nothing of a proposal, and their whole line once it's conf
     )
     expect desk.texts(css(".history .summary"))
       == ["Added a note", "Proposed the line of 영수, 동수, 병국", "Sent the inquiry"]
+    expect desk.texts(css(".board .heading"))
+      == ["Line 1 Cheongju Propose", "Line 2 Andong Proposed"]
+    expect desk.texts(css(".history li:has(.badge) .summary")).size == 2
     wait(20s)
     expect home.screen() == at_first
 
@@ -70,6 +73,7 @@ test "a registrar drops a proposal, closes the inquiry as unproven, and then reo
     desk.click("Close as unproven")
     desk.type("Why it can't be proved", "The years don't agree.")
     desk.click("Close the inquiry")
+    expect desk.texts(css("hgroup .badge")) == ["Unproven"]
     home = ann.open_tab("/inquiries/{id}")
     expect home.is_visible("Unproven") and home.has_text(css(".notice"), "The years don't agree.")
 

@@ -3,7 +3,7 @@ import calls { Seen }
 import test_tabs { BrowserTab, css }
 import server/scenarios { becomes_true, wait }
 import ./account { joined, signed_in }
-import ./decisions { Scene, scene }
+import ./decisions { Scene, ask_for, scene, version }
 import ./entries { add_below, enter_family, line_of }
 import ./inquiries { change_names, inquire, own }
 import ./main { play }
@@ -99,6 +99,7 @@ test "a registrar asks for the suggested names until the family's reply settles 
     desk.click("Send the question")
     expect becomes_true(15s, () => home.is_visible("Can you find out your grandparent's name?"))
     expect home.is_visible("An aunt may know.") and desk.is_visible("Question sent")
+    expect not desk.is_visible("Ask for that name")
     home.click("We don't know")
 
     expect becomes_true(15s, () => desk.is_visible("Several lines fit"))
@@ -114,5 +115,23 @@ test "a registrar asks for the suggested names until the family's reply settles 
     home.click("Send the name")
     expect becomes_true(15s, () => desk.is_visible("One line fits."))
     expect column(desk, 1) == ["Yeong-su", "Dong-su", "Byeong-guk", "Sang-ho"]
+  })
+}
+
+test "when only the hanja are left to tell two lines apart, that's what the family is asked for" {
+  play(() => {
+    Scene { rae, ann, id, .. } = scene("영수 동수 _ 상호")
+    ask_for(rae, id, 3)
+    ann.send(Server.inquiries.cannot_say(version(ann, id)))
+
+    desk = rae.open_tab("/desk/{id}")
+    expect desk.texts(css(".outcomes li")) == ["東洙 leaves 1 line", "東秀 leaves 1 line"]
+    desk.click("Ask for that name")
+    desk.click("Send the question")
+    home = ann.open_tab("/inquiries/{id}")
+    expect home.is_visible("Can you find out your grandparent's name in hanja?")
+    home.type("Their name", "東秀")
+    home.click("Send the name")
+    expect becomes_true(15s, () => desk.texts(css(".board .heading > div")) == ["Line 1 Andong"])
   })
 }
