@@ -4,7 +4,7 @@ import calls { Edit, Seen }
 import unicode
 import server/backend { Tx, User }
 import server/private_rows { Private }
-import ../share/kin { Wanted }
+import ../share/kin { Wanted, most_forebears }
 import ../share/stage { Stage }
 import ./access
 import ./history { ShownEvent }
@@ -132,6 +132,13 @@ fn wanted_in(saved: Inquiry) -> Wanted {
 
 // A mark such as "?" is a blank too. Blanks after the oldest name say nothing, so they're dropped.
 fn tidied(typed: Answers) -> Answers {
+  // No name is lost, or moves to another generation.
+  claim if succeeds {
+    every i in 0..most_forebears {
+      (result.forebears.get(i) else none) == as_name((typed.forebears.get(i) else none) else "")
+    }
+  }
+
   forebears = typed.forebears.map(name => as_name(name else ""))
   oldest = forebears.find_last_where(name => name is not none)
     else fail calls.invalid("Give at least one name, so that there's something to look for.")

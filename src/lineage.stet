@@ -1,12 +1,21 @@
 // Finding the lines of descent that fit what a family remembers. Generations are counted `back`
 // from the applicant, so 1 is their parent, and a line is known by the id of that parent.
 import ./names
-import ./person { GivenName, Person }
+import ./person { Details, GivenName, Person }
 
 // A person, with the keys of their names worked out once.
-pub data Entry { id: Text, person: Person, spellings: List<Text>, written: names.Written }
+pub type Entry {
+  pub readonly id: Text,
+  pub readonly person: Person,
+  pub readonly spellings: List<Text>,
+  pub readonly written: names.Written,
+}
+  claim @spellings == names.spellings(@person.details)
+  claim @written == names.Written.of(@person.details)
 
 pub fn Entry.new(id: Str, take saved: Person) -> Entry {
+  claim result.id == id and result.person == old saved
+
   (spellings, written) = (names.spellings(saved.details), names.Written.of(saved.details))
   Entry { id, person: saved, spellings, written }
 }
@@ -33,6 +42,15 @@ pub fn Register.clues(self, forebears: [GivenName?]) -> List<Clue> {
   claim result.size == forebears.size
   claim every i in 0..forebears.size { (result[i] is :blank) == (forebears[i] is none) }
 
+  // Each clue picks out just those who go by the name that was supplied for its generation.
+  claim every i in 0..forebears.size {
+    every _, entry in @entries {
+      result[i].fits(entry) == may_be(entry.person.details, forebears[i], @surnames)
+    }
+  }
+
+  claim every id: Text { @is_match(id, result) == @is_remembered(id, forebears) }
+
   forebears.map(forebear => match forebear {
     some(name) => :name(names.readings(name, @surnames))
     none => :blank
@@ -46,8 +64,23 @@ spec fn Register.above(self, id: Text, steps: Int) -> Text? {
   (try @entries.get(child_id)).person.parent_id
 }
 
-// The brief's rule: there's exactly one person for each clue, at that many generations back, and
-// each has the name that was supplied for them.
+// Anyone may stand in a blank.
+pub spec fn may_be(someone: Details, forebear: GivenName?, surnames: [Text]) -> Bool {
+  name = forebear else return true
+  any reading in names.readings(name, surnames) { names.spellings(someone).has(reading) }
+}
+
+// The brief's rule: there's exactly one person for each name or blank, at that many generations
+// back, and each has the name that was supplied for them.
+pub spec fn Register.is_remembered(self, id: Text, forebears: [GivenName?]) -> Bool {
+  every steps in 0..forebears.size {
+    @above(id, steps) is some(forebear_id)
+      and @entries.get(forebear_id) is some(forebear)
+      and may_be(forebear.person.details, forebears[steps], @surnames)
+  }
+}
+
+// The same, once the names have been made into clues.
 spec fn Register.is_match(self, id: Text, clues: [Clue]) -> Bool {
   every steps in 0..clues.size {
     @above(id, steps) is some(forebear_id)

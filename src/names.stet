@@ -35,26 +35,60 @@ pub fn Written.differs_from(self, other: Written) -> Bool {
   )
 }
 
+spec fn is_spelling_of(spelling: Str, names: [Text]) -> Bool {
+  not spelling.is_empty() and any name in names {
+    spelling == key(name) or spelling == key(hangul.romanize(key(name)))
+  }
+}
+
 // The keys of every name that someone goes by.
 pub fn spellings(details: Details) -> List<Text> {
+  claim every spelling: Text {
+    result.has(spelling)
+      == is_spelling_of(spelling, [details.name, details.hanja] + listed(details.other_names))
+  }
+
+  names = [details.name, details.hanja] + listed(details.other_names)
   var keys = List<Text>()
-  for name in [details.name, details.hanja] + listed(details.other_names) {
-    as_written = key(name)
-    for spelling in [copy as_written, key(hangul.romanize(as_written))] {
-      if not spelling.is_empty() and not keys.has(spelling) { keys.push(spelling) }
+  for done, name in names {
+    invariant every spelling: Text {
+      keys.has(spelling) == is_spelling_of(spelling, names[..done])
     }
+
+    as_written = key(name)
+    add_new(edit keys, as_written)
+    add_new(edit keys, key(hangul.romanize(as_written)))
   }
 
   keys
 }
 
+fn add_new(edit keys: List<Text>, spelling: Text) {
+  if not spelling.is_empty() and not keys.has(spelling) { keys.push(spelling) }
+}
+
+spec fn is_reading_of(reading: Str, whole: Str, surname_keys: [Text]) -> Bool {
+  reading == whole
+    or any surname in surname_keys { surname + reading == whole or reading + surname == whole }
+}
+
 // The keys that a remembered name may stand for. The books leave out the surname, and families
 // often put it in, so it's read both as it is and without any of `surnames`.
 pub fn readings(remembered: Str, surnames: [Text]) -> List<Text> {
+  claim key(remembered).is_empty() or result.has(key(remembered))
+
+  // Nothing but a surname is ever left out.
+  claim every reading in result {
+    is_reading_of(reading, key(remembered), surnames.map(it => key(it)))
+  }
+
   whole = key(remembered)
   words = unicode.nfkc(remembered).words().list().map(word => key(word))
   var keys = [copy whole].list()
-  for surname in surnames.map(it => key(it)) {
+  surname_keys = surnames.map(it => key(it))
+  for surname in surname_keys {
+    invariant every reading in keys { is_reading_of(reading, whole, surname_keys) }
+
     // In Latin letters a surname has to be a word of its own, or Han-su would be read as Su.
     may_be_joined = not is_latin(surname)
     if (may_be_joined or words.first() == surname) and whole.strip_prefix(surname) is some(given) {
