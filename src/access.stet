@@ -78,7 +78,15 @@ pub fn Registrar.case(self, db: State, id: Str) -> Case {
     else fail calls.forbidden("This inquiry is your own, so another registrar has to handle it.")
 }
 
+pub spec fn is_someone_elses(db: State, inquiry_id: Text, user_id: Text) -> Bool {
+  db.inquiries.row(inquiry_id) is some(stored) and stored.owner != user_id
+}
+
 pub fn Registrar.cases(self, db: State) -> List<Case> {
+  claim every id: Text {
+    result.any(case => case.id == id) == is_someone_elses(db, id, @id)
+  }
+
   var cases = List<Case>()
   for row in db.inquiries.all() {
     if @open(row.key(), row.value()) is some(case) { cases.push(case) }

@@ -1,8 +1,8 @@
 // Lays the lines that fit an inquiry side by side, and says which name to ask for.
 import ../share/kin { Wanted, most_forebears }
-import ./differences { Outcome }
-import ./inquiry { Inquiry }
-import ./lineage { Clue, Entry, Register }
+import ./differences { Outcome, is_given, turn }
+import ./inquiry { Forebears, Inquiry }
+import ./lineage { Entry, Register }
 import ./person { Details }
 
 pub data Forebear { id: Text, generation: Int, details: Details }
@@ -27,16 +27,79 @@ pub data Comparison {
 
 const lines_per_page = 4
 
+// Two of the lines that fit have people this far back whose names differ.
+spec fn lines_differ(register: Register, forebears: Forebears, back: Int, in_hanja: Bool) -> Bool {
+  any a in register.remembered_lines(forebears) {
+    any b in register.remembered_lines(forebears) {
+      register.forebear(a, back) is some(one)
+        and register.forebear(b, back) is some(other)
+        and differences.are_apart(one.written, other.written, in_hanja)
+    }
+  }
+}
+
+// Hanja only count where the name itself wouldn't help.
+spec fn tells_apart(register: Register, forebears: Forebears, wanted: Wanted) -> Bool {
+  name_helps = not is_given(forebears, wanted.back)
+    and lines_differ(register, forebears, wanted.back, in_hanja: false)
+  if not wanted.in_hanja { return name_helps }
+  not name_helps and lines_differ(register, forebears, wanted.back, in_hanja: true)
+}
+
+// `line` has the register's people, and stops short of `depth` only where the register does.
+spec fn shows_line(line: Line, register: Register, depth: Int) -> Bool {
+  line.forebears.size <= depth and every back in 1..=depth {
+    match (line.forebears.get(back - 1), register.forebear(line.parent_id, back)) {
+      (some(shown), some(entry)) => shown.id == entry.id
+        and shown.generation == entry.person.generation
+        and shown.details == entry.person.details
+      (none, none) => true
+      else => false
+    }
+  }
+}
+
 pub fn compare(register: Register, inquiry: Inquiry, wanted_page: Int) -> Comparison {
+  spec given = inquiry.answers.forebears
+  spec fitting = register.remembered_lines(given)
+
+  // The pages share out the lines that fit, and have no others.
+  claim result.line_count == fitting.size
+  claim result.page_count == max(1, fitting.size.ceil_div(lines_per_page))
+  claim result.page == wanted_page.clamp(1, result.page_count)
+  claim result.lines.map(line => line.parent_id)
+    == fitting[(result.page - 1) * lines_per_page..min(result.page * lines_per_page, fitting.size)]
+
+  // Each is shown as the register has it, far enough back to take in the answers and the
+  // suggestion.
+  claim every line in result.lines { shows_line(line, register, result.depth) }
+  claim result.depth >= given.size
+  claim if result.suggestion is some(suggestion) { result.depth >= suggestion.wanted.back }
+
+  claim every wanted: Wanted {
+    result.differences.has(wanted) == tells_apart(register, given, wanted)
+  }
+
+  // The family is asked for a name that tells the lines apart, and no such name comes before it.
+  claim if result.suggestion is some(Suggestion { wanted, .. }) {
+    tells_apart(register, given, wanted) and not inquiry.has_forgotten(wanted)
+  }
+
+  claim every wanted: Wanted {
+    if tells_apart(register, given, wanted) and not inquiry.has_forgotten(wanted) {
+      result.suggestion is some(suggestion)
+        and turn(given, suggestion.wanted) <= turn(given, wanted)
+    }
+  }
+
   forebears = inquiry.answers.forebears
   clues = register.clues(forebears)
-  ids = register.fitting_lines(clues)
+  ids = register.lines_for(forebears)
   lines = ids.map(id => register.line(id, most: most_forebears))
 
-  found = differences.further_names(lines, forebears) + differences.further_hanja(lines, forebears)
-  suggestion = found
-    .first_where(wanted => not inquiry.has_forgotten(wanted))
-    .map(wanted => suggest(lines, wanted))
+  found = differences.worth_asking(lines, forebears)
+  proof lines_stand_for_register(register, forebears, lines)
+  suggestion = suggest(lines, found, inquiry)
 
   // One generation more than is at issue shows whether the lines meet there.
   at_issue = max(forebears.size, (suggestion?.wanted.back else found.first()?.back) else 0)
@@ -45,12 +108,11 @@ pub fn compare(register: Register, inquiry: Inquiry, wanted_page: Int) -> Compar
 
   page_count = max(1, ids.size.ceil_div(lines_per_page))
   page = wanted_page.clamp(1, page_count)
-  on_page = range_of_page(page, ids.size)
   Comparison {
     line_count: ids.size,
     page,
     page_count,
-    lines: on_page.map(position => shown_line(register, ids[position], position + 1, depth)),
+    lines: lines_on_page(register, ids, page, depth),
     depth,
     differences: found,
     forgotten: found.filter(wanted => inquiry.has_forgotten(wanted)),
@@ -59,7 +121,10 @@ pub fn compare(register: Register, inquiry: Inquiry, wanted_page: Int) -> Compar
   }
 }
 
-fn suggest(lines: [List<Entry>], wanted: Wanted) -> Suggestion {
+fn suggest(lines: [List<Entry>], found: [Wanted], inquiry: Inquiry) -> Suggestion? {
+  claim result?.wanted == found.first_where(wanted => not inquiry.has_forgotten(wanted))
+
+  wanted = try found.first_where(wanted => not inquiry.has_forgotten(wanted))
   Suggestion {
     wanted,
     outcomes: differences.outcomes(lines, wanted),
@@ -67,12 +132,23 @@ fn suggest(lines: [List<Entry>], wanted: Wanted) -> Suggestion {
   }
 }
 
-fn range_of_page(page: Int, line_count: Int) -> List<Int> {
+fn lines_on_page(register: Register, ids: [Text], page: Int, depth: Int) -> List<Line> {
+  require 0 <= depth <= 150 and page >= 1 and (page - 1) * lines_per_page <= ids.size
+
+  claim result.map(line => line.parent_id)
+    == ids[(page - 1) * lines_per_page..min(page * lines_per_page, ids.size)]
+  claim every line in result { shows_line(line, register, depth) }
+
   first = (page - 1) * lines_per_page
-  List.filled_by(min(lines_per_page, line_count - first), i => first + i)
+  count = min(lines_per_page, ids.size - first)
+  List.filled_by(count, i => shown_line(register, ids[first + i], first + i + 1, depth))
 }
 
 fn shown_line(register: Register, parent_id: Text, number: Int, depth: Int) -> Line {
+  require 0 <= depth <= 150
+
+  claim result.parent_id == parent_id and shows_line(result, register, depth)
+
   line = register.line(parent_id)
   forebears = line[..min(depth, line.size)].map(entry => Forebear {
     id: entry.id,
@@ -81,4 +157,17 @@ fn shown_line(register: Register, parent_id: Text, number: Int, depth: Int) -> L
   })
 
   Line { number, parent_id, branch: lineage.branch_of(line), forebears }
+}
+
+proof fn lines_stand_for_register(register: Register, forebears: Forebears, lines: [List<Entry>]) {
+  spec ids = register.remembered_lines(forebears)
+
+  require lines.size == ids.size
+  require every i in 0..ids.size {
+    every back in 1..=most_forebears { lines[i].get(back - 1) == register.forebear(ids[i], back) }
+  }
+
+  claim every wanted: Wanted {
+    differences.helps(lines, forebears, wanted) == tells_apart(register, forebears, wanted)
+  }
 }

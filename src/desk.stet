@@ -9,6 +9,7 @@ import ./history { ShownEvent }
 import ./inquiry { Answers, Proposal, recite }
 import ./lineage { Clue, Register }
 import ./placement
+import ./rules
 import ./state { State }
 
 pub type Tray = to_review | waiting | closed
@@ -31,7 +32,9 @@ pub fn clues(register: Register, case: Case) -> List<Clue> {
 }
 
 fn line_count(register: Register, case: Case) -> Int {
-  register.fitting_lines(clues(register, case)).size
+  claim result == register.remembered_lines(case.inquiry.answers.forebears).size
+
+  register.lines_for(case.inquiry.answers.forebears).size
 }
 
 fn standing(register: Register, case: Case, is_proposed: Bool) -> Standing {
@@ -62,6 +65,10 @@ pub data Summary {
 pub Summary is fields.Fields
 
 export query list(staff: Staff, db: State) -> List<Summary> {
+  claim succeeds and every id: Text {
+    result.any(summary => summary.id == id) == access.is_someone_elses(db, id, staff.id)
+  }
+
   registrar = access.registrar(staff)
   register = registrar.register(db)
   registrar.cases(db).map(case => Summary {
@@ -114,6 +121,16 @@ pub data Review {
 }
 
 export query review(staff: Staff, db: State, id: Text, page: Int = 1) -> Review {
+  // Nobody is shown the lines for their own inquiry.
+  claim succeeds == access.is_someone_elses(db, id, staff.id)
+
+  // The lines come from the whole register, and from this inquiry's answers.
+  claim if succeeds {
+    rules.opened(db.inquiries.row(id)) is some(saved)
+      and result.answers == saved.answers
+      and result.comparison == comparison.compare(rules.whole_register(db), saved, page)
+  }
+
   registrar = access.registrar(staff)
   (case, register) = (registrar.case(db, id), registrar.register(db))
   Review {

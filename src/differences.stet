@@ -12,6 +12,21 @@ spec fn are_named_apart(a: Written, b: Written) -> Bool {
   conflict(a.hangul, b.hangul) or conflict(a.latin, b.latin) or conflict(a.hanja, b.hanja)
 }
 
+// Whether two people's names differ in their hanja, or if not `in_hanja`, as they're spoken.
+pub spec fn are_apart(a: Written, b: Written, in_hanja: Bool) -> Bool {
+  if in_hanja { return conflict(a.hanja, b.hanja) }
+  conflict(a.hangul, b.hangul) or conflict(a.latin, b.latin)
+}
+
+spec fn differ_in(lines: [List<Entry>], back: Int, in_hanja: Bool) -> Bool {
+  any a in lines {
+    any b in lines {
+      1 <= back <= min(a.size, b.size)
+        and are_apart(a[back - 1].written, b[back - 1].written, in_hanja)
+    }
+  }
+}
+
 // Two of the lines reach this far back, and have people with different names there.
 spec fn differ_at(lines: [List<Entry>], back: Int) -> Bool {
   any a in lines {
@@ -19,6 +34,33 @@ spec fn differ_at(lines: [List<Entry>], back: Int) -> Bool {
       1 <= back <= min(a.size, b.size) and are_named_apart(a[back - 1].written, b[back - 1].written)
     }
   }
+}
+
+pub spec fn is_given(forebears: [GivenName?], back: Int) -> Bool {
+  forebears.get(back - 1) is some(some(_))
+}
+
+// Whether an answer to `wanted` would tell two of the lines apart.
+pub spec fn helps(lines: [List<Entry>], forebears: [GivenName?], wanted: Wanted) -> Bool {
+  name_helps =
+    not is_given(forebears, wanted.back) and differ_in(lines, wanted.back, in_hanja: false)
+  if not wanted.in_hanja { return name_helps }
+  not name_helps and differ_in(lines, wanted.back, in_hanja: true)
+}
+
+// The generations that the family hasn't named come first, and then the nearest.
+pub spec fn turn(forebears: [GivenName?], wanted: Wanted) -> Int {
+  if is_given(forebears, wanted.back) { most_forebears + wanted.back } else { wanted.back }
+}
+
+// Every name that would tell the lines apart, the best to ask for first.
+pub fn worth_asking(lines: [List<Entry>], forebears: [GivenName?]) -> List<Wanted> {
+  claim every wanted: Wanted { result.has(wanted) == helps(lines, forebears, wanted) }
+  claim every i in 0..result.size {
+    every j in 0..i { turn(forebears, result[j]) < turn(forebears, result[i]) }
+  }
+
+  further_names(lines, forebears) + further_hanja(lines, forebears)
 }
 
 pub fn is_named(forebears: [GivenName?], back: Int) -> Bool {
@@ -36,6 +78,10 @@ pub fn further_names(lines: [List<Entry>], forebears: [GivenName?]) -> List<Want
     every j in 0..i { result[j].back < result[i].back }
   }
 
+  claim every it in result {
+    it.in_hanja == not differ_in(lines, it.back, in_hanja: false)
+  }
+
   var wanted = List<Wanted>()
   for back in 1..=most_forebears {
     if is_named(forebears, back) { continue }
@@ -50,9 +96,20 @@ pub fn further_names(lines: [List<Entry>], forebears: [GivenName?]) -> List<Want
 // The generations that the family has named, but where the books write that name in different
 // hanja.
 pub fn further_hanja(lines: [List<Entry>], forebears: [GivenName?]) -> List<Wanted> {
+  claim every it: Wanted {
+    result.has(it)
+      == (it.in_hanja
+        and is_named(forebears, it.back)
+        and differ_in(lines, it.back, in_hanja: true))
+  }
+
+  claim every i in 0..result.size {
+    every j in 0..i { result[j].back < result[i].back }
+  }
+
   var wanted = List<Wanted>()
   for back in 1..=most_forebears {
-    if is_named(forebears, back) and varies(lines, back, :hanja) {
+    if is_named(forebears, back) and hanja_vary(lines, back) {
       wanted.push(Wanted { back, in_hanja: true })
     }
   }
@@ -64,9 +121,16 @@ type Difference = name | hanja
 
 fn difference_at(lines: [List<Entry>], back: Int) -> Difference? {
   claim (result is not none) == differ_at(lines, back)
+  claim (result is some(:name)) == differ_in(lines, back, in_hanja: false)
 
   if varies(lines, back, :hangul) or varies(lines, back, :latin) { return :name }
-  if varies(lines, back, :hanja) { :hanja } else { none }
+  if hanja_vary(lines, back) { :hanja } else { none }
+}
+
+fn hanja_vary(lines: [List<Entry>], back: Int) -> Bool {
+  claim result == differ_in(lines, back, in_hanja: true)
+
+  varies(lines, back, :hanja)
 }
 
 type Script = hangul | latin | hanja

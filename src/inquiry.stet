@@ -42,6 +42,8 @@ pub fn Inquiry.with_answers(self, answers: Answers, now: Moment) -> Inquiry {
 
 // A family that doesn't know a name doesn't know its hanja either.
 pub fn Inquiry.has_forgotten(self, wanted: Wanted) -> Bool {
+  claim result == (@forgotten.has(wanted) or @forgotten.has(Wanted { back: wanted.back }))
+
   @forgotten.any(it => it.back == wanted.back and (wanted.in_hanja or not it.in_hanja))
 }
 

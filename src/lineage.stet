@@ -64,6 +64,19 @@ spec fn Register.above(self, id: Text, steps: Int) -> Text? {
   (try @entries.get(child_id)).person.parent_id
 }
 
+// The person who is `back` generations above a child of `id`.
+pub spec fn Register.forebear(self, id: Text, back: Int) -> Entry? {
+  @entries.get(try @above(id, back - 1))
+}
+
+proof fn Register.stays_ended(self, id: Text, last: Int, back: Int) {
+  require 1 <= last <= back and @forebear(id, last) is none
+
+  claim @forebear(id, back) is none
+
+  if back > last { @stays_ended(id, last, back - 1) }
+}
+
 // Anyone may stand in a blank.
 pub spec fn may_be(someone: Details, forebear: GivenName?, surnames: [Text]) -> Bool {
   name = forebear else return true
@@ -74,13 +87,16 @@ pub spec fn may_be(someone: Details, forebear: GivenName?, surnames: [Text]) -> 
 // back, and each has the name that was supplied for them.
 pub spec fn Register.is_remembered(self, id: Text, forebears: [GivenName?]) -> Bool {
   every steps in 0..forebears.size {
-    @above(id, steps) is some(forebear_id)
-      and @entries.get(forebear_id) is some(forebear)
+    @forebear(id, steps + 1) is some(forebear)
       and may_be(forebear.person.details, forebears[steps], @surnames)
   }
 }
 
-// The same, once the names have been made into clues.
+pub spec fn Register.remembered_lines(self, forebears: [GivenName?]) -> [Text] {
+  @entries.keys().filter(id => @is_remembered(id, forebears))
+}
+
+// The same rule, once the names have been made into clues.
 spec fn Register.is_match(self, id: Text, clues: [Clue]) -> Bool {
   every steps in 0..clues.size {
     @above(id, steps) is some(forebear_id)
@@ -105,6 +121,8 @@ pub fn Register.fits(self, id: Text, clues: [Clue]) -> Bool {
 }
 
 pub fn Register.fitting_lines(self, clues: [Clue]) -> List<Text> {
+  claim result == @entries.keys().filter(id => @is_match(id, clues))
+
   // No line is suggested that doesn't fit, and the family's true line is never left out.
   claim every id: Text {
     result.has(id) == (@entries.has(id) and @is_match(id, clues))
@@ -118,8 +136,25 @@ pub fn Register.fitting_lines(self, clues: [Clue]) -> List<Text> {
   @entries.keys().filter(id => @fits(id, clues))
 }
 
+pub fn Register.lines_for(self, forebears: [GivenName?]) -> List<Text> {
+  claim result == @remembered_lines(forebears)
+
+  clues = @clues(forebears)
+  proof @same_lines(@entries.keys(), clues, forebears)
+  @fitting_lines(clues)
+}
+
+proof fn Register.same_lines(self, ids: [Text], clues: [Clue], forebears: [GivenName?]) {
+  require every id: Text { @is_match(id, clues) == @is_remembered(id, forebears) }
+
+  claim ids.filter(id => @is_match(id, clues)) == ids.filter(id => @is_remembered(id, forebears))
+
+  if ids.size > 0 { @same_lines(ids[..ids.size - 1], clues, forebears) }
+}
+
 // Returns the person with this id and up to `most - 1` of their ancestors, youngest first.
 pub fn Register.line(self, id: Text, most: Size = 150) -> List<Entry> {
+  claim every back in 1..=most { result.get(back - 1) == @forebear(id, back) }
   claim result.size <= most
   claim result.size == most
     or not (@above(id, result.size) is some(next_id) and @entries.has(next_id))
@@ -137,6 +172,10 @@ pub fn Register.line(self, id: Text, most: Size = 150) -> List<Entry> {
     forebear = @entries.get(next else break) else break
     line.push(forebear)
     next = forebear.person.parent_id
+  }
+
+  prove every back in line.size + 1..=most { @forebear(id, back) is none } by {
+    @stays_ended(id, line.size + 1, back)
   }
 
   line

@@ -6,7 +6,8 @@ import ./inquiry { Inquiry }
 import ./lineage { Register }
 import ./state { State }
 
-fn opened<T: Copy>(stored: Private<T>?) -> T? {
+// Claims in other modules use this and `whole_register` to say what's saved.
+pub fn opened<T: Copy>(stored: Private<T>?) -> T? {
   row = try stored
   row.read(private_rows.read_as(row.owner))
 }
@@ -111,7 +112,7 @@ pub fn unfitting_proposals(db: State) -> List<Text> {
   })
 }
 
-fn whole_register(db: State) -> Register {
+pub fn whole_register(db: State) -> Register {
   state.read_register(db.register, db.surnames, private_rows.read_as(state.registrars))
 }
 

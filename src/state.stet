@@ -59,7 +59,10 @@ pub fn State.children_of(self, parent_id: Str?) -> List<Text> {
 // Gives the part of the register that `reader` may see, which is all of it or none.
 pub fn read_register(people: People, surnames: Str, reader: Reader) -> Register {
   claim result.surnames == listed(surnames)
-  claim every id: Text { result.entries.get(id)?.person == people.row(id)?.read(reader) }
+  claim every id: Text {
+    result.entries.get(id)?.person == people.row(id)?.read(reader)
+  }
+
   claim every id, entry in result.entries { entry.id == id }
 
   var entries = Map<Text, Entry>()
