@@ -2,7 +2,7 @@
 import ../share/kin { Wanted, most_forebears }
 import ./differences { Outcome, is_given, turn }
 import ./inquiry { Forebears, Inquiry }
-import ./lineage { Entry, Register }
+import ./lineage { Entry, Register, most_generations }
 import ./person { Details }
 
 pub data Forebear { id: Text, generation: Int, details: Details }
@@ -133,7 +133,7 @@ fn suggest(lines: [List<Entry>], found: [Wanted], inquiry: Inquiry) -> Suggestio
 }
 
 fn lines_on_page(register: Register, ids: [Text], page: Int, depth: Int) -> List<Line> {
-  require 0 <= depth <= 150 and page >= 1 and (page - 1) * lines_per_page <= ids.size
+  require 0 <= depth <= most_generations and page >= 1 and (page - 1) * lines_per_page <= ids.size
 
   claim result.map(line => line.parent_id)
     == ids[(page - 1) * lines_per_page..min(page * lines_per_page, ids.size)]
@@ -145,7 +145,7 @@ fn lines_on_page(register: Register, ids: [Text], page: Int, depth: Int) -> List
 }
 
 fn shown_line(register: Register, parent_id: Text, number: Int, depth: Int) -> Line {
-  require 0 <= depth <= 150
+  require 0 <= depth <= most_generations
 
   claim result.parent_id == parent_id and shows_line(result, register, depth)
 

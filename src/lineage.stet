@@ -3,6 +3,9 @@
 import ./names
 import ./person { Details, GivenName, Person }
 
+// No line is longer than this, since each parent is one `Generation` above their child.
+pub const most_generations = 150
+
 // A person, with the keys of their names worked out once.
 pub type Entry {
   pub readonly id: Text,
@@ -153,7 +156,7 @@ proof fn Register.same_lines(self, ids: [Text], clues: [Clue], forebears: [Given
 }
 
 // Returns the person with this id and up to `most - 1` of their ancestors, youngest first.
-pub fn Register.line(self, id: Text, most: Size = 150) -> List<Entry> {
+pub fn Register.line(self, id: Text, most: Size = most_generations) -> List<Entry> {
   claim every back in 1..=most { result.get(back - 1) == @forebear(id, back) }
   claim result.size <= most
   claim result.size == most

@@ -4,6 +4,7 @@
 import server/private_rows { Private }
 import ./inquiry { Inquiry }
 import ./lineage { Register }
+import ./placement
 import ./state { State }
 
 // Claims in other modules use this and `whole_register` to say what's saved.
@@ -80,7 +81,7 @@ pub fn decisions_are_registrars(
 pub fn placements_are_sound(before: State, after: State) -> Bool {
   after.inquiries.all_changes(before.inquiries, (id, was, now) => {
     inquiry = opened(now) else return true
-    :placed(placement) = inquiry.stage else return true
+    :placed(given) = inquiry.stage else return true
     earlier = opened(was) else return false
     if earlier.stage == inquiry.stage { return true }
 
@@ -89,9 +90,11 @@ pub fn placements_are_sound(before: State, after: State) -> Bool {
       else => opened(before.proposals.get(id))?.parent_id
     }
 
-    chosen == placement.parent_id
+    register = whole_register(after)
+    chosen == given.parent_id
       and earlier.answers == inquiry.answers
-      and fits(whole_register(after), placement.parent_id, inquiry)
+      and fits(register, given.parent_id, inquiry)
+      and given == placement.under(register, given.parent_id)
   })
 }
 

@@ -151,7 +151,7 @@ pub State is saved_state.Stored {
     proved require kept_decisions
 
     kept_placements = tx.keeps_rule(
-      "a placement is only confirmed after it was proposed, and while its line fits",
+      "a placement is only confirmed after it was proposed, while it fits, and as the register has it",
       rules.placements_are_sound(before, after),
     )
     proved require kept_placements

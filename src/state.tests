@@ -1,7 +1,7 @@
 // These tests break each rule on purpose. The mutations never do, so nothing else would notice if a
 // rule were weakened or removed.
 import ../share/kin { Wanted }
-import ../share/stage { Placement, Question, Stage }
+import ../share/stage { Ancestor, Placement, Question, Stage }
 import ./inquiries { remembering }
 import ./person { Details, Generation }
 
@@ -110,9 +110,20 @@ test "changing the answers or closing the inquiry cancels a placement that isn't
   }) is none
 }
 
-fn placed_under(parent_id: Str) -> Stage {
-  :placed(Placement { parent_id, generation: 22, branch: "", source: "Vol. 1", line: [] })
+fn ancestor(name: Str, generation: Int) -> Ancestor {
+  Ancestor { name, hanja: "", born: none, generation }
 }
+
+// The placement under one of Sang-ho's sons.
+fn placement_under(parent_id: Str) -> Placement {
+  line: List<Ancestor> = [
+    ancestor(if parent_id == "dong-su" { "동수" } else { "동일" }, 21),
+    ancestor("상호", 20),
+  ]
+  Placement { parent_id, generation: 22, branch: "", source: "Vol. 1", line }
+}
+
+fn placed_under(parent_id: Str) -> Stage { :placed(placement_under(parent_id)) }
 
 fn decide(edit db: State, stage: Stage, remembered: Str = "_ 상호") {
   db.save_inquiry("q", db.inquiries.get("q")?.owner else "", Inquiry {
@@ -142,14 +153,40 @@ test "only a registrar who isn't the applicant asks, confirms, closes or takes b
   expect broken_rule(before, "rae", db => decide(edit db, stage)) is not none
 }
 
+const confirming_rule =
+  "a placement is only confirmed after it was proposed, while it fits, and as the register has it"
+
 test "a placement is only confirmed after it was proposed, and while its line fits" {
-  rule = "a placement is only confirmed after it was proposed, and while its line fits"
   before = each(with_inquiry(), with_proposal(), with_placement())
-  expect broken_rule(before, "rae", db => decide(edit db, placed_under("dong-il"))) == rule
+  expect broken_rule(before, "rae", db => decide(edit db, placed_under("dong-il")))
+    == confirming_rule
 
   var unfitting = with_inquiry()
   propose(edit unfitting, "sang-ho")
-  expect broken_rule(unfitting, "rae", db => decide(edit db, placed_under("sang-ho"))) == rule
+  as_entered = Placement {
+    ..placement_under("sang-ho"),
+    generation: 21,
+    line: [ancestor("상호", 20)],
+  }
+
+  expect broken_rule(unfitting, "rae", db => decide(edit db, :placed(as_entered)))
+    == confirming_rule
+}
+
+test "a family is given the ancestors, generation and branch that the register has" {
+  right = placement_under("dong-su")
+  wrong = each(
+    Placement { ..right, generation: 21 },
+    Placement { ..right, branch: "Andong" },
+    Placement { ..right, source: "Vol. 2" },
+    Placement { ..right, line: placement_under("dong-il").line },
+    Placement { ..right, line: right.line[..1] },
+    Placement { ..right, line: right.line.reversed() },
+    Placement { ..right, line: right.line + [ancestor("규현", 19)] },
+  )
+  before = each(with_proposal(), with_placement())
+  expect broken_rule(before, "rae", db => decide(edit db, :placed(right))) is none
+  expect broken_rule(before, "rae", db => decide(edit db, :placed(wrong))) == confirming_rule
 }
 
 test "the answers behind a confirmed placement can't be changed" {
