@@ -143,6 +143,8 @@ fn check_names_nobody(message: Str, register: Register, case: Case) {
 }
 
 fn check_fits(register: Register, case: Case, parent_id: Text) {
+  claim succeeds == register.is_remembered(parent_id, case.inquiry.answers.forebears)
+
   if not register.fits(parent_id, desk.clues(register, case)) {
     fail calls.invalid("That line doesn't fit the family's answers.")
   }

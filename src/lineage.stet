@@ -61,7 +61,7 @@ pub fn Register.clues(self, forebears: [GivenName?]) -> List<Clue> {
 }
 
 // The id of the person who is `steps` generations above `id`, if the register goes that far.
-spec fn Register.above(self, id: Text, steps: Int) -> Text? {
+pub spec fn Register.above(self, id: Text, steps: Int) -> Text? {
   if steps <= 0 { return id }
   child_id = try @above(id, steps - 1)
   (try @entries.get(child_id)).person.parent_id

@@ -3,7 +3,7 @@ import server/scenarios { TestClient }
 import ./corrections { parent_of, position_of, rename }
 import ./decisions { Scene, ask_for, basis, scene, version }
 import ./desk { reviewed }
-import ./inquiries { change_names, own }
+import ./inquiries { change_names, inquire, own }
 import ./inquiry { Answers }
 import ./main { play }
 
@@ -54,6 +54,17 @@ test "any change to the answers cancels a proposal, even if its line still fits"
     }
 
     expect not is_proposed(rae, id)
+  })
+}
+
+test "dropping a surname cancels the proposals that rested on it, and no others" {
+  play(() => {
+    Scene { rae, ann, family, id } = scene("한영수 동일")
+    other = inquire(ann, "영수 동일")
+    _ = rae.send(Server.corrections.set_surnames(Edit.of("", "한")))
+    for each_id in [id, other] { propose_line(rae, each_id, family.middle) }
+    _ = rae.send(Server.corrections.set_surnames(Edit.of("한", "김")))
+    expect not is_proposed(rae, id) and is_proposed(rae, other)
   })
 }
 

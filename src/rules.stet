@@ -2,10 +2,11 @@
 // the State before a change with the State after it. Those that look inside rows can read every
 // private one, so the claim in main.stet keeps any export from calling them.
 import server/private_rows { Private }
-import ./inquiry { Inquiry }
 import ./lineage { Register }
+import ./names
+import ./person { GivenName }
 import ./placement
-import ./state { State }
+import ./state { People, State }
 
 // Claims in other modules use this and `whole_register` to say what's saved.
 pub fn opened<T: Copy>(stored: Private<T>?) -> T? {
@@ -14,8 +15,12 @@ pub fn opened<T: Copy>(stored: Private<T>?) -> T? {
 }
 
 pub fn leaves_register(before: State, after: State) -> Bool {
-  after.surnames == before.surnames
-    and after.register.all_changes(before.register, (_, _, _) => false)
+  after.surnames == before.surnames and leaves_people(before.register, after.register)
+}
+
+// As this takes just the tables, a proof knows that editing another doesn't change its answer.
+fn leaves_people(before: People, after: People) -> Bool {
+  after.all_changes(before, (_, _, _) => false)
 }
 
 pub fn generations_are_in_order(before: State, after: State) -> Bool {
@@ -51,7 +56,7 @@ pub fn proposals_are_sound(before: State, after: State, user_id: Str, is_registr
     is_registrar
       and not is_applicant
       and not inquiry.stage.is_closed()
-      and fits(whole_register(after), proposal.parent_id, inquiry)
+      and fits(after.register, after.surnames, proposal.parent_id, inquiry.answers.forebears)
   })
 }
 
@@ -61,6 +66,15 @@ pub fn changes_cancel_proposals(before: State, after: State) -> Bool {
     is_as_proposed = earlier.answers == inquiry.answers and not inquiry.stage.is_closed()
     is_as_proposed or not after.proposals.has(id)
   })
+}
+
+// The two rules above cover a change to a proposal or to its answers.
+pub fn proposals_still_fit(before: State, after: State) -> Bool {
+  claim result
+    == (leaves_register(before, after)
+      or every id: Text { after.proposals.row(id) is none or stands(after, id) })
+
+  leaves_register(before, after) or after.proposals.all().keys().all(id => proposal_fits(after, id))
 }
 
 // All that an applicant can do is open their inquiry or withdraw it, and only until it's placed.
@@ -90,11 +104,10 @@ pub fn placements_are_sound(before: State, after: State) -> Bool {
       else => opened(before.proposals.get(id))?.parent_id
     }
 
-    register = whole_register(after)
     chosen == given.parent_id
       and earlier.answers == inquiry.answers
-      and fits(register, given.parent_id, inquiry)
-      and given == placement.under(register, given.parent_id)
+      and fits(after.register, after.surnames, given.parent_id, inquiry.answers.forebears)
+      and given == placement.under(whole_register(after), given.parent_id)
   })
 }
 
@@ -106,19 +119,51 @@ pub fn placed_answers_are_fixed(before: State, after: State) -> Bool {
 
 // Gives the ids of the inquiries whose proposed lines don't fit.
 pub fn unfitting_proposals(db: State) -> List<Text> {
-  if db.proposals.size() == 0 { return [] }
-  register = whole_register(db)
-  db.proposals.all().keys().filter(id => {
-    proposal = opened(db.proposals.get(id)) else return false
-    inquiry = opened(db.inquiries.get(id)) else return true
-    not fits(register, proposal.parent_id, inquiry)
-  })
+  claim every id: Text {
+    result.has(id) == (db.proposals.row(id) is not none and not stands(db, id))
+  }
+
+  db.proposals.all().keys().filter(id => not proposal_fits(db, id))
+}
+
+pub spec fn stands(db: State, id: Text) -> Bool {
+  opened(db.proposals.row(id)) is some(proposal)
+    and opened(db.inquiries.row(id)) is some(inquiry)
+    and fits(db.register, db.surnames, proposal.parent_id, inquiry.answers.forebears)
+}
+
+fn proposal_fits(db: State, id: Text) -> Bool {
+  claim result == stands(db, id)
+
+  proposal = opened(db.proposals.get(id)) else return false
+  inquiry = opened(db.inquiries.get(id)) else return false
+  fits(db.register, db.surnames, proposal.parent_id, inquiry.answers.forebears)
 }
 
 pub fn whole_register(db: State) -> Register {
   state.read_register(db.register, db.surnames, private_rows.read_as(state.registrars))
 }
 
-fn fits(register: Register, parent_id: Text, inquiry: Inquiry) -> Bool {
-  register.fits(parent_id, register.clues(inquiry.answers.forebears))
+// This follows the one line through the saved rows, which is far quicker than reading them all.
+fn fits(people: People, surnames: Str, parent_id: Text, forebears: [GivenName?]) -> Bool {
+  spec register = state.read_register(people, surnames, private_rows.read_as(state.registrars))
+  claim result == register.is_remembered(parent_id, forebears)
+
+  (reader, listed) = (private_rows.read_as(state.registrars), names.listed(surnames))
+  var next: Text? = parent_id
+  for steps, forebear in forebears {
+    invariant next == register.above(parent_id, steps)
+    invariant register.is_remembered(parent_id, forebears[..steps])
+
+    row = people.get(next else return false) else return false
+    someone = row.read(reader) else return false
+    if forebear is some(name) {
+      spellings = names.spellings(someone.details)
+      if not names.readings(name, listed).any(it => spellings.has(it)) { return false }
+    }
+
+    next = someone.parent_id
+  }
+
+  true
 }

@@ -100,9 +100,10 @@ pub State is saved_state.Stored {
 
   // This runs as part of every change, so no way of correcting the register can skip it.
   fn add_to_change(before: State, edit after: State, edit tx: saved_state.Tx) {
-    if rules.leaves_register(before, after) { return }
-    why = "A correction to the register canceled the proposal"
-    for id in rules.unfitting_proposals(after) { proposals.cancel(edit after, edit tx, id, why) }
+    if not rules.leaves_register(before, after) { proposals.cancel_unfitting(edit after, edit tx) }
+
+    // Proving this once here saves proving it again for each kind of correction.
+    prove rules.proposals_still_fit(before, after)
   }
 
   // This runs after every change, whichever mutation, job or sign-up made it. If a rule is broken,
@@ -143,6 +144,12 @@ pub State is saved_state.Stored {
       rules.changes_cancel_proposals(before, after),
     )
     proved require kept_canceling
+
+    kept_fitting = tx.keeps_rule(
+      "every proposal still fits after the register or the surname has changed",
+      rules.proposals_still_fit(before, after),
+    )
+    proved require kept_fitting
 
     kept_decisions = tx.keeps_rule(
       "only a registrar who isn't the applicant asks, confirms, closes or takes back a placement",

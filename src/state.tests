@@ -110,6 +110,27 @@ test "changing the answers or closing the inquiry cancels a placement that isn't
   }) is none
 }
 
+test "every proposal still fits after the register or the surname has changed" {
+  var before = with_register()
+  before.surnames = "한"
+  before.save_inquiry("q", "ann", asking("_ 한상호"))
+  propose(edit before, "dong-su")
+  var after = copy before
+  after.save_person("dong-su", someone("동주", 21, "sang-ho"))
+  expect rules.proposals_still_fit(before, after)
+
+  match each(0, 1, 2, 3) {
+    0 => after.surnames = "김"
+    1 => after.save_person("sang-ho", someone("상오", 20, none))
+    2 => after.save_person("dong-su", someone("동수", 21, none))
+    else => after.register.remove("dong-su")
+  }
+
+  // `add_to_change` cancels the proposal before the rules run, so this asks the rule itself too.
+  expect not rules.proposals_still_fit(before, after)
+  expect broken_rule(before, "rae", db => { db = copy after }) is none
+}
+
 fn ancestor(name: Str, generation: Int) -> Ancestor {
   Ancestor { name, hanja: "", born: none, generation }
 }
