@@ -24,10 +24,32 @@ pub fn own_inquiry(db: State, user: User, id: Str) -> Inquiry {
   own(user, stored) else fail calls.not_found()
 }
 
+// Gives the oldest first.
+pub fn own_inquiry_ids(db: State, user: User) -> List<Text> {
+  claim every id: Text { result.has(id) == (db.inquiries.row(id)?.owner == user.id) }
+  claim result.strictly_sorted((a, b) => a < b)
+
+  db.inquiries.all_with_key(it => it.applicant, user.id).keys()
+}
+
+// The order is claimed so that secrecy.stet can show that two servers give the same list.
+pub fn own_event_keys(db: State, user: User, id: Str) -> List<(Text, Text)> {
+  claim every key: (Text, Text) {
+    result.has(key) == (key.0 == id and db.history.row(key)?.owner == user.id)
+  }
+
+  claim result.strictly_sorted((a, b) => a < b)
+
+  db.history.all().under(id).keys().filter(key => db.history.get(key)?.owner == user.id)
+}
+
 // This leaves out the events that belong to the registrars.
 pub fn own_events(db: State, user: User, id: Str) -> List<Event> {
   _ = own_inquiry(db, user, id)
-  db.history.all().under(id).values().filter_map(stored => own(user, stored))
+  own_event_keys(db, user, id).map(key => {
+    stored = db.history.get(key) else panic("that key was just found")
+    own(user, stored) else panic("the event is theirs")
+  })
 }
 
 // ## Registrars

@@ -4,7 +4,7 @@ import calls { Edit, Seen }
 import unicode
 import server/backend { Tx, User }
 import server/private_rows { Private }
-import ../share/kin { Wanted, most_forebears }
+import ../share/kin { Back, Wanted, most_forebears }
 import ../share/stage { Stage }
 import ./access
 import ./history { ShownEvent }
@@ -30,7 +30,7 @@ fn OwnInquiry.new(id: Str, saved: Inquiry) -> OwnInquiry {
 
 // Gives the newest first.
 export query mine(user: User, db: State) -> List<OwnInquiry> {
-  ids = db.inquiries.all_with_key(it => it.applicant, user.id).keys()
+  ids = access.own_inquiry_ids(db, user)
   ids.reversed().map(id => OwnInquiry(id, access.own_inquiry(db, user, id)))
 }
 
@@ -43,7 +43,7 @@ export query events(user: User, db: State, id: Text) -> List<ShownEvent> {
 }
 
 export mutation send(user: User, edit db: State, edit tx: Tx, typed: Answers) -> Text {
-  if db.inquiries.count_by(it => it.applicant, user.id) >= most_inquiries {
+  if access.own_inquiry_ids(db, user).size >= most_inquiries {
     fail calls.invalid(
       "An account can send {most_inquiries} inquiries. Change one of yours instead."
     )
@@ -93,10 +93,7 @@ export mutation reply(
     fail calls.invalid("Enter the name, or say that you don't know it.", field: "name")
   }
 
-  var typed = copy saved.answers
-  while typed.forebears.size < wanted.back { typed.forebears.push(none) }
-  typed.forebears[wanted.back - 1] = name
-  answers = tidied(typed)
+  answers = tidied(with_name(saved.answers, wanted.back, name))
   db.save_inquiry(id, user.id, Inquiry { ..saved.with_answers(answers, tx.now), stage: :open })
   history.record(edit db, edit tx, id, user.id, "Gave the {wanted.words()}", name)
   if answers != saved.answers { proposals.cancel(edit db, edit tx, id, new_answers) }
@@ -128,6 +125,19 @@ fn inquiry_as_seen(db: State, user: User, seen: Seen<Version>) -> Inquiry {
 fn wanted_in(saved: Inquiry) -> Wanted {
   :asked(question) = saved.stage else fail calls.invalid("There's no question waiting for you.")
   question.wanted
+}
+
+// Fills any gap before that generation with blanks.
+fn with_name(answers: Answers, back: Back, name: GivenName) -> Answers {
+  claim every i in 0..most_forebears {
+    (result.forebears.get(i) else none)
+      == if i == back - 1 { some(name) } else { answers.forebears.get(i) else none }
+  }
+
+  var typed = copy answers
+  while typed.forebears.size < back { typed.forebears.push(none) }
+  typed.forebears[back - 1] = name
+  typed
 }
 
 // A mark such as "?" is a blank too. Blanks after the oldest name say nothing, so they're dropped.
