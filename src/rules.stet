@@ -111,6 +111,25 @@ pub fn placements_are_sound(before: State, after: State) -> Bool {
   })
 }
 
+// Without this, a note or a "Proposed the line of …" could be filed as the applicant's by mistake.
+pub fn family_events_follow_changes(before: State, after: State) -> Bool {
+  after.history.all_changes(before.history, ((id, _), _, event) => {
+    inquiry = after.inquiries.get(id)
+    event?.owner == state.registrars
+      or (event?.owner == inquiry?.owner and inquiry != before.inquiries.get(id))
+  })
+}
+
+// Even a new revision would tell the family that a line had been found for them.
+pub fn desk_work_leaves_inquiries(before: State, after: State) -> Bool {
+  proposes_quietly = after.proposals.all_changes(before.proposals, (id, _, now) => {
+    now is none or after.inquiries.get(id) == before.inquiries.get(id)
+  })
+
+  proposes_quietly
+    and (leaves_register(before, after) or after.inquiries.all_changes(before.inquiries, (_, _, _) => false))
+}
+
 pub fn placed_answers_are_fixed(before: State, after: State) -> Bool {
   after.inquiries.all_changes(before.inquiries, (_, was, now) => {
     opened(was)?.stage is not some(:placed(_)) or opened(was)?.answers == opened(now)?.answers

@@ -172,6 +172,18 @@ pub State is saved_state.Stored {
     kept_history =
       tx.keeps_rule("history is never rewritten", history.all_old_rows(before.history, _ => false))
     proved require kept_history
+
+    kept_events = tx.keeps_rule(
+      "a family only reads of the changes to their own inquiry",
+      rules.family_events_follow_changes(before, after),
+    )
+    proved require kept_events
+
+    kept_quiet = tx.keeps_rule(
+      "proposing a line or changing the register leaves no mark on an inquiry",
+      rules.desk_work_leaves_inquiries(before, after),
+    )
+    proved require kept_quiet
   }
 
   // This runs after every change too, and on all the rows when a new release starts.

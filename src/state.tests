@@ -224,3 +224,29 @@ test "history is never rewritten" {
   expect broken_rule(before, "ann", db => db.history.put(("q", "1"), Private("bo", event)))
     is not none
 }
+
+fn add_event(edit db: State, owner: Str) {
+  event = Event { at: Moment.epoch(), author_id: "rae", summary: "Proposed the line of 동수" }
+  db.history.insert(("q", "1"), Private(owner, event))
+}
+
+test "a family only reads of the changes to their own inquiry" {
+  (before, rule) = (with_inquiry(), "a family only reads of the changes to their own inquiry")
+  expect broken_rule(before, "rae", db => add_event(edit db, registrars)) is none
+  expect broken_rule(before, "rae", db => add_event(edit db, each("ann", "bo"))) == rule
+
+  for (owner, broken) in [("ann", none), ("bo", some(rule))] {
+    expect broken_rule(before, "rae", db => {
+      decide(edit db, :unproven("Sorry."))
+      add_event(edit db, owner)
+    }) == broken
+  }
+}
+
+test "proposing a line or changing the register leaves no mark on an inquiry" {
+  is_proposing = each(true, false)
+  expect broken_rule(with_inquiry(), "rae", db => {
+    if is_proposing { propose(edit db, "dong-su") } else { db.surnames = "한" }
+    db.save_inquiry("q", "ann", asking("_ 상호").revised(Moment.epoch()))
+  }) == "proposing a line or changing the register leaves no mark on an inquiry"
+}
