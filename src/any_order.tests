@@ -1,97 +1,184 @@
-// An applicant and a registrar take steps in any order, and a plain model says what must come of
-// it.
-import calls { Edit, Seen }
+// An applicant and a registrar take steps in any order, and model.tests says what must come of it.
+import calls { Edit }
+import random
 import server/scenarios { Reply }
+import ../share/stage { Placement }
+import ./corrections { position_of }
 import ./decisions { Scene, basis, scene, version }
 import ./desk { reviewed }
+import ./entries { profile_of }
 import ./inquiries { own, remembering }
+import ./inquiry { Answers }
 import ./main { play }
+import ./model { Copied, Memory, Model, Step, Who, first_generation }
+import ./person { Details }
+import ./register
 
-// The three men called Yeong-su, and what a family might remember.
-type Man = elder | middle | younger
-
-table Memory | names: Str    | fitting: List<Man> {
-  father     | "영수"        | [:elder, :middle, :younger]
-  dong_su    | "영수 동수"   | [:elder, :younger]
-  dong_il    | "영수 동일"   | [:middle]
-  cheongju   | "영수 _ 병철" | [:elder, :middle]
-  mistaken   | "영수 병철"   | []
-}
-
-type Step = change(Memory) | withdraw | ask | propose(Man) | confirm | close | reopen
-type Steps = List<Step> where it.size <= 12
-type Status = open | placed(Man) | unproven | withdrawn
-
-data Model { memory: Memory = :father, proposed: Man? = none, status: Status = :open }
-
-// Gives the model after this step, or none if the step has to be refused.
-fn Model.after(self, step: Step) -> Model? {
-  match (step, @status) {
-    (:change(_), :placed(_)) => none
-    (:change(memory), _) => if memory == @memory { self } else { Model { memory } }
-    (:withdraw, :open) => Model { memory: @memory, status: :withdrawn }
-    (:ask, :open) => self
-    (:propose(man), :open) if @memory.fitting.has(man) => Model { ..self, proposed: man }
-    (:confirm, :open) => Model { memory: @memory, status: :placed(try @proposed) }
-    (:close, :open) => Model { memory: @memory, status: :unproven }
-    (:reopen, :placed(_) | :unproven) => Model { memory: @memory }
-    else => none
+// Gives the ids in the order of `Who`.
+fn ids_of(setting: Scene) -> List<Text> {
+  var ids = Set<Text>()
+  for id in [setting.family.elder, setting.family.middle, setting.family.younger] {
+    for ancestor in profile_of(setting.rae, id).ancestors { ids.add(ancestor.id) }
+    ids.add(id)
   }
+
+  ids.keys()
 }
 
-fn id_of(setting: Scene, man: Man) -> Text {
-  match man {
-    :elder => setting.family.elder
-    :middle => setting.family.middle
-    :younger => setting.family.younger
-  }
-}
-
-fn take_step(setting: Scene, step: Step) -> Reply {
+fn take_step(setting: Scene, ids: [Text], step: Step) -> Reply {
   Scene { rae, ann, id, .. } = setting
-  seen = basis(rae, id)
+  (seen, answers) = (basis(rae, id), own(ann, id).answers)
   match step {
     :change(memory) => {
-      change = Edit.of(own(ann, id).answers, remembering(memory.names))
-      ann.post_call(Server.inquiries.change(id, change))
+      typed = Answers { ..answers, forebears: remembering(memory.names).forebears }
+      ann.post_call(Server.inquiries.change(id, Edit.of(answers, typed)))
     }
+    :change_hometown => {
+      typed = Answers { ..answers, hometown: if answers.hometown == "" { "Seoul" } else { "" } }
+      ann.post_call(Server.inquiries.change(id, Edit.of(answers, typed)))
+    }
+    :reply(like) => ann.post_call(Server.inquiries.reply(version(ann, id), like.given))
+    :cannot_say => ann.post_call(Server.inquiries.cannot_say(version(ann, id)))
     :withdraw => ann.post_call(Server.inquiries.withdraw(version(ann, id)))
-    :ask => rae.post_call(Server.decisions.ask(seen, 4, false, ""))
-    :propose(man) =>
-      rae.post_call(Server.decisions.propose(seen, id_of(setting, man), "The years."))
+    :ask(back, in_hanja) => rae.post_call(Server.decisions.ask(seen, back, in_hanja, ""))
+    :propose(who, has_reason) => {
+      reason = if has_reason { "The years." } else { "" }
+      rae.post_call(Server.decisions.propose(seen, ids[Int(who)], reason))
+    }
+    :drop_proposal => rae.post_call(Server.decisions.drop_proposal(seen))
     :confirm => rae.post_call(Server.decisions.confirm(seen))
+    :update => rae.post_call(Server.decisions.update_placement(seen))
     :close => rae.post_call(Server.decisions.close_unproven(seen, "Sorry."))
     :reopen => rae.post_call(Server.decisions.reopen(seen, "Sorry."))
+    :rename(who, like) => {
+      details = profile_of(rae, ids[Int(who)]).details
+      renaming = Edit.of(details, Details { ..details, name: like.given })
+      rae.post_call(Server.corrections.correct(ids[Int(who)], renaming))
+    }
+    :attach(who, under) =>
+      rae.post_call(Server.corrections.attach(position_of(rae, ids[Int(who)]), ids[Int(under)]))
+    :detach(who) =>
+      rae.post_call(Server.corrections.detach(position_of(rae, ids[Int(who)]), first_generation))
+    :remove(who) => rae.post_call(Server.corrections.remove(position_of(rae, ids[Int(who)])))
+    :toggle_surname => {
+      was = rae.send(Server.register.overview()).surnames
+      rae.post_call(
+        Server.corrections.set_surnames(Edit.of(was, if was == "" { "한" } else { "" }))
+      )
+    }
   }
 }
 
-fn check_agrees(setting: Scene, model: Model) {
+fn check_placement(ids: [Text], given: Placement, copied: Copied) {
+  expect given.parent_id == ids[Int(copied.line[0].0)]
+  expect given.generation == copied.generation and given.branch == copied.branch
+  expect given.line.map(it => "{it.name} {it.hanja}")
+    == copied.line.map(((who, name)) => "{name} {who.hanja}")
+  for i, ancestor in given.line { expect ancestor.generation == copied.generation - 1 - i }
+}
+
+fn check_desk(setting: Scene, ids: [Text], model: Model) {
   review = reviewed(setting.rae, setting.id)
-  expect review.comparison.lines.map(it => copy it.parent_id)
-    == model.memory.fitting.map(man => id_of(setting, man))
-  expect review.basis.pending?.placement.parent_id == model.proposed.map(man => id_of(setting, man))
-  stage = own(setting.ann, setting.id).stage
-  match model.status {
-    :open => expect not stage.is_closed()
-    :placed(man) => expect stage is :placed(told) and told.parent_id == id_of(setting, man)
-    :unproven => expect stage is :unproven(_)
-    :withdrawn => expect stage is :withdrawn
+  fitting = model.fitting().map(who => copy ids[Int(who)])
+  expect review.comparison.line_count == fitting.size
+  expect review.comparison.lines.map(it => copy it.parent_id) == fitting[..min(4, fitting.size)]
+  expect review.comparison.suggestion?.wanted == model.suggestion()
+  expect (review.standing is :outdated) == model.is_outdated()
+  if model.status is :placed(_) { return }
+  expect (review.basis.pending is none) == (model.proposed is none)
+  if (review.basis.pending, model.proposed) is (some(pending), some(parent)) {
+    check_placement(ids, pending.placement, model.copy_of(parent))
   }
 }
+
+fn check_family(setting: Scene, ids: [Text], model: Model) {
+  shown = own(setting.ann, setting.id)
+  expect shown.answers.forebears.map(name => Text(name else "_")) == model.names
+  expect setting.ann.send(Server.inquiries.events(setting.id)).size == model.event_count
+  match model.status {
+    :open => expect shown.stage is :open
+    :asked(wanted) => expect shown.stage is :asked(question) and question.wanted == wanted
+    :placed(copied) => {
+      :placed(given) = shown.stage else never
+      check_placement(ids, given, copied)
+    }
+    :unproven => expect shown.stage is :unproven(_)
+    :withdrawn => expect shown.stage is :withdrawn
+  }
+}
+
+fn check_steps(steps: [Step]) {
+  play(() => {
+    setting = scene(Memory.father.names)
+    ids = ids_of(setting)
+    var model = Model {}
+    for step in steps {
+      if not model.offers(step) { continue }
+      next = model.after(step)
+      expect take_step(setting, ids, step).status() == if next is none { 400 } else { 200 }
+      if next is some(changed) { model = changed }
+      check_desk(setting, ids, model)
+      check_family(setting, ids, model)
+    }
+  })
+}
+
+type Steps = List<Step> where it.size <= 12
+type Man = Who where it is :elder | :middle | :younger
 
 test "whatever the order of the steps, the server agrees with the model" (first: Man, steps: Steps)
     with scenarios {
   set_time_limit(5m)
-  play(() => {
-    setting = scene(Memory.father.names)
-    var model = Model {}
 
-    // Starting from a proposal makes it likelier that a drawn step confirms or cancels one.
-    for step in [Step.propose(first)] + steps {
-      next = model.after(step)
-      expect take_step(setting, step).status() == if next is none { 400 } else { 200 }
-      if next is some(changed) { model = changed }
-      check_agrees(setting, model)
-    }
-  })
+  // Starting from a proposal makes it likelier that a drawn step confirms or cancels one.
+  check_steps([Step.propose(first, has_reason: true)] + steps)
+}
+
+// Drawn steps are mostly refused, and seldom get as far as correcting a confirmed line. These
+// favor the steps that are accepted, and the people in the lines that fit.
+fn walk(seed: Int) -> List<Step> {
+  var rng = random.new(seed), model = Model {}, steps = List<Step>()
+  while steps.size < 40 {
+    step = draw_step(edit rng, model)
+    if not model.offers(step) { continue }
+    next = model.after(step)
+    if next is none and rng.below(5) > 0 { continue }
+    steps.push(step)
+    if next is some(changed) { model = changed }
+  }
+
+  steps
+}
+
+fn draw_step(edit rng: random.Rng, model: Model) -> Step {
+  (anyone, other) = (Who.all[rng.below(Who.all.size)], Who.all[rng.below(Who.all.size)])
+  candidate = rng.choice(model.fitting()) else anyone
+  memory = Memory.all[rng.below(Memory.all.size)]
+  asking = Step.ask(1 + rng.below(4), in_hanja: rng.below(4) == 0)
+  choices: List<(Step, F64)> = [
+    (:change(memory), if model.fitting().is_empty() { 8.0 } else { 1.0 }),
+    (:change_hometown, 0.5),
+    (:reply(like: anyone), 3.0),
+    (:cannot_say, 5.0),
+    (:withdraw, 0.5),
+    (asking, 3.0),
+    (:propose(candidate, has_reason: rng.below(2) == 0), 5.0),
+    (:propose(anyone, has_reason: true), 1.0),
+    (:drop_proposal, 0.5),
+    (:confirm, 4.0),
+    (:update, 6.0),
+    (:close, 0.5),
+    (:reopen, 2.0),
+    (:rename(anyone, like: other), 1.5),
+    (:attach(anyone, under: other), 1.0),
+    (:detach(anyone), 0.3),
+    (:remove(anyone), 0.3),
+    (:toggle_surname, 1.0),
+  ]
+  choices[rng.weighted(choices.map(it => it.1)) else panic("there are weights")].0
+}
+
+test "the server agrees with the model on a long walk" (seed: Int) with scenarios {
+  set_time_limit(5m)
+  check_steps(walk(seed))
 }

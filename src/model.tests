@@ -1,0 +1,225 @@
+// A plain model of one inquiry and a small register, written from SPEC.md and NOTES.md. It calls
+// none of the server's code. any_order.tests compares the two.
+import ../share/kin { Wanted }
+
+// The people whom `enter_family` enters, in that order.
+pub table Who   | given: Str | hanja: Str | parent: Who?      | branch: Str {
+  gyu_hyeon     | "규현"     | "圭鉉"     | none              | ""
+  sang_ho       | "상호"     | "相鎬"     | Who.gyu_hyeon     | ""
+  byeong_cheol  | "병철"     | "炳哲"     | Who.sang_ho       | "Cheongju"
+  dong_su       | "동수"     | "東洙"     | Who.byeong_cheol  | ""
+  elder         | "영수"     | "永洙"     | Who.dong_su       | ""
+  dong_il       | "동일"     | "東一"     | Who.byeong_cheol  | ""
+  middle        | "영수"     | "永洙"     | Who.dong_il       | ""
+  byeong_guk    | "병국"     | "炳國"     | Who.sang_ho       | "Andong"
+  other_dong_su | "동수"     | "東秀"     | Who.byeong_guk    | ""
+  younger       | "영수"     | "永洙"     | Who.other_dong_su | ""
+}
+
+// What a family might remember, and whose lines fit it before any correction.
+pub table Memory | names: Str      | fitting: List<Who> {
+  father         | "영수"          | [:elder, :middle, :younger]
+  dong_su        | "영수 동수"     | [:elder, :younger]
+  dong_il        | "영수 동일"     | [:middle]
+  cheongju       | "영수 _ 병철"   | [:elder, :middle]
+  mistaken       | "영수 병철"     | []
+  no_father      | "_ _ 상호"      | [:dong_su, :dong_il, :other_dong_su]
+  surnamed       | "한영수 _ 병국" | []
+}
+
+pub type Back = Int where 1 <= it <= 4
+
+// A name is drawn as the person who first had it.
+pub type Step =
+  | change(Memory)
+  | change_hometown
+  | reply(like: Who)
+  | cannot_say
+  | withdraw
+  | ask(Back, in_hanja: Bool)
+  | propose(Who, has_reason: Bool)
+  | drop_proposal
+  | confirm
+  | update
+  | close
+  | reopen
+  | rename(Who, like: Who)
+  | attach(Who, under: Who)
+  | detach(Who)
+  | remove(Who)
+  | toggle_surname
+
+// Every line begins in this generation, even one that has been detached.
+pub const first_generation = 26
+
+pub data Listed { name: Text, parent: Who? }
+pub data Copied { generation: Int, branch: Text, line: List<(Who, Text)> }
+pub type Status = open | asked(Wanted) | placed(Copied) | unproven | withdrawn
+
+pub data Model {
+  people: Map<Who, Listed> =
+    Map.of(Who.all, who => (who, Listed { name: who.given, parent: who.parent })),
+  has_surname: Bool = false,
+  names: List<Text> = ["영수"],  // "_" is a blank
+  is_from_seoul: Bool = false,
+  forgotten: List<Wanted> = [],
+  proposed: Who? = none,
+  has_reason: Bool = false,
+  status: Status = :open,
+  event_count: Int = 1,  // of those that the family can read
+}
+
+// Lists them and their ancestors.
+fn Model.line(self, youngest: Who) -> List<Who> {
+  listed = @people.get(youngest) else return []
+  [youngest] + (listed.parent.map(parent => @line(parent)) else [])
+}
+
+fn Model.fits(self, parent: Who) -> Bool {
+  line = @line(parent)
+  if line.size < @names.size { return false }
+  for i, name in @names {
+    entered = @people[line[i]].name
+    if name != "_" and name != entered and not (@has_surname and name == "한{entered}") {
+      return false
+    }
+  }
+
+  true
+}
+
+pub fn Model.fitting(self) -> List<Who> { Who.all.filter(who => @fits(who)) }
+
+fn Model.name_at(self, back: Int) -> Text { @names.get(back - 1) else "_" }
+
+pub fn Model.suggestion(self) -> Wanted? {
+  var unnamed = List<Wanted>(), named = List<Wanted>()
+  for back in 1..=12 {
+    there = @fitting().filter_map(parent => @line(parent).get(back - 1))
+    hanja_differ = there.any(who => who.hanja != there[0].hanja)
+    if @name_at(back) != "_" {
+      if hanja_differ { named.push(Wanted { back, in_hanja: true }) }
+    } else if there.any(who => @people[who].name != @people[there[0]].name) {
+      unnamed.push(Wanted { back })
+    } else if hanja_differ {
+      unnamed.push(Wanted { back, in_hanja: true })
+    }
+  }
+
+  (unnamed + named).first_where(
+    it => not @forgotten.has(it) and not @forgotten.has(Wanted { back: it.back })
+  )
+}
+
+pub fn Model.copy_of(self, parent: Who) -> Copied {
+  line = @line(parent)
+  Copied {
+    generation: first_generation + line.size,
+    branch: line.first_where(who => who.branch != "")?.branch else "",
+    line: line.map(who => (who, copy @people[who].name)),
+  }
+}
+
+pub fn Model.is_outdated(self) -> Bool {
+  :placed(told) = @status else return false
+  not @fits(told.line[0].0) or @copy_of(told.line[0].0) != told
+}
+
+// Gives the model after this step, or none if the step has to be refused.
+pub fn Model.after(self, step: Step) -> Model? {
+  is_open = @status is :open | :asked(_)
+  match (step, @status) {
+    (:change(_) | :change_hometown, :placed(_)) => none
+    (:change(memory), _) => {
+      names = memory.names.words().list().map(name => Text(name))
+      if names == @names { self } else { @with_names(names).moved_to(:open) }
+    }
+    (:change_hometown, _) => Model {
+      ..self,
+      is_from_seoul: not @is_from_seoul,
+      proposed: none,
+    }.moved_to(if is_open { @status } else { :open })
+    (:reply(like), :asked(wanted)) => {
+      names = List.filled_by(max(@names.size, wanted.back), i => if i + 1 == wanted.back {
+        Text(like.given)
+      } else {
+        @name_at(i + 1)
+      })
+
+      @with_names(names).moved_to(:open)
+    }
+    (:cannot_say, :asked(wanted)) =>
+      Model { ..self, forgotten: @forgotten + [wanted] }.moved_to(:open)
+    (:withdraw, _) if is_open => @moved_to(:withdrawn)
+    (:ask(back, in_hanja), _) if is_open => @moved_to(:asked(Wanted { back, in_hanja }))
+    (:propose(parent, has_reason), _) if is_open and @may_choose(parent, has_reason) => Model {
+      ..self,
+      proposed: parent,
+      has_reason,
+    }
+    (:drop_proposal, _) if is_open => Model { ..self, proposed: none }
+    (:confirm, _) if @proposed is some(parent) and @may_choose(parent, @has_reason) =>
+      @moved_to(:placed(@copy_of(parent)))
+    (:update, :placed(told)) if @is_outdated() and @fits(told.line[0].0) =>
+      @moved_to(:placed(@copy_of(told.line[0].0)))
+    (:close, _) if is_open => @moved_to(:unproven)
+    (:reopen, :placed(_) | :unproven) => @moved_to(:open)
+    else => @corrected(step)
+  }
+}
+
+fn Model.may_choose(self, parent: Who, has_reason: Bool) -> Bool {
+  @fits(parent) and (has_reason or @fitting().size == 1)
+}
+
+fn Model.with_names(self, names: [Text]) -> Model {
+  if names == @names { return self }
+  var next = Model { ..self, names, proposed: none }
+  next.forgotten = @forgotten.filter(it => next.name_at(it.back) == @name_at(it.back))
+  next
+}
+
+fn Model.moved_to(self, status: Status) -> Model {
+  proposed = if status is :open | :asked(_) { @proposed } else { none }
+  Model { ..self, status, proposed, event_count: @event_count + 1 }
+}
+
+// Gives none for a step that isn't a correction, too.
+fn Model.corrected(self, step: Step) -> Model? {
+  var next = copy self
+  match step {
+    :rename(who, like) => next.people[who].name = like.given
+    :attach(who, under) if @people[who].parent == under => {}
+    :attach(who, under) => {
+      has_twin = @people.any(
+        (other, it) => it == Listed { name: @people[who].name, parent: under }
+          and other.hanja == who.hanja
+      )
+      if has_twin or @line(under).has(who) { return none }
+      next.people[who].parent = under
+    }
+    :detach(who) => next.people[who].parent = none
+    :remove(who) if not @people.any((_, it) => it.parent == who) =>
+      next.people.retain((other, _) => other != who)
+    :toggle_surname => next.has_surname = not @has_surname
+    else => return none
+  }
+
+  if next.proposed is some(parent) and not next.fits(parent) { next.proposed = none }
+  next
+}
+
+// The page offers no correction for someone who has been removed.
+pub fn Model.offers(self, step: Step) -> Bool {
+  match step {
+    :rename(who, _) | :detach(who) | :remove(who) => @people.has(who)
+    :attach(who, under) => @people.has(who) and @people.has(under)
+    else => true
+  }
+}
+
+test "the model finds the lines that were worked out by hand" {
+  for memory in Memory.all {
+    expect Model {}.after(:change(memory))?.fitting() == memory.fitting
+  }
+}
