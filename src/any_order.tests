@@ -1,7 +1,7 @@
 // An applicant and a registrar take steps in any order, and model.tests says what must come of it.
 import calls { Edit }
 import random
-import server/scenarios { Reply }
+import server/scenarios { Reply, TestClient }
 import ../share/stage { Placement }
 import ./corrections { position_of }
 import ./decisions { Scene, basis, scene, version }
@@ -23,6 +23,11 @@ fn ids_of(setting: Scene) -> List<Text> {
   }
 
   ids.keys()
+}
+
+fn correct(registrar: TestClient, id: Text, change: fn(Details) -> Details) -> Reply {
+  details = profile_of(registrar, id).details
+  registrar.post_call(Server.corrections.correct(id, Edit.of(details, change(details))))
 }
 
 fn take_step(setting: Scene, ids: [Text], step: Step) -> Reply {
@@ -50,11 +55,11 @@ fn take_step(setting: Scene, ids: [Text], step: Step) -> Reply {
     :update => rae.post_call(Server.decisions.update_placement(seen))
     :close => rae.post_call(Server.decisions.close_unproven(seen, "Sorry."))
     :reopen => rae.post_call(Server.decisions.reopen(seen, "Sorry."))
-    :rename(who, like) => {
-      details = profile_of(rae, ids[Int(who)]).details
-      renaming = Edit.of(details, Details { ..details, name: like.given })
-      rae.post_call(Server.corrections.correct(ids[Int(who)], renaming))
-    }
+    :rename(who, like) => correct(rae, ids[Int(who)], it => Details { ..it, name: like.given })
+    :toggle_branch(who) => correct(rae, ids[Int(who)], it => Details {
+      ..it,
+      branch: if it.branch == "" { "Gyeongju" } else { "" },
+    })
     :attach(who, under) =>
       rae.post_call(Server.corrections.attach(position_of(rae, ids[Int(who)]), ids[Int(under)]))
     :detach(who) =>
@@ -174,6 +179,7 @@ fn draw_step(edit rng: random.Rng, model: Model) -> Step {
     (:detach(anyone), 0.3),
     (:remove(anyone), 0.3),
     (:toggle_surname, 1.0),
+    (:toggle_branch(anyone), 1.0),
   ]
   choices[rng.weighted(choices.map(it => it.1)) else panic("there are weights")].0
 }
@@ -181,4 +187,17 @@ fn draw_step(edit rng: random.Rng, model: Model) -> Step {
 test "the server agrees with the model on a long walk" (seed: Int) with scenarios {
   set_time_limit(5m)
   check_steps(walk(seed))
+}
+
+type Story = branch_corrected | rival_appears | hanja_forgotten | line_moved
+
+table Story.steps(self) -> List<Step> {
+  :branch_corrected => [:propose(:elder, true), :confirm, :toggle_branch(:dong_su), :update, :toggle_branch(:gyu_hyeon), :update]
+  :rival_appears    => [:change(:dong_il), :propose(:middle, false), :rename(:dong_su, :dong_il), :confirm, :propose(:middle, true), :confirm]
+  :hanja_forgotten  => [:change(:dong_su), :ask(3, false), :cannot_say, :ask(2, true), :cannot_say, :change(:dong_il), :change(:dong_su)]
+  :line_moved       => [:change(:dong_il), :propose(:middle, false), :confirm, :attach(:dong_il, :byeong_guk), :update, :detach(:middle), :update, :reopen]
+}
+
+test "the server agrees with the model on the stories that a walk seldom tells" with scenarios {
+  check_steps(each(Story.all).steps())
 }

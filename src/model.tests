@@ -44,6 +44,7 @@ pub type Step =
   | close
   | reopen
   | rename(Who, like: Who)
+  | toggle_branch(Who)
   | attach(Who, under: Who)
   | detach(Who)
   | remove(Who)
@@ -52,13 +53,13 @@ pub type Step =
 // Every line begins in this generation, even one that has been detached.
 pub const first_generation = 26
 
-pub data Listed { name: Text, parent: Who? }
+pub data Listed { name: Text, parent: Who?, branch: Text }
 pub data Copied { generation: Int, branch: Text, line: List<(Who, Text)> }
 pub type Status = open | asked(Wanted) | placed(Copied) | unproven | withdrawn
 
 pub data Model {
   people: Map<Who, Listed> =
-    Map.of(Who.all, who => (who, Listed { name: who.given, parent: who.parent })),
+    Map.of(Who.all, who => (who, Listed { name: who.given, parent: who.parent, branch: who.branch })),
   has_surname: Bool = false,
   names: List<Text> = ["영수"],  // "_" is a blank
   is_from_seoul: Bool = false,
@@ -115,7 +116,7 @@ pub fn Model.copy_of(self, parent: Who) -> Copied {
   line = @line(parent)
   Copied {
     generation: first_generation + line.size,
-    branch: line.first_where(who => who.branch != "")?.branch else "",
+    branch: line.map(who => copy @people[who].branch).first_where(it => it != "") else "",
     line: line.map(who => (who, copy @people[who].name)),
   }
 }
@@ -189,10 +190,11 @@ fn Model.corrected(self, step: Step) -> Model? {
   var next = copy self
   match step {
     :rename(who, like) => next.people[who].name = like.given
+    :toggle_branch(who) => next.people[who].branch = if @people[who].branch == "" { "Gyeongju" } else { "" }
     :attach(who, under) if @people[who].parent == under => {}
     :attach(who, under) => {
       has_twin = @people.any(
-        (other, it) => it == Listed { name: @people[who].name, parent: under }
+        (other, it) => it.parent == under and it.name == @people[who].name
           and other.hanja == who.hanja
       )
       if has_twin or @line(under).has(who) { return none }
@@ -212,7 +214,7 @@ fn Model.corrected(self, step: Step) -> Model? {
 // The page offers no correction for someone who has been removed.
 pub fn Model.offers(self, step: Step) -> Bool {
   match step {
-    :rename(who, _) | :detach(who) | :remove(who) => @people.has(who)
+    :rename(who, _) | :toggle_branch(who) | :detach(who) | :remove(who) => @people.has(who)
     :attach(who, under) => @people.has(who) and @people.has(under)
     else => true
   }

@@ -7,6 +7,8 @@ import ./desk { reviewed }
 import ./entries { add_below, line_of, profile_of }
 import ./inquiries { change_names, own, remembering }
 import ./main { play }
+import ./people { invited }
+import ./person { Details }
 import ./proposals { propose_line }
 
 with scenarios
@@ -71,6 +73,37 @@ test "of a confirmation and a change of answers that are sent at once, just one 
     expect replies.count(reply => reply.status() == 200) == 1
     ended = own(ann, id)
     expect ended.stage.is_closed() == (ended.answers.forebears == ["영수", "동일"])
+  })
+}
+
+test "a confirmation that crosses a correction never gives the family a line that didn't fit" {
+  play(() => {
+    Scene { rae, ann, family, id } = scene("영수 동일")
+    (sun, _) = invited("sun", :registrar)
+    propose_line(rae, id, family.middle)
+    confirming = Server.decisions.confirm(basis(rae, id))
+    details = profile_of(rae, family.middle).details
+    renaming = Server.corrections.correct(family.middle, Edit.of(details, Details {
+      ..details,
+      name: "영주",
+    }))
+
+    first = each(0, 1)
+    replies = simulate(only: [], () => {
+      tasks.map_index(2, i => if i == first {
+        rae.post_call(confirming)
+      } else {
+        sun.post_call(renaming)
+      })
+    })
+
+    expect replies[1 - first].status() == 200 and reviewed(rae, id).basis.pending is none
+    if replies[first].status() == 200 {
+      expect names_told(ann, id)[0] == "영수" and reviewed(rae, id).standing is :outdated
+    } else {
+      expect replies[first].contains("changed_elsewhere")
+      expect own(ann, id).stage is :open and reviewed(rae, id).standing is :no_line
+    }
   })
 }
 
