@@ -6,15 +6,20 @@ import ../share/kin { most_forebears }
 import ./lineage { Clue, Register }
 import ./names
 
-// Returns the first word of `message` that has a name from a line that fits, unless the family gave
-// that name themselves.
+// Returns the first word or pair of words in `message` that has a name from a line that fits,
+// unless the family gave that name themselves.
 pub fn first_in(message: Str, register: Register, clues: [Clue]) -> Text? {
   if message.is_blank() { return none }
-  secrets = unknown_to_family(register, clues)
-  for word in message.words() {
+  (secrets, words) = (unknown_to_family(register, clues), message.words().list())
+  for i, word in words {
     // Korean joins a surname and particles to a name, as English does "'s".
     key = names.key(word)
     if secrets.any(name => key.contains(name)) { return word }
+
+    // Two words have to be the whole name, or "the man supposed" would have Man-su in it.
+    pair = "{word} {words.get(i + 1) else break}"
+    joined = names.key(pair)
+    if secrets.any(name => joined.strip_prefix(name) is some("" | "s")) { return pair }
   }
 
   none

@@ -19,18 +19,34 @@ test "a name from a line that fits is caught, in any script" {
   expect slip("Is it written 永洙 there?") == "永洙"
 }
 
+test "a name is caught when it's written as two words" {
+  expect slip("Was it Dong su?") == "Dong su?"
+  expect slip("It may be Han Dong Su's line.") == "Dong Su's"
+  expect slip("東 洙") == "東 洙"
+}
+
 test "the family's own names, other people's and ordinary words pass" {
   expect slip(
-    each("Who was Yeong-su's father?", "영수 씨의 부친", "Tae-sik", "Try the insurance papers.")
+    each(
+      "Who was Yeong-su's father?",
+      "영수 씨의 부친",
+      "Tae-sik",
+      "Yeong Su",
+      "Ask Mr Dong, surely.",
+      "Try the insurance papers.",
+    )
   ) is none
 }
 
-test "a question or a finding that names a candidate isn't sent" with scenarios {
+test "a question, a finding or a reopening that names a candidate isn't sent" with scenarios {
   play(() => {
     Scene { rae, id, .. } = scene("영수")
     expect ask_for(rae, id, 2, message: "Was he Dong-il?") fails e
       and e.message.contains("Dong-il?")
     closing = Server.decisions.close_unproven(basis(rae, id), "It may be 병국's line.")
     expect rae.send(closing) fails e and e.message.contains("names someone")
+    rae.send(Server.decisions.close_unproven(basis(rae, id), "Sorry."))
+    reopening = Server.decisions.reopen(basis(rae, id), "We've found Byeong guk.")
+    expect rae.send(reopening) fails e and e.message.contains("names someone")
   })
 }
