@@ -6,6 +6,7 @@ import ./inquiries { inquire }
 import ./main { play }
 import ./people { invited }
 import ./corrections
+import ./decisions
 
 with scenarios
 
@@ -33,5 +34,16 @@ test "nobody is shown the lines for their own inquiry, even a registrar" {
     expect reviewed(sun, suns) fails e and e.message.contains("This inquiry is your own")
     expect sun.send(Server.desk.list()).map(it => it.id) == [anns]
     expect reviewed(rae, suns).sender == "sun"
+  })
+}
+
+test "a note is for the other registrars, and never for the applicant, even a registrar" {
+  play(() => {
+    (rae, (sun, _)) = (signed_in("admin"), invited("sun", :registrar))
+    id = inquire(sun, "영수")
+    rae.send(Server.decisions.add_note(id, "It's surely 동일's son."))
+    expect reviewed(rae, id).events.map(it => it.is_private) == [false, true]
+    expect sun.send(Server.inquiries.events(id)).map(it => it.summary) == ["Sent the inquiry"]
+    expect sun.send(Server.decisions.add_note(id, "Place me.")) fails e and e.kind is :forbidden
   })
 }

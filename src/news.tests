@@ -1,5 +1,6 @@
 import server/scenarios { checkpoint, kill, last_as_reply, start, wait }
-import ./decisions { Scene, ask_for, scene }
+import ./corrections { rename }
+import ./decisions { Scene, ask_for, basis, scene }
 import ./main { play }
 import ./placement { confirm_line }
 import ./proposals { propose_line }
@@ -24,5 +25,33 @@ test "the family is mailed a link for a question and a placement, and nothing fo
     expect since.outgoing_calls(to_ann).size >= 2  // A mail may be sent again after a crash.
     expect last_as_reply(since.outgoing_calls(to_ann)).body.lines()[2]
       == "https://app.example/inquiries/{id}"
+  })
+}
+
+test "every decision is mailed in the same words, and the desk's own work isn't mailed" {
+  play(() => {
+    Scene { rae, family, id, .. } = scene("_ 동일")
+    (since, to_ann) = (checkpoint(), "MAIL ann@example.com")
+    ask_for(rae, id, 1, message: "Who was your father?")
+    propose_line(rae, id, family.middle)
+    rae.send(Server.decisions.drop_proposal(basis(rae, id)))
+    rae.send(Server.decisions.add_note(id, "It's surely 영수."))
+    propose_line(rae, id, family.middle)
+    confirm_line(rae, id)
+    rename(rae, family.middle, "영주")
+    rae.send(Server.decisions.update_placement(basis(rae, id)))
+    rae.send(Server.decisions.reopen(basis(rae, id), "We misread the book."))
+    rae.send(Server.decisions.close_unproven(basis(rae, id), "The years don't agree."))
+    wait(1m)
+
+    mails = since.outgoing_calls(to_ann)
+    expect mails.size == 5  // for asking, confirming, updating, reopening and closing
+    for count in 1..=5 {
+      expect last_as_reply(mails[..count]).body.lines() == [
+        "A registrar has a question or an answer for you. Sign in to read it:",
+        "",
+        "https://app.example/inquiries/{id}",
+      ]
+    }
   })
 }
