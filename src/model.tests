@@ -58,8 +58,10 @@ pub data Copied { generation: Int, branch: Text, line: List<(Who, Text)> }
 pub type Status = open | asked(Wanted) | placed(Copied) | unproven | withdrawn
 
 pub data Model {
-  people: Map<Who, Listed> =
-    Map.of(Who.all, who => (who, Listed { name: who.given, parent: who.parent, branch: who.branch })),
+  people: Map<Who, Listed> = Map.of(
+    Who.all,
+    who => (who, Listed { name: who.given, parent: who.parent, branch: who.branch }),
+  ),
   has_surname: Bool = false,
   names: List<Text> = ["영수"],  // "_" is a blank
   is_from_seoul: Bool = false,
@@ -190,11 +192,16 @@ fn Model.corrected(self, step: Step) -> Model? {
   var next = copy self
   match step {
     :rename(who, like) => next.people[who].name = like.given
-    :toggle_branch(who) => next.people[who].branch = if @people[who].branch == "" { "Gyeongju" } else { "" }
+    :toggle_branch(who) => next.people[who].branch = if @people[who].branch == "" {
+      "Gyeongju"
+    } else {
+      ""
+    }
     :attach(who, under) if @people[who].parent == under => {}
     :attach(who, under) => {
       has_twin = @people.any(
-        (other, it) => it.parent == under and it.name == @people[who].name
+        (other, it) => it.parent == under
+          and it.name == @people[who].name
           and other.hanja == who.hanja
       )
       if has_twin or @line(under).has(who) { return none }

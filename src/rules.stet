@@ -15,6 +15,12 @@ pub fn opened<T: Copy>(stored: Private<T>?) -> T? {
 }
 
 pub fn leaves_register(before: State, after: State) -> Bool {
+  // `add_to_change` and three rules rest on this, so a slip here would switch them all off.
+  claim if result and after.register.has_same_origin(before.register) {
+    after.surnames == before.surnames
+      and every id: Text { after.register.row(id) == before.register.row(id) }
+  }
+
   after.surnames == before.surnames and leaves_people(before.register, after.register)
 }
 
@@ -127,7 +133,8 @@ pub fn desk_work_leaves_inquiries(before: State, after: State) -> Bool {
   })
 
   proposes_quietly
-    and (leaves_register(before, after) or after.inquiries.all_changes(before.inquiries, (_, _, _) => false))
+    and (leaves_register(before, after)
+      or after.inquiries.all_changes(before.inquiries, (_, _, _) => false))
 }
 
 pub fn placed_answers_are_fixed(before: State, after: State) -> Bool {
