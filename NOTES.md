@@ -13,7 +13,7 @@ The brief leaves these open. Each says what the app does for now.
 Who may do what:
 - A visitor can only join, sign in and reset a password.
 - An applicant sees their own inquiries and nobody else's. They can send one, change its answers, reply to a question and withdraw it.
-- Applicants never see the register, the lines that fit, a proposed placement or the registrars' notes.
+- Applicants never see the register, the lines that fit, a proposed placement or the registrars' notes. Proposing a line, adding a note or changing the register leaves no mark that they can see.
 - Only registrars see and change the register. They also ask questions, propose and confirm placements, and close inquiries as unproven.
 - A registrar is just an applicant in their own inquiry. They don't see its lines, and can't decide it.
 - An admin is a registrar who also gives out roles.
@@ -27,7 +27,9 @@ Placements:
 - Only the applicant changes their answers.
 - Changing the answers cancels a placement that hasn't been confirmed.
 - A placement is proposed only on a line that fits the answers.
+- A proposal that stands always fits, even after the register or the surname has changed.
 - A placement is confirmed only after it was proposed, and while its line still fits.
+- The family is given the ancestors, generation and branch that the register has at that moment.
 - The answers behind a confirmed placement can't be changed, and only a registrar can reopen it.
 - Inquiries are never deleted, and their history is never rewritten.
 
@@ -55,5 +57,5 @@ The register:
 - Generations run from 1 to 150. Moving someone moves their descendants, and counts their generations again.
 - A child can't be entered or moved beside a sibling of the same name, unless their hanja differ. Someone with children can't be removed.
 - A line's branch is the nearest one that begins with someone in it.
-- A correction cancels a proposal whose line no longer fits.
+- A correction cancels a proposal whose line no longer fits, and no other.
 - A confirmed placement is a copy, and doesn't add the applicant to the register. If its line is corrected, the inquiry comes back to the desk, where a registrar updates the family's copy or reopens it.

@@ -9,25 +9,47 @@ The inquiry desk of a Korean lineage association. A descendant gives the names t
 Sign in as the admin, set the surname under Register, and enter a line. Anyone can join as an applicant, with a code that's mailed to them, which `stet run` prints. Admins make registrars under Accounts, and can demote or disable each other. Nobody handles their own inquiry, so trying the desk takes a second account.
 
 ## What's proved
-| | Only tested |
+Finding the lines:
+
+| Proved | Only tested |
 |-|-|
-| The search returns just the lines that have each supplied name at the right generation and exactly one person for each blank, each once | Which spellings count as the same name, loading the register, and paging and drawing the lines |
-| The further names on offer are just the unnamed generations, up to 12 back, where two of the lines have different names, nearest first | Passing it the lines that fit, choosing the first that the family hasn't forgotten, asking for hanja, and what each answer would leave |
-| Changing the answers, or closing the inquiry, leaves no unconfirmed placement | That a correction to the register cancels a proposal that no longer fits |
-| A placement is only proposed on a line that fits, and only confirmed on the line that was proposed, while it still fits. Its answers can't then change | That a sound one is accepted, and the generation, branch and ancestors that the family is then shown |
-| Only the applicant changes their answers. Only a registrar who isn't the applicant asks, proposes, confirms, closes as unproven or takes back a placement | That nobody sees someone else's inquiry, or the lines for their own |
-| Only registrars change the register. No inquiry is deleted, and no history is rewritten | That each step is written in the history |
-| An applicant's three queries about their inquiries give the same replies whatever the register and the proposals hold | That no other route or refusal gives those away, and that registrars' notes stay hidden |
+| A registrar who opens an inquiry is sent just the lines in the saved register that have each supplied name at the right generation and exactly one person for each blank. Each is on one page, with the people that the register has | Each line's number and branch, the counts of namesakes, and where an inquiry stands on the desk's list |
+| A name matches if it's spelled as an entry's name, hanja or other name is, or as the romanization of one. Nothing but a listed surname is ever left out to make it match | Which spellings count as the same, the romanization, and when a surname is left out |
+| Dropping the last blanks, or putting in a reply, moves no name to another generation | Which answers count as blanks, and that the result is what's saved |
+| The name that's suggested is at the nearest unnamed generation, up to 12 back, where two of the fitting lines differ, passing over what the family doesn't know. After those come the hanja of a name that they gave. Nothing is suggested only if none is left | Putting the books' names in the form that's compared, keeping track of what the family doesn't know, and what each answer would leave |
 
-The rules about changes are proved for every mutation, and checked again as each is saved. That everyone's parent is one generation above them is checked on every change, and isn't proved. Nothing about the page is proved.
+Changes to the saved data. These are proved for every mutation, and checked again as each is saved:
 
-Some things are beyond the app. A registrar can read the whole register, even if they have an inquiry of their own. The check that a message to a family names nobody from a candidate line catches slips, but not a short name or a hint. The page is in English only.
+| Proved | Only tested |
+|-|-|
+| A placement is only proposed on a line that fits. Changing the answers or closing the inquiry cancels it | That a sound one is accepted, and that one of several lines takes a reason |
+| After any change to the register or the surname, every proposal that's left still fits | |
+| A placement is only confirmed on the line that was proposed, while it still fits. Its answers can't then change | That a sound one is accepted |
+| When a placement is confirmed or updated, the family is given the generation, source and nearest branch that the register has, and all of their ancestors up to 150 back | That a later correction brings it back to the desk |
+| Only the applicant changes their answers. Only a registrar who isn't the applicant asks, proposes, confirms, closes as unproven or takes back a placement | Joining, signing in, and who may give out roles |
+| Only registrars change the register. No inquiry is deleted, and no history is rewritten | That each step is written in the history, and the mail |
+| Proposing a line or changing the register changes no inquiry. An event that a family can read is only written along with a change to their inquiry | That a message to the family names nobody from a candidate line |
 
-With 20,000 people and 100 open inquiries, the desk's list took 0.3 s and each of the other calls that test/large_register.py times took under 0.1 s.
+It's also proved that a correction cancels no proposal that still fits. Two rules are checked on every change, and aren't proved: that everyone's parent is in the register, one generation above them, and that only a registrar sets someone else's name.
+
+Secrets:
+
+| Proved | Only tested |
+|-|-|
+| An applicant's three queries and five mutations give the same replies and refusals whatever is in the register, the surnames, the proposals, the registrars' events and other people's inquiries. What those mutations save for the applicant doesn't depend on them either | That no other route gives those away, and that applicants are refused the registrars' routes |
+| The desk lists every inquiry but the registrar's own, and won't show the lines for that one | |
+
+The proofs of secrecy take the accounts' names, the time and any new ids to be the same, and no account's id to be "registrars". They say nothing of how long a call takes. All of the proofs are about calls that return, and take the store's word for how its tables work. Nothing about the page is proved.
+
+The tests also run the real server beside a plain model, src/model.tests, on drawn orders of answers, replies, decisions and corrections to the register.
+
+Some things are beyond the app. A registrar can read the whole register, even if they have an inquiry of their own. The check that a message to a family names nobody from a candidate line catches slips, but not a short name, a hint or someone over 12 generations back. The page is in English only.
+
+With 20,000 people and 100 open inquiries, the desk's list took 0.5 s and each of the other calls that test/large_register.py times took under 0.15 s.
 
 ## Where things are
-- src/lineage.stet finds the lines, src/differences.stet finds the further name, and src/names.stet compares names.
-- src/state.stet has the saved data and lists its rules, whose tests are in src/rules.stet. src/access.stet says who may read what.
+- src/lineage.stet finds the lines, src/differences.stet finds the further name, and src/names.stet compares names. src/comparison.stet puts those together for the desk.
+- src/state.stet has the saved data and lists its rules, whose tests are in src/rules.stet. src/access.stet says who may read what, and src/secrecy.stet proves that applicants learn nothing more.
 - src/inquiries.stet is what applicants call. Registrars call desk, decisions, register, entries and corrections.
 - site/src/ is the page, and share/ is what both sides use.
 
