@@ -49,6 +49,21 @@ test "a reply goes in the generation that was asked about, with blanks up to it"
   })
 }
 
+test "a name still counts after the family has given its hanja" {
+  play(() => {
+    Scene { rae, ann, id, .. } = scene("영수 동수")
+    ask_for(rae, id, 2, in_hanja: true)
+    ann.send(Server.inquiries.reply(version(ann, id), "東一"))  // Those are Dong-il's hanja.
+    expect reviewed(rae, id).standing is :no_line
+    expect own(ann, id).answers.forebears == ["영수", "동수 (東一)"]
+
+    ask_for(rae, id, 2, in_hanja: true)
+    ann.send(Server.inquiries.reply(version(ann, id), "東秀"))
+    expect reviewed(rae, id).standing is :one_line
+    expect own(ann, id).answers.forebears == ["영수", "동수 (東秀)"]
+  })
+}
+
 test "when the family doesn't know a name, the desk goes on to the next that would help" {
   play(() => {
     Scene { rae, ann, id, .. } = scene("영수 동수")
