@@ -42,7 +42,10 @@ fn take_step(setting: Scene, ids: [Text], step: Step) -> Reply {
       typed = Answers { ..answers, hometown: if answers.hometown == "" { "Seoul" } else { "" } }
       ann.post_call(Server.inquiries.change(id, Edit.of(answers, typed)))
     }
-    :reply(like) => ann.post_call(Server.inquiries.reply(version(ann, id), like.given))
+    :reply(like, in_hanja) => {
+      name = if in_hanja { like.hanja } else { like.given }
+      ann.post_call(Server.inquiries.reply(version(ann, id), name))
+    }
     :cannot_say => ann.post_call(Server.inquiries.cannot_say(version(ann, id)))
     :withdraw => ann.post_call(Server.inquiries.withdraw(version(ann, id)))
     :ask(back, in_hanja) => rae.post_call(Server.decisions.ask(seen, back, in_hanja, ""))
@@ -98,7 +101,8 @@ fn check_desk(setting: Scene, ids: [Text], model: Model) {
 
 fn check_family(setting: Scene, ids: [Text], model: Model) {
   shown = own(setting.ann, setting.id)
-  expect shown.answers.forebears.map(name => Text(name else "_")) == model.names
+  expect shown.answers.forebears.map(name => Text(name else ""))
+    == model.names.map(it => it.shown())
   expect setting.ann.send(Server.inquiries.events(setting.id)).size == model.event_count
   match model.status {
     :open => expect shown.stage is :open
@@ -163,7 +167,7 @@ fn draw_step(edit rng: random.Rng, model: Model) -> Step {
   choices: List<(Step, F64)> = [
     (:change(memory), if model.fitting().is_empty() { 8.0 } else { 1.0 }),
     (:change_hometown, 0.5),
-    (:reply(like: anyone), 3.0),
+    (:reply(like: anyone, in_hanja: rng.below(2) == 0), 5.0),
     (:cannot_say, 5.0),
     (:withdraw, 0.5),
     (asking, 3.0),
@@ -189,12 +193,13 @@ test "the server agrees with the model on a long walk" (seed: Int) with scenario
   check_steps(walk(seed))
 }
 
-type Story = branch_corrected | rival_appears | hanja_forgotten | line_moved
+type Story = branch_corrected | rival_appears | hanja_forgotten | hanja_given | line_moved
 
 table Story.steps(self) -> List<Step> {
   :branch_corrected => [:propose(:elder, true), :confirm, :toggle_branch(:dong_su), :update, :toggle_branch(:gyu_hyeon), :update]
   :rival_appears    => [:change(:dong_il), :propose(:middle, false), :rename(:dong_su, :dong_il), :confirm, :propose(:middle, true), :confirm]
   :hanja_forgotten  => [:change(:dong_su), :ask(3, false), :cannot_say, :ask(2, true), :cannot_say, :change(:dong_il), :change(:dong_su)]
+  :hanja_given      => [:ask(2, true), :reply(:other_dong_su, true), :ask(2, false), :reply(:dong_il, false), :ask(2, false), :reply(:dong_su, false)]
   :line_moved       => [:change(:dong_il), :propose(:middle, false), :confirm, :attach(:dong_il, :byeong_guk), :update, :detach(:middle), :update, :reopen]
 }
 

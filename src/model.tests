@@ -33,7 +33,7 @@ pub type Back = Int where 1 <= it <= 4
 pub type Step =
   | change(Memory)
   | change_hometown
-  | reply(like: Who)
+  | reply(like: Who, in_hanja: Bool)
   | cannot_say
   | withdraw
   | ask(Back, in_hanja: Bool)
@@ -53,6 +53,13 @@ pub type Step =
 // Every line begins in this generation, even one that has been detached.
 pub const first_generation = 26
 
+// What the family has said of one generation. Both are empty for a blank.
+pub data Said { name: Text = "", hanja: Text = "" }
+
+pub fn Said.shown(self) -> Text {
+  if @name != "" and @hanja != "" { "{@name} ({@hanja})" } else { @name + @hanja }
+}
+
 pub data Listed { name: Text, parent: Who?, branch: Text }
 pub data Copied { generation: Int, branch: Text, line: List<(Who, Text)> }
 pub type Status = open | asked(Wanted) | placed(Copied) | unproven | withdrawn
@@ -63,7 +70,7 @@ pub data Model {
     who => (who, Listed { name: who.given, parent: who.parent, branch: who.branch }),
   ),
   has_surname: Bool = false,
-  names: List<Text> = ["영수"],  // "_" is a blank
+  names: List<Said> = [Said { name: "영수" }],
   is_from_seoul: Bool = false,
   forgotten: List<Wanted> = [],
   proposed: Who? = none,
@@ -81,11 +88,13 @@ fn Model.line(self, youngest: Who) -> List<Who> {
 fn Model.fits(self, parent: Who) -> Bool {
   line = @line(parent)
   if line.size < @names.size { return false }
-  for i, name in @names {
-    entered = @people[line[i]].name
-    if name != "_" and name != entered and not (@has_surname and name == "한{entered}") {
+  for i, said in @names {
+    (name, entered) = (said.name, @people[line[i]].name)
+    if name != "" and name != entered and not (@has_surname and name == "한{entered}") {
       return false
     }
+
+    if said.hanja != "" and said.hanja != line[i].hanja { return false }
   }
 
   true
@@ -93,14 +102,14 @@ fn Model.fits(self, parent: Who) -> Bool {
 
 pub fn Model.fitting(self) -> List<Who> { Who.all.filter(who => @fits(who)) }
 
-fn Model.name_at(self, back: Int) -> Text { @names.get(back - 1) else "_" }
+fn Model.name_at(self, back: Int) -> Said { @names.get(back - 1) else Said {} }
 
 pub fn Model.suggestion(self) -> Wanted? {
   var unnamed = List<Wanted>(), named = List<Wanted>()
   for back in 1..=12 {
     there = @fitting().filter_map(parent => @line(parent).get(back - 1))
     hanja_differ = there.any(who => who.hanja != there[0].hanja)
-    if @name_at(back) != "_" {
+    if @name_at(back).shown() != "" {
       if hanja_differ { named.push(Wanted { back, in_hanja: true }) }
     } else if there.any(who => @people[who].name != @people[there[0]].name) {
       unnamed.push(Wanted { back })
@@ -134,7 +143,7 @@ pub fn Model.after(self, step: Step) -> Model? {
   match (step, @status) {
     (:change(_) | :change_hometown, :placed(_)) => none
     (:change(memory), _) => {
-      names = memory.names.words().list().map(name => Text(name))
+      names = memory.names.words().list().map(name => Said { name: name.replace("_", "") })
       if names == @names { self } else { @with_names(names).moved_to(:open) }
     }
     (:change_hometown, _) => Model {
@@ -142,13 +151,10 @@ pub fn Model.after(self, step: Step) -> Model? {
       is_from_seoul: not @is_from_seoul,
       proposed: none,
     }.moved_to(if is_open { @status } else { :open })
-    (:reply(like), :asked(wanted)) => {
-      names = List.filled_by(max(@names.size, wanted.back), i => if i + 1 == wanted.back {
-        Text(like.given)
-      } else {
-        @name_at(i + 1)
-      })
-
+    (:reply(like, in_hanja), :asked(wanted)) => {
+      var names = List.filled_by(max(@names.size, wanted.back), i => @name_at(i + 1))
+      edit said = names[wanted.back - 1]
+      if in_hanja { said.hanja = like.hanja } else { said.name = like.given }
       @with_names(names).moved_to(:open)
     }
     (:cannot_say, :asked(wanted)) =>
@@ -175,7 +181,7 @@ fn Model.may_choose(self, parent: Who, has_reason: Bool) -> Bool {
   @fits(parent) and (has_reason or @fitting().size == 1)
 }
 
-fn Model.with_names(self, names: [Text]) -> Model {
+fn Model.with_names(self, names: [Said]) -> Model {
   if names == @names { return self }
   var next = Model { ..self, names, proposed: none }
   next.forgotten = @forgotten.filter(it => next.name_at(it.back) == @name_at(it.back))
