@@ -39,6 +39,7 @@ The register:
 ## Other rules
 Names:
 - A name matches an entry's name, its hanja, any of its other names, or the Revised Romanization of any of those. Case, spaces and punctuation don't count.
+- A name may have its hanja in brackets, as in 동수 (東秀). In an answer both have to match, and in an entry either does.
 - It matches with or without a surname that the registrars have listed.
 - A name that only sounds alike, such as Young-soo for 영수, is found by the register's search. It matches only once a registrar adds it to the entry.
 - An answer with no letters or digits, such as "?", is a blank. An inquiry needs at least one name, and goes back at most 12 generations.
@@ -46,6 +47,7 @@ Names:
 Inquiries:
 - An account can send 20 inquiries.
 - A registrar may ask about any generation, one at a time. A question stands until the family replies, their names change, another is asked or the inquiry is closed.
+- A reply in hanja goes beside the name that the family gave for that generation, and the other way round. It replaces only what they gave in the same form.
 - If the family doesn't know a name, the desk suggests the next generation that differs, and after those the hanja of a name that they gave.
 - A change to any answer cancels a proposal, even to the home town. Saving the same answers doesn't.
 - Changing the answers opens an unproven or withdrawn inquiry again.

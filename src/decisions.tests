@@ -64,6 +64,15 @@ test "a name still counts after the family has given its hanja" {
   })
 }
 
+test "a reply is refused if there's no room for it beside the name" {
+  play(() => {
+    Scene { rae, ann, id, .. } = scene("수".repeat(56))
+    ask_for(rae, id, 1, in_hanja: true)
+    expect ann.send(Server.inquiries.reply(version(ann, id), "永洙")) fails e
+      and e.message.contains("too long")
+  })
+}
+
 test "when the family doesn't know a name, the desk goes on to the next that would help" {
   play(() => {
     Scene { rae, ann, id, .. } = scene("영수 동수")

@@ -8,7 +8,7 @@ import ../share/kin { Back, Wanted, most_forebears }
 import ../share/stage { Stage }
 import ./access
 import ./history { ShownEvent }
-import ./inquiry { Answers, Inquiry, recite }
+import ./inquiry { Answers, Inquiry, name_at, recite }
 import ./names
 import ./person { GivenName }
 import ./proposals
@@ -79,7 +79,8 @@ export mutation change(
   answers
 }
 
-// Puts the name that a registrar asked for in its place among the answers.
+// Puts the name that a registrar asked for in its place among the answers. Hanja go beside a name
+// that the family has already given, and a name beside its hanja.
 export mutation reply(
   user: User,
   edit db: State,
@@ -93,7 +94,13 @@ export mutation reply(
     fail calls.invalid("Enter the name, or say that you don't know it.", field: "name")
   }
 
-  answers = tidied(with_name(saved.answers, wanted.back, name))
+  earlier = name_at(saved.answers.forebears, wanted.back) else ""
+  whole = GivenName.of(names.combined(earlier, unicode.trim(name))) else fail calls.invalid(
+    "That's too long to go beside “{earlier}”. Please change your answers instead.",
+    field: "name",
+  )
+
+  answers = tidied(with_name(saved.answers, wanted.back, whole))
   db.save_inquiry(id, user.id, Inquiry { ..saved.with_answers(answers, tx.now), stage: :open })
   history.record(edit db, edit tx, id, user.id, "Gave the {wanted.words()}", name)
   if answers != saved.answers { proposals.cancel(edit db, edit tx, id, new_answers) }

@@ -47,7 +47,9 @@ pub fn Inquiry.has_forgotten(self, wanted: Wanted) -> Bool {
   @forgotten.any(it => it.back == wanted.back and (wanted.in_hanja or not it.in_hanja))
 }
 
-fn name_at(forebears: [GivenName?], back: Int) -> GivenName? { forebears.get(back - 1) else none }
+pub fn name_at(forebears: [GivenName?], back: Int) -> GivenName? {
+  forebears.get(back - 1) else none
+}
 
 // A placement that hasn't been confirmed, which only registrars may know of. `reason` says why this
 // line was chosen, if others fit too.

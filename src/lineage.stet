@@ -23,18 +23,33 @@ pub fn Entry.new(id: Str, take saved: Person) -> Entry {
   Entry { id, person: saved, spellings, written }
 }
 
-// What a family remembers of one generation. A name is held as its `names.readings`.
-pub type Clue = blank | name(List<Text>)
+// What a family remembers of one generation. A name is held as the `names.readings` of each of its
+// `names.parts`.
+pub type Clue = blank | name(List<List<Text>>)
+
+pub fn Clue.of(forebear: GivenName?, surnames: [Text]) -> Clue {
+  claim (result is :blank) == (forebear is none)
+
+  // A clue picks out just those who go by the name that was supplied.
+  claim every entry: Entry {
+    result.fits(entry) == may_be(entry.person.details, forebear, surnames)
+  }
+
+  name = forebear else return :blank
+  :name(names.parts(name).map(part => names.readings(part, surnames)))
+}
 
 pub fn Clue.fits(self, entry: Entry) -> Bool {
   claim result == match self {
     :blank => true
-    :name(readings) => any reading in readings { entry.spellings.has(reading) }
+    :name(parts) => every readings in parts {
+      any reading in readings { entry.spellings.has(reading) }
+    }
   }
 
   match self {
     :blank => true
-    :name(readings) => readings.any(reading => entry.spellings.has(reading))
+    :name(parts) => parts.all(readings => readings.any(reading => entry.spellings.has(reading)))
   }
 }
 
@@ -54,10 +69,7 @@ pub fn Register.clues(self, forebears: [GivenName?]) -> List<Clue> {
 
   claim every id: Text { @is_match(id, result) == @is_remembered(id, forebears) }
 
-  forebears.map(forebear => match forebear {
-    some(name) => :name(names.readings(name, @surnames))
-    none => :blank
-  })
+  forebears.map(forebear => Clue.of(forebear, @surnames))
 }
 
 // The id of the person who is `steps` generations above `id`, if the register goes that far.
@@ -80,10 +92,12 @@ proof fn Register.stays_ended(self, id: Text, last: Int, back: Int) {
   if back > last { @stays_ended(id, last, back - 1) }
 }
 
-// Anyone may stand in a blank.
+// Anyone may stand in a blank. If a name is given with its hanja, they have to have both.
 pub spec fn may_be(someone: Details, forebear: GivenName?, surnames: [Text]) -> Bool {
   name = forebear else return true
-  any reading in names.readings(name, surnames) { names.spellings(someone).has(reading) }
+  every part in names.parts(name) {
+    any reading in names.readings(part, surnames) { names.spellings(someone).has(reading) }
+  }
 }
 
 // The brief's rule: there's exactly one person for each name or blank, at that many generations

@@ -17,6 +17,53 @@ pub fn key(name: Str) -> Text {
   letters
 }
 
+// Splits a name that's written with its hanja, as in "동수 (東秀)". Any other is all one part.
+pub fn parts(name: Str) -> List<Text> {
+  claim result == [name] or result.size == 2
+
+  inside = unicode.nfkc(name).trim().strip_suffix(")") else return [name]
+  (first, some(second)) = inside.cut_last('(') else return [name]
+  has_both = not key(first).is_empty() and not key(second).is_empty()
+  if has_both and is_hanja(first) != is_hanja(second) {
+    [first.trim(), second.trim()]
+  } else {
+    [name]
+  }
+}
+
+fn is_hanja(name: Str) -> Bool {
+  letters = key(name)
+  for c in letters.chars {
+    if unicode.script(c) is not :han { return false }
+  }
+
+  not letters.is_empty()
+}
+
+// A name as it's spoken, in Hangul or Latin letters, and in hanja. Either may be empty.
+pub data Scripts { spoken: Text, hanja: Text }
+
+pub fn Scripts.of(name: Str) -> Scripts {
+  written = parts(name)
+  Scripts {
+    spoken: written.first_where(part => not is_hanja(part)) else "",
+    hanja: written.first_where(part => is_hanja(part)) else "",
+  }
+}
+
+// Gives `later`, along with whichever script of `earlier` it lacks.
+pub fn combined(earlier: Str, later: Str) -> Text {
+  (was, now) = (Scripts.of(earlier), Scripts.of(later))
+  if now.spoken.is_empty() and not was.spoken.is_empty() { return beside(was.spoken, later) }
+  if now.hanja.is_empty() and not was.hanja.is_empty() { return beside(later, was.hanja) }
+  later
+}
+
+// Brackets of the hanja's own would keep `parts` from finding them.
+fn beside(spoken: Str, hanja: Str) -> Text {
+  "{spoken} ({unicode.nfkc(hanja).replace("(", "").replace(")", "")})"
+}
+
 // The keys of someone's name in each script. One is empty if the register doesn't have it.
 pub data Written { hangul: Text, latin: Text, hanja: Text }
 
@@ -43,12 +90,13 @@ spec fn is_spelling_of(spelling: Str, names: [Text]) -> Bool {
 
 // The keys of every name that someone goes by.
 pub fn spellings(details: Details) -> List<Text> {
+  spec entered = [details.name, details.hanja] + listed(details.other_names)
   claim every spelling: Text {
-    result.has(spelling)
-      == is_spelling_of(spelling, [details.name, details.hanja] + listed(details.other_names))
+    result.has(spelling) == is_spelling_of(spelling, entered.flat_map(name => parts(name)))
   }
 
-  names = [details.name, details.hanja] + listed(details.other_names)
+  names =
+    ([details.name, details.hanja] + listed(details.other_names)).flat_map(name => parts(name))
   var keys = List<Text>()
   for done, name in names {
     invariant every spelling: Text {

@@ -1,7 +1,10 @@
+import ./lineage { Clue, Entry }
+import ./person { GivenName, Person }
+
 const surnames: List<Text> = ["한", "韓", "Han"]
 
-fn is_called(details: Details, remembered: Str) -> Bool {
-  readings(remembered, surnames).any(reading => spellings(details).has(reading))
+fn is_called(details: Details, remembered: GivenName) -> Bool {
+  Clue.of(remembered, surnames).fits(Entry("id", Person { details, generation: 1 }))
 }
 
 fn called(name: Str) -> Details { Details { name, source: "Vol. 1" } }
@@ -23,6 +26,10 @@ test "a name is found in any script, however it's spaced, with or without the su
     "Han, Young Soo",
     "청계",
     "Cheong-gye",
+    "영수(永洙)",
+    "永洙（영수）",
+    "Yeong-su Han (韓永洙)",
+    "Yeong-su (Han)",
   )
   expect is_called(yeong_su, remembered)
 }
@@ -30,8 +37,34 @@ test "a name is found in any script, however it's spaced, with or without the su
 test "a name that's only alike isn't a match" {
   yeong_su = Details { ..called("영수"), hanja: "永洙" }
   remembered =
-    each("영", "영수진", "용수", "英秀", "Young-soo", "김영수", "Kim Yeong-su", "한", "", "?")
+    each("영", "영수진", "용수", "英秀", "Young-soo", "김영수", "Kim Yeong-su", "한", "?")
   expect not is_called(yeong_su, remembered)
+  expect readings("", surnames) == []
+}
+
+test "a name that's written with its hanja has to match in both" {
+  expect not is_called(
+    Details { ..called("영수"), hanja: "永洙" },
+    each("영수 (英秀)", "영주 (永洙)"),
+  )
+  expect is_called(called("영수(永洙)"), each("영수", "永洙", "Yeong-su (永洙)"))
+}
+
+test "a name and its hanja can be told apart again, however each was punctuated" {
+  (spoken, hanja) =
+    (each("동수", "Dong-su (Han)", "(동수", "동수)"), each("東秀", "（東秀）", "東(秀"))
+  both = each(combined(spoken, hanja), combined(hanja, spoken))
+  expect parts(both).map(part => key(part)) == [key(spoken), "東秀"]
+}
+
+test combined {
+  "", "東秀"                  => "東秀"
+  "동수", "동일"              => "동일"
+  "동수", "東秀"              => "동수 (東秀)"
+  "東秀", "Dong-su"           => "Dong-su (東秀)"
+  "동수 (東洙)", "東秀"       => "동수 (東秀)"
+  "동수 (東洙)", "(東秀)"     => "동수 (東秀)"
+  "동수 (東洙)", "동일(東一)" => "동일(東一)"
 }
 
 test "a syllable of a given name isn't taken for the surname" {

@@ -2,7 +2,7 @@
 // the State before a change with the State after it. Those that look inside rows can read every
 // private one, so the claim in main.stet keeps any export from calling them.
 import server/private_rows { Private }
-import ./lineage { Register }
+import ./lineage { Clue, Entry, Register }
 import ./names
 import ./person { GivenName }
 import ./placement
@@ -181,13 +181,10 @@ fn fits(people: People, surnames: Str, parent_id: Text, forebears: [GivenName?])
     invariant next == register.above(parent_id, steps)
     invariant register.is_remembered(parent_id, forebears[..steps])
 
-    row = people.get(next else return false) else return false
+    id = next else return false
+    row = people.get(id) else return false
     someone = row.read(reader) else return false
-    if forebear is some(name) {
-      spellings = names.spellings(someone.details)
-      if not names.readings(name, listed).any(it => spellings.has(it)) { return false }
-    }
-
+    if not Clue.of(forebear, listed).fits(Entry(id, someone)) { return false }
     next = someone.parent_id
   }
 
