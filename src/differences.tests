@@ -62,6 +62,16 @@ test "a line that stops short doesn't differ, but is counted as silent" {
   expect count_silent(lines, Wanted { back: 2 }) == 1
 }
 
+test "someone who is entered only in hanja doesn't differ from a namesake" {
+  register = register_of([
+    ("a", "상호", ""), ("b", "규현", ""), ("a1", "泰植", "a"), ("b1", "태식/泰植", "b"),
+    ("x", "영수", "a1"), ("y", "영수", "b1"),
+  ])
+  lines = lines_for(register, ["영수"])
+  expect further_names(lines, ["영수"]) == [Wanted { back: 3 }]
+  expect count_silent(lines, Wanted { back: 2 }) == 1
+}
+
 type Given = dong_su | dong_il | yeong_su
 
 // Each row is a name and a number that picks a parent from the rows before it.
