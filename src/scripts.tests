@@ -1,0 +1,85 @@
+// However the registrars have written their entries, the desk's advice has to be true of the people
+// themselves.
+import ../share/kin { Wanted }
+import ./comparison { Comparison }
+import ./inquiry { Answers, Forebears, Inquiry }
+import ./lineage { Register, register_of }
+
+pub table Name  | hangul: Str | latin: Str | hanja: Str {
+  dong_su       | "동수"      | "Dong-su"  | "東洙"
+  other_dong_su | "동수"      | "Dong-su"  | "東秀"
+  dong_il       | "동일"      | "Dong-il"  | "東一"
+}
+
+// The ways of entering a name. After a slash comes what's put in the field for hanja.
+pub table Form | has_spoken: Bool | has_hanja: Bool {
+  hangul       | true             | false
+  latin        | true             | false
+  hanja        | false            | true
+  hanja_twice  | false            | true
+  both         | true             | true
+  latin_both   | true             | true
+  bracketed    | true             | true
+}
+
+pub data Entered { name: Name, form: Form }
+
+pub fn Entered.written(self) -> Text {
+  match @form {
+    :hangul => @name.hangul
+    :latin => @name.latin
+    :hanja => @name.hanja
+    :hanja_twice => "{@name.hanja}/{@name.hanja}"
+    :both => "{@name.hangul}/{@name.hanja}"
+    :latin_both => "{@name.latin}/{@name.hanja}"
+    :bracketed => "{@name.hangul}({@name.hanja})"
+  }
+}
+
+fn Entered.has(self, in_hanja: Bool) -> Bool {
+  if in_hanja { @form.has_hanja } else { @form.has_spoken }
+}
+
+fn Name.answer(self, in_hanja: Bool) -> Str {
+  if in_hanja { @hanja } else { @latin }
+}
+
+type Fathers = List<Entered> where 2 <= it.size <= 4
+
+// Each of these men has a son called Yeong-su, whose id is his father's position.
+fn register_with(fathers: Fathers) -> Register {
+  var register = Register { entries: Map() }
+  for i, father in fathers {
+    line = register_of([("father {i}", father.written(), ""), ("{i}", "영수", "father {i}")])
+    for id, entry in line.entries { register.entries[id] = entry }
+  }
+
+  register
+}
+
+fn compared(fathers: Fathers, forebears: Forebears) -> Comparison {
+  answers = Answers { applicant: "Grace Han", forebears }
+  inquiry = Inquiry { answers, sent_at: Moment.epoch(), changed_at: Moment.epoch() }
+  comparison.compare(register_with(fathers), inquiry, 1)
+}
+
+fn are_known_apart(fathers: Fathers, in_hanja: Bool) -> Bool {
+  Set.of(fathers.filter(it => it.has(in_hanja)).map(it => Text(it.name.answer(in_hanja)))).size > 1
+}
+
+test "a name is suggested just when the entries show that it differs" (fathers: Fathers) {
+  in_hanja = not are_known_apart(fathers, in_hanja: false)
+  expect compared(fathers, ["영수"]).suggestion?.wanted
+    == if are_known_apart(fathers, in_hanja) { some(Wanted { back: 2, in_hanja }) } else { none }
+}
+
+test "the registrar is warned of each line that a true answer would rule out" (fathers: Fathers) {
+  suggestion = compared(fathers, ["영수"]).suggestion else return
+  var lost = 0
+  for i, father in fathers {
+    left = compared(fathers, ["영수", father.name.answer(suggestion.wanted.in_hanja)]).lines
+    if not left.any(line => line.parent_id == "{i}") { lost += 1 }
+  }
+
+  expect suggestion.silent_lines == lost
+}
