@@ -104,6 +104,16 @@ test "two registrars who enter the same child at once make one entry" {
   })
 }
 
+test "a child is taken for a sibling when they have a name in common, and only then" {
+  play(() => {
+    rae = signed_in("admin")
+    parent = rae.send(Server.entries.start_line(20, line_of("상호")))
+    for child in ["?", "동일", "東洙", "?", "동호/東浩"] { _ = add_below(rae, parent, child) }
+    expect add_below(rae, parent, each("동수/東洙", "東浩", "Dong-il")) fails e
+      and e.message.contains("already has a child")
+  })
+}
+
 test "a search finds part of a name in any script, and tells namesakes apart" {
   play(() => {
     rae = signed_in("admin")
