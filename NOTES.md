@@ -5,7 +5,7 @@ The brief leaves these open. Each says what the app does for now.
 
 - **Does a blank after the oldest remembered name count?** No. It says only that memory ends there, so it's dropped when the answers are saved. Every other blank needs exactly one person in the register.
 - **May an applicant see their line once it's confirmed?** Yes, that one line, since it's no longer a candidate. They can't tell that a placement has been proposed.
-- **Do two lines differ where one of them just hasn't been entered any further?** No. They differ where two people are entered under different names. The registrar is warned that an answer would rule out the line that stops short.
+- **Do two lines differ where one of them just hasn't been entered any further?** No. They differ where two people are entered under different names. The app can't read hanja, so a name that's only in hanja is only compared with other hanja. The registrar is warned of each line that an answer would rule out because the register lacks that name.
 - **Which parent does an adopted heir (양자) have?** Each person has one, the parent that the book enters them under. A birth parent goes in the entry's note, and isn't matched.
 - **Must a second registrar confirm a placement?** No. Whoever proposed it may confirm it.
 
@@ -57,7 +57,7 @@ Inquiries:
 
 The register:
 - Generations run from 1 to 150. Moving someone moves their descendants, and counts their generations again.
-- A child can't be entered or moved beside a sibling of the same name, unless their hanja differ. Someone with children can't be removed.
+- A child can't be entered or moved beside a sibling of the same name, unless their hanja differ. A name with no letters, such as "?", is nobody's namesake. Someone with children can't be removed.
 - A line's branch is the nearest one that begins with someone in it.
 - A correction cancels a proposal whose line no longer fits, and no other.
 - A confirmed placement is a copy, and doesn't add the applicant to the register. If its line is corrected, the inquiry comes back to the desk, where a registrar updates the family's copy or reopens it.

@@ -176,8 +176,8 @@ pub fn outcomes(lines: [List<Entry>], wanted: Wanted) -> List<Outcome> {
 
   var answers = Map<Text, Outcome>()
   for forebear in forebears {
-    details = forebear.person.details
-    name = if wanted.in_hanja { details.hanja } else { details.name }
+    scripts = names.Scripts.of_entry(forebear.person.details)
+    name = if wanted.in_hanja { scripts.hanja } else { scripts.spoken }
     key = names.key(name)
     if bearers.get(key) is some(lines_left) { answers[key] = Outcome { name, lines_left } }
   }

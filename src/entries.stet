@@ -61,7 +61,7 @@ pub fn check_is_new_child(db: State, registrar: Registrar, parent_id: Str, child
   written = Written.of(child)
   for sibling_id in db.children_of(parent_id) {
     sibling = registrar.person(db, sibling_id).details
-    if not written.differs_from(Written.of(sibling)) {
+    if written.is_same_as(Written.of(sibling)) {
       parent = registrar.person(db, parent_id).details
       fail calls.invalid("{parent.name} already has a child called {sibling.name} in the register.")
     }

@@ -51,6 +51,12 @@ pub fn Scripts.of(name: Str) -> Scripts {
   }
 }
 
+// The name itself may be in hanja, as it is in the older books.
+pub fn Scripts.of_entry(details: Details) -> Scripts {
+  name = Scripts.of(details.name)
+  if key(details.hanja).is_empty() { name } else { Scripts { ..name, hanja: details.hanja } }
+}
+
 // Gives `later`, along with whichever script of `earlier` it lacks.
 pub fn combined(earlier: Str, later: Str) -> Text {
   (was, now) = (Scripts.of(earlier), Scripts.of(later))
@@ -68,18 +74,20 @@ fn beside(spoken: Str, hanja: Str) -> Text {
 pub data Written { hangul: Text, latin: Text, hanja: Text }
 
 pub fn Written.of(details: Details) -> Written {
-  name = key(details.name)
+  scripts = Scripts.of_entry(details)
+  name = key(scripts.spoken)
   Written {
     hangul: if hangul.has_syllables(name) { name } else { "" },
     latin: key(hangul.romanize(name)),
-    hanja: key(details.hanja),
+    hanja: key(scripts.hanja),
   }
 }
 
-pub fn Written.differs_from(self, other: Written) -> Bool {
-  [(@hangul, other.hangul), (@latin, other.latin), (@hanja, other.hanja)].any(
-    ((a, b)) => not a.is_empty() and not b.is_empty() and a != b
-  )
+// They have a script in common, and agree in each one that they both have.
+pub fn Written.is_same_as(self, other: Written) -> Bool {
+  pairs = [(@hangul, other.hangul), (@latin, other.latin), (@hanja, other.hanja)]
+  shared = pairs.filter(((a, b)) => not a.is_empty() and not b.is_empty())
+  not shared.is_empty() and shared.all(((a, b)) => a == b)
 }
 
 spec fn is_spelling_of(spelling: Str, names: [Text]) -> Bool {
