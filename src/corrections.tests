@@ -54,6 +54,17 @@ test "a move that makes no sense is refused, and changes nothing" {
   })
 }
 
+test "a correction can't give someone the name of their sibling" {
+  play(() => {
+    rae = signed_in("admin")
+    family = enter_family(rae)
+    brother = add_below(rae, parent_of(rae, family.elder), "영주")
+    expect rename(rae, brother, "영수") fails e
+      and e.message == "동수 already has a child called 영수 in the register."
+    rename(rae, family.elder, "Yeong-su")  // Nobody is their own sibling.
+  })
+}
+
 test "someone isn't moved or removed from a screen that's out of date, or by an applicant" {
   play(() => {
     rae = signed_in("admin")
