@@ -205,12 +205,7 @@ fn Model.corrected(self, step: Step) -> Model? {
     }
     :attach(who, under) if @people[who].parent == under => {}
     :attach(who, under) => {
-      has_twin = @people.any(
-        (other, it) => it.parent == under
-          and it.name == @people[who].name
-          and other.hanja == who.hanja
-      )
-      if has_twin or @line(under).has(who) { return none }
+      if @line(under).has(who) { return none }
       next.people[who].parent = under
     }
     :detach(who) => next.people[who].parent = none
@@ -220,8 +215,15 @@ fn Model.corrected(self, step: Step) -> Model? {
     else => return none
   }
 
+  if next.has_twins() { return none }
   if next.proposed is some(parent) and not next.fits(parent) { next.proposed = none }
   next
+}
+
+fn Model.has_twins(self) -> Bool {
+  children = Who.all.filter(who => @people.get(who)?.parent is not none)
+  Set.of(children.map(who => (@people[who].parent, @people[who].name, Text(who.hanja)))).size
+    < children.size
 }
 
 // The page offers no correction for someone who has been removed.

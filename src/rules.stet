@@ -3,7 +3,7 @@
 // private one, so the claim in main.stet keeps any export from calling them.
 import server/private_rows { Private }
 import ./lineage { Clue, Entry, Register }
-import ./names
+import ./names { Written }
 import ./person { GivenName }
 import ./placement
 import ./state { People, State }
@@ -39,6 +39,24 @@ fn follows_parent(db: State, id: Str) -> Bool {
   child = opened(db.register.get(id)) else return true
   parent_id = child.parent_id else return true
   opened(db.register.get(parent_id))?.generation == child.generation - 1
+}
+
+// Siblings who already share a name may stay, so that they can still be corrected or moved.
+pub fn makes_no_twins(before: State, after: State) -> Bool {
+  after.register.all_changes(before.register, (id, was, now) => {
+    child = opened(now) else return true
+    parent_id = child.parent_id else return true
+    written = Written.of(child.details)
+    if opened(was) is some(earlier) and earlier.parent_id == parent_id {
+      if Written.of(earlier.details) == written { return true }
+    }
+
+    after.children_of(parent_id).all(other => other == id or not is_called(after, other, written))
+  })
+}
+
+fn is_called(db: State, id: Str, name: Written) -> Bool {
+  opened(db.register.get(id)) is some(someone) and Written.of(someone.details).is_same_as(name)
 }
 
 pub fn inquiries_stay_with_applicants(before: State, after: State) -> Bool {

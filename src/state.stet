@@ -121,6 +121,8 @@ pub State is saved_state.Stored {
       tx.keeps_rule("only registrars change the register", is_registrar or same_register)
     proved require kept_register
 
+    tx.guard_rule("nobody is given the name of a sibling", rules.makes_no_twins(before, after))
+
     kept_inquiries = tx.keeps_rule(
       "an inquiry is never deleted or given to someone else",
       rules.inquiries_stay_with_applicants(before, after),

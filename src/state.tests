@@ -53,6 +53,17 @@ test "everyone's parent is in the register, one generation above" {
   expect broken_rule(before, "rae", db => db.register.remove("sang-ho")) == rule
 }
 
+test "nobody is given the name of a sibling" {
+  var before = with_register()
+  (id, twin) = (each("new", "dong-il"), someone("Dong-su", 21, "sang-ho"))
+  expect broken_rule(before, "rae", db => db.save_person(id, twin))
+    == "nobody is given the name of a sibling"
+
+  before.save_person(id, twin)
+  with_year = Person { ..twin, details: Details { ..twin.details, born: 1921 } }
+  expect broken_rule(before, "rae", db => db.save_person(id, with_year)) is none
+}
+
 fn asking(remembered: Str) -> Inquiry {
   Inquiry { answers: remembering(remembered), sent_at: Moment.epoch(), changed_at: Moment.epoch() }
 }
