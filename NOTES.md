@@ -57,7 +57,7 @@ Inquiries:
 
 The register:
 - Generations run from 1 to 150. Moving someone moves their descendants, and counts their generations again.
-- A child can't be entered or moved beside a sibling of the same name, unless their hanja differ. A name with no letters, such as "?", is nobody's namesake. Someone with children can't be removed.
+- A child can't be entered, moved or renamed so as to have a sibling of the same name, unless their hanja differ. A name with no letters, such as "?", is nobody's namesake. Someone with children can't be removed.
 - A line's branch is the nearest one that begins with someone in it.
 - A correction cancels a proposal whose line no longer fits, and no other.
 - A confirmed placement is a copy, and doesn't add the applicant to the register. If its line is corrected, the inquiry comes back to the desk, where a registrar updates the family's copy or reopens it.

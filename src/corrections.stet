@@ -3,6 +3,7 @@ import calls { Edit, Seen }
 import server/backend { Staff }
 import ./access { Registrar }
 import ./entries
+import ./names { Written }
 import ./person { Details, Generation, Person, ShortText }
 import ./register { Position }
 import ./state { State }
@@ -13,8 +14,13 @@ export mutation set_surnames(_: Staff, edit db: State, typed: Edit<ShortText>) -
 }
 
 export mutation correct(staff: Staff, edit db: State, id: Text, typed: Edit<Details>) -> Details {
-  saved = access.registrar(staff).person(db, id)
+  registrar = access.registrar(staff)
+  saved = registrar.person(db, id)
   details = typed.over(saved.details)
+  if saved.parent_id is some(parent_id) and Written.of(details) != Written.of(saved.details) {
+    entries.check_is_new_child(db, registrar, parent_id, details, own_id: id)
+  }
+
   db.save_person(id, Person { ..saved, details })
   details
 }

@@ -57,9 +57,16 @@ export mutation add_ancestors(
 }
 
 // Someone who was entered twice would make two lines that no name could tell apart.
-pub fn check_is_new_child(db: State, registrar: Registrar, parent_id: Str, child: Details) {
+pub fn check_is_new_child(
+  db: State,
+  registrar: Registrar,
+  parent_id: Str,
+  child: Details,
+  own_id: Text? = none,
+) {
   written = Written.of(child)
   for sibling_id in db.children_of(parent_id) {
+    if sibling_id == own_id { continue }
     sibling = registrar.person(db, sibling_id).details
     if written.is_same_as(Written.of(sibling)) {
       parent = registrar.person(db, parent_id).details
