@@ -61,6 +61,11 @@ test "the right names in the wrong places don't fit" {
   expect found(each("동일 영수", "영수 상호 동일", "영철 동수", "영수 동수 상호 상호")) == []
 }
 
+test "a name in Hangul finds someone who was entered in Latin letters" {
+  register = register_of([("a", "Min-jun", ""), ("b", "민준", "")])
+  expect register.lines_for([each("민준", "Min-jun")]) == ["a", "b"]
+}
+
 test "an empty register has no lines" { expect register_of([]).fitting_lines([:blank]) == [] }
 
 test "a line is listed youngest first, and belongs to its nearest branch" {
