@@ -40,8 +40,8 @@ fn Entered.has(self, in_hanja: Bool) -> Bool {
   if in_hanja { @form.has_hanja } else { @form.has_spoken }
 }
 
-fn Name.answer(self, in_hanja: Bool) -> Str {
-  if in_hanja { @hanja } else { @latin }
+fn Name.answer(self, in_hanja: Bool, in_latin: Bool = false) -> Str {
+  if in_hanja { @hanja } else if in_latin { @latin } else { @hangul }
 }
 
 type Fathers = List<Entered> where 2 <= it.size <= 4
@@ -63,6 +63,20 @@ fn compared(fathers: Fathers, forebears: Forebears) -> Comparison {
   comparison.compare(register_with(fathers), inquiry, 1)
 }
 
+test "an answer in any script finds just those who are entered under that name" (
+  fathers: Fathers,
+  remembered: Name,
+  in_hanja: Bool,
+  in_latin: Bool,
+) {
+  answer = remembered.answer(in_hanja, in_latin)
+  found = register_with(fathers).lines_for(["영수", answer])
+  for i, father in fathers {
+    expect found.has("{i}")
+      == (father.has(in_hanja) and father.name.answer(in_hanja, in_latin) == answer)
+  }
+}
+
 fn are_known_apart(fathers: Fathers, in_hanja: Bool) -> Bool {
   Set.of(fathers.filter(it => it.has(in_hanja)).map(it => Text(it.name.answer(in_hanja)))).size > 1
 }
@@ -73,11 +87,15 @@ test "a name is suggested just when the entries show that it differs" (fathers: 
     == if are_known_apart(fathers, in_hanja) { some(Wanted { back: 2, in_hanja }) } else { none }
 }
 
-test "the registrar is warned of each line that a true answer would rule out" (fathers: Fathers) {
+test "the registrar is warned of each line that a true answer would rule out" (
+  fathers: Fathers,
+  in_latin: Bool,
+) {
   suggestion = compared(fathers, ["영수"]).suggestion else return
   var lost = 0
   for i, father in fathers {
-    left = compared(fathers, ["영수", father.name.answer(suggestion.wanted.in_hanja)]).lines
+    left =
+      compared(fathers, ["영수", father.name.answer(suggestion.wanted.in_hanja, in_latin)]).lines
     if not left.any(line => line.parent_id == "{i}") { lost += 1 }
   }
 
