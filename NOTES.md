@@ -38,7 +38,7 @@ The register:
 
 ## Other rules
 Names:
-- A name matches an entry's name, its hanja, any of its other names, or the Revised Romanization of any of those. Case, spaces and punctuation don't count.
+- A name matches an entry's name, its hanja, any of its other names, or the Revised Romanization of any of those. Case, spaces and punctuation don't count. A name in Hangul also matches an entry whose name is its romanization.
 - A name may have its hanja in brackets, as in 동수 (東秀). In an answer both have to match, and in an entry either does.
 - It matches with or without a surname that the registrars have listed.
 - A name that only sounds alike, such as Young-soo for 영수, is found by the register's search. It matches only once a registrar adds it to the entry.

@@ -23,6 +23,10 @@ pub fn Entry.new(id: Str, take saved: Person) -> Entry {
   Entry { id, person: saved, spellings, written }
 }
 
+fn Entry.goes_by(self, reading: Text) -> Bool {
+  @spellings.has(reading) or @written.romanizes(reading)
+}
+
 // What a family remembers of one generation. A name is held as the `names.readings` of each of its
 // `names.parts`.
 pub type Clue = blank | name(List<List<Text>>)
@@ -43,13 +47,15 @@ pub fn Clue.fits(self, entry: Entry) -> Bool {
   claim result == match self {
     :blank => true
     :name(parts) => every readings in parts {
-      any reading in readings { entry.spellings.has(reading) }
+      any reading in readings {
+        entry.spellings.has(reading) or entry.written.romanizes(reading)
+      }
     }
   }
 
   match self {
     :blank => true
-    :name(parts) => parts.all(readings => readings.any(reading => entry.spellings.has(reading)))
+    :name(parts) => parts.all(readings => readings.any(reading => entry.goes_by(reading)))
   }
 }
 
@@ -96,7 +102,9 @@ proof fn Register.stays_ended(self, id: Text, last: Int, back: Int) {
 pub spec fn may_be(someone: Details, forebear: GivenName?, surnames: [Text]) -> Bool {
   name = forebear else return true
   every part in names.parts(name) {
-    any reading in names.readings(part, surnames) { names.spellings(someone).has(reading) }
+    any reading in names.readings(part, surnames) {
+      names.spellings(someone).has(reading) or names.Written.of(someone).romanizes(reading)
+    }
   }
 }
 

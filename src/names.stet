@@ -17,6 +17,8 @@ pub fn key(name: Str) -> Text {
   letters
 }
 
+pub fn in_latin(name_key: Str) -> Text { key(hangul.romanize(name_key)) }
+
 // Splits a name that's written with its hanja, as in "동수 (東秀)". Any other is all one part.
 pub fn parts(name: Str) -> List<Text> {
   claim result == [name] or result.size == 2
@@ -78,9 +80,17 @@ pub fn Written.of(details: Details) -> Written {
   name = key(scripts.spoken)
   Written {
     hangul: if hangul.has_syllables(name) { name } else { "" },
-    latin: key(hangul.romanize(name)),
+    latin: in_latin(name),
     hanja: key(scripts.hanja),
   }
+}
+
+// Whether the register has this name only in Latin letters, which are those of `reading`. Where it
+// has the Hangul, they decide, since 성우 and 선구 are both "seongu".
+pub fn Written.romanizes(self, reading: Str) -> Bool {
+  claim result == (@hangul == "" and @latin != "" and @latin == key(hangul.romanize(reading)))
+
+  @hangul.is_empty() and not @latin.is_empty() and @latin == in_latin(reading)
 }
 
 // They have a script in common, and agree in each one that they both have.
@@ -113,7 +123,7 @@ pub fn spellings(details: Details) -> List<Text> {
 
     as_written = key(name)
     add_new(edit keys, as_written)
-    add_new(edit keys, key(hangul.romanize(as_written)))
+    add_new(edit keys, in_latin(as_written))
   }
 
   keys
@@ -169,7 +179,7 @@ fn is_latin(text: Str) -> Bool {
 // here. So does 용수, which is another name. So this helps a registrar to search, and never makes a
 // match.
 pub fn sound(name_key: Str) -> Text {
-  var blurred = text_search.fold(key(hangul.romanize(name_key)))
+  var blurred = text_search.fold(in_latin(name_key))
   for (spelling, plain) in alike { blurred = blurred.replace(spelling, plain) }
   blurred
 }

@@ -79,6 +79,10 @@ test "the ways that a keyboard may encode a name make no difference" {
   expect key("\u{3164}\u{200B}") == ""
 }
 
+// Hangul are compared as Hangul wherever the register has them.
+expect not is_called(called("선구"), "성우")
+expect not is_called(Details { ..called("영수"), other_names: "Yong-su" }, "용수")
+
 // In the older romanization, ŏ is eo. Dropping its mark would turn 영수 into 용수.
 expect not is_called(called("용수"), "Yŏng-su")
 

@@ -1,10 +1,9 @@
 // Catches a registrar who is about to name someone from a candidate line in a message to the
 // family. Besides giving the line away, that would put the answer in their mouths. It's a net for
 // slips, and can't stop a registrar who means to tell.
-import ../share/hangul
 import ../share/kin { most_forebears }
 import ./lineage { Clue, Register }
-import ./names
+import ./names { in_latin }
 
 // Returns the first word or pair of words in `message` that has a name from a line that fits,
 // unless the family gave that name themselves.
@@ -27,7 +26,7 @@ pub fn first_in(message: Str, register: Register, clues: [Clue]) -> Text? {
 
 fn unknown_to_family(register: Register, clues: [Clue]) -> List<Text> {
   parts = clues.flat_map(clue => if clue is :name(readings) { readings } else { [] })
-  given = parts.flat_map(readings => readings.map(in_latin))
+  given = parts.flat_map(readings => readings.map(it => in_latin(it)))
   var found = Set<Text>()
   for id in register.fitting_lines(clues) {
     for entry in register.line(id, most: most_forebears) {
@@ -39,8 +38,6 @@ fn unknown_to_family(register: Register, clues: [Clue]) -> List<Text> {
 
   found.keys()
 }
-
-fn in_latin(key: Text) -> Text { names.key(hangul.romanize(key)) }
 
 // A shorter name, such as In-su or 민, turns up inside ordinary words. Five bytes are five Latin
 // letters, or more than one syllable of Hangul or hanja.
