@@ -35,6 +35,14 @@ test "the suggestion takes in the lines on every page" {
     == ["영수 2", "영호 1", "영철 1", "영민 1", "영준 1"]
 }
 
+test "an answer that may begin with the surname isn't said to settle the match" {
+  people = register_of([("a", "한수", ""), ("b", "수", ""), ("x", "영수", "a"), ("y", "영수", "b")])
+  answers = remembering("영수")
+  inquiry = Inquiry { answers, sent_at: Moment.epoch(), changed_at: Moment.epoch() }
+  suggestion = compare(Register { ..people, surnames: ["한"] }, inquiry, 1).suggestion else never
+  expect suggestion.outcomes.map(it => "{it.name} {it.lines_left}") == ["한수 2", "수 1"]
+}
+
 test "the lines are shown to one generation past what's at issue" {
   expect compared("영수").depth == 3 and compared("영수").lines[0].forebears.size == 3
   expect compared("영호").depth == 2 and compared("영호").suggestion is none
