@@ -9,6 +9,8 @@ pub table Name  | hangul: Str | latin: Str | hanja: Str {
   dong_su       | "동수"      | "Dong-su"  | "東洙"
   other_dong_su | "동수"      | "Dong-su"  | "東秀"
   dong_il       | "동일"      | "Dong-il"  | "東一"
+  han_su        | "한수"      | "Han-su"   | "漢洙"
+  su            | "수"        | "Su"       | "洙"
 }
 
 // The ways of entering a name. After a slash comes what's put in the field for hanja.
@@ -47,8 +49,8 @@ fn Name.answer(self, in_hanja: Bool, in_latin: Bool = false) -> Str {
 type Fathers = List<Entered> where 2 <= it.size <= 4
 
 // Each of these men has a son called Yeong-su, whose id is his father's position.
-fn register_with(fathers: Fathers) -> Register {
-  var register = Register { entries: Map() }
+fn register_with(fathers: Fathers, surnames: [Text] = []) -> Register {
+  var register = Register { entries: Map(), surnames }
   for i, father in fathers {
     line = register_of([("father {i}", father.written(), ""), ("{i}", "영수", "father {i}")])
     for id, entry in line.entries { register.entries[id] = entry }
@@ -57,10 +59,10 @@ fn register_with(fathers: Fathers) -> Register {
   register
 }
 
-fn compared(fathers: Fathers, forebears: Forebears) -> Comparison {
+fn compared(fathers: Fathers, forebears: Forebears, surnames: [Text] = []) -> Comparison {
   answers = Answers { applicant: "Grace Han", forebears }
   inquiry = Inquiry { answers, sent_at: Moment.epoch(), changed_at: Moment.epoch() }
-  comparison.compare(register_with(fathers), inquiry, 1)
+  comparison.compare(register_with(fathers, surnames), inquiry, 1)
 }
 
 test "an answer in any script finds just those who are entered under that name" (
@@ -100,4 +102,17 @@ test "the registrar is warned of each line that a true answer would rule out" (
   }
 
   expect suggestion.silent_lines == lost
+}
+
+test "each answer is listed, and leaves as many lines as was foretold" (fathers: Fathers) {
+  surnames: List<Text> = ["한", "Han"]
+  suggestion = compared(fathers, ["영수"], surnames).suggestion else return
+  var reached = Set<Text>()
+  for outcome in suggestion.outcomes {
+    left = compared(fathers, ["영수", outcome.name], surnames)
+    expect left.line_count == outcome.lines_left
+    for line in left.lines { reached.add(line.parent_id) }
+  }
+
+  expect reached.size + suggestion.silent_lines == fathers.size
 }
