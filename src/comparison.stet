@@ -99,7 +99,7 @@ pub fn compare(register: Register, inquiry: Inquiry, wanted_page: Int) -> Compar
 
   found = differences.worth_asking(lines, forebears)
   proof lines_stand_for_register(register, forebears, lines)
-  suggestion = suggest(lines, found, inquiry)
+  suggestion = suggest(lines, found, inquiry, register.surnames)
 
   // One generation more than is at issue shows whether the lines meet there.
   at_issue = max(forebears.size, (suggestion?.wanted.back else found.first()?.back) else 0)
@@ -121,13 +121,18 @@ pub fn compare(register: Register, inquiry: Inquiry, wanted_page: Int) -> Compar
   }
 }
 
-fn suggest(lines: [List<Entry>], found: [Wanted], inquiry: Inquiry) -> Suggestion? {
+fn suggest(
+  lines: [List<Entry>],
+  found: [Wanted],
+  inquiry: Inquiry,
+  surnames: [Text],
+) -> Suggestion? {
   claim result?.wanted == found.first_where(wanted => not inquiry.has_forgotten(wanted))
 
   wanted = try found.first_where(wanted => not inquiry.has_forgotten(wanted))
   Suggestion {
     wanted,
-    outcomes: differences.outcomes(lines, wanted),
+    outcomes: differences.outcomes(lines, wanted, surnames),
     silent_lines: differences.count_silent(lines, wanted),
   }
 }

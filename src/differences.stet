@@ -1,7 +1,7 @@
 // Working out which further name would tell several lines apart. Each line is listed youngest
 // first.
 import ../share/kin { Wanted, most_forebears }
-import ./lineage { Entry }
+import ./lineage { Clue, Entry }
 import ./names { Written }
 import ./person { GivenName }
 
@@ -167,22 +167,23 @@ fn varies(lines: [List<Entry>], back: Int, script: Script) -> Bool {
 pub data Outcome { name: Text, lines_left: Int }
 
 // Lists each answer that the lines hold for `wanted`, in the order of the lines.
-pub fn outcomes(lines: [List<Entry>], wanted: Wanted) -> List<Outcome> {
+pub fn outcomes(lines: [List<Entry>], wanted: Wanted, surnames: [Text]) -> List<Outcome> {
   forebears = lines.filter_map(line => line.get(wanted.back - 1))
-  var bearers = Map<Text, Int>()
-  for forebear in forebears {
-    for spelling in forebear.spellings { bearers.get_or_insert(spelling, 0) += 1 }
-  }
-
-  var answers = Map<Text, Outcome>()
-  for forebear in forebears {
+  var answers = Map<Text, Text>(), bearers = Map<Text, List<Int>>()
+  for i, forebear in forebears {
+    for spelling in forebear.spellings { bearers.get_or_insert(spelling, []).push(i) }
     scripts = names.Scripts.of_entry(forebear.person.details)
     name = if wanted.in_hanja { scripts.hanja } else { scripts.spoken }
-    key = names.key(name)
-    if bearers.get(key) is some(lines_left) { answers[key] = Outcome { name, lines_left } }
+    if not names.key(name).is_empty() { answers[names.key(name)] = name }
   }
 
-  answers.values()
+  // There may be thousands of answers, so each is only tried on those who share a spelling with it.
+  answers.values().map(name => {
+    clue = Clue.named(name, surnames)
+    keys = clue.keys() else panic("that's a name")
+    alike = Set.of(keys.flat_map(key => bearers.get(key) else []))
+    Outcome { name, lines_left: alike.keys().count(i => clue.fits(forebears[i])) }
+  })
 }
 
 // Counts the lines that any answer would rule out, just because the register has nothing there.

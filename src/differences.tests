@@ -24,7 +24,7 @@ test "the further names are the unnamed generations that differ, nearest first" 
   lines = lines_for(cousins(), ["영수"])
   expect further_names(lines, ["영수"]) == [Wanted { back: 2 }, Wanted { back: 3 }]
   expect further_hanja(lines, ["영수"]) == []
-  expect outcomes(lines, Wanted { back: 2 })
+  expect outcomes(lines, Wanted { back: 2 }, [])
     == [Outcome { name: "동수", lines_left: 2 }, Outcome { name: "동일", lines_left: 1 }]
 }
 
@@ -43,7 +43,7 @@ test "a blank comes before the generations beyond the family's memory" {
 test "a name that's been given may still differ in its hanja" {
   lines = lines_for(cousins(), ["영수", "동수"])
   expect further_hanja(lines, ["영수", "동수"]) == [Wanted { back: 2, in_hanja: true }]
-  expect outcomes(lines, Wanted { back: 2, in_hanja: true })
+  expect outcomes(lines, Wanted { back: 2, in_hanja: true }, [])
     == [Outcome { name: "東洙", lines_left: 1 }, Outcome { name: "東秀", lines_left: 1 }]
 }
 
@@ -103,6 +103,6 @@ test "a true answer keeps the family's line, and leaves as many as was foretold"
 
     left = lines_for(register, forebears)
     expect left.has(true_line) and left.size < lines.size
-    expect outcomes(lines, wanted).has(Outcome { name, lines_left: left.size })
+    expect outcomes(lines, wanted, []).has(Outcome { name, lines_left: left.size })
   }
 }

@@ -39,8 +39,19 @@ pub fn Clue.of(forebear: GivenName?, surnames: [Text]) -> Clue {
     result.fits(entry) == may_be(entry.person.details, forebear, surnames)
   }
 
-  name = forebear else return :blank
+  if forebear is some(name) { Clue.named(name, surnames) } else { :blank }
+}
+
+pub fn Clue.named(name: Str, surnames: [Text]) -> Clue {
   :name(names.parts(name).map(part => names.readings(part, surnames)))
+}
+
+// Whoever fits a name has one of these among their spellings, so an index can look them up. It's
+// none if anyone may fit.
+pub fn Clue.keys(self) -> List<Text>? {
+  :name(parts) = self else return none
+  readings = try parts.first()
+  readings + readings.map(reading => names.in_latin(reading))
 }
 
 pub fn Clue.fits(self, entry: Entry) -> Bool {
