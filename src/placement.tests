@@ -118,6 +118,19 @@ test "a line that was the only one isn't confirmed without a reason once another
   })
 }
 
+test "a reason that was written before another line fitted doesn't answer for that line" {
+  play(() => {
+    Scene { rae, ann, family, id } = scene(each("영수 동수 병국", "영수 동수"))
+    propose_line(rae, id, family.younger, reason: "I checked page 112.")
+    _ = add_below(rae, family.sang_ho, "병국/秉國 동수 영수")
+    expect confirm_line(rae, id) fails e and e.message.contains("Another line fits now")
+
+    propose_line(rae, id, family.younger, reason: "The new line's years are too early.")
+    confirm_line(rae, id)
+    expect own(ann, id).stage is :placed(_)
+  })
+}
+
 test "an unproven inquiry loses its proposal, and new answers open it again" {
   play(() => {
     Scene { rae, ann, family, id } = scene("영수 동일")
