@@ -196,6 +196,7 @@ test "the server agrees with the model on a long walk" (seed: Int) with scenario
 type Story =
   | branch_corrected
   | rival_appears
+  | rival_replaced
   | hanja_forgotten
   | hanja_given
   | line_moved
@@ -204,6 +205,7 @@ type Story =
 table Story.steps(self) -> List<Step> {
   :branch_corrected => [:propose(:elder, true), :confirm, :toggle_branch(:dong_su), :update, :toggle_branch(:gyu_hyeon), :update]
   :rival_appears    => [:change(:dong_il), :propose(:middle, false), :rename(:dong_su, :dong_il), :confirm, :propose(:middle, true), :confirm]
+  :rival_replaced   => [:change(:dong_su), :propose(:elder, true), :remove(:younger), :rename(:dong_il, :dong_su), :confirm, :remove(:middle), :confirm]
   :hanja_forgotten  => [:change(:dong_su), :ask(3, false), :cannot_say, :ask(2, true), :cannot_say, :change(:dong_il), :change(:dong_su)]
   :hanja_given      => [:ask(2, true), :reply(:other_dong_su, true), :ask(2, false), :reply(:dong_il, false), :ask(2, false), :reply(:dong_su, false)]
   :twin_renamed     => [:rename(:middle, :dong_il), :attach(:middle, :dong_su), :rename(:middle, :elder), :rename(:elder, :elder)]

@@ -74,7 +74,7 @@ pub data Model {
   is_from_seoul: Bool = false,
   forgotten: List<Wanted> = [],
   proposed: Who? = none,
-  has_reason: Bool = false,
+  weighed: List<Who> = [],  // the lines that fitted when it was proposed
   status: Status = :open,
   event_count: Int = 1,  // of those that the family can read
 }
@@ -164,10 +164,10 @@ pub fn Model.after(self, step: Step) -> Model? {
     (:propose(parent, has_reason), _) if is_open and @may_choose(parent, has_reason) => Model {
       ..self,
       proposed: parent,
-      has_reason,
+      weighed: @fitting(),
     }
     (:drop_proposal, _) if is_open => Model { ..self, proposed: none }
-    (:confirm, _) if @proposed is some(parent) and @may_choose(parent, @has_reason) =>
+    (:confirm, _) if @proposed is some(parent) and @fitting().all(it => @weighed.has(it)) =>
       @moved_to(:placed(@copy_of(parent)))
     (:update, :placed(told)) if @is_outdated() and @fits(told.line[0].0) =>
       @moved_to(:placed(@copy_of(told.line[0].0)))
