@@ -29,6 +29,7 @@ Placements:
 - A placement is proposed only on a line that fits the answers.
 - A proposal that stands always fits, even after the register or the surname has changed.
 - A placement is confirmed only after it was proposed, and while its line still fits.
+- If another line has come to fit since the proposal, it has to be proposed again before it's confirmed.
 - The family is given the ancestors, generation and branch that the register has at that moment.
 - The answers behind a confirmed placement can't be changed, and only a registrar can reopen it.
 - Inquiries are never deleted, and their history is never rewritten.
@@ -51,7 +52,7 @@ Inquiries:
 - If the family doesn't know a name, the desk suggests the next generation that differs, and after those the hanja of a name that they gave.
 - A change to any answer cancels a proposal, even to the home town. Saving the same answers doesn't.
 - Changing the answers opens an unproven or withdrawn inquiry again.
-- Proposing one of several lines takes a written reason. So does confirming, if another line has come to fit since.
+- Proposing one of several lines takes a written reason.
 - Closing as unproven and reopening each take a message for the family. A message or a question that names someone from a fitting line, up to 12 generations back, is refused, unless the family gave that name. The name may be written as one word or as two.
 - The applicant is mailed a link, with no names, whenever a registrar asks, confirms, updates a placement, closes or reopens.
 

@@ -44,11 +44,12 @@ export mutation propose(
 ) {
   (case, register) = open_case(db, staff, tx, seen)
   check_fits(register, case, parent_id)
-  if seen.value.line_count > 1 and reason.is_blank() {
+  rivals = Set.of(register.lines_for(case.inquiry.answers.forebears).filter(id => id != parent_id))
+  if not rivals.is_empty() and reason.is_blank() {
     fail calls.invalid("Other lines fit too, so say why it's this one.", field: "reason")
   }
 
-  db.proposals.put(case.id, Private(registrars, Proposal { parent_id, reason }))
+  db.proposals.put(case.id, Private(registrars, Proposal { parent_id, reason, rivals }))
   line = register.line(parent_id, most: 3).map(entry => copy entry.person.details.name)
   summary = "Proposed the line of {line.join(", ")}"
   history.record(edit db, edit tx, case.id, registrars, summary, reason)
@@ -63,8 +64,10 @@ export mutation confirm(staff: Staff, edit db: State, edit tx: Tx, seen: Seen<Ba
   (case, register) = open_case(db, staff, tx, seen)
   proposal = access.registrar(staff).proposal(db, case)
     else fail calls.invalid("There's no proposed placement to confirm.")
-  if seen.value.line_count > 1 and proposal.reason.is_blank() {
-    fail calls.invalid("Another line fits now too. Propose one of them again, and say why.")
+  if not proposal.has_weighed(register.lines_for(case.inquiry.answers.forebears)) {
+    fail calls.invalid(
+      "Another line fits now too. Drop this proposal, then choose again and say why."
+    )
   }
 
   place(edit db, edit tx, case, register, proposal.parent_id, "Confirmed the placement")

@@ -105,7 +105,7 @@ fn pending(register: Register, case: Case, proposal: Proposal?) -> Pending? {
     return Pending { placement: placement.under(register, told.parent_id), reason: "" }
   }
 
-  Proposal { parent_id, reason } = try proposal
+  Proposal { parent_id, reason, .. } = try proposal
   Pending { placement: placement.under(register, parent_id), reason }
 }
 

@@ -51,9 +51,13 @@ pub fn name_at(forebears: [GivenName?], back: Int) -> GivenName? {
   forebears.get(back - 1) else none
 }
 
-// A placement that hasn't been confirmed, which only registrars may know of. `reason` says why this
-// line was chosen, if others fit too.
-pub data Proposal { parent_id: Text, reason: LongText = "" }
+// A placement that hasn't been confirmed, which only registrars may know of. `rivals` are the other
+// lines that fitted when it was proposed, and `reason` says why this one was chosen over them.
+pub data Proposal { parent_id: Text, reason: LongText = "", rivals: Set<Text> = Set() }
+
+pub fn Proposal.has_weighed(self, lines: [Text]) -> Bool {
+  lines.all(id => id == @parent_id or @rivals.has(id))
+}
 
 // A line in an inquiry's history.
 pub data Event { at: Moment, author_id: Text, summary: Text, detail: Text = "" }

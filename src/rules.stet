@@ -135,6 +135,16 @@ pub fn placements_are_sound(before: State, after: State) -> Bool {
   })
 }
 
+// Bringing a confirmed placement up to date chooses no line, so this leaves it out.
+pub fn rivals_are_weighed(before: State, after: State) -> Bool {
+  after.inquiries.all_changes(before.inquiries, (id, was, now) => {
+    inquiry = opened(now) else return true
+    if inquiry.stage is not :placed(_) or opened(was)?.stage is some(:placed(_)) { return true }
+    proposal = opened(before.proposals.get(id)) else return false
+    proposal.has_weighed(whole_register(after).lines_for(inquiry.answers.forebears))
+  })
+}
+
 // Without this, a note or a "Proposed the line of …" could be filed as the applicant's by mistake.
 pub fn family_events_follow_changes(before: State, after: State) -> Bool {
   after.history.all_changes(before.history, ((id, _), _, event) => {

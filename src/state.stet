@@ -165,6 +165,12 @@ pub State is saved_state.Stored {
     )
     proved require kept_placements
 
+    kept_weighing = tx.keeps_rule(
+      "a placement isn't confirmed while a line fits that its proposal didn't weigh",
+      rules.rivals_are_weighed(before, after),
+    )
+    proved require kept_weighing
+
     kept_placed_answers = tx.keeps_rule(
       "the answers behind a confirmed placement can't be changed",
       rules.placed_answers_are_fixed(before, after),

@@ -89,7 +89,8 @@ test "only the applicant changes their answers" {
 }
 
 fn propose(edit db: State, parent_id: Str) {
-  db.proposals.put("q", Private(registrars, Proposal { parent_id }))
+  rivals = Set.of(db.children_of("sang-ho").filter(id => id != parent_id))
+  db.proposals.put("q", Private(registrars, Proposal { parent_id, reason: "The years.", rivals }))
 }
 
 fn with_proposal() -> State {
@@ -203,6 +204,13 @@ test "a placement is only confirmed after it was proposed, and while its line fi
 
   expect broken_rule(unfitting, "rae", db => decide(edit db, :placed(as_entered)))
     == confirming_rule
+}
+
+test "a placement isn't confirmed while a line fits that its proposal didn't weigh" {
+  var before = with_proposal()
+  before.save_person("new", someone("동호", 21, "sang-ho"))
+  expect broken_rule(before, "rae", db => decide(edit db, placed_under("dong-su")))
+    == "a placement isn't confirmed while a line fits that its proposal didn't weigh"
 }
 
 test "a family is given the ancestors, generation and branch that the register has" {
