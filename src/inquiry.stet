@@ -26,6 +26,10 @@ pub data Inquiry {
   revision: Int = 1,
 } where answers.forebears.last() is some(some(_))
 
+// History is kept for good, so it mustn't grow for ever at one applicant's word. Being asked for
+// every name and its hanja takes about 50.
+pub const most_revisions = 200
+
 pub fn Inquiry.revised(self, now: Moment) -> Inquiry {
   Inquiry { ..self, changed_at: now, revision: @revision + 1 }
 }

@@ -2,6 +2,7 @@
 // the State before a change with the State after it. Those that look inside rows can read every
 // private one, so the claim in main.stet keeps any export from calling them.
 import server/private_rows { Private }
+import ./inquiry { most_revisions }
 import ./lineage { Clue, Entry, Register }
 import ./names { Written }
 import ./person { GivenName }
@@ -151,6 +152,18 @@ pub fn family_events_follow_changes(before: State, after: State) -> Bool {
     inquiry = after.inquiries.get(id)
     event?.owner == state.registrars
       or (event?.owner == inquiry?.owner and inquiry != before.inquiries.get(id))
+  })
+}
+
+// Past the limit, an applicant can only deal with a question or withdraw, and it takes a registrar
+// to make either possible again.
+pub fn applicants_changes_run_out(before: State, after: State, user_id: Str) -> Bool {
+  after.inquiries.all_changes(before.inquiries, (_, was, now) => {
+    (some(earlier), some(inquiry)) = (opened(was), opened(now)) else return true
+    if now?.owner != user_id or earlier == inquiry { return true }
+    inquiry.revision > earlier.revision
+      and (earlier.revision < most_revisions
+        or (earlier.stage, inquiry.stage) is (:asked(_), :open) | (:open | :asked(_), :withdrawn))
   })
 }
 

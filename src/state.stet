@@ -187,6 +187,12 @@ pub State is saved_state.Stored {
     )
     proved require kept_events
 
+    kept_limit = tx.keeps_rule(
+      "an applicant can't go on changing an inquiry for ever",
+      rules.applicants_changes_run_out(before, after, tx.user_id),
+    )
+    proved require kept_limit
+
     kept_quiet = tx.keeps_rule(
       "proposing a line or changing the register leaves no mark on an inquiry",
       rules.desk_work_leaves_inquiries(before, after),

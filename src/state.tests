@@ -83,7 +83,7 @@ test "an inquiry is never deleted or given to someone else" {
 
 test "only the applicant changes their answers" {
   (before, rule) = (with_inquiry(), "only the applicant changes their answers")
-  (id, changed) = (each("q", "new"), asking("동수 상호"))
+  (id, changed) = (each("q", "new"), asking("동수 상호").revised(Moment.epoch()))
   expect broken_rule(before, "ann", db => db.save_inquiry(id, "ann", changed)) is none
   expect broken_rule(before, each("bo", "rae"), db => db.save_inquiry(id, "ann", changed)) == rule
 }
@@ -115,6 +115,7 @@ test "a placement is only proposed on a line that fits, by a registrar who isn't
 
 test "changing the answers or closing the inquiry cancels a placement that isn't confirmed" {
   changed = each(asking("동수 상호"), Inquiry { ..asking("_ 상호"), stage: :withdrawn })
+    .revised(Moment.epoch())
   expect broken_rule(with_proposal(), "ann", db => db.save_inquiry("q", "ann", changed)) is not none
   expect broken_rule(with_proposal(), "ann", db => {
     db.save_inquiry("q", "ann", changed)
@@ -268,4 +269,13 @@ test "proposing a line or changing the register leaves no mark on an inquiry" {
     if is_proposing { propose(edit db, "dong-su") } else { db.surnames = "한" }
     db.save_inquiry("q", "ann", asking("_ 상호").revised(Moment.epoch()))
   }) == "proposing a line or changing the register leaves no mark on an inquiry"
+}
+
+test "an applicant can't go on changing an inquiry for ever" {
+  (revision, next) = each((199, 200), (199, 199), (200, 201))
+  var before = with_register()
+  before.save_inquiry("q", "ann", Inquiry { ..asking("_ 상호"), revision })
+  changed = Inquiry { ..asking("동수"), revision: next }
+  expect (broken_rule(before, "ann", db => db.save_inquiry("q", "ann", changed)) is none)
+    == (next == 200)
 }
