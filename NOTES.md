@@ -46,7 +46,7 @@ Names:
 - An answer with no letters or digits, such as "?", is a blank. An inquiry needs at least one name, and goes back at most 12 generations.
 
 Inquiries:
-- An account can send 20 inquiries.
+- An account can send 20 inquiries. Once an inquiry has 200 steps in the history that its family sees, they can still reply or withdraw, but can't change the answers.
 - A registrar may ask about any generation, one at a time. A question stands until the family replies, their names change, another is asked or the inquiry is closed.
 - A reply in hanja goes beside the name that the family gave for that generation, and the other way round. It replaces only what they gave in the same form.
 - If the family doesn't know a name, the desk suggests the next generation that differs, and after those the hanja of a name that they gave.

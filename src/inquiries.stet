@@ -8,7 +8,7 @@ import ../share/kin { Back, Wanted, most_forebears }
 import ../share/stage { Stage }
 import ./access
 import ./history { ShownEvent }
-import ./inquiry { Answers, Inquiry, name_at, recite }
+import ./inquiry { Answers, Inquiry, most_revisions, name_at, recite }
 import ./names
 import ./person { GivenName }
 import ./proposals
@@ -72,6 +72,9 @@ export mutation change(
 
   answers = tidied(typed.over(saved.answers))
   if answers == saved.answers { return answers }
+  if saved.revision >= most_revisions {
+    fail calls.invalid("This inquiry has been changed too many times. Please send a new one.")
+  }
 
   db.save_inquiry(id, user.id, saved.with_answers(answers, tx.now))
   history.record(edit db, edit tx, id, user.id, "Changed the answers", recite(answers.forebears))
