@@ -1,5 +1,5 @@
 #!/usr/bin/env python3
-"""Runs the built server with 20,000 people and 100 inquiries, and times what a registrar waits for."""
+"""Runs the built server with 20,000 people and 3,000 inquiries, and times what a registrar waits for."""
 import json, os, random, re, subprocess, time, urllib.error, urllib.request, uuid
 
 URL = os.environ["URL"]
@@ -33,13 +33,13 @@ class Client:
 
 
 def eventually(attempt):
-    for _ in range(300):
+    for _ in range(3000):
         try:
             if result := attempt():
                 return result
         except OSError:
             pass
-        time.sleep(0.1)
+        time.sleep(0.01)
     raise SystemExit("gave up waiting for the server")
 
 
@@ -65,18 +65,22 @@ def enter_register(registrar):
     return lines
 
 
+def inquire(applicant, forebears):
+    return applicant.call("inquiries/send", typed={"applicant": "Grace", "forebears": forebears})
+
+
 def main():
     registrar = Client()
     eventually(lambda: urllib.request.urlopen(f"{URL}/healthz"))
     registrar.call("account/sign_in", email="admin@example.com", password=PASSWORD)
     lines = enter_register(registrar)
-    for number in range(5):
+    for number in range(150):
         applicant = join(f"applicant{number}")
         for _ in range(20):
-            answers = {"applicant": "Grace", "forebears": [None, None, "영수"]}
-            inquiry = applicant.call("inquiries/send", typed=answers)
+            inquire(applicant, [None] * 11 + ["영수"])
+    assert len(registrar.timed("desk/list")) == 3000
 
-    assert len(registrar.timed("desk/list")) == 100
+    inquiry = inquire(join("grace"), [None, None, "영수"])
     review = registrar.timed("desk/review", id=inquiry)
     assert review["comparison"]["line_count"] == sum(names[:-2].count("영수") for names in lines)
     parent = review["comparison"]["lines"][0]["parent_id"]
