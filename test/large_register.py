@@ -4,7 +4,7 @@ import json, os, random, re, subprocess, time, urllib.error, urllib.request, uui
 
 URL = os.environ["URL"]
 PASSWORD = "a-long-password"
-SLOWEST_SECONDS = 10  # This is far above the usual time, so that only a change in kind fails.
+SLOWEST_SECONDS = 5  # This is far above the usual time, so that only a change in kind fails.
 
 
 class Client:
@@ -65,6 +65,22 @@ def enter_register(registrar):
     return lines
 
 
+def draw_forebears(drawn, lines):
+    """Gives 12 generations of a line, mostly blank, and perhaps with a wrong or a very common name."""
+    names = drawn.choice(lines)[:12][::-1]
+    kept = drawn.choice([0, 0.1, 0.4])
+    forebears = [name if drawn.random() < kept else None for name in names[:-1]] + names[-1:]
+    forebears[drawn.randrange(6, 12)] = drawn.choice([names[-1], names[-1], "永洙", "없음"])
+    return forebears
+
+
+def standing(forebears, lines):
+    given = [(back, name) for back, name in enumerate(forebears) if name not in (None, "永洙")]
+    count = sum(all(names[parent - back] == name for back, name in given)
+                for names in lines for parent in range(len(forebears) - 1, len(names)))
+    return ["no_line", "one_line", "several_lines"][min(count, 2)]
+
+
 def inquire(applicant, forebears):
     return applicant.call("inquiries/send", typed={"applicant": "Grace", "forebears": forebears})
 
@@ -74,11 +90,17 @@ def main():
     eventually(lambda: urllib.request.urlopen(f"{URL}/healthz"))
     registrar.call("account/sign_in", email="admin@example.com", password=PASSWORD)
     lines = enter_register(registrar)
+    drawn, sent = random.Random(2), {}
     for number in range(150):
         applicant = join(f"applicant{number}")
         for _ in range(20):
-            inquire(applicant, [None] * 11 + ["영수"])
-    assert len(registrar.timed("desk/list")) == 3000
+            forebears = draw_forebears(drawn, lines)
+            sent[inquire(applicant, forebears)] = forebears
+
+    listed = registrar.timed("desk/list")
+    assert len(listed) == 3000
+    for summary in listed[::30]:
+        assert summary["standing"] == standing(sent[summary["id"]], lines)
 
     inquiry = inquire(join("grace"), [None, None, "영수"])
     review = registrar.timed("desk/review", id=inquiry)
