@@ -6,6 +6,7 @@ import ./access { Case }
 import ./account
 import ./comparison { Comparison }
 import ./history { ShownEvent }
+import ./index { Index }
 import ./inquiry { Answers, Proposal, recite }
 import ./lineage { Clue, Register }
 import ./placement
@@ -37,7 +38,8 @@ fn line_count(register: Register, case: Case) -> Int {
   register.lines_for(case.inquiry.answers.forebears).size
 }
 
-fn standing(register: Register, case: Case, is_proposed: Bool) -> Standing {
+fn standing(index: Index, case: Case, is_proposed: Bool) -> Standing {
+  register = index.register
   match case.inquiry.stage {
     :asked(_) => :asked
     :placed(told) if not placement.is_current(register, told, clues(register, case)) => :outdated
@@ -45,10 +47,10 @@ fn standing(register: Register, case: Case, is_proposed: Bool) -> Standing {
     :unproven(_) => :unproven
     :withdrawn => :withdrawn
     :open if is_proposed => :proposed
-    :open => match line_count(register, case) {
-      0 => :no_line
-      1 => :one_line
-      else => :several_lines
+    :open => match index.count_lines(case.inquiry.answers.forebears) {
+      :no_line => :no_line
+      :one_line => :one_line
+      :several_lines => :several_lines
     }
   }
 }
@@ -70,13 +72,13 @@ export query list(staff: Staff, db: State) -> List<Summary> {
   }
 
   registrar = access.registrar(staff)
-  register = registrar.register(db)
+  index = Index(registrar.register(db))
   registrar.cases(db).map(case => Summary {
     id: case.id,
     applicant: case.inquiry.answers.applicant,
     remembered: recite(case.inquiry.answers.forebears),
     hometown: case.inquiry.answers.hometown,
-    standing: standing(register, case, db.proposals.has(case.id)),
+    standing: standing(index, case, db.proposals.has(case.id)),
     changed_at: case.inquiry.changed_at,
   })
 }
@@ -132,14 +134,15 @@ export query review(staff: Staff, db: State, id: Text, page: Int = 1) -> Review 
   }
 
   registrar = access.registrar(staff)
-  (case, register) = (registrar.case(db, id), registrar.register(db))
+  (case, index) = (registrar.case(db, id), Index(registrar.register(db)))
+  register = index.register
   Review {
     basis: Basis(register, case, registrar.proposal(db, case)),
     sender: account.name_of(db, case.applicant_id),
     sent_at: case.inquiry.sent_at,
     answers: case.inquiry.answers,
     stage: case.inquiry.stage,
-    standing: standing(register, case, db.proposals.has(case.id)),
+    standing: standing(index, case, db.proposals.has(case.id)),
     comparison: comparison.compare(register, case.inquiry, page),
     events: case.events(db).map(((event, is_private)) => history.shown(db, event, is_private)),
   }

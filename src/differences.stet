@@ -179,7 +179,7 @@ pub fn outcomes(lines: [List<Entry>], wanted: Wanted, surnames: [Text]) -> List<
 
   // There may be thousands of answers, so each is only tried on those who share a spelling with it.
   answers.values().map(name => {
-    clue = Clue.named(name, surnames)
+    clue = Clue.of(name, surnames)
     keys = clue.keys() else panic("that's a name")
     alike = Set.of(keys.flat_map(key => bearers.get(key) else []))
     Outcome { name, lines_left: alike.keys().count(i => clue.fits(forebears[i])) }

@@ -72,10 +72,10 @@ test "someone who is entered only in hanja doesn't differ from a namesake" {
   expect count_silent(lines, Wanted { back: 2 }) == 1
 }
 
-type Given = dong_su | dong_il | yeong_su
+pub type Given = dong_su | dong_il | yeong_su
 
 // Each row is a name and a number that picks a parent from the rows before it.
-fn drawn_register(rows: [(Given, u8)]) -> Register {
+pub fn drawn_register(rows: [(Given, u8)]) -> Register {
   ids = List.filled_by(rows.size, i => "{i}")
   var picked = List<(Str, Str, Str)>()
   for i, (given, pick) in rows {

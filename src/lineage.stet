@@ -23,51 +23,91 @@ pub fn Entry.new(id: Str, take saved: Person) -> Entry {
   Entry { id, person: saved, spellings, written }
 }
 
-fn Entry.goes_by(self, reading: Text) -> Bool {
-  @spellings.has(reading) or @written.romanizes(reading)
+pub spec fn Entry.has_key(self, key: Text) -> Bool { @spellings.has(key) or @written.latin == key }
+
+// One of a name's `names.readings`, and its romanization.
+pub data Reading { key: Text, latin: Text }
+
+fn Reading.fits(self, entry: Entry) -> Bool {
+  entry.spellings.has(@key) or entry.written.is_only(@latin)
 }
 
-// What a family remembers of one generation. A name is held as the `names.readings` of each of its
-// `names.parts`.
-pub type Clue = blank | name(List<List<Text>>)
+fn readings_of(part: Str, surnames: [Text]) -> List<Reading> {
+  claim every entry: Entry {
+    (any reading in result { reading.fits(entry) }) == goes_by(entry.person.details, part, surnames)
+  }
 
-pub fn Clue.of(forebear: GivenName?, surnames: [Text]) -> Clue {
+  names.readings(part, surnames).map(key => Reading { key, latin: names.in_latin(key) })
+}
+
+// What a family remembers of one generation. A name is held as the readings of each of its
+// `names.parts`.
+pub type Clue = blank | name(List<List<Reading>>)
+
+pub spec fn Clue.admits(self, entry: Entry) -> Bool {
+  opaque
+
+  :name(parts) = self else return true
+  every readings in parts {
+    any reading in readings { reading.fits(entry) }
+  }
+}
+
+pub fn Clue.of(forebear: Text?, surnames: [Text]) -> Clue {
   claim (result is :blank) == (forebear is none)
 
   // A clue picks out just those who go by the name that was supplied.
   claim every entry: Entry {
-    result.fits(entry) == may_be(entry.person.details, forebear, surnames)
+    result.admits(entry) == may_be(entry.person.details, forebear, surnames)
   }
 
-  if forebear is some(name) { Clue.named(name, surnames) } else { :blank }
-}
-
-pub fn Clue.named(name: Str, surnames: [Text]) -> Clue {
-  :name(names.parts(name).map(part => names.readings(part, surnames)))
-}
-
-// Whoever fits a name has one of these among their spellings, so an index can look them up. It's
-// none if anyone may fit.
-pub fn Clue.keys(self) -> List<Text>? {
-  :name(parts) = self else return none
-  readings = try parts.first()
-  readings + readings.map(reading => names.in_latin(reading))
+  name = forebear else return :blank
+  :name(names.parts(name).map(part => readings_of(part, surnames)))
 }
 
 pub fn Clue.fits(self, entry: Entry) -> Bool {
-  claim result == match self {
-    :blank => true
-    :name(parts) => every readings in parts {
-      any reading in readings {
-        entry.spellings.has(reading) or entry.written.romanizes(reading)
-      }
-    }
-  }
+  claim result == @admits(entry)
 
   match self {
     :blank => true
-    :name(parts) => parts.all(readings => readings.any(reading => entry.goes_by(reading)))
+    :name(parts) => parts.all(readings => readings.any(reading => reading.fits(entry)))
   }
+}
+
+// Whoever fits a name has one of these among their own keys, so an index can look them up. It's
+// none if anyone may fit.
+pub fn Clue.keys(self) -> List<Text>? {
+  claim every entry: Entry {
+    if result is some(keys) and @admits(entry) {
+      any key: Text { keys.has(key) and entry.has_key(key) }
+    }
+  }
+
+  :name(parts) = self else return none
+  var keys = List<Text>()
+  readings = try parts.first()
+  for done, reading in readings {
+    invariant every earlier in readings[..done] {
+      keys.has(earlier.key) and keys.has(earlier.latin)
+    }
+
+    keys.push(reading.key)
+    keys.push(reading.latin)
+  }
+
+  prove every entry: Entry {
+    if @admits(entry) {
+      any reading in readings { reading.fits(entry) }
+    }
+  }
+
+  prove every entry: Entry {
+    every reading in readings {
+      if reading.fits(entry) { entry.has_key(reading.key) or entry.has_key(reading.latin) }
+    }
+  }
+
+  keys
 }
 
 // The whole register, by id, and the ways of writing the surname that its people share.
@@ -80,7 +120,7 @@ pub fn Register.clues(self, forebears: [GivenName?]) -> List<Clue> {
   // Each clue picks out just those who go by the name that was supplied for its generation.
   claim every i in 0..forebears.size {
     every _, entry in @entries {
-      result[i].fits(entry) == may_be(entry.person.details, forebears[i], @surnames)
+      result[i].admits(entry) == may_be(entry.person.details, forebears[i], @surnames)
     }
   }
 
@@ -109,14 +149,21 @@ proof fn Register.stays_ended(self, id: Text, last: Int, back: Int) {
   if back > last { @stays_ended(id, last, back - 1) }
 }
 
-// Anyone may stand in a blank. If a name is given with its hanja, they have to have both.
-pub spec fn may_be(someone: Details, forebear: GivenName?, surnames: [Text]) -> Bool {
-  name = forebear else return true
-  every part in names.parts(name) {
-    any reading in names.readings(part, surnames) {
-      names.spellings(someone).has(reading) or names.Written.of(someone).romanizes(reading)
-    }
+spec fn goes_by(someone: Details, name: Str, surnames: [Text]) -> Bool {
+  opaque
+
+  any reading in names.readings(name, surnames) {
+    names.spellings(someone).has(reading)
+      or names.Written.of(someone).is_only(names.in_latin(reading))
   }
+}
+
+// Anyone may stand in a blank. If a name is given with its hanja, they have to have both.
+pub spec fn may_be(someone: Details, forebear: Text?, surnames: [Text]) -> Bool {
+  opaque
+
+  name = forebear else return true
+  every part in names.parts(name) { goes_by(someone, part, surnames) }
 }
 
 // The brief's rule: there's exactly one person for each name or blank, at that many generations
@@ -133,11 +180,11 @@ pub spec fn Register.remembered_lines(self, forebears: [GivenName?]) -> [Text] {
 }
 
 // The same rule, once the names have been made into clues.
-spec fn Register.is_match(self, id: Text, clues: [Clue]) -> Bool {
+pub spec fn Register.is_match(self, id: Text, clues: [Clue]) -> Bool {
   every steps in 0..clues.size {
     @above(id, steps) is some(forebear_id)
       and @entries.get(forebear_id) is some(forebear)
-      and clues[steps].fits(forebear)
+      and clues[steps].admits(forebear)
   }
 }
 

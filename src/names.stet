@@ -85,12 +85,10 @@ pub fn Written.of(details: Details) -> Written {
   }
 }
 
-// Whether the register has this name only in Latin letters, which are those of `reading`. Where it
-// has the Hangul, they decide, since 성우 and 선구 are both "seongu".
-pub fn Written.romanizes(self, reading: Str) -> Bool {
-  claim result == (@hangul == "" and @latin != "" and @latin == key(hangul.romanize(reading)))
-
-  @hangul.is_empty() and not @latin.is_empty() and @latin == in_latin(reading)
+// Whether the register has this name only in these Latin letters. Where it has the Hangul, they
+// decide, since 성우 and 선구 are both "seongu".
+pub fn Written.is_only(self, latin: Str) -> Bool {
+  @hangul.is_empty() and not latin.is_empty() and @latin == latin
 }
 
 // They have a script in common, and agree in each one that they both have.

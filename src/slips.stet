@@ -26,7 +26,7 @@ pub fn first_in(message: Str, register: Register, clues: [Clue]) -> Text? {
 
 fn unknown_to_family(register: Register, clues: [Clue]) -> List<Text> {
   parts = clues.flat_map(clue => if clue is :name(readings) { readings } else { [] })
-  given = parts.flat_map(readings => readings.map(it => in_latin(it)))
+  given = parts.flat_map(readings => readings.map(it => copy it.latin))
   var found = Set<Text>()
   for id in register.fitting_lines(clues) {
     for entry in register.line(id, most: most_forebears) {
