@@ -25,15 +25,22 @@ test "a name is caught when it's written as two words" {
   expect slip("東 洙") == "東 洙"
 }
 
+test "a short name is caught, and so is a name that's spelled as it is abroad" {
+  expect slip("Was he In-su?") == "In-su?" and slip("It's Insu's line.") == "Insu's"
+  expect slip("Was it Dong-soo?") == "Dong-soo?" and slip("Or Tong Su?") == "Tong Su?"
+}
+
 test "the family's own names, other people's and ordinary words pass" {
   expect slip(
     each(
       "Who was Yeong-su's father?",
       "영수 씨의 부친",
+      "Who was Young-soo's father?",
       "Tae-sik",
       "Yeong Su",
       "Ask Mr Dong, surely.",
       "Try the insurance papers.",
+      "Insurance papers may have it.",
     )
   ) is none
 }
