@@ -1,4 +1,5 @@
 import server/scenarios
+import ../share/hangul
 import ./decisions { Scene, ask_for, basis, scene }
 import ./lineage { forebears_in, register_of }
 import ./main { play }
@@ -43,6 +44,44 @@ test "the family's own names, other people's and ordinary words pass" {
       "Insurance papers may have it.",
     )
   ) is none
+}
+
+type Syllable = Int where 0 <= it < 6
+type Depth = Int where 2 <= it <= 40
+
+// Some syllables that begin and end names, and how each may be spelled abroad.
+const firsts: [(Str, Str)] = [
+  ("인", "in"), ("수", "soo"), ("지", "jee"), ("기", "ki"), ("병", "byung"), ("재", "jai"),
+]
+
+const seconds: [(Str, Str)] = [
+  ("수", "soo"), ("호", "ho"), ("우", "woo"), ("철", "chul"), ("성", "sung"), ("기", "kee"),
+]
+
+test "a name of two syllables is caught however far back it is, and however it's written" (
+  first: Syllable,
+  second: Syllable,
+  back: Depth,
+) {
+  ((one, one_abroad), (two, two_abroad)) = (firsts[first], seconds[second])
+  (ids, name) = (List.filled_by(back + 1, i => "{i}"), one + two)
+  var rows: List<(Str, Str, Str)> = [(ids[back], name, "")]
+  for i in reverse 1..back {
+    rows.push((ids[i], if i == 1 { "영호" } else { "동일" }, ids[i + 1]))
+  }
+
+  (register, latin) = (register_of(rows), hangul.romanize(name))
+  abroad = "{hangul.capitalized(one_abroad)}-{two_abroad}"
+  for written in [
+    name + "입니까",
+    latin,
+    latin.replace("-", ""),
+    latin.replace("-", " - "),
+    abroad,
+  ] {
+    message = "Was it {written}'s line?"
+    expect first_in(message, register, register.clues(["영호"])) is not none
+  }
 }
 
 test "a question, a finding or a reopening that names a candidate isn't sent" with scenarios {
