@@ -53,7 +53,7 @@ Inquiries:
 - A change to any answer cancels a proposal, even to the home town. Saving the same answers doesn't.
 - Changing the answers opens an unproven or withdrawn inquiry again.
 - Proposing one of several lines takes a written reason.
-- Closing as unproven and reopening each take a message for the family. A message or a question that names someone from a fitting line, up to 12 generations back, is refused, unless the family gave that name. The name may be written as one word or as two.
+- Closing as unproven and reopening each take a message for the family. A message or a question that names someone from a fitting line is refused, unless the family gave that name. The name may be written as one word or as two. A short name, or one that only sounds alike, counts if it has a capital.
 - The applicant is mailed a link, with no names, whenever a registrar asks, confirms, updates a placement, closes or reopens.
 
 The register:

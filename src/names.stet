@@ -33,7 +33,7 @@ pub fn parts(name: Str) -> List<Text> {
   }
 }
 
-fn is_hanja(name: Str) -> Bool {
+pub fn is_hanja(name: Str) -> Bool {
   letters = key(name)
   for c in letters.chars {
     if unicode.script(c) is not :han { return false }
@@ -184,7 +184,8 @@ pub fn sound(name_key: Str) -> Text {
 
 const alike: [(Str, Str)] = [
   ("ch", "j"), ("sh", "s"), ("k", "g"), ("p", "b"), ("t", "d"), ("r", "l"), ("ee", "i"),
-  ("ai", "ae"), ("ou", "o"), ("eo", "o"), ("eu", "o"), ("oo", "o"), ("u", "o"), ("wo", "o"),
+  ("woo", "u"), ("oo", "u"), ("ai", "ae"), ("ou", "o"), ("eo", "o"), ("eu", "o"), ("u", "o"),
+  ("wo", "o"),
 ]
 
 // Splits a list such as "Young-soo, 청계".

@@ -93,6 +93,8 @@ test "the usual ways of spelling a name abroad have its sound" {
     ("병철", "Byung-chul"),
     ("기우", "Kee Woo"),
     ("승재", "Sung-jai"),
+    ("재우", "Jae-woo"),
+    ("수우", "Soo-woo"),
   )
   expect sound(key(abroad)) == sound(name) and sound(key(abroad)) != sound("동수")
 }

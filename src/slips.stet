@@ -1,44 +1,75 @@
 // Catches a registrar who is about to name someone from a candidate line in a message to the
 // family. Besides giving the line away, that would put the answer in their mouths. It's a net for
 // slips, and can't stop a registrar who means to tell.
-import ../share/kin { most_forebears }
+import unicode
 import ./lineage { Clue, Register }
-import ./names { in_latin }
+import ./names
+
+// The keys of the names that the family hasn't given, and their `names.sound`s.
+data Secrets { keys: Set<Text>, sounds: Set<Text> }
 
 // Returns the first word or pair of words in `message` that has a name from a line that fits,
 // unless the family gave that name themselves.
 pub fn first_in(message: Str, register: Register, clues: [Clue]) -> Text? {
-  if message.is_blank() { return none }
-  (secrets, words) = (unknown_to_family(register, clues), message.words().list())
+  words = unicode.words(message).filter(word => not names.key(word).is_empty())
+  if words.is_empty() { return none }
+  secrets = unknown_to_family(register, clues)
+  distinctive = secrets.keys.keys().filter(key => is_distinctive(key))
   for i, word in words {
-    // Korean joins a surname and particles to a name, as English does "'s".
+    // Korean joins a surname and particles to a name.
     key = names.key(word)
-    if secrets.any(name => key.contains(name)) { return word }
+    if distinctive.any(name => key.contains(name)) or secrets.has_whole(word) { return word }
 
     // Two words have to be the whole name, or "the man supposed" would have Man-su in it.
     pair = "{word} {words.get(i + 1) else break}"
-    joined = names.key(pair)
-    if secrets.any(name => joined.strip_prefix(name) is some("" | "s")) { return pair }
+    if secrets.has_whole(pair) { return pair }
   }
 
   none
 }
 
-fn unknown_to_family(register: Register, clues: [Clue]) -> List<Text> {
+// A short name or a mere likeness only counts if it has a capital, since Ga-in is also "gain".
+// A sentence begins with one too, so the shortest are let pass: "In" isn't 인, nor "Your" 열.
+fn Secrets.has_whole(self, written: Str) -> Bool {
+  (key, has_capital) = (names.key(written), unicode.lower(written) != written)
+  [key, key.strip_suffix("s") else key].any(name => {
+    if @keys.has(name) and (is_distinctive(name) or (has_capital and name.size >= 3)) {
+      return true
+    }
+
+    sound = names.sound(name)
+    has_capital and @sounds.has(sound) and (sound.size >= 4 or written.has('-'))
+  })
+}
+
+fn unknown_to_family(register: Register, clues: [Clue]) -> Secrets {
   parts = clues.flat_map(clue => if clue is :name(readings) { readings } else { [] })
   given = parts.flat_map(readings => readings.map(it => copy it.latin))
-  var found = Set<Text>()
-  for id in register.fitting_lines(clues) {
-    for entry in register.line(id, most: most_forebears) {
-      for spelling in entry.spellings {
-        if is_distinctive(spelling) and not given.has(in_latin(spelling)) { found.add(spelling) }
-      }
+  keys =
+    spellings_in_lines(register, clues).keys().filter(key => not given.has(names.in_latin(key)))
+  given_sounds = given.map(key => names.sound(key))
+  Secrets {
+    keys: Set.of(keys),
+    sounds: Set.of(keys.map(key => names.sound(key)).filter(sound => not given_sounds.has(sound))),
+  }
+}
+
+// Lines share most of their ancestors, so this follows each only until it joins another.
+fn spellings_in_lines(register: Register, clues: [Clue]) -> Set<Text> {
+  var visited = Set<Text>(), found = Set<Text>()
+  for youngest in register.fitting_lines(clues) {
+    var next: Text? = youngest
+    while next is some(id) and not visited.has(id) {
+      entry = register.entries.get(id) else panic("everyone's parent is in the register")
+      for spelling in entry.spellings { found.add(spelling) }
+      visited.add(id)
+      next = entry.person.parent_id
     }
   }
 
-  found.keys()
+  found
 }
 
 // A shorter name, such as In-su or 민, turns up inside ordinary words. Five bytes are five Latin
-// letters, or more than one syllable of Hangul or hanja.
-fn is_distinctive(key: Str) -> Bool { key.size >= 5 }
+// letters, or more than one syllable of Hangul.
+fn is_distinctive(key: Str) -> Bool { key.size >= 5 or names.is_hanja(key) }

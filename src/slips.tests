@@ -46,6 +46,18 @@ test "the family's own names, other people's and ordinary words pass" {
   ) is none
 }
 
+test "a name of one syllable is caught only where it's unlikely to be a word" {
+  register =
+    register_of([("a", "인", ""), ("b", "열", "a"), ("c", "원/源", "b"), ("d", "영수", "c")])
+  clues = register.clues(["영수"])
+  expect first_in(each("Was he Won?", "韓源입니까?"), register, clues) is not none
+  expect first_in(
+    each("In short, no.", "Your aunt won't know.", "원본이 있습니까?"),
+    register,
+    clues,
+  ) is none
+}
+
 type Syllable = Int where 0 <= it < 6
 type Depth = Int where 2 <= it <= 40
 
