@@ -67,6 +67,12 @@ test combined {
   "동수 (東洙)", "동일(東一)" => "동일(東一)"
 }
 
+test "punctuation doesn't hide a surname, or pass for a name" {
+  expect is_called(called("영수"), "Han,Yeong-su")
+  expect readings(each("Nam Gung Min", "Min Nam Gung"), ["Namgung"]).has("min")
+  expect key("´") == "" and listed("Young-soo，청계、淸溪") == ["Young-soo", "청계", "淸溪"]
+}
+
 test "a syllable of a given name isn't taken for the surname" {
   expect not is_called(called("수"), each("Han-su", "Hansu", "Su-han", "수한"))
   expect is_called(called("한수"), each("한수", "한한수", "Han-su", "Han Su", "Han Han-su"))
