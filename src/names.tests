@@ -73,6 +73,15 @@ test "punctuation doesn't hide a surname, or pass for a name" {
   expect key("´") == "" and listed("Young-soo，청계、淸溪") == ["Young-soo", "청계", "淸溪"]
 }
 
+test "any mark but a hyphen sets a surname apart, and none is a name" {
+  for mark in " \t\u{3000}!\"'(),./:;?[]_`~´¨·‘’“”…、。「」，．：？￣○□※".chars {
+    expect key("{mark}{mark}") == ""
+    for written in ["Han{mark}Yeong-su", "Yeong{mark}su{mark}Han", "{mark} Han Yeong-su{mark}"] {
+      expect readings(written, surnames).has("yeongsu")
+    }
+  }
+}
+
 test "a syllable of a given name isn't taken for the surname" {
   expect not is_called(called("수"), each("Han-su", "Hansu", "Su-han", "수한"))
   expect is_called(called("한수"), each("한수", "한한수", "Han-su", "Han Su", "Han Han-su"))
