@@ -41,7 +41,7 @@ The register:
 Names:
 - A name matches an entry's name, its hanja, any of its other names, or the Revised Romanization of any of those. Case, spaces and punctuation don't count. A name in Hangul also matches an entry whose name is its romanization.
 - A name may have its hanja in brackets, as in 동수 (東秀). In an answer both have to match, and in an entry either does.
-- It matches with or without a surname that the registrars have listed.
+- It matches with or without a surname that the registrars have listed. In Latin letters, a hyphen or an apostrophe doesn't set a surname apart, so Han-su isn't Su.
 - A name that only sounds alike, such as Young-soo for 영수, is found by the register's search. It matches only once a registrar adds it to the entry.
 - An answer with no letters or digits, such as "?", is a blank. An inquiry needs at least one name, and goes back at most 12 generations.
 

@@ -9,9 +9,13 @@ import ./person { Details }
 // What's left of a name to compare. Normalizing matters for hanja too, since Korean keyboards have
 // second copies of characters with two readings, such as 金 and 李.
 pub fn key(name: Str) -> Text {
-  var letters = ""
+  var letters = "", is_in_word = false
   for c in unicode.fold_full(unicode.nfkc(name)).chars {
-    if unicode.is_word_char(c) and not unicode.is_default_ignorable(c) { letters.push_char(c) }
+    if unicode.is_default_ignorable(c) { continue }
+
+    // An accent with no letter under it, as in ´, is only punctuation.
+    is_in_word = unicode.is_word_char(c) and (is_in_word or unicode.mark_category(c) is none)
+    if is_in_word { letters.push_char(c) }
   }
 
   letters
@@ -146,23 +150,40 @@ pub fn readings(remembered: Str, surnames: [Text]) -> List<Text> {
     is_reading_of(reading, key(remembered), surnames.map(it => key(it)))
   }
 
-  whole = key(remembered)
-  words = unicode.nfkc(remembered).words().list().map(word => key(word))
+  (whole, ends) = (key(remembered), word_ends(remembered))
   var keys = [copy whole].list()
   surname_keys = surnames.map(it => key(it))
   for surname in surname_keys {
     invariant every reading in keys { is_reading_of(reading, whole, surname_keys) }
 
-    // In Latin letters a surname has to be a word of its own, or Han-su would be read as Su.
+    // In Latin letters a surname has to be whole words, or Han-su would be read as Su.
     may_be_joined = not is_latin(surname)
-    if (may_be_joined or words.first() == surname) and whole.strip_prefix(surname) is some(given) {
+    if (may_be_joined or ends.has(surname.size)) and whole.strip_prefix(surname) is some(given) {
       keys.push(given)
     }
 
-    if words.last() == surname and whole.strip_suffix(surname) is some(given) { keys.push(given) }
+    if whole.strip_suffix(surname) is some(given) and ends.has(given.size) { keys.push(given) }
   }
 
   keys.filter(it => not it.is_empty())
+}
+
+// Gives the places in a name's key where its words end. A hyphen or an apostrophe only divides the
+// syllables of one word, as in Han-su or Han'gil.
+fn word_ends(name: Str) -> List<Int> {
+  var ends = List<Int>()
+  for word in unicode.split_where(
+    unicode.nfkc(name),
+    c => not (unicode.is_word_char(c) or is_joiner(c)),
+  ) {
+    ends.push((ends.last() else 0) + key(word).size)
+  }
+
+  ends
+}
+
+fn is_joiner(c: Char) -> Bool {
+  c is '-' | '‐'..='―' | '−' | '\'' | '`' | '‘' | '’' | '·' or unicode.is_default_ignorable(c)
 }
 
 fn is_latin(text: Str) -> Bool {
@@ -190,5 +211,8 @@ const alike: [(Str, Str)] = [
 
 // Splits a list such as "Young-soo, 청계".
 pub fn listed(names: Str) -> List<Text> {
-  names.split(',').list().map(name => Text(unicode.trim(name))).filter(name => not name.is_empty())
+  unicode
+    .split_where(names, c => c is ',' | '，' | '、')
+    .map(name => Text(unicode.trim(name)))
+    .filter(name => not name.is_empty())
 }

@@ -73,11 +73,13 @@ test "punctuation doesn't hide a surname, or pass for a name" {
   expect key("´") == "" and listed("Young-soo，청계、淸溪") == ["Young-soo", "청계", "淸溪"]
 }
 
-test "any mark but a hyphen sets a surname apart, and none is a name" {
-  for mark in " \t\u{3000}!\"'(),./:;?[]_`~´¨·‘’“”…、。「」，．：？￣○□※".chars {
+test "a mark sets a surname apart unless it divides syllables, and none is a name" {
+  dividers = "-‐‑–'`‘’·\u{AD}"
+  for mark in (dividers + " \t\u{3000}!\"(),./:;?[]_~´¨“”…、。「」，．：？￣○□※").chars {
     expect key("{mark}{mark}") == ""
-    for written in ["Han{mark}Yeong-su", "Yeong{mark}su{mark}Han", "{mark} Han Yeong-su{mark}"] {
-      expect readings(written, surnames).has("yeongsu")
+    expect readings("{mark} Han Yeong-su{mark}", surnames).has("yeongsu")
+    for written in ["Han{mark}gil", "Gil{mark}Han"] {
+      expect readings(written, surnames).has("gil") == not dividers.contains("{mark}")
     }
   }
 }
