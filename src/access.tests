@@ -1,14 +1,17 @@
+import calls { Seen }
 import server/access_test { Customer }
-import server/scenarios { TestClient, anonymous }
+import server/scenarios { TestClient, anonymous, checkpoint }
 import server/two_worlds
-import ./account { joined, signed_in }
+import ./account { joined, mailed_code, signed_in }
 import ./decisions { Scene, ask_for, basis, scene, version }
+import ./desk { Basis }
 import ./entries { line_of, profile_of }
 import ./inquiries { change_names, inquire }
 import ./main { play }
 import ./people { invited }
 import ./placement { confirm_line }
 import ./proposals { propose_line }
+import ./reset
 
 // This fails if an applicant can see or change what's another's, or use what's only for registrars.
 // It finds each export by itself.
@@ -32,6 +35,7 @@ test "only registrars can tell what a member's email address is" with scenarios 
       () => admin.post_call(Server.people.invite("Ann", "ann@example.com", :applicant)),
       () => admin.post_call(Server.people.invite("Ann", "amy@example.com", :applicant)),
     )
+    try_other_routes([bo, anonymous()], "", "")
   })
 }
 
@@ -47,6 +51,9 @@ test "an applicant can't tell whether the register has a line that fits them" wi
     )
     change_names(ann, id, "영수 태식 상호")
     answer_questions(rae, ann, id)
+    rae.send(Server.decisions.close_unproven(basis(rae, id), "The years don't agree."))
+    rae.send(Server.decisions.reopen(basis(rae, id), "We'll look again."))
+    try_other_routes([ann, anonymous()], id, family.sang_ho)
   })
 }
 
@@ -57,10 +64,27 @@ test "an applicant can't tell that a placement was proposed, even by canceling i
     proposing = Server.decisions.propose(basis(rae, id), family.middle, "The years agree.")
     _ = worlds.secretly(owner: rae, outsiders: [ann, anonymous()], () => rae.post_call(proposing))
     _ = ann.send(Server.inquiries.events(id))
+    try_other_routes([ann, anonymous()], id, family.middle)
     answer_questions(rae, ann, id)
     change_names(ann, id, "영수 동일 병철")
     _ = inquire(ann, "영수")
   })
+}
+
+// two_worlds can't make up arguments for these.
+fn try_other_routes(outsiders: [TestClient], id: Str, person_id: Str) {
+  seen = Seen.of(Basis { id, revision: 1, line_count: 1, pending: none })
+  for outsider in outsiders {
+    _ = outsider.post_call(Server.decisions.propose(seen, person_id, "The years agree."))
+    _ = outsider.post_call(Server.decisions.confirm(seen))
+    _ = outsider.post_call(Server.decisions.update_placement(seen))
+    _ = outsider.post_call(Server.decisions.reopen(seen, "Look again."))
+    _ = outsider.post_call(Server.entries.add_ancestors(person_id, line_of("재원")))
+  }
+
+  (_, since) = (joined("cy"), checkpoint())
+  anonymous().send(Server.reset.send_link("cy@example.com"))
+  outsiders[0].send(Server.reset.set_password(mailed_code("cy", since), "a-new-password"))
 }
 
 fn answer_questions(registrar: TestClient, applicant: TestClient, id: Str) {
@@ -74,6 +98,14 @@ fn answer_questions(registrar: TestClient, applicant: TestClient, id: Str) {
 const only_for_admins = """
   /_calls/people/* except /_calls/people/list /_calls/people/invite /_calls/people/withdraw
   /_calls/people/set_disabled
+  """
+
+// Before you add a route here, give it a proof in secrecy.stet.
+const not_for_applicants = """
+  /_calls/* except /_calls/inquiries/mine /_calls/inquiries/one /_calls/inquiries/events
+  /_calls/inquiries/send /_calls/inquiries/change /_calls/inquiries/reply
+  /_calls/inquiries/cannot_say /_calls/inquiries/withdraw /_calls/account/* /_calls/reset/*
+  /_calls/session /_calls/sign_out /_calls/live
   """
 
 // This is called for each of two users, on one server. If the test can't make an export work, it
@@ -91,13 +123,17 @@ fn set_up_users(name: Str) -> Customer {
   confirm_line(admin, id)
   admin.send(Server.decisions.reopen(basis(admin, id), "We'll look again."))
   Customer {
-    people: [user],
+    people: [copy user],
     staff: [copy admin, copy clerk],  // They may see every user's data.
     staff_only: [
       "/_calls/people/*", "/_calls/corrections/*", "/_calls/decisions/*", "/_calls/desk/*",
       "/_calls/entries/*", "/_calls/register/*",
     ],
-    refused: [(signed_out, "/_calls/account/my_name"), (clerk, only_for_admins)],
+    refused: [
+      (signed_out, "/_calls/account/my_name"),
+      (clerk, only_for_admins),
+      (user, not_for_applicants),
+    ],
     leavers: [(leaver, admin.new_call(Server.people.set_disabled(leaver_id, true)))],
   }
 }
