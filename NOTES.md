@@ -3,6 +3,12 @@
 ## Open questions
 The brief leaves these open. Each says what the app does for now.
 
+- **May a registrar have an inquiry of their own?** Yes. The desk hides its lines from them, but they can find those in the register, and can correct it. So "applicants never see candidate lines" isn't true of them. The alternative is to refuse a registrar's inquiry, and not to give the role to anyone whose inquiry is open. Please decide this before a release.
+- **May registrars write to a family in their own words?** Yes, and a check refuses a candidate's name. It lets by a branch, a year, a hint, a name of one Hangul syllable and an unusual spelling. Only a choice of fixed messages would rule those out. Please decide this before a release.
+- **Does a hyphen tell two names apart?** No, so Seong-u matches both 성우 and 선구 (Seon-gu). The board shows both, but the desk never suggests asking again for a name that was given, except in hanja. The alternative is to count hyphens, which would miss a family who put one in another place.
+- **Should a closed inquiry come back to the desk when a new line fits it?** No. A placed one comes back only if its own line is corrected, and an unproven one only if the family changes their answers or a registrar reopens it.
+- **Is 12 generations far enough?** A family can't give more, so the desk doesn't point to a difference that's further back. It says that no further name tells the lines apart.
+- **May anyone join?** Yes. One account can save about 12 MB, and nothing is deleted, so someone with many mail addresses could still fill the server or bury the desk. The alternative is to join by invitation.
 - **Does a blank after the oldest remembered name count?** No. It says only that memory ends there, so it's dropped when the answers are saved. Every other blank needs exactly one person in the register.
 - **May an applicant see their line once it's confirmed?** Yes, that one line, since it's no longer a candidate. They can't tell that a placement has been proposed.
 - **Do two lines differ where one of them just hasn't been entered any further?** No. They differ where two people are entered under different names. The app can't read hanja, so a name that's only in hanja is only compared with other hanja. The registrar is warned of each line that an answer would rule out because the register lacks that name.

@@ -13,9 +13,10 @@ Finding the lines:
 
 | Proved | Only tested |
 |-|-|
-| A registrar who opens an inquiry is sent just the lines in the saved register that have each supplied name at the right generation and exactly one person for each blank. Each is on one page, with the people that the register has | Each line's number and branch, the counts of namesakes, and where an inquiry stands on the desk's list |
-| A name matches if it's spelled as an entry's name, hanja or other name is, or as the romanization of one. Nothing but a listed surname is ever left out to make it match | Which spellings count as the same, the romanization, and when a surname is left out |
-| Dropping the last blanks, or putting in a reply, moves no name to another generation | Which answers count as blanks, and that the result is what's saved |
+| A registrar who opens an inquiry is sent just the lines in the saved register that have each supplied name at the right generation and exactly one person for each blank. Each is on one page, with the people that the register has | Each line's number and branch, and the counts of namesakes |
+| The quick count behind the desk's list is right about whether no line fits, one or several | That the list shows each inquiry's standing by it |
+| A name matches if it's spelled as an entry's name, hanja or other name is, or as the romanization of one, or if its own romanization is all that the entry has. One that's given with its hanja has to match in both. Nothing but a listed surname is ever left out of either to make it match | Which spellings count as the same, the romanization, telling a name from its hanja, which scripts an entry has, and when a surname is left out |
+| Dropping the last blanks, or putting in a reply, moves no name to another generation | Which answers count as blanks, that a reply keeps a name beside its hanja, and that the result is what's saved |
 | The name that's suggested is at the nearest unnamed generation, up to 12 back, where two of the fitting lines differ, passing over what the family doesn't know. After those come the hanja of a name that they gave. Nothing is suggested only if none is left | Putting the books' names in the form that's compared, keeping track of what the family doesn't know, and what each answer would leave |
 
 Changes to the saved data. These are proved for every mutation, and checked again as each is saved:
@@ -25,30 +26,32 @@ Changes to the saved data. These are proved for every mutation, and checked agai
 | A placement is only proposed on a line that fits. Changing the answers or closing the inquiry cancels it | That a sound one is accepted, and that one of several lines takes a reason |
 | After any change to the register or the surname, every proposal that's left still fits | |
 | A placement is only confirmed on the line that was proposed, while it still fits. Its answers can't then change | That a sound one is accepted |
+| A placement isn't confirmed while a line fits that its proposal doesn't list | That a proposal lists just the lines that fitted when it was made |
 | When a placement is confirmed or updated, the family is given the generation, source and nearest branch that the register has, and all of their ancestors up to 150 back | That a later correction brings it back to the desk |
 | Only the applicant changes their answers. Only a registrar who isn't the applicant asks, proposes, confirms, closes as unproven or takes back a placement | Joining, signing in, and who may give out roles |
 | Only registrars change the register. No inquiry is deleted, and no history is rewritten | That each step is written in the history, and the mail |
+| Once an inquiry has had 200 revisions, its applicant can only change it in a way that ends a registrar's question or withdraws it | The limit of 20 inquiries |
 | Proposing a line or changing the register changes no inquiry. An event that a family can read is only written along with a change to their inquiry | That a message to the family names nobody from a candidate line |
 
-It's also proved that a correction cancels no proposal that still fits. Two rules are checked on every change, and aren't proved: that everyone's parent is in the register, one generation above them, and that only a registrar sets someone else's name.
+It's also proved that a correction cancels no proposal that still fits. Three rules are checked on every change, and aren't proved: that everyone's parent is in the register, one generation above them, that nobody is given the name of a sibling, and that only a registrar sets someone else's name.
 
 Secrets:
 
 | Proved | Only tested |
 |-|-|
-| An applicant's three queries and five mutations give the same replies and refusals whatever is in the register, the surnames, the proposals, the registrars' events and other people's inquiries. What those mutations save for the applicant doesn't depend on them either | That no other route gives those away, and that applicants are refused the registrars' routes |
+| An applicant's three queries and five mutations give the same replies and refusals whatever is in the register, the surnames, the proposals, the registrars' events and other people's inquiries. What those mutations save for the applicant doesn't depend on them either | That applicants are refused every other route but those for their account, and that those give nothing away |
 | The desk lists every inquiry but the registrar's own, and won't show the lines for that one | |
 
 The proofs of secrecy take the accounts' names, the time and any new ids to be the same, and no account's id to be "registrars". They say nothing of how long a call takes. All of the proofs are about calls that return, and take the store's word for how its tables work. Nothing about the page is proved.
 
-The tests also run the real server beside a plain model, src/model.tests, on drawn orders of answers, replies, decisions and corrections to the register.
+The tests also run the real server beside a plain model, src/model.tests, on drawn orders of answers, replies, decisions and corrections to the register. src/scripts.tests checks the desk's advice on names that are entered in any mix of Hangul, hanja and Latin letters.
 
-Some things are beyond the app. A registrar can read the whole register, even if they have an inquiry of their own. The check that a message to a family names nobody from a candidate line catches slips, but not a short name, a hint or someone over 12 generations back. The page is in English only.
+Some things are beyond the app. A registrar can read the whole register, even if they have an inquiry of their own. The check that a message to a family names nobody from a candidate line catches slips, but not a hint, a branch, most names of one syllable or every spelling. The page is in English only.
 
-With 20,000 people and 100 open inquiries, the desk's list took 0.5 s and each of the other calls that test/large_register.py times took under 0.15 s.
+With 20,000 people and 3,000 open inquiries, the desk's list took about 1 s and each of the other calls that test/large_register.py times took under 0.2 s.
 
 ## Where things are
-- src/lineage.stet finds the lines, src/differences.stet finds the further name, and src/names.stet compares names. src/comparison.stet puts those together for the desk.
+- src/lineage.stet finds the lines, src/differences.stet finds the further name, and src/names.stet compares names. src/comparison.stet puts those together for the desk, and src/index.stet counts lines quickly for its list.
 - src/state.stet has the saved data and lists its rules, whose tests are in src/rules.stet. src/access.stet says who may read what, and src/secrecy.stet proves that applicants learn nothing more.
 - src/inquiries.stet is what applicants call. Registrars call desk, decisions, register, entries and corrections.
 - site/src/ is the page, and share/ is what both sides use.
