@@ -66,7 +66,7 @@ view AnswerFields(edit answers: Draft<Answers>) {
     <section class="card stack">
       <h2>"The line of names"</h2>
       <p class="muted">
-        "Follow the side of the family that has the surname. Write each name in Hangul, hanja or Latin letters. Where memory fails, leave that generation blank, so that the names above it stay in their places."
+        "Follow the side of the family that has the surname. Write each name in Hangul, hanja or Latin letters. If you know its hanja too, put them after it in brackets. Where memory fails, leave that generation blank, so that the names above it stay in their places."
       </p>
       <ol class="chain">
         <li><Field label="Applicant" value={edit @answers.applicant} required/></li>
