@@ -140,12 +140,8 @@ fn Index.line_under(self, ids: [Text], steps: Int, clues: [Clue], except: Text?)
   for done, id in ids {
     invariant @has_no_line(ids[..done], steps, clues, except)
 
-    if not clues[steps].fits(
-      @register.entries.get(id) else panic("the index has only the register's people")
-    ) {
-      continue
-    }
-
+    entry = @register.entries.get(id) else panic("the index has only the register's people")
+    if not clues[steps].fits(entry) { continue }
     if steps == 0 {
       if id != except and @register.fits(id, clues) { return id }
     } else if @children.get(id) is some(child_ids) {
