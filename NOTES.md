@@ -5,15 +5,6 @@ The brief leaves these open. Each says what the app does for now.
 
 - **May a registrar have an inquiry of their own?** Yes. The desk hides its lines from them, but they can find those in the register, and can correct it. So "applicants never see candidate lines" isn't true of them. The alternative is to refuse a registrar's inquiry, and not to give the role to anyone whose inquiry is open. Please decide this before a release.
 - **May registrars write to a family in their own words?** Yes, and a check refuses a candidate's name. It lets by a branch, a year, a hint, a name of one Hangul syllable and an unusual spelling. Only a choice of fixed messages would rule those out. Please decide this before a release.
-- **Does a hyphen tell two names apart?** No, so Seong-u matches both 성우 and 선구 (Seon-gu). The board shows both, but the desk never suggests asking again for a name that was given, except in hanja. The alternative is to count hyphens, which would miss a family who put one in another place.
-- **Should a closed inquiry come back to the desk when a new line fits it?** No. A placed one comes back only if its own line is corrected, and an unproven one only if the family changes their answers or a registrar reopens it.
-- **Is 12 generations far enough?** A family can't give more, so the desk doesn't point to a difference that's further back. It says that no further name tells the lines apart.
-- **May anyone join?** Yes. One account can save about 12 MB, and nothing is deleted, so someone with many mail addresses could still fill the server or bury the desk. The alternative is to join by invitation.
-- **Does a blank after the oldest remembered name count?** No. It says only that memory ends there, so it's dropped when the answers are saved. Every other blank needs exactly one person in the register.
-- **May an applicant see their line once it's confirmed?** Yes, that one line, since it's no longer a candidate. They can't tell that a placement has been proposed.
-- **Do two lines differ where one of them just hasn't been entered any further?** No. They differ where two people are entered under different names. The app can't read hanja, so a name that's only in hanja is only compared with other hanja. The registrar is warned of each line that an answer would rule out because the register lacks that name.
-- **Which parent does an adopted heir (양자) have?** Each person has one, the parent that the book enters them under. A birth parent goes in the entry's note, and isn't matched.
-- **Must a second registrar confirm a placement?** No. Whoever proposed it may confirm it.
 
 ## Rules that always hold
 Who may do what:
@@ -45,25 +36,29 @@ The register:
 
 ## Other rules
 Names:
-- A name matches an entry's name, its hanja, any of its other names, or the Revised Romanization of any of those. Case, spaces and punctuation don't count. A name in Hangul also matches an entry whose name is its romanization.
+- A name matches an entry's name, its hanja, any of its other names, or the Revised Romanization of any of those. Case, spaces and punctuation don't count, so Seong-u matches both 성우 and 선구 (Seon-gu). A name in Hangul also matches an entry whose name is its romanization.
 - A name may have its hanja in brackets, as in 동수 (東秀). In an answer both have to match, and in an entry either does.
 - It matches with or without a surname that the registrars have listed. In Latin letters, a hyphen or an apostrophe doesn't set a surname apart, so Han-su isn't Su.
 - A name that only sounds alike, such as Young-soo for 영수, is found by the register's search. It matches only once a registrar adds it to the entry.
 - An answer with no letters or digits, such as "?", is a blank. An inquiry needs at least one name, and goes back at most 12 generations.
+- A blank after the oldest name is dropped when the answers are saved.
+- Two lines differ only where two people are entered under different names, and not where one just hasn't been entered any further. A name that's only in hanja is only compared with other hanja. The registrar is warned of each line that an answer would rule out because the register lacks that name.
+- The desk doesn't point to a difference that's over 12 generations back. It says that no further name tells the lines apart.
 
 Inquiries:
-- An account can send 20 inquiries. Once an inquiry has 200 steps in the history that its family sees, they can still reply or withdraw, but can't change the answers.
+- Anyone may join. An account can send 20 inquiries. Once an inquiry has 200 steps in the history that its family sees, they can still reply or withdraw, but can't change the answers.
 - A registrar may ask about any generation, one at a time. A question stands until the family replies, their names change, another is asked or the inquiry is closed.
 - A reply in hanja goes beside the name that the family gave for that generation, and the other way round. It replaces only what they gave in the same form.
-- If the family doesn't know a name, the desk suggests the next generation that differs, and after those the hanja of a name that they gave.
+- If the family doesn't know a name, the desk suggests the next generation that differs, and after those the hanja of a name that they gave. It never suggests asking again for such a name in any other way.
 - A change to any answer cancels a proposal, even to the home town. Saving the same answers doesn't.
 - Changing the answers opens an unproven or withdrawn inquiry again.
-- Proposing one of several lines takes a written reason.
+- Proposing one of several lines takes a written reason. Whoever proposed a placement may confirm it.
 - Closing as unproven and reopening each take a message for the family. A message or a question that names someone from a fitting line is refused, unless the family gave that name. The name may be written as one word or as two. A short name, or one that only sounds alike, counts if it has a capital.
 - The applicant is mailed a link, with no names, whenever a registrar asks, confirms, updates a placement, closes or reopens.
 
 The register:
 - Generations run from 1 to 150. Moving someone moves their descendants, and counts their generations again.
+- Each person has one parent, the one that the book enters them under. An adopted heir's (양자) birth parent goes in the entry's note, and isn't matched.
 - A child can't be entered, moved or renamed so as to have a sibling of the same name, unless their hanja differ. A name with no letters, such as "?", is nobody's namesake. Someone with children can't be removed.
 - A line's branch is the nearest one that begins with someone in it.
 - A correction cancels a proposal whose line no longer fits, and no other.
