@@ -1,0 +1,83 @@
+// Nobody has both a registrar's powers and an open inquiry.
+import calls { Edit }
+import server/scenarios { TestClient, stored_rows }
+import ./account { joined, signed_in }
+import ./corrections { parent_of, rename }
+import ./decisions { Scene, ask_for, basis, scene, version }
+import ./desk { reviewed }
+import ./inquiries { inquire, own }
+import ./inquiry { Answers }
+import ./main { play }
+import ./people { id_of, invited }
+import ./placement { placed_scene }
+
+with scenarios
+
+pub fn give_role(admin: TestClient, name: Str, role: Role) {
+  admin.send(Server.people.set_role(id_of(admin, name), role))
+}
+
+fn change_hometown(applicant: TestClient, id: Str) {
+  was = own(applicant, id).answers
+  _ = applicant.send(Server.inquiries.change(id, Edit.of(was, Answers {
+    ..was,
+    hometown: "Seoul",
+  })))
+}
+
+test "a registrar or an admin can't send an inquiry" {
+  play(() => {
+    for sender in [invited("sun", :registrar).0, signed_in("admin")] {
+      expect inquire(sender, "영수") fails e and e.message.contains("can read the register")
+    }
+
+    expect stored_rows("inquiries").is_empty() and stored_rows("history").is_empty()
+  })
+}
+
+test "an applicant is only given a role once all her inquiries are closed, and can still read them" {
+  play(() => {
+    Scene { rae, ann, id: first, .. } = scene("영수")
+    ann.send(Server.inquiries.withdraw(version(ann, first)))
+    second = inquire(ann, "동수")
+    ask_for(rae, second, 2)
+    for role in [Role.registrar, Role.admin] {
+      expect give_role(rae, "ann", role) fails e and e.message.contains("has an open inquiry")
+    }
+
+    expect not ann.send(Server.account.is_registrar())
+    ann.send(Server.inquiries.withdraw(version(ann, second)))
+    give_role(rae, "ann", :registrar)
+    expect ann.send(Server.account.is_registrar())
+    expect ann.send(Server.inquiries.mine()) == [own(ann, second), own(ann, first)]
+    expect ann.send(Server.inquiries.events(second)).size == 3
+  })
+}
+
+test "nothing opens an inquiry again while its applicant is a registrar" {
+  play(() => {
+    Scene { rae, ann, id, .. } = scene("영수")
+    rae.send(Server.decisions.close_unproven(basis(rae, id), "Sorry."))
+    give_role(rae, "ann", :registrar)
+    expect change_hometown(ann, id) fails e and e.message.contains("can read the register")
+    expect rae.send(Server.decisions.reopen(basis(rae, id), "We'll look again.")) fails e
+      and e.message.contains("is now a registrar")
+    expect own(ann, id).stage == :unproven("Sorry.")
+
+    give_role(rae, "ann", :applicant)
+    change_hometown(ann, id)
+    expect own(ann, id).stage is :open
+  })
+}
+
+test "a registrar's placement can be updated by another, but not reopened" {
+  play(() => {
+    Scene { rae, ann, family, id } = placed_scene()
+    give_role(rae, "ann", :registrar)
+    rename(rae, parent_of(rae, family.younger), "동주")
+    rae.send(Server.decisions.update_placement(basis(rae, id)))
+    expect rae.send(Server.decisions.reopen(basis(rae, id), "We'll look again.")) fails e
+      and e.message.contains("is now a registrar")
+    expect own(ann, id).stage is :placed(told) and told.line[1].name == "동주"
+  })
+}
