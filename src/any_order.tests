@@ -3,6 +3,7 @@ import calls { Edit }
 import random
 import server/scenarios { Reply, TestClient }
 import ../share/stage { Placement }
+import ./account
 import ./corrections { position_of }
 import ./decisions { Scene, basis, scene, version }
 import ./desk { reviewed }
@@ -11,8 +12,10 @@ import ./inquiries { own, remembering }
 import ./inquiry { Answers }
 import ./main { play }
 import ./model { Copied, Memory, Model, Step, Who, first_generation }
+import ./people { id_of }
 import ./person { Details }
 import ./register
+import ./roles { Role }
 
 // Gives the ids in the order of `Who`.
 fn ids_of(setting: Scene) -> List<Text> {
@@ -68,6 +71,10 @@ fn take_step(setting: Scene, ids: [Text], step: Step) -> Reply {
     :detach(who) =>
       rae.post_call(Server.corrections.detach(position_of(rae, ids[Int(who)]), first_generation))
     :remove(who) => rae.post_call(Server.corrections.remove(position_of(rae, ids[Int(who)])))
+    :toggle_role => {
+      role: Role = if ann.send(Server.account.is_registrar()) { :applicant } else { :registrar }
+      rae.post_call(Server.people.set_role(id_of(rae, "ann"), role))
+    }
     :toggle_surname => {
       was = rae.send(Server.register.overview()).surnames
       rae.post_call(
@@ -184,6 +191,7 @@ fn draw_step(edit rng: random.Rng, model: Model) -> Step {
     (:remove(anyone), 0.3),
     (:toggle_surname, 1.0),
     (:toggle_branch(anyone), 1.0),
+    (:toggle_role, if model.is_registrar { 3.0 } else { 1.0 }),
   ]
   choices[rng.weighted(choices.map(it => it.1)) else panic("there are weights")].0
 }
@@ -201,6 +209,7 @@ type Story =
   | hanja_given
   | line_moved
   | twin_renamed
+  | role_given
 
 table Story.steps(self) -> List<Step> {
   :branch_corrected => [:propose(:elder, true), :confirm, :toggle_branch(:dong_su), :update, :toggle_branch(:gyu_hyeon), :update]
@@ -209,6 +218,7 @@ table Story.steps(self) -> List<Step> {
   :hanja_forgotten  => [:change(:dong_su), :ask(3, false), :cannot_say, :ask(2, true), :cannot_say, :change(:dong_il), :change(:dong_su)]
   :hanja_given      => [:ask(2, true), :reply(:other_dong_su, true), :ask(2, false), :reply(:dong_il, false), :ask(2, false), :reply(:dong_su, false)]
   :twin_renamed     => [:rename(:middle, :dong_il), :attach(:middle, :dong_su), :rename(:middle, :elder), :rename(:elder, :elder)]
+  :role_given       => [:toggle_role, :withdraw, :toggle_role, :change(:dong_su), :toggle_role, :change(:dong_su), :close, :toggle_role, :reopen]
   :line_moved       => [:change(:dong_il), :propose(:middle, false), :confirm, :attach(:dong_il, :byeong_guk), :update, :detach(:middle), :update, :reopen]
 }
 

@@ -4,9 +4,9 @@ import ./account { joined, signed_in }
 import ./entries { enter_family }
 import ./inquiries { inquire }
 import ./main { play }
-import ./people { invited }
+import ./roles { give_role }
 import ./corrections
-import ./decisions
+import ./decisions { version }
 
 with scenarios
 
@@ -26,10 +26,19 @@ test "the desk says how many lines fit, and follows the register and the surname
   })
 }
 
+// Gives Sun, who is now a registrar, and the inquiry that she withdrew.
+fn former_applicant() -> (TestClient, Text) {
+  sun = joined("sun")
+  id = inquire(sun, "영수")
+  sun.send(Server.inquiries.withdraw(version(sun, id)))
+  give_role(signed_in("admin"), "sun", :registrar)
+  (sun, id)
+}
+
 test "nobody is shown the lines for their own inquiry, even a registrar" {
   play(() => {
-    (rae, (sun, _), ann) = (signed_in("admin"), invited("sun", :registrar), joined("ann"))
-    (suns, anns) = (inquire(sun, "영수"), inquire(ann, "영수"))
+    (rae, (sun, suns), ann) = (signed_in("admin"), former_applicant(), joined("ann"))
+    anns = inquire(ann, "영수")
     expect reviewed(ann, anns) fails e and e.kind is :forbidden
     expect reviewed(sun, suns) fails e and e.message.contains("This inquiry is your own")
     expect sun.send(Server.desk.list()).map(it => it.id) == [anns]
@@ -39,11 +48,11 @@ test "nobody is shown the lines for their own inquiry, even a registrar" {
 
 test "a note is for the other registrars, and never for the applicant, even a registrar" {
   play(() => {
-    (rae, (sun, _)) = (signed_in("admin"), invited("sun", :registrar))
-    id = inquire(sun, "영수")
+    (rae, (sun, id)) = (signed_in("admin"), former_applicant())
     rae.send(Server.decisions.add_note(id, "It's surely 동일's son."))
-    expect reviewed(rae, id).events.map(it => it.is_private) == [false, true]
-    expect sun.send(Server.inquiries.events(id)).map(it => it.summary) == ["Sent the inquiry"]
+    expect reviewed(rae, id).events.map(it => it.is_private) == [false, false, true]
+    expect sun.send(Server.inquiries.events(id)).map(it => it.summary)
+      == ["Sent the inquiry", "Withdrew the inquiry"]
     expect sun.send(Server.decisions.add_note(id, "Place me.")) fails e and e.kind is :forbidden
   })
 }

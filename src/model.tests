@@ -49,6 +49,7 @@ pub type Step =
   | detach(Who)
   | remove(Who)
   | toggle_surname
+  | toggle_role
 
 // Every line begins in this generation, even one that has been detached.
 pub const first_generation = 26
@@ -70,6 +71,7 @@ pub data Model {
     who => (who, Listed { name: who.given, parent: who.parent, branch: who.branch }),
   ),
   has_surname: Bool = false,
+  is_registrar: Bool = false,  // whether the applicant has been made one
   names: List<Said> = [Said { name: "영수" }],
   is_from_seoul: Bool = false,
   forgotten: List<Wanted> = [],
@@ -139,6 +141,11 @@ pub fn Model.is_outdated(self) -> Bool {
 
 // Gives the model after this step, or none if the step has to be refused.
 pub fn Model.after(self, step: Step) -> Model? {
+  next = try @taking(step)
+  if next.is_registrar and next.status is :open | :asked(_) { none } else { next }
+}
+
+fn Model.taking(self, step: Step) -> Model? {
   is_open = @status is :open | :asked(_)
   match (step, @status) {
     (:change(_) | :change_hometown, :placed(_)) => none
@@ -173,6 +180,7 @@ pub fn Model.after(self, step: Step) -> Model? {
       @moved_to(:placed(@copy_of(told.line[0].0)))
     (:close, _) if is_open => @moved_to(:unproven)
     (:reopen, :placed(_) | :unproven) => @moved_to(:open)
+    (:toggle_role, _) => Model { ..self, is_registrar: not @is_registrar }
     else => @corrected(step)
   }
 }

@@ -1,11 +1,11 @@
 // Nobody has both a registrar's powers and an open inquiry.
 import calls { Edit }
-import server/scenarios { TestClient, stored_rows }
+import tasks
+import server/scenarios { TestClient, stored_rows, wait }
 import ./account { joined, signed_in }
 import ./corrections { parent_of, rename }
 import ./decisions { Scene, ask_for, basis, scene, version }
-import ./desk { reviewed }
-import ./inquiries { inquire, own }
+import ./inquiries { inquire, own, remembering }
 import ./inquiry { Answers }
 import ./main { play }
 import ./people { id_of, invited }
@@ -79,5 +79,36 @@ test "a registrar's placement can be updated by another, but not reopened" {
     expect rae.send(Server.decisions.reopen(basis(rae, id), "We'll look again.")) fails e
       and e.message.contains("is now a registrar")
     expect own(ann, id).stage is :placed(told) and told.line[1].name == "동주"
+  })
+}
+
+test "of a role and a step that opens an inquiry, sent at once, just one is saved" {
+  play(() => {
+    Scene { rae, ann, id, .. } = scene("영수")
+    rae.send(Server.decisions.close_unproven(basis(rae, id), "Sorry."))
+    giving = rae.new_call(Server.people.set_role(id_of(rae, "ann"), :registrar))
+    opening = each(
+      ann.new_call(Server.inquiries.send(remembering("동수"))),
+      ann.new_call(Server.inquiries.change(id, Edit.of(own(ann, id).answers, remembering("동수")))),
+      rae.new_call(Server.decisions.reopen(basis(rae, id), "We'll look again.")),
+    )
+    replies = simulate(only: [], () => tasks.map_index(2, i => [giving, opening][i].send()))
+    expect replies.map(reply => reply.status()).sorted() == [200, 400]
+    expect ann.send(Server.account.is_registrar())
+      == ann.send(Server.inquiries.mine()).all(it => it.stage.is_closed())
+  })
+}
+
+test "an inquiry is refused if its sender is made a registrar while it's on its way" {
+  play(() => {
+    (rae, ann) = (signed_in("admin"), joined("ann"))
+    (reply, _) = tasks.all(
+      () => ann.with_slow_body(2s).post_call(Server.inquiries.send(remembering("영수"))),
+      () => {
+        wait(1s)
+        give_role(rae, "ann", :registrar)
+      },
+    )
+    expect reply.status() == 400 and reply.contains("can read the register")
   })
 }

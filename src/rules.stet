@@ -1,12 +1,14 @@
 // The tests behind `State.rules` and `State.invariants`, which give each its name. Each compares
 // the State before a change with the State after it. Those that look inside rows can read every
 // private one, so the claim in main.stet keeps any export from calling them.
+import server/members { Members }
 import server/private_rows { Private }
-import ./inquiry { most_revisions }
+import ./inquiry { Inquiry, most_revisions }
 import ./lineage { Clue, Entry, Register }
 import ./names { Written }
 import ./person { GivenName }
 import ./placement
+import ./roles { Role }
 import ./state { People, State }
 
 // Claims in other modules use this and `whole_register` to say what's saved.
@@ -65,6 +67,23 @@ pub fn inquiries_stay_with_applicants(before: State, after: State) -> Bool {
     was is none or now?.owner == was?.owner
   })
 }
+
+// An inquiry that was open already may go on, since earlier releases let a registrar have one.
+pub fn nothing_opens_for_registrars(before: State, after: State, accounts: Members) -> Bool {
+  after.inquiries.all_changes(before.inquiries, (_, was, now) => {
+    stored = now else return true
+    is_open(was) or not is_open(now) or not roles.is_registrar(accounts, stored.owner)
+  })
+}
+
+pub fn roles_wait_for_inquiries(after: State, accounts: Members) -> Bool {
+  accounts.new_roles().all(given => {
+    ids = after.inquiries.all_with_key(it => it.applicant, given.id).keys()
+    given.role < Role.registrar.rank() or not ids.any(id => is_open(after.inquiries.get(id)))
+  })
+}
+
+fn is_open(stored: Private<Inquiry>?) -> Bool { opened(stored)?.stage is some(:open | :asked(_)) }
 
 pub fn answers_are_own(before: State, after: State, user_id: Str) -> Bool {
   after.inquiries.all_changes(before.inquiries, (_, was, now) => {

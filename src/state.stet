@@ -129,6 +129,18 @@ pub State is saved_state.Stored {
     )
     proved require kept_inquiries
 
+    kept_closed = tx.keeps_rule(
+      "no inquiry is sent or opened again while its applicant is a registrar",
+      rules.nothing_opens_for_registrars(before, after, tx.members),
+    )
+    proved require kept_closed
+
+    kept_roles = tx.keeps_rule(
+      "nobody is made a registrar or an admin while an inquiry of theirs is open",
+      rules.roles_wait_for_inquiries(after, tx.members),
+    )
+    proved require kept_roles
+
     kept_own_answers = tx.keeps_rule(
       "only the applicant changes their answers",
       rules.answers_are_own(before, after, tx.user_id),

@@ -279,3 +279,33 @@ test "an applicant can't go on changing an inquiry for ever" {
   expect (broken_rule(before, "ann", db => db.save_inquiry("q", "ann", changed)) is none)
     == (next == 200)
 }
+
+// Gives a new account this role, in the change that takes its inquiry from one stage to another.
+fn broken_rule_for(role: Role, was: Stage?, stage: Stage) -> Text? {
+  var tx = saved_state.fake_tx("rae", Moment.epoch(), Role.admin.rank()), before = State {}
+  id = members.add_account(edit tx, "ann", members.no_password(), database).id
+  members.set_role(edit tx, id, role.rank(), members.allowed_by_app(), database)
+  if was is some(earlier) {
+    before.save_inquiry("q", id, Inquiry { ..asking("동수"), stage: earlier })
+  }
+
+  var after = copy before
+  after.save_inquiry("q", id, Inquiry { ..asking("동수"), stage })
+  saved_state.run_rules(before, after, edit tx)
+  tx.broken_rule.map(error => "{error.text()}")
+}
+
+test "no inquiry is sent or opened again while its applicant is a registrar" {
+  was: Stage? = each(none, Stage.withdrawn, Stage.unproven("Sorry."), placed_under("dong-su"))
+  expect broken_rule_for(each(Role.registrar, Role.admin), was, :open)
+    == "no inquiry is sent or opened again while its applicant is a registrar"
+}
+
+test "nobody is made a registrar or an admin while an inquiry of theirs is open" {
+  role = each(Role.registrar, Role.admin)
+  stage = each(Stage.open, Stage.asked(Question { wanted: Wanted { back: 1 } }))
+  expect broken_rule_for(role, stage, stage)
+    == "nobody is made a registrar or an admin while an inquiry of theirs is open"
+  expect broken_rule_for(:applicant, stage, stage) is none
+  expect broken_rule_for(role, Stage.withdrawn, :withdrawn) is none
+}
