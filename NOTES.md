@@ -3,7 +3,6 @@
 ## Open questions
 The brief leaves these open. Each says what the app does for now.
 
-- **May a registrar have an inquiry of their own?** Yes. The desk hides its lines from them, but they can find those in the register, and can correct it. So "applicants never see candidate lines" isn't true of them. The alternative is to refuse a registrar's inquiry, and not to give the role to anyone whose inquiry is open. Please decide this before a release.
 - **May registrars write to a family in their own words?** Yes, and a check refuses a candidate's name. It lets by a branch, a year, a hint, a name of one Hangul syllable and an unusual spelling. Only a choice of fixed messages would rule those out. Please decide this before a release.
 
 ## Rules that always hold
@@ -12,7 +11,9 @@ Who may do what:
 - An applicant sees their own inquiries and nobody else's. They can send one, change its answers, reply to a question and withdraw it.
 - Applicants never see the register, the lines that fit, a proposed placement or the registrars' notes. Proposing a line, adding a note or changing the register leaves no mark that they can see.
 - Only registrars see and change the register. They also ask questions, propose and confirm placements, and close inquiries as unproven.
-- A registrar is just an applicant in their own inquiry. They don't see its lines, and can't decide it.
+- No step leaves a registrar with an open inquiry. They can't send one, and while they have the role, neither new answers nor a reopening opens a closed one. Nobody is made a registrar or an admin, even from the other of those roles, until each of their inquiries is placed, unproven or withdrawn.
+- If saved data already has a registrar's inquiry open, it goes on like any other until it's closed.
+- A registrar is just an applicant in their own inquiry. They can read it, but the desk doesn't show it to them, and only another registrar can decide it or update its placement.
 - An admin is a registrar who also gives out roles.
 
 Matching:

@@ -6,7 +6,7 @@ The inquiry desk of a Korean lineage association. A descendant gives the names t
     stet prove
     stet test --scripts    # needs Node 22.15 or later, Chromium and Python 3
 
-Sign in as the admin, set the surname under Register, and enter a line. Anyone can join as an applicant, with a code that's mailed to them, which `stet run` prints. Admins make registrars under Accounts, and can demote or disable each other. Nobody handles their own inquiry, so trying the desk takes a second account.
+Sign in as the admin, set the surname under Register, and enter a line. Anyone can join as an applicant, with a code that's mailed to them, which `stet run` prints. Admins make registrars under Accounts, and can demote or disable each other. A registrar or an admin can't send an inquiry, so trying the desk takes a second account.
 
 ## What's proved
 Finding the lines:
@@ -46,7 +46,7 @@ The proofs of secrecy take the accounts' names, the time and any new ids to be t
 
 The tests also run the real server beside a plain model, src/model.tests, on drawn orders of answers, replies, decisions and corrections to the register. src/scripts.tests checks the desk's advice on names that are entered in any mix of Hangul, hanja and Latin letters.
 
-Some things are beyond the app. A registrar can read the whole register, even if they have an inquiry of their own. The check that a message to a family names nobody from a candidate line catches slips, but not a hint, a branch, most names of one syllable or every spelling. The page is in English only.
+Some things are beyond the app. A registrar can't have an open inquiry, but the app can't know of a second account, or what a former registrar remembers. The check that a message to a family names nobody from a candidate line catches slips, but not a hint, a branch, most names of one syllable or every spelling. The page is in English only.
 
 With 20,000 people and 3,000 open inquiries, the desk's list took about 1 s and each of the other calls that test/large_register.py times took under 0.2 s.
 

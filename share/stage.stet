@@ -17,3 +17,5 @@ pub data Placement {
 pub type Stage = open | asked(Question) | placed(Placement) | unproven(message: Text) | withdrawn
 
 pub fn Stage.is_closed(self) -> Bool { self is not (:open | :asked(_)) }
+
+pub const registrars_cant_inquire = "Registrars and admins can read the register, so they can't send an inquiry, or open one of their own again."

@@ -117,6 +117,12 @@ pub fn Registrar.cases(self, db: State) -> List<Case> {
   cases
 }
 
+// Asking takes a registrar, since this looks at other people's inquiries.
+pub fn Registrar.finds_open_inquiry(self, db: State, applicant_id: Str) -> Bool {
+  ids = db.inquiries.all_with_key(it => it.applicant, applicant_id).keys()
+  ids.any(id => not @case(db, id).inquiry.stage.is_closed())
+}
+
 pub fn Registrar.proposal(self, db: State, case: Case) -> Proposal? {
   stored = try db.proposals.get(case.id)
   stored.read(@reader)

@@ -12,6 +12,7 @@ import ./people { invited }
 import ./placement { confirm_line }
 import ./proposals { propose_line }
 import ./reset
+import ./roles { Role }
 
 // This fails if an applicant can see or change what's another's, or use what's only for registrars.
 // It finds each export by itself.
@@ -115,6 +116,8 @@ fn set_up_users(name: Str) -> Customer {
   expect signed_out.post("/_calls/sign_out", "").status() == 204
   ((clerk, _), (leaver, leaver_id)) =
     (invited("clerk-{name}", :registrar), invited("left-{name}", :registrar))
+  (_, promoted_id) = invited("promoted-{name}")
+  for role in [Role.admin, Role.registrar] { admin.send(Server.people.set_role(promoted_id, role)) }
   someone = admin.send(Server.entries.start_line(20, line_of("상호 동수")))
   _ = profile_of(admin, someone)
   id = inquire(user, "동수")

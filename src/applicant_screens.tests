@@ -1,7 +1,9 @@
 // What an applicant sees and does on the page.
 import test_tabs { css, open_tab }
 import server/scenarios { wait }
+import ../share/stage { registrars_cant_inquire }
 import ./account { join_by_form, joined }
+import ./decisions { Scene, scene, version }
 import ./inquiries { inquire }
 import ./main { play }
 
@@ -55,5 +57,21 @@ test "an inquiry is sent once, whatever the network does" {
     tab.click("Send to the registrars")
     wait(45s)
     expect ann.send(Server.inquiries.mine()).size == 1 and tab.is_visible("With the registrars")
+  })
+}
+
+test "an admin is told why a role has to wait, and a registrar why there's no form" {
+  play(() => {
+    Scene { rae, ann, id, .. } = scene("영수")
+    office = rae.open_tab("/people")
+    office.click("Make ann@example.com registrar")
+    expect office.has_text(css("body"), "ann has an open inquiry")
+    ann.send(Server.inquiries.withdraw(version(ann, id)))
+    office.click("Make ann@example.com registrar")
+
+    for address in [Text("/inquiries/new"), "/inquiries/{id}/answers"] {
+      tab = ann.open_tab(address)
+      expect tab.is_visible(registrars_cant_inquire) and tab.count(css("main form")) == 0
+    }
   })
 }

@@ -13,6 +13,7 @@ import ./news
 import ./person { LongText }
 import ./placement
 import ./proposals
+import ./roles
 import ./slips
 import ./state { State, registrars }
 
@@ -108,6 +109,12 @@ export mutation reopen(
   (case, register) = case_as_seen(db, staff, tx, seen)
   if case.inquiry.stage is not (:placed(_) | :unproven(_)) {
     fail calls.invalid("Only an inquiry that a registrar has closed can be reopened.")
+  }
+
+  if roles.is_registrar(tx.members, case.applicant_id) {
+    fail calls.invalid(
+      "The applicant is now a registrar or an admin, so this inquiry can't be reopened."
+    )
   }
 
   check_explains(message)

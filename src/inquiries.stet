@@ -5,13 +5,14 @@ import unicode
 import server/backend { Tx, User }
 import server/private_rows { Private }
 import ../share/kin { Back, Wanted, most_forebears }
-import ../share/stage { Stage }
+import ../share/stage { Stage, registrars_cant_inquire }
 import ./access
 import ./history { ShownEvent }
 import ./inquiry { Answers, Inquiry, most_revisions, name_at, recite }
 import ./names
 import ./person { GivenName }
 import ./proposals
+import ./roles
 import ./state { State }
 
 // Enough for someone who asks on behalf of relatives, and too few to flood the desk.
@@ -43,6 +44,7 @@ export query events(user: User, db: State, id: Text) -> List<ShownEvent> {
 }
 
 export mutation send(user: User, edit db: State, edit tx: Tx, typed: Answers) -> Text {
+  check_may_inquire(user, tx)
   if access.own_inquiry_ids(db, user).size >= most_inquiries {
     fail calls.invalid(
       "An account can send {most_inquiries} inquiries. Change one of yours instead."
@@ -72,6 +74,7 @@ export mutation change(
 
   answers = tidied(typed.over(saved.answers))
   if answers == saved.answers { return answers }
+  if saved.stage.is_closed() { check_may_inquire(user, tx) }
   if saved.revision >= most_revisions {
     fail calls.invalid("This inquiry has been changed too many times. Please send a new one.")
   }
@@ -124,6 +127,10 @@ export mutation withdraw(user: User, edit db: State, edit tx: Tx, seen: Seen<Ver
   db.save_inquiry(id, user.id, Inquiry { ..saved.revised(tx.now), stage: :withdrawn })
   history.record(edit db, edit tx, id, user.id, "Withdrew the inquiry")
   db.proposals.remove(id)
+}
+
+fn check_may_inquire(user: User, tx: Tx) {
+  if roles.is_registrar(tx.members, user.id) { fail calls.invalid(registrars_cant_inquire) }
 }
 
 fn inquiry_as_seen(db: State, user: User, seen: Seen<Version>) -> Inquiry {

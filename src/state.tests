@@ -1,5 +1,7 @@
 // These tests break each rule on purpose. The mutations never do, so nothing else would notice if a
 // rule were weakened or removed.
+import calls { Edit, Seen }
+import server/backend
 import ../share/kin { Wanted }
 import ../share/stage { Ancestor, Placement, Question, Stage }
 import ./inquiries { remembering }
@@ -280,11 +282,16 @@ test "an applicant can't go on changing an inquiry for ever" {
     == (next == 200)
 }
 
+fn add_account(edit tx: saved_state.Tx, role: Role) -> Text {
+  id = members.add_account(edit tx, "ann", members.no_password(), database).id
+  members.set_role(edit tx, id, role.rank(), members.allowed_by_app(), database)
+  id
+}
+
 // Gives a new account this role, in the change that takes its inquiry from one stage to another.
 fn broken_rule_for(role: Role, was: Stage?, stage: Stage) -> Text? {
   var tx = saved_state.fake_tx("rae", Moment.epoch(), Role.admin.rank()), before = State {}
-  id = members.add_account(edit tx, "ann", members.no_password(), database).id
-  members.set_role(edit tx, id, role.rank(), members.allowed_by_app(), database)
+  id = add_account(edit tx, role)
   if was is some(earlier) {
     before.save_inquiry("q", id, Inquiry { ..asking("동수"), stage: earlier })
   }
@@ -308,4 +315,22 @@ test "nobody is made a registrar or an admin while an inquiry of theirs is open"
     == "nobody is made a registrar or an admin while an inquiry of theirs is open"
   expect broken_rule_for(:applicant, stage, stage) is none
   expect broken_rule_for(role, Stage.withdrawn, :withdrawn) is none
+}
+
+// No scene can get here, since only an earlier release could save this.
+test "a registrar's inquiry that was already open goes on until it's closed" {
+  var tx = saved_state.fake_tx("", Moment.epoch(), Role.registrar.rank()), before = State {}
+  ann = backend.fake_user(add_account(edit tx, :registrar))
+  question = Question { wanted: Wanted { back: 2 } }
+  before.save_inquiry("q", ann.id, Inquiry { ..asking("동수"), stage: :asked(question) })
+
+  var db = copy before
+  inquiries.reply(ann, edit db, edit tx, Seen.of(inquiries.one(ann, db, "q").version), "상호")
+  (replied, changed) = (remembering("동수 상호"), remembering("동일 상호"))
+  expect inquiries.change(ann, edit db, edit tx, "q", Edit.of(replied, changed)) == changed
+  expect rules.nothing_opens_for_registrars(before, db, tx.members)
+
+  inquiries.withdraw(ann, edit db, edit tx, Seen.of(inquiries.one(ann, db, "q").version))
+  expect inquiries.change(ann, edit db, edit tx, "q", Edit.of(changed, replied)) fails e
+    and "{e}".contains("can read the register")
 }

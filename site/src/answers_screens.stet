@@ -3,18 +3,26 @@ import editing { Draft }
 import icons { Icon }
 import router
 import ../../share/kin { most_forebears }
+import ../../share/stage { registrars_cant_inquire }
 import ../../src/account
 import ../../src/inquiries
 import ../../src/inquiry { Answers }
 import ./layout { Field, Shell }
+import ./parts { Notice }
 
 view NewInquiry() at "/inquiries/new" in Shell {
   live name = await Server.account.my_name()
+  live is_registrar = await Server.account.is_registrar()
   var draft = Draft<Answers>.blank().preset((edit new) => {
     new.set(Answers { applicant: @name, forebears: [none, none, none, none] })
   })
 
   <title>"A new inquiry"</title>
+  if @is_registrar {
+    <NotForRegistrars heading="A new inquiry"/>
+    return
+  }
+
   <hgroup>
     <h1>"Who does your family remember?"</h1>
     <p>"A few names are often enough. If a registrar needs one more, they'll ask you for it."</p>
@@ -35,9 +43,15 @@ view NewInquiry() at "/inquiries/new" in Shell {
 
 view ChangeAnswers(id: Text) at "/inquiries/{id}/answers" in Shell {
   live current = await Server.inquiries.one(id)
+  live is_registrar = await Server.account.is_registrar()
   var draft = Draft.of(@current.answers)
 
   <title>"Change your answers"</title>
+  if @is_registrar and @current.stage.is_closed() {
+    <NotForRegistrars heading="Change your answers"/>
+    return
+  }
+
   <hgroup>
     <h1>"Change your answers"</h1>
     <p>
@@ -59,6 +73,11 @@ view ChangeAnswers(id: Text) at "/inquiries/{id}/answers" in Shell {
       <button type="button" on.click={router.push("/inquiries/{id}")}>"Cancel"</button>
     </footer>
   </form>
+}
+
+view NotForRegistrars(heading: Str) {
+  <h1>{heading}</h1>
+  <Notice title="Not while you work at the desk">{registrars_cant_inquire}</Notice>
 }
 
 view AnswerFields(edit answers: Draft<Answers>) {
