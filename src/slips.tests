@@ -1,6 +1,9 @@
 import server/scenarios
 import ../share/hangul
+import ./account { joined, signed_in }
 import ./decisions { Scene, ask_for, basis, scene }
+import ./entries { line_of }
+import ./inquiries { inquire }
 import ./lineage { forebears_in, register_of }
 import ./main { play }
 
@@ -106,5 +109,28 @@ test "a question, a finding or a reopening that names a candidate isn't sent" wi
     rae.send(Server.decisions.close_unproven(basis(rae, id), "Sorry."))
     reopening = Server.decisions.reopen(basis(rae, id), "We've found Byeong guk.")
     expect rae.send(reopening) fails e and e.message.contains("names someone")
+  })
+}
+
+test "a question, a finding or a reopening that names a candidate's branch isn't sent"
+    with scenarios {
+  play(() => {
+    rae = signed_in("admin")
+    _ = rae.send(Server.entries.start_line(20, line_of("상호 동수 영수", branch: "충정공파")))
+    _ = rae.send(
+      Server.entries.start_line(20, line_of("병철 동수 영수", branch: "문간공파 (文簡公派)"))
+    )
+    id = inquire(joined("ann"), "영수 동수")
+    telling = each("혹시 충정공파이신가요?", "Are you of 文簡公派?", "Is it Chungjeonggong-pa?")
+    for harmless in ["Do you know your branch?", "어느 파인지 아십니까?"] {
+      expect ask_for(rae, id, 3, message: telling) fails e and e.message.contains("a branch")
+      ask_for(rae, id, 3, message: harmless)
+      expect rae.send(Server.decisions.close_unproven(basis(rae, id), telling)) fails e
+        and e.message.contains("a branch")
+      rae.send(Server.decisions.close_unproven(basis(rae, id), harmless))
+      expect rae.send(Server.decisions.reopen(basis(rae, id), telling)) fails e
+        and e.message.contains("a branch")
+      rae.send(Server.decisions.reopen(basis(rae, id), harmless))
+    }
   })
 }
