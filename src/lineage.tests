@@ -15,6 +15,10 @@ pub fn register_of(rows: [(Str, Str, Str)]) -> Register {
   Register { entries }
 }
 
+pub fn begin_branch(edit register: Register, id: Str, branch: Str) {
+  register.entries[id].person.details.branch = branch
+}
+
 // Reads names such as "영수 _ 상호", where "_" is a blank.
 pub fn forebears_in(remembered: Str) -> List<GivenName?> {
   var forebears = List<GivenName?>()

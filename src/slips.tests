@@ -4,7 +4,7 @@ import ./account { joined, signed_in }
 import ./decisions { Scene, ask_for, basis, scene }
 import ./entries { line_of }
 import ./inquiries { inquire }
-import ./lineage { forebears_in, register_of }
+import ./lineage { begin_branch, forebears_in, register_of }
 import ./main { play }
 
 fn slip(message: Str) -> Text? {
@@ -97,6 +97,56 @@ test "a name of two syllables is caught however far back it is, and however it's
     message = "Was it {written}'s line?"
     expect first_in(message, register, register.clues(["영호"])) is not none
   }
+}
+
+// A branch has just one field, so registrars put its scripts together in many ways.
+const entered_branches: [Str] = [
+  "문간공파 (文簡公派)",
+  "文簡公派(문간공파)",
+  "문간공파 文簡公派",
+  "문간공 파, 文簡公 派",
+  "문간공파 (文簡公派, Mungangong-pa)",
+]
+
+const written_branches: [Str] = [
+  "문간공파이신가요", "한씨문간공파", "문간공 파이신가요", "文簡公派", "文簡公 派입니까",
+  "Mungangong-pa", "mungangongpa", "Mun-gan-gong-pa's", "Mun gan gong pa", "Moonkankong-pa",
+]
+
+test "a branch is caught just if it begins in a line that fits, however it's entered and written" (
+  back: Depth,
+  is_in_line: Bool,
+) {
+  ids = List.filled_by(back + 1, i => "{i}")
+  var rows: List<(Str, Str, Str)> = [(ids[back], "상호", ""), ("uncle", "태식", ids[back])]
+  for i in reverse 1..back {
+    rows.push((ids[i], if i == 1 { "영호" } else { "동일" }, ids[i + 1]))
+  }
+
+  // A nearer branch mustn't hide the one that it's part of.
+  var register = register_of(rows)
+  begin_branch(edit register, "1", "충정공파")
+  founder = if is_in_line { ids[back] } else { "uncle" }
+  clues = register.clues(["영호"])
+  expect first_in("충정공파?", register, clues) is not none
+  for entered in entered_branches {
+    begin_branch(edit register, founder, entered)
+    for written in written_branches {
+      expect (first_in("Is it {written}?", register, clues) is not none) == is_in_line
+    }
+
+    expect first_in("Which branch (派), or pa? 어느 파인지 아십니까?", register, clues) is none
+  }
+}
+
+test "a name of several words is caught, unless the family gave it" {
+  var register = register_of([("a", "Mary Ann Lee", ""), ("b", "영수", "a")])
+  begin_branch(edit register, "a", "Andong Elder House")
+  begin_branch(edit register, "b", each("?", "영수"))
+  clues = register.clues(["영수"])
+  expect first_in("Is it the Andong Elder House line?", register, clues) == "Andong Elder House"
+  expect first_in("Was she Mary Ann Lee?", register, clues) == "Mary Ann Lee?"
+  expect first_in("Was 영수 the elder of the house?", register, clues) is none
 }
 
 test "a question, a finding or a reopening that names a candidate isn't sent" with scenarios {
