@@ -1,9 +1,7 @@
 # Notes
 
 ## Open questions
-The brief leaves these open. Each says what the app does for now.
-
-- **May registrars write to a family in their own words?** Yes, and a check refuses a candidate's name. It lets by a branch, a year, a hint, a name of one Hangul syllable and an unusual spelling. Only a choice of fixed messages would rule those out. Please decide this before a release.
+None.
 
 ## Rules that always hold
 Who may do what:
@@ -54,7 +52,7 @@ Inquiries:
 - A change to any answer cancels a proposal, even to the home town. Saving the same answers doesn't.
 - Changing the answers opens an unproven or withdrawn inquiry again.
 - Proposing one of several lines takes a written reason. Whoever proposed a placement may confirm it.
-- Closing as unproven and reopening each take a message for the family. A message or a question that names someone from a fitting line is refused, unless the family gave that name. The name may be written as one word or as two. A short name, or one that only sounds alike, counts if it has a capital.
+- Closing as unproven and reopening each take a message for the family. A message or a question that names someone from a fitting line, or any branch that begins with one of them, is refused, unless the family gave that name as a forebear's. A branch's Hangul, its hanja and its romanization each count. The name may be written as one word or as two, or as more if it has nine letters or three syllables. A short name, or one that only sounds alike, counts if it has a capital.
 - The applicant is mailed a link, with no names, whenever a registrar asks, confirms, updates a placement, closes or reopens.
 
 The register:

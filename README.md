@@ -31,7 +31,7 @@ Changes to the saved data. These are proved for every mutation, and checked agai
 | Only the applicant changes their answers. Only a registrar who isn't the applicant asks, proposes, confirms, closes as unproven or takes back a placement | Joining, signing in, and who may give out roles |
 | Only registrars change the register. No inquiry is deleted, and no history is rewritten | That each step is written in the history, and the mail |
 | Once an inquiry has had 200 revisions, its applicant can only change it in a way that ends a registrar's question or withdraws it | The limit of 20 inquiries |
-| Proposing a line or changing the register changes no inquiry. An event that a family can read is only written along with a change to their inquiry | That a message to the family names nobody from a candidate line |
+| Proposing a line or changing the register changes no inquiry. An event that a family can read is only written along with a change to their inquiry | That a message to the family names no person or branch from a candidate line |
 
 It's also proved that a correction cancels no proposal that still fits. Three rules are checked on every change, and aren't proved: that everyone's parent is in the register, one generation above them, that nobody is given the name of a sibling, and that only a registrar sets someone else's name.
 
@@ -46,7 +46,7 @@ The proofs of secrecy take the accounts' names, the time and any new ids to be t
 
 The tests also run the real server beside a plain model, src/model.tests, on drawn orders of answers, replies, decisions and corrections to the register. src/scripts.tests checks the desk's advice on names that are entered in any mix of Hangul, hanja and Latin letters.
 
-Some things are beyond the app. A registrar can't have an open inquiry, but the app can't know of a second account, or what a former registrar remembers. The check that a message to a family names nobody from a candidate line catches slips, but not a hint, a branch, most names of one syllable or every spelling. The page is in English only.
+Some things are beyond the app. A registrar can't have an open inquiry, but the app can't know of a second account, or what a former registrar remembers. Registrars write to families in their own words, and a check refuses the name of a person or a branch from a candidate line. Years, hints and odd spellings are left to the registrar's care. So are most names of one syllable, and part of a name, such as 충정공 without its 파. The page is in English only.
 
 With 20,000 people and 3,000 open inquiries, the desk's list took about 1 s and each of the other calls that test/large_register.py times took under 0.2 s.
 

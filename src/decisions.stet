@@ -147,7 +147,7 @@ fn check_explains(message: Str) {
 fn check_names_nobody(message: Str, register: Register, case: Case) {
   word = slips.first_in(message, register, desk.clues(register, case)) else return
   fail calls.invalid(
-    "“{word}” names someone in a line that the family mustn't see. Please leave it out.",
+    "“{word}” names someone or a branch in a line that the family mustn't see. Please leave it out.",
     field: "message",
   )
 }

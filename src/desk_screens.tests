@@ -96,6 +96,7 @@ test "a registrar asks for the suggested names until the family's reply settles 
     (desk, home) = (rae.open_tab("/desk/{id}"), ann.open_tab("/inquiries/{id}"))
     desk.click("Ask for that name")
     desk.type("A message, if you like", "An aunt may know.")
+    expect desk.has_text(css("dialog form"), "Years, hints and odd spellings aren't checked")
     desk.click("Send the question")
     expect becomes_true(15s, () => home.is_visible("Can you find out your grandparent's name?"))
     expect home.is_visible("An aunt may know.") and desk.is_visible("Question sent")

@@ -131,6 +131,28 @@ pub fn spellings(details: Details) -> List<Text> {
   keys
 }
 
+// The keys of a branch's name. It has just one field, so each script in that is a name too, however
+// they're set apart.
+pub fn branch_spellings(branch: Str) -> List<Text> {
+  var in_hangul = "", in_hanja = "", others = ""
+  whole = key(branch)
+  for c in whole.chars {
+    match unicode.script(c) {
+      :hangul => in_hangul.push_char(c)
+      :han => in_hanja.push_char(c)
+      else => others.push_char(c)
+    }
+  }
+
+  var keys = List<Text>()
+  for name in [whole, in_hangul, in_hanja, others] {
+    add_new(edit keys, name)
+    add_new(edit keys, in_latin(name))
+  }
+
+  keys
+}
+
 fn add_new(edit keys: List<Text>, spelling: Text) {
   if not spelling.is_empty() and not keys.has(spelling) { keys.push(spelling) }
 }

@@ -1,6 +1,6 @@
-// Catches a registrar who is about to name someone from a candidate line in a message to the
-// family. Besides giving the line away, that would put the answer in their mouths. It's a net for
-// slips, and can't stop a registrar who means to tell.
+// Catches a registrar who is about to name a person or a branch from a candidate line in a message
+// to the family. Besides giving the line away, that would put the answer in their mouths. It's a
+// net for slips, and can't stop a registrar who means to tell.
 import unicode
 import ./lineage { Clue, Register }
 import ./names
@@ -8,13 +8,14 @@ import ./names
 // The keys of the names that the family hasn't given, and their `names.sound`s.
 data Secrets { keys: Set<Text>, sounds: Set<Text> }
 
-// Returns the first word or pair of words in `message` that has a name from a line that fits,
+// Returns the first word or run of words in `message` that has a name from a line that fits,
 // unless the family gave that name themselves.
 pub fn first_in(message: Str, register: Register, clues: [Clue]) -> Text? {
   words = unicode.words(message).filter(word => not names.key(word).is_empty())
   if words.is_empty() { return none }
   secrets = unknown_to_family(register, clues)
   distinctive = secrets.keys.keys().filter(key => is_distinctive(key))
+  long = distinctive.filter(key => is_long(key))
   for i, word in words {
     // Korean joins a surname and particles to a name.
     key = names.key(word)
@@ -23,6 +24,19 @@ pub fn first_in(message: Str, register: Register, clues: [Clue]) -> Text? {
     // Two words have to be the whole name, or "the man supposed" would have Man-su in it.
     pair = "{word} {words.get(i + 1) else break}"
     if secrets.has_whole(pair) { return pair }
+    if opening_name(words[i..], long) is some(run) { return run }
+  }
+
+  none
+}
+
+// If `words` begin with one of these names, gives as many of them as it runs over.
+fn opening_name(words: [Str], name_keys: [Text]) -> Text? {
+  var letters = ""
+  for i, word in words {
+    letters.add(names.key(word))
+    if name_keys.any(name => letters.starts_with(name)) { return words[..=i].join(" ") }
+    if not name_keys.any(name => name.starts_with(letters)) { break }
   }
 
   none
@@ -62,6 +76,7 @@ fn spellings_in_lines(register: Register, clues: [Clue]) -> Set<Text> {
     while next is some(id) and not visited.has(id) {
       entry = register.entries.get(id) else panic("everyone's parent is in the register")
       for spelling in entry.spellings { found.add(spelling) }
+      for spelling in names.branch_spellings(entry.person.details.branch) { found.add(spelling) }
       visited.add(id)
       next = entry.person.parent_id
     }
@@ -73,3 +88,7 @@ fn spellings_in_lines(register: Register, clues: [Clue]) -> Set<Text> {
 // A shorter name, such as In-su or 민, turns up inside ordinary words. Five bytes are five Latin
 // letters, or more than one syllable of Hangul.
 fn is_distinctive(key: Str) -> Bool { key.size >= 5 or names.is_hanja(key) }
+
+// Ordinary words hardly ever run together into nine letters of a name, or three syllables. Most
+// branches' names are that long.
+fn is_long(key: Str) -> Bool { key.size >= 9 }

@@ -108,7 +108,9 @@ view MessageField(label: Str, ...textarea) {
     <label>
       {label}
       <textarea name="message" aria-label={label} ...></textarea>
-      <small>"The family will read this, so don't name anyone from the register."</small>
+      <small>
+        "The family will read this, so don't name a person or a branch from the register. Years, hints and odd spellings aren't checked, so take care with those."
+      </small>
     </label>
   </div>
 }
