@@ -99,6 +99,8 @@ fn check_desk(setting: Scene, ids: [Text], model: Model) {
   expect review.comparison.lines.map(it => copy it.parent_id) == fitting[..min(4, fitting.size)]
   expect review.comparison.suggestion?.wanted == model.suggestion()
   expect (review.standing is :outdated) == model.is_outdated()
+  expect (review.standing.tray is :to_review) == model.is_to_review()
+  expect setting.rae.send(Server.desk.list()).map(it => it.standing) == [review.standing]
   if model.status is :placed(_) { return }
   expect (review.basis.pending is none) == (model.proposed is none)
   if (review.basis.pending, model.proposed) is (some(pending), some(parent)) {
@@ -199,6 +201,29 @@ fn draw_step(edit rng: random.Rng, model: Model) -> Step {
 test "the server agrees with the model on a long walk" (seed: Int) with scenarios {
   set_time_limit(5m)
   check_steps(walk(seed))
+}
+
+// Corrects the register for a while, closes the inquiry, and goes on correcting.
+fn walk_while_unproven(seed: Int, memory: Memory) -> List<Step> {
+  var rng = random.new(seed), steps: List<Step> = [:change(memory)]
+  while steps.size < 30 {
+    step = draw_step(edit rng, Model {})
+    if step is :rename(_, _) | :attach(_, _) | :detach(_) | :remove(_) | :toggle_surname {
+      steps.push(step)
+    }
+
+    if steps.size == 6 { steps.push(:close) }
+  }
+
+  steps
+}
+
+test "the server agrees with the model as the register changes under an unproven inquiry" (
+  seed: Int,
+  memory: Memory,
+) with scenarios {
+  set_time_limit(5m)
+  check_steps(walk_while_unproven(seed, memory))
 }
 
 type Story =

@@ -77,6 +77,7 @@ pub data Model {
   forgotten: List<Wanted> = [],
   proposed: Who? = none,
   weighed: List<Who> = [],  // the lines that fitted when it was proposed
+  seen: List<Who> = [],  // those that fitted when it was last closed
   status: Status = :open,
   event_count: Int = 1,  // of those that the family can read
 }
@@ -139,6 +140,14 @@ pub fn Model.is_outdated(self) -> Bool {
   not @fits(told.line[0].0) or @copy_of(told.line[0].0) != told
 }
 
+pub fn Model.new_lines(self) -> List<Who> {
+  @fitting().filter(who => @status is :unproven and not @seen.has(who))
+}
+
+pub fn Model.is_to_review(self) -> Bool {
+  @status is :open or @is_outdated() or not @new_lines().is_empty()
+}
+
 // Gives the model after this step, or none if the step has to be refused.
 pub fn Model.after(self, step: Step) -> Model? {
   next = try @taking(step)
@@ -178,7 +187,7 @@ fn Model.taking(self, step: Step) -> Model? {
       @moved_to(:placed(@copy_of(parent)))
     (:update, :placed(told)) if @is_outdated() and @fits(told.line[0].0) =>
       @moved_to(:placed(@copy_of(told.line[0].0)))
-    (:close, _) if is_open => @moved_to(:unproven)
+    (:close, _) if is_open => Model { ..self, seen: @fitting() }.moved_to(:unproven)
     (:reopen, :placed(_) | :unproven) => @moved_to(:open)
     (:toggle_role, _) => Model { ..self, is_registrar: not @is_registrar }
     else => @corrected(step)
