@@ -128,6 +128,10 @@ pub fn Registrar.proposal(self, db: State, case: Case) -> Proposal? {
   stored.read(@reader)
 }
 
+pub fn Registrar.seen_lines(self, db: State, case: Case) -> Set<Text> {
+  db.seen_lines.get(case.id)?.read(@reader)?.ids else Set()
+}
+
 // Gives each event of a case, and whether it's hidden from the applicant.
 pub fn Case.events(self, db: State) -> List<(Event, Bool)> {
   db.history.all().under(@id).values().map(stored => {

@@ -14,6 +14,11 @@ import ./proposals { propose_line }
 import ./reset
 import ./roles { Role }
 
+// For a test that makes its own State.
+pub fn fake_registrar(id: Str) -> Registrar {
+  Registrar { id, reader: private_rows.read_as(registrars) }
+}
+
 // This fails if an applicant can see or change what's another's, or use what's only for registrars.
 // It finds each export by itself.
 test "each route keeps users apart" with scenarios {

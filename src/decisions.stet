@@ -7,7 +7,7 @@ import ../share/stage { Question, Stage }
 import ./access { Case }
 import ./desk { Basis }
 import ./history
-import ./inquiry { Inquiry, Proposal }
+import ./inquiry { Inquiry, Proposal, SeenLines }
 import ./lineage { Register }
 import ./news
 import ./person { LongText }
@@ -95,6 +95,7 @@ export mutation close_unproven(
   (case, register) = open_case(db, staff, tx, seen)
   check_explains(message)
   check_names_nobody(message, register, case)
+  count_as_seen(edit db, register, case)
   move_on(edit db, edit tx, case, :unproven(message), "Closed the inquiry as unproven", message)
 }
 
@@ -138,6 +139,11 @@ fn place(
 ) {
   check_fits(register, case, parent_id)
   move_on(edit db, edit tx, case, :placed(placement.under(register, parent_id)), summary, "")
+}
+
+fn count_as_seen(edit db: State, register: Register, case: Case) {
+  ids = Set.of(register.lines_for(case.inquiry.answers.forebears))
+  db.seen_lines.put(case.id, Private(registrars, SeenLines { ids }))
 }
 
 fn check_explains(message: Str) {

@@ -2,7 +2,7 @@
 import fields
 import server/backend { Staff }
 import ../share/stage { Placement, Stage }
-import ./access { Case }
+import ./access { Case, Registrar }
 import ./account
 import ./comparison { Comparison }
 import ./history { ShownEvent }
@@ -18,6 +18,7 @@ pub type Tray = to_review | waiting | closed
 // Where an inquiry stands, from the registrars' side.
 pub table Standing | label: Str             | tray: Tray {
   outdated         | "Register has changed" | :to_review
+  new_line         | "A new line fits"      | :to_review
   proposed         | "Ready to confirm"     | :to_review
   one_line         | "One line fits"        | :to_review
   several_lines    | "Several lines fit"    | :to_review
@@ -38,16 +39,17 @@ fn line_count(register: Register, case: Case) -> Int {
   register.lines_for(case.inquiry.answers.forebears).size
 }
 
-fn standing(index: Index, case: Case, is_proposed: Bool) -> Standing {
-  register = index.register
+fn standing(db: State, registrar: Registrar, index: Index, case: Case) -> Standing {
+  (register, forebears) = (index.register, case.inquiry.answers.forebears)
   match case.inquiry.stage {
     :asked(_) => :asked
     :placed(told) if not placement.is_current(register, told, clues(register, case)) => :outdated
     :placed(_) => :placed
+    :unproven(_) if index.has_line_besides(registrar.seen_lines(db, case), forebears) => :new_line
     :unproven(_) => :unproven
     :withdrawn => :withdrawn
-    :open if is_proposed => :proposed
-    :open => match index.count_lines(case.inquiry.answers.forebears) {
+    :open if db.proposals.has(case.id) => :proposed
+    :open => match index.count_lines(forebears) {
       :no_line => :no_line
       :one_line => :one_line
       :several_lines => :several_lines
@@ -78,7 +80,7 @@ export query list(staff: Staff, db: State) -> List<Summary> {
     applicant: case.inquiry.answers.applicant,
     remembered: recite(case.inquiry.answers.forebears),
     hometown: case.inquiry.answers.hometown,
-    standing: standing(index, case, db.proposals.has(case.id)),
+    standing: standing(db, registrar, index, case),
     changed_at: case.inquiry.changed_at,
   })
 }
@@ -142,7 +144,7 @@ export query review(staff: Staff, db: State, id: Text, page: Int = 1) -> Review 
     sent_at: case.inquiry.sent_at,
     answers: case.inquiry.answers,
     stage: case.inquiry.stage,
-    standing: standing(index, case, db.proposals.has(case.id)),
+    standing: standing(db, registrar, index, case),
     comparison: comparison.compare(register, case.inquiry, page),
     events: case.events(db).map(((event, is_private)) => history.shown(db, event, is_private)),
   }

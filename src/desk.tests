@@ -1,10 +1,13 @@
 import calls { Edit }
 import server/scenarios { TestClient }
+import ./access { fake_registrar }
 import ./account { joined, signed_in }
 import ./entries { enter_family }
 import ./inquiries { inquire }
+import ./inquiry { Inquiry }
 import ./main { play }
 import ./roles { give_role }
+import ./state { with_inquiry }
 import ./corrections
 import ./decisions { version }
 
@@ -55,4 +58,13 @@ test "a note is for the other registrars, and never for the applicant, even a re
       == ["Sent the inquiry", "Withdrew the inquiry"]
     expect sun.send(Server.decisions.add_note(id, "Place me.")) fails e and e.kind is :forbidden
   })
+}
+
+test "an inquiry that an earlier release closed comes back if any line fits" {
+  var db = with_inquiry()
+  rae = fake_registrar("rae")
+  db.save_inquiry("q", "ann", Inquiry { ..rae.case(db, "q").inquiry, stage: :unproven("Sorry.") })
+  expect standing(db, rae, Index(rae.register(db)), rae.case(db, "q")) is :new_line
+  for id in db.children_of("sang-ho") { db.register.remove(id) }
+  expect standing(db, rae, Index(rae.register(db)), rae.case(db, "q")) is :unproven
 }

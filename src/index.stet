@@ -1,5 +1,6 @@
-// Tells whether one line fits, or several, without trying everyone in the register. The desk's list
-// asks that of every open inquiry, and anyone who joins can add to those.
+// Tells whether one line fits, or several, or a new one, without trying everyone in the register.
+// The desk's list asks that of every open or unproven inquiry, and anyone who joins can add to
+// those.
 import ./lineage { Clue, Entry, Register }
 import ./person { GivenName }
 
@@ -69,15 +70,23 @@ pub fn Index.count_lines(self, forebears: [GivenName?]) -> Count {
   }
 
   clues = @register.clues(forebears)
-  first = @find_line(clues, except: none) else return :no_line
-  if @find_line(clues, except: first) is none { :one_line } else { :several_lines }
+  first = @find_line(clues, except: Set()) else return :no_line
+  if @find_line(clues, except: Set.of([first])) is none { :one_line } else { :several_lines }
+}
+
+pub fn Index.has_line_besides(self, seen: Set<Text>, forebears: [GivenName?]) -> Bool {
+  require forebears.last() is some(some(_))
+
+  claim result == any id: Text { @register.is_remembered(id, forebears) and not seen.has(id) }
+
+  @find_line(@register.clues(forebears), except: seen) is not none
 }
 
 // Starts from those who have the rarest of the names, and follows their descendants.
-fn Index.find_line(self, clues: [Clue], except: Text?) -> Text? {
+fn Index.find_line(self, clues: [Clue], except: Set<Text>) -> Text? {
   claim match result {
-    some(line) => line != except and @register.is_match(line, clues)
-    none => every line: Text { line == except or not @register.is_match(line, clues) }
+    some(line) => not except.has(line) and @register.is_match(line, clues)
+    none => every line: Text { except.has(line) or not @register.is_match(line, clues) }
   }
 
   steps = @rarest(clues)
@@ -111,23 +120,23 @@ fn Index.rarest(self, clues: [Clue]) -> Int {
   best
 }
 
-spec fn Index.has_no_line(self, ids: [Text], steps: Int, clues: [Clue], except: Text?) -> Bool {
+spec fn Index.has_no_line(self, ids: [Text], steps: Int, clues: [Clue], except: Set<Text>) -> Bool {
   every line: Text {
     if @register.is_match(line, clues)
         and @register.above(line, steps) is some(id)
         and ids.has(id) {
-      line == except
+      except.has(line)
     }
   }
 }
 
 // Looks among the lines that have one of `ids` this many `steps` above their youngest.
-fn Index.line_under(self, ids: [Text], steps: Int, clues: [Clue], except: Text?) -> Text? {
+fn Index.line_under(self, ids: [Text], steps: Int, clues: [Clue], except: Set<Text>) -> Text? {
   require 0 <= steps < clues.size
 
   decreases steps
   claim match result {
-    some(line) => line != except and @register.is_match(line, clues)
+    some(line) => not except.has(line) and @register.is_match(line, clues)
     none => @has_no_line(ids, steps, clues, except)
   }
 
@@ -143,7 +152,7 @@ fn Index.line_under(self, ids: [Text], steps: Int, clues: [Clue], except: Text?)
     entry = @register.entries.get(id) else panic("the index has only the register's people")
     if not clues[steps].fits(entry) { continue }
     if steps == 0 {
-      if id != except and @register.fits(id, clues) { return id }
+      if not except.has(id) and @register.fits(id, clues) { return id }
     } else if @children.get(id) is some(child_ids) {
       // allow(deep-input): there's a call for each clue, and an inquiry has at most 12.
       if @line_under(child_ids, steps - 1, clues, except) is some(line) { return line }

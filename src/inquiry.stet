@@ -63,6 +63,9 @@ pub fn Proposal.has_weighed(self, lines: [Text]) -> Bool {
   lines.all(id => id == @parent_id or @rivals.has(id))
 }
 
+// The lines that fitted when a registrar last closed an inquiry as unproven, or left it closed.
+pub data SeenLines { ids: Set<Text> }
+
 // A line in an inquiry's history.
 pub data Event { at: Moment, author_id: Text, summary: Text, detail: Text = "" }
 

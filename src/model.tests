@@ -77,7 +77,7 @@ pub data Model {
   forgotten: List<Wanted> = [],
   proposed: Who? = none,
   weighed: List<Who> = [],  // the lines that fitted when it was proposed
-  seen: List<Who> = [],  // those that fitted when it was last closed
+  seen: List<Who> = [],     // those that fitted when it was last closed
   status: Status = :open,
   event_count: Int = 1,  // of those that the family can read
 }

@@ -165,6 +165,23 @@ pub fn rivals_are_weighed(before: State, after: State) -> Bool {
   })
 }
 
+pub fn seen_lines_are_sound(before: State, after: State, user_id: Str, is_registrar: Bool) -> Bool {
+  saved_at_closing = after.inquiries.all_changes(before.inquiries, (id, _, now) => {
+    opened(now)?.stage is not some(:unproven(_)) or has_seen_what_fits(after, id)
+  })
+
+  saved_at_closing and after.seen_lines.all_changes(before.seen_lines, (id, _, _) => {
+    is_registrar and after.inquiries.get(id)?.owner != user_id and has_seen_what_fits(after, id)
+  })
+}
+
+fn has_seen_what_fits(db: State, id: Str) -> Bool {
+  (some(inquiry), some(seen)) =
+    (opened(db.inquiries.get(id)), db.seen_lines.get(id)) else return false
+  seen.owner == state.registrars
+    and opened(some(seen))?.ids == Set.of(whole_register(db).lines_for(inquiry.answers.forebears))
+}
+
 // Without this, a note or a "Proposed the line of …" could be filed as the applicant's by mistake.
 pub fn family_events_follow_changes(before: State, after: State) -> Bool {
   after.history.all_changes(before.history, ((id, _), _, event) => {

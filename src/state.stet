@@ -4,7 +4,7 @@ import server/members
 import server/private_rows { Private, Reader }
 import server/saved_state
 import server/store
-import ./inquiry { Event, Inquiry, Proposal }
+import ./inquiry { Event, Inquiry, Proposal, SeenLines }
 import ./lineage { Entry, Register }
 import ./names { listed }
 import ./person { Person, ShortText }
@@ -33,6 +33,9 @@ pub type State {
 
   pub proposals: store.Table<Text, Private<Proposal>> = store.Table(),     // by inquiry
   pub history: store.Table<(Text, Text), Private<Event>> = store.Table(),  // by inquiry, in order
+
+  // By inquiry. One that an earlier release closed has no row, and so has seen no line.
+  pub seen_lines: store.Table<Text, Private<SeenLines>> = store.Table(),
 }
 
 pub State is store.Tables
@@ -110,7 +113,8 @@ pub State is saved_state.Stored {
   // nothing is saved. state.tests breaks each one on purpose.
   fn rules(before: State, after: State, edit tx: saved_state.Tx) {
     // A new table won't compile until it's listed here.
-    State { names, register: _, surnames: _, inquiries: _, proposals: _, history } = after
+    State { names, register: _, surnames: _, inquiries: _, proposals: _, history, seen_lines: _ } =
+      after
     is_registrar = tx.role >= Role.registrar.rank()
 
     only_own_name = names.all_changes(before.names, (member_id, _, _) => member_id == tx.user_id)
@@ -188,6 +192,12 @@ pub State is saved_state.Stored {
       rules.placed_answers_are_fixed(before, after),
     )
     proved require kept_placed_answers
+
+    kept_seen = tx.keeps_rule(
+      "the lines that count as seen are those that fitted when a registrar closed or left it closed",
+      rules.seen_lines_are_sound(before, after, tx.user_id, is_registrar),
+    )
+    proved require kept_seen
 
     kept_history =
       tx.keeps_rule("history is never rewritten", history.all_old_rows(before.history, _ => false))

@@ -71,7 +71,7 @@ fn asking(remembered: Str) -> Inquiry {
 }
 
 // Ann remembers that her grandfather was Sang-ho, which fits both of his sons.
-fn with_inquiry() -> State {
+pub fn with_inquiry() -> State {
   var db = with_register()
   db.save_inquiry("q", "ann", asking("_ 상호"))
   db
@@ -168,6 +168,11 @@ fn decide(edit db: State, stage: Stage, remembered: Str = "_ 상호") {
   })
 
   db.proposals.remove("q")
+  if stage is :unproven(_) { see(edit db, ["dong-su", "dong-il"]) }
+}
+
+fn see(edit db: State, ids: [Text], owner: Str = registrars) {
+  db.seen_lines.put("q", Private(owner, SeenLines { ids: Set.of(ids) }))
 }
 
 fn with_placement() -> State {
@@ -236,6 +241,22 @@ test "the answers behind a confirmed placement can't be changed" {
   stage = placed_under("dong-su")
   expect broken_rule(with_placement(), "ann", db => decide(edit db, stage, remembered: "동일 상호"))
     == "the answers behind a confirmed placement can't be changed"
+}
+
+test "the lines that count as seen are those that fitted when a registrar closed or left it closed" {
+  rule =
+    "the lines that count as seen are those that fitted when a registrar closed or left it closed"
+  closed = Inquiry { ..asking("_ 상호"), stage: :unproven("Sorry.") }
+  var before = with_inquiry()
+  expect broken_rule(before, "rae", db => db.save_inquiry("q", "ann", closed)) == rule
+
+  before.save_inquiry("q", "sun", closed)
+  fitting: List<Text> = ["dong-su", "dong-il"]
+  wrong = each(fitting[..1].list(), fitting + ["sang-ho"])
+  expect broken_rule(before, "rae", db => see(edit db, fitting)) is none
+  expect broken_rule(before, "rae", db => see(edit db, wrong)) == rule
+  expect broken_rule(before, "rae", db => see(edit db, fitting, owner: "sun")) == rule
+  expect broken_rule(before, each("sun", "ann"), db => see(edit db, fitting)) == rule
 }
 
 test "history is never rewritten" {

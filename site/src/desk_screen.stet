@@ -82,6 +82,7 @@ table tone(standing: Standing) -> Literal {
   :one_line      => "success"
   :proposed      => "primary"
   :outdated      => "warning"
+  :new_line      => "warning"
   :several_lines => "warning"
   :no_line       => "danger"
   else           => ""
