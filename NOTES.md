@@ -7,7 +7,7 @@ None.
 Who may do what:
 - A visitor can only join, sign in and reset a password.
 - An applicant sees their own inquiries and nobody else's. They can send one, change its answers, reply to a question and withdraw it.
-- Applicants never see the register, the lines that fit, a proposed placement or the registrars' notes. Proposing a line, adding a note or changing the register leaves no mark that they can see.
+- Applicants never see the register, the lines that fit, a proposed placement or the registrars' notes. Proposing a line, adding a note, changing the register or leaving an inquiry closed leaves no mark that they can see, and sends no mail.
 - Only registrars see and change the register. They also ask questions, propose and confirm placements, and close inquiries as unproven.
 - No step leaves a registrar with an open inquiry. They can't send one, and while they have the role, neither new answers nor a reopening opens a closed one. Nobody is made a registrar or an admin, even from the other of those roles, until each of their inquiries is placed, unproven or withdrawn.
 - If saved data already has a registrar's inquiry open, it goes on like any other until it's closed.
@@ -28,7 +28,7 @@ Placements:
 - If another line has come to fit since the proposal, it has to be proposed again before it's confirmed.
 - The family is given the ancestors, generation and branch that the register has at that moment.
 - The answers behind a confirmed placement can't be changed, and only a registrar can reopen it.
-- An unproven inquiry is under To review, as "A new line fits", exactly when a line fits that didn't when a registrar last closed it. One that was closed before those lines were saved comes back if any line fits. A placed or withdrawn inquiry doesn't come back for a new line.
+- An unproven inquiry is under To review, as "A new line fits", exactly when a line fits that didn't when a registrar last closed it or left it closed. One that was closed before those lines were saved comes back if any line fits. A placed or withdrawn inquiry doesn't come back for a new line.
 - Inquiries are never deleted, and their history is never rewritten.
 
 The register:
@@ -54,6 +54,7 @@ Inquiries:
 - Changing the answers opens an unproven or withdrawn inquiry again.
 - Proposing one of several lines takes a written reason. Whoever proposed a placement may confirm it.
 - Closing as unproven and reopening each take a message for the family. A message or a question that names someone from a fitting line, or any branch that begins with one of them, is refused, unless the family gave that name as a forebear's. A branch's Hangul, its hanja and its romanization each count. The name may be written as one word or as two, or as more if it has nine letters or three syllables. A short name, or one that only sounds alike, counts if it has a capital.
+- "Leave it closed" is only for an inquiry that a new line has brought back, and is written in the registrars' own history. Like any decision, it's refused if the lines that fit have changed since the registrar looked, even if there are as many.
 - A line is known by the person who would be the applicant's parent. So one that fitted isn't new because its ancestors have been corrected or added to, and one whose youngest is removed and entered again is.
 - The applicant is mailed a link, with no names, whenever a registrar asks, confirms, updates a placement, closes or reopens.
 

@@ -8,6 +8,7 @@ import ./desk { Basis }
 import ./entries { line_of, profile_of }
 import ./inquiries { change_names, inquire }
 import ./main { play }
+import ./new_lines { close }
 import ./people { invited }
 import ./placement { confirm_line }
 import ./proposals { propose_line }
@@ -77,13 +78,37 @@ test "an applicant can't tell that a placement was proposed, even by canceling i
   })
 }
 
+test "a family can't tell that a line has come to fit, or that their inquiry was left closed"
+    with scenarios {
+  set_time_limit(5m)
+  is_left_closed = each(false, true)
+  two_worlds.run(play, worlds => {
+    Scene { rae, ann, family, id } = scene("영수 태식")
+    close(rae, id)
+    _ = worlds.secretly(owner: rae, outsiders: [ann, anonymous()], () => {
+      entered = rae.post_call(Server.entries.add_descendants(family.sang_ho, line_of("태식 영수")))
+      if is_left_closed {
+        rae.post_call(Server.decisions.leave_closed(basis(rae, id)))
+      } else {
+        entered
+      }
+    })
+
+    _ = ann.send(Server.inquiries.events(id))
+    try_other_routes([ann, anonymous()], id, family.sang_ho)
+    change_names(ann, id, "영수 태식 상호")
+    answer_questions(rae, ann, id)
+  })
+}
+
 // two_worlds can't make up arguments for these.
 fn try_other_routes(outsiders: [TestClient], id: Str, person_id: Str) {
-  seen = Seen.of(Basis { id, revision: 1, line_count: 1, pending: none })
+  seen = Seen.of(Basis { id, revision: 1, line_count: 1, lines_hash: "", pending: none })
   for outsider in outsiders {
     _ = outsider.post_call(Server.decisions.propose(seen, person_id, "The years agree."))
     _ = outsider.post_call(Server.decisions.confirm(seen))
     _ = outsider.post_call(Server.decisions.update_placement(seen))
+    _ = outsider.post_call(Server.decisions.leave_closed(seen))
     _ = outsider.post_call(Server.decisions.reopen(seen, "Look again."))
     _ = outsider.post_call(Server.entries.add_ancestors(person_id, line_of("재원")))
   }

@@ -60,6 +60,7 @@ fn take_step(setting: Scene, ids: [Text], step: Step) -> Reply {
     :confirm => rae.post_call(Server.decisions.confirm(seen))
     :update => rae.post_call(Server.decisions.update_placement(seen))
     :close => rae.post_call(Server.decisions.close_unproven(seen, "Sorry."))
+    :leave_closed => rae.post_call(Server.decisions.leave_closed(seen))
     :reopen => rae.post_call(Server.decisions.reopen(seen, "Sorry."))
     :rename(who, like) => correct(rae, ids[Int(who)], it => Details { ..it, name: like.given })
     :toggle_branch(who) => correct(rae, ids[Int(who)], it => Details {
@@ -100,6 +101,7 @@ fn check_desk(setting: Scene, ids: [Text], model: Model) {
   expect review.comparison.suggestion?.wanted == model.suggestion()
   expect (review.standing is :outdated) == model.is_outdated()
   expect (review.standing.tray is :to_review) == model.is_to_review()
+  expect review.new_lines.map(number => model.fitting()[number - 1]) == model.new_lines()
   expect setting.rae.send(Server.desk.list()).map(it => it.standing) == [review.standing]
   if model.status is :placed(_) { return }
   expect (review.basis.pending is none) == (model.proposed is none)
@@ -186,6 +188,7 @@ fn draw_step(edit rng: random.Rng, model: Model) -> Step {
     (:confirm, 4.0),
     (:update, 6.0),
     (:close, 0.5),
+    (:leave_closed, 1.0),
     (:reopen, 2.0),
     (:rename(anyone, like: other), 1.5),
     (:attach(anyone, under: other), 1.0),
@@ -208,7 +211,12 @@ fn walk_while_unproven(seed: Int, memory: Memory) -> List<Step> {
   var rng = random.new(seed), steps: List<Step> = [:change(memory)]
   while steps.size < 30 {
     step = draw_step(edit rng, Model {})
-    if step is :rename(_, _) | :attach(_, _) | :detach(_) | :remove(_) | :toggle_surname {
+    if step is :rename(_, _)
+        | :attach(_, _)
+        | :detach(_)
+        | :remove(_)
+        | :toggle_surname
+        | :leave_closed {
       steps.push(step)
     }
 
@@ -235,6 +243,7 @@ type Story =
   | line_moved
   | twin_renamed
   | role_given
+  | line_returns
 
 table Story.steps(self) -> List<Step> {
   :branch_corrected => [:propose(:elder, true), :confirm, :toggle_branch(:dong_su), :update, :toggle_branch(:gyu_hyeon), :update]
@@ -244,6 +253,7 @@ table Story.steps(self) -> List<Step> {
   :hanja_given      => [:ask(2, true), :reply(:other_dong_su, true), :ask(2, false), :reply(:dong_il, false), :ask(2, false), :reply(:dong_su, false)]
   :twin_renamed     => [:rename(:middle, :dong_il), :attach(:middle, :dong_su), :rename(:middle, :elder), :rename(:elder, :elder)]
   :role_given       => [:toggle_role, :withdraw, :toggle_role, :change(:dong_su), :toggle_role, :change(:dong_su), :close, :toggle_role, :reopen]
+  :line_returns     => [:change(:dong_su), :close, :rename(:elder, :sang_ho), :rename(:elder, :elder), :rename(:elder, :sang_ho), :rename(:dong_il, :dong_su), :leave_closed, :rename(:elder, :elder)]
   :line_moved       => [:change(:dong_il), :propose(:middle, false), :confirm, :attach(:dong_il, :byeong_guk), :update, :detach(:middle), :update, :reopen]
 }
 

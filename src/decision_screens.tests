@@ -3,8 +3,10 @@ import test_tabs { css }
 import server/scenarios { becomes_true, wait }
 import ./corrections { parent_of, rename }
 import ./decisions { Scene, scene }
+import ./entries { add_below }
 import ./inquiries { change_names, own }
 import ./main { play }
+import ./new_lines { close }
 import ./placement { placed_scene }
 import ./proposals { propose_line }
 
@@ -94,5 +96,32 @@ test "a placement goes back to the desk when its line is corrected" {
     desk.click("Grace Han")
     desk.click("Update the family's copy")
     expect ann.open_tab("/inquiries/{id}").is_visible("Dong-ju") and desk.is_visible("Placed")
+  })
+}
+
+test "a registrar leaves an inquiry closed for one new line, and reopens it for the next" {
+  play(() => {
+    Scene { rae, ann, family, id } = scene("영수 동일")
+    close(rae, id)
+    home = ann.open_tab("/inquiries/{id}")
+    at_first = home.screen()
+    _ = add_below(rae, family.sang_ho, "병민 동일 영수", branch: "Gyeongju")
+    desk = rae.open_tab("/desk")
+    expect desk.texts(css("tbody .badge")) == ["A new line fits"]
+    desk.click("Grace Han")
+    expect desk.is_visible("1 line has come to fit since this was closed.")
+    expect desk.texts(css(".board .heading")) == ["Line 1 Cheongju", "Line 2 Gyeongju New"]
+    desk.click("Leave it closed")
+    expect desk.texts(css("hgroup .badge")) == ["Unproven"]
+      and not desk.is_visible("Leave it closed")
+    expect desk.texts(css(".history li:has(.badge) .summary")) == ["Left the inquiry closed"]
+
+    _ = add_below(rae, family.sang_ho, "병호 동일 영수")
+    wait(20s)
+    expect home.screen() == at_first
+    desk.click("Reopen the inquiry")
+    desk.type("Why it's being reopened", "We have more books now.")
+    desk.click("Reopen it")
+    expect becomes_true(15s, () => home.is_visible("With the registrars"))
   })
 }

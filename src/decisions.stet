@@ -99,6 +99,21 @@ export mutation close_unproven(
   move_on(edit db, edit tx, case, :unproven(message), "Closed the inquiry as unproven", message)
 }
 
+// Puts an unproven inquiry that a new line has brought back under Closed again.
+export mutation leave_closed(staff: Staff, edit db: State, edit tx: Tx, seen: Seen<Basis>) {
+  // Nothing changes that the family can read, and they get no mail.
+  claim identical(db, State { ..old db, seen_lines: db.seen_lines, history: db.history })
+  claim news.tell never called
+
+  (case, register) = case_as_seen(db, staff, tx, seen)
+  if desk.new_lines(db, access.registrar(staff), register, case).is_empty() {
+    fail calls.invalid("No new line has brought this inquiry back.")
+  }
+
+  count_as_seen(edit db, register, case)
+  history.record(edit db, edit tx, case.id, registrars, "Left the inquiry closed")
+}
+
 // Takes back a placement or a finding of unproven.
 export mutation reopen(
   staff: Staff,

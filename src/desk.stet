@@ -1,5 +1,7 @@
 // What registrars see of the inquiries.
+import codec
 import fields
+import sha256
 import server/backend { Staff }
 import ../share/stage { Placement, Stage }
 import ./access { Case, Registrar }
@@ -33,10 +35,22 @@ pub fn clues(register: Register, case: Case) -> List<Clue> {
   register.clues(case.inquiry.answers.forebears)
 }
 
-fn line_count(register: Register, case: Case) -> Int {
-  claim result == register.remembered_lines(case.inquiry.answers.forebears).size
+fn lines(register: Register, case: Case) -> List<Text> {
+  claim result == register.remembered_lines(case.inquiry.answers.forebears)
 
-  register.lines_for(case.inquiry.answers.forebears).size
+  register.lines_for(case.inquiry.answers.forebears)
+}
+
+// Gives the numbers on the board of the lines that have brought an unproven inquiry back.
+pub fn new_lines(db: State, registrar: Registrar, register: Register, case: Case) -> List<Int> {
+  if case.inquiry.stage is not :unproven(_) { return [] }
+  seen = registrar.seen_lines(db, case)
+  var numbers = List<Int>()
+  for i, id in lines(register, case) {
+    if not seen.has(id) { numbers.push(i + 1) }
+  }
+
+  numbers
 }
 
 fn standing(db: State, registrar: Registrar, index: Index, case: Case) -> Standing {
@@ -89,13 +103,16 @@ export query list(staff: Staff, db: State) -> List<Summary> {
 pub data Pending { placement: Placement, reason: Text }
 
 // What a registrar's decision rests on. It's refused if any of this has changed since they saw it.
-pub data Basis { id: Text, revision: Int, line_count: Int, pending: Pending? }
+// `lines_hash` changes when one line takes another's place.
+pub data Basis { id: Text, revision: Int, line_count: Int, lines_hash: Text, pending: Pending? }
 
 pub fn Basis.new(register: Register, case: Case, proposal: Proposal?) -> Basis {
+  fitting = lines(register, case)
   Basis {
     id: case.id,
     revision: case.inquiry.revision,
-    line_count: line_count(register, case),
+    line_count: fitting.size,
+    lines_hash: codec.hex(sha256.sha256(fitting.join(" "))),
     pending: pending(register, case, proposal),
   }
 }
@@ -121,6 +138,7 @@ pub data Review {
   stage: Stage,
   standing: Standing,
   comparison: Comparison,
+  new_lines: List<Int>,
   events: List<ShownEvent>,
 }
 
@@ -146,6 +164,7 @@ export query review(staff: Staff, db: State, id: Text, page: Int = 1) -> Review 
     stage: case.inquiry.stage,
     standing: standing(db, registrar, index, case),
     comparison: comparison.compare(register, case.inquiry, page),
+    new_lines: new_lines(db, registrar, register, case),
     events: case.events(db).map(((event, is_private)) => history.shown(db, event, is_private)),
   }
 }

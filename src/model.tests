@@ -42,6 +42,7 @@ pub type Step =
   | confirm
   | update
   | close
+  | leave_closed
   | reopen
   | rename(Who, like: Who)
   | toggle_branch(Who)
@@ -77,7 +78,7 @@ pub data Model {
   forgotten: List<Wanted> = [],
   proposed: Who? = none,
   weighed: List<Who> = [],  // the lines that fitted when it was proposed
-  seen: List<Who> = [],     // those that fitted when it was last closed
+  seen: List<Who> = [],     // those that fitted when it was last closed or left closed
   status: Status = :open,
   event_count: Int = 1,  // of those that the family can read
 }
@@ -188,6 +189,7 @@ fn Model.taking(self, step: Step) -> Model? {
     (:update, :placed(told)) if @is_outdated() and @fits(told.line[0].0) =>
       @moved_to(:placed(@copy_of(told.line[0].0)))
     (:close, _) if is_open => Model { ..self, seen: @fitting() }.moved_to(:unproven)
+    (:leave_closed, _) if not @new_lines().is_empty() => Model { ..self, seen: @fitting() }
     (:reopen, :placed(_) | :unproven) => @moved_to(:open)
     (:toggle_role, _) => Model { ..self, is_registrar: not @is_registrar }
     else => @corrected(step)

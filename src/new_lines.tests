@@ -1,6 +1,7 @@
 // An unproven inquiry comes back to the desk when a new line fits it.
 import calls { Edit }
-import server/scenarios { TestClient, checkpoint, wait }
+import tasks
+import server/scenarios { TestClient, checkpoint, kill, start, wait }
 import ./account { joined, signed_in }
 import ./corrections { parent_of, position_of, rename }
 import ./decisions { basis, version }
@@ -8,6 +9,7 @@ import ./desk { Tray, reviewed }
 import ./entries { line_of }
 import ./inquiries { inquire, own }
 import ./main { play }
+import ./people { invited }
 import ./placement { confirm_line }
 import ./proposals { propose_line }
 
@@ -20,6 +22,10 @@ fn enter(registrar: TestClient, line: Str) -> Text {
 pub fn close(registrar: TestClient, id: Str) {
   registrar.send(Server.decisions.close_unproven(basis(registrar, id), "Sorry."))
   wait(1m)  // for its mail
+}
+
+fn leave_closed(registrar: TestClient, id: Str) {
+  registrar.send(Server.decisions.leave_closed(basis(registrar, id)))
 }
 
 fn listed(registrar: TestClient) -> List<(Tray, Text)> {
@@ -47,7 +53,7 @@ test "an unproven inquiry is to be reviewed while a new line fits, and its famil
   })
 }
 
-test "a line is new even if as many fit as before" {
+test "a line is new even if as many fit as before, until the inquiry is left closed" {
   play(() => {
     rae = signed_in("admin")
     (first, _) = (enter(rae, "상호 동수 영수"), enter(rae, "병철 동수 영수"))
@@ -57,6 +63,19 @@ test "a line is new even if as many fit as before" {
     rae.send(Server.corrections.remove(position_of(rae, first)))
     _ = enter(rae, "규현 동수 영수")
     expect listed(rae) == [(:to_review, "A new line fits")]
+
+    since = checkpoint()
+    leave_closed(rae, id)
+    kill()
+    start([])
+    wait(1m)
+    expect listed(rae) == [(:closed, "Unproven")] and since.outgoing_calls("MAIL").is_empty()
+    expect leave_closed(rae, id) fails e and e.message.contains("No new line")
+    expect reviewed(rae, id).events.filter(it => it.is_private).map(it => it.summary)
+      == ["Left the inquiry closed"]
+
+    _ = enter(rae, "태식 동수 영수")
+    expect listed(rae) == [(:to_review, "A new line fits")] and reviewed(rae, id).new_lines == [3]
   })
 }
 
@@ -88,5 +107,42 @@ test "a placed or a withdrawn inquiry doesn't come back for a new line" {
     ann.send(Server.inquiries.withdraw(version(ann, withdrawn)))
     _ = enter(rae, "규현 태식 재원")
     expect listed(rae) == [(:closed, "Placed"), (:closed, "Withdrawn")]
+  })
+}
+
+test "an inquiry isn't closed or left closed if one line has taken another's place unseen" {
+  play(() => {
+    rae = signed_in("admin")
+    (id, is_closed) = (inquire(joined("ann"), "영수 동수"), each(false, true))
+    if is_closed { close(rae, id) }
+    first = enter(rae, "상호 동수 영수")
+    deciding = if is_closed {
+      Server.decisions.leave_closed(basis(rae, id))
+    } else {
+      Server.decisions.close_unproven(basis(rae, id), "Sorry.")
+    }
+
+    _ = enter(rae, "병철 동수 영수")
+    expect rae.send(deciding) fails e and e.code == "changed_elsewhere"
+    rae.send(Server.corrections.remove(position_of(rae, first)))
+    expect rae.send(deciding) fails e and e.code == "changed_elsewhere"
+  })
+}
+
+test "a line that's entered just as the inquiry is left closed still brings it back" {
+  play(() => {
+    (rae, (sun, _)) = (signed_in("admin"), invited("sun", :registrar))
+    id = inquire(joined("ann"), "영수 동수")
+    close(rae, id)
+    _ = enter(rae, "상호 동수 영수")
+    racing = [
+      rae.new_call(Server.decisions.leave_closed(basis(rae, id))),
+      sun.new_call(Server.entries.start_line(20, line_of("병철 동수 영수"))),
+    ]
+    replies = simulate(only: [], () => tasks.map_index(2, i => racing[i].send()))
+    expect replies[0].status() == 200 or replies[0].contains("changed_elsewhere")
+    unseen: List<Int> = if replies[0].status() == 200 { [2] } else { [1, 2] }
+    expect listed(rae) == [(:to_review, "A new line fits")]
+      and reviewed(rae, id).new_lines == unseen
   })
 }

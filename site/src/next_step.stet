@@ -17,7 +17,10 @@ pub view NextStep(review: Review, on.decide: Decision) {
       if review.standing is :outdated { <Outdated review={review}/> }
       <Certificate applicant={review.answers.applicant} placement={told}/>
     }
-    :unproven(message) => <Notice title="Closed as unproven">{message}</Notice>
+    :unproven(message) => {
+      if review.standing is :new_line { <NewLine review={review} on.decide={on.decide(value)}/> }
+      <Notice title="Closed as unproven">{message}</Notice>
+    }
     :withdrawn => <Notice title="The family withdrew this inquiry">
       "It comes back to the desk if they change their answers."
     </Notice>
@@ -94,6 +97,25 @@ view Outdated(review: Review) {
         "The line no longer fits the family's answers. Put the register right, or reopen the inquiry."
       </p>
     }
+  </div>
+}
+
+view NewLine(review: Review, on.decide: Decision) {
+  live decision = calls.deciding_on(review.basis)
+
+  <div class="card stack notice asking">
+    <h2>
+      "{review.new_lines.size.with_noun("line has", "lines have")} come to fit since this was closed."
+    </h2>
+    <p>
+      "The family hears nothing unless you reopen it. If you leave it closed, it comes back when yet another line fits."
+    </p>
+    <div class="row">
+      <button class="primary" on.click={on.decide(:reopen)}>"Reopen the inquiry"</button>
+      <button on.click={await Server.decisions.leave_closed(@decision.seen)}>
+        "Leave it closed"
+      </button>
+    </div>
   </div>
 }
 

@@ -66,6 +66,8 @@ view Lines(review: Review, on.page: Int, on.decide: Decision) {
     view buttons(line) {
       if review.stage is :placed(told) {
         if told.parent_id == line.parent_id { <span class="badge success">"Confirmed"</span> }
+      } else if review.new_lines.has(line.number) {
+        <span class="badge warning">"New"</span>
       } else if review.basis.pending?.placement.parent_id == line.parent_id {
         <span class="badge primary">"Proposed"</span>
       } else if @comparison.line_count > 1 and not review.stage.is_closed() {
