@@ -6,6 +6,7 @@ import server/private_rows { Private, Reader }
 import ./inquiry { Event, Inquiry, Proposal }
 import ./lineage { Register }
 import ./person { Person }
+import ./rules
 import ./state { State, registrars }
 
 // ## Applicants
@@ -56,7 +57,7 @@ pub fn own_events(db: State, user: User, id: Str) -> List<Event> {
 
 // A caller who may read the registrars' rows. It takes a `Staff` to make one, and the server only
 // supplies that for a registrar or an admin.
-pub check Registrar { pub readonly id: Text, reader: Reader }
+pub check Registrar { pub readonly id: Text, reader: Reader } where reader.owner == registrars
 
 pub fn registrar(staff: Staff) -> Registrar {
   claim result.id == staff.id and result.reader.owner == registrars
@@ -109,6 +110,8 @@ pub fn Registrar.cases(self, db: State) -> List<Case> {
     result.any(case => case.id == id) == is_someone_elses(db, id, @id)
   }
 
+  claim every case in result { rules.opened(db.inquiries.row(case.id)) == case.inquiry }
+
   var cases = List<Case>()
   for row in db.inquiries.all() {
     if @open(row.key(), row.value()) is some(case) { cases.push(case) }
@@ -119,6 +122,8 @@ pub fn Registrar.cases(self, db: State) -> List<Case> {
 
 // Asking takes a registrar, since this looks at other people's inquiries.
 pub fn Registrar.finds_open_inquiry(self, db: State, applicant_id: Str) -> Bool {
+  claim if succeeds { result == rules.is_inquiring(db, applicant_id) }
+
   ids = db.inquiries.all_with_key(it => it.applicant, applicant_id).keys()
   ids.any(id => not @case(db, id).inquiry.stage.is_closed())
 }
@@ -128,7 +133,14 @@ pub fn Registrar.proposal(self, db: State, case: Case) -> Proposal? {
   stored.read(@reader)
 }
 
+pub spec fn has_seen(db: State, inquiry_id: Text, line: Text) -> Bool {
+  db.seen_lines.row(inquiry_id)?.read(private_rows.read_as(registrars)) is some(seen)
+    and seen.ids.has(line)
+}
+
 pub fn Registrar.seen_lines(self, db: State, case: Case) -> Set<Text> {
+  claim every line: Text { result.has(line) == has_seen(db, case.id, line) }
+
   db.seen_lines.get(case.id)?.read(@reader)?.ids else Set()
 }
 

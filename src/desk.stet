@@ -53,7 +53,18 @@ pub fn new_lines(db: State, registrar: Registrar, register: Register, case: Case
   numbers
 }
 
+spec fn has_unseen_line(db: State, register: Register, id: Text, answers: Answers) -> Bool {
+  any line: Text {
+    register.is_remembered(line, answers.forebears) and not access.has_seen(db, id, line)
+  }
+}
+
 fn standing(db: State, registrar: Registrar, index: Index, case: Case) -> Standing {
+  claim (result is :new_line | :unproven) == (case.inquiry.stage is :unproven(_))
+  claim if case.inquiry.stage is :unproven(_) {
+    (result is :new_line) == has_unseen_line(db, index.register, case.id, case.inquiry.answers)
+  }
+
   (register, forebears) = (index.register, case.inquiry.answers.forebears)
   match case.inquiry.stage {
     :asked(_) => :asked
@@ -85,6 +96,19 @@ pub Summary is fields.Fields
 export query list(staff: Staff, db: State) -> List<Summary> {
   claim succeeds and every id: Text {
     result.any(summary => summary.id == id) == access.is_someone_elses(db, id, staff.id)
+  }
+
+  claim succeeds and every summary in result {
+    if rules.opened(db.inquiries.row(summary.id)) is some(saved) and saved.stage is :unproven(_) {
+      summary.standing.tray
+        == if has_unseen_line(db, rules.whole_register(db), summary.id, saved.answers) {
+          :to_review
+        } else {
+          :closed
+        }
+    } else {
+      summary.standing is not :new_line
+    }
   }
 
   registrar = access.registrar(staff)

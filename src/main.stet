@@ -10,6 +10,7 @@ import server/compression
 import server/config
 import server/earlier_pages
 import server/http
+import server/members
 import server/private_rows
 import server/saved_state
 import ./access
@@ -28,6 +29,9 @@ claim never uses private_rows.read_as except [
   state.State.rules,
   state.State.invariants,
 ]
+
+// A role waits until the account's inquiries are closed. The first admin's account is a new one.
+claim never uses members.set_role except [people.give_role, people.add_first_admin]
 
 fn main() {
   system.private_file_modes()  // so that this machine's other users can't read what it saves

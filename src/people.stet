@@ -16,6 +16,7 @@ import ./account_mail
 import ./roles
 import ./roles { Role }
 import ./state { database, State }
+import ./rules
 
 // If the role went to whoever joined first, a stranger could take over a new server. If no admin
 // can sign in, a new ADMIN_EMAIL adds another, who can then disable the old ones.
@@ -84,7 +85,9 @@ export mutation set_role(staff: Staff, edit db: State, edit tx: Tx, id: Text, ro
   give_role(staff, db, edit tx, id, role)
 }
 
-fn give_role(staff: Staff, db: State, edit tx: Tx, id: Str, role: Role) {
+pub fn give_role(staff: Staff, db: State, edit tx: Tx, id: Str, role: Role) {
+  claim if succeeds { role is :applicant or not rules.is_inquiring(db, id) }
+
   if role is not :applicant and access.registrar(staff).finds_open_inquiry(db, id) {
     fail calls.invalid(
       "{account.name_of(db, id)} has an open inquiry, and could look up its lines in that role. It has to be placed, closed as unproven or withdrawn first."

@@ -31,10 +31,12 @@ pub fn cancel_unfitting(edit db: State, edit tx: Tx) {
   }
 
   claim only_adds_private_events(old db, db)
+  claim identical(tx.members, old tx.members)
 
   unfitting = rules.unfitting_proposals(db)
   for done, id in unfitting {
     invariant only_adds_private_events(old db, db)
+    invariant identical(tx.members, old tx.members)
     invariant every other: Text {
       identical(
         db.proposals.row(other),

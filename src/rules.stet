@@ -78,9 +78,21 @@ pub fn nothing_opens_for_registrars(before: State, after: State, accounts: Membe
 
 pub fn roles_wait_for_inquiries(after: State, accounts: Members) -> Bool {
   accounts.new_roles().all(given => {
-    ids = after.inquiries.all_with_key(it => it.applicant, given.id).keys()
-    given.role < Role.registrar.rank() or not ids.any(id => is_open(after.inquiries.get(id)))
+    given.role < Role.registrar.rank() or not has_open_inquiry(after, given.id)
   })
+}
+
+pub spec fn is_inquiring(db: State, user_id: Str) -> Bool {
+  any id: Text {
+    db.inquiries.row(id)?.owner == user_id and is_open(db.inquiries.row(id))
+  }
+}
+
+fn has_open_inquiry(db: State, user_id: Str) -> Bool {
+  claim result == is_inquiring(db, user_id)
+
+  ids = db.inquiries.all_with_key(it => it.applicant, user_id).keys()
+  ids.any(id => is_open(db.inquiries.get(id)))
 }
 
 fn is_open(stored: Private<Inquiry>?) -> Bool { opened(stored)?.stage is some(:open | :asked(_)) }
