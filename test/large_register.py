@@ -5,6 +5,7 @@ import json, os, random, re, subprocess, time, urllib.error, urllib.request, uui
 URL = os.environ["URL"]
 PASSWORD = "a-long-password"
 SLOWEST_SECONDS = 5  # This is far above the usual time, so that only a change in kind fails.
+UNPROVEN = int(os.environ.get("UNPROVEN", 30))  # slow/all_unproven.sh closes all 3,000.
 
 
 class Client:
@@ -85,6 +86,22 @@ def inquire(applicant, forebears):
     return applicant.call("inquiries/send", typed={"applicant": "Grace", "forebears": forebears})
 
 
+def check_unproven(registrar, sent):
+    """Closes these inquiries, and enters a line that brings some of them back."""
+    for inquiry in sent:
+        seen = registrar.call("desk/review", id=inquiry)["basis"]
+        registrar.call("decisions/close_unproven", seen=seen, message="Sorry.")
+    assert all(it["standing"] == "unproven" for it in registrar.timed("desk/list") if it["id"] in sent)
+
+    first = next(iter(sent))
+    names = [name if name not in (None, "永洙") else "재원" for name in reversed(sent[first])]
+    line = {"people": [{"name": name, "hanja": "永洙"} for name in names], "source": "Vol. 3"}
+    registrar.timed("entries/start_line", generation=1, line=line)
+    returned = {it["id"] for it in registrar.timed("desk/list") if it["standing"] == "new_line"}
+    assert returned == {id for id, forebears in sent.items() if standing(forebears, [names]) != "no_line"}
+    registrar.timed("decisions/leave_closed", seen=registrar.timed("desk/review", id=first)["basis"])
+
+
 def main():
     registrar = Client()
     eventually(lambda: urllib.request.urlopen(f"{URL}/healthz"))
@@ -112,6 +129,7 @@ def main():
     registrar.timed("register/profile", id=parent)
     registrar.timed("entries/start_line", generation=1, line={"people": [{"name": "태식"}], "source": "Vol. 2"})
     registrar.timed("decisions/confirm", seen=registrar.call("desk/review", id=inquiry)["basis"])
+    check_unproven(registrar, dict(list(sent.items())[:UNPROVEN]))
 
 
 settings = {"ADMIN_EMAIL": "admin@example.com", "ADMIN_PASSWORD": PASSWORD, "DATA": "data", "SMTP": "log"}
