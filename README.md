@@ -1,6 +1,6 @@
 # Finding Our Branch
 
-The inquiry desk of a Korean lineage association. A descendant gives the names that their family remembers, with blanks where memory fails. Registrars enter lines from the family books, and the desk lays every line that fits side by side and points to the name that would tell them apart. A registrar asks for it, and then confirms a placement or closes the inquiry as unproven. NOTES.md has the rules, and the questions that the brief leaves open.
+The inquiry desk of a Korean lineage association. A descendant gives the names that their family remembers, with blanks where memory fails. Registrars enter lines from the family books, and the desk lays every line that fits side by side and points to the name that would tell them apart. A registrar asks for it, and then confirms a placement or closes the inquiry as unproven. An unproven one comes back to the desk when a new line fits it. NOTES.md has the rules.
 
     ADMIN_EMAIL=you@example.com ADMIN_PASSWORD=… stet run --watch    # at http://127.0.0.1:8081
     stet prove
@@ -14,7 +14,8 @@ Finding the lines:
 | Proved | Only tested |
 |-|-|
 | A registrar who opens an inquiry is sent just the lines in the saved register that have each supplied name at the right generation and exactly one person for each blank. Each is on one page, with the people that the register has | Each line's number and branch, and the counts of namesakes |
-| The quick count behind the desk's list is right about whether no line fits, one or several | That the list shows each inquiry's standing by it |
+| The quick count behind the desk's list is right about whether no line fits, one or several | That the list shows each open inquiry's standing by it |
+| The desk's list puts an unproven inquiry under To review exactly when a line fits that isn't saved as seen, and otherwise under Closed. No other inquiry stands at "A new line fits" | Which lines are marked as new |
 | A name matches if it's spelled as an entry's name, hanja or other name is, or as the romanization of one, or if its own romanization is all that the entry has. One that's given with its hanja has to match in both. Nothing but a listed surname is ever left out of either to make it match | Which spellings count as the same, the romanization, telling a name from its hanja, which scripts an entry has, and when a surname is left out |
 | Dropping the last blanks, or putting in a reply, moves no name to another generation | Which answers count as blanks, that a reply keeps a name beside its hanja, and that the result is what's saved |
 | The name that's suggested is at the nearest unnamed generation, up to 12 back, where two of the fitting lines differ, passing over what the family doesn't know. After those come the hanja of a name that they gave. Nothing is suggested only if none is left | Putting the books' names in the form that's compared, keeping track of what the family doesn't know, and what each answer would leave |
@@ -29,29 +30,32 @@ Changes to the saved data. These are proved for every mutation, and checked agai
 | A placement isn't confirmed while a line fits that its proposal doesn't list | That a proposal lists just the lines that fitted when it was made |
 | When a placement is confirmed or updated, the family is given the generation, source and nearest branch that the register has, and all of their ancestors up to 150 back | That a later correction brings it back to the desk |
 | Only the applicant changes their answers. Only a registrar who isn't the applicant asks, proposes, confirms, closes as unproven or takes back a placement | Joining, signing in, and who may give out roles |
+| No inquiry is sent or opened again while its applicant is a registrar or an admin | Reading the account's role, and that an inquiry which was already open goes on |
+| Closing an inquiry as unproven saves just the lines that fit as seen. Only a registrar who isn't the applicant changes those, and only to the lines that fit then | That leaving it closed saves them, and is refused if the lines have changed since the registrar looked |
 | Only registrars change the register. No inquiry is deleted, and no history is rewritten | That each step is written in the history, and the mail |
 | Once an inquiry has had 200 revisions, its applicant can only change it in a way that ends a registrar's question or withdraws it | The limit of 20 inquiries |
 | Proposing a line or changing the register changes no inquiry. An event that a family can read is only written along with a change to their inquiry | That a message to the family names no person or branch from a candidate line |
 
-It's also proved that a correction cancels no proposal that still fits. Three rules are checked on every change, and aren't proved: that everyone's parent is in the register, one generation above them, that nobody is given the name of a sibling, and that only a registrar sets someone else's name.
+It's also proved that a correction cancels no proposal that still fits. Four rules are checked on every change, and aren't proved: that everyone's parent is in the register, one generation above them, that nobody is given the name of a sibling, that only a registrar sets someone else's name, and that nobody with an open inquiry is made a registrar or an admin. For the last, it's proved that the one function which gives roles refuses to.
 
 Secrets:
 
 | Proved | Only tested |
 |-|-|
-| An applicant's three queries and five mutations give the same replies and refusals whatever is in the register, the surnames, the proposals, the registrars' events and other people's inquiries. What those mutations save for the applicant doesn't depend on them either | That applicants are refused every other route but those for their account, and that those give nothing away |
+| An applicant's three queries and five mutations give the same replies and refusals whatever is in the register, the surnames, the proposals, the lines saved as seen, the registrars' events and other people's inquiries. What those mutations save for the applicant doesn't depend on them either | That applicants are refused every other route but those for their account, and that those give nothing away |
+| Leaving an inquiry closed changes no inquiry, so its family has no new event to read, and it sends them no news by mail | |
 | The desk lists every inquiry but the registrar's own, and won't show the lines for that one | |
 
-The proofs of secrecy take the accounts' names, the time and any new ids to be the same, and no account's id to be "registrars". They say nothing of how long a call takes. All of the proofs are about calls that return, and take the store's word for how its tables work. Nothing about the page is proved.
+The proofs of secrecy take the accounts' names and roles, the time and any new ids to be the same, and no account's id to be "registrars". They say nothing of how long a call takes. All of the proofs are about calls that return, and take the store's word for how its tables work. Nothing about the page is proved.
 
 The tests also run the real server beside a plain model, src/model.tests, on drawn orders of answers, replies, decisions and corrections to the register. src/scripts.tests checks the desk's advice on names that are entered in any mix of Hangul, hanja and Latin letters.
 
 Some things are beyond the app. A registrar can't have an open inquiry, but the app can't know of a second account, or what a former registrar remembers. Registrars write to families in their own words, and a check refuses the name of a person or a branch from a candidate line. Years, hints and odd spellings are left to the registrar's care. So are most names of one syllable, and part of a name, such as 충정공 without its 파. The page is in English only.
 
-With 20,000 people and 3,000 open inquiries, the desk's list took about 1 s and each of the other calls that test/large_register.py times took under 0.2 s.
+With 20,000 people and 3,000 inquiries, open or unproven, the desk's list took under 0.5 s and each of the other calls that test/large_register.py times took under 0.2 s. slow/all_unproven.sh runs that with all 3,000 closed. The lines that each has seen are held in memory, and the server then peaked at about 300 MB.
 
 ## Where things are
-- src/lineage.stet finds the lines, src/differences.stet finds the further name, and src/names.stet compares names. src/comparison.stet puts those together for the desk, and src/index.stet counts lines quickly for its list.
+- src/lineage.stet finds the lines, src/differences.stet finds the further name, and src/names.stet compares names. src/comparison.stet puts those together for the desk, and src/index.stet counts lines and finds new ones quickly for its list.
 - src/state.stet has the saved data and lists its rules, whose tests are in src/rules.stet. src/access.stet says who may read what, and src/secrecy.stet proves that applicants learn nothing more.
 - src/inquiries.stet is what applicants call. Registrars call desk, decisions, register, entries and corrections.
 - site/src/ is the page, and share/ is what both sides use.

@@ -11,8 +11,8 @@ import ./person { GivenName }
 import ./state { State, registrars }
 
 // The two have the same names for accounts, and the same inquiries and events of this user's own.
-// All else may differ: the register, the surnames, the proposals, the registrars' events, and other
-// people's inquiries and events. So may any table that's added later.
+// All else may differ: the register, the surnames, the proposals, the seen lines, the registrars'
+// events, and other people's inquiries and events. So may any table that's added later.
 spec fn look_alike(a: State, b: State, user_id: Text) -> Bool {
   identical(a.names, b.names)
     and every id: Text { agree(a.inquiries.row(id), b.inquiries.row(id), user_id) }
