@@ -13,6 +13,26 @@ pub fn Wanted.words(self) -> Text {
   "{relation(@back)}'s name{if @in_hanja { " in hanja" } else { "" }}"
 }
 
+// A place where a family may have miscounted. A generation that they left out would be this far
+// back once it's put in.
+pub type Doubt = left_out(Back) | one_too_many(Back)
+
+// A blank goes in just before a name, and neither end of the answers is ever moved in or out.
+pub fn Doubt.applies_to<Name>(self, forebears: [Name?]) -> Bool {
+  match self {
+    :left_out(back) =>
+      back >= 2 and forebears.get(back - 1) is some(some(_)) and forebears.size < most_forebears
+    :one_too_many(back) => 2 <= back < forebears.size
+  }
+}
+
+// Every place where these answers may be miscounted.
+pub fn doubts_about<Name>(forebears: [Name?]) -> List<Doubt> {
+  left_out = List.filled_by(most_forebears, i => Doubt.left_out(i + 1))
+  too_many = List.filled_by(most_forebears, i => Doubt.one_too_many(i + 1))
+  (left_out + too_many).filter(doubt => doubt.applies_to(forebears))
+}
+
 pub fn relation(back: Int) -> Text {
   match back {
     1 => "parent"

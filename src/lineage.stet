@@ -25,14 +25,17 @@ pub fn Entry.new(id: Str, take saved: Person) -> Entry {
 
 pub spec fn Entry.has_key(self, key: Text) -> Bool { @spellings.has(key) or @written.latin == key }
 
+// What the register's search and the near lines compare a name's sound with.
+pub fn Entry.sound(self) -> Text { names.sound(@written.latin) }
+
 // One of a name's `names.readings`, and its romanization.
 pub data Reading { key: Text, latin: Text }
 
-fn Reading.fits(self, entry: Entry) -> Bool {
+pub fn Reading.fits(self, entry: Entry) -> Bool {
   entry.spellings.has(@key) or entry.written.is_only(@latin)
 }
 
-fn readings_of(part: Str, surnames: [Text]) -> List<Reading> {
+pub fn readings_of(part: Str, surnames: [Text]) -> List<Reading> {
   claim every entry: Entry {
     (any reading in result { reading.fits(entry) }) == goes_by(entry.person.details, part, surnames)
   }
@@ -149,7 +152,7 @@ proof fn Register.stays_ended(self, id: Text, last: Int, back: Int) {
   if back > last { @stays_ended(id, last, back - 1) }
 }
 
-spec fn goes_by(someone: Details, name: Str, surnames: [Text]) -> Bool {
+pub spec fn goes_by(someone: Details, name: Str, surnames: [Text]) -> Bool {
   opaque
 
   any reading in names.readings(name, surnames) {

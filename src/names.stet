@@ -216,9 +216,17 @@ fn is_latin(text: Str) -> Bool {
   false
 }
 
+pub fn is_all_latin(name_key: Str) -> Bool {
+  for c in name_key.chars {
+    if unicode.script(c) is not (:latin | :common | :inherited) { return false }
+  }
+
+  is_latin(name_key)
+}
+
 // Families abroad spell 영수 as Young-soo or Yŏng-su, and both have the same sound as Yeong-su
-// here. So does 용수, which is another name. So this helps a registrar to search, and never makes a
-// match.
+// here. So does 용수, which is another name. So this helps a registrar to search and to find near
+// lines, and never makes a match.
 pub fn sound(name_key: Str) -> Text {
   var blurred = text_search.fold(in_latin(name_key))
   for (spelling, plain) in alike { blurred = blurred.replace(spelling, plain) }

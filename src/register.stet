@@ -88,7 +88,7 @@ type Likeness = whole_name | part_of_name | same_sound
 fn likeness(entry: Entry, readings: [Text], sounds: [Text]) -> Likeness? {
   if entry.spellings.any(name => readings.has(name)) { return :whole_name }
   if entry.spellings.any(name => readings.any(part => name.contains(part))) { return :part_of_name }
-  if sounds.has(names.sound(entry.written.latin)) { :same_sound } else { none }
+  if sounds.has(entry.sound()) { :same_sound } else { none }
 }
 
 // Where someone stands in the register, as a registrar saw it when they chose to move or remove
