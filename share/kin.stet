@@ -42,6 +42,11 @@ pub fn relation(back: Int) -> Text {
   }
 }
 
+// Points to one of the answers, as in "동수 (the grandparent)".
+pub fn mention(back: Int, answer: Text?) -> Text {
+  "{answer else "the blank"} (the {relation(back)})"
+}
+
 pub fn title(back: Int) -> Text { capitalized(relation(back)) }
 
 // The term that an older relative would use, when a descendant goes to ask them.

@@ -7,6 +7,10 @@ import ./person { Details }
 
 pub data Forebear { id: Text, generation: Int, details: Details }
 
+pub fn Forebear.new(entry: Entry) -> Forebear {
+  Forebear { id: entry.id, generation: entry.person.generation, details: entry.person.details }
+}
+
 // `forebears` begins with the applicant's parent. It's shorter than the others if the line is.
 pub data Line { number: Int, parent_id: Text, branch: Text, forebears: List<Forebear> }
 
@@ -155,12 +159,7 @@ fn shown_line(register: Register, parent_id: Text, number: Int, depth: Int) -> L
   claim result.parent_id == parent_id and shows_line(result, register, depth)
 
   line = register.line(parent_id)
-  forebears = line[..min(depth, line.size)].map(entry => Forebear {
-    id: entry.id,
-    generation: entry.person.generation,
-    details: entry.person.details,
-  })
-
+  forebears = line[..min(depth, line.size)].map(entry => Forebear(entry))
   Line { number, parent_id, branch: lineage.branch_of(line), forebears }
 }
 

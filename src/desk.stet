@@ -11,6 +11,7 @@ import ./history { ShownEvent }
 import ./index { Index }
 import ./inquiry { Answers, Proposal, recite }
 import ./lineage { Clue, Register }
+import ./near_lines { NearPage }
 import ./placement
 import ./rules
 import ./state { State }
@@ -162,6 +163,7 @@ pub data Review {
   stage: Stage,
   standing: Standing,
   comparison: Comparison,
+  near: NearPage?,
   new_lines: List<Int>,
   events: List<ShownEvent>,
 }
@@ -188,6 +190,7 @@ export query review(staff: Staff, db: State, id: Text, page: Int = 1) -> Review 
     stage: case.inquiry.stage,
     standing: standing(db, registrar, index, case),
     comparison: comparison.compare(register, case.inquiry, page),
+    near: near_lines.page_of(register, case.inquiry, page),
     new_lines: new_lines(db, registrar, register, case),
     events: case.events(db).map(((event, is_private)) => history.shown(db, event, is_private)),
   }

@@ -59,7 +59,7 @@ view Outcomes(suggestion: Suggestion) {
   }
 }
 
-// This lists names and not lines, since a line that nearly fits is never suggested.
+// This lists names and not lines. Those that nearly fit are shown apart, in near_cards.stet.
 view NoLine(answers: Forebears, namesakes: [Int]) {
   <h2>"No line in the register fits."</h2>
   <p>

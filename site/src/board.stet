@@ -67,7 +67,7 @@ view Band(back: Int, answers: Forebears, comparison: Comparison) {
   </tr>
 }
 
-view Cell(forebear: Forebear) {
+pub view Cell(forebear: Forebear) {
   live details = forebear.details
 
   <a class="forebear" href="/register/{forebear.id}" title={@details.source}>

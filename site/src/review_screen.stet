@@ -7,6 +7,7 @@ import ./board { Board }
 import ./decision_forms { Decision, DecisionDialog }
 import ./desk_screen { StandingBadge }
 import ./layout { Shell }
+import ./near_cards { NearLines }
 import ./next_step { NextStep }
 import ./parts { Background, History, Remembered }
 
@@ -59,6 +60,9 @@ view Lines(review: Review, on.page: Int, on.decide: Decision) {
 
   if @comparison.line_count == 0 {
     <Remembered forebears={review.answers.forebears}/>
+    if review.near is some(near) {
+      <NearLines review={review} near={near} on.page={on.page(value)}/>
+    }
     return
   }
 

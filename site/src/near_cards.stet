@@ -1,0 +1,109 @@
+// The lines that nearly fit. Each has a card of its own, unlike those that fit, which share a board.
+import extra/data_table/pagination { Pagination }
+import ../../share/kin
+import ../../src/desk { Review }
+import ../../src/inquiry { Forebears }
+import ../../src/near { Explanation }
+import ../../src/near_lines { Mark, NearLine, NearPage, Row }
+import ./board { Cell }
+
+pub view NearLines(review: Review, near: NearPage, on.page: Int) {
+  <section class="near stack">
+    if near.line_count == 0 {
+      <h2>"No line is near."</h2>
+      <p class="muted">
+        "None agrees with two or more of the names, and has just one thing to explain the rest."
+      </p>
+    } else {
+      <h2>"{near.line_count.with_noun("line is", "lines are")} near."</h2>
+      <p class="muted">"A near line doesn't fit the answers, so it can't be proposed."</p>
+      <div class="near-lines">
+        for line in near.lines key line.parent_id { <NearCard review={review} line={line}/> }
+      </div>
+    }
+    if near.page_count > 1 {
+      <Pagination
+        label="Pages of near lines"
+        page={near.page}
+        page_count={near.page_count}
+        on.change={on.page(value)}
+      />
+    }
+  </section>
+}
+
+view NearCard(review: Review, line: NearLine) {
+  live answers = review.answers.forebears
+
+  <article class="near-line stack" aria-label="Near line {line.number}">
+    <div class="row">
+      <h3>"Near line {line.number}: {title(line.why)}"</h3>
+      " "
+      <span class="badge end">"Doesn't fit"</span>
+    </div>
+    <p class="why">{in_words(line.why, @answers)}</p>
+    <p class="muted">
+      "{line.agreeing_names} names agree. "
+      if line.branch.is_empty() { "No branch entered." } else { "Branch: {line.branch}" }
+    </p>
+    <table>
+      <thead>
+        <tr><th scope="col">"The family remembers"</th><th scope="col">"The register has"</th></tr>
+      </thead>
+      <tbody>
+        for i, row in line.rows key i { <NearRow row={row} answers={@answers}/> }
+      </tbody>
+    </table>
+  </article>
+}
+
+view NearRow(row: Row, answers: Forebears) {
+  <tr class.differing={row.mark is :differs | :not_entered | :left_out | :one_too_many}>
+    <th scope="row">
+      if row.back is some(back) {
+        <small>{kin.title(back)}</small>
+        " "
+        if answers.get(back - 1) is some(some(name)) { <b>{name}</b> } else { <i>"Blank"</i> }
+      } else {
+        <i>"Not given"</i>
+      }
+      if label(row.mark) is some(words) {
+        " "
+        <span class="badge {if row.mark is :sounds_alike { "primary" } else { "warning" }}">
+          {words}
+        </span>
+      }
+    </th>
+    <td>if row.forebear is some(forebear) { <Cell forebear={forebear}/> } else { <i>"Nobody"</i> }</td>
+  </tr>
+}
+
+table label(mark: Mark) -> Str? {
+  :sounds_alike                  => "Only sounds alike"
+  :differs                       => "Differs"
+  :not_entered                   => "Not entered"
+  :left_out                      => "Left out"
+  :one_too_many                  => "One too many"
+  :matches or :blank or :older   => none
+}
+
+table title(why: Explanation) -> Str {
+  :spelling                     => "Spelling"
+  :not_entered(_)               => "Not entered"
+  :miscounted(:left_out(_))     => "Left out"
+  :miscounted(:one_too_many(_)) => "One too many"
+  :another_name(_)              => "Another name"
+}
+
+fn in_words(why: Explanation, answers: Forebears) -> Text {
+  match why {
+    :spelling => "Every answer agrees, but the names that are marked only sound alike."
+    :not_entered(1) => "The parent may not have been entered in the register."
+    :not_entered(_) => "The parent and the grandparent may not have been entered in the register."
+    :miscounted(:left_out(back)) =>
+      "The family may have left out a generation just before {kin.mention(back, answers.get(back - 1) else none)}."
+    :miscounted(:one_too_many(back)) =>
+      "The family may have counted one generation too many, at {kin.mention(back, answers.get(back - 1) else none)}."
+    :another_name(back) => "The register has another name for the {kin.relation(back)}."
+  }
+}

@@ -1,0 +1,71 @@
+// The near lines on the page. `near_scene`, in near_lines.tests, says what's in the register.
+import test_tabs { BrowserTab, css }
+import server/scenarios
+import ./entries { add_below }
+import ./main { play }
+import ./near_lines { NearScene, enter, near_scene }
+
+with scenarios, test_tabs
+
+// Gives the family's side of each row of one near line, or the register's.
+fn answers_in(tab: BrowserTab, number: Int) -> List<Text> {
+  tab.texts(css(".near-line:nth-of-type({number}) tbody th"))
+}
+
+fn people_in(tab: BrowserTab, number: Int) -> List<Text> {
+  tab.texts(css(".near-line:nth-of-type({number}) td :is(b, i)"))
+}
+
+test "the near lines are listed in order, each beside the answers and with its explanation" {
+  play(() => {
+    NearScene { rae, yeong_su, id, .. } = near_scene("민호 영수 동수")
+    _ = add_below(rae, yeong_su, "민수")
+    for line in ["갑돌 동수 영식 민호", "규현 동수 태식 영수 민호"] { _ = enter(rae, line) }
+    tab = rae.open_tab("/desk/{id}")
+    expect tab.is_visible("No line in the register fits.") and tab.is_visible("4 lines are near.")
+    expect tab.count(css(".board")) == 0 and not tab.screen().contains("Propose")
+    expect tab.texts(css(".near-line > .row:first-child")) == [
+      "Near line 1: Left out Doesn't fit",
+      "Near line 2: Not entered Doesn't fit",
+      "Near line 3: Another name Doesn't fit",
+      "Near line 4: Another name Doesn't fit",
+    ]
+    expect tab.texts(css(".why")) == [
+      "The family may have left out a generation just before 동수 (the great-grandparent).",
+      "The parent may not have been entered in the register.",
+      "The register has another name for the parent.",
+      "The register has another name for the grandparent.",
+    ]
+    expect tab.texts(css(".why + p"))[..2]
+      == ["3 names agree. No branch entered.", "2 names agree. Branch: 충정공파"]
+    expect answers_in(tab, 1) == [
+      "Parent 민호",
+      "Grandparent 영수",
+      "Not given Left out",
+      "Great-grandparent 동수",
+      "Not given",
+    ]
+    expect people_in(tab, 1) == ["Min-ho", "Yeong-su", "Tae-sik", "Dong-su", "Gyu-hyeon"]
+    expect people_in(tab, 2) == ["Nobody", "Yeong-su", "Dong-su", "Byeong-cheol"]
+    expect tab.texts(css(".differing th")) == [
+      "Not given Left out",
+      "Parent 민호 Not entered",
+      "Parent 민호 Differs",
+      "Grandparent 영수 Differs",
+    ]
+
+    _ = add_below(rae, yeong_su, "민준")
+    tab.reload()
+    tab.click(css("nav button", text: "2"))
+    expect tab.texts(css(".near-line h3")) == ["Near line 5: Another name"]
+      and people_in(tab, 1) == ["Min-ho", "Yeong-sik", "Dong-su", "Gap-dol"]
+  })
+}
+
+test "the desk says so when no line is near" {
+  play(() => {
+    NearScene { rae, id, .. } = near_scene(each("영수 동식", "용수 동수", "Young-soo"))
+    tab = rae.open_tab("/desk/{id}")
+    expect tab.is_visible("No line is near.") and tab.count(css(".near-line")) == 0
+  })
+}
