@@ -166,7 +166,7 @@ fn check_explains(message: Str) {
 }
 
 fn check_names_nobody(message: Str, register: Register, case: Case) {
-  word = slips.first_in(message, register, desk.clues(register, case)) else return
+  word = slips.first_in(message, register, case.inquiry.answers.forebears) else return
   fail calls.invalid(
     "“{word}” names someone or a branch in a line that the family mustn't see. Please leave it out.",
     field: "message",

@@ -2,18 +2,20 @@
 // to the family. Besides giving the line away, that would put the answer in their mouths. It's a
 // net for slips, and can't stop a registrar who means to tell.
 import unicode
-import ./lineage { Clue, Register }
+import ./inquiry { Forebears }
+import ./lineage { Register }
 import ./names
+import ./near
 
 // The keys of the names that the family hasn't given, and their `names.sound`s.
 data Secrets { keys: Set<Text>, sounds: Set<Text> }
 
-// Returns the first word or run of words in `message` that has a name from a line that fits,
-// unless the family gave that name themselves.
-pub fn first_in(message: Str, register: Register, clues: [Clue]) -> Text? {
+// Returns the first word or run of words in `message` that has a name from a line that fits or is
+// near, unless the family gave that name themselves.
+pub fn first_in(message: Str, register: Register, forebears: Forebears) -> Text? {
   words = unicode.words(message).filter(word => not names.key(word).is_empty())
   if words.is_empty() { return none }
-  secrets = unknown_to_family(register, clues)
+  secrets = unknown_to_family(register, forebears)
   distinctive = secrets.keys.keys().filter(key => is_distinctive(key))
   long = distinctive.filter(key => is_long(key))
   for i, word in words {
@@ -56,11 +58,14 @@ fn Secrets.has_whole(self, written: Str) -> Bool {
   })
 }
 
-fn unknown_to_family(register: Register, clues: [Clue]) -> Secrets {
+fn unknown_to_family(register: Register, forebears: Forebears) -> Secrets {
+  clues = register.clues(forebears)
+  lines =
+    register.fitting_lines(clues) + near.lines(register, forebears).map(it => copy it.parent_id)
   parts = clues.flat_map(clue => if clue is :name(readings) { readings } else { [] })
   given = parts.flat_map(readings => readings.map(it => copy it.latin))
   keys =
-    spellings_in_lines(register, clues).keys().filter(key => not given.has(names.in_latin(key)))
+    spellings_in_lines(register, lines).keys().filter(key => not given.has(names.in_latin(key)))
   given_sounds = given.map(key => names.sound(key))
   Secrets {
     keys: Set.of(keys),
@@ -69,9 +74,9 @@ fn unknown_to_family(register: Register, clues: [Clue]) -> Secrets {
 }
 
 // Lines share most of their ancestors, so this follows each only until it joins another.
-fn spellings_in_lines(register: Register, clues: [Clue]) -> Set<Text> {
+fn spellings_in_lines(register: Register, lines: [Text]) -> Set<Text> {
   var visited = Set<Text>(), found = Set<Text>()
-  for youngest in register.fitting_lines(clues) {
+  for youngest in lines {
     var next: Text? = youngest
     while next is some(id) and not visited.has(id) {
       entry = register.entries.get(id) else panic("everyone's parent is in the register")

@@ -6,6 +6,7 @@ import ./entries { line_of }
 import ./inquiries { inquire }
 import ./lineage { begin_branch, forebears_in, register_of }
 import ./main { play }
+import ./near_lines { NearScene, near_scene }
 
 fn slip(message: Str) -> Text? {
   register = register_of([
@@ -14,7 +15,7 @@ fn slip(message: Str) -> Text? {
     ("b", "태식", "top"),
     ("a1", "영수/永洙", "a"),
   ])
-  first_in(message, register, register.clues(forebears_in("Yeong-su")))
+  first_in(message, register, forebears_in("Yeong-su"))
 }
 
 test "a name from a line that fits is caught, in any script" {
@@ -52,12 +53,12 @@ test "the family's own names, other people's and ordinary words pass" {
 test "a name of one syllable is caught only where it's unlikely to be a word" {
   register =
     register_of([("a", "인", ""), ("b", "열", "a"), ("c", "원/源", "b"), ("d", "영수", "c")])
-  clues = register.clues(["영수"])
-  expect first_in(each("Was he Won?", "韓源입니까?"), register, clues) is not none
+  forebears = forebears_in("영수")
+  expect first_in(each("Was he Won?", "韓源입니까?"), register, forebears) is not none
   expect first_in(
     each("In short, no.", "Your aunt won't know.", "원본이 있습니까?"),
     register,
-    clues,
+    forebears,
   ) is none
 }
 
@@ -95,7 +96,7 @@ test "a name of two syllables is caught however far back it is, and however it's
     abroad,
   ] {
     message = "Was it {written}'s line?"
-    expect first_in(message, register, register.clues(["영호"])) is not none
+    expect first_in(message, register, forebears_in("영호")) is not none
   }
 }
 
@@ -127,15 +128,15 @@ test "a branch is caught just if it begins in a line that fits, however it's ent
   var register = register_of(rows)
   begin_branch(edit register, "1", "충정공파")
   founder = if is_in_line { ids[back] } else { "uncle" }
-  clues = register.clues(["영호"])
-  expect first_in("충정공파?", register, clues) is not none
+  forebears = forebears_in("영호")
+  expect first_in("충정공파?", register, forebears) is not none
   for entered in entered_branches {
     begin_branch(edit register, founder, entered)
     for written in written_branches {
-      expect (first_in("Is it {written}?", register, clues) is not none) == is_in_line
+      expect (first_in("Is it {written}?", register, forebears) is not none) == is_in_line
     }
 
-    expect first_in("Which branch (派), or pa? 어느 파인지 아십니까?", register, clues) is none
+    expect first_in("Which branch (派), or pa? 어느 파인지 아십니까?", register, forebears) is none
   }
 }
 
@@ -143,10 +144,10 @@ test "a name of several words is caught, unless the family gave it" {
   var register = register_of([("a", "Mary Ann Lee", ""), ("b", "영수", "a")])
   begin_branch(edit register, "a", "Andong Elder House")
   begin_branch(edit register, "b", each("?", "영수"))
-  clues = register.clues(["영수"])
-  expect first_in("Is it the Andong Elder House line?", register, clues) == "Andong Elder House"
-  expect first_in("Was she Mary Ann Lee?", register, clues) == "Mary Ann Lee?"
-  expect first_in("Was 영수 the elder of the house?", register, clues) is none
+  forebears = forebears_in("영수")
+  expect first_in("Is it the Andong Elder House line?", register, forebears) == "Andong Elder House"
+  expect first_in("Was she Mary Ann Lee?", register, forebears) == "Mary Ann Lee?"
+  expect first_in("Was 영수 the elder of the house?", register, forebears) is none
 }
 
 test "a question, a finding or a reopening that names a candidate isn't sent" with scenarios {
@@ -182,5 +183,35 @@ test "a question, a finding or a reopening that names a candidate's branch isn't
         and e.message.contains("a branch")
       rae.send(Server.decisions.reopen(basis(rae, id), harmless))
     }
+  })
+}
+
+test "a name from any near line is caught, but only while no line fits" {
+  var rows: List<(Str, Str, Str)> = [
+    ("a", "상호", ""), ("b", "동수", "a"), ("c", "영수", "b"), ("uncle", "태식", "a"),
+  ]
+  for son in ["민수", "민준", "민철", "민기", "민우"] { rows.push((son, son, "c")) }
+  forebears = forebears_in("민호 Young-soo 동수")
+
+  // The last of these is on the second page, and the family hasn't given the book's spelling.
+  telling = each("상호?", "Was it Min-soo?", "영수?", "Yeong-su?", "민우?")
+  expect first_in(telling, register_of(rows), forebears) is not none
+  expect first_in("Was Young-soo the son of 동수, or of 태식?", register_of(rows), forebears)
+    is none
+
+  rows.extend([("x", "동수", ""), ("y", "Young-soo", "x"), ("z", "민호", "y")])
+  expect first_in(telling, register_of(rows), forebears) is none
+}
+
+test "a question, a finding or a reopening that gives away a near line isn't sent" with scenarios {
+  play(() => {
+    NearScene { rae, id, .. } = near_scene("영수 동수 상호")
+    telling = each("Was it 병철?", "충정공파이신가요?")
+    expect ask_for(rae, id, 3, message: telling) fails e and e.message.contains("mustn't see")
+    expect rae.send(Server.decisions.close_unproven(basis(rae, id), telling)) fails e
+      and e.message.contains("mustn't see")
+    rae.send(Server.decisions.close_unproven(basis(rae, id), "상호 isn't the father of 동수."))
+    expect rae.send(Server.decisions.reopen(basis(rae, id), telling)) fails e
+      and e.message.contains("mustn't see")
   })
 }
