@@ -7,8 +7,12 @@ import ./names
 data Part { readings: List<Reading>, sounds: List<Text> }
 
 fn Part.new(part: Str, surnames: [Text]) -> Part {
-  latin = names.readings(part, surnames).filter(reading => names.is_all_latin(reading))
-  Part { readings: lineage.readings_of(part, surnames), sounds: latin.map(it => names.sound(it)) }
+  sounds = latin_readings(part, surnames).map(reading => names.sound(reading))
+  Part { readings: lineage.readings_of(part, surnames), sounds }
+}
+
+fn latin_readings(part: Str, surnames: [Text]) -> List<Text> {
+  names.readings(part, surnames).filter(reading => names.is_all_latin(reading))
 }
 
 // An answer, made ready to compare with everyone in the register. A blank has no parts.
@@ -25,4 +29,17 @@ pub fn agreeing(echoes: [Echo], entry: Entry) -> List<Bool> {
   echoes.map(echo => echo.parts.all(part => {
     part.sounds.has(sound) or part.readings.any(reading => reading.fits(entry))
   }))
+}
+
+// If this name only sounds like theirs, gives what would make it match as one of their other names.
+pub fn spelling_for(name: Str, entry: Entry, surnames: [Text]) -> Text? {
+  for part in names.parts(name) {
+    if lineage.readings_of(part, surnames).any(reading => reading.fits(entry)) { continue }
+    alike = try latin_readings(part, surnames).first_where(it => names.sound(it) == entry.sound())
+
+    // A comma would make it two other names.
+    return names.listed(names.as_written(part, alike)).join(" ")
+  }
+
+  none
 }

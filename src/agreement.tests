@@ -1,3 +1,4 @@
+import ./lineage { Clue }
 import ./person { Details, Person }
 
 fn is_agreed(answer: Text?, name: Str, hanja: Str = "", other_names: Str = "") -> Bool {
@@ -28,4 +29,42 @@ test "hanja still have to match" {
 test "as in the search, someone's other names have to match" {
   expect is_agreed("Cheong-gye", "영수", other_names: "청계")
   expect not is_agreed("Chung-kye", "영수", other_names: "청계")
+}
+
+fn entered(name: Str, other_names: Str = "") -> Entry {
+  Entry("id", Person {
+    details: Details { name, hanja: "永洙", other_names, source: "Vol. 1" },
+    generation: 1,
+  })
+}
+
+test "the spelling to add is as the family wrote it, without the surname, hanja or commas" {
+  (name, answer, spelling): (Str, Str, Text?) = each(
+    ("영수", "Kim, Young-soo", "Young-soo"),
+    ("영수", "Young Soo KIM (永洙)", "Young Soo"),
+    ("영수", "永洙 (김Yŏng-su)", "Yŏng-su"),
+    ("영수", "Young, Soo", "Young Soo"),
+    ("한수", "Han Soo", "Han Soo"),  // Here Han is part of the given name.
+    ("영수", "Kim Yeong-su (永洙)", none),
+  )
+  expect spelling_for(answer, entered(name), ["김", "Kim", "Han"]) == spelling
+}
+
+type Filler = Int where 0 <= it < 10
+
+const fillers: [Str] = ["", " ", "-", ", ", "，", "、", "(", ")", "´", "\u{200b}"]
+
+test "a name that agrees matches once its spelling has been added" (
+  gaps: [Filler; 4],
+  is_surname_last: Bool,
+  has_hanja: Bool,
+) {
+  (surnames, [a, b, c, d]) = ([Text("Kim")], gaps.map(it => fillers[it][..])[..]) else never
+  name = "{a}Young{b}ｓｏｏ{c}"
+  answer = (if is_surname_last { "{name} Kim{d}" } else { "{d}Kim {name}" })
+    + if has_hanja { " (永洙)" } else { "" }
+  expect agreeing([Echo(answer, surnames)], entered("영수")) == [true]
+  spelling = spelling_for(answer, entered("영수"), surnames) else never
+  expect names.listed(spelling).map(it => names.key(it)) == ["youngsoo"]
+  expect Clue.of(answer, surnames).fits(entered("영수", other_names: "청계, {spelling}"))
 }

@@ -4,6 +4,7 @@ import server/backend { Staff }
 import ./access { Registrar }
 import ./entries
 import ./names { Written }
+import ./near_lines { SpellingBasis }
 import ./person { Details, Generation, Person, ShortText }
 import ./register { Position }
 import ./state { State }
@@ -23,6 +24,36 @@ export mutation correct(staff: Staff, edit db: State, id: Text, typed: Edit<Deta
 
   db.save_person(id, Person { ..saved, details })
   details
+}
+
+// Gives those in a near line the names that a family knows them by, where those only sound alike.
+export mutation add_spellings(staff: Staff, edit db: State, seen: Seen<SpellingBasis>) {
+  // Like any correction, this leaves no mark on the inquiry or in its history.
+  claim identical(db, State { ..old db, register: db.register })
+
+  registrar = access.registrar(staff)
+  case = registrar.case(db, seen.value.inquiry_id)
+  line = near_lines.find(registrar.register(db), case.inquiry, seen.value.parent_id)
+  spellings = line?.spellings else []
+  seen.check_unchanged(
+    SpellingBasis { ..seen.value, answers: case.inquiry.answers, spellings },
+    message: "These answers or their near line have changed since you saw them. Look again before you add the spellings.",
+  )
+  if spellings.is_empty() { fail calls.invalid("That line has no spellings to add.") }
+
+  for spelling in spellings {
+    saved = registrar.person(db, spelling.entry.id)
+    details = with_other_name(saved.details, spelling.name)
+    db.save_person(spelling.entry.id, Person { ..saved, details })
+  }
+}
+
+fn with_other_name(details: Details, name: Str) -> Details {
+  all_names = if details.other_names.is_blank() { name } else { "{details.other_names}, {name}" }
+  other_names = ShortText.of(Text(all_names)) else fail calls.invalid(
+    "There's no room for “{name}” among the other names of {details.name}. Shorten those first."
+  )
+  Details { ..details, other_names }
 }
 
 // Puts someone under a different parent. Their descendants go with them.

@@ -190,6 +190,16 @@ pub fn readings(remembered: Str, surnames: [Text]) -> List<Text> {
   keys.filter(it => not it.is_empty())
 }
 
+// Gives the stretch of `name` that one of its `readings` came from, such as Young-soo for
+// "Kim, Young-soo". If the surname and the name share a character, as in a ligature, there's only
+// the reading itself.
+pub fn as_written(name: Str, reading: Str) -> Text {
+  cuts = List.filled_by(name.size + 1, at => at).filter(at => name.is_boundary(at))
+  if cuts.last_where(at => key(name[at..]) == reading) is some(start) { return name[start..] }
+  if cuts.first_where(at => key(name[..at]) == reading) is some(end) { return name[..end] }
+  reading
+}
+
 // Gives the places in a name's key where its words end. A hyphen or an apostrophe only divides the
 // syllables of one word, as in Han-su or Han'gil.
 fn word_ends(name: Str) -> List<Int> {

@@ -1,8 +1,9 @@
 // Lays each near line beside the family's answers, for the desk. These have types of their own, so
 // that nothing can take one for a line that fits.
 import ../share/kin { Back }
+import ./agreement
 import ./comparison { Forebear }
-import ./inquiry { Forebears, Inquiry }
+import ./inquiry { Answers, Forebears, Inquiry }
 import ./lineage { Clue, Entry, Register }
 import ./near { Explanation, Near }
 
@@ -19,6 +20,12 @@ pub type Mark =
 // `back` says which of the answers is in this row, if one is.
 pub data Row { back: Back?, forebear: Forebear?, mark: Mark }
 
+// A name that would match, if it were among this person's other names.
+pub data Spelling { name: Text, entry: Forebear, parent_id: Text? }
+
+// What adding a line's spellings rests on. It's refused if any of this has changed.
+pub data SpellingBasis { inquiry_id: Text, answers: Answers, parent_id: Text, spellings: List<Spelling> }
+
 pub data NearLine {
   number: Int,
   parent_id: Text,
@@ -26,16 +33,19 @@ pub data NearLine {
   why: Explanation,
   agreeing_names: Int,
   rows: List<Row>,  // the youngest first
+  spellings: List<Spelling>,
 }
 
 pub data NearPage { line_count: Size, page: Size, page_count: Size, lines: List<NearLine> }
 
 const lines_per_page = 4
 
+fn is_unsettled(inquiry: Inquiry) -> Bool { inquiry.stage is not (:placed(_) | :withdrawn) }
+
 // Gives none if a line fits, or if the inquiry is placed or withdrawn.
 pub fn page_of(register: Register, inquiry: Inquiry, wanted_page: Int) -> NearPage? {
   forebears = inquiry.answers.forebears
-  if inquiry.stage is :placed(_) | :withdrawn or not register.lines_for(forebears).is_empty() {
+  if not is_unsettled(inquiry) or not register.lines_for(forebears).is_empty() {
     return none
   }
 
@@ -50,6 +60,14 @@ pub fn page_of(register: Register, inquiry: Inquiry, wanted_page: Int) -> NearPa
   NearPage { line_count: found.size, page, page_count, lines }
 }
 
+// Gives none unless that line is on one of the pages.
+pub fn find(register: Register, inquiry: Inquiry, parent_id: Str) -> NearLine? {
+  if not is_unsettled(inquiry) { return none }
+  found = near.lines(register, inquiry.answers.forebears)
+  at = try found.find_where(it => it.parent_id == parent_id)
+  shown_line(register, inquiry, found[at], at + 1)
+}
+
 fn shown_line(register: Register, inquiry: Inquiry, found: Near, number: Int) -> NearLine {
   (forebears, line) = (inquiry.answers.forebears, register.line(found.parent_id))
   NearLine {
@@ -59,7 +77,21 @@ fn shown_line(register: Register, inquiry: Inquiry, found: Near, number: Int) ->
     why: found.why,
     agreeing_names: found.why.agreeing_names(forebears),
     rows: rows_of(line, register.clues(forebears), found.why),
+    spellings: spellings_in(line, forebears, found.why, register.surnames),
   }
+}
+
+fn spellings_in(line: [Entry], forebears: Forebears, why: Explanation, surnames: [Text]) -> List<Spelling> {
+  var spellings = List<Spelling>()
+  for at, forebear in forebears {
+    (some(answer), some(steps)) = (forebear, why.place_of(at)) else continue
+    if why == :another_name(at + 1) { continue }
+    entry = line[steps]
+    name = agreement.spelling_for(answer, entry, surnames) else continue
+    spellings.push(Spelling { name, entry: Forebear(entry), parent_id: entry.person.parent_id })
+  }
+
+  spellings
 }
 
 fn rows_of(line: [Entry], clues: [Clue], why: Explanation) -> List<Row> {

@@ -1,7 +1,7 @@
 // The near lines on the page. `near_scene`, in near_lines.tests, says what's in the register.
 import test_tabs { BrowserTab, css }
 import server/scenarios
-import ./entries { add_below }
+import ./entries { add_below, profile_of }
 import ./main { play }
 import ./near_lines { NearScene, enter, near_scene }
 
@@ -67,5 +67,26 @@ test "the desk says so when no line is near" {
     NearScene { rae, id, .. } = near_scene(each("영수 동식", "용수 동수", "Young-soo"))
     tab = rae.open_tab("/desk/{id}")
     expect tab.is_visible("No line is near.") and tab.count(css(".near-line")) == 0
+  })
+}
+
+test "a registrar adds the family's spellings, and then the line fits" {
+  play(() => {
+    NearScene { rae, yeong_su, id, .. } = near_scene("Kim,+Young-soo Dong-soo Byung-chul")
+    tab = rae.open_tab("/desk/{id}")
+    expect tab.is_visible("1 line is near.") and tab.is_visible("Near line 1: Spelling")
+    expect answers_in(tab, 1) == [
+      "Parent Kim, Young-soo Only sounds alike",
+      "Grandparent Dong-soo Only sounds alike",
+      "Great-grandparent Byung-chul Only sounds alike",
+      "Not given",
+    ]
+    expect tab.has_text(
+      css(".step"),
+      "“Young-soo” for 영수, “Dong-soo” for 동수, “Byung-chul” for 병철.",
+    )
+    tab.click("Add the family's spellings")
+    expect tab.is_visible("One line fits.") and tab.count(css(".near")) == 0
+    expect profile_of(rae, yeong_su).details.other_names == "Young-soo"
   })
 }

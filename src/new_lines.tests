@@ -28,7 +28,7 @@ fn leave_closed(registrar: TestClient, id: Str) {
   registrar.send(Server.decisions.leave_closed(basis(registrar, id)))
 }
 
-fn listed(registrar: TestClient) -> List<(Tray, Text)> {
+pub fn listed(registrar: TestClient) -> List<(Tray, Text)> {
   registrar.send(Server.desk.list()).map(it => (it.standing.tray, Text(it.standing.label)))
 }
 

@@ -1,10 +1,12 @@
 // The lines that nearly fit. Each has a card of its own, unlike those that fit, which share a board.
+import calls
 import extra/data_table/pagination { Pagination }
 import ../../share/kin
+import ../../src/corrections
 import ../../src/desk { Review }
 import ../../src/inquiry { Forebears }
 import ../../src/near { Explanation }
-import ../../src/near_lines { Mark, NearLine, NearPage, Row }
+import ../../src/near_lines { Mark, NearLine, NearPage, Row, SpellingBasis }
 import ./board { Cell }
 
 pub view NearLines(review: Review, near: NearPage, on.page: Int) {
@@ -54,7 +56,25 @@ view NearCard(review: Review, line: NearLine) {
         for i, row in line.rows key i { <NearRow row={row} answers={@answers}/> }
       </tbody>
     </table>
+    if not line.spellings.is_empty() { <AddSpellings review={review} line={line}/> }
   </article>
+}
+
+view AddSpellings(review: Review, line: NearLine) {
+  live decision = calls.deciding_on(SpellingBasis {
+    inquiry_id: review.basis.id,
+    answers: review.answers,
+    parent_id: line.parent_id,
+    spellings: line.spellings,
+  })
+  live additions = line.spellings.map(it => "“{it.name}” for {it.entry.details.name}")
+
+  <div class="row step">
+    <button on.click={await Server.corrections.add_spellings(@decision.seen)}>
+      "Add the family's spellings"
+    </button>
+    <small class="muted">"This enters other names in the register: {@additions.join(", ")}."</small>
+  </div>
 }
 
 view NearRow(row: Row, answers: Forebears) {

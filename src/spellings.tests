@@ -1,0 +1,155 @@
+// Adding a family's spellings to a near line. `near_scene` says what's in the register.
+import calls { Edit, Seen }
+import tasks
+import server/scenarios { TestClient, checkpoint, wait }
+import ./account { signed_in }
+import ./corrections { parent_of }
+import ./decisions { ask_for, version }
+import ./desk { reviewed }
+import ./entries { profile_of }
+import ./inquiries { change_names, own }
+import ./main { play }
+import ./near_lines { NearScene, SpellingBasis, enter, explained, near_scene }
+import ./new_lines { close, listed }
+import ./people { invited }
+import ./person { Details }
+import ./roles { give_role }
+
+with scenarios
+
+// This is for the first near line.
+pub fn spellings_seen(registrar: TestClient, id: Str) -> Seen<SpellingBasis> {
+  review = reviewed(registrar, id)
+  line = (review.near else panic("a line fits")).lines[0]
+  Seen.of(SpellingBasis {
+    inquiry_id: id,
+    answers: review.answers,
+    parent_id: line.parent_id,
+    spellings: line.spellings,
+  })
+}
+
+fn add_spellings(registrar: TestClient, id: Str) {
+  registrar.send(Server.corrections.add_spellings(spellings_seen(registrar, id)))
+}
+
+// Lists those of this person and then of each ancestor.
+fn other_names(registrar: TestClient, id: Str) -> List<Text> {
+  profile = profile_of(registrar, id)
+  older = profile.position.parent_id.map(parent => other_names(registrar, parent)) else []
+  [Text(profile.details.other_names)] + older
+}
+
+fn set_other_names(registrar: TestClient, id: Str, names: Str) {
+  was = profile_of(registrar, id).details
+  _ = registrar.send(Server.corrections.correct(id, Edit.of(was, Details {
+    ..was,
+    other_names: names,
+  })))
+}
+
+test "adding the spellings makes the line fit, and the family sees nothing of it" {
+  play(() => {
+    NearScene { rae, ann, yeong_su, id } = near_scene("Kim,+Young-soo Dong-soo Byung-chul")
+    (since, page, events) = (checkpoint(), own(ann, id), ann.send(Server.inquiries.events(id)))
+    add_spellings(rae, id)
+    expect other_names(rae, yeong_su) == ["Young-soo", "Dong-soo", "Byung-chul", ""]
+    expect listed(rae) == [(:to_review, "One line fits")] and reviewed(rae, id).near is none
+    wait(1m)
+    expect own(ann, id) == page and ann.send(Server.inquiries.events(id)) == events
+    expect since.outgoing_calls("MAIL").is_empty()
+  })
+}
+
+test "only the names that sound alike are added, each to the person who stands there" {
+  (remembered, added): (Str, List<Text>) = each(
+    ("Young-soo 동수", ["청계, Young-soo", "", "", ""]),
+    ("Min-hoo 영수 Dong-soo", ["청계", "Dong-soo", "", ""]),
+    ("영수 동수 Sang-hoo", ["청계", "", "", "Sang-hoo"]),
+    ("영수 Choon-sam 동수 Byung-chul", ["청계", "", "Byung-chul", ""]),
+    ("영수 Dong-soo+(東一) Byung-chul", ["청계", "", "Byung-chul", ""]),
+  )
+  play(() => {
+    NearScene { rae, yeong_su, id, .. } = near_scene(remembered)
+    set_other_names(rae, yeong_su, "청계")
+    add_spellings(rae, id)
+    expect other_names(rae, yeong_su) == added
+  })
+}
+
+test "a near line brings no unproven inquiry back, until its spellings make it fit" {
+  play(() => {
+    NearScene { rae, ann, yeong_su, id } = near_scene("Young-soo Dong-soo")
+    close(rae, id)
+    (since, page, events) = (checkpoint(), own(ann, id), ann.send(Server.inquiries.events(id)))
+    expect listed(rae) == [(:closed, "Unproven")] and explained(rae, id) == [(yeong_su, :spelling)]
+    second = enter(rae, "규현 동수 영수")
+    expect explained(rae, id) == [(yeong_su, :spelling), (second, :spelling)]
+    expect listed(rae) == [(:closed, "Unproven")]
+
+    add_spellings(rae, id)
+    expect listed(rae) == [(:to_review, "A new line fits")]
+      and other_names(rae, second) == ["", "", ""]
+    wait(1m)
+    expect own(ann, id) == page and ann.send(Server.inquiries.events(id)) == events
+    expect since.outgoing_calls("MAIL").is_empty()
+  })
+}
+
+test "spellings are refused if the answers or those entries have changed, but not for a question" {
+  play(() => {
+    NearScene { rae, ann, yeong_su, id } = near_scene("Young-soo Dong-soo")
+    adding = Server.corrections.add_spellings(spellings_seen(rae, id))
+    change = each("answers", "entry", "withdrawal", "question")
+    match change {
+      "answers" => change_names(ann, id, "Young-soo Dong-soo 병철")
+      "entry" => set_other_names(rae, parent_of(rae, yeong_su), "청계")
+      "withdrawal" => ann.send(Server.inquiries.withdraw(version(ann, id)))
+      else => ask_for(rae, id, 3)
+    }
+
+    if change == "question" { return rae.send(adding) }
+    expect rae.send(adding) fails e and e.code == "changed_elsewhere"
+    expect other_names(rae, yeong_su)[0] == ""
+  })
+}
+
+test "if one entry has no room for its spelling, none is saved" {
+  play(() => {
+    NearScene { rae, yeong_su, id, .. } = near_scene("Young-soo Dong-soo")
+    set_other_names(rae, parent_of(rae, yeong_su), "계".repeat(191))
+    expect add_spellings(rae, id) fails e and e.message.contains("no room for “Dong-soo”")
+    expect other_names(rae, yeong_su)[0] == ""
+    set_other_names(rae, parent_of(rae, yeong_su), "계".repeat(190))
+    add_spellings(rae, id)
+  })
+}
+
+test "nobody adds the spellings for their own inquiry, or any that the family didn't give" {
+  play(() => {
+    NearScene { rae, ann, id, .. } = near_scene("Young-soo Dong-soo")
+    seen = spellings_seen(rae, id)
+    expect ann.send(Server.corrections.add_spellings(seen)) fails e and e.kind is :forbidden
+    var forged = copy seen.value
+    forged.spellings[0].name = "Chul-soo"
+    expect rae.send(Server.corrections.add_spellings(Seen.of(forged))) fails e
+      and e.code == "changed_elsewhere"
+
+    close(rae, id)
+    give_role(rae, "ann", :registrar)
+    expect ann.send(Server.corrections.add_spellings(seen)) fails e
+      and e.message.contains("your own")
+  })
+}
+
+test "two registrars who add the same spellings at once add them once" {
+  play(() => {
+    NearScene { rae, yeong_su, id, .. } = near_scene("민호 Young-soo Dong-soo")
+    adding = Server.corrections.add_spellings(spellings_seen(rae, id))
+    racing = [rae.new_call(adding), invited("sun", :registrar).0.new_call(adding)]
+    replies = simulate(only: [], () => tasks.map_index(2, i => racing[i].send()))
+    expect replies.count(it => it.status() == 200) == 1
+    expect replies.count(it => it.contains("changed_elsewhere")) == 1
+    expect other_names(rae, yeong_su) == ["Young-soo", "Dong-soo", "", ""]
+  })
+}
