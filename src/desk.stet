@@ -11,6 +11,7 @@ import ./history { ShownEvent }
 import ./index { Index }
 import ./inquiry { Answers, Proposal, recite }
 import ./lineage { Clue, Register }
+import ./names { Scripts }
 import ./near_lines { NearPage }
 import ./placement
 import ./rules
@@ -194,4 +195,10 @@ export query review(staff: Staff, db: State, id: Text, page: Int = 1) -> Review 
     new_lines: new_lines(db, registrar, register, case),
     events: case.events(db).map(((event, is_private)) => history.shown(db, event, is_private)),
   }
+}
+
+// Gives the names that the form for a near line's missing generations starts with.
+export query not_entered(staff: Staff, db: State, id: Text, parent_id: Text) -> List<Scripts> {
+  registrar = access.registrar(staff)
+  near_lines.not_entered(registrar.register(db), registrar.case(db, id).inquiry, parent_id)
 }

@@ -200,6 +200,10 @@ pub fn as_written(name: Str, reading: Str) -> Text {
   reading
 }
 
+pub fn without_surname(name: Str, surnames: [Text]) -> Text {
+  as_written(name, readings(name, surnames).min_by(it => it.size) else return name)
+}
+
 // Gives the places in a name's key where its words end. A hyphen or an apostrophe only divides the
 // syllables of one word, as in Han-su or Han'gil.
 fn word_ends(name: Str) -> List<Int> {

@@ -5,6 +5,7 @@ import ./agreement
 import ./comparison { Forebear }
 import ./inquiry { Answers, Forebears, Inquiry }
 import ./lineage { Clue, Entry, Register }
+import ./names { Scripts }
 import ./near { Explanation, Near }
 
 pub type Mark =
@@ -66,6 +67,19 @@ pub fn find(register: Register, inquiry: Inquiry, parent_id: Str) -> NearLine? {
   found = near.lines(register, inquiry.answers.forebears)
   at = try found.find_where(it => it.parent_id == parent_id)
   shown_line(register, inquiry, found[at], at + 1)
+}
+
+// Gives the family's names for those whom the register lacks below this person, oldest first. A
+// blank's is empty.
+pub fn not_entered(register: Register, inquiry: Inquiry, parent_id: Str) -> List<Scripts> {
+  some(:not_entered(missing)) = find(register, inquiry, parent_id)?.why else return []
+  inquiry.answers.forebears[..missing].reversed().map(forebear => {
+    name = Scripts.of(forebear else "")
+    Scripts {
+      spoken: names.without_surname(name.spoken, register.surnames),
+      hanja: names.without_surname(name.hanja, register.surnames),
+    }
+  })
 }
 
 fn shown_line(register: Register, inquiry: Inquiry, found: Near, number: Int) -> NearLine {

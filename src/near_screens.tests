@@ -1,9 +1,11 @@
 // The near lines on the page. `near_scene`, in near_lines.tests, says what's in the register.
+import calls { Edit }
 import test_tabs { BrowserTab, css }
 import server/scenarios
 import ./entries { add_below, profile_of }
 import ./main { play }
 import ./near_lines { NearScene, enter, near_scene }
+import ./corrections
 
 with scenarios, test_tabs
 
@@ -88,5 +90,55 @@ test "a registrar adds the family's spellings, and then the line fits" {
     tab.click("Add the family's spellings")
     expect tab.is_visible("One line fits.") and tab.count(css(".near")) == 0
     expect profile_of(rae, yeong_su).details.other_names == "Young-soo"
+  })
+}
+
+test "a father who is too young for the book is entered from the family's answers" {
+  play(() => {
+    NearScene { rae, yeong_su, id, .. } = near_scene("김민호 Young-soo 동수")
+    tab = rae.open_tab("/desk/{id}")
+    expect tab.texts(css(".near-line h3")) == ["Near line 1: Not entered"]
+    expect answers_in(tab, 1)[..2]
+      == ["Parent 김민호 Not entered", "Grandparent Young-soo Only sounds alike"]
+    tab.click("Enter their descendants")
+    expect tab.is_visible("Enter a line below Yeong-su") and tab.count(css(".chain > li")) == 1
+    expect tab.value("Name 1") == "민호" and tab.value("Book and page") == ""
+    tab.click("Save the line")
+    expect profile_of(rae, yeong_su).children.is_empty()
+
+    tab.type("Book and page", "A family relations certificate")
+    tab.click("Save the line")
+    expect tab.texts(css(".near-line h3")) == ["Near line 1: Spelling"]
+    expect people_in(tab, 1)[0] == "Min-ho"
+    tab.click("Add the family's spellings")
+    expect tab.is_visible("One line fits.")
+  })
+}
+
+test "the form has the older generation first, and a blank has to be filled in" {
+  play(() => {
+    NearScene { rae, yeong_su, id, .. } = near_scene("지훈 _ 영수 동수")
+    tab = rae.open_tab("/desk/{id}")
+    tab.click("Enter their descendants")
+    expect tab.value("Name 1") == "" and tab.value("Name 2") == "지훈"
+    tab.type("Book and page", "A gravestone")
+    tab.click("Save the line")
+    expect profile_of(rae, yeong_su).children.is_empty()
+    tab.type("Name 1", "민호")
+    tab.click("Save the line")
+    expect tab.is_visible("One line fits.")
+  })
+}
+
+test "the form has the family's hanja too, without the surname" {
+  play(() => {
+    NearScene { rae, id, .. } = near_scene("金智勳 Kim,+Min-ho+(金敏浩) 영수 동수")
+    _ = rae.send(Server.corrections.set_surnames(Edit.of("김, Kim", "김, Kim, 金")))
+    tab = rae.open_tab("/desk/{id}")
+    tab.click("Enter their descendants")
+    expect ["Name 1", "Hanja 1", "Name 2", "Hanja 2"].map(it => tab.value(it))
+      == ["Min-ho", "敏浩", "智勳", ""]
+    tab.click("Cancel")
+    expect tab.is_visible("1 line is near.")
   })
 }

@@ -4,8 +4,10 @@ import editing { Draft }
 import icons { Icon }
 import router
 import ../../share/hangul
+import ../../src/desk
 import ../../src/entries { NewLine }
-import ../../src/person { Generation, Source }
+import ../../src/names { Scripts }
+import ../../src/person { Generation, GivenName, ShortText, Source }
 import ../../src/register
 import ./layout { Field }
 import ./register_screen { RegisterLayout }
@@ -40,6 +42,25 @@ view AddDescendants(id: Text) at "/register/{id}/descendants" in RegisterLayout 
   />
 }
 
+// The names come from a family, and not from the parent's page of the book, so no source is filled in.
+view AddNotEntered(id: Text, inquiry_id: Text) at "/register/{id}/descendants/{inquiry_id}" in RegisterLayout {
+  live parent = await Server.register.profile(id)
+  live remembered = await Server.desk.not_entered(inquiry_id, id)
+
+  <LineForm
+    title="Enter a line below {hangul.romanize(@parent.details.name)}"
+    start={:first(@parent.position.generation + 1)}
+    remembered={@remembered}
+    back="/desk/{inquiry_id}"
+    on.save={
+      _ = await Server.entries.add_descendants(id, value)
+      router.push("/desk/{inquiry_id}")
+    }
+  >
+    <p>"These are the names that the family gave. Fill in any blank, and say where they're recorded."</p>
+  </LineForm>
+}
+
 view AddAncestors(id: Text) at "/register/{id}/ancestors" in RegisterLayout {
   live child = await Server.register.profile(id)
 
@@ -64,9 +85,18 @@ fn generation_at(start: Start, position: Int, size: Int) -> Int? {
   }
 }
 
-view LineForm(title: Str, start: Start, source: Str = "", children: view(), on.save: NewLine) {
+view LineForm(title: Str, start: Start, source: Str = "", remembered: [Scripts] = [], back: Href = "/register", children: view(), on.save: NewLine) {
   var draft = Draft<NewLine>.blank().preset((edit new) => {
-    _ = new.people.add()
+    if remembered.is_empty() { _ = new.people.add() }
+    for given in remembered {
+      edit added = new.people.add()
+
+      // As in the older books, a name that's only known in hanja is the name itself.
+      (name, hanja) = if given.spoken.is_empty() { (given.hanja, "") } else { (given.spoken, given.hanja) }
+      if GivenName.of(name) is some(text) { added.name.set(text) }
+      if ShortText.of(hanja) is some(text) { added.hanja.set(text) }
+    }
+
     if Source.of(source) is some(book) { new.source.set(book) }
   })
 
@@ -132,7 +162,7 @@ view LineForm(title: Str, start: Start, source: Str = "", children: view(), on.s
     <Field label="Branch that begins with the first person, if any" value={edit @draft.branch}/>
     <footer>
       <button class="primary">"Save the line"</button>
-      <button type="button" on.click={router.return_to("/register")}>"Cancel"</button>
+      <button type="button" on.click={router.return_to(back)}>"Cancel"</button>
     </footer>
   </form>
 }

@@ -56,6 +56,13 @@ view NearCard(review: Review, line: NearLine) {
         for i, row in line.rows key i { <NearRow row={row} answers={@answers}/> }
       </tbody>
     </table>
+    if line.why is :not_entered(_) {
+      <div class="row step">
+        <a class="button" href="/register/{line.parent_id}/descendants/{review.basis.id}">
+          "Enter their descendants"
+        </a>
+      </div>
+    }
     if not line.spellings.is_empty() { <AddSpellings review={review} line={line}/> }
   </article>
 }
