@@ -33,6 +33,23 @@ pub fn doubts_about<Name>(forebears: [Name?]) -> List<Doubt> {
   (left_out + too_many).filter(doubt => doubt.applies_to(forebears))
 }
 
+// This is put to the family, so it has nothing but their own answers in it.
+pub fn Doubt.question<Name: Shown>(self, forebears: [Name?]) -> Text {
+  match self {
+    :left_out(back) => "Was there another generation between {mention(forebears, back - 1)} and {mention(forebears, back)}?"
+    :one_too_many(back) => "Is {mention(forebears, back)} one generation too many?"
+  }
+}
+
+// What a registrar can ask a family.
+pub type Topic = name(Wanted) | doubt(Doubt)
+
+// A reply to a doubt that leaves the answers as they are.
+pub table Denial | words: Str {
+  no             | "No"
+  unknown        | "We don't know"
+}
+
 pub fn relation(back: Int) -> Text {
   match back {
     1 => "parent"
@@ -43,8 +60,9 @@ pub fn relation(back: Int) -> Text {
 }
 
 // Points to one of the answers, as in "동수 (the grandparent)".
-pub fn mention(back: Int, answer: Text?) -> Text {
-  "{answer else "the blank"} (the {relation(back)})"
+pub fn mention<Name: Shown>(forebears: [Name?], back: Int) -> Text {
+  answer = if forebears.get(back - 1) is some(some(name)) { "{name}" } else { "the blank" }
+  "{answer} (the {relation(back)})"
 }
 
 pub fn title(back: Int) -> Text { capitalized(relation(back)) }

@@ -1,7 +1,21 @@
 // How far an inquiry has got. Its applicant is shown all of this.
-import ./kin { Wanted }
+import bytes { Bytes, InStore }
+import ./kin { Topic, Wanted }
 
-pub data Question { wanted: Wanted, message: Text = "" }
+pub data Question { topic: Topic, message: Text = "" }
+
+pub Question is Bytes<InStore> {
+  version = 2
+
+  fn upgrade(take old: QuestionV1) -> Question {
+    Question { topic: :name(old.wanted), message: old.message }
+  }
+}
+
+// Earlier releases could only ask for a name.
+data QuestionV1 { wanted: Wanted, message: Text = "" }
+
+pub QuestionV1 is Bytes<InStore>
 
 pub data Ancestor { name: Text, hanja: Text, born: Int?, generation: Int }
 

@@ -2,9 +2,11 @@ import calls { Seen }
 import server/access_test { Customer }
 import server/scenarios { TestClient, anonymous, checkpoint }
 import server/two_worlds
+import ../share/kin { Doubt }
 import ./account { joined, mailed_code, signed_in }
 import ./decisions { Scene, ask_for, basis, scene, version }
 import ./desk { Basis }
+import ./doubts { ask_about_doubt }
 import ./entries { line_of, profile_of }
 import ./inquiries { change_names, inquire }
 import ./main { play }
@@ -12,8 +14,11 @@ import ./new_lines { close }
 import ./people { invited }
 import ./placement { confirm_line }
 import ./proposals { propose_line }
+import ./register { Position }
 import ./reset
 import ./roles { Role }
+import ./spellings { spellings_seen }
+import ./corrections
 
 // For a test that makes its own State.
 pub fn fake_registrar(id: Str) -> Registrar {
@@ -101,16 +106,43 @@ test "a family can't tell that a line has come to fit, or that their inquiry was
   })
 }
 
+test "a family can't tell that a line is near, or that their spellings were added" with scenarios {
+  set_time_limit(5m)
+  two_worlds.run(play, worlds => {
+    Scene { rae, ann, family, id } = scene("민호 Jae-woo Tae-shik")
+    _ = worlds.secretly(owner: rae, outsiders: [ann, anonymous()], () => {
+      _ = rae.send(Server.entries.add_descendants(family.sang_ho, line_of("태식 재우")))
+      rae.post_call(Server.corrections.add_spellings(spellings_seen(rae, id)))
+    })
+
+    _ = ann.send(Server.inquiries.events(id))
+    try_other_routes([ann, anonymous()], id, family.sang_ho)
+    answer_questions(rae, ann, id)
+  })
+}
+
 // two_worlds can't make up arguments for these.
 fn try_other_routes(outsiders: [TestClient], id: Str, person_id: Str) {
   seen = Seen.of(Basis { id, revision: 1, line_count: 1, lines_hash: "", pending: none })
+  position = Position {
+    id: person_id,
+    name: "상호",
+    generation: 27,
+    parent_id: none,
+    child_ids: [],
+  }
+
   for outsider in outsiders {
     _ = outsider.post_call(Server.decisions.propose(seen, person_id, "The years agree."))
+    _ = outsider.post_call(Server.decisions.ask_about(seen, :left_out(2), ""))
+    _ = outsider.post_call(Server.desk.not_entered(id, person_id))
     _ = outsider.post_call(Server.decisions.confirm(seen))
     _ = outsider.post_call(Server.decisions.update_placement(seen))
     _ = outsider.post_call(Server.decisions.leave_closed(seen))
     _ = outsider.post_call(Server.decisions.reopen(seen, "Look again."))
     _ = outsider.post_call(Server.entries.add_ancestors(person_id, line_of("재원")))
+    _ = outsider.post_call(Server.corrections.attach(Seen.of(position), person_id))
+    _ = outsider.post_call(Server.corrections.remove(Seen.of(position)))
   }
 
   (_, since) = (joined("cy"), checkpoint())
@@ -123,6 +155,12 @@ fn answer_questions(registrar: TestClient, applicant: TestClient, id: Str) {
   applicant.send(Server.inquiries.cannot_say(version(applicant, id)))
   ask_for(registrar, id, 2)
   applicant.send(Server.inquiries.reply(version(applicant, id), "상호"))
+  ask_about_doubt(registrar, id, :left_out(2))
+  applicant.send(Server.inquiries.say_no(version(applicant, id)))
+  for doubt in [Doubt.left_out(2), Doubt.one_too_many(2)] {
+    ask_about_doubt(registrar, id, doubt)
+    applicant.send(Server.inquiries.say_yes(version(applicant, id), none))
+  }
 }
 
 // List what a lower role may use after `except`, so that a route that's added later is refused too.
@@ -135,8 +173,8 @@ const only_for_admins = """
 const not_for_applicants = """
   /_calls/* except /_calls/inquiries/mine /_calls/inquiries/one /_calls/inquiries/events
   /_calls/inquiries/send /_calls/inquiries/change /_calls/inquiries/reply
-  /_calls/inquiries/cannot_say /_calls/inquiries/withdraw /_calls/account/* /_calls/reset/*
-  /_calls/session /_calls/sign_out /_calls/live
+  /_calls/inquiries/cannot_say /_calls/inquiries/say_yes /_calls/inquiries/say_no
+  /_calls/inquiries/withdraw /_calls/account/* /_calls/reset/* /_calls/session /_calls/sign_out /_calls/live
   """
 
 // This is called for each of two users, on one server. If the test can't make an export work, it

@@ -117,7 +117,7 @@ fn check_family(setting: Scene, ids: [Text], model: Model) {
   expect setting.ann.send(Server.inquiries.events(setting.id)).size == model.event_count
   match model.status {
     :open => expect shown.stage is :open
-    :asked(wanted) => expect shown.stage is :asked(question) and question.wanted == wanted
+    :asked(wanted) => expect shown.stage is :asked(question) and question.topic == :name(wanted)
     :placed(copied) => {
       :placed(given) = shown.stage else never
       check_placement(ids, given, copied)

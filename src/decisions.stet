@@ -2,7 +2,7 @@
 import calls { Seen }
 import server/backend { Staff, Tx }
 import server/private_rows { Private }
-import ../share/kin { Back, Wanted }
+import ../share/kin { Back, Doubt, Wanted }
 import ../share/stage { Question, Stage }
 import ./access { Case }
 import ./desk { Basis }
@@ -29,9 +29,33 @@ export mutation ask(
 ) {
   (case, register) = open_case(db, staff, tx, seen)
   check_names_nobody(message, register, case)
-  question = Question { wanted: Wanted { back, in_hanja }, message }
-  summary = "Asked for the {question.wanted.words()}"
-  move_on(edit db, edit tx, case, :asked(question), summary, message)
+  wanted = Wanted { back, in_hanja }
+  question = Question { topic: :name(wanted), message }
+  move_on(edit db, edit tx, case, :asked(question), "Asked for the {wanted.words()}", message)
+}
+
+// Asks whether the family has miscounted. That needs no near line, or being asked would tell them
+// that there is one.
+export mutation ask_about(
+  staff: Staff,
+  edit db: State,
+  edit tx: Tx,
+  seen: Seen<Basis>,
+  doubt: Doubt,
+  message: LongText,
+) {
+  (case, register) = open_case(db, staff, tx, seen)
+  forebears = case.inquiry.answers.forebears
+  if not doubt.applies_to(forebears) {
+    fail calls.invalid(match doubt {
+      :left_out(_) => "A generation can only be put in just before a name, other than the parent's, and within 12 generations."
+      :one_too_many(_) => "Only an answer between the first and the last can be one too many."
+    })
+  }
+
+  check_names_nobody(message, register, case)
+  question = Question { topic: :doubt(doubt), message }
+  move_on(edit db, edit tx, case, :asked(question), "Asked “{doubt.question(forebears)}”", message)
 }
 
 // Chooses a line, in place of any that was proposed before. The applicant isn't told.

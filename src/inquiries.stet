@@ -4,11 +4,11 @@ import calls { Edit, Seen }
 import unicode
 import server/backend { Tx, User }
 import server/private_rows { Private }
-import ../share/kin { Back, Wanted, most_forebears }
+import ../share/kin { Back, Denial, Doubt, Topic, Wanted, most_forebears }
 import ../share/stage { Stage, registrars_cant_inquire }
 import ./access
 import ./history { ShownEvent }
-import ./inquiry { Answers, Inquiry, most_revisions, name_at, recite }
+import ./inquiry { Answers, Denied, Inquiry, most_revisions, name_at, recite }
 import ./names
 import ./person { GivenName }
 import ./proposals
@@ -95,7 +95,7 @@ export mutation reply(
   name: GivenName,
 ) {
   (id, saved) = (seen.value.id, inquiry_as_seen(db, user, seen))
-  wanted = wanted_in(saved)
+  :name(wanted) = topic_of(saved) else fail calls.invalid("This question takes a yes or a no.")
   if as_name(name) is none {
     fail calls.invalid("Enter the name, or say that you don't know it.", field: "name")
   }
@@ -114,10 +114,42 @@ export mutation reply(
 
 export mutation cannot_say(user: User, edit db: State, edit tx: Tx, seen: Seen<Version>) {
   (id, saved) = (seen.value.id, inquiry_as_seen(db, user, seen))
-  wanted = wanted_in(saved)
+  :name(wanted) = topic_of(saved) else return deny(edit db, edit tx, user, id, saved, :unknown)
   forgotten = saved.forgotten.filter(it => it != wanted) + [wanted]
   db.save_inquiry(id, user.id, Inquiry { ..saved.revised(tx.now), stage: :open, forgotten })
   history.record(edit db, edit tx, id, user.id, "Didn't know the {wanted.words()}")
+}
+
+// Agrees that they miscounted. `name` is for a generation that was left out, and none is a blank.
+export mutation say_yes(
+  user: User,
+  edit db: State,
+  edit tx: Tx,
+  seen: Seen<Version>,
+  name: GivenName? = none,
+) {
+  (id, saved) = (seen.value.id, inquiry_as_seen(db, user, seen))
+  doubt = doubt_in(saved)
+  recounted = saved.recounted(doubt, as_name(name else ""), tx.now)
+  summary = replied("Yes", doubt, saved)
+  db.save_inquiry(id, user.id, recounted)
+  history.record(edit db, edit tx, id, user.id, summary, recite(recounted.answers.forebears))
+  proposals.cancel(edit db, edit tx, id, new_answers)
+}
+
+export mutation say_no(user: User, edit db: State, edit tx: Tx, seen: Seen<Version>) {
+  deny(edit db, edit tx, user, seen.value.id, inquiry_as_seen(db, user, seen), :no)
+}
+
+fn deny(edit db: State, edit tx: Tx, user: User, id: Str, saved: Inquiry, reply: Denial) {
+  doubt = doubt_in(saved)
+  denied = saved.denied.filter(it => it.doubt != doubt) + [Denied { doubt, reply }]
+  db.save_inquiry(id, user.id, Inquiry { ..saved.revised(tx.now), stage: :open, denied })
+  history.record(edit db, edit tx, id, user.id, replied(reply.words, doubt, saved))
+}
+
+fn replied(words: Str, doubt: Doubt, saved: Inquiry) -> Text {
+  "Replied “{words}” to “{doubt.question(saved.answers.forebears)}”"
 }
 
 export mutation withdraw(user: User, edit db: State, edit tx: Tx, seen: Seen<Version>) {
@@ -139,9 +171,14 @@ fn inquiry_as_seen(db: State, user: User, seen: Seen<Version>) -> Inquiry {
   saved
 }
 
-fn wanted_in(saved: Inquiry) -> Wanted {
+fn topic_of(saved: Inquiry) -> Topic {
   :asked(question) = saved.stage else fail calls.invalid("There's no question waiting for you.")
-  question.wanted
+  question.topic
+}
+
+fn doubt_in(saved: Inquiry) -> Doubt {
+  :doubt(doubt) = topic_of(saved) else fail calls.invalid("This question asks for a name.")
+  doubt
 }
 
 // Fills any gap before that generation with blanks.

@@ -1,6 +1,6 @@
 // An inquiry as it's saved. Its applicant may read all of this, so whatever is only for registrars
 // goes in another table.
-import ../share/kin { Wanted, most_forebears }
+import ../share/kin { Back, Denial, Doubt, Wanted, most_forebears }
 import ../share/stage { Stage }
 import ./person { GivenName, LongText, ShortText }
 import ./state { UserName }
@@ -16,11 +16,14 @@ pub data Answers {
   story: LongText = "",
 }
 
+pub data Denied { doubt: Doubt, reply: Denial }
+
 // `revision` goes up with each change, so that nobody acts on an inquiry that they haven't seen.
 pub data Inquiry {
   answers: Answers,
   stage: Stage = :open,
   forgotten: List<Wanted> = [],  // what the family was asked for, and didn't know
+  denied: List<Denied> = [],     // the doubts about these names that they've replied to
   sent_at: Moment,
   changed_at: Moment,
   revision: Int = 1,
@@ -41,7 +44,42 @@ pub fn Inquiry.with_answers(self, answers: Answers, now: Moment) -> Inquiry {
   (was, names) = (@answers.forebears, answers.forebears)
   stage = if @stage is :asked(_) and names == was { @stage } else { :open }
   forgotten = @forgotten.filter(it => name_at(names, it.back) == name_at(was, it.back))
-  Inquiry { ..@revised(now), answers, stage, forgotten }
+  Inquiry {
+    ..@revised(now),
+    answers,
+    stage,
+    forgotten,
+    denied: if names == was { @denied } else { [] },
+  }
+}
+
+// The family says that they did miscount. `name` is for a generation that they left out.
+pub fn Inquiry.recounted(self, doubt: Doubt, name: GivenName?, now: Moment) -> Inquiry {
+  require doubt.applies_to(@answers.forebears)
+
+  was = @answers.forebears
+  forebears = match doubt {
+    :left_out(back) => was[..back - 1] + [name] + was[back - 1..]
+    :one_too_many(back) => was[..back - 1] + was[back..]
+  }
+
+  var forgotten = @forgotten.filter_map(it => Wanted { ..it, back: try moved(it.back, doubt) })
+  if doubt is :left_out(back) and name is none { forgotten.push(Wanted { back }) }
+  Inquiry { ..@with_answers(Answers { ..@answers, forebears }, now), forgotten }
+}
+
+// Where a generation is after a recount. It's none if it's been taken out, or is now too far back.
+fn moved(back: Back, doubt: Doubt) -> Back? {
+  match doubt {
+    :left_out(at) if back >= at => Back.of(back + 1)
+    :one_too_many(at) if back == at => none
+    :one_too_many(at) if back > at => back - 1
+    else => back
+  }
+}
+
+pub fn Inquiry.reply_to(self, doubt: Doubt) -> Denial? {
+  @denied.first_where(it => it.doubt == doubt)?.reply
 }
 
 // A family that doesn't know a name doesn't know its hanja either.

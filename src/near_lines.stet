@@ -25,7 +25,12 @@ pub data Row { back: Back?, forebear: Forebear?, mark: Mark }
 pub data Spelling { name: Text, entry: Forebear, parent_id: Text? }
 
 // What adding a line's spellings rests on. It's refused if any of this has changed.
-pub data SpellingBasis { inquiry_id: Text, answers: Answers, parent_id: Text, spellings: List<Spelling> }
+pub data SpellingBasis {
+  inquiry_id: Text,
+  answers: Answers,
+  parent_id: Text,
+  spellings: List<Spelling>,
+}
 
 pub data NearLine {
   number: Int,
@@ -46,9 +51,7 @@ fn is_unsettled(inquiry: Inquiry) -> Bool { inquiry.stage is not (:placed(_) | :
 // Gives none if a line fits, or if the inquiry is placed or withdrawn.
 pub fn page_of(register: Register, inquiry: Inquiry, wanted_page: Int) -> NearPage? {
   forebears = inquiry.answers.forebears
-  if not is_unsettled(inquiry) or not register.lines_for(forebears).is_empty() {
-    return none
-  }
+  if not is_unsettled(inquiry) or not register.lines_for(forebears).is_empty() { return none }
 
   found = near.lines(register, forebears)
   page_count = max(1, found.size.ceil_div(lines_per_page))
@@ -95,7 +98,12 @@ fn shown_line(register: Register, inquiry: Inquiry, found: Near, number: Int) ->
   }
 }
 
-fn spellings_in(line: [Entry], forebears: Forebears, why: Explanation, surnames: [Text]) -> List<Spelling> {
+fn spellings_in(
+  line: [Entry],
+  forebears: Forebears,
+  why: Explanation,
+  surnames: [Text],
+) -> List<Spelling> {
   var spellings = List<Spelling>()
   for at, forebear in forebears {
     (some(answer), some(steps)) = (forebear, why.place_of(at)) else continue

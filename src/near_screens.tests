@@ -33,7 +33,7 @@ test "the near lines are listed in order, each beside the answers and with its e
       "Near line 4: Another name Doesn't fit",
     ]
     expect tab.texts(css(".why")) == [
-      "The family may have left out a generation just before 동수 (the great-grandparent).",
+      "The family may have left out a generation between 영수 (the grandparent) and 동수 (the great-grandparent).",
       "The parent may not have been entered in the register.",
       "The register has another name for the parent.",
       "The register has another name for the grandparent.",

@@ -138,6 +138,37 @@ pub fn cannot_say_keeps_secrets(
   proof_only(identical(from_a, from_b) and look_alike(a.db, b.db, user.id))
 }
 
+pub fn say_yes_keeps_secrets(
+  edit a: Server,
+  edit b: Server,
+  user: User,
+  seen: Seen<Version>,
+  name: GivenName?,
+) -> ProofOnly<Bool> fails nothing {
+  proved require are_twins(a, b, user)
+
+  claim result
+
+  from_a = outcome(() => inquiries.say_yes(user, edit a.db, edit a.tx, seen, name))
+  from_b = outcome(() => inquiries.say_yes(user, edit b.db, edit b.tx, seen, name))
+  proof_only(identical(from_a, from_b) and look_alike(a.db, b.db, user.id))
+}
+
+pub fn say_no_keeps_secrets(
+  edit a: Server,
+  edit b: Server,
+  user: User,
+  seen: Seen<Version>,
+) -> ProofOnly<Bool> fails nothing {
+  proved require are_twins(a, b, user)
+
+  claim result
+
+  from_a = outcome(() => inquiries.say_no(user, edit a.db, edit a.tx, seen))
+  from_b = outcome(() => inquiries.say_no(user, edit b.db, edit b.tx, seen))
+  proof_only(identical(from_a, from_b) and look_alike(a.db, b.db, user.id))
+}
+
 pub fn withdraw_keeps_secrets(
   edit a: Server,
   edit b: Server,

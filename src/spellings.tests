@@ -2,7 +2,6 @@
 import calls { Edit, Seen }
 import tasks
 import server/scenarios { TestClient, checkpoint, wait }
-import ./account { signed_in }
 import ./corrections { parent_of }
 import ./decisions { ask_for, version }
 import ./desk { reviewed }

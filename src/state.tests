@@ -182,7 +182,7 @@ fn with_placement() -> State {
 }
 
 test "only a registrar who isn't the applicant asks, confirms, closes or takes back a placement" {
-  question = Question { wanted: Wanted { back: 1 } }
+  question = Question { topic: :name(Wanted { back: 1 }) }
   stage = each(Stage.asked(question), Stage.unproven("Sorry."), placed_under("dong-su"))
   var before = with_proposal()
   expect broken_rule(before, "rae", db => decide(edit db, stage)) is none
@@ -331,7 +331,7 @@ test "no inquiry is sent or opened again while its applicant is a registrar" {
 
 test "nobody is made a registrar or an admin while an inquiry of theirs is open" {
   role = each(Role.registrar, Role.admin)
-  stage = each(Stage.open, Stage.asked(Question { wanted: Wanted { back: 1 } }))
+  stage = each(Stage.open, Stage.asked(Question { topic: :name(Wanted { back: 1 }) }))
   expect broken_rule_for(role, stage, stage)
     == "nobody is made a registrar or an admin while an inquiry of theirs is open"
   expect broken_rule_for(:applicant, stage, stage) is none
@@ -342,7 +342,7 @@ test "nobody is made a registrar or an admin while an inquiry of theirs is open"
 test "a registrar's inquiry that was already open goes on until it's closed" {
   var tx = saved_state.fake_tx("", Moment.epoch(), Role.registrar.rank()), before = State {}
   ann = backend.fake_user(add_account(edit tx, :registrar))
-  question = Question { wanted: Wanted { back: 2 } }
+  question = Question { topic: :name(Wanted { back: 2 }) }
   before.save_inquiry("q", ann.id, Inquiry { ..asking("동수"), stage: :asked(question) })
 
   var db = copy before

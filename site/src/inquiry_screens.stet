@@ -3,8 +3,8 @@ import calls
 import icons { Icon }
 import locale
 import widgets/dialog
-import ../../share/kin
-import ../../share/stage { Question, Stage }
+import ../../share/kin { Doubt, Wanted }
+import ../../share/stage { Stage }
 import ../../src/inquiries { OwnInquiry, Version }
 import ./certificate { Certificate }
 import ./layout { Field, Shell }
@@ -80,11 +80,15 @@ view Progress(own: OwnInquiry) {
     :open => <Notice title="The registrars are looking for your line">
       "They compare your names with the family books. If they need one more name, or have an answer, we'll email you."
     </Notice>
-    :asked(question) => <QuestionForm
-      key={question.wanted.back}
-      question={question}
-      version={own.version}
-    />
+    :asked(question) => match question.topic {
+      :name(wanted) => <QuestionForm
+        key={wanted.back}
+        wanted={wanted}
+        message={question.message}
+        version={own.version}
+      />
+      :doubt(doubt) => <DoubtForm key={doubt} doubt={doubt} message={question.message} own={own}/>
+    }
     :placed(placement) => <Certificate applicant={own.answers.applicant} placement={placement}/>
     :unproven(message) => <Notice title="The registrars couldn't prove your line">
       "{message}\n\nIf you learn another name, change your answers, and they'll look again."
@@ -95,24 +99,59 @@ view Progress(own: OwnInquiry) {
   }
 }
 
-view QuestionForm(question: Question, version: Version) {
+view QuestionForm(wanted: Wanted, message: Str, version: Version) {
   live decision = calls.deciding_on(version)
-  live back = question.wanted.back
+  live back = wanted.back
 
   <form
     class="card notice asking wide-form"
     on.submit={await Server.inquiries.reply(@decision.seen, form)}
   >
-    <h2>"Can you find out your {question.wanted.words()}?"</h2>
+    <h2>"Can you find out your {wanted.words()}?"</h2>
     <p class="muted">
       "That's {@back.with_noun("generation", "generations")} above you, or your {kin.korean_term(@back)}. A family relations certificate, a gravestone or an older relative may have it. Please don't guess."
     </p>
-    if not question.message.is_blank() { <blockquote class="prose">{question.message}</blockquote> }
+    if not message.is_blank() { <blockquote class="prose">{message}</blockquote> }
     <div class="short-form">
       <Field label="Their name" name="name" required autocomplete="off"/>
     </div>
     <div class="row">
       <button class="primary">"Send the name"</button>
+      <button type="button" on.click={await Server.inquiries.cannot_say(@decision.seen)}>
+        "We don't know"
+      </button>
+    </div>
+  </form>
+}
+
+view DoubtForm(doubt: Doubt, message: Str, own: OwnInquiry) {
+  live decision = calls.deciding_on(own.version)
+
+  <form
+    class="card notice asking wide-form"
+    on.submit={await Server.inquiries.say_yes(@decision.seen, form)}
+  >
+    <h2>{doubt.question(own.answers.forebears)}</h2>
+    <p class="muted">
+      match doubt {
+        :left_out(
+          _
+        ) => "If you say yes, it's put into your answers, and the older names move back by one generation."
+        :one_too_many(
+          _
+        ) => "If you say yes, it's taken out of your answers, and the older names come one generation nearer."
+      }
+      " Please don't guess."
+    </p>
+    if not message.is_blank() { <blockquote class="prose">{message}</blockquote> }
+    if doubt is :left_out(_) {
+      <div class="short-form">
+        <Field label="Their name, if you know it" name="name" autocomplete="off"/>
+      </div>
+    }
+    <div class="row">
+      <button>"Yes"</button>
+      <button type="button" on.click={await Server.inquiries.say_no(@decision.seen)}>"No"</button>
       <button type="button" on.click={await Server.inquiries.cannot_say(@decision.seen)}>
         "We don't know"
       </button>

@@ -42,8 +42,12 @@ view AddDescendants(id: Text) at "/register/{id}/descendants" in RegisterLayout 
   />
 }
 
-// The names come from a family, and not from the parent's page of the book, so no source is filled in.
-view AddNotEntered(id: Text, inquiry_id: Text) at "/register/{id}/descendants/{inquiry_id}" in RegisterLayout {
+// The names come from a family, and not from the parent's page of the book, so no source is filled
+// in.
+view AddNotEntered(
+  id: Text,
+  inquiry_id: Text,
+) at "/register/{id}/descendants/{inquiry_id}" in RegisterLayout {
   live parent = await Server.register.profile(id)
   live remembered = await Server.desk.not_entered(inquiry_id, id)
 
@@ -57,7 +61,9 @@ view AddNotEntered(id: Text, inquiry_id: Text) at "/register/{id}/descendants/{i
       router.push("/desk/{inquiry_id}")
     }
   >
-    <p>"These are the names that the family gave. Fill in any blank, and say where they're recorded."</p>
+    <p>
+      "These are the names that the family gave. Fill in any blank, and say where they're recorded."
+    </p>
   </LineForm>
 }
 
@@ -85,14 +91,27 @@ fn generation_at(start: Start, position: Int, size: Int) -> Int? {
   }
 }
 
-view LineForm(title: Str, start: Start, source: Str = "", remembered: [Scripts] = [], back: Href = "/register", children: view(), on.save: NewLine) {
+view LineForm(
+  title: Str,
+  start: Start,
+  source: Str = "",
+  remembered: [Scripts] = [],
+  back: Href = "/register",
+  children: view(),
+  on.save: NewLine,
+) {
   var draft = Draft<NewLine>.blank().preset((edit new) => {
     if remembered.is_empty() { _ = new.people.add() }
     for given in remembered {
       edit added = new.people.add()
 
       // As in the older books, a name that's only known in hanja is the name itself.
-      (name, hanja) = if given.spoken.is_empty() { (given.hanja, "") } else { (given.spoken, given.hanja) }
+      (name, hanja) = if given.spoken.is_empty() {
+        (given.hanja, "")
+      } else {
+        (given.spoken, given.hanja)
+      }
+
       if GivenName.of(name) is some(text) { added.name.set(text) }
       if ShortText.of(hanja) is some(text) { added.hanja.set(text) }
     }

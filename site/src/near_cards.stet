@@ -1,4 +1,5 @@
-// The lines that nearly fit. Each has a card of its own, unlike those that fit, which share a board.
+// The lines that nearly fit. Each has a card of its own, unlike those that fit, which share a
+// board.
 import calls
 import extra/data_table/pagination { Pagination }
 import ../../share/kin
@@ -74,6 +75,7 @@ view AddSpellings(review: Review, line: NearLine) {
     parent_id: line.parent_id,
     spellings: line.spellings,
   })
+
   live additions = line.spellings.map(it => "“{it.name}” for {it.entry.details.name}")
 
   <div class="row step">
@@ -101,17 +103,19 @@ view NearRow(row: Row, answers: Forebears) {
         </span>
       }
     </th>
-    <td>if row.forebear is some(forebear) { <Cell forebear={forebear}/> } else { <i>"Nobody"</i> }</td>
+    <td>
+      if row.forebear is some(forebear) { <Cell forebear={forebear}/> } else { <i>"Nobody"</i> }
+    </td>
   </tr>
 }
 
 table label(mark: Mark) -> Str? {
-  :sounds_alike                  => "Only sounds alike"
-  :differs                       => "Differs"
-  :not_entered                   => "Not entered"
-  :left_out                      => "Left out"
-  :one_too_many                  => "One too many"
-  :matches or :blank or :older   => none
+  :sounds_alike                => "Only sounds alike"
+  :differs                     => "Differs"
+  :not_entered                 => "Not entered"
+  :left_out                    => "Left out"
+  :one_too_many                => "One too many"
+  :matches or :blank or :older => none
 }
 
 table title(why: Explanation) -> Str {
@@ -127,10 +131,9 @@ fn in_words(why: Explanation, answers: Forebears) -> Text {
     :spelling => "Every answer agrees, but the names that are marked only sound alike."
     :not_entered(1) => "The parent may not have been entered in the register."
     :not_entered(_) => "The parent and the grandparent may not have been entered in the register."
-    :miscounted(:left_out(back)) =>
-      "The family may have left out a generation just before {kin.mention(back, answers.get(back - 1) else none)}."
+    :miscounted(:left_out(back)) => "The family may have left out a generation between {kin.mention(answers, back - 1)} and {kin.mention(answers, back)}."
     :miscounted(:one_too_many(back)) =>
-      "The family may have counted one generation too many, at {kin.mention(back, answers.get(back - 1) else none)}."
+      "The family may have counted one generation too many, at {kin.mention(answers, back)}."
     :another_name(back) => "The register has another name for the {kin.relation(back)}."
   }
 }

@@ -33,7 +33,14 @@ view StillOpen(review: Review, on.decide: Decision) {
 
   if review.stage is :asked(question) {
     <p class="alert" role="status">
-      "The family has been asked for the {question.wanted.words()}, and hasn't replied yet."
+      match question.topic {
+        :name(
+          wanted
+        ) => "The family has been asked for the {wanted.words()}, and hasn't replied yet."
+        :doubt(
+          doubt
+        ) => "The family has been asked “{doubt.question(review.answers.forebears)}”, and hasn't replied yet."
+      }
     </p>
   }
   if review.basis.pending is some(pending) {
