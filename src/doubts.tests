@@ -3,7 +3,7 @@
 import calls { Edit }
 import tasks
 import test_tabs { css }
-import server/scenarios { TestClient, checkpoint, last_as_reply, wait }
+import server/scenarios { TestClient, becomes_true, checkpoint, last_as_reply, wait }
 import ../share/kin { Doubt, Wanted }
 import ./account { joined }
 import ./decisions { ask_for, basis, version }
@@ -185,5 +185,19 @@ test "a yes that crosses with another question moves the answers only as the fam
     expect own(ann, id).answers.forebears == forebears_in(
       if replies[0].status() == 200 { "영수 동수 _ 상호" } else { "영수 동수 상호" }
     )
+  })
+}
+
+test "a yes is stopped if the question has just changed on the family's screen" {
+  play(() => {
+    NearScene { rae, ann, id, .. } = near_scene("영수 동수 상호")
+    ask_about_doubt(rae, id, :left_out(3))
+    home = ann.open_tab("/inquiries/{id}")
+    ask_about_doubt(rae, id, :one_too_many(2))
+    expect becomes_true(15s, () => home.has_text(css("form h2"), "one generation too many"))
+    home.click("Yes")
+    expect own(ann, id).answers.forebears == forebears_in("영수 동수 상호")
+    home.click("Yes")
+    expect own(ann, id).answers.forebears == forebears_in("영수 상호")
   })
 }

@@ -1,6 +1,6 @@
 // An inquiry as it's saved. Its applicant may read all of this, so whatever is only for registrars
 // goes in another table.
-import ../share/kin { Back, Denial, Doubt, Wanted, most_forebears }
+import ../share/kin { Back, Denial, Doubt, Topic, Wanted, most_forebears }
 import ../share/stage { Stage }
 import ./person { GivenName, LongText, ShortText }
 import ./state { UserName }
@@ -78,8 +78,11 @@ fn moved(back: Back, doubt: Doubt) -> Back? {
   }
 }
 
-pub fn Inquiry.reply_to(self, doubt: Doubt) -> Denial? {
-  @denied.first_where(it => it.doubt == doubt)?.reply
+pub fn Inquiry.reply_to(self, topic: Topic) -> Denial? {
+  match topic {
+    :name(wanted) => if @has_forgotten(wanted) { :unknown } else { none }
+    :doubt(doubt) => @denied.first_where(it => it.doubt == doubt)?.reply
+  }
 }
 
 // A family that doesn't know a name doesn't know its hanja either.

@@ -1,6 +1,6 @@
 // Lays each near line beside the family's answers, for the desk. These have types of their own, so
 // that nothing can take one for a line that fits.
-import ../share/kin { Back }
+import ../share/kin { Back, Denial, Topic, Wanted }
 import ./agreement
 import ./comparison { Forebear }
 import ./inquiry { Answers, Forebears, Inquiry }
@@ -40,6 +40,8 @@ pub data NearLine {
   agreeing_names: Int,
   rows: List<Row>,  // the youngest first
   spellings: List<Spelling>,
+  reply: Denial?,    // what the family has said to the question that this line raises
+  question: Topic?,  // that question, if it's worth asking now
 }
 
 pub data NearPage { line_count: Size, page: Size, page_count: Size, lines: List<NearLine> }
@@ -87,6 +89,9 @@ pub fn not_entered(register: Register, inquiry: Inquiry, parent_id: Str) -> List
 
 fn shown_line(register: Register, inquiry: Inquiry, found: Near, number: Int) -> NearLine {
   (forebears, line) = (inquiry.answers.forebears, register.line(found.parent_id))
+  topic = topic_for(found.why)
+  reply = topic.map(it => inquiry.reply_to(it)) else none
+  is_waiting = inquiry.stage is :asked(question) and question.topic == topic
   NearLine {
     number,
     parent_id: found.parent_id,
@@ -95,7 +100,19 @@ fn shown_line(register: Register, inquiry: Inquiry, found: Near, number: Int) ->
     agreeing_names: found.why.agreeing_names(forebears),
     rows: rows_of(line, register.clues(forebears), found.why),
     spellings: spellings_in(line, forebears, found.why, register.surnames),
+    reply,
+    question: if reply is none and not is_waiting and not inquiry.stage.is_closed() {
+      topic
+    } else {
+      none
+    },
   }
+}
+
+table topic_for(why: Explanation) -> Topic? {
+  :spelling or :not_entered(_) => none
+  :miscounted(doubt)           => :doubt(doubt)
+  :another_name(back)          => :name(Wanted { back })
 }
 
 fn spellings_in(

@@ -1,10 +1,13 @@
 // The near lines on the page. `near_scene`, in near_lines.tests, says what's in the register.
 import calls { Edit }
 import test_tabs { BrowserTab, css }
-import server/scenarios
+import server/scenarios { becomes_true, kill, start }
 import ./entries { add_below, profile_of }
+import ./inquiries { change_names, own }
+import ./lineage { forebears_in }
 import ./main { play }
 import ./near_lines { NearScene, enter, near_scene }
+import ./new_lines { close }
 import ./corrections
 
 with scenarios, test_tabs
@@ -100,7 +103,7 @@ test "a father who is too young for the book is entered from the family's answer
     expect tab.texts(css(".near-line h3")) == ["Near line 1: Not entered"]
     expect answers_in(tab, 1)[..2]
       == ["Parent 김민호 Not entered", "Grandparent Young-soo Only sounds alike"]
-    tab.click("Enter their descendants")
+    tab.click("Enter the missing descendants")
     expect tab.is_visible("Enter a line below Yeong-su") and tab.count(css(".chain > li")) == 1
     expect tab.value("Name 1") == "민호" and tab.value("Book and page") == ""
     tab.click("Save the line")
@@ -119,7 +122,7 @@ test "the form has the older generation first, and a blank has to be filled in" 
   play(() => {
     NearScene { rae, yeong_su, id, .. } = near_scene("지훈 _ 영수 동수")
     tab = rae.open_tab("/desk/{id}")
-    tab.click("Enter their descendants")
+    tab.click("Enter the missing descendants")
     expect tab.value("Name 1") == "" and tab.value("Name 2") == "지훈"
     tab.type("Book and page", "A gravestone")
     tab.click("Save the line")
@@ -135,10 +138,94 @@ test "the form has the family's hanja too, without the surname" {
     NearScene { rae, id, .. } = near_scene("金智勳 Kim,+Min-ho+(金敏浩) 영수 동수")
     _ = rae.send(Server.corrections.set_surnames(Edit.of("김, Kim", "김, Kim, 金")))
     tab = rae.open_tab("/desk/{id}")
-    tab.click("Enter their descendants")
+    tab.click("Enter the missing descendants")
     expect ["Name 1", "Hanja 1", "Name 2", "Hanja 2"].map(it => tab.value(it))
       == ["Min-ho", "敏浩", "智勳", ""]
     tab.click("Cancel")
     expect tab.is_visible("1 line is near.")
+  })
+}
+
+test "a line stays near after the family's no, and the question can then only be asked by hand" {
+  play(() => {
+    NearScene { rae, ann, id, .. } = near_scene("영수 동수 춘삼 병철")
+    (desk, question) =
+      (rae.open_tab("/desk/{id}"), "Is 춘삼 (the great-grandparent) one generation too many?")
+    expect desk.texts(css(".why"))
+      == ["The family may have counted one generation too many, at 춘삼 (the great-grandparent)."]
+    desk.click("Ask if it's one too many")
+    desk.click("Send the question")
+    expect desk.has_text(css(".alert"), question) and desk.count(css(".step")) == 0
+    home = ann.open_tab("/inquiries/{id}")
+    expect home.is_visible(question)
+    reply = each("No", "We don't know")
+    home.click(reply)
+    expect own(ann, id).answers.forebears == forebears_in("영수 동수 춘삼 병철")
+
+    kill()
+    start([])
+    desk.reload()
+    expect desk.texts(css(".near-line h3")) == ["Near line 1: One too many"]
+    expect desk.texts(css(".reply")) == ["The family's reply about this is “{reply}”."]
+    expect desk.count(css(".step")) == 0
+
+    desk.click("Ask about a generation")
+    expect desk.texts(css("dialog fieldset label")) == [
+      "Was there another generation between 영수 (the parent) and 동수 (the grandparent)?",
+      "Was there another generation between 동수 (the grandparent) and 춘삼 (the great-grandparent)?",
+      "Was there another generation between 춘삼 (the great-grandparent) and 병철 (the 2× great-grandparent)?",
+      "Is 동수 (the grandparent) one generation too many?",
+      question,
+    ]
+    desk.click("Send the question")
+    expect desk.has_text(css("dialog"), "Choose one of the questions.")
+    desk.click(question)
+    desk.click("Send the question")
+    home.reload()
+    home.click("Yes")
+    expect own(ann, id).answers.forebears == forebears_in("영수 동수 병철")
+    expect becomes_true(15s, () => desk.is_visible("One line fits."))
+  })
+}
+
+test "a question about a near line is checked for its names, and is offered again for new answers" {
+  play(() => {
+    NearScene { rae, ann, id, .. } = near_scene("영수 동수 상호")
+    desk = rae.open_tab("/desk/{id}")
+    desk.click("Ask if there was another generation")
+    desk.type("A message, if you like", "Was it 병철?")
+    desk.click("Send the question")
+    expect desk.has_text(css("dialog"), "“병철?” names someone")
+    desk.type("A message, if you like", "Was 상호 really the father of 동수?")
+    desk.click("Send the question")
+    expect own(ann, id).stage is :asked(question) and question.topic == :doubt(:left_out(3))
+    ann.open_tab("/inquiries/{id}").click("No")
+
+    change_names(ann, id, "Yeong-su 동수 상호")
+    desk.reload()
+    expect desk.is_visible("Ask if there was another generation") and desk.count(css(".reply")) == 0
+    close(rae, id)
+    desk.reload()
+    expect desk.is_visible("1 line is near.") and desk.count(css(".step")) == 0
+  })
+}
+
+test "a line with another name offers to ask for that name, until the family doesn't know it" {
+  play(() => {
+    NearScene { rae, ann, id, .. } = near_scene("영수 동식 병철")
+    desk = rae.open_tab("/desk/{id}")
+    desk.click("Ask for the grandparent's name")
+    desk.click("Send the question")
+    home = ann.open_tab("/inquiries/{id}")
+    expect home.is_visible("Can you find out your grandparent's name?")
+    if each(true, false) {
+      home.type("Their name", "동수")
+      home.click("Send the name")
+      expect becomes_true(15s, () => desk.is_visible("One line fits."))
+    } else {
+      home.click("We don't know")
+      desk.reload()
+      expect desk.has_text(css(".reply"), "We don't know") and desk.count(css(".step")) == 0
+    }
   })
 }

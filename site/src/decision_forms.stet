@@ -4,27 +4,39 @@
 import calls
 import widgets/dialog
 import ../../share/hangul
-import ../../share/kin { most_forebears }
+import ../../share/kin { Doubt, Wanted, most_forebears }
 import ../../src/comparison { Line }
 import ../../src/decisions
 import ../../src/desk { Review }
+import ../../src/inquiry { Forebears }
+import ../../src/person { LongText }
 
-pub type Decision = ask | propose(Line) | close | reopen
+// A question begins with the place that a near line points to, if it came from one.
+pub type Decision = ask(Wanted?) | ask_about(Doubt?) | propose(Line) | close | reopen
 
 pub view DecisionDialog(decision: Decision, review: Review, on.close) {
   live basis = calls.deciding_on(review.basis)
 
   <dialog.Dialog aria-label="Decide on this inquiry" on.close={on.close()}>
     match decision {
-      :ask => <form
+      :ask(wanted) => <form
         on.submit={
           await Server.decisions.ask(@basis.seen, form)
           await on.close()
         }
       >
-        <QuestionFields review={review}/>
+        <QuestionFields review={review} wanted={wanted}/>
         <Buttons on.cancel={on.close()}>"Send the question"</Buttons>
       </form>
+      :ask_about(doubt) => <DoubtForm
+        answers={review.answers.forebears}
+        first={doubt}
+        on.send={
+          await Server.decisions.ask_about(@basis.seen, value.0, value.1)
+          await on.close()
+        }
+        on.cancel={on.close()}
+      />
       :propose(line) => <form
         on.submit={
           await Server.decisions.propose(@basis.seen, line.parent_id, form)
@@ -64,8 +76,38 @@ pub view DecisionDialog(decision: Decision, review: Review, on.close) {
   </dialog.Dialog>
 }
 
-view QuestionFields(review: Review) {
-  live suggested = review.comparison.suggestion?.wanted
+view DoubtForm(answers: Forebears, first: Doubt?, on.send: (Doubt, LongText), on.cancel) {
+  var chosen = first
+
+  fn send(message: LongText) {
+    doubt = @chosen else fail calls.invalid("Choose one of the questions.")
+    await on.send((doubt, message))
+  }
+
+  // allow(unchecked-edit): the choice only starts from a suggestion, and replaces nothing that's saved.
+  <form on.submit={await send(form)}>
+    <h2>"Ask about a generation"</h2>
+    <fieldset>
+      <legend>"Which question"</legend>
+      for doubt in kin.doubts_about(answers) key doubt {
+        <label>
+          <input
+            type="radio"
+            name="question"
+            checked={@chosen == doubt}
+            on.change={@chosen = doubt}
+          />
+          {doubt.question(answers)}
+        </label>
+      }
+    </fieldset>
+    <MessageField label="A message, if you like"/>
+    <Buttons on.cancel={on.cancel()}>"Send the question"</Buttons>
+  </form>
+}
+
+view QuestionFields(review: Review, wanted: Wanted?) {
+  live suggested = wanted else review.comparison.suggestion?.wanted
   live forebears = review.answers.forebears
   live first_unnamed = min((@forebears.find(none) else @forebears.size) + 1, most_forebears)
 

@@ -87,7 +87,7 @@ view Progress(own: OwnInquiry) {
         message={question.message}
         version={own.version}
       />
-      :doubt(doubt) => <DoubtForm key={doubt} doubt={doubt} message={question.message} own={own}/>
+      :doubt(doubt) => <DoubtForm doubt={doubt} message={question.message} own={own}/>
     }
     :placed(placement) => <Certificate applicant={own.answers.applicant} placement={placement}/>
     :unproven(message) => <Notice title="The registrars couldn't prove your line">
@@ -124,6 +124,8 @@ view QuestionForm(wanted: Wanted, message: Str, version: Version) {
   </form>
 }
 
+// This stays when one doubt replaces another, so that a "Yes" that was meant for the first is
+// stopped.
 view DoubtForm(doubt: Doubt, message: Str, own: OwnInquiry) {
   live decision = calls.deciding_on(own.version)
 
@@ -145,7 +147,7 @@ view DoubtForm(doubt: Doubt, message: Str, own: OwnInquiry) {
     </p>
     if not message.is_blank() { <blockquote class="prose">{message}</blockquote> }
     if doubt is :left_out(_) {
-      <div class="short-form">
+      <div class="short-form" key={doubt}>
         <Field label="Their name, if you know it" name="name" autocomplete="off"/>
       </div>
     }

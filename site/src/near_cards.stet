@@ -9,8 +9,9 @@ import ../../src/inquiry { Forebears }
 import ../../src/near { Explanation }
 import ../../src/near_lines { Mark, NearLine, NearPage, Row, SpellingBasis }
 import ./board { Cell }
+import ./decision_forms { Decision }
 
-pub view NearLines(review: Review, near: NearPage, on.page: Int) {
+pub view NearLines(review: Review, near: NearPage, on.page: Int, on.decide: Decision) {
   <section class="near stack">
     if near.line_count == 0 {
       <h2>"No line is near."</h2>
@@ -21,7 +22,9 @@ pub view NearLines(review: Review, near: NearPage, on.page: Int) {
       <h2>"{near.line_count.with_noun("line is", "lines are")} near."</h2>
       <p class="muted">"A near line doesn't fit the answers, so it can't be proposed."</p>
       <div class="near-lines">
-        for line in near.lines key line.parent_id { <NearCard review={review} line={line}/> }
+        for line in near.lines key line.parent_id {
+          <NearCard review={review} line={line} on.decide={on.decide(value)}/>
+        }
       </div>
     }
     if near.page_count > 1 {
@@ -35,7 +38,7 @@ pub view NearLines(review: Review, near: NearPage, on.page: Int) {
   </section>
 }
 
-view NearCard(review: Review, line: NearLine) {
+view NearCard(review: Review, line: NearLine, on.decide: Decision) {
   live answers = review.answers.forebears
 
   <article class="near-line stack" aria-label="Near line {line.number}">
@@ -57,10 +60,28 @@ view NearCard(review: Review, line: NearLine) {
         for i, row in line.rows key i { <NearRow row={row} answers={@answers}/> }
       </tbody>
     </table>
+    if line.reply is some(reply) {
+      <p class="reply">"The family's reply about this is " <b>"“{reply.words}”"</b> "."</p>
+    }
+    if line.question is some(topic) {
+      <div class="row step">
+        match topic {
+          :name(wanted) => <button on.click={on.decide(:ask(wanted))}>
+            "Ask for the {wanted.words()}"
+          </button>
+          :doubt(doubt) => <button on.click={on.decide(:ask_about(doubt))}>
+            match doubt {
+              :left_out(_) => "Ask if there was another generation"
+              :one_too_many(_) => "Ask if it's one too many"
+            }
+          </button>
+        }
+      </div>
+    }
     if line.why is :not_entered(_) {
       <div class="row step">
         <a class="button" href="/register/{line.parent_id}/descendants/{review.basis.id}">
-          "Enter their descendants"
+          "Enter the missing descendants"
         </a>
       </div>
     }

@@ -48,7 +48,9 @@ view StillOpen(review: Review, on.decide: Decision) {
   } else {
     <Advice answers={review.answers.forebears} comparison={@comparison}>
       if @should_ask {
-        <div><button class="primary" on.click={on.decide(:ask)}>"Ask for that name"</button></div>
+        <div>
+          <button class="primary" on.click={on.decide(:ask(none))}>"Ask for that name"</button>
+        </div>
       } else if @comparison.lines is [only] and @comparison.line_count == 1 {
         <div>
           <button class="primary" on.click={on.decide(:propose(only))}>"Propose this line"</button>

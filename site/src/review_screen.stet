@@ -1,6 +1,7 @@
 // Where a registrar works on one inquiry.
 import locale
 import extra/data_table/pagination { Pagination }
+import ../../share/kin
 import ../../src/decisions
 import ../../src/desk { Review }
 import ./board { Board }
@@ -27,7 +28,10 @@ view ReviewScreen(id: Text, edit page: Int = 1) at "/desk/{id}" in Shell {
     </hgroup>
     <div class="row">
       if not @review.stage.is_closed() {
-        <button on.click={@deciding = :ask}>"Ask for a name"</button>
+        <button on.click={@deciding = :ask(none)}>"Ask for a name"</button>
+        if not kin.doubts_about(@answers.forebears).is_empty() {
+          <button on.click={@deciding = :ask_about(none)}>"Ask about a generation"</button>
+        }
         <button on.click={@deciding = :close}>"Close as unproven"</button>
       } else if @review.stage is not :withdrawn {
         <button on.click={@deciding = :reopen}>"Reopen"</button>
@@ -61,7 +65,7 @@ view Lines(review: Review, on.page: Int, on.decide: Decision) {
   if @comparison.line_count == 0 {
     <Remembered forebears={review.answers.forebears}/>
     if review.near is some(near) {
-      <NearLines review={review} near={near} on.page={on.page(value)}/>
+      <NearLines review={review} near={near} on.page={on.page(value)} on.decide={on.decide(value)}/>
     }
     return
   }
