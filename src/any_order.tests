@@ -1,5 +1,5 @@
 // An applicant and a registrar take steps in any order, and model.tests says what must come of it.
-import calls { Edit }
+import calls { Edit, Seen }
 import random
 import server/scenarios { Reply, TestClient }
 import ../share/stage { Placement }
@@ -11,9 +11,11 @@ import ./entries { profile_of }
 import ./inquiries { own, remembering }
 import ./inquiry { Answers }
 import ./main { play }
-import ./model { Copied, Memory, Model, Step, Who, first_generation }
+import ./model { Copied, Memory, Model, Step, Who, doubt_at, first_generation }
+import ./near { Explanation }
+import ./near_lines { NearPage, SpellingBasis, near_to }
 import ./people { id_of }
-import ./person { Details }
+import ./person { Details, GivenName }
 import ./register
 import ./roles { Role }
 
@@ -50,6 +52,19 @@ fn take_step(setting: Scene, ids: [Text], step: Step) -> Reply {
       ann.post_call(Server.inquiries.reply(version(ann, id), name))
     }
     :cannot_say => ann.post_call(Server.inquiries.cannot_say(version(ann, id)))
+    :say_yes(like) => {
+      name = GivenName.of(Text(like?.given else ""))
+      ann.post_call(Server.inquiries.say_yes(version(ann, id), name))
+    }
+    :say_no => ann.post_call(Server.inquiries.say_no(version(ann, id)))
+    :ask_about(back, is_left_out) =>
+      rae.post_call(Server.decisions.ask_about(seen, doubt_at(back, is_left_out), ""))
+    :add_spellings(who) => {
+      parent_id = ids[Int(who)]
+      line = near_to(rae, id).first_where(it => it.parent_id == parent_id) else never
+      shown = SpellingBasis { inquiry_id: id, answers, parent_id, spellings: line.spellings }
+      rae.post_call(Server.corrections.add_spellings(Seen.of(shown)))
+    }
     :withdraw => ann.post_call(Server.inquiries.withdraw(version(ann, id)))
     :ask(back, in_hanja) => rae.post_call(Server.decisions.ask(seen, back, in_hanja, ""))
     :propose(who, has_reason) => {
@@ -93,6 +108,24 @@ fn check_placement(ids: [Text], given: Placement, copied: Copied) {
   for i, ancestor in given.line { expect ancestor.generation == copied.generation - 1 - i }
 }
 
+table numbered(why: Explanation) -> (Int, Int) {
+  :spelling                        => (1, 0)
+  :not_entered(missing)            => (2, missing)
+  :miscounted(:left_out(back))     => (3, back)
+  :miscounted(:one_too_many(back)) => (4, back)
+  :another_name(back)              => (5, back)
+}
+
+fn check_near(ids: [Text], shown: NearPage?, model: Model) {
+  expect shown?.line_count == model.near()?.size
+  ways = model.near() else return
+  for i, line in shown?.lines else [] {
+    way = ways[i]
+    expect line.parent_id == ids[Int(way.who)] and numbered(line.why) == (way.kind, way.back)
+    expect line.reply == model.reply_to(way.topic) and line.question == model.offered(way.topic)
+  }
+}
+
 fn check_desk(setting: Scene, ids: [Text], model: Model) {
   review = reviewed(setting.rae, setting.id)
   fitting = model.fitting().map(who => copy ids[Int(who)])
@@ -103,6 +136,7 @@ fn check_desk(setting: Scene, ids: [Text], model: Model) {
   expect (review.standing.tray is :to_review) == model.is_to_review()
   expect review.new_lines.map(number => model.fitting()[number - 1]) == model.new_lines()
   expect setting.rae.send(Server.desk.list()).map(it => it.standing) == [review.standing]
+  check_near(ids, review.near, model)
   if model.status is :placed(_) { return }
   expect (review.basis.pending is none) == (model.proposed is none)
   if (review.basis.pending, model.proposed) is (some(pending), some(parent)) {
@@ -117,7 +151,7 @@ fn check_family(setting: Scene, ids: [Text], model: Model) {
   expect setting.ann.send(Server.inquiries.events(setting.id)).size == model.event_count
   match model.status {
     :open => expect shown.stage is :open
-    :asked(wanted) => expect shown.stage is :asked(question) and question.topic == :name(wanted)
+    :asked(topic) => expect shown.stage is :asked(question) and question.topic == topic
     :placed(copied) => {
       :placed(given) = shown.stage else never
       check_placement(ids, given, copied)
@@ -180,6 +214,10 @@ fn draw_step(edit rng: random.Rng, model: Model) -> Step {
     (:change_hometown, 0.5),
     (:reply(like: anyone, in_hanja: rng.below(2) == 0), 5.0),
     (:cannot_say, 5.0),
+    (:say_yes(if rng.below(2) == 0 { anyone } else { none }), 5.0),
+    (:say_no, 3.0),
+    (:ask_about(1 + rng.below(4), is_left_out: rng.below(2) == 0), 8.0),
+    (:add_spellings(anyone), 10.0),
     (:withdraw, 0.5),
     (asking, 3.0),
     (:propose(candidate, has_reason: rng.below(2) == 0), 5.0),
@@ -216,6 +254,7 @@ fn walk_while_unproven(seed: Int, memory: Memory) -> List<Step> {
         | :detach(_)
         | :remove(_)
         | :toggle_surname
+        | :add_spellings(_)
         | :leave_closed {
       steps.push(step)
     }
@@ -244,6 +283,9 @@ type Story =
   | twin_renamed
   | role_given
   | line_returns
+  | doubt_denied
+  | unknowns_moved
+  | spellings_added
 
 table Story.steps(self) -> List<Step> {
   :branch_corrected => [:propose(:elder, true), :confirm, :toggle_branch(:dong_su), :update, :toggle_branch(:gyu_hyeon), :update]
@@ -254,9 +296,35 @@ table Story.steps(self) -> List<Step> {
   :twin_renamed     => [:rename(:middle, :dong_il), :attach(:middle, :dong_su), :rename(:middle, :elder), :rename(:elder, :elder)]
   :role_given       => [:toggle_role, :withdraw, :toggle_role, :change(:dong_su), :toggle_role, :change(:dong_su), :close, :toggle_role, :reopen]
   :line_returns     => [:change(:dong_su), :close, :rename(:elder, :sang_ho), :rename(:elder, :elder), :rename(:elder, :sang_ho), :rename(:dong_il, :dong_su), :leave_closed, :rename(:elder, :elder)]
+  :doubt_denied     => [:change(:skipping), :ask_about(3, true), :say_no, :change_hometown, :ask_about(3, true), :cannot_say, :ask(2, true), :reply(:dong_su, true), :ask_about(3, true), :say_yes(none)]
+  :unknowns_moved   => [:change(:padded), :ask(3, false), :cannot_say, :ask(4, true), :cannot_say, :ask_about(2, false), :say_yes(none), :ask_about(3, true), :say_yes(:dong_su), :ask_about(3, false), :say_yes(none)]
+  :spellings_added  => [:change(:too_young), :add_spellings(:younger), :add_spellings(:younger), :change(:abroad), :close, :add_spellings(:younger), :leave_closed]
   :line_moved       => [:change(:dong_il), :propose(:middle, false), :confirm, :attach(:dong_il, :byeong_guk), :update, :detach(:middle), :update, :reopen]
 }
 
 test "the server agrees with the model on the stories that a walk seldom tells" with scenarios {
   check_steps(each(Story.all).steps())
+}
+
+// Starts from answers that no line fits, and goes on with the questions about them.
+test "the server agrees with the model as a family is asked about near lines" (seed: Int)
+    with scenarios {
+  set_time_limit(5m)
+  var rng = random.new(seed), steps = List<Step>()
+  for _ in 0..3 {
+    steps.push(:change(rng.choice(Memory.all.filter(it => it.fitting.is_empty())) else never))
+    for _ in 0..4 {
+      (back, anyone) = (2 + rng.below(3), Who.all[rng.below(Who.all.size)])
+      steps += match rng.below(5) {
+        0 => [Step.ask(back, in_hanja: false), Step.cannot_say]
+        1 => [Step.add_spellings(:elder), Step.rename(anyone, like: :elder)]
+        else => [
+          Step.ask_about(back, is_left_out: rng.below(2) == 0),
+          [Step.say_no, Step.cannot_say, Step.say_yes(none), Step.say_yes(anyone)][rng.below(4)],
+        ]
+      }
+    }
+  }
+
+  check_steps(steps)
 }

@@ -1,6 +1,6 @@
 // A plain model of one inquiry and a small register, written from SPEC.md and NOTES.md. It calls
 // none of the server's code. any_order.tests compares the two.
-import ../share/kin { Wanted }
+import ../share/kin { Denial, Doubt, Topic, Wanted }
 
 // The people whom `enter_family` enters, in that order.
 pub table Who   | given: Str | hanja: Str | parent: Who?      | branch: Str {
@@ -17,15 +17,22 @@ pub table Who   | given: Str | hanja: Str | parent: Who?      | branch: Str {
 }
 
 // What a family might remember, and whose lines fit it before any correction.
-pub table Memory | names: Str      | fitting: List<Who> {
-  father         | "영수"          | [:elder, :middle, :younger]
-  dong_su        | "영수 동수"     | [:elder, :younger]
-  dong_il        | "영수 동일"     | [:middle]
-  cheongju       | "영수 _ 병철"   | [:elder, :middle]
-  mistaken       | "영수 병철"     | []
-  no_father      | "_ _ 상호"      | [:dong_su, :dong_il, :other_dong_su]
-  surnamed       | "한영수 _ 병국" | []
+pub table Memory | names: Str            | fitting: List<Who> {
+  father         | "영수"                | [:elder, :middle, :younger]
+  dong_su        | "영수 동수"           | [:elder, :younger]
+  dong_il        | "영수 동일"           | [:middle]
+  cheongju       | "영수 _ 병철"         | [:elder, :middle]
+  mistaken       | "영수 병철"           | []
+  no_father      | "_ _ 상호"            | [:dong_su, :dong_il, :other_dong_su]
+  surnamed       | "한영수 _ 병국"       | []
+  abroad         | "Young-soo Dong-soo"  | []
+  too_young      | "민호 Young-soo 동수" | []
+  skipping       | "영수 동수 상호"      | []
+  padded         | "영수 _ _ 병철"       | []
 }
+
+// How a family abroad spells those names.
+const sounds_alike: [(Str, Str)] = [("Young-soo", "영수"), ("Dong-soo", "동수")]
 
 pub type Back = Int where 1 <= it <= 4
 
@@ -35,8 +42,12 @@ pub type Step =
   | change_hometown
   | reply(like: Who, in_hanja: Bool)
   | cannot_say
+  | say_yes(like: Who?)
+  | say_no
   | withdraw
   | ask(Back, in_hanja: Bool)
+  | ask_about(Back, is_left_out: Bool)
+  | add_spellings(Who)
   | propose(Who, has_reason: Bool)
   | drop_proposal
   | confirm
@@ -62,9 +73,9 @@ pub fn Said.shown(self) -> Text {
   if @name != "" and @hanja != "" { "{@name} ({@hanja})" } else { @name + @hanja }
 }
 
-pub data Listed { name: Text, parent: Who?, branch: Text }
+pub data Listed { name: Text, parent: Who?, branch: Text, also: List<Text> = [] }
 pub data Copied { generation: Int, branch: Text, line: List<(Who, Text)> }
-pub type Status = open | asked(Wanted) | placed(Copied) | unproven | withdrawn
+pub type Status = open | asked(Topic) | placed(Copied) | unproven | withdrawn
 
 pub data Model {
   people: Map<Who, Listed> = Map.of(
@@ -76,6 +87,7 @@ pub data Model {
   names: List<Said> = [Said { name: "영수" }],
   is_from_seoul: Bool = false,
   forgotten: List<Wanted> = [],
+  denied: List<(Doubt, Denial)> = [],
   proposed: Who? = none,
   weighed: List<Who> = [],  // the lines that fitted when it was proposed
   seen: List<Who> = [],     // those that fitted when it was last closed or left closed
@@ -89,19 +101,97 @@ fn Model.line(self, youngest: Who) -> List<Who> {
   [youngest] + (listed.parent.map(parent => @line(parent)) else [])
 }
 
+fn Model.matches(self, said: Said, who: Who) -> Bool {
+  (name, entered) = (said.name, @people[who].name)
+  (name == ""
+      or name == entered
+      or @people[who].also.has(name)
+      or (@has_surname and name == "한{entered}"))
+    and (said.hanja == "" or said.hanja == who.hanja)
+}
+
 fn Model.fits(self, parent: Who) -> Bool {
   line = @line(parent)
-  if line.size < @names.size { return false }
+  line.size >= @names.size
+    and List.filled_by(@names.size, i => @matches(@names[i], line[i])).all(it => it)
+}
+
+fn Model.agrees(self, said: Said, who: Who) -> Bool {
+  is_alike = sounds_alike.any(((abroad, name)) => said.name == abroad and @people[who].name == name)
+  @matches(if is_alike { Said { hanja: said.hanja } } else { said }, who)
+}
+
+fn Model.may_doubt(self, doubt: Doubt) -> Bool {
+  match doubt {
+    :left_out(back) => back > 1 and @name_at(back).shown() != "" and @names.size + 1 <= 12
+    :one_too_many(back) => back != 1 and back < @names.size
+  }
+}
+
+// One way to explain a line. `kind` is its number in NOTES.md, and `names` are what then agrees.
+pub data Way { who: Who, kind: Int, back: Int, names: List<Said>, topic: Topic? = none }
+
+fn Way.order(self) -> (Int, Int, Int) { (-@names.count(it => it.shown() != ""), @kind, @back) }
+
+fn Model.ways(self, who: Who) -> List<Way> {
+  line = @line(who)
+  var ways = [Way { who, kind: 1, back: 0, names: @names }].list()
   for i, said in @names {
-    (name, entered) = (said.name, @people[line[i]].name)
-    if name != "" and name != entered and not (@has_surname and name == "한{entered}") {
-      return false
+    (back, before, after) = (i + 1, @names[..i], @names[i + 1..])
+    if back <= 2 and not @people.any((child, it) => it.parent == who and @agrees(said, child)) {
+      ways.push(Way { who, kind: 2, back, names: after })
     }
 
-    if said.hanja != "" and said.hanja != line[i].hanja { return false }
+    if @may_doubt(:left_out(back)) {
+      names = before + [Said {}, copy said] + after
+      ways.push(Way { who, kind: 3, back, names, topic: :doubt(:left_out(back)) })
+    }
+
+    if @may_doubt(:one_too_many(back)) {
+      ways.push(Way {
+        who,
+        kind: 4,
+        back,
+        names: before + after,
+        topic: :doubt(:one_too_many(back)),
+      })
+    }
+
+    if i < line.size and not @agrees(said, line[i]) {
+      ways.push(Way {
+        who,
+        kind: 5,
+        back,
+        names: before + [Said {}] + after,
+        topic: :name(Wanted { back }),
+      })
+    }
   }
 
-  true
+  ways.filter(
+    way => way.order().0 <= -2
+      and way.names.size <= line.size
+      and List.filled_by(way.names.size, i => @agrees(way.names[i], line[i])).all(it => it)
+  )
+}
+
+pub fn Model.near(self) -> List<Way>? {
+  if not @fitting().is_empty() or @status is :placed(_) | :withdrawn { return none }
+  Who.all
+    .filter_map(who => @ways(who).sorted_by(it => it.order()).first().map(it => copy it))
+    .sorted_by(it => it.order())
+}
+
+pub fn Model.reply_to(self, topic: Topic?) -> Denial? {
+  match try topic {
+    :name(wanted) => if @forgotten.has(wanted) { :unknown } else { none }
+    :doubt(doubt) => @denied.last_where(it => it.0 == doubt)?.1
+  }
+}
+
+pub fn Model.offered(self, topic: Topic?) -> Topic? {
+  is_free = @status is :open or (@status is :asked(waiting) and topic != waiting)
+  if is_free and @reply_to(topic) is none { topic } else { none }
 }
 
 pub fn Model.fitting(self) -> List<Who> { Who.all.filter(who => @fits(who)) }
@@ -168,16 +258,23 @@ fn Model.taking(self, step: Step) -> Model? {
       is_from_seoul: not @is_from_seoul,
       proposed: none,
     }.moved_to(if is_open { @status } else { :open })
-    (:reply(like, in_hanja), :asked(wanted)) => {
+    (:reply(like, in_hanja), :asked(:name(wanted))) => {
       var names = List.filled_by(max(@names.size, wanted.back), i => @name_at(i + 1))
       edit said = names[wanted.back - 1]
       if in_hanja { said.hanja = like.hanja } else { said.name = like.given }
       @with_names(names).moved_to(:open)
     }
-    (:cannot_say, :asked(wanted)) =>
+    (:cannot_say, :asked(:name(wanted))) =>
       Model { ..self, forgotten: @forgotten + [wanted] }.moved_to(:open)
+    (:cannot_say | :say_no, :asked(:doubt(doubt))) => {
+      reply: Denial = if step is :say_no { :no } else { :unknown }
+      Model { ..self, denied: @denied + [(doubt, reply)] }.moved_to(:open)
+    }
+    (:say_yes(like), :asked(:doubt(doubt))) => @recounted(doubt, like).moved_to(:open)
+    (:ask_about(back, is_left_out), _) if is_open and @may_doubt(doubt_at(back, is_left_out)) =>
+      @moved_to(:asked(:doubt(doubt_at(back, is_left_out))))
     (:withdraw, _) if is_open => @moved_to(:withdrawn)
-    (:ask(back, in_hanja), _) if is_open => @moved_to(:asked(Wanted { back, in_hanja }))
+    (:ask(back, in_hanja), _) if is_open => @moved_to(:asked(:name(Wanted { back, in_hanja })))
     (:propose(parent, has_reason), _) if is_open and @may_choose(parent, has_reason) => Model {
       ..self,
       proposed: parent,
@@ -196,13 +293,41 @@ fn Model.taking(self, step: Step) -> Model? {
   }
 }
 
+pub fn doubt_at(back: Back, is_left_out: Bool) -> Doubt {
+  if is_left_out { :left_out(back) } else { :one_too_many(back) }
+}
+
+// Each generation takes along what the family didn't know of it.
+fn Model.recounted(self, doubt: Doubt, like: Who?) -> Model {
+  var generations =
+    List.filled_by(12, i => (@name_at(i + 1), @forgotten.filter(it => it.back == i + 1)))
+  match doubt {
+    :left_out(back) => generations.insert(
+      back - 1,
+      if like is some(who) { (Said { name: who.given }, []) } else { (Said {}, [Wanted { back }]) },
+    )
+    :one_too_many(back) => _ = generations.remove(back - 1)
+  }
+
+  generations.truncate(12)
+  var next = @with_names(
+    generations[..@names.size + if doubt is :left_out(_) { 1 } else { -1 }].map(it => copy it.0)
+  )
+  next.forgotten = []
+  for i, (_, unknown) in generations {
+    next.forgotten += unknown.map(it => Wanted { ..it, back: i + 1 })
+  }
+
+  next
+}
+
 fn Model.may_choose(self, parent: Who, has_reason: Bool) -> Bool {
   @fits(parent) and (has_reason or @fitting().size == 1)
 }
 
 fn Model.with_names(self, names: [Said]) -> Model {
   if names == @names { return self }
-  var next = Model { ..self, names, proposed: none }
+  var next = Model { ..self, names, proposed: none, denied: [] }
   next.forgotten = @forgotten.filter(it => next.name_at(it.back) == @name_at(it.back))
   next
 }
@@ -230,6 +355,15 @@ fn Model.corrected(self, step: Step) -> Model? {
     :detach(who) => next.people[who].parent = none
     :remove(who) if not @people.any((_, it) => it.parent == who) =>
       next.people.retain((other, _) => other != who)
+    :add_spellings(youngest) => {
+      way = try (try @near()).first_where(it => it.who == youngest)
+      for i, said in way.names {
+        who = @line(youngest)[i]
+        if not @matches(said, who) { next.people[who].also.push(said.name) }
+      }
+
+      if next.people == @people { return none }
+    }
     :toggle_surname => next.has_surname = not @has_surname
     else => return none
   }
@@ -245,10 +379,13 @@ fn Model.has_twins(self) -> Bool {
     < children.size
 }
 
-// The page offers no correction for someone who has been removed.
+// The page offers no correction for someone who has been removed, and no spellings for a line
+// that isn't shown.
 pub fn Model.offers(self, step: Step) -> Bool {
   match step {
     :rename(who, _) | :toggle_branch(who) | :detach(who) | :remove(who) => @people.has(who)
+    :add_spellings(who) =>
+      @near() is some(ways) and ways[..min(4, ways.size)].any(it => it.who == who)
     :attach(who, under) => @people.has(who) and @people.has(under)
     else => true
   }
