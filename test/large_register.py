@@ -102,6 +102,28 @@ def check_unproven(registrar, sent):
     registrar.timed("decisions/leave_closed", seen=registrar.timed("desk/review", id=first)["basis"])
 
 
+def check_near(registrar, applicant, lines):
+    """Times the answers that make the most lines near, and those that take the longest to compare."""
+    long_lines = sum(len(names) - 11 for names in lines)
+    inquiry = inquire(applicant, ["永洙"] * 11 + ["없음"])
+    review = registrar.timed("desk/review", id=inquiry, page=1000)
+    assert review["near"]["line_count"] == long_lines and review["near"]["page"] == 1000
+    registrar.timed("decisions/ask_about", seen=review["basis"], doubt={"one_too_many": 2},
+                    message="Could you ask an older relative? " * 60)
+    applicant.timed("inquiries/say_yes", seen=applicant.call("inquiries/one", id=inquiry)["version"])
+
+    abroad = {"영수": "Young-soo", "동수": "Dong-soo"}
+    names = next(names for names in lines if names[-1] in abroad)[:-13:-1]
+    inquiry = inquire(applicant, [f"{abroad.get(name, name)} (永洙)" for name in names])
+    review = registrar.timed("desk/review", id=inquiry)
+    line = review["near"]["lines"][0]
+    assert line["why"] == "spelling"
+    registrar.timed("desk/not_entered", id=inquiry, parent_id=line["parent_id"])
+    registrar.timed("corrections/add_spellings", seen={
+        "inquiry_id": inquiry, "answers": review["answers"], "parent_id": line["parent_id"], "spellings": line["spellings"]})
+    assert registrar.call("desk/review", id=inquiry)["standing"] == "one_line"
+
+
 def main():
     registrar = Client()
     eventually(lambda: urllib.request.urlopen(f"{URL}/healthz"))
@@ -119,6 +141,7 @@ def main():
     for summary in listed[::30]:
         assert summary["standing"] == standing(sent[summary["id"]], lines)
 
+    check_near(registrar, join("minho"), lines)
     inquiry = inquire(join("grace"), [None, None, "영수"])
     review = registrar.timed("desk/review", id=inquiry)
     assert review["comparison"]["line_count"] == sum(names[:-2].count("영수") for names in lines)
