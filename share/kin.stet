@@ -28,6 +28,8 @@ pub fn Doubt.applies_to<Name>(self, forebears: [Name?]) -> Bool {
 
 // Every place where these answers may be miscounted.
 pub fn doubts_about<Name>(forebears: [Name?]) -> List<Doubt> {
+  claim every doubt: Doubt { result.has(doubt) == doubt.applies_to(forebears) }
+
   left_out = List.filled_by(most_forebears, i => Doubt.left_out(i + 1))
   too_many = List.filled_by(most_forebears, i => Doubt.one_too_many(i + 1))
   (left_out + too_many).filter(doubt => doubt.applies_to(forebears))

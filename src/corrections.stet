@@ -7,6 +7,7 @@ import ./names { Written }
 import ./near_lines { SpellingBasis }
 import ./person { Details, Generation, Person, ShortText }
 import ./register { Position }
+import ./rules
 import ./state { State }
 
 export mutation set_surnames(_: Staff, edit db: State, typed: Edit<ShortText>) -> ShortText {
@@ -31,6 +32,13 @@ export mutation add_spellings(staff: Staff, edit db: State, seen: Seen<SpellingB
   // Like any correction, this leaves no mark on the inquiry or in its history.
   claim identical(db, State { ..old db, register: db.register })
 
+  // Nobody is added, removed, moved or renamed.
+  claim if succeeds {
+    every id: Text {
+      apart_from_other_names(db, id) == apart_from_other_names(old db, id)
+    }
+  }
+
   registrar = access.registrar(staff)
   case = registrar.case(db, seen.value.inquiry_id)
   line = near_lines.find(registrar.register(db), case.inquiry, seen.value.parent_id)
@@ -42,18 +50,36 @@ export mutation add_spellings(staff: Staff, edit db: State, seen: Seen<SpellingB
   if spellings.is_empty() { fail calls.invalid("That line has no spellings to add.") }
 
   for spelling in spellings {
-    saved = registrar.person(db, spelling.entry.id)
-    details = with_other_name(saved.details, spelling.name)
-    db.save_person(spelling.entry.id, Person { ..saved, details })
+    invariant every id: Text {
+      apart_from_other_names(db, id) == apart_from_other_names(old db, id)
+    }
+
+    add_other_name(edit db, registrar, spelling.entry.id, spelling.name)
   }
 }
 
-fn with_other_name(details: Details, name: Str) -> Details {
+spec fn apart_from_other_names(db: State, id: Text) -> Person? {
+  opaque
+
+  saved = try rules.opened(db.register.row(id))
+  Person { ..saved, details: Details { ..saved.details, other_names: "" } }
+}
+
+fn add_other_name(edit db: State, registrar: Registrar, id: Str, name: Str) {
+  claim identical(db, State { ..old db, register: db.register })
+  claim if succeeds {
+    every other: Text {
+      apart_from_other_names(db, other) == apart_from_other_names(old db, other)
+    }
+  }
+
+  saved = registrar.person(db, id)
+  details = saved.details
   all_names = if details.other_names.is_blank() { name } else { "{details.other_names}, {name}" }
   other_names = ShortText.of(Text(all_names)) else fail calls.invalid(
     "There's no room for “{name}” among the other names of {details.name}. Shorten those first."
   )
-  Details { ..details, other_names }
+  db.save_person(id, Person { ..saved, details: Details { ..details, other_names } })
 }
 
 // Puts someone under a different parent. Their descendants go with them.

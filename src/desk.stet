@@ -178,6 +178,7 @@ export query review(staff: Staff, db: State, id: Text, page: Int = 1) -> Review 
     rules.opened(db.inquiries.row(id)) is some(saved)
       and result.answers == saved.answers
       and result.comparison == comparison.compare(rules.whole_register(db), saved, page)
+      and result.near == near_lines.page_of(rules.whole_register(db), saved, page)
   }
 
   registrar = access.registrar(staff)

@@ -57,6 +57,36 @@ pub fn Inquiry.with_answers(self, answers: Answers, now: Moment) -> Inquiry {
 pub fn Inquiry.recounted(self, doubt: Doubt, name: GivenName?, now: Moment) -> Inquiry {
   require doubt.applies_to(@answers.forebears)
 
+  spec before = @answers.forebears
+  spec after = result.answers.forebears
+
+  claim result.stage is :open and result.revision == @revision + 1
+  claim result.answers == Answers { ..@answers, forebears: after }
+
+  // The older answers move by one generation, and so does what the family didn't know.
+  claim if doubt is :left_out(back) {
+    after.size == before.size + 1 and after[back - 1] == name and every at in 0..before.size {
+      after[if at + 1 < back { at } else { at + 1 }] == before[at]
+    }
+  }
+
+  claim if doubt is :one_too_many(back) {
+    after.size == before.size - 1 and every at in 0..after.size {
+      after[at] == before[if at + 1 < back { at } else { at + 1 }]
+    }
+  }
+
+  claim every wanted: Wanted {
+    result.forgotten.has(wanted) == match doubt {
+      :left_out(back) if wanted.back == back => name is none and not wanted.in_hanja
+      :left_out(back) if wanted.back > back =>
+        @forgotten.has(Wanted { ..wanted, back: wanted.back - 1 })
+      :one_too_many(back) if wanted.back >= back =>
+        wanted.back < most_forebears and @forgotten.has(Wanted { ..wanted, back: wanted.back + 1 })
+      else => @forgotten.has(wanted)
+    }
+  }
+
   was = @answers.forebears
   forebears = match doubt {
     :left_out(back) => was[..back - 1] + [name] + was[back - 1..]

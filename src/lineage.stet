@@ -144,7 +144,7 @@ pub spec fn Register.forebear(self, id: Text, back: Int) -> Entry? {
   @entries.get(try @above(id, back - 1))
 }
 
-proof fn Register.stays_ended(self, id: Text, last: Int, back: Int) {
+pub proof fn Register.stays_ended(self, id: Text, last: Int, back: Int) {
   require 1 <= last <= back and @forebear(id, last) is none
 
   claim @forebear(id, back) is none

@@ -4,7 +4,10 @@ import ../share/kin { Back, Doubt, most_forebears }
 import ./agreement { Echo }
 import ./inquiry { Forebears }
 import ./lineage { Register }
+import ./nearness
 import ./person { GivenName }
+
+part near_proofs
 
 // How many of the youngest generations the register may lack.
 pub type Missing = Int where 1 <= it <= 2
@@ -28,6 +31,11 @@ pub fn Explanation.place_of(self, at: Int) -> Int? {
 
 // How many of the supplied names agree with a line that this explains.
 pub fn Explanation.agreeing_names(self, forebears: Forebears) -> Int {
+  claim never panics
+  claim if self is :not_entered(_) or nearness.is_possible(self, forebears) {
+    result == nearness.names_left(forebears, self)
+  }
+
   lost = match self {
     :spelling | :miscounted(:left_out(_)) => 0
     :not_entered(missing) => count_names(forebears[..min(missing, forebears.size)])
@@ -59,10 +67,42 @@ fn Explanation.rank(self, forebears: Forebears) -> (Int, Int, Int) {
 
 // Lists those that could make a line near, the best first.
 fn explanations(forebears: Forebears) -> List<Explanation> {
+  claim every why: Explanation {
+    result.has(why) == (nearness.names_left(forebears, why) >= 2)
+  }
+
+  claim every j in 0..result.size {
+    every i in 0..j {
+      nearness.preference(forebears, result[i]) <= nearness.preference(forebears, result[j])
+    }
+  }
+
   every_kind = [Explanation.spelling, Explanation.not_entered(1), Explanation.not_entered(2)]
     + kin.doubts_about(forebears).map(doubt => Explanation.miscounted(doubt))
     + List.filled_by(forebears.size, at => Explanation.another_name(at + 1))
-  every_kind.filter(why => why.agreeing_names(forebears) >= 2).sorted_by(why => why.rank(forebears))
+  prove every why: Explanation {
+    if nearness.is_possible(why, forebears) { every_kind.has(why) }
+  }
+
+  prove every why in every_kind {
+    why is :not_entered(_) or nearness.is_possible(why, forebears)
+  }
+
+  prove every why: Explanation {
+    nearness.is_possible(why, forebears) or nearness.names_left(forebears, why) == 0
+  }
+
+  prove every why in every_kind {
+    why.agreeing_names(forebears) == nearness.names_left(forebears, why)
+  }
+
+  possible = every_kind.filter(why => why.agreeing_names(forebears) >= 2)
+  prove every why in possible { nearness.names_left(forebears, why) >= 2 }
+  prove every why: Explanation {
+    if nearness.names_left(forebears, why) >= 2 { possible.has(why) }
+  }
+
+  possible.sorted_by(why => why.rank(forebears))
 }
 
 // What's known of one person. Each list has an item for each answer.
@@ -71,6 +111,8 @@ data Standing { parent: Int?, agrees: List<Bool>, has_agreeing_child: List<Bool>
 // Compares everyone with each answer just once, since they may be in thousands of lines. They're
 // listed by their positions in the register.
 fn survey(register: Register, forebears: Forebears) -> List<Standing> {
+  claim describes(result, register, forebears)
+
   echoes = forebears.map(forebear => Echo(forebear, register.surnames))
   var people = register.entries.map((_, entry) => Standing {
     parent: if entry.person.parent_id is some(id) { register.entries.position(id) } else { none },
@@ -78,11 +120,24 @@ fn survey(register: Register, forebears: Forebears) -> List<Standing> {
     has_agreeing_child: List.filled(forebears.size, false),
   })
 
+  spec compared = people
+  prove every at in 0..compared.size { is_compared(compared, at, register, forebears) }
   for child in 0..people.size {
-    parent = people[child].parent else continue
-    for at in 0..forebears.size {
-      if people[child].agrees[at] { people[parent].has_agreeing_child[at] = true }
+    invariant people.size == compared.size and every p in 0..people.size {
+      people[p].parent == compared[p].parent
+        and people[p].agrees == compared[p].agrees
+        and people[p].has_agreeing_child.size == forebears.size
+        and every i in 0..forebears.size {
+          people[p].has_agreeing_child[i]
+            == any c in 0..child { compared[c].parent == p and compared[c].agrees[i] }
+        }
     }
+
+    parent = people[child].parent else continue
+    people[parent].has_agreeing_child = List.filled_by(
+      forebears.size,
+      at => people[parent].has_agreeing_child[at] or people[child].agrees[at],
+    )
   }
 
   people
@@ -90,13 +145,22 @@ fn survey(register: Register, forebears: Forebears) -> List<Standing> {
 
 // Gives the positions of this person and their ancestors, as far back as answers can go.
 fn line_from(people: [Standing], youngest: Int) -> List<Int> {
+  claim is_line(result, people) and result[0] == youngest
+
   var line: List<Int> = [youngest]
-  while line.size < most_forebears { line.push(people[line[line.size - 1]].parent else break) }
+  while line.size < most_forebears {
+    invariant 1 <= line.size <= most_forebears and line[0] == youngest
+    invariant every steps in 1..line.size { people.get(line[steps - 1])?.parent == line[steps] }
+
+    line.push(people[line[line.size - 1]].parent else break)
+  }
 
   line
 }
 
 fn Explanation.explains(self, line: [Int], people: [Standing], answer_count: Int) -> Bool {
+  claim result == @holds(line, people, answer_count)
+
   if self is :not_entered(missing) and people[line[0]].has_agreeing_child[missing - 1] {
     return false
   }
@@ -113,12 +177,63 @@ fn Explanation.explains(self, line: [Int], people: [Standing], answer_count: Int
 
 // Lists the best first. There are none while a line fits.
 pub fn lines(register: Register, forebears: Forebears) -> List<Near> {
+  spec none_fits = register.remembered_lines(forebears).is_empty()
+
+  // Every near line is listed with its best explanation, and no other line is.
+  claim every near in result {
+    none_fits and nearness.is_near(register, forebears, near.parent_id, near.why)
+  }
+
+  claim every id: Text {
+    every why: Explanation {
+      if none_fits and nearness.is_near(register, forebears, id, why) {
+        any near in result {
+          near.parent_id == id
+            and nearness.preference(forebears, near.why) <= nearness.preference(forebears, why)
+        }
+      }
+    }
+  }
+
+  // Each is listed once, and after all that are better.
+  claim every j in 0..result.size {
+    every i in 0..j {
+      result[i].parent_id != result[j].parent_id
+        and nearness.preference(forebears, result[i].why)
+          <= nearness.preference(forebears, result[j].why)
+    }
+  }
+
+  // The family's true line is never passed off as one that doesn't fit.
+  claim every near in result { not register.is_remembered(near.parent_id, forebears) }
+
   candidates = explanations(forebears)
   if candidates.is_empty() or not register.lines_for(forebears).is_empty() { return [] }
   people = survey(register, forebears)
   var found = List<Near>()
   for youngest, parent_id in register.entries.keys() {
+    invariant every near in found {
+      is_best(register, forebears, near)
+        and (register.entries.position(near.parent_id) else youngest) < youngest
+    }
+
+    invariant every j in 0..found.size {
+      every i in 0..j { found[i].parent_id != found[j].parent_id }
+    }
+
+    invariant every done in 0..youngest {
+      is_far(register, forebears, register.entries.key_at(done))
+        or any near in found { near.parent_id == register.entries.key_at(done) }
+    }
+
     line = line_from(people, youngest)
+    prove every why in candidates {
+      why.holds(line, people, forebears.size)
+        == nearness.is_near(register, forebears, parent_id, why)
+    } by {
+      why.holds_if_it_explains(line, people, register, forebears)
+    }
+
     why = candidates.first_where(it => it.explains(line, people, forebears.size)) else continue
     found.push(Near { parent_id, why })
   }

@@ -52,6 +52,21 @@ fn is_unsettled(inquiry: Inquiry) -> Bool { inquiry.stage is not (:placed(_) | :
 
 // Gives none if a line fits, or if the inquiry is placed or withdrawn.
 pub fn page_of(register: Register, inquiry: Inquiry, wanted_page: Int) -> NearPage? {
+  spec all = near.lines(register, inquiry.answers.forebears)
+
+  claim (result is not none)
+    == (inquiry.stage is :open | :asked(_) | :unproven(_)
+      and register.remembered_lines(inquiry.answers.forebears).is_empty())
+
+  // The pages share out the near lines, and have no others.
+  claim if result is some(shown) {
+    shown.line_count == all.size
+      and shown.page_count == max(1, all.size.ceil_div(lines_per_page))
+      and shown.page == wanted_page.clamp(1, shown.page_count)
+      and shown.lines.map(line => Near { parent_id: line.parent_id, why: line.why })
+        == all[(shown.page - 1) * lines_per_page..min(shown.page * lines_per_page, all.size)]
+  }
+
   forebears = inquiry.answers.forebears
   if not is_unsettled(inquiry) or not register.lines_for(forebears).is_empty() { return none }
 
@@ -88,6 +103,8 @@ pub fn not_entered(register: Register, inquiry: Inquiry, parent_id: Str) -> List
 }
 
 fn shown_line(register: Register, inquiry: Inquiry, found: Near, number: Int) -> NearLine {
+  claim result.parent_id == found.parent_id and result.why == found.why
+
   (forebears, line) = (inquiry.answers.forebears, register.line(found.parent_id))
   topic = topic_for(found.why)
   reply = topic.map(it => inquiry.reply_to(it)) else none
