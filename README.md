@@ -1,6 +1,6 @@
 # Finding Our Branch
 
-The inquiry desk of a Korean lineage association. A descendant gives the names that their family remembers, with blanks where memory fails. Registrars enter lines from the family books, and the desk lays every line that fits side by side and points to the name that would tell them apart. A registrar asks for it, and then confirms a placement or closes the inquiry as unproven. An unproven one comes back to the desk when a new line fits it. NOTES.md has the rules.
+The inquiry desk of a Korean lineage association. A descendant gives the names that their family remembers, with blanks where memory fails. Registrars enter lines from the family books, and the desk lays every line that fits side by side and points to the name that would tell them apart. A registrar asks for it, and then confirms a placement or closes the inquiry as unproven. When no line fits, the desk lists those that nearly do, with what would explain each and what to do about it. An unproven inquiry comes back to the desk when a new line fits it. NOTES.md has the rules.
 
     ADMIN_EMAIL=you@example.com ADMIN_PASSWORD=… stet run --watch    # at http://127.0.0.1:8081
     stet prove
@@ -20,6 +20,16 @@ Finding the lines:
 | Dropping the last blanks, or putting in a reply, moves no name to another generation | Which answers count as blanks, that a reply keeps a name beside its hanja, and that the result is what's saved |
 | The name that's suggested is at the nearest unnamed generation, up to 12 back, where two of the fitting lines differ, passing over what the family doesn't know. After those come the hanja of a name that they gave. Nothing is suggested only if none is left | Putting the books' names in the form that's compared, keeping track of what the family doesn't know, and what each answer would leave |
 
+Near lines:
+
+| Proved | Only tested |
+|-|-|
+| While no line fits an open or unproven inquiry, a registrar who opens it is sent every line in the saved register that one of the five explanations makes near, and no other. Each is on one page, once. Otherwise none is sent | The people and marks that are shown beside the answers, and the question, reply or form that each offers |
+| Each has its best explanation, and they're in order: more agreeing names, then the order of the explanations, then the nearer generation | The order of lines that tie |
+| A name agrees with someone just if it matches, or if it's in Latin letters and sounds like theirs. No line that's listed as near fits | Which names are in Latin letters, and which sound the same |
+| Adding the family's spellings changes nothing but people's other names | Which names it adds and to whom, that they then match, and that it's refused if anything has changed since the registrar looked |
+| Putting a generation in or taking one out moves each older answer by one, along with what the family didn't know, and changes no other answer. A blank that's put in counts as a name that they don't know | That a family's yes saves that, and that "No" and "We don't know" change no answer |
+
 Changes to the saved data. These are proved for every mutation, and checked again as each is saved:
 
 | Proved | Only tested |
@@ -34,7 +44,7 @@ Changes to the saved data. These are proved for every mutation, and checked agai
 | Closing an inquiry as unproven saves just the lines that fit as seen. Only a registrar who isn't the applicant changes those, and only to the lines that fit then | That leaving it closed saves them, and is refused if the lines have changed since the registrar looked |
 | Only registrars change the register. No inquiry is deleted, and no history is rewritten | That each step is written in the history, and the mail |
 | Once an inquiry has had 200 revisions, its applicant can only change it in a way that ends a registrar's question or withdraws it | The limit of 20 inquiries |
-| Proposing a line or changing the register changes no inquiry. An event that a family can read is only written along with a change to their inquiry | That a message to the family names no person or branch from a candidate line |
+| Proposing a line or changing the register changes no inquiry. An event that a family can read is only written along with a change to their inquiry | That a message to the family names no person or branch from a fitting or a near line |
 
 It's also proved that a correction cancels no proposal that still fits. Four rules are checked on every change, and aren't proved: that everyone's parent is in the register, one generation above them, that nobody is given the name of a sibling, that only a registrar sets someone else's name, and that nobody with an open inquiry is made a registrar or an admin. For the last, it's proved that the one function which gives roles refuses to.
 
@@ -42,25 +52,26 @@ Secrets:
 
 | Proved | Only tested |
 |-|-|
-| An applicant's three queries and five mutations give the same replies and refusals whatever is in the register, the surnames, the proposals, the lines saved as seen, the registrars' events and other people's inquiries. What those mutations save for the applicant doesn't depend on them either | That applicants are refused every other route but those for their account, and that those give nothing away |
+| An applicant's three queries and seven mutations give the same replies and refusals whatever is in the register, the surnames, the proposals, the lines saved as seen, the registrars' events and other people's inquiries. What those mutations save for the applicant doesn't depend on them either | That applicants are refused every other route but those for their account, and that those give nothing away |
 | Leaving an inquiry closed changes no inquiry, so its family has no new event to read, and it sends them no news by mail | |
 | The desk lists every inquiry but the registrar's own, and won't show the lines for that one | |
 
 The proofs of secrecy take the accounts' names and roles, the time and any new ids to be the same, and no account's id to be "registrars". They say nothing of how long a call takes. All of the proofs are about calls that return, and take the store's word for how its tables work. Nothing about the page is proved.
 
-The tests also run the real server beside a plain model, src/model.tests, on drawn orders of answers, replies, decisions and corrections to the register. src/scripts.tests checks the desk's advice on names that are entered in any mix of Hangul, hanja and Latin letters.
+The tests also run the real server beside a plain model, src/model.tests, on drawn orders of answers, replies, decisions and corrections to the register. src/near.tests compares the near lines with a plain search, on drawn registers. src/scripts.tests checks the desk's advice on names that are entered in any mix of Hangul, hanja and Latin letters.
 
-Some things are beyond the app. A registrar can't have an open inquiry, but the app can't know of a second account, or what a former registrar remembers. Registrars write to families in their own words, and a check refuses the name of a person or a branch from a candidate line. Years, hints and odd spellings are left to the registrar's care. So are most names of one syllable, and part of a name, such as 충정공 without its 파. The page is in English only.
+Some things are beyond the app. A registrar can't have an open inquiry, but the app can't know of a second account, or what a former registrar remembers. Registrars write to families in their own words, and a check refuses the name of a person or a branch from a fitting or a near line. Years, hints and odd spellings are left to the registrar's care. So are most names of one syllable, and part of a name, such as 충정공 without its 파. The page is in English only.
 
-With 20,000 people and 3,000 inquiries, open or unproven, the desk's list took under 0.5 s and each of the other calls that test/large_register.py times took under 0.2 s. slow/all_unproven.sh runs that with all 3,000 closed. The lines that each has seen are held in memory, and the server then peaked at about 300 MB.
+With 20,000 people and 3,000 inquiries, open or unproven, the desk's list took under 0.5 s and each of the other calls that test/large_register.py times took under 0.2 s. That includes an inquiry's page with 14,500 near lines. slow/all_unproven.sh runs that with all 3,000 closed. The lines that each has seen are held in memory, and the server then peaked at about 300 MB.
 
 ## Where things are
 - src/lineage.stet finds the lines, src/differences.stet finds the further name, and src/names.stet compares names. src/comparison.stet puts those together for the desk, and src/index.stet counts lines and finds new ones quickly for its list.
+- src/agreement.stet says whether a name agrees, src/near.stet finds the near lines, and src/near_lines.stet lays them out for the desk. src/nearness.stet is the rule that they're proved against.
 - src/state.stet has the saved data and lists its rules, whose tests are in src/rules.stet. src/access.stet says who may read what, and src/secrecy.stet proves that applicants learn nothing more.
 - src/inquiries.stet is what applicants call. Registrars call desk, decisions, register, entries and corrections.
 - site/src/ is the page, and share/ is what both sides use.
 
-The page uses Stet's data_table, tree_view, combobox, dialog, tabs and toasts. The board that compares lines is a plain table, since its columns are the records, and its rows are generations that mustn't be sorted. The tree isn't `movable`, since a slip of a drag would renumber a whole branch. The register's two columns aren't extra/panes, since they have to stack on a phone.
+The page uses Stet's data_table, tree_view, combobox, dialog, tabs and toasts. The board that compares lines is a plain table, since its columns are the records, and its rows are generations that mustn't be sorted. So is each near line, though their pages use data_table's Pagination. The tree isn't `movable`, since a slip of a drag would renumber a whole branch. The register's two columns aren't extra/panes, since they have to stack on a phone.
 
 ## Putting it online
 For a hosting service, run `stet release --verify --target x86_64-linux-gnu` and then `stet deploy docker`, which adds a Dockerfile and out/backup. Ship everything in out/, and give it these settings. `stet doc DEPLOY BACKUPS` has the rest.
