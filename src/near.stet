@@ -54,6 +54,11 @@ fn count_names(forebears: [GivenName?]) -> Int { forebears.count(it => it is not
 
 // The lowest is preferred.
 fn Explanation.rank(self, forebears: Forebears) -> (Int, Int, Int) {
+  claim 1 <= result.1 <= 5 and 0 <= result.2 <= most_forebears
+  claim if nearness.is_possible(self, forebears) {
+    1000 * result.0 + 100 * result.1 + result.2 == nearness.preference(forebears, self)
+  }
+
   (order, generation) = match self {
     :spelling => (1, 0)
     :not_entered(missing) => (2, Int(missing))
@@ -102,6 +107,7 @@ fn explanations(forebears: Forebears) -> List<Explanation> {
     if nearness.names_left(forebears, why) >= 2 { possible.has(why) }
   }
 
+  prove every why in possible { nearness.is_possible(why, forebears) }
   possible.sorted_by(why => why.rank(forebears))
 }
 
@@ -238,5 +244,6 @@ pub fn lines(register: Register, forebears: Forebears) -> List<Near> {
     found.push(Near { parent_id, why })
   }
 
+  prove every near in found { nearness.is_possible(near.why, forebears) }
   found.sorted_by(near => near.why.rank(forebears))
 }
