@@ -6,7 +6,7 @@ None.
 ## Rules that always hold
 Who may do what:
 - A visitor can only join, sign in and reset a password.
-- An applicant sees their own inquiries and nobody else's. They can send one, change its answers, reply to a question and withdraw it.
+- An applicant sees their own inquiries and nobody else's. They can send one, change its answers, undo their last change, reply to a question and withdraw it.
 - Applicants never see the register, the lines that fit or are near, a proposed placement or the registrars' notes. Proposing a line, adding a note, changing the register or leaving an inquiry closed leaves no mark that they can see, and sends no mail.
 - Only registrars see and change the register. They also ask questions, propose and confirm placements, and close inquiries as unproven.
 - No step leaves a registrar with an open inquiry. They can't send one, and while they have the role, neither new answers nor a reopening opens a closed one. Nobody is made a registrar or an admin, even from the other of those roles, until each of their inquiries is placed, unproven or withdrawn.
@@ -23,7 +23,8 @@ Matching:
 
 Placements:
 - Only the applicant changes their answers.
-- Changing the answers cancels a placement that hasn't been confirmed.
+- Only the applicant can undo, and only their latest change. After an undo, the answers are exactly those from just before that change.
+- Changing the answers, or undoing a change, cancels a placement that hasn't been confirmed.
 - A placement is proposed only on a line that fits the answers.
 - A proposal that stands always fits, even after the register or the surname has changed.
 - A placement is confirmed only after it was proposed, and while its line still fits.
@@ -59,9 +60,10 @@ Near lines:
 - Any near line with a name that only sounds alike offers "Add the family's spellings". That adds each such name to that person's other names, as the family wrote it, but without a listed surname, hanja or commas. It's an ordinary correction, and saves all of them or none. It's refused if the answers or those entries have changed since the registrar looked, if the line is no longer listed, or if an entry has no room.
 - Not entered opens the form for that person's descendants, with the family's names and hanja, less a listed surname. Its source starts empty, since the names aren't from the parent's page of the book.
 - Another name offers to ask for that name, unless the family doesn't know it. Left out and One too many offer their own questions. No question is offered while it's waiting for a reply, or while the inquiry is closed.
+- While lines are near an open inquiry, the box at the top of its page says how many, and its main button brings them into view. Entering a line from the books is then its second button.
 
 Inquiries:
-- Anyone may join. An account can send 20 inquiries. Once an inquiry has 200 steps in the history that its family sees, they can still reply or withdraw, but can't change the answers.
+- Anyone may join. An account can send 20 inquiries. Once an inquiry has 200 steps in the history that its family sees, they can still reply or withdraw, but can't change the answers or undo a change.
 - A registrar may ask about any generation, one at a time. A question stands until the family replies, their names change, another is asked or the inquiry is closed.
 - A registrar may also ask of any open inquiry whether a generation was left out, or is one too many, at any place that those explanations allow. The question is worded from the family's answers alone.
 - The family's yes puts in a name or a blank, or takes that answer out, and the older answers move by one generation. That's a change of their answers. What they didn't know moves with its generation, and a blank that's put in counts as a name that they don't know.
@@ -75,6 +77,14 @@ Inquiries:
 - "Leave it closed" is only for an inquiry that a new line has brought back, and is written in the registrars' own history. Like any decision, it's refused if the lines that fit have changed since the registrar looked, even if there are as many.
 - A line is known by the person who would be the applicant's parent. So one that fitted isn't new because its ancestors have been corrected or added to, and one whose youngest is removed and entered again is.
 - The applicant is mailed a link, with no names, whenever a registrar asks, confirms, updates a placement, closes or reopens.
+
+Undoing:
+- A change is a step that altered the answers: saving the form, giving a name that was asked for, or saying yes. Sending the inquiry isn't one, nor is "No", "We don't know", an undo, or a reply that gives the name that was already there.
+- "Undo my last change" is offered while a change is the latest step in the history that the family sees, however long ago. So a registrar's note or proposal doesn't take it away, and nor does saving the same answers. A change that an earlier release saved can't be undone.
+- It first shows the answers that will come back, and the family can back out. It's refused if the inquiry has had another step since those were shown. At 200 steps the button is still there, and says why it's refused.
+- It puts back the applicant's name, the names, the home town and the story, along with what the family didn't know and their replies to earlier questions.
+- The inquiry stays open, even if it was closed before the change. A question or a proposal that the change ended doesn't come back, and a question that's still waiting stays.
+- The history gains "Undid the last change", with the names that came back. No mail is sent.
 
 The register:
 - Generations run from 1 to 150. Moving someone moves their descendants, and counts their generations again.
