@@ -161,6 +161,10 @@ fn answer_questions(registrar: TestClient, applicant: TestClient, id: Str) {
     ask_about_doubt(registrar, id, doubt)
     applicant.send(Server.inquiries.say_yes(version(applicant, id), none))
   }
+
+  ask_for(registrar, id, 5)
+  applicant.send(Server.inquiries.reply(version(applicant, id), "규현"))
+  applicant.send(Server.inquiries.undo(version(applicant, id)))
 }
 
 // List what a lower role may use after `except`, so that a route that's added later is refused too.
@@ -172,7 +176,7 @@ const only_for_admins = """
 // Before you add a route here, give it a proof in secrecy.stet.
 const not_for_applicants = """
   /_calls/* except /_calls/inquiries/mine /_calls/inquiries/one /_calls/inquiries/events
-  /_calls/inquiries/send /_calls/inquiries/change /_calls/inquiries/reply
+  /_calls/inquiries/send /_calls/inquiries/change /_calls/inquiries/undo /_calls/inquiries/reply
   /_calls/inquiries/cannot_say /_calls/inquiries/say_yes /_calls/inquiries/say_no
   /_calls/inquiries/withdraw /_calls/account/* /_calls/reset/* /_calls/session /_calls/sign_out /_calls/live
   """

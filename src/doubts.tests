@@ -23,11 +23,11 @@ pub fn ask_about_doubt(registrar: TestClient, id: Str, doubt: Doubt, message: St
   registrar.send(Server.decisions.ask_about(basis(registrar, id), doubt, message))
 }
 
-fn say_yes(applicant: TestClient, id: Str, name: GivenName? = none) {
+pub fn say_yes(applicant: TestClient, id: Str, name: GivenName? = none) {
   applicant.send(Server.inquiries.say_yes(version(applicant, id), name))
 }
 
-fn cannot_say(applicant: TestClient, id: Str) {
+pub fn cannot_say(applicant: TestClient, id: Str) {
   applicant.send(Server.inquiries.cannot_say(version(applicant, id)))
 }
 

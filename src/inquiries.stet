@@ -22,11 +22,18 @@ const new_answers = "The new answers canceled the proposal"
 
 pub data Version { id: Text, revision: Int }
 
-pub data OwnInquiry { version: Version, answers: Answers, stage: Stage, sent_at: Moment }
+pub data OwnInquiry {
+  version: Version,
+  answers: Answers,
+  stage: Stage,
+  sent_at: Moment,
+  before_change: Answers?,  // what an undo would bring back, if there's a change to undo
+}
 
 fn OwnInquiry.new(id: Str, saved: Inquiry) -> OwnInquiry {
   Inquiry { answers, stage, sent_at, revision, .. } = saved
-  OwnInquiry { version: Version { id, revision }, answers, stage, sent_at }
+  before_change = saved.before_change?.answers
+  OwnInquiry { version: Version { id, revision }, answers, stage, sent_at, before_change }
 }
 
 // Gives the newest first.
@@ -75,14 +82,29 @@ export mutation change(
   answers = tidied(typed.over(saved.answers))
   if answers == saved.answers { return answers }
   if saved.stage.is_closed() { check_may_inquire(user, tx) }
-  if saved.revision >= most_revisions {
-    fail calls.invalid("This inquiry has been changed too many times. Please send a new one.")
-  }
+  check_may_change(saved)
 
   db.save_inquiry(id, user.id, saved.with_answers(answers, tx.now))
   history.record(edit db, edit tx, id, user.id, "Changed the answers", recite(answers.forebears))
   proposals.cancel(edit db, edit tx, id, new_answers)
   answers
+}
+
+export mutation undo(user: User, edit db: State, edit tx: Tx, seen: Seen<Version>) {
+  (id, saved) = (seen.value.id, inquiry_as_seen(db, user, seen))
+  undone = saved.undone(tx.now) else fail calls.invalid("There's no change to undo.")
+  check_may_change(saved)
+
+  db.save_inquiry(id, user.id, undone)
+  history.record(
+    edit db,
+    edit tx,
+    id,
+    user.id,
+    "Undid the last change",
+    recite(undone.answers.forebears),
+  )
+  proposals.cancel(edit db, edit tx, id, new_answers)
 }
 
 // Puts the name that a registrar asked for in its place among the answers. Hanja go beside a name
@@ -163,6 +185,12 @@ export mutation withdraw(user: User, edit db: State, edit tx: Tx, seen: Seen<Ver
 
 fn check_may_inquire(user: User, tx: Tx) {
   if roles.is_registrar(tx.members, user.id) { fail calls.invalid(registrars_cant_inquire) }
+}
+
+fn check_may_change(saved: Inquiry) {
+  if saved.revision >= most_revisions {
+    fail calls.invalid("This inquiry has been changed too many times. Please send a new one.")
+  }
 }
 
 fn inquiry_as_seen(db: State, user: User, seen: Seen<Version>) -> Inquiry {

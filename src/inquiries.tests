@@ -100,6 +100,8 @@ test "an inquiry can't be changed for ever, but can still be withdrawn" {
     id = inquire(ann, "영수")
     for i in 1..200 { change_names(ann, id, "영수 동수{i}") }
     expect change_names(ann, id, "영수") fails e and e.message.contains("send a new one")
+    expect ann.send(Server.inquiries.undo(Seen.of(own(ann, id).version))) fails e
+      and e.message.contains("send a new one")
     ann.send(Server.inquiries.withdraw(Seen.of(own(ann, id).version)))
     expect change_names(ann, id, "영수") fails e and e.message.contains("send a new one")
     expect ann.send(Server.inquiries.events(id)).size == 201

@@ -18,6 +18,10 @@ pub data Answers {
 
 pub data Denied { doubt: Doubt, reply: Denial }
 
+// All that a family had said just before a change, which undoing it brings back.
+pub data Earlier { answers: Answers, forgotten: List<Wanted>, denied: List<Denied> }
+  where answers.forebears.last() is some(some(_))
+
 // `revision` goes up with each change, so that nobody acts on an inquiry that they haven't seen.
 pub data Inquiry {
   answers: Answers,
@@ -27,14 +31,18 @@ pub data Inquiry {
   sent_at: Moment,
   changed_at: Moment,
   revision: Int = 1,
-} where answers.forebears.last() is some(some(_))
+  before_change: Earlier? = none,  // only while the latest step is a change to the answers
+}
+  where answers.forebears.last() is some(some(_))
+    and (before_change is none or not stage.is_closed())
 
 // History is kept for good, so it mustn't grow for ever at one applicant's word. Being asked for
 // every name and its hanja takes about 50.
 pub const most_revisions = 200
 
+// Every step goes through this, so each one ends the chance to undo the one before.
 pub fn Inquiry.revised(self, now: Moment) -> Inquiry {
-  Inquiry { ..self, changed_at: now, revision: @revision + 1 }
+  Inquiry { ..self, changed_at: now, revision: @revision + 1, before_change: none }
 }
 
 // A question stands until the names change. Any change opens a closed inquiry again.
@@ -44,13 +52,21 @@ pub fn Inquiry.with_answers(self, answers: Answers, now: Moment) -> Inquiry {
   (was, names) = (@answers.forebears, answers.forebears)
   stage = if @stage is :asked(_) and names == was { @stage } else { :open }
   forgotten = @forgotten.filter(it => name_at(names, it.back) == name_at(was, it.back))
+  earlier = Earlier { answers: @answers, forgotten: @forgotten, denied: @denied }
   Inquiry {
     ..@revised(now),
     answers,
     stage,
     forgotten,
     denied: if names == was { @denied } else { [] },
+    before_change: if answers == @answers { none } else { earlier },
   }
+}
+
+// Gives none unless the latest step is a change. The stage stays as that change left it.
+pub fn Inquiry.undone(self, now: Moment) -> Inquiry? {
+  Earlier { answers, forgotten, denied } = try @before_change
+  Inquiry { ..@revised(now), answers, forgotten, denied }
 }
 
 // The family says that they did miscount. `name` is for a generation that they left out.

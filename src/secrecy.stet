@@ -107,6 +107,21 @@ pub fn change_keeps_secrets(
   proof_only(identical(from_a, from_b) and look_alike(a.db, b.db, user.id))
 }
 
+pub fn undo_keeps_secrets(
+  edit a: Server,
+  edit b: Server,
+  user: User,
+  seen: Seen<Version>,
+) -> ProofOnly<Bool> fails nothing {
+  proved require are_twins(a, b, user)
+
+  claim result
+
+  from_a = outcome(() => inquiries.undo(user, edit a.db, edit a.tx, seen))
+  from_b = outcome(() => inquiries.undo(user, edit b.db, edit b.tx, seen))
+  proof_only(identical(from_a, from_b) and look_alike(a.db, b.db, user.id))
+}
+
 pub fn reply_keeps_secrets(
   edit a: Server,
   edit b: Server,
