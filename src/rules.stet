@@ -3,7 +3,7 @@
 // private one, so the claim in main.stet keeps any export from calling them.
 import server/members { Members }
 import server/private_rows { Private }
-import ./inquiry { Inquiry, most_revisions }
+import ./inquiry { Earlier, Inquiry, most_revisions }
 import ./lineage { Clue, Entry, Register }
 import ./names { Written }
 import ./person { GivenName }
@@ -213,6 +213,23 @@ pub fn applicants_changes_run_out(before: State, after: State, user_id: Str) -> 
       and (earlier.revision < most_revisions
         or (earlier.stage, inquiry.stage) is (:asked(_), :open) | (:open | :asked(_), :withdrawn))
   })
+}
+
+// A step that alters the answers either keeps what it replaced, or is an undo, which puts back what
+// was kept. No other step leaves anything to undo.
+pub fn only_the_latest_change_is_undone(before: State, after: State) -> Bool {
+  after.inquiries.all_changes(before.inquiries, (_, was, now) => {
+    inquiry = opened(now) else return true
+    earlier = opened(was) else return inquiry.before_change is none
+    if earlier == inquiry { return true }
+    if earlier.answers == inquiry.answers { return inquiry.before_change is none }
+    kept = inquiry.before_change else return earlier.before_change == said_in(inquiry)
+    kept == said_in(earlier)
+  })
+}
+
+fn said_in(inquiry: Inquiry) -> Earlier {
+  Earlier { answers: inquiry.answers, forgotten: inquiry.forgotten, denied: inquiry.denied }
 }
 
 // Even a new revision would tell the family that a line had been found for them.

@@ -220,6 +220,12 @@ pub State is saved_state.Stored {
       rules.desk_work_leaves_inquiries(before, after),
     )
     proved require kept_quiet
+
+    kept_undoing = tx.keeps_rule(
+      "only the latest change can be undone, and that puts back just what it replaced",
+      rules.only_the_latest_change_is_undone(before, after),
+    )
+    proved require kept_undoing
   }
 
   // This runs after every change too, and on all the rows when a new release starts.

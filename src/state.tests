@@ -5,6 +5,7 @@ import server/backend
 import ../share/kin { Wanted }
 import ../share/stage { Ancestor, Placement, Question, Stage }
 import ./inquiries { remembering }
+import ./inquiry { Answers }
 import ./person { Details, Generation }
 
 // Rae and Sun are registrars, and everyone else is an applicant.
@@ -70,6 +71,11 @@ fn asking(remembered: Str) -> Inquiry {
   Inquiry { answers: remembering(remembered), sent_at: Moment.epoch(), changed_at: Moment.epoch() }
 }
 
+// Ann's inquiry, once she has changed its names.
+fn changed_to(remembered: Str) -> Inquiry {
+  asking("_ 상호").with_answers(remembering(remembered), Moment.epoch())
+}
+
 // Ann remembers that her grandfather was Sang-ho, which fits both of his sons.
 pub fn with_inquiry() -> State {
   var db = with_register()
@@ -85,7 +91,7 @@ test "an inquiry is never deleted or given to someone else" {
 
 test "only the applicant changes their answers" {
   (before, rule) = (with_inquiry(), "only the applicant changes their answers")
-  (id, changed) = (each("q", "new"), asking("동수 상호").revised(Moment.epoch()))
+  (id, changed) = each(("q", changed_to("동수 상호")), ("new", asking("동수 상호")))
   expect broken_rule(before, "ann", db => db.save_inquiry(id, "ann", changed)) is none
   expect broken_rule(before, each("bo", "rae"), db => db.save_inquiry(id, "ann", changed)) == rule
 }
@@ -116,8 +122,11 @@ test "a placement is only proposed on a line that fits, by a registrar who isn't
 }
 
 test "changing the answers or closing the inquiry cancels a placement that isn't confirmed" {
-  changed = each(asking("동수 상호"), Inquiry { ..asking("_ 상호"), stage: :withdrawn })
-    .revised(Moment.epoch())
+  changed = each(changed_to("동수 상호"), Inquiry {
+    ..asking("_ 상호").revised(Moment.epoch()),
+    stage: :withdrawn,
+  })
+
   expect broken_rule(with_proposal(), "ann", db => db.save_inquiry("q", "ann", changed)) is not none
   expect broken_rule(with_proposal(), "ann", db => {
     db.save_inquiry("q", "ann", changed)
@@ -298,9 +307,43 @@ test "an applicant can't go on changing an inquiry for ever" {
   (revision, next) = each((199, 200), (199, 199), (200, 201))
   var before = with_register()
   before.save_inquiry("q", "ann", Inquiry { ..asking("_ 상호"), revision })
-  changed = Inquiry { ..asking("동수"), revision: next }
+  changed = Inquiry { ..changed_to("동수"), revision: next }
   expect (broken_rule(before, "ann", db => db.save_inquiry("q", "ann", changed)) is none)
     == (next == 200)
+}
+
+// Ann didn't know her father's name, and has now put one in.
+fn with_change() -> (State, Inquiry) {
+  unsure = Inquiry { ..asking("_ 상호"), forgotten: [Wanted { back: 1 }] }
+  changed = unsure.with_answers(remembering("동수 상호"), Moment.epoch())
+  var db = with_register()
+  db.save_inquiry("q", "ann", changed)
+  (db, changed)
+}
+
+test "only the latest change can be undone, and that puts back just what it replaced" {
+  rule = "only the latest change can be undone, and that puts back just what it replaced"
+  ((before, changed), now) = (with_change(), Moment.epoch())
+  undone = changed.undone(now) else never
+  again = changed.with_answers(remembering("동일 상호"), now)
+  for right in [undone, again, changed.revised(now)] {
+    expect broken_rule(before, "ann", db => db.save_inquiry("q", "ann", right)) is none
+  }
+
+  for wrong in [
+    Inquiry { ..undone, answers: Answers { ..undone.answers, hometown: "Andong" } },
+    Inquiry { ..undone, forgotten: [] },
+    Inquiry { ..undone, before_change: changed.before_change },
+    Inquiry { ..again, before_change: none },
+    Inquiry { ..again, before_change: changed.before_change },
+    Inquiry { ..changed, revision: changed.revision + 1 },
+  ] {
+    expect broken_rule(before, "ann", db => db.save_inquiry("q", "ann", wrong)) == rule
+  }
+
+  expect broken_rule(before, "ann", db => db.save_inquiry("new", "ann", changed)) == rule
+  expect broken_rule(before, each("rae", "bo"), db => db.save_inquiry("q", "ann", undone))
+    == "only the applicant changes their answers"
 }
 
 fn add_account(edit tx: saved_state.Tx, role: Role) -> Text {
