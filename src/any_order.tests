@@ -57,6 +57,7 @@ fn take_step(setting: Scene, ids: [Text], step: Step) -> Reply {
       ann.post_call(Server.inquiries.say_yes(version(ann, id), name))
     }
     :say_no => ann.post_call(Server.inquiries.say_no(version(ann, id)))
+    :undo => ann.post_call(Server.inquiries.undo(version(ann, id)))
     :ask_about(back, is_left_out) =>
       rae.post_call(Server.decisions.ask_about(seen, doubt_at(back, is_left_out), ""))
     :add_spellings(who) => {
@@ -148,6 +149,9 @@ fn check_family(setting: Scene, ids: [Text], model: Model) {
   shown = own(setting.ann, setting.id)
   expect shown.answers.forebears.map(name => Text(name else ""))
     == model.names.map(it => it.shown())
+  expect (shown.answers.hometown == "Seoul") == model.is_from_seoul
+  expect shown.before_change?.forebears.map(name => Text(name else ""))
+    == model.before_change()?.names.map(it => it.shown())
   expect setting.ann.send(Server.inquiries.events(setting.id)).size == model.event_count
   match model.status {
     :open => expect shown.stage is :open
@@ -216,6 +220,7 @@ fn draw_step(edit rng: random.Rng, model: Model) -> Step {
     (:cannot_say, 5.0),
     (:say_yes(if rng.below(2) == 0 { anyone } else { none }), 5.0),
     (:say_no, 3.0),
+    (:undo, 6.0),
     (:ask_about(1 + rng.below(4), is_left_out: rng.below(2) == 0), 8.0),
     (:add_spellings(anyone), 10.0),
     (:withdraw, 0.5),
@@ -286,6 +291,7 @@ type Story =
   | doubt_denied
   | unknowns_moved
   | spellings_added
+  | slips_undone
 
 table Story.steps(self) -> List<Step> {
   :branch_corrected => [:propose(:elder, true), :confirm, :toggle_branch(:dong_su), :update, :toggle_branch(:gyu_hyeon), :update]
@@ -299,6 +305,7 @@ table Story.steps(self) -> List<Step> {
   :doubt_denied     => [:change(:skipping), :ask_about(3, true), :say_no, :change_hometown, :ask_about(3, true), :cannot_say, :ask(2, true), :reply(:dong_su, true), :ask_about(3, true), :say_yes(none)]
   :unknowns_moved   => [:change(:padded), :ask(3, false), :cannot_say, :ask(4, true), :cannot_say, :ask_about(2, false), :say_yes(none), :ask_about(3, true), :say_yes(:dong_su), :ask_about(3, false), :say_yes(none)]
   :spellings_added  => [:change(:too_young), :add_spellings(:younger), :add_spellings(:younger), :change(:abroad), :close, :add_spellings(:younger), :leave_closed]
+  :slips_undone     => [:change(:skipping), :ask(4, false), :cannot_say, :ask_about(3, true), :say_no, :ask_about(2, false), :say_yes(none), :undo, :undo, :ask(2, true), :change_hometown, :undo, :reply(:dong_su, true), :undo, :close, :change(:dong_il), :propose(:middle, false), :undo, :confirm]
   :line_moved       => [:change(:dong_il), :propose(:middle, false), :confirm, :attach(:dong_il, :byeong_guk), :update, :detach(:middle), :update, :reopen]
 }
 
@@ -323,6 +330,8 @@ test "the server agrees with the model as a family is asked about near lines" (s
           [Step.say_no, Step.cannot_say, Step.say_yes(none), Step.say_yes(anyone)][rng.below(4)],
         ]
       }
+
+      if rng.below(4) == 0 { steps.push(:undo) }
     }
   }
 

@@ -44,6 +44,7 @@ pub type Step =
   | cannot_say
   | say_yes(like: Who?)
   | say_no
+  | undo
   | withdraw
   | ask(Back, in_hanja: Bool)
   | ask_about(Back, is_left_out: Bool)
@@ -77,6 +78,9 @@ pub data Listed { name: Text, parent: Who?, branch: Text, also: List<Text> = [] 
 pub data Copied { generation: Int, branch: Text, line: List<(Who, Text)> }
 pub type Status = open | asked(Topic) | placed(Copied) | unproven | withdrawn
 
+// The family's side of the model, as it was before a change.
+pub data Told { names: List<Said>, is_from_seoul: Bool, forgotten: List<Wanted>, denied: List<(Doubt, Denial)> }
+
 pub data Model {
   people: Map<Who, Listed> = Map.of(
     Who.all,
@@ -93,6 +97,7 @@ pub data Model {
   seen: List<Who> = [],     // those that fitted when it was last closed or left closed
   status: Status = :open,
   event_count: Int = 1,  // of those that the family can read
+  changes: Map<Int, Told> = Map(),  // by the number of the event that records each
 }
 
 // Lists them and their ancestors.
@@ -241,9 +246,15 @@ pub fn Model.is_to_review(self) -> Bool {
 
 // Gives the model after this step, or none if the step has to be refused.
 pub fn Model.after(self, step: Step) -> Model? {
-  next = try @taking(step)
+  var next = try @taking(step)
+  if step is not :undo and (next.names != @names or next.is_from_seoul != @is_from_seoul) {
+    next.changes[next.event_count] = Told { names: @names, is_from_seoul: @is_from_seoul, forgotten: @forgotten, denied: @denied }
+  }
+
   if next.is_registrar and next.status is :open | :asked(_) { none } else { next }
 }
+
+pub fn Model.before_change(self) -> Told? { @changes.get(@event_count) }
 
 fn Model.taking(self, step: Step) -> Model? {
   is_open = @status is :open | :asked(_)
@@ -271,6 +282,10 @@ fn Model.taking(self, step: Step) -> Model? {
       Model { ..self, denied: @denied + [(doubt, reply)] }.moved_to(:open)
     }
     (:say_yes(like), :asked(:doubt(doubt))) => @recounted(doubt, like).moved_to(:open)
+    (:undo, _) => {
+      Told { names, is_from_seoul, forgotten, denied } = try @before_change()
+      Model { ..self, names, is_from_seoul, forgotten, denied, proposed: none }.moved_to(@status)
+    }
     (:ask_about(back, is_left_out), _) if is_open and @may_doubt(doubt_at(back, is_left_out)) =>
       @moved_to(:asked(:doubt(doubt_at(back, is_left_out))))
     (:withdraw, _) if is_open => @moved_to(:withdrawn)
