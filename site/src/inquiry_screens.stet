@@ -9,6 +9,7 @@ import ../../src/inquiries { OwnInquiry, Version }
 import ./certificate { Certificate }
 import ./layout { Field, Shell }
 import ./parts { Background, History, Notice, Remembered }
+import ./undo_button { UndoButton }
 
 view MyInquiries() at "/inquiries" in Shell {
   live mine = await Server.inquiries.mine()
@@ -179,6 +180,7 @@ view OwnAnswers(own: OwnInquiry) {
       if own.stage is not :placed(_) {
         <a class="button" href="/inquiries/{own.version.id}/answers">"Change the answers"</a>
       }
+      <UndoButton own={own}/>
       if not own.stage.is_closed() {
         <button class="ghost" on.click={await withdraw()}>"Withdraw"</button>
       }
