@@ -72,7 +72,42 @@ test "the desk says so when no line is near" {
     NearScene { rae, id, .. } = near_scene(each("영수 동식", "용수 동수", "Young-soo"))
     tab = rae.open_tab("/desk/{id}")
     expect tab.is_visible("No line is near.") and tab.count(css(".near-line")) == 0
+    expect tab.has_text(css(".advice"), "search for those that sound like it")
+    expect not tab.has_text(css(".advice"), "near")
+    expect tab.texts(css(".advice :is(button, .button)")) == ["Enter a line from the books"]
+    expect tab.attribute(css(".advice .primary"), "href") == "/register/new"
   })
+}
+
+test "the box at the top says how many lines are near, and its main button brings them into view" {
+  (width, height) = each((1280, 720), (390, 844))
+  play(() => {
+    NearScene { rae, id, .. } = near_scene("Young-soo Dong-soo")
+    tab = rae.open_tab("/desk/{id}")
+    tab.resize(width, height)
+    expect tab.has_text(css(".advice"), "1 line is near.")
+      and not tab.has_text(css(".advice"), "sound")
+    expect tab.texts(css(".advice .primary")) == ["See the near line"]
+    expect tab.attribute("Enter a line from the books", "href") == "/register/new"
+    expect not is_in_view(tab, css(".near-line"), height)
+    tab.click("See the near line")
+    expect becomes_true(5s, () => is_in_view(tab, css(".near-line"), height))
+    expect is_in_view(tab, css(".near h2"), height) and tab.is_focused(css(".near h2"))
+
+    for oldest in ["갑돌", "규현", "재원", "태식"] { _ = enter(rae, "{oldest} 동수 영수") }
+    tab.reload()
+    expect tab.texts(css(".advice p b, .near h2")) == ["5 lines are near.", "5 lines are near."]
+    tab.click("See the near lines")
+    expect becomes_true(5s, () => is_in_view(tab, css(".near-line:first-child"), height))
+  })
+}
+
+// All of it is between the bar at the top and the one that a phone has at the bottom.
+fn is_in_view(tab: BrowserTab, target: Str, height: Int) -> Bool {
+  (box, nav) = (tab.bounding_box(target), tab.bounding_box(css(".shell > header nav")))
+  bar = tab.bounding_box(css(".shell > header"))
+  bottom = if nav.y > F64(height) / 2.0 { nav.y } else { F64(height) }
+  box.y >= max(0.0, bar.y + bar.height) and box.y + box.height <= bottom
 }
 
 test "a registrar adds the family's spellings, and then the line fits" {

@@ -4,10 +4,10 @@ import ../../share/kin
 import ../../src/comparison { Comparison, Suggestion }
 import ../../src/inquiry { Forebears }
 
-pub view Advice(answers: Forebears, comparison: Comparison, children: view()) {
+pub view Advice(answers: Forebears, comparison: Comparison, near_count: Int, children: view()) {
   <div class="card stack notice advice">
     if comparison.line_count == 0 {
-      <NoLine answers={answers} namesakes={comparison.namesakes}/>
+      <NoLine answers={answers} namesakes={comparison.namesakes} near_count={near_count}/>
     } else if comparison.line_count == 1 {
       <h2>"One line fits."</h2>
       <p>
@@ -60,10 +60,15 @@ view Outcomes(suggestion: Suggestion) {
 }
 
 // This lists names and not lines. Those that nearly fit are shown apart, in near_cards.stet.
-view NoLine(answers: Forebears, namesakes: [Int]) {
+view NoLine(answers: Forebears, namesakes: [Int], near_count: Int) {
   <h2>"No line in the register fits."</h2>
   <p>
-    "Their line may not have been entered yet, or the books may spell a name in another way. Follow a name to search for those that sound like it, and add the family's spelling to the right entry's other names."
+    if near_count > 0 {
+      <b>"{near_count.with_noun("line is", "lines are")} near."</b>
+      " See what would explain the difference before you enter a new one."
+    } else {
+      "Their line may not have been entered yet, or the books may spell a name in another way. Follow a name to search for those that sound like it, and add the family's spelling to the right entry's other names."
+    }
   </p>
   <ul class="outcomes">
     for i, answer in answers key i {

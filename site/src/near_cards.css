@@ -1,4 +1,5 @@
 .near { --gap: .75rem }
+h2 { scroll-margin-top: 4rem }  /* clear of the bar at the top */
 .near-lines { display: grid; grid-template-columns: repeat(auto-fill, minmax(min(100%, 26rem), 1fr)); align-items: start; gap: 1rem }
 
 /* A dashed edge on bare paper, so that it can't be taken for the board of lines that fit. */

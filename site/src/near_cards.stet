@@ -11,6 +11,12 @@ import ../../src/near_lines { Mark, NearLine, NearPage, Row, SpellingBasis }
 import ./board { Cell }
 import ./decision_forms { Decision }
 
+// The focus goes too, so that a keyboard or a screen reader carries on from there.
+pub fn go_to_near_lines() {
+  Window.focus("near-lines")
+  Window.scroll_to("near-lines")
+}
+
 pub view NearLines(review: Review, near: NearPage, on.page: Int, on.decide: Decision) {
   <section class="near stack">
     if near.line_count == 0 {
@@ -19,7 +25,7 @@ pub view NearLines(review: Review, near: NearPage, on.page: Int, on.decide: Deci
         "None agrees with two or more of the names, and has just one thing to explain the rest."
       </p>
     } else {
-      <h2>"{near.line_count.with_noun("line is", "lines are")} near."</h2>
+      <h2 id="near-lines" tabindex="-1">"{near.line_count.with_noun("line is", "lines are")} near."</h2>
       <p class="muted">"A near line doesn't fit the answers, so it can't be proposed."</p>
       <div class="near-lines">
         for line in near.lines key line.parent_id {

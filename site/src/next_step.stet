@@ -8,6 +8,7 @@ import ../../src/desk { Pending, Review }
 import ./advice { Advice }
 import ./certificate { Certificate }
 import ./decision_forms { Decision }
+import ./near_cards
 import ./parts { Notice }
 
 pub view NextStep(review: Review, on.decide: Decision) {
@@ -29,6 +30,7 @@ pub view NextStep(review: Review, on.decide: Decision) {
 
 view StillOpen(review: Review, on.decide: Decision) {
   live comparison = review.comparison
+  live near_count = review.near?.line_count else 0
   live should_ask = @comparison.suggestion is not none and review.standing is :several_lines
 
   if review.stage is :asked(question) {
@@ -46,7 +48,7 @@ view StillOpen(review: Review, on.decide: Decision) {
   if review.basis.pending is some(pending) {
     <Proposed review={review} pending={pending}/>
   } else {
-    <Advice answers={review.answers.forebears} comparison={@comparison}>
+    <Advice answers={review.answers.forebears} comparison={@comparison} near_count={@near_count}>
       if @should_ask {
         <div>
           <button class="primary" on.click={on.decide(:ask(none))}>"Ask for that name"</button>
@@ -54,6 +56,13 @@ view StillOpen(review: Review, on.decide: Decision) {
       } else if @comparison.lines is [only] and @comparison.line_count == 1 {
         <div>
           <button class="primary" on.click={on.decide(:propose(only))}>"Propose this line"</button>
+        </div>
+      } else if @near_count > 0 {
+        <div class="row">
+          <button class="primary" on.click={near_cards.go_to_near_lines()}>
+            if @near_count == 1 { "See the near line" } else { "See the near lines" }
+          </button>
+          <a class="button" href="/register/new">"Enter a line from the books"</a>
         </div>
       } else if @comparison.line_count == 0 {
         <div><a class="button primary" href="/register/new">"Enter a line from the books"</a></div>
