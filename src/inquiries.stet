@@ -8,11 +8,13 @@ import ../share/kin { Back, Denial, Doubt, Topic, Wanted, most_forebears }
 import ../share/stage { Stage, registrars_cant_inquire }
 import ./access
 import ./history { ShownEvent }
-import ./inquiry { Answers, Denied, Inquiry, most_revisions, name_at, recite }
+import ./inquiry { Answers, Denied, Earlier, Inquiry, most_revisions, name_at, recite }
 import ./names
+import ./news
 import ./person { GivenName }
 import ./proposals
 import ./roles
+import ./rules
 import ./state { State }
 
 // Enough for someone who asks on behalf of relatives, and too few to flood the desk.
@@ -91,6 +93,29 @@ export mutation change(
 }
 
 export mutation undo(user: User, edit db: State, edit tx: Tx, seen: Seen<Version>) {
+  spec stored = old db.inquiries.row(seen.value.id)
+
+  claim succeeds
+    == (stored?.owner == user.id
+      and rules.opened(stored) is some(was)
+      and was.before_change is not none
+      and was.revision == seen.value.revision
+      and was.revision < most_revisions)
+
+  // `State.rules` says that `before_change` is what the latest step replaced.
+  claim if succeeds {
+    rules.opened(stored) is some(was)
+      and rules.opened(db.inquiries.row(seen.value.id)) is some(now)
+      and was.before_change
+        == Earlier { answers: now.answers, forgotten: now.forgotten, denied: now.denied }
+      and now.before_change is none
+      and now.revision == was.revision + 1
+      and now.stage == was.stage
+      and not now.stage.is_closed()
+  }
+
+  claim news.tell never called
+
   (id, saved) = (seen.value.id, inquiry_as_seen(db, user, seen))
   undone = saved.undone(tx.now) else fail calls.invalid("There's no change to undo.")
   check_may_change(saved)

@@ -78,6 +78,8 @@ pub fn Inquiry.recounted(self, doubt: Doubt, name: GivenName?, now: Moment) -> I
 
   claim result.stage is :open and result.revision == @revision + 1
   claim result.answers == Answers { ..@answers, forebears: after }
+  claim result.before_change
+    == Earlier { answers: @answers, forgotten: @forgotten, denied: @denied }
 
   // The older answers move by one generation, and so does what the family didn't know.
   claim if doubt is :left_out(back) {

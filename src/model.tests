@@ -79,7 +79,12 @@ pub data Copied { generation: Int, branch: Text, line: List<(Who, Text)> }
 pub type Status = open | asked(Topic) | placed(Copied) | unproven | withdrawn
 
 // The family's side of the model, as it was before a change.
-pub data Told { names: List<Said>, is_from_seoul: Bool, forgotten: List<Wanted>, denied: List<(Doubt, Denial)> }
+pub data Told {
+  names: List<Said>,
+  is_from_seoul: Bool,
+  forgotten: List<Wanted>,
+  denied: List<(Doubt, Denial)>,
+}
 
 pub data Model {
   people: Map<Who, Listed> = Map.of(
@@ -96,7 +101,7 @@ pub data Model {
   weighed: List<Who> = [],  // the lines that fitted when it was proposed
   seen: List<Who> = [],     // those that fitted when it was last closed or left closed
   status: Status = :open,
-  event_count: Int = 1,  // of those that the family can read
+  event_count: Int = 1,             // of those that the family can read
   changes: Map<Int, Told> = Map(),  // by the number of the event that records each
 }
 
@@ -248,7 +253,12 @@ pub fn Model.is_to_review(self) -> Bool {
 pub fn Model.after(self, step: Step) -> Model? {
   var next = try @taking(step)
   if step is not :undo and (next.names != @names or next.is_from_seoul != @is_from_seoul) {
-    next.changes[next.event_count] = Told { names: @names, is_from_seoul: @is_from_seoul, forgotten: @forgotten, denied: @denied }
+    next.changes[next.event_count] = Told {
+      names: @names,
+      is_from_seoul: @is_from_seoul,
+      forgotten: @forgotten,
+      denied: @denied,
+    }
   }
 
   if next.is_registrar and next.status is :open | :asked(_) { none } else { next }

@@ -25,7 +25,9 @@ pub view NearLines(review: Review, near: NearPage, on.page: Int, on.decide: Deci
         "None agrees with two or more of the names, and has just one thing to explain the rest."
       </p>
     } else {
-      <h2 id="near-lines" tabindex="-1">"{near.line_count.with_noun("line is", "lines are")} near."</h2>
+      <h2 id="near-lines" tabindex="-1">
+        "{near.line_count.with_noun("line is", "lines are")} near."
+      </h2>
       <p class="muted">"A near line doesn't fit the answers, so it can't be proposed."</p>
       <div class="near-lines">
         for line in near.lines key line.parent_id {

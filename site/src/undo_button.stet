@@ -11,6 +11,8 @@ pub view UndoButton(own: OwnInquiry) {
 
   fn undo(version: Version) {
     @shown = none
+
+    // allow(unchecked-edit): this is the version that the dialog showed, which no refresh changes.
     await Server.inquiries.undo(Seen.of(version))
   }
 
