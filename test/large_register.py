@@ -124,6 +124,21 @@ def check_near(registrar, applicant, lines):
     assert registrar.call("desk/review", id=inquiry)["standing"] == "one_line"
 
 
+def check_undo(applicant):
+    """Undoes a change to the longest answers, with the last step that an inquiry has room for."""
+    def longest(letter):
+        return {"applicant": letter * 100, "forebears": [letter * 60] * 12, "hometown": letter * 200, "story": letter * 2000}
+
+    inquiry = applicant.call("inquiries/send", typed=longest("가"))
+    for step in range(198):
+        change = {"was": longest(chr(ord("가") + step)), "now": longest(chr(ord("가") + step + 1))}
+        applicant.call("inquiries/change", id=inquiry, typed=change)
+    shown = applicant.timed("inquiries/one", id=inquiry)
+    applicant.timed("inquiries/undo", seen=shown["version"])
+    assert applicant.call("inquiries/one", id=inquiry)["answers"] == shown["before_change"] == change["was"]
+    assert len(applicant.timed("inquiries/events", id=inquiry)) == 200
+
+
 def main():
     registrar = Client()
     eventually(lambda: urllib.request.urlopen(f"{URL}/healthz"))
@@ -142,6 +157,7 @@ def main():
         assert summary["standing"] == standing(sent[summary["id"]], lines)
 
     check_near(registrar, join("minho"), lines)
+    check_undo(join("jiho"))
     inquiry = inquire(join("grace"), [None, None, "영수"])
     review = registrar.timed("desk/review", id=inquiry)
     assert review["comparison"]["line_count"] == sum(names[:-2].count("영수") for names in lines)
