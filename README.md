@@ -1,6 +1,6 @@
 # Finding Our Branch
 
-The inquiry desk of a Korean lineage association. A descendant gives the names that their family remembers, with blanks where memory fails. Registrars enter lines from the family books, and the desk lays every line that fits side by side and points to the name that would tell them apart. A registrar asks for it, and then confirms a placement or closes the inquiry as unproven. When no line fits, the desk lists those that nearly do, with what would explain each and what to do about it. An unproven inquiry comes back to the desk when a new line fits it. NOTES.md has the rules.
+The inquiry desk of a Korean lineage association. A descendant gives the names that their family remembers, with blanks where memory fails. Registrars enter lines from the family books, and the desk lays every line that fits side by side and points to the name that would tell them apart. A registrar asks for it, and then confirms a placement or closes the inquiry as unproven. When no line fits, the desk lists those that nearly do, with what would explain each and what to do about it. An unproven inquiry comes back to the desk when a new line fits it. A family can undo their last change to the answers. NOTES.md has the rules.
 
     ADMIN_EMAIL=you@example.com ADMIN_PASSWORD=… stet run --watch    # at http://127.0.0.1:8081
     stet prove
@@ -40,11 +40,14 @@ Changes to the saved data. These are proved for every mutation, and checked agai
 | A placement isn't confirmed while a line fits that its proposal doesn't list | That a proposal lists just the lines that fitted when it was made |
 | When a placement is confirmed or updated, the family is given the generation, source and nearest branch that the register has, and all of their ancestors up to 150 back | That a later correction brings it back to the desk |
 | Only the applicant changes their answers. Only a registrar who isn't the applicant asks, proposes, confirms, closes as unproven or takes back a placement | Joining, signing in, and who may give out roles |
+| A step that alters the answers either keeps what it replaced, or puts back just what the step before it kept: the answers, what the family didn't know and their replies. No other step leaves anything to undo | That the family is shown those answers first |
 | No inquiry is sent or opened again while its applicant is a registrar or an admin | Reading the account's role, and that an inquiry which was already open goes on |
 | Closing an inquiry as unproven saves just the lines that fit as seen. Only a registrar who isn't the applicant changes those, and only to the lines that fit then | That leaving it closed saves them, and is refused if the lines have changed since the registrar looked |
 | Only registrars change the register. No inquiry is deleted, and no history is rewritten | That each step is written in the history, and the mail |
 | Once an inquiry has had 200 revisions, its applicant can only change it in a way that ends a registrar's question or withdraws it | The limit of 20 inquiries |
 | Proposing a line or changing the register changes no inquiry. An event that a family can read is only written along with a change to their inquiry | That a message to the family names no person or branch from a fitting or a near line |
+
+It's proved that an undo is accepted exactly when it comes from the applicant, for the revision that they saw, while there's a change to undo and the inquiry has had fewer than 200 revisions. It puts back what was kept, leaves the inquiry open with any question that's waiting, can't itself be undone, and sends no news by mail. Its line in the history is only tested.
 
 It's also proved that a correction cancels no proposal that still fits. Four rules are checked on every change, and aren't proved: that everyone's parent is in the register, one generation above them, that nobody is given the name of a sibling, that only a registrar sets someone else's name, and that nobody with an open inquiry is made a registrar or an admin. For the last, it's proved that the one function which gives roles refuses to.
 
@@ -52,13 +55,13 @@ Secrets:
 
 | Proved | Only tested |
 |-|-|
-| An applicant's three queries and seven mutations give the same replies and refusals whatever is in the register, the surnames, the proposals, the lines saved as seen, the registrars' events and other people's inquiries. What those mutations save for the applicant doesn't depend on them either | That applicants are refused every other route but those for their account, and that those give nothing away |
+| An applicant's three queries and eight mutations give the same replies and refusals whatever is in the register, the surnames, the proposals, the lines saved as seen, the registrars' events and other people's inquiries. What those mutations save for the applicant doesn't depend on them either | That applicants are refused every other route but those for their account, and that those give nothing away |
 | Leaving an inquiry closed changes no inquiry, so its family has no new event to read, and it sends them no news by mail | |
 | The desk lists every inquiry but the registrar's own, and won't show the lines for that one | |
 
 The proofs of secrecy take the accounts' names and roles, the time and any new ids to be the same, and no account's id to be "registrars". They say nothing of how long a call takes. All of the proofs are about calls that return, and take the store's word for how its tables work. Nothing about the page is proved.
 
-The tests also run the real server beside a plain model, src/model.tests, on drawn orders of answers, replies, decisions and corrections to the register. src/near.tests compares the near lines with a plain search, on drawn registers. src/scripts.tests checks the desk's advice on names that are entered in any mix of Hangul, hanja and Latin letters.
+The tests also run the real server beside a plain model, src/model.tests, on drawn orders of answers, replies, undos, decisions and corrections to the register. src/near.tests compares the near lines with a plain search, on drawn registers. src/scripts.tests checks the desk's advice on names that are entered in any mix of Hangul, hanja and Latin letters.
 
 Some things are beyond the app. A registrar can't have an open inquiry, but the app can't know of a second account, or what a former registrar remembers. Registrars write to families in their own words, and a check refuses the name of a person or a branch from a fitting or a near line. Years, hints and odd spellings are left to the registrar's care. So are most names of one syllable, and part of a name, such as 충정공 without its 파. The page is in English only.
 
