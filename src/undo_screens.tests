@@ -96,6 +96,22 @@ test "the button goes when a registrar asks a question" {
   })
 }
 
+test "after an undo, the family can reply to the waiting question or withdraw at the first press" {
+  play(() => {
+    NearScene { rae, ann, id, .. } = near_scene("영수 동수")
+    ask_for(rae, id, 3)
+    save_form(ann, id, Answers { ..remembering("영수 동수"), hometown: "경주" })
+    home = ann.open_tab("/inquiries/{id}")
+    for button in [undo_button, "Undo the change"] { home.click(button) }
+    home.type("Their name", "병철")
+    home.click("Send the name")
+    expect own(ann, id).answers == remembering("영수 동수 병철")
+
+    for button in [undo_button, "Undo the change", "Withdraw", "Withdraw it"] { home.click(button) }
+    expect own(ann, id).answers == remembering("영수 동수") and own(ann, id).stage is :withdrawn
+  })
+}
+
 test "a change is undone once, whatever the network does" {
   play(() => {
     NearScene { ann, id, .. } = near_scene("영수")
