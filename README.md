@@ -9,16 +9,18 @@ The inquiry desk of a Korean lineage association. A descendant gives the names t
 Sign in as the admin, set the surname under Register, and enter a line. Anyone can join as an applicant, with a code that's mailed to them, which `stet run` prints. Admins make registrars under Accounts, and can demote or disable each other. A registrar or an admin can't send an inquiry, so trying the desk takes a second account.
 
 ## What's proved
+The proofs are about the server. Nothing about the page is proved, and REVIEWS.md lists the known bugs.
+
 Finding the lines:
 
 | Proved | Only tested |
 |-|-|
 | A registrar who opens an inquiry is sent just the lines in the saved register that have each supplied name at the right generation and exactly one person for each blank. Each is on one page, with the people that the register has | Each line's number and branch, and the counts of namesakes |
 | The quick count behind the desk's list is right about whether no line fits, one or several | That the list shows each open inquiry's standing by it |
-| The desk's list puts an unproven inquiry under To review exactly when a line fits that isn't saved as seen, and otherwise under Closed. No other inquiry stands at "A new line fits" | Which lines are marked as new |
-| A name matches if it's spelled as an entry's name, hanja or other name is, or as the romanization of one, or if its own romanization is all that the entry has. One that's given with its hanja has to match in both. Nothing but a listed surname is ever left out of either to make it match | Which spellings count as the same, the romanization, telling a name from its hanja, which scripts an entry has, and when a surname is left out |
+| The desk's list puts an unproven inquiry under To review exactly when a new line fits, and otherwise under Closed. A line is new unless it was saved as seen when the inquiry was last closed or left closed. No other inquiry is listed as "A new line fits" | Which lines are marked as new |
+| A name matches an entry's name, its hanja, its other names and their romanizations. A name in Hangul also matches an entry that has only its romanization. A name that's given with its hanja has to match in both. Only a listed surname is ever left out to make a match | Which spellings count as the same, the romanization, telling a name from its hanja, which scripts an entry has, and when a surname is left out |
 | Dropping the last blanks, or putting in a reply, moves no name to another generation | Which answers count as blanks, that a reply keeps a name beside its hanja, and that the result is what's saved |
-| The name that's suggested is at the nearest unnamed generation, up to 12 back, where two of the fitting lines differ, passing over what the family doesn't know. After those come the hanja of a name that they gave. Nothing is suggested only if none is left | Putting the books' names in the form that's compared, keeping track of what the family doesn't know, and what each answer would leave |
+| The desk suggests asking for the nearest generation, up to 12 back, that the family hasn't named and where two fitting lines differ. After those, it suggests the hanja of a name that they gave, if the lines differ in them. It skips what the family doesn't know, and always suggests something while any of these is left | Putting the books' names in the form that's compared, keeping track of what the family doesn't know, and what each answer would leave |
 
 Near lines:
 
@@ -27,7 +29,7 @@ Near lines:
 | While no line fits an open or unproven inquiry, a registrar who opens it is sent every line in the saved register that one of the five explanations makes near, and no other. Each is on one page, once. Otherwise none is sent | The people and marks that are shown beside the answers, and the question, reply or form that each offers |
 | Each has its best explanation, and they're in order: more agreeing names, then the order of the explanations, then the nearer generation | The order of lines that tie |
 | A name agrees with someone just if it matches, or if it's in Latin letters and sounds like theirs. No line that's listed as near fits | Which names are in Latin letters, and which sound the same |
-| Adding the family's spellings changes nothing but people's other names | Which names it adds and to whom, that they then match, and that it's refused if anything has changed since the registrar looked |
+| Adding the family's spellings changes nothing but people's other names | Which names it adds and to whom, that it keeps those that were there, that the new ones then match, and that it's refused if anything has changed since the registrar looked |
 | Putting a generation in or taking one out moves each older answer by one, along with what the family didn't know, and changes no other answer. A blank that's put in counts as a name that they don't know | That a family's yes saves that, and that "No" and "We don't know" change no answer |
 
 Changes to the saved data. These are proved for every mutation, and checked again as each is saved:
@@ -36,34 +38,38 @@ Changes to the saved data. These are proved for every mutation, and checked agai
 |-|-|
 | A placement is only proposed on a line that fits. Changing the answers or closing the inquiry cancels it | That a sound one is accepted, and that one of several lines takes a reason |
 | After any change to the register or the surname, every proposal that's left still fits | |
-| A placement is only confirmed on the line that was proposed, while it still fits. Its answers can't then change | That a sound one is accepted |
+| A placement is only confirmed on the line that was proposed, while it still fits. The answers can't change while the inquiry is placed | That a sound one is accepted |
 | A placement isn't confirmed while a line fits that its proposal doesn't list | That a proposal lists just the lines that fitted when it was made |
 | When a placement is confirmed or updated, the family is given the generation, source and nearest branch that the register has, and all of their ancestors up to 150 back | That a later correction brings it back to the desk |
 | Only the applicant changes their answers. Only a registrar who isn't the applicant asks, proposes, confirms, closes as unproven or takes back a placement | Joining, signing in, and who may give out roles |
-| A step that alters the answers either keeps what it replaced, or puts back just what the step before it kept: the answers, what the family didn't know and their replies. No other step leaves anything to undo | That the family is shown those answers first |
+| Only the latest step can be undone, and only if it altered the answers. What's kept for the undo is exactly what came before: the answers, what the family didn't know and their replies | Which replies alter the answers, and that the family is first shown what will come back |
 | No inquiry is sent or opened again while its applicant is a registrar or an admin | Reading the account's role, and that an inquiry which was already open goes on |
-| Closing an inquiry as unproven saves just the lines that fit as seen. Only a registrar who isn't the applicant changes those, and only to the lines that fit then | That leaving it closed saves them, and is refused if the lines have changed since the registrar looked |
+| When an inquiry is closed as unproven, just the lines that fit are saved as seen. Only a registrar who isn't the applicant can change that list, and only to the lines that fit at the time | That leaving it closed saves them, and is refused if the lines have changed since the registrar looked |
 | Only registrars change the register. No inquiry is deleted, and no history is rewritten | That each step is written in the history, and the mail |
-| Once an inquiry has had 200 revisions, its applicant can only change it in a way that ends a registrar's question or withdraws it | The limit of 20 inquiries |
-| Proposing a line or changing the register changes no inquiry. An event that a family can read is only written along with a change to their inquiry | That a message to the family names no person or branch from a fitting or a near line |
+| Once an inquiry has had 200 steps, its applicant can only end a registrar's question or withdraw | That the steps counted are those in the family's history, and the limit of 20 inquiries |
+| Proposing a line or changing the register changes no inquiry. An event that a family can read is only written along with a change to their inquiry | |
 
-It's proved that an undo is accepted exactly when it comes from the applicant, for the revision that they saw, while there's a change to undo and the inquiry has had fewer than 200 revisions. It puts back what was kept, leaves the inquiry open with any question that's waiting, can't itself be undone, and sends no news by mail. Its line in the history is only tested.
+It's proved that an undo is accepted exactly when the applicant asks for it, there's a change to undo, no step has followed the one that they saw, and the inquiry has had fewer than 200 steps. It puts back what was kept, leaves the inquiry open with any question that's waiting, can't itself be undone, and sends no news by mail. Its line in the history is only tested.
 
-It's also proved that a correction cancels no proposal that still fits. Four rules are checked on every change, and aren't proved: that everyone's parent is in the register, one generation above them, that nobody is given the name of a sibling, that only a registrar sets someone else's name, and that nobody with an open inquiry is made a registrar or an admin. For the last, it's proved that the one function which gives roles refuses to.
+A correction to the register cancels no proposal that still fits. That's proved of the check which follows every correction. That the corrections cancel nothing by themselves is only tested.
+
+Four rules are checked on every change, and aren't proved: that everyone's parent is in the register, one generation above them, that nobody is given the name of a sibling, that only a registrar sets someone else's name, and that nobody with an open inquiry is made a registrar or an admin. For the last, it's proved that the one function which gives roles refuses to.
 
 Secrets:
 
 | Proved | Only tested |
 |-|-|
-| An applicant's three queries and eight mutations give the same replies and refusals whatever is in the register, the surnames, the proposals, the lines saved as seen, the registrars' events and other people's inquiries. What those mutations save for the applicant doesn't depend on them either | That applicants are refused every other route but those for their account, and that those give nothing away |
+| When an applicant reads, sends or changes an inquiry, the reply or refusal that they get doesn't depend on the register, the surnames, the proposals, the lines saved as seen, the registrars' own history or other people's inquiries. Nor does what's saved for them to read | That applicants are refused every other route but those for their account, and that those give nothing away |
 | Leaving an inquiry closed changes no inquiry, so its family has no new event to read, and it sends them no news by mail | |
 | The desk lists every inquiry but the registrar's own, and won't show the lines for that one | |
 
-The proofs of secrecy take the accounts' names and roles, the time and any new ids to be the same, and no account's id to be "registrars". They say nothing of how long a call takes. All of the proofs are about calls that return, and take the store's word for how its tables work. Nothing about the page is proved.
+Those proofs don't cover what a registrar's step gives the family, such as a question, a message or an entry in their history. So it isn't proved that these give nothing away, and the check for names in a message is only tested.
+
+The proofs of secrecy also take the accounts' names and roles, the time and any new ids to be the same, and no account's id to be "registrars". They say nothing of how long a call takes. All of the proofs are about calls that return, and take the store's word for how its tables work.
 
 The tests also run the real server beside a plain model, src/model.tests, on drawn orders of answers, replies, undos, decisions and corrections to the register. src/near.tests compares the near lines with a plain search, on drawn registers. src/scripts.tests checks the desk's advice on names that are entered in any mix of Hangul, hanja and Latin letters.
 
-Some things are beyond the app. A registrar can't have an open inquiry, but the app can't know of a second account, or what a former registrar remembers. Registrars write to families in their own words, and a check refuses the name of a person or a branch from a fitting or a near line. Years, hints and odd spellings are left to the registrar's care. So are most names of one syllable, and part of a name, such as 충정공 without its 파. The page is in English only.
+Some things are beyond the app. A registrar can't have an open inquiry, but the app can't know of a second account, or what a former registrar remembers. Registrars write to families in their own words, and a check looks for the name of a person or a branch from a fitting or a near line. It misses some, as in "In-su/In-ho". Years, hints and odd spellings are left to the registrar's care. So are most names of one syllable, and part of a name, such as 충정공 without its 파. The page is in English only.
 
 With 20,000 people and 3,000 inquiries, open or unproven, the desk's list took under 0.5 s and each of the other calls that test/large_register.py times took under 0.2 s. That includes an inquiry's page with 14,500 near lines. slow/all_unproven.sh runs that with all 3,000 closed. The lines that each has seen are held in memory, and the server then peaked at about 300 MB.
 
