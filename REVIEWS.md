@@ -37,3 +37,32 @@ I saw each of these. The notes or the claims allow them, but they could hurt som
 - **A registrar's own placement can be stuck under To review.** If its line stops fitting, it can be neither updated nor reopened while they have the role.
 - **A former registrar can send an inquiry** as soon as they're demoted.
 - **A yes that is an inquiry's 200th step can't be undone,** and the family can't retype the name either.
+
+## 2027-01-09, a second review, at 9f2fbc5
+I looked where the first review didn't, and don't repeat its findings. On the built server I tried entries and branches that aren't in plain Hangul, one family's inquiry after another's, invitations, and a confirmation racing a change and a removal. I tried a mail relay that refuses some addresses or is down across a kill, data saved by three earlier releases, a log that's cut short, a second server on the same folder, and the longest messages with 2,000 fitting lines. In scenes I tried the register's forms, Back with a dialog open, double clicks, a session that ends, and a phone's width. Nothing saved was lost, and the server never panicked or was slow.
+
+Lines are given oldest first, and answers from the parent back. The numbers go on from the first review's.
+
+### Bugs, worst first
+6. **A message in Hangul gives away people and branches that are entered in Latin letters.** Enter Byeong-cheol, 동수, 영수, with the branch Chungjeonggong-pa, and Sang-ho, 동수, 영수. The answers are 영수, 동수. Ask with the message "병철이었나요, 상호였나요?", and then with "혹시 충정공파이신가요?".
+   - Both should be refused, as "Was it Byeong-cheol?" is. NOTES.md refuses a message that names someone from a fitting line, and says that a branch's Hangul counts. These are exact romanizations, and the app itself matches the answer 병철 to that entry.
+   - Both were sent, so the family can read both candidates and the branch. A closing with "병철 or 상호" was sent too.
+7. **An other name that's entered with the surname doesn't match without it.** List the surnames 김 and Kim. Enter 우석, 광일, 대근, and give 대근 the other names "김정호, Kim Peter". That field asks for "a legal name", and doesn't say to leave the surname out. The answers are 정호, 광일.
+   - The line should fit, as it does for 김정호, 광일. NOTES.md says that a name matches any of an entry's other names, "with or without a surname that the registrars have listed".
+   - No line fits or is near, and the desk counts nobody with that name. The same goes for "Peter" and "Peter Kim".
+8. **Move can't find some parents, and doesn't say so.** Enter 50 people called 철수 in generation 20, and the line 갑돌, 철수 from generation 25, all without hanja. Open anyone else's entry, press Move, and type 철수.
+   - It should be possible to choose 갑돌's son, or at least the list should say that it's cut short, as the register's search does. Moving is the only way to join two lines that are already entered.
+   - It lists the other 50 as if they were all, so a registrar could pick a namesake. Adding his parent's name or his generation finds nobody.
+   - Someone who is entered as "?", which NOTES.md allows, can't be chosen either. Typing that gives "Nobody has that name."
+
+### For the owner to decide
+I saw each of these. The notes or the claims allow them, but they could hurt someone.
+- **Adding one family's spellings hides a line with the same names, from every later family too.** Enter 상호, 동수, 영수 and 병철, 동수, 영수. For the answers Young-soo, Dong-soo, both are near. Add the spellings to the first, and the desk says "One line fits", and no longer shows the second. Another family then sent the same answers. Their page at the desk never showed the second line or suggested the great-grandparent, and they were placed in the first with no reason asked for. Of all that's here, this seems the likeliest to place a family wrongly.
+- **A branch that's entered with more than its bare name isn't kept out of messages.** "혹시 충정공파이신가요?" was sent for the branches "김해 김씨 충정공파" and "충정공파, 안동지파". README.md leaves "part of a name" to the registrar's care, but this part is the whole of what the family came to learn.
+- **A given name that begins like the surname loses that syllable.** With the surname 정 and the answers 정민, 영수, 동수, "Enter the missing descendants" fills in 민, under the words "These are the names that the family gave." The answer 정만 also fits an entry called 만.
+- **Half a name is taken for a whole one.** With the lines 철호, 만 and 철호, 만식, the answers "만○", 철호 give "One line fits". It's the line of 만, which is the one that the family's answer rules out.
+- **The desk asks again for hanja that the family didn't know.** Enter 만철 (萬喆), 호수, 호길 and 만철 (萬哲), 호수, 호길. The answers are 호길, 호수, and the family doesn't know the great-grandparent's name in hanja. Once they add 만철, the desk suggests that same question, and no longer says that they don't know.
+- **A reply that confirms a name doesn't show on its near line.** With 우철, 우식, 우수 and the answers 우수, 태식, 우철, the family is asked for the grandparent's name, and says 태식 again. The near line offers the question as if it had never been asked.
+
+### Not counted
+A scene that leaves a family's page open through one `wait(200h)` stops with "The page sent more than 1000 requests with no time passing". Seventeen waits of a day don't, though the simulated server then answers some calls with 503. I took both for the simulator catching up, and couldn't try it on a real clock.
