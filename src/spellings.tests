@@ -28,7 +28,7 @@ pub fn spellings_seen(registrar: TestClient, id: Str) -> Seen<SpellingBasis> {
   })
 }
 
-fn add_spellings(registrar: TestClient, id: Str) {
+pub fn add_spellings(registrar: TestClient, id: Str) {
   registrar.send(Server.corrections.add_spellings(spellings_seen(registrar, id)))
 }
 
