@@ -291,22 +291,26 @@ type Story =
   | doubt_denied
   | unknowns_moved
   | spellings_added
+  | lookalike_left
+  | lookalike_appears
   | slips_undone
 
 table Story.steps(self) -> List<Step> {
-  :branch_corrected => [:propose(:elder, true), :confirm, :toggle_branch(:dong_su), :update, :toggle_branch(:gyu_hyeon), :update]
-  :rival_appears    => [:change(:dong_il), :propose(:middle, false), :rename(:dong_su, :dong_il), :confirm, :propose(:middle, true), :confirm]
-  :rival_replaced   => [:change(:dong_su), :propose(:elder, true), :remove(:younger), :rename(:dong_il, :dong_su), :confirm, :remove(:middle), :confirm]
-  :hanja_forgotten  => [:change(:dong_su), :ask(3, false), :cannot_say, :ask(2, true), :cannot_say, :change(:dong_il), :change(:dong_su)]
-  :hanja_given      => [:ask(2, true), :reply(:other_dong_su, true), :ask(2, false), :reply(:dong_il, false), :ask(2, false), :reply(:dong_su, false)]
-  :twin_renamed     => [:rename(:middle, :dong_il), :attach(:middle, :dong_su), :rename(:middle, :elder), :rename(:elder, :elder)]
-  :role_given       => [:toggle_role, :withdraw, :toggle_role, :change(:dong_su), :toggle_role, :change(:dong_su), :close, :toggle_role, :reopen]
-  :line_returns     => [:change(:dong_su), :close, :rename(:elder, :sang_ho), :rename(:elder, :elder), :rename(:elder, :sang_ho), :rename(:dong_il, :dong_su), :leave_closed, :rename(:elder, :elder)]
-  :doubt_denied     => [:change(:skipping), :ask_about(3, true), :say_no, :change_hometown, :ask_about(3, true), :cannot_say, :ask(2, true), :reply(:dong_su, true), :ask_about(3, true), :say_yes(none)]
-  :unknowns_moved   => [:change(:padded), :ask(3, false), :cannot_say, :ask(4, true), :cannot_say, :ask_about(2, false), :say_yes(none), :ask_about(3, true), :say_yes(:dong_su), :ask_about(3, false), :say_yes(none)]
-  :spellings_added  => [:change(:too_young), :add_spellings(:younger), :add_spellings(:younger), :change(:abroad), :close, :add_spellings(:younger), :leave_closed]
-  :slips_undone     => [:change(:skipping), :ask(4, false), :cannot_say, :ask_about(3, true), :say_no, :ask_about(2, false), :say_yes(none), :undo, :undo, :ask(2, true), :change_hometown, :undo, :reply(:dong_su, true), :undo, :close, :change(:dong_il), :propose(:middle, false), :undo, :confirm]
-  :line_moved       => [:change(:dong_il), :propose(:middle, false), :confirm, :attach(:dong_il, :byeong_guk), :update, :detach(:middle), :update, :reopen]
+  :branch_corrected  => [:propose(:elder, true), :confirm, :toggle_branch(:dong_su), :update, :toggle_branch(:gyu_hyeon), :update]
+  :rival_appears     => [:change(:dong_il), :propose(:middle, false), :rename(:dong_su, :dong_il), :confirm, :propose(:middle, true), :confirm]
+  :rival_replaced    => [:change(:dong_su), :propose(:elder, true), :remove(:younger), :rename(:dong_il, :dong_su), :confirm, :remove(:middle), :confirm]
+  :hanja_forgotten   => [:change(:dong_su), :ask(3, false), :cannot_say, :ask(2, true), :cannot_say, :change(:dong_il), :change(:dong_su)]
+  :hanja_given       => [:ask(2, true), :reply(:other_dong_su, true), :ask(2, false), :reply(:dong_il, false), :ask(2, false), :reply(:dong_su, false)]
+  :twin_renamed      => [:rename(:middle, :dong_il), :attach(:middle, :dong_su), :rename(:middle, :elder), :rename(:elder, :elder)]
+  :role_given        => [:toggle_role, :withdraw, :toggle_role, :change(:dong_su), :toggle_role, :change(:dong_su), :close, :toggle_role, :reopen]
+  :line_returns      => [:change(:dong_su), :close, :rename(:elder, :sang_ho), :rename(:elder, :elder), :rename(:elder, :sang_ho), :rename(:dong_il, :dong_su), :leave_closed, :rename(:elder, :elder)]
+  :doubt_denied      => [:change(:skipping), :ask_about(3, true), :say_no, :change_hometown, :ask_about(3, true), :cannot_say, :ask(2, true), :reply(:dong_su, true), :ask_about(3, true), :say_yes(none)]
+  :unknowns_moved    => [:change(:padded), :ask(3, false), :cannot_say, :ask(4, true), :cannot_say, :ask_about(2, false), :say_yes(none), :ask_about(3, true), :say_yes(:dong_su), :ask_about(3, false), :say_yes(none)]
+  :spellings_added   => [:change(:too_young), :add_spellings(:younger), :add_spellings(:younger), :change(:abroad), :close, :add_spellings(:younger), :leave_closed]
+  :lookalike_left    => [:change(:abroad), :add_spellings(:elder), :propose(:elder, false), :propose(:younger, true), :propose(:elder, true), :confirm]
+  :lookalike_appears => [:change(:abroad), :add_spellings(:elder), :remove(:younger), :propose(:elder, false), :rename(:dong_il, :dong_su), :confirm, :propose(:elder, true), :confirm]
+  :slips_undone      => [:change(:skipping), :ask(4, false), :cannot_say, :ask_about(3, true), :say_no, :ask_about(2, false), :say_yes(none), :undo, :undo, :ask(2, true), :change_hometown, :undo, :reply(:dong_su, true), :undo, :close, :change(:dong_il), :propose(:middle, false), :undo, :confirm]
+  :line_moved        => [:change(:dong_il), :propose(:middle, false), :confirm, :attach(:dong_il, :byeong_guk), :update, :detach(:middle), :update, :reopen]
 }
 
 test "the server agrees with the model on the stories that a walk seldom tells" with scenarios {

@@ -98,6 +98,7 @@ pub data Model {
   forgotten: List<Wanted> = [],
   denied: List<(Doubt, Denial)> = [],
   proposed: Who? = none,
+  has_reason: Bool = false,
   weighed: List<Who> = [],  // the lines that fitted when it was proposed
   seen: List<Who> = [],     // those that fitted when it was last closed or left closed
   status: Status = :open,
@@ -129,6 +130,17 @@ fn Model.fits(self, parent: Who) -> Bool {
 fn Model.agrees(self, said: Said, who: Who) -> Bool {
   is_alike = sounds_alike.any(((abroad, name)) => said.name == abroad and @people[who].name == name)
   @matches(if is_alike { Said { hanja: said.hanja } } else { said }, who)
+}
+
+// The lines that don't fit though every answer agrees, while some other does fit.
+pub fn Model.lookalikes(self) -> List<Who> {
+  if @fitting().is_empty() or @status is :placed(_) | :withdrawn { return [] }
+  Who.all.filter(who => {
+    line = @line(who)
+    not @fits(who)
+      and line.size >= @names.size
+      and List.filled_by(@names.size, i => @agrees(@names[i], line[i])).all(it => it)
+  })
 }
 
 fn Model.may_doubt(self, doubt: Doubt) -> Bool {
@@ -303,10 +315,11 @@ fn Model.taking(self, step: Step) -> Model? {
     (:propose(parent, has_reason), _) if is_open and @may_choose(parent, has_reason) => Model {
       ..self,
       proposed: parent,
+      has_reason,
       weighed: @fitting(),
     }
     (:drop_proposal, _) if is_open => Model { ..self, proposed: none }
-    (:confirm, _) if @proposed is some(parent) and @fitting().all(it => @weighed.has(it)) =>
+    (:confirm, _) if @proposed is some(parent) and @fitting().all(it => @weighed.has(it)) and @may_choose(parent, @has_reason) =>
       @moved_to(:placed(@copy_of(parent)))
     (:update, :placed(told)) if @is_outdated() and @fits(told.line[0].0) =>
       @moved_to(:placed(@copy_of(told.line[0].0)))
@@ -347,7 +360,7 @@ fn Model.recounted(self, doubt: Doubt, like: Who?) -> Model {
 }
 
 fn Model.may_choose(self, parent: Who, has_reason: Bool) -> Bool {
-  @fits(parent) and (has_reason or @fitting().size == 1)
+  @fits(parent) and (has_reason or @fitting() + @lookalikes() == [parent])
 }
 
 fn Model.with_names(self, names: [Said]) -> Model {

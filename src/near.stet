@@ -247,3 +247,38 @@ pub fn lines(register: Register, forebears: Forebears) -> List<Near> {
   prove every near in found { nearness.is_possible(near.why, forebears) }
   found.sorted_by(near => near.why.rank(forebears))
 }
+
+// Lists the lines that every answer agrees with, whether or not they fit. One name is enough.
+fn agreeing_lines(register: Register, forebears: Forebears) -> List<Text> {
+  claim every id: Text { result.has(id) == nearness.all_agree(register, forebears, id) }
+  claim every j in 0..result.size {
+    every i in 0..j { result[i] != result[j] }
+  }
+
+  people = survey(register, forebears)
+  var found = List<Text>()
+  for youngest, parent_id in register.entries.keys() {
+    invariant every id: Text {
+      found.has(id)
+        == (nearness.all_agree(register, forebears, id)
+          and (register.entries.position(id) else youngest) < youngest)
+    }
+
+    invariant every j in 0..found.size {
+      every i in 0..j { found[i] != found[j] }
+    }
+
+    line = line_from(people, youngest)
+    proof Explanation.spelling.holds_if_it_explains(line, people, register, forebears)
+    if Explanation.spelling.explains(line, people, forebears.size) { found.push(parent_id) }
+  }
+
+  found
+}
+
+// Whether the family could as well belong to some line other than this one.
+pub fn another_agrees(register: Register, forebears: Forebears, parent_id: Text) -> Bool {
+  claim result == any id: Text { id != parent_id and nearness.all_agree(register, forebears, id) }
+
+  agreeing_lines(register, forebears).any(id => id != parent_id)
+}

@@ -11,6 +11,14 @@ pub spec fn agrees_at(register: Register, id: Text, back: Int, answer: GivenName
   register.forebear(id, back) is some(entry) and agreement.agrees(entry, answer, register.surnames)
 }
 
+// This is true of a line that fits, too.
+pub spec fn all_agree(register: Register, answers: Forebears, id: Text) -> Bool {
+  opaque
+
+  register.entries.has(id)
+    and every steps in 0..answers.size { agrees_at(register, id, steps + 1, answers[steps]) }
+}
+
 pub spec fn has_agreeing_child(register: Register, id: Text, answer: GivenName?) -> Bool {
   opaque
 

@@ -3,9 +3,10 @@
 // private one, so the claim in main.stet keeps any export from calling them.
 import server/members { Members }
 import server/private_rows { Private }
-import ./inquiry { Earlier, Inquiry, most_revisions }
+import ./inquiry { Earlier, Inquiry, Proposal, most_revisions }
 import ./lineage { Clue, Entry, Register }
 import ./names { Written }
+import ./near
 import ./person { GivenName }
 import ./placement
 import ./roles { Role }
@@ -175,6 +176,25 @@ pub fn rivals_are_weighed(before: State, after: State) -> Bool {
     proposal = opened(before.proposals.get(id)) else return false
     proposal.has_weighed(whole_register(after).lines_for(inquiry.answers.forebears))
   })
+}
+
+// The other line may be entered after the proposal, so this looks again when that's confirmed.
+pub fn choices_have_reasons(before: State, after: State) -> Bool {
+  when_proposed = after.proposals.all_changes(before.proposals, (id, _, now) => {
+    proposal = opened(now) else return true
+    opened(after.inquiries.get(id)) is some(inquiry) and is_explained(after, inquiry, proposal)
+  })
+
+  when_proposed and after.inquiries.all_changes(before.inquiries, (id, was, now) => {
+    inquiry = opened(now) else return true
+    if inquiry.stage is not :placed(_) or opened(was)?.stage is some(:placed(_)) { return true }
+    opened(before.proposals.get(id)) is some(proposal) and is_explained(after, inquiry, proposal)
+  })
+}
+
+fn is_explained(db: State, inquiry: Inquiry, proposal: Proposal) -> Bool {
+  not proposal.reason.is_blank()
+    or not near.another_agrees(whole_register(db), inquiry.answers.forebears, proposal.parent_id)
 }
 
 pub fn seen_lines_are_sound(before: State, after: State, user_id: Str, is_registrar: Bool) -> Bool {

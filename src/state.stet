@@ -187,6 +187,12 @@ pub State is saved_state.Stored {
     )
     proved require kept_weighing
 
+    kept_reasons = tx.keeps_rule(
+      "no line is proposed or confirmed without a reason while another agrees with every answer",
+      rules.choices_have_reasons(before, after),
+    )
+    proved require kept_reasons
+
     kept_placed_answers = tx.keeps_rule(
       "the answers behind a confirmed placement can't be changed",
       rules.placed_answers_are_fixed(before, after),

@@ -230,6 +230,26 @@ test "a placement isn't confirmed while a line fits that its proposal didn't wei
     == "a placement isn't confirmed while a line fits that its proposal didn't weigh"
 }
 
+test "no line is proposed or confirmed without a reason while another agrees with every answer" {
+  rule = "no line is proposed or confirmed without a reason while another agrees with every answer"
+  (other, reason, broken): (Str, Str, Text?) = each(
+    ("동수", " ", rule),
+    ("Dong-soo", "", rule),
+    ("Dong-soo", "The years.", none),
+    ("동호", "", none),
+  )
+  var before = with_register()
+  before.save_inquiry("q", "ann", asking("Dong-su"))
+  before.save_person("other", someone(other, 21, none))
+  proposal =
+    Private(registrars, Proposal { parent_id: "dong-su", reason, rivals: Set.of([Text("other")]) })
+
+  expect broken_rule(before, "rae", db => db.proposals.put("q", proposal)) == broken
+  before.proposals.put("q", proposal)
+  expect broken_rule(before, "rae", db => decide(edit db, placed_under("dong-su"), "Dong-su"))
+    == broken
+}
+
 test "a family is given the ancestors, generation and branch that the register has" {
   right = placement_under("dong-su")
   wrong = each(
