@@ -1,7 +1,7 @@
 # Notes
 
 ## Open questions
-None.
+- Should a proposal that has no reason still be confirmed, if another line has come to agree with every answer since it was made? The ticket only speaks of proposing. For now it's refused, and has to be proposed again with a reason, since the family could as well belong to the other line.
 
 ## Rules that always hold
 Who may do what:
@@ -26,6 +26,7 @@ Placements:
 - Only the applicant can undo, and only their latest change. After an undo, the answers are exactly those from just before that change.
 - Changing the answers, or undoing a change, cancels a placement that hasn't been confirmed.
 - A placement is proposed only on a line that fits the answers.
+- No line is proposed or confirmed without a written reason while another agrees with every answer.
 - A proposal that stands always fits, even after the register or the surname has changed.
 - A placement is confirmed only after it was proposed, and while its line still fits.
 - If another line has come to fit since the proposal, it has to be proposed again before it's confirmed.
@@ -72,7 +73,7 @@ Inquiries:
 - If the family doesn't know a name, the desk suggests the next generation that differs, and after those the hanja of a name that they gave. It never suggests asking again for such a name in any other way.
 - A change to any answer cancels a proposal, even to the home town. Saving the same answers doesn't.
 - Changing the answers opens an unproven or withdrawn inquiry again.
-- Proposing one of several lines takes a written reason. Whoever proposed a placement may confirm it.
+- Whoever proposed a placement may confirm it.
 - Closing as unproven and reopening each take a message for the family. A message or a question that names someone from a fitting line, or from a near one if none fits, or any branch that begins with one of them, is refused, unless the family gave that name as a forebear's. A branch's Hangul, its hanja and its romanization each count. The name may be written as one word or as two, or as more if it has nine letters or three syllables. A short name, or one that only sounds alike, counts if it has a capital.
 - "Leave it closed" is only for an inquiry that a new line has brought back, and is written in the registrars' own history. Like any decision, it's refused if the lines that fit have changed since the registrar looked, even if there are as many.
 - A line is known by the person who would be the applicant's parent. So one that fitted isn't new because its ancestors have been corrected or added to, and one whose youngest is removed and entered again is.

@@ -9,6 +9,7 @@ import ./desk { Basis }
 import ./history
 import ./inquiry { Inquiry, Proposal, SeenLines }
 import ./lineage { Register }
+import ./near
 import ./news
 import ./person { LongText }
 import ./placement
@@ -69,9 +70,11 @@ export mutation propose(
 ) {
   (case, register) = open_case(db, staff, tx, seen)
   check_fits(register, case, parent_id)
-  rivals = Set.of(register.lines_for(case.inquiry.answers.forebears).filter(id => id != parent_id))
-  if not rivals.is_empty() and reason.is_blank() {
-    fail calls.invalid("Other lines fit too, so say why it's this one.", field: "reason")
+  forebears = case.inquiry.answers.forebears
+  rivals = Set.of(register.lines_for(forebears).filter(id => id != parent_id))
+  if reason.is_blank() and near.another_agrees(register, forebears, parent_id) {
+    others = if rivals.is_empty() { "Another line agrees with every answer" } else { "Other lines fit" }
+    fail calls.invalid("{others} too, so say why it's this one.", field: "reason")
   }
 
   db.proposals.put(case.id, Private(registrars, Proposal { parent_id, reason, rivals }))
@@ -89,9 +92,16 @@ export mutation confirm(staff: Staff, edit db: State, edit tx: Tx, seen: Seen<Ba
   (case, register) = open_case(db, staff, tx, seen)
   proposal = access.registrar(staff).proposal(db, case)
     else fail calls.invalid("There's no proposed placement to confirm.")
-  if not proposal.has_weighed(register.lines_for(case.inquiry.answers.forebears)) {
+  forebears = case.inquiry.answers.forebears
+  if not proposal.has_weighed(register.lines_for(forebears)) {
     fail calls.invalid(
       "Another line fits now too. Drop this proposal, then choose again and say why."
+    )
+  }
+
+  if proposal.reason.is_blank() and near.another_agrees(register, forebears, proposal.parent_id) {
+    fail calls.invalid(
+      "Another line agrees with every answer too. Drop this proposal, then choose again and say why."
     )
   }
 

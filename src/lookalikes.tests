@@ -3,9 +3,10 @@ import calls { Edit }
 import server/scenarios { TestClient }
 import ./account { joined, signed_in }
 import ./desk { reviewed }
-import ./inquiries { inquire }
+import ./inquiries { change_names, inquire }
 import ./main { play }
 import ./near_lines { enter }
+import ./placement { confirm_line }
 import ./proposals { propose_line }
 import ./spellings { add_spellings }
 import ./corrections
@@ -35,5 +36,17 @@ test "a proposal takes a reason while another line agrees, for a later family to
         and e.message == "That line doesn't fit the family's answers."
       propose_line(rae, inquiry_id, fitting, reason: "The years.")
     }
+  })
+}
+
+test "a proposal with no reason isn't confirmed once another line agrees" {
+  play(() => {
+    Twins { rae, ann, id, fitting, .. } = twins()
+    change_names(ann, id, "Young-soo Dong-soo 상호")
+    propose_line(rae, id, fitting)
+    _ = enter(rae, "상호 동수 영수")
+    expect confirm_line(rae, id) fails e and e.message.contains("choose again and say why")
+    propose_line(rae, id, fitting, reason: "The years.")
+    confirm_line(rae, id)
   })
 }
