@@ -7,7 +7,7 @@
 Who may do what:
 - A visitor can only join, sign in and reset a password.
 - An applicant sees their own inquiries and nobody else's. They can send one, change its answers, undo their last change, reply to a question and withdraw it.
-- Applicants never see the register, the lines that fit or are near, a proposed placement or the registrars' notes. Proposing a line, adding a note, changing the register or leaving an inquiry closed leaves no mark that they can see, and sends no mail.
+- Applicants never see the register, the lines that fit, are near or are lookalikes, a proposed placement or the registrars' notes. Proposing a line, adding a note, changing the register or leaving an inquiry closed leaves no mark that they can see, and sends no mail.
 - Only registrars see and change the register. They also ask questions, propose and confirm placements, and close inquiries as unproven.
 - No step leaves a registrar with an open inquiry. They can't send one, and while they have the role, neither new answers nor a reopening opens a closed one. Nobody is made a registrar or an admin, even from the other of those roles, until each of their inquiries is placed, unproven or withdrawn.
 - If saved data already has a registrar's inquiry open, it goes on like any other until it's closed.
@@ -19,7 +19,8 @@ Matching:
 - Every line in the register that fits is suggested, once.
 - When several fit, the desk points to the nearest generation that the family hasn't named and where the lines' names differ.
 - While no line fits an open or unproven inquiry, its page at the desk lists every near line, once, and no other.
-- A near line is never counted as fitting, proposed or confirmed, and brings no unproven inquiry back.
+- While lines fit an open or unproven inquiry, its page at the desk also lists every lookalike, once. That's a line which doesn't fit though every answer agrees with it, even if there's only one name.
+- A near line or a lookalike is never counted as fitting, proposed or confirmed, and brings no unproven inquiry back.
 
 Placements:
 - Only the applicant changes their answers.
@@ -49,7 +50,7 @@ Names:
 - Two lines differ only where two people are entered under different names, and not where one just hasn't been entered any further. A name that's only in hanja is only compared with other hanja. The registrar is warned of each line that an answer would rule out because the register lacks that name.
 - The desk doesn't point to a difference that's over 12 generations back. It says that no further name tells the lines apart.
 
-Near lines:
+Near lines and lookalikes:
 - A name agrees with someone if it matches, or if it's in Latin letters, apart from a listed surname, and sounds like the name that they're entered under. As in the search, the sounds of their other names don't count. Hanja have to match, and anyone agrees with a blank.
 - A line is near if at least two supplied names agree with it, and one of these explains all the rest:
   1. Spelling. Every answer agrees.
@@ -58,7 +59,7 @@ Near lines:
   4. One too many. Every answer agrees once one name or blank is taken out, other than the first or the last.
   5. Another name. Every answer agrees but one, where the line has someone else. A line that just stops short isn't near.
 - More agreeing names come first, then that order, and then the nearer generation. That chooses each line's explanation and orders the list. Lines that tie are in the order in which they were entered.
-- Any near line with a name that only sounds alike offers "Add the family's spellings". That adds each such name to that person's other names, as the family wrote it, but without a listed surname, hanja or commas. It's an ordinary correction, and saves all of them or none. It's refused if the answers or those entries have changed since the registrar looked, if the line is no longer listed, or if an entry has no room.
+- Any near line or lookalike with a name that only sounds alike offers "Add the family's spellings". That adds each such name to that person's other names, as the family wrote it, but without a listed surname, hanja or commas. It's an ordinary correction, and saves all of them or none. It's refused if the answers or those entries have changed since the registrar looked, if the line is no longer listed, or if an entry has no room.
 - Not entered opens the form for that person's descendants, with the family's names and hanja, less a listed surname. Its source starts empty, since the names aren't from the parent's page of the book.
 - Another name offers to ask for that name, unless the family doesn't know it. Left out and One too many offer their own questions. No question is offered while it's waiting for a reply, or while the inquiry is closed.
 - While lines are near an open inquiry, the box at the top of its page says how many, and its main button brings them into view. Entering a line from the books is then its second button.
@@ -74,7 +75,7 @@ Inquiries:
 - A change to any answer cancels a proposal, even to the home town. Saving the same answers doesn't.
 - Changing the answers opens an unproven or withdrawn inquiry again.
 - Whoever proposed a placement may confirm it.
-- Closing as unproven and reopening each take a message for the family. A message or a question that names someone from a fitting line, or from a near one if none fits, or any branch that begins with one of them, is refused, unless the family gave that name as a forebear's. A branch's Hangul, its hanja and its romanization each count. The name may be written as one word or as two, or as more if it has nine letters or three syllables. A short name, or one that only sounds alike, counts if it has a capital.
+- Closing as unproven and reopening each take a message for the family. A message or a question that names someone from a fitting line or a lookalike, or from a near line if none fits, or any branch that begins with one of them, is refused, unless the family gave that name as a forebear's. A branch's Hangul, its hanja and its romanization each count. The name may be written as one word or as two, or as more if it has nine letters or three syllables. A short name, or one that only sounds alike, counts if it has a capital.
 - "Leave it closed" is only for an inquiry that a new line has brought back, and is written in the registrars' own history. Like any decision, it's refused if the lines that fit have changed since the registrar looked, even if there are as many.
 - A line is known by the person who would be the applicant's parent. So one that fitted isn't new because its ancestors have been corrected or added to, and one whose youngest is removed and entered again is.
 - The applicant is mailed a link, with no names, whenever a registrar asks, confirms, updates a placement, closes or reopens.

@@ -138,6 +138,9 @@ fn check_desk(setting: Scene, ids: [Text], model: Model) {
   expect review.new_lines.map(number => model.fitting()[number - 1]) == model.new_lines()
   expect setting.rae.send(Server.desk.list()).map(it => it.standing) == [review.standing]
   check_near(ids, review.near, model)
+  lookalikes = model.lookalikes().map(who => copy ids[Int(who)])
+  expect (review.lookalikes?.line_count else 0) == lookalikes.size
+  for i, line in review.lookalikes?.lines else [] { expect line.parent_id == lookalikes[i] }
   if model.status is :placed(_) { return }
   expect (review.basis.pending is none) == (model.proposed is none)
   if (review.basis.pending, model.proposed) is (some(pending), some(parent)) {
@@ -306,7 +309,7 @@ table Story.steps(self) -> List<Step> {
   :line_returns      => [:change(:dong_su), :close, :rename(:elder, :sang_ho), :rename(:elder, :elder), :rename(:elder, :sang_ho), :rename(:dong_il, :dong_su), :leave_closed, :rename(:elder, :elder)]
   :doubt_denied      => [:change(:skipping), :ask_about(3, true), :say_no, :change_hometown, :ask_about(3, true), :cannot_say, :ask(2, true), :reply(:dong_su, true), :ask_about(3, true), :say_yes(none)]
   :unknowns_moved    => [:change(:padded), :ask(3, false), :cannot_say, :ask(4, true), :cannot_say, :ask_about(2, false), :say_yes(none), :ask_about(3, true), :say_yes(:dong_su), :ask_about(3, false), :say_yes(none)]
-  :spellings_added   => [:change(:too_young), :add_spellings(:younger), :add_spellings(:younger), :change(:abroad), :close, :add_spellings(:younger), :leave_closed]
+  :spellings_added   => [:change(:too_young), :add_spellings(:younger), :add_spellings(:younger), :change(:abroad), :close, :add_spellings(:younger), :leave_closed, :add_spellings(:elder)]
   :lookalike_left    => [:change(:abroad), :add_spellings(:elder), :propose(:elder, false), :propose(:younger, true), :propose(:elder, true), :confirm]
   :lookalike_appears => [:change(:abroad), :add_spellings(:elder), :remove(:younger), :propose(:elder, false), :rename(:dong_il, :dong_su), :confirm, :propose(:elder, true), :confirm]
   :slips_undone      => [:change(:skipping), :ask(4, false), :cannot_say, :ask_about(3, true), :say_no, :ask_about(2, false), :say_yes(none), :undo, :undo, :ask(2, true), :change_hometown, :undo, :reply(:dong_su, true), :undo, :close, :change(:dong_il), :propose(:middle, false), :undo, :confirm]

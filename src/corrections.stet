@@ -27,7 +27,8 @@ export mutation correct(staff: Staff, edit db: State, id: Text, typed: Edit<Deta
   details
 }
 
-// Gives those in a near line the names that a family knows them by, where those only sound alike.
+// Gives those in a near line or a lookalike the names that a family knows them by, where those agree
+// but don't match.
 export mutation add_spellings(staff: Staff, edit db: State, seen: Seen<SpellingBasis>) {
   // Like any correction, this leaves no mark on the inquiry or in its history.
   claim identical(db, State { ..old db, register: db.register })
@@ -45,7 +46,7 @@ export mutation add_spellings(staff: Staff, edit db: State, seen: Seen<SpellingB
   spellings = line?.spellings else []
   seen.check_unchanged(
     SpellingBasis { ..seen.value, answers: case.inquiry.answers, spellings },
-    message: "These answers or their near line have changed since you saw them. Look again before you add the spellings.",
+    message: "These answers or that line have changed since you saw them. Look again before you add the spellings.",
   )
   if spellings.is_empty() { fail calls.invalid("That line has no spellings to add.") }
 

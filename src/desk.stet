@@ -165,11 +165,12 @@ pub data Review {
   standing: Standing,
   comparison: Comparison,
   near: NearPage?,
+  lookalikes: NearPage?,
   new_lines: List<Int>,
   events: List<ShownEvent>,
 }
 
-export query review(staff: Staff, db: State, id: Text, page: Int = 1) -> Review {
+export query review(staff: Staff, db: State, id: Text, page: Int = 1, lookalike_page: Int = 1) -> Review {
   // Nobody is shown the lines for their own inquiry.
   claim succeeds == access.is_someone_elses(db, id, staff.id)
 
@@ -179,6 +180,7 @@ export query review(staff: Staff, db: State, id: Text, page: Int = 1) -> Review 
       and result.answers == saved.answers
       and result.comparison == comparison.compare(rules.whole_register(db), saved, page)
       and result.near == near_lines.page_of(rules.whole_register(db), saved, page)
+      and result.lookalikes == near_lines.lookalikes(rules.whole_register(db), saved, lookalike_page)
   }
 
   registrar = access.registrar(staff)
@@ -193,6 +195,7 @@ export query review(staff: Staff, db: State, id: Text, page: Int = 1) -> Review 
     standing: standing(db, registrar, index, case),
     comparison: comparison.compare(register, case.inquiry, page),
     near: near_lines.page_of(register, case.inquiry, page),
+    lookalikes: near_lines.lookalikes(register, case.inquiry, lookalike_page),
     new_lines: new_lines(db, registrar, register, case),
     events: case.events(db).map(((event, is_private)) => history.shown(db, event, is_private)),
   }

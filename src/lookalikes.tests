@@ -1,11 +1,14 @@
 // The lines that are listed beside those that fit, since every answer agrees with them too.
 import calls { Edit }
 import server/scenarios { TestClient }
+import ../share/kin { Wanted }
 import ./account { joined, signed_in }
+import ./decisions { ask_for, basis, version }
 import ./desk { reviewed }
-import ./inquiries { change_names, inquire }
+import ./inquiries { change_names, inquire, own }
 import ./main { play }
-import ./near_lines { enter }
+import ./near_lines { enter, explained, near_to }
+import ./new_lines { close, listed }
 import ./placement { confirm_line }
 import ./proposals { propose_line }
 import ./spellings { add_spellings }
@@ -48,5 +51,68 @@ test "a proposal with no reason isn't confirmed once another line agrees" {
     expect confirm_line(rae, id) fails e and e.message.contains("choose again and say why")
     propose_line(rae, id, fitting, reason: "The years.")
     confirm_line(rae, id)
+  })
+}
+
+test "a lookalike is listed with its spellings, and isn't counted until they're added" {
+  play(() => {
+    Twins { rae, ann, id, fitting, lookalike } = twins()
+    (page, events) = (own(ann, id), ann.send(Server.inquiries.events(id)))
+    review = reviewed(rae, id)
+    expect review.comparison.lines.map(it => it.parent_id) == [fitting] and review.near is none
+    expect explained(rae, id) == [(lookalike, :spelling)]
+    expect near_to(rae, id)[0].spellings.map(it => it.name) == ["Young-soo", "Dong-soo"]
+    expect listed(rae) == [(:to_review, "One line fits")]
+
+    add_spellings(rae, id)
+    both = reviewed(rae, id)
+    expect both.comparison.line_count == 2 and both.lookalikes?.line_count == 0
+    expect both.comparison.suggestion?.wanted == Wanted { back: 3 }
+    expect own(ann, id) == page and ann.send(Server.inquiries.events(id)) == events
+  })
+}
+
+test "one name is enough for a lookalike, and a further name rules it out" {
+  play(() => {
+    Twins { rae, fitting, lookalike, .. } = twins()
+    bo = joined("bo")
+    id = inquire(bo, "Young-soo")
+    expect reviewed(rae, id).standing is :one_line
+      and explained(rae, id) == [(lookalike, :spelling)]
+    change_names(bo, id, "Young-soo Dong-soo 상호")
+    expect reviewed(rae, id).standing is :one_line and explained(rae, id) == []
+    propose_line(rae, id, fitting)
+  })
+}
+
+test "a message that names someone in a lookalike isn't sent" {
+  play(() => {
+    Twins { rae, id, .. } = twins()
+    telling = "Was it 병철?"
+    expect ask_for(rae, id, 3, message: telling) fails e and e.message.contains("mustn't see")
+    expect rae.send(Server.decisions.close_unproven(basis(rae, id), telling)) fails e
+      and e.message.contains("mustn't see")
+    rae.send(Server.decisions.close_unproven(basis(rae, id), "Who was Dong-soo's father?"))
+    expect rae.send(Server.decisions.reopen(basis(rae, id), telling)) fails e
+      and e.message.contains("mustn't see")
+  })
+}
+
+test "lookalikes are shown for an unproven inquiry, and don't bring it back" {
+  play(() => {
+    Twins { rae, ann, id, fitting, .. } = twins()
+    ending = each("unproven", "withdrawn", "placed")
+    match ending {
+      "unproven" => close(rae, id)
+      "withdrawn" => ann.send(Server.inquiries.withdraw(version(ann, id)))
+      else => {
+        propose_line(rae, id, fitting, reason: "The years.")
+        confirm_line(rae, id)
+      }
+    }
+
+    _ = enter(rae, "규현 동수 영수")
+    expect reviewed(rae, id).lookalikes?.line_count == if ending == "unproven" { 2 } else { none }
+    expect listed(rae)[0].0 is :closed
   })
 }

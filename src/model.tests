@@ -204,6 +204,12 @@ pub fn Model.near(self) -> List<Way>? {
     .sorted_by(it => it.order())
 }
 
+// The first page of near lines or of lookalikes.
+fn Model.shown_ways(self) -> List<Way> {
+  ways = @near() else @lookalikes().map(who => Way { who, kind: 1, back: 0, names: @names })
+  ways[..min(4, ways.size)]
+}
+
 pub fn Model.reply_to(self, topic: Topic?) -> Denial? {
   match try topic {
     :name(wanted) => if @forgotten.has(wanted) { :unknown } else { none }
@@ -394,7 +400,7 @@ fn Model.corrected(self, step: Step) -> Model? {
     :remove(who) if not @people.any((_, it) => it.parent == who) =>
       next.people.retain((other, _) => other != who)
     :add_spellings(youngest) => {
-      way = try (try @near()).first_where(it => it.who == youngest)
+      way = try @shown_ways().first_where(it => it.who == youngest)
       for i, said in way.names {
         who = @line(youngest)[i]
         if not @matches(said, who) { next.people[who].also.push(said.name) }
@@ -422,8 +428,7 @@ fn Model.has_twins(self) -> Bool {
 pub fn Model.offers(self, step: Step) -> Bool {
   match step {
     :rename(who, _) | :toggle_branch(who) | :detach(who) | :remove(who) => @people.has(who)
-    :add_spellings(who) =>
-      @near() is some(ways) and ways[..min(4, ways.size)].any(it => it.who == who)
+    :add_spellings(who) => @shown_ways().any(it => it.who == who)
     :attach(who, under) => @people.has(who) and @people.has(under)
     else => true
   }

@@ -1,5 +1,5 @@
-// Finding the lines that nearly fit, for when none does. As in lineage.stet, a line is known by the
-// id of its youngest person.
+// Finding the lines that nearly fit: the near ones for when none does, and the lookalikes for when
+// some do. As in lineage.stet, a line is known by the id of its youngest person.
 import ../share/kin { Back, Doubt, most_forebears }
 import ./agreement { Echo }
 import ./inquiry { Forebears }
@@ -281,4 +281,29 @@ pub fn another_agrees(register: Register, forebears: Forebears, parent_id: Text)
   claim result == any id: Text { id != parent_id and nearness.all_agree(register, forebears, id) }
 
   agreeing_lines(register, forebears).any(id => id != parent_id)
+}
+
+// Lists the lines that don't fit though every answer agrees. There are none unless a line fits.
+pub fn lookalikes(register: Register, forebears: Forebears) -> List<Near> {
+  claim every near in result {
+    near.why is :spelling and nearness.is_lookalike(register, forebears, near.parent_id)
+  }
+
+  claim every id: Text {
+    if nearness.is_lookalike(register, forebears, id) { any near in result { near.parent_id == id } }
+  }
+
+  claim every j in 0..result.size {
+    every i in 0..j { result[i].parent_id != result[j].parent_id }
+  }
+
+  if register.lines_for(forebears).is_empty() { return [] }
+  clues = register.clues(forebears)
+  unfitting = agreeing_lines(register, forebears).filter(id => not register.fits(id, clues))
+  unfitting.map(parent_id => Near { parent_id, why: :spelling })
+}
+
+// Lists every line that the desk shows though it doesn't fit.
+pub fn lines_or_lookalikes(register: Register, forebears: Forebears) -> List<Near> {
+  lines(register, forebears) + lookalikes(register, forebears)
 }

@@ -1,5 +1,5 @@
-// Lays each near line beside the family's answers, for the desk. These have types of their own, so
-// that nothing can take one for a line that fits.
+// Lays each near line or lookalike beside the family's answers, for the desk. These have types of
+// their own, so that nothing can take one for a line that fits.
 import ../share/kin { Back, Denial, Topic, Wanted }
 import ./agreement
 import ./comparison { Forebear }
@@ -50,27 +50,43 @@ const lines_per_page = 4
 
 fn is_unsettled(inquiry: Inquiry) -> Bool { inquiry.stage is not (:placed(_) | :withdrawn) }
 
+// The pages share out `all`, and have no other lines.
+spec fn is_page_of(shown: NearPage, all: [Near], wanted_page: Int) -> Bool {
+  shown.line_count == all.size
+    and shown.page_count == max(1, all.size.ceil_div(lines_per_page))
+    and shown.page == wanted_page.clamp(1, shown.page_count)
+    and shown.lines.map(line => Near { parent_id: line.parent_id, why: line.why })
+      == all[(shown.page - 1) * lines_per_page..min(shown.page * lines_per_page, all.size)]
+}
+
 // Gives none if a line fits, or if the inquiry is placed or withdrawn.
 pub fn page_of(register: Register, inquiry: Inquiry, wanted_page: Int) -> NearPage? {
-  spec all = near.lines(register, inquiry.answers.forebears)
-
   claim (result is not none)
     == (inquiry.stage is :open | :asked(_) | :unproven(_)
       and register.remembered_lines(inquiry.answers.forebears).is_empty())
-
-  // The pages share out the near lines, and have no others.
   claim if result is some(shown) {
-    shown.line_count == all.size
-      and shown.page_count == max(1, all.size.ceil_div(lines_per_page))
-      and shown.page == wanted_page.clamp(1, shown.page_count)
-      and shown.lines.map(line => Near { parent_id: line.parent_id, why: line.why })
-        == all[(shown.page - 1) * lines_per_page..min(shown.page * lines_per_page, all.size)]
+    is_page_of(shown, near.lines(register, inquiry.answers.forebears), wanted_page)
   }
 
   forebears = inquiry.answers.forebears
   if not is_unsettled(inquiry) or not register.lines_for(forebears).is_empty() { return none }
+  paged(register, inquiry, near.lines(register, forebears), wanted_page)
+}
 
-  found = near.lines(register, forebears)
+// Gives none if the inquiry is placed or withdrawn.
+pub fn lookalikes(register: Register, inquiry: Inquiry, wanted_page: Int) -> NearPage? {
+  claim (result is not none) == (inquiry.stage is :open | :asked(_) | :unproven(_))
+  claim if result is some(shown) {
+    is_page_of(shown, near.lookalikes(register, inquiry.answers.forebears), wanted_page)
+  }
+
+  if not is_unsettled(inquiry) { return none }
+  paged(register, inquiry, near.lookalikes(register, inquiry.answers.forebears), wanted_page)
+}
+
+fn paged(register: Register, inquiry: Inquiry, found: [Near], wanted_page: Int) -> NearPage {
+  claim is_page_of(result, found, wanted_page)
+
   page_count = max(1, found.size.ceil_div(lines_per_page))
   page = wanted_page.clamp(1, page_count)
   first = (page - 1) * lines_per_page
@@ -84,7 +100,7 @@ pub fn page_of(register: Register, inquiry: Inquiry, wanted_page: Int) -> NearPa
 // Gives none unless that line is on one of the pages.
 pub fn find(register: Register, inquiry: Inquiry, parent_id: Str) -> NearLine? {
   if not is_unsettled(inquiry) { return none }
-  found = near.lines(register, inquiry.answers.forebears)
+  found = near.lines_or_lookalikes(register, inquiry.answers.forebears)
   at = try found.find_where(it => it.parent_id == parent_id)
   shown_line(register, inquiry, found[at], at + 1)
 }

@@ -35,8 +35,10 @@ pub fn enter(registrar: TestClient, line: Str) -> Text {
   registrar.send(Server.entries.start_line(20, line_of(line)))
 }
 
+// Gives the lookalikes if a line fits.
 pub fn near_to(registrar: TestClient, id: Str) -> List<NearLine> {
-  reviewed(registrar, id).near?.lines else []
+  review = reviewed(registrar, id)
+  (review.near else review.lookalikes)?.lines else []
 }
 
 pub fn explained(registrar: TestClient, id: Str) -> List<(Text, Explanation)> {

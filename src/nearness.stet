@@ -74,6 +74,12 @@ pub spec fn is_near(register: Register, answers: Forebears, id: Text, why: Expla
     and explains(register, answers, id, why)
 }
 
+pub spec fn is_lookalike(register: Register, answers: Forebears, id: Text) -> Bool {
+  not register.remembered_lines(answers).is_empty()
+    and not register.is_remembered(id, answers)
+    and all_agree(register, answers, id)
+}
+
 // More agreeing names come first, then the order of the explanations, then the nearer generation.
 // The lowest is preferred.
 pub spec fn preference(answers: Forebears, why: Explanation) -> Int {

@@ -10,8 +10,8 @@ import ./near
 // The keys of the names that the family hasn't given, and their `names.sound`s.
 data Secrets { keys: Set<Text>, sounds: Set<Text> }
 
-// Returns the first word or run of words in `message` that has a name from a line that fits or is
-// near, unless the family gave that name themselves.
+// Returns the first word or run of words in `message` that has a name from a line that fits, is
+// near or is a lookalike, unless the family gave that name themselves.
 pub fn first_in(message: Str, register: Register, forebears: Forebears) -> Text? {
   words = unicode.words(message).filter(word => not names.key(word).is_empty())
   if words.is_empty() { return none }
@@ -60,8 +60,8 @@ fn Secrets.has_whole(self, written: Str) -> Bool {
 
 fn unknown_to_family(register: Register, forebears: Forebears) -> Secrets {
   clues = register.clues(forebears)
-  lines =
-    register.fitting_lines(clues) + near.lines(register, forebears).map(it => copy it.parent_id)
+  lines = register.fitting_lines(clues)
+    + near.lines_or_lookalikes(register, forebears).map(it => copy it.parent_id)
   parts = clues.flat_map(clue => if clue is :name(readings) { readings } else { [] })
   given = parts.flat_map(readings => readings.map(it => copy it.latin))
   keys =

@@ -8,7 +8,7 @@ import ./desk { reviewed }
 import ./entries { profile_of }
 import ./inquiries { change_names, own }
 import ./main { play }
-import ./near_lines { NearScene, SpellingBasis, enter, explained, near_scene }
+import ./near_lines { NearScene, SpellingBasis, enter, explained, near_scene, near_to }
 import ./new_lines { close, listed }
 import ./people { invited }
 import ./person { Details }
@@ -16,13 +16,12 @@ import ./roles { give_role }
 
 with scenarios
 
-// This is for the first near line.
+// This is for the first near line or lookalike.
 pub fn spellings_seen(registrar: TestClient, id: Str) -> Seen<SpellingBasis> {
-  review = reviewed(registrar, id)
-  line = (review.near else panic("a line fits")).lines[0]
+  line = near_to(registrar, id)[0]
   Seen.of(SpellingBasis {
     inquiry_id: id,
-    answers: review.answers,
+    answers: reviewed(registrar, id).answers,
     parent_id: line.parent_id,
     spellings: line.spellings,
   })
