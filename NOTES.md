@@ -63,6 +63,7 @@ Near lines and lookalikes:
 - Not entered opens the form for that person's descendants, with the family's names and hanja, less a listed surname. Its source starts empty, since the names aren't from the parent's page of the book.
 - Another name offers to ask for that name, unless the family doesn't know it. Left out and One too many offer their own questions. No question is offered while it's waiting for a reply, or while the inquiry is closed.
 - While lines are near an open inquiry, the box at the top of its page says how many, and its main button brings them into view. Entering a line from the books is then its second button.
+- The box at the top says how many lookalikes there are, also once a line is proposed or the inquiry is unproven. They're listed under the lines that fit, in the order in which they were entered.
 
 Inquiries:
 - Anyone may join. An account can send 20 inquiries. Once an inquiry has 200 steps in the history that its family sees, they can still reply or withdraw, but can't change the answers or undo a change.

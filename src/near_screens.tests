@@ -5,6 +5,7 @@ import server/scenarios { becomes_true, kill, start }
 import ./entries { add_below, profile_of }
 import ./inquiries { change_names, own }
 import ./lineage { forebears_in }
+import ./lookalikes { Twins, twins }
 import ./main { play }
 import ./near_lines { NearScene, enter, near_scene }
 import ./new_lines { close }
@@ -262,5 +263,61 @@ test "a line with another name offers to ask for that name, until the family doe
       desk.reload()
       expect desk.has_text(css(".reply"), "We don't know") and desk.count(css(".step")) == 0
     }
+  })
+}
+
+test "a lookalike is shown under the line that fits, until its spellings are added too" {
+  play(() => {
+    Twins { rae, id, .. } = twins()
+    tab = rae.open_tab("/desk/{id}")
+    expect tab.texts(css(".advice :is(h2, b)"))
+      == ["One line fits.", "1 other line agrees with every answer."]
+    expect tab.texts(css(".near-line > .row:first-child")) == ["Lookalike 1: Spelling Doesn't fit"]
+    expect people_in(tab, 1) == ["Yeong-su", "Dong-su", "Byeong-cheol"]
+    expect tab.texts(css(".near button")) == ["Add the family's spellings"]
+    tab.click("See the lookalike")
+    expect tab.is_focused(css(".near h2"))
+    tab.click("Add the family's spellings")
+    expect tab.is_visible("2 lines fit. Ask for the great-grandparent's name.")
+    expect tab.count(css(".near, .lookalike-count")) == 0
+  })
+}
+
+test "the form asks for a reason, and each box at the top counts the lookalikes" {
+  play(() => {
+    Twins { rae, ann, id, .. } = twins()
+    change_names(ann, id, "Young-soo")
+    (tab, count) = (rae.open_tab("/desk/{id}"), css(".notice .lookalike-count b"))
+    expect tab.texts(css(".why + p")) == ["1 name agrees. No branch entered."]
+    tab.click("Propose this line")
+    tab.click("Propose it")
+    expect tab.count(css(".proposal")) == 0
+    tab.type("Why this line, of the 2 that agree with every answer", "The years.")
+    tab.click("Propose it")
+    expect tab.has_text(css(".proposal"), "1 other line agrees with every answer.")
+
+    close(rae, id)
+    _ = enter(rae, "규현 영수")
+    tab.reload()
+    expect tab.texts(count) == ["2 other lines agree with every answer."]
+    _ = enter(rae, "태식 Young-soo")
+    tab.reload()
+    expect tab.is_visible("1 line has come to fit since this was closed.")
+    expect tab.texts(count) == ["2 other lines agree with every answer."]
+  })
+}
+
+test "the lookalikes have their own pages" {
+  play(() => {
+    Twins { rae, id, .. } = twins()
+    for oldest in ["갑돌", "규현", "재원", "태식"] {
+      for rest in ["동수 영수", "Dong-soo Young-soo"] { _ = enter(rae, "{oldest} {rest}") }
+    }
+
+    tab = rae.open_tab("/desk/{id}")
+    expect tab.texts(css(".lookalike-count b")) == ["5 other lines agree with every answer."]
+    tab.click(css(".near nav button", text: "2"))
+    expect tab.texts(css(".near-line h3")) == ["Lookalike 5: Spelling"]
+    expect people_in(tab, 1)[2] == "Tae-sik" and tab.is_visible("Propose line 1")
   })
 }

@@ -43,7 +43,7 @@ pub view DecisionDialog(decision: Decision, review: Review, on.close) {
           await on.close()
         }
       >
-        <ProposalFields line={line} line_count={review.basis.line_count}/>
+        <ProposalFields line={line} line_count={review.basis.line_count} lookalike_count={review.lookalikes?.line_count else 0}/>
         <Buttons on.cancel={on.close()}>"Propose it"</Buttons>
       </form>
       :close => <form
@@ -125,8 +125,11 @@ view QuestionFields(review: Review, wanted: Wanted?) {
   <MessageField label="A message, if you like"/>
 }
 
-view ProposalFields(line: Line, line_count: Int) {
-  live label = if line_count > 1 {
+view ProposalFields(line: Line, line_count: Int, lookalike_count: Int) {
+  live agreeing_count = line_count + lookalike_count
+  live label = if lookalike_count > 0 {
+    "Why this line, of the {@agreeing_count} that agree with every answer"
+  } else if line_count > 1 {
     "Why this line, of the {line_count} that fit"
   } else {
     "What you checked, if you like"
@@ -137,7 +140,7 @@ view ProposalFields(line: Line, line_count: Int) {
   <div>
     <label>
       {@label}
-      <textarea name="reason" aria-label={@label} required={line_count > 1}></textarea>
+      <textarea name="reason" aria-label={@label} required={@agreeing_count > 1}></textarea>
       <small>
         "The family sees nothing until the placement is confirmed, and never sees this."
       </small>

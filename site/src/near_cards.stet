@@ -1,5 +1,5 @@
-// The lines that nearly fit. Each has a card of its own, unlike those that fit, which share a
-// board.
+// The near lines and the lookalikes. Each has a card of its own, unlike the lines that fit, which
+// share a board.
 import calls
 import extra/data_table/pagination { Pagination }
 import ../../share/kin
@@ -46,18 +46,57 @@ pub view NearLines(review: Review, near: NearPage, on.page: Int, on.decide: Deci
   </section>
 }
 
+// For the box at the top of the screen.
+pub view LookalikeCount(review: Review) {
+  live count = review.lookalikes?.line_count else 0
+
+  if @count == 0 { return }
+  <div class="row lookalike-count">
+    <b>{others_agree(@count)}</b>
+    " "
+    <button class="small" on.click={go_to_near_lines()}>
+      if @count == 1 { "See the lookalike" } else { "See the lookalikes" }
+    </button>
+  </div>
+}
+
+pub view Lookalikes(review: Review, lookalikes: NearPage, on.page: Int) {
+  <section class="near stack">
+    <h2 id="near-lines" tabindex="-1">{others_agree(lookalikes.line_count)}</h2>
+    <p class="muted">
+      "A lookalike doesn't fit as the register has it, so it can't be proposed. But the family could as well belong to it, so proposing another line takes a reason."
+    </p>
+    <div class="near-lines">
+      for line in lookalikes.lines key line.parent_id { <NearCard review={review} line={line}/> }
+    </div>
+    if lookalikes.page_count > 1 {
+      <Pagination
+        label="Pages of lookalikes"
+        page={lookalikes.page}
+        page_count={lookalikes.page_count}
+        on.change={on.page(value)}
+      />
+    }
+  </section>
+}
+
+fn others_agree(count: Int) -> Text {
+  "{count.with_noun("other line agrees", "other lines agree")} with every answer."
+}
+
 view NearCard(review: Review, line: NearLine, on.decide: Decision) {
   live answers = review.answers.forebears
+  live kind = if review.near is none { "Lookalike" } else { "Near line" }
 
-  <article class="near-line stack" aria-label="Near line {line.number}">
+  <article class="near-line stack" aria-label="{@kind} {line.number}">
     <div class="row">
-      <h3>"Near line {line.number}: {title(line.why)}"</h3>
+      <h3>"{@kind} {line.number}: {title(line.why)}"</h3>
       " "
       <span class="badge end">"Doesn't fit"</span>
     </div>
     <p class="why">{in_words(line.why, @answers)}</p>
     <p class="muted">
-      "{line.agreeing_names} names agree. "
+      "{line.agreeing_names.with_noun("name agrees", "names agree")}. "
       if line.branch.is_empty() { "No branch entered." } else { "Branch: {line.branch}" }
     </p>
     <table>

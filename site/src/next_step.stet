@@ -8,7 +8,7 @@ import ../../src/desk { Pending, Review }
 import ./advice { Advice }
 import ./certificate { Certificate }
 import ./decision_forms { Decision }
-import ./near_cards
+import ./near_cards { LookalikeCount }
 import ./parts { Notice }
 
 pub view NextStep(review: Review, on.decide: Decision) {
@@ -20,7 +20,11 @@ pub view NextStep(review: Review, on.decide: Decision) {
     }
     :unproven(message) => {
       if review.standing is :new_line { <NewLine review={review} on.decide={on.decide(value)}/> }
-      <Notice title="Closed as unproven">{message}</Notice>
+      <div class="card stack notice" role="status">
+        <h2>"Closed as unproven"</h2>
+        <p class="prose">{message}</p>
+        if review.standing is not :new_line { <LookalikeCount review={review}/> }
+      </div>
     }
     :withdrawn => <Notice title="The family withdrew this inquiry">
       "It comes back to the desk if they change their answers."
@@ -49,6 +53,7 @@ view StillOpen(review: Review, on.decide: Decision) {
     <Proposed review={review} pending={pending}/>
   } else {
     <Advice answers={review.answers.forebears} comparison={@comparison} near_count={@near_count}>
+      <LookalikeCount review={review}/>
       if @should_ask {
         <div>
           <button class="primary" on.click={on.decide(:ask(none))}>"Ask for that name"</button>
@@ -89,6 +94,7 @@ view Proposed(review: Review, pending: Pending) {
     <p class="muted">
       "Check it against {pending.placement.source}. If the family changes their answers first, this proposal is canceled."
     </p>
+    <LookalikeCount review={review}/>
     <div class="row">
       <button class="primary" on.click={await confirm()}>"Confirm the placement"</button>
       <button on.click={await Server.decisions.drop_proposal(@decision.seen)}>
@@ -128,6 +134,7 @@ view NewLine(review: Review, on.decide: Decision) {
     <p>
       "The family hears nothing unless you reopen it. If you leave it closed, it comes back when yet another line fits."
     </p>
+    <LookalikeCount review={review}/>
     <div class="row">
       <button class="primary" on.click={on.decide(:reopen)}>"Reopen the inquiry"</button>
       <button on.click={await Server.decisions.leave_closed(@decision.seen)}>

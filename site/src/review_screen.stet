@@ -8,12 +8,12 @@ import ./board { Board }
 import ./decision_forms { Decision, DecisionDialog }
 import ./desk_screen { StandingBadge }
 import ./layout { Shell }
-import ./near_cards { NearLines }
+import ./near_cards { Lookalikes, NearLines }
 import ./next_step { NextStep }
 import ./parts { Background, History, Remembered }
 
-view ReviewScreen(id: Text, edit page: Int = 1) at "/desk/{id}" in Shell {
-  live review = await Server.desk.review(id, @page)
+view ReviewScreen(id: Text, edit page: Int = 1, edit lookalike_page: Int = 1) at "/desk/{id}" in Shell {
+  live review = await Server.desk.review(id, @page, @lookalike_page)
   live answers = @review.answers
   var deciding: Decision? = none
 
@@ -40,6 +40,9 @@ view ReviewScreen(id: Text, edit page: Int = 1) at "/desk/{id}" in Shell {
   </header>
   <NextStep review={@review} on.decide={@deciding = value}/>
   <Lines review={@review} on.page={@page = value} on.decide={@deciding = value}/>
+  if @review.lookalikes is some(lookalikes) and lookalikes.line_count > 0 {
+    <Lookalikes review={@review} lookalikes={lookalikes} on.page={@lookalike_page = value}/>
+  }
   <div class="columns">
     <section>
       <h2>"What else the family says"</h2>
