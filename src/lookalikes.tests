@@ -7,7 +7,7 @@ import ./decisions { ask_for, basis, version }
 import ./desk { reviewed }
 import ./inquiries { change_names, inquire, own }
 import ./main { play }
-import ./near_lines { enter, explained, near_to }
+import ./near_lines { NearScene, enter, explained, near_scene, near_to }
 import ./new_lines { close, listed }
 import ./placement { confirm_line }
 import ./proposals { propose_line }
@@ -114,5 +114,16 @@ test "lookalikes are shown for an unproven inquiry, and don't bring it back" {
     _ = enter(rae, "규현 동수 영수")
     expect reviewed(rae, id).lookalikes?.line_count == if ending == "unproven" { 2 } else { none }
     expect listed(rae)[0].0 is :closed
+  })
+}
+
+test "a line that lacks the family's hanja is a lookalike, and one with other hanja isn't" {
+  play(() => {
+    NearScene { rae, id, .. } = near_scene("갑수+(甲洙) 갑철")
+    (fitting, lookalike) = (enter(rae, "갑호 갑철 갑수/甲洙"), enter(rae, "만호 갑철 갑수"))
+    _ = enter(rae, "태호 갑철 갑수/甲秀")
+    expect reviewed(rae, id).comparison.lines.map(it => it.parent_id) == [fitting]
+    expect explained(rae, id) == [(lookalike, :spelling)]
+    expect propose_line(rae, id, fitting) fails e and e.message.contains("say why")
   })
 }

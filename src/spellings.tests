@@ -75,6 +75,19 @@ test "only the names that sound alike are added, each to the person who stands t
   })
 }
 
+test "a line that has just one form of each name is near, and fits once the other is added" {
+  (line, added): (Str, List<Text>) =
+    each(("갑호 갑철 갑수", ["甲洙", "甲哲", ""]), ("甲鎬 甲哲 甲洙", ["갑수", "갑철", ""]))
+  play(() => {
+    NearScene { rae, id, .. } = near_scene("갑수+(甲洙) 갑철+(甲哲)")
+    gap_su = enter(rae, line)
+    expect listed(rae) == [(:to_review, "No line fits")]
+    expect explained(rae, id) == [(gap_su, :spelling)]
+    add_spellings(rae, id)
+    expect other_names(rae, gap_su) == added and listed(rae) == [(:to_review, "One line fits")]
+  })
+}
+
 test "a near line brings no unproven inquiry back, until its spellings make it fit" {
   play(() => {
     NearScene { rae, ann, yeong_su, id } = near_scene("Young-soo Dong-soo")
