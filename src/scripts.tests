@@ -4,6 +4,7 @@ import ../share/kin { Wanted }
 import ./comparison { Comparison }
 import ./inquiry { Answers, Forebears, Inquiry }
 import ./lineage { Register, register_of }
+import ./near
 
 pub table Name  | hangul: Str | latin: Str | hanja: Str {
   dong_su       | "동수"      | "Dong-su"  | "東洙"
@@ -76,6 +77,32 @@ test "an answer in any script finds just those who are entered under that name" 
   for i, father in fathers {
     expect found.has("{i}")
       == (father.has(in_hanja) and father.name.answer(in_hanja, in_latin) == answer)
+  }
+}
+
+test "whatever forms a family gives, a line is shown unless the register has another name or none" (
+  fathers: Fathers,
+  remembered: Name,
+  in_latin: Bool,
+) {
+  (spoken, register) =
+    (remembered.answer(in_hanja: false, in_latin: in_latin), register_with(fathers))
+  ways: List<(Text, List<Bool>)> = [
+    (spoken, [false]),
+    (remembered.hanja, [true]),
+    ("{spoken} ({remembered.hanja})", [false, true]),
+    ("{remembered.hanja}（{spoken}）", [false, true]),
+  ]
+  for (answer, forms) in ways {
+    forebears: Forebears = ["영수", answer]
+    shown = register.lines_for(forebears)
+      + near.lines_or_lookalikes(register, forebears).map(it => copy it.parent_id)
+    for i, father in fathers {
+      shared = forms.filter(in_hanja => father.has(in_hanja))
+      is_same = shared.all(in_hanja => father.name.answer(in_hanja) == remembered.answer(in_hanja))
+      expect shown.has("{i}") == (is_same and not shared.is_empty())
+      expect register.lines_for(forebears).has("{i}") == (is_same and shared == forms)
+    }
   }
 }
 
