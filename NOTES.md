@@ -51,7 +51,8 @@ Names:
 - The desk doesn't point to a difference that's over 12 generations back. It says that no further name tells the lines apart.
 
 Near lines and lookalikes:
-- A name agrees with someone if it matches, or if it's in Latin letters, apart from a listed surname, and sounds like the name that they're entered under. As in the search, the sounds of their other names don't count. Hanja have to match, and anyone agrees with a blank.
+- A name agrees with someone if it matches, or if it's in Latin letters, apart from a listed surname, and sounds like the name that they're entered under. As in the search, the sounds of their other names don't count. Hanja never agree by sound, and anyone agrees with a blank.
+- A name with its hanja has to agree in both forms. But if someone is entered under just one, only that one has to, and the line says which the register lacks. Other names don't count as a form that they're entered under, so adding one family's hanja hides the line from no other family.
 - A line is near if at least two supplied names agree with it, and one of these explains all the rest:
   1. Spelling. Every answer agrees.
   2. Not entered. The youngest one or two generations are missing, and the other answers agree. The line's youngest person has no child who agrees with the next answer down.
@@ -59,7 +60,7 @@ Near lines and lookalikes:
   4. One too many. Every answer agrees once one name or blank is taken out, other than the first or the last.
   5. Another name. Every answer agrees but one, where the line has someone else. A line that just stops short isn't near.
 - More agreeing names come first, then that order, and then the nearer generation. That chooses each line's explanation and orders the list. Lines that tie are in the order in which they were entered.
-- Any near line or lookalike with a name that only sounds alike offers "Add the family's spellings". That adds each such name to that person's other names, as the family wrote it, but without a listed surname, hanja or commas. It's an ordinary correction, and saves all of them or none. It's refused if the answers or those entries have changed since the registrar looked, if the line is no longer listed, or if an entry has no room.
+- Any near line or lookalike with a name that agrees but doesn't match offers "Add the family's spellings". That adds each form that only sounds alike, or that the register lacks, to that person's other names, as the family wrote it, but without a listed surname or commas. A form isn't cut to one syllable if the entry's Hangul or hanja have more, so 금수 gets 金洙 even if 金 is listed. It's an ordinary correction, and saves all of them or none. It's refused if the answers or those entries have changed since the registrar looked, if the line is no longer listed, or if an entry has no room.
 - Not entered opens the form for that person's descendants, with the family's names and hanja, less a listed surname. Its source starts empty, since the names aren't from the parent's page of the book.
 - Another name offers to ask for that name, unless the family doesn't know it. Left out and One too many offer their own questions. No question is offered while it's waiting for a reply, or while the inquiry is closed.
 - While lines are near an open inquiry, the box at the top of its page says how many, and its main button brings them into view. Entering a line from the books is then its second button.

@@ -1,5 +1,6 @@
 // Whether an answer agrees with someone. That's looser than matching, since a name in Latin letters
-// only has to sound the same. So it can make a line near, and never makes one fit.
+// only has to sound the same, and the register may lack one of a name's two forms. So it can make a
+// line near or a lookalike, and never makes one fit.
 import ./lineage { Entry, Reading }
 import ./names
 
@@ -12,16 +13,20 @@ spec fn matches_or_sounds_like(entry: Entry, part: Str, surnames: [Text]) -> Boo
     }
 }
 
-// Anyone agrees with a blank. If a name is given with its hanja, both have to agree.
+// Anyone agrees with a blank. If a name is given with its hanja, both have to agree, unless the
+// person is entered under just one of those forms.
 pub spec fn agrees(entry: Entry, forebear: Text?, surnames: [Text]) -> Bool {
   opaque
 
   name = forebear else return true
-  every part in names.parts(name) { matches_or_sounds_like(entry, part, surnames) }
+  (every part in names.parts(name) { matches_or_sounds_like(entry, part, surnames) })
+    or any part in names.parts(name) {
+      entry.written.has_just(names.is_hanja(part)) and matches_or_sounds_like(entry, part, surnames)
+    }
 }
 
 // One of an answer's `names.parts`. `sounds` are those of its readings in Latin letters.
-data Part { readings: List<Reading>, sounds: List<Text> }
+data Part { readings: List<Reading>, sounds: List<Text>, is_hanja: Bool }
 
 spec fn Part.admits(self, entry: Entry) -> Bool {
   opaque
@@ -35,7 +40,13 @@ fn Part.new(part: Str, surnames: [Text]) -> Part {
   }
 
   sounds = latin_readings(part, surnames).map(reading => names.sound(reading))
-  Part { readings: lineage.readings_of(part, surnames), sounds }
+  Part { readings: lineage.readings_of(part, surnames), sounds, is_hanja: names.is_hanja(part) }
+}
+
+fn Part.agrees(self, entry: Entry, sound: Text) -> Bool {
+  claim if sound == entry.sound() { result == @admits(entry) }
+
+  @sounds.has(sound) or @readings.any(reading => reading.fits(entry))
 }
 
 fn latin_readings(part: Str, surnames: [Text]) -> List<Text> {
@@ -48,7 +59,8 @@ pub type Echo { parts: List<Part> }
 pub spec fn Echo.admits(self, entry: Entry) -> Bool {
   opaque
 
-  every part in @parts { part.admits(entry) }
+  (every part in @parts { part.admits(entry) })
+    or any part in @parts { entry.written.has_just(part.is_hanja) and part.admits(entry) }
 }
 
 pub fn Echo.new(forebear: Text?, surnames: [Text]) -> Echo {
@@ -64,20 +76,31 @@ pub fn agreeing(echoes: [Echo], entry: Entry) -> List<Bool> {
   claim every at in 0..echoes.size { result[at] == echoes[at].admits(entry) }
 
   sound = entry.sound()
-  echoes.map(echo => echo.parts.all(part => {
-    part.sounds.has(sound) or part.readings.any(reading => reading.fits(entry))
-  }))
+  echoes.map(echo => {
+    echo.parts.all(part => part.agrees(entry, sound))
+      or echo.parts.any(part => entry.written.has_just(part.is_hanja) and part.agrees(entry, sound))
+  })
 }
 
-// If this name only sounds like theirs, gives what would make it match as one of their other names.
-pub fn spelling_for(name: Str, entry: Entry, surnames: [Text]) -> Text? {
+// For a name that agrees with this person, gives the other names that would make it match.
+pub fn spellings_for(name: Str, entry: Entry, surnames: [Text]) -> List<Text> {
+  var spellings = List<Text>()
   for part in names.parts(name) {
     if lineage.readings_of(part, surnames).any(reading => reading.fits(entry)) { continue }
-    alike = try latin_readings(part, surnames).first_where(it => names.sound(it) == entry.sound())
+    reading = latin_readings(part, surnames).first_where(it => names.sound(it) == entry.sound())
+      else lacking_form(part, entry, surnames)
 
-    // A comma would make it two other names.
-    return names.listed(names.as_written(part, alike)).join(" ")
+    // A comma would make it two other names, and so would more hanja in brackets.
+    written = names.listed(names.as_written(part, reading)).join(" ")
+    spellings.push(names.parts(written).join(" "))
   }
 
-  none
+  spellings
+}
+
+// Gives its key, less any surname. But the 金 of 金洙 isn't one, for someone who's entered as 금수.
+fn lacking_form(part: Str, entry: Entry, surnames: [Text]) -> Text {
+  shortest = min(2, (entry.written.hangul + entry.written.hanja).char_count())
+  readings = names.readings(part, surnames).filter(it => it.char_count() >= shortest)
+  readings.min_by(it => it.size) else names.key(part)
 }

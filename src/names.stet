@@ -95,6 +95,11 @@ pub fn Written.is_only(self, latin: Str) -> Bool {
   @hangul.is_empty() and not latin.is_empty() and @latin == latin
 }
 
+// Whether the register has this name just in hanja, or if not `in_hanja`, just as it's spoken.
+pub fn Written.has_just(self, in_hanja: Bool) -> Bool {
+  @hanja.is_empty() != in_hanja and @latin.is_empty() == in_hanja
+}
+
 // They have a script in common, and agree in each one that they both have.
 pub fn Written.is_same_as(self, other: Written) -> Bool {
   pairs = [(@hangul, other.hangul), (@latin, other.latin), (@hanja, other.hanja)]

@@ -250,7 +250,10 @@ pub fn lines(register: Register, forebears: Forebears) -> List<Near> {
 
 // Lists the lines that every answer agrees with, whether or not they fit. One name is enough.
 fn agreeing_lines(register: Register, forebears: Forebears) -> List<Text> {
-  claim every id: Text { result.has(id) == nearness.all_agree(register, forebears, id) }
+  claim every id: Text {
+    result.has(id) == nearness.all_agree(register, forebears, id)
+  }
+
   claim every j in 0..result.size {
     every i in 0..j { result[i] != result[j] }
   }
@@ -278,7 +281,9 @@ fn agreeing_lines(register: Register, forebears: Forebears) -> List<Text> {
 
 // Whether the family could as well belong to some line other than this one.
 pub fn another_agrees(register: Register, forebears: Forebears, parent_id: Text) -> Bool {
-  claim result == any id: Text { id != parent_id and nearness.all_agree(register, forebears, id) }
+  claim result == any id: Text {
+    id != parent_id and nearness.all_agree(register, forebears, id)
+  }
 
   agreeing_lines(register, forebears).any(id => id != parent_id)
 }
@@ -290,7 +295,9 @@ pub fn lookalikes(register: Register, forebears: Forebears) -> List<Near> {
   }
 
   claim every id: Text {
-    if nearness.is_lookalike(register, forebears, id) { any near in result { near.parent_id == id } }
+    if nearness.is_lookalike(register, forebears, id) {
+      any near in result { near.parent_id == id }
+    }
   }
 
   claim every j in 0..result.size {

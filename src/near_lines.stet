@@ -12,6 +12,8 @@ pub type Mark =
   | matches
   | blank
   | sounds_alike
+  | lacks_hanja(sounds_alike: Bool)
+  | lacks_hangul
   | differs
   | not_entered
   | left_out
@@ -159,8 +161,9 @@ fn spellings_in(
     (some(answer), some(steps)) = (forebear, why.place_of(at)) else continue
     if why == :another_name(at + 1) { continue }
     entry = line[steps]
-    name = agreement.spelling_for(answer, entry, surnames) else continue
-    spellings.push(Spelling { name, entry: Forebear(entry), parent_id: entry.person.parent_id })
+    for name in agreement.spellings_for(answer, entry, surnames) {
+      spellings.push(Spelling { name, entry: Forebear(entry), parent_id: entry.person.parent_id })
+    }
   }
 
   spellings
@@ -192,5 +195,10 @@ fn rows_of(line: [Entry], clues: [Clue], why: Explanation) -> List<Row> {
 }
 
 fn agreeing_mark(clue: Clue, entry: Entry) -> Mark {
-  if clue is :blank { :blank } else if clue.fits(entry) { :matches } else { :sounds_alike }
+  :name(parts) = clue else return :blank
+  unmatched = parts.filter(readings => not readings.any(reading => reading.fits(entry)))
+  if unmatched.is_empty() { return :matches }
+  if entry.written.has_just(in_hanja: true) { return :lacks_hangul }
+  lacks_hanja = unmatched.any(readings => names.is_hanja(readings[0].key))
+  if lacks_hanja { :lacks_hanja(sounds_alike: unmatched.size == 2) } else { :sounds_alike }
 }

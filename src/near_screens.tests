@@ -132,6 +132,35 @@ test "a registrar adds the family's spellings, and then the line fits" {
   })
 }
 
+test "a near line says which form of a name the register lacks" {
+  (line, marked, added): (Str, List<Text>, Str) = each(
+    (
+      "갑호 갑철 갑수",
+      [
+        "Parent 갑수 (甲洙) Register lacks the hanja",
+        "Grandparent Kap-chul (甲哲) Only sounds alike Register lacks the hanja",
+      ],
+      "“甲洙” for 갑수, “Kap-chul” for 갑철, “甲哲” for 갑철.",
+    ),
+    (
+      "甲鎬 갑철/甲哲 甲洙",
+      [
+        "Parent 갑수 (甲洙) Register lacks the Hangul",
+        "Grandparent Kap-chul (甲哲) Only sounds alike",
+      ],
+      "“갑수” for 甲洙, “Kap-chul” for 갑철.",
+    ),
+  )
+  play(() => {
+    NearScene { rae, id, .. } = near_scene("갑수+(甲洙) Kap-chul+(甲哲)")
+    _ = enter(rae, line)
+    tab = rae.open_tab("/desk/{id}")
+    expect answers_in(tab, 1)[..2] == marked and tab.has_text(css(".step"), added)
+    tab.click("Add the family's spellings")
+    expect tab.is_visible("One line fits.")
+  })
+}
+
 test "a father who is too young for the book is entered from the family's answers" {
   play(() => {
     NearScene { rae, yeong_su, id, .. } = near_scene("김민호 Young-soo 동수")

@@ -59,13 +59,14 @@ test "adding the spellings makes the line fit, and the family sees nothing of it
   })
 }
 
-test "only the names that sound alike are added, each to the person who stands there" {
+test "only the names that agree but don't match are added, each to the person who stands there" {
   (remembered, added): (Str, List<Text>) = each(
     ("Young-soo 동수", ["청계, Young-soo", "", "", ""]),
     ("Min-hoo 영수 Dong-soo", ["청계", "Dong-soo", "", ""]),
     ("영수 동수 Sang-hoo", ["청계", "", "", "Sang-hoo"]),
     ("영수 Choon-sam 동수 Byung-chul", ["청계", "", "Byung-chul", ""]),
-    ("영수 Dong-soo+(東一) Byung-chul", ["청계", "", "Byung-chul", ""]),
+    ("영수 Dong-soo+(東一) Byung-chul", ["청계", "Dong-soo, 東一", "Byung-chul", ""]),
+    ("영수 Dong-shik+(東一) Byung-chul", ["청계", "", "Byung-chul", ""]),
   )
   play(() => {
     NearScene { rae, yeong_su, id, .. } = near_scene(remembered)

@@ -155,7 +155,9 @@ view AddSpellings(review: Review, line: NearLine) {
 }
 
 view NearRow(row: Row, answers: Forebears) {
-  <tr class.differing={row.mark is :differs | :not_entered | :left_out | :one_too_many}>
+  live differs = row.mark is :differs | :not_entered | :left_out | :one_too_many
+
+  <tr class.differing={@differs}>
     <th scope="row">
       if row.back is some(back) {
         <small>{kin.title(back)}</small>
@@ -164,11 +166,9 @@ view NearRow(row: Row, answers: Forebears) {
       } else {
         <i>"Not given"</i>
       }
-      if label(row.mark) is some(words) {
+      for words in labels(row.mark) {
         " "
-        <span class="badge {if row.mark is :sounds_alike { "primary" } else { "warning" }}">
-          {words}
-        </span>
+        <span class="badge {if @differs { "warning" } else { "primary" }}">{words}</span>
       }
     </th>
     <td>
@@ -177,13 +177,16 @@ view NearRow(row: Row, answers: Forebears) {
   </tr>
 }
 
-table label(mark: Mark) -> Str? {
-  :sounds_alike                => "Only sounds alike"
-  :differs                     => "Differs"
-  :not_entered                 => "Not entered"
-  :left_out                    => "Left out"
-  :one_too_many                => "One too many"
-  :matches or :blank or :older => none
+table labels(mark: Mark) -> List<Text> {
+  :sounds_alike => ["Only sounds alike"]
+  :lacks_hanja(true) => ["Only sounds alike", "Register lacks the hanja"]
+  :lacks_hanja(false) => ["Register lacks the hanja"]
+  :lacks_hangul => ["Register lacks the Hangul"]
+  :differs => ["Differs"]
+  :not_entered => ["Not entered"]
+  :left_out => ["Left out"]
+  :one_too_many => ["One too many"]
+  :matches or :blank or :older => []
 }
 
 table title(why: Explanation) -> Str {
@@ -196,7 +199,7 @@ table title(why: Explanation) -> Str {
 
 fn in_words(why: Explanation, answers: Forebears) -> Text {
   match why {
-    :spelling => "Every answer agrees, but the names that are marked only sound alike."
+    :spelling => "Every answer agrees, but the names that are marked don't match."
     :not_entered(1) => "The parent may not have been entered in the register."
     :not_entered(_) => "The parent and the grandparent may not have been entered in the register."
     :miscounted(:left_out(back)) => "The family may have left out a generation between {kin.mention(answers, back - 1)} and {kin.mention(answers, back)}."
