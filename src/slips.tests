@@ -6,7 +6,7 @@ import ./entries { line_of }
 import ./inquiries { inquire }
 import ./lineage { begin_branch, forebears_in, register_of }
 import ./main { play }
-import ./near_lines { NearScene, near_scene }
+import ./near_lines { NearScene, enter, near_scene }
 
 fn slip(message: Str) -> Text? {
   register = register_of([
@@ -213,5 +213,26 @@ test "a question, a finding or a reopening that gives away a near line isn't sen
     rae.send(Server.decisions.close_unproven(basis(rae, id), "상호 isn't the father of 동수."))
     expect rae.send(Server.decisions.reopen(basis(rae, id), telling)) fails e
       and e.message.contains("mustn't see")
+  })
+}
+
+test "a question or a finding isn't sent if only punctuation sets a candidate's name apart"
+    with scenarios {
+  play(() => {
+    NearScene { rae, id, .. } = near_scene("영수 동수")
+    for oldest in ["인수", "인호"] { _ = enter(rae, "{oldest} 동수 영수") }
+    for telling in [
+      "Was it In-su/In-ho?",
+      "Was it In-su,In-ho?",
+      "His father—In-su—was from Andong.",
+    ] {
+      expect ask_for(rae, id, 3, message: telling) fails e and e.message.contains("mustn't see")
+      expect rae.send(Server.decisions.close_unproven(basis(rae, id), telling)) fails e
+        and e.message.contains("mustn't see")
+    }
+
+    harmless = each("Do you know the year and/or the town?", "Was Yeong-su/Dong-su born in Andong?")
+    ask_for(rae, id, 3, message: harmless)
+    rae.send(Server.decisions.close_unproven(basis(rae, id), harmless))
   })
 }
