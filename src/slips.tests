@@ -236,3 +236,34 @@ test "a question or a finding isn't sent if only punctuation sets a candidate's 
     rae.send(Server.decisions.close_unproven(basis(rae, id), harmless))
   })
 }
+
+fn slip_among_many(message: Str) -> Text? {
+  var register = register_of([
+    ("a", "Mary Ann Lee", ""), ("b", "원", "a"), ("c", "병철", "b"), ("d", "인수/仁洙", "c"),
+    ("e", "영수", "d"),
+  ])
+  begin_branch(edit register, "a", "문간공파")
+  first_in(message, register, forebears_in("영수"))
+}
+
+const written_names: [Str] = [
+  "In-su", "Insu", "In su", "In - su", "In'su", "In·su", "In–su", "I.N.S.U", "In-su's", "In-soo",
+  "Won", "Byung-chul", "Byung chul", "인수", "인 수", "仁 洙", "Mary Ann Lee", "Mun gan gong pa",
+  "Moon·kan·kong·pa",
+]
+
+const marks: List<Text> =
+  " /,.;:?!()[\"“&|+_~—–…·、，\u{ff0f}「→".char_list().map(c => "{c}") + ["--", "'/'", "-/"]
+
+type Mark = Int where 0 <= it < marks.size
+
+test "a name that's caught between spaces is caught between any marks" (before: Mark, after: Mark) {
+  for name in written_names {
+    expect slip_among_many("Was it {name} or not?") is not none
+    expect slip_among_many("Was it{marks[before]}{name}{marks[after]}or not?") is not none
+  }
+
+  for word in ["Young-soo", "Insurance", "won", "Won't", "Won’t", "Ji-Won", "Won‑ho", "Min-su"] {
+    expect slip_among_many("Was it{marks[before]}{word}{marks[after]}or not?") is none
+  }
+}
