@@ -69,7 +69,12 @@ The proofs of secrecy also take the accounts' names and roles, the time and any 
 
 The tests also run the real server beside a plain model, src/model.tests, on drawn orders of answers, replies, undos, decisions and corrections to the register. src/near.tests compares the near lines with a plain search, on drawn registers. src/scripts.tests checks the desk's advice on names that are entered in any mix of Hangul, hanja and Latin letters.
 
-Some things are beyond the app. A registrar can't have an open inquiry, but the app can't know of a second account, or what a former registrar remembers. Registrars write to families in their own words, and a check looks for the name of a person or a branch from a fitting or a near line. It misses some, as in "In-su/In-ho". Years, hints and odd spellings are left to the registrar's care. So are most names of one syllable, and part of a name, such as 충정공 without its 파. The page is in English only.
+Some things are beyond the app. The page is in English only. A registrar can't have an open inquiry, but the app can't know of a second account, or what a former registrar remembers. Registrars write to families in their own words, and a check looks for the name of a person or a branch from a fitting line, a near line or a lookalike. Years, hints and odd spellings are left to the registrar's care, and the check also misses:
+- the Hangul of a name or a branch that's entered in Latin letters, such as 병철 for Byeong-cheol
+- most names of one syllable, and part of a name, such as 충정공 without its 파
+- a short name, or one that only sounds alike, if it has no capital or is joined to other letters, as in "In-su-or-In-ho"
+- a name of two syllables that's split by a space and has a particle, as in "병 철이었나요?"
+- a name with the same romanization as one that the family gave, such as 선구 for 성우
 
 With 20,000 people and 3,000 inquiries, open or unproven, the desk's list took under 0.5 s and each of the other calls that test/large_register.py times took under 0.2 s. That includes an inquiry's page with 14,500 near lines. slow/all_unproven.sh runs that with all 3,000 closed. The lines that each has seen are held in memory, and the server then peaked at about 300 MB.
 

@@ -29,7 +29,54 @@ pub fn first_in(message: Str, register: Register, forebears: Forebears) -> Text?
     if opening_name(words[i..], long) is some(run) { return run }
   }
 
+  first_between_marks(message, secrets, long)
+}
+
+// Punctuation sets a name apart as a space does. It may be inside the name too, as in
+// "In·su/In·ho", so this tries each run of pieces that's within two words.
+fn first_between_marks(message: Str, secrets: Secrets, long: [Text]) -> Text? {
+  pieces = pieces_of(message)
+  texts = pieces.map(it => message[it.start..it.end])
+  longest = secrets.keys.keys().map(key => key.size).max() else 0
+  for i, first in pieces {
+    for last in pieces[i..] {
+      run = message[first.start..last.end]
+      if unicode.words(run).count(word => not names.key(word).is_empty()) > 2 { break }
+      if secrets.has_whole(run) { return run }
+      if names.sound(names.key(run)).size > longest { break }
+    }
+
+    if opening_name(texts[i..], long) is some(run) { return run }
+  }
+
   none
+}
+
+// A stretch of a message that no space or punctuation divides.
+data Piece { start: Int, end: Int }
+
+fn pieces_of(message: Str) -> List<Piece> {
+  var pieces = List<Piece>(), start = 0
+  for c in message.chars {
+    end = start + c.utf8_size()
+    if unicode.is_word_char(c) {
+      if pieces.last() is some(last) and joins_syllables(message[last.end..start]) {
+        pieces[pieces.size - 1].end = end
+      } else {
+        pieces.push(Piece { start, end })
+      }
+    }
+
+    start = end
+  }
+
+  pieces.filter(it => not names.key(message[it.start..it.end]).is_empty())
+}
+
+// One hyphen or apostrophe does. A dash doesn't, even if it's typed as two hyphens.
+fn joins_syllables(gap: Str) -> Bool {
+  marks = gap.char_list().filter(c => not unicode.is_default_ignorable(c))
+  marks is [] | ['-' | '‐' | '‑' | '\'' | '‘' | '’' | '`' | '´']
 }
 
 // If `words` begin with one of these names, gives as many of them as it runs over.
