@@ -38,7 +38,7 @@ fn other_names(registrar: TestClient, id: Str) -> List<Text> {
   [Text(profile.details.other_names)] + older
 }
 
-fn set_other_names(registrar: TestClient, id: Str, names: Str) {
+pub fn set_other_names(registrar: TestClient, id: Str, names: Str) {
   was = profile_of(registrar, id).details
   _ = registrar.send(Server.corrections.correct(id, Edit.of(was, Details {
     ..was,

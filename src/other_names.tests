@@ -1,0 +1,66 @@
+// Other names that are entered with the surname. Each scene has 김 and Kim listed.
+import calls { Edit }
+import server/scenarios { TestClient }
+import ./decisions { ask_for }
+import ./desk { reviewed }
+import ./main { play }
+import ./near_lines { NearScene, enter, near_scene }
+import ./proposals { propose_line }
+import ./spellings { set_other_names }
+import ./corrections
+import ./register
+
+fn enter_dae_geun(registrar: TestClient) -> Text {
+  id = enter(registrar, "우석 광일 대근")
+  set_other_names(registrar, id, "김정호, Kim Peter, 김훈")
+  id
+}
+
+test "an other name matches with or without the surname, if that leaves two syllables"
+    with scenarios {
+  parent = each("정호", "김정호", "Kim+Jeong-ho", "Peter", "Peter+Kim", "김훈", "훈")
+  play(() => {
+    NearScene { rae, id, .. } = near_scene("{parent} 광일")
+    _ = enter_dae_geun(rae)
+    standing = reviewed(rae, id).standing
+    expect standing == if parent == "훈" { :no_line } else { :one_line }
+  })
+}
+
+test "a message with an other name is refused, unless the family gave it in either way"
+    with scenarios {
+  parent = each("대근", "정호", "김정호")
+  play(() => {
+    NearScene { rae, id, .. } = near_scene("{parent} 광일")
+    _ = enter_dae_geun(rae)
+    for name in ["Jeong-ho", "Kim Jeong-ho", "정호", "김정호"] {
+      message = "Was he also called {name}?"
+      if parent == "대근" {
+        expect ask_for(rae, id, 3, message: message) fails e and e.message.contains("mustn't see")
+      } else {
+        ask_for(rae, id, 3, message: message)
+      }
+    }
+
+    expect ask_for(rae, id, 3, message: "Or Peter?") fails e and e.message.contains("mustn't see")
+  })
+}
+
+test "dropping the surname cancels a proposal that rested on an other name without it"
+    with scenarios {
+  play(() => {
+    NearScene { rae, id, .. } = near_scene("정호 광일")
+    propose_line(rae, id, enter_dae_geun(rae))
+    _ = rae.send(Server.corrections.set_surnames(Edit.of("김, Kim", "Kim")))
+    basis = reviewed(rae, id).basis
+    expect basis.line_count == 0 and basis.pending is none
+  })
+}
+
+test "the search takes an other name without its surname for a whole name" with scenarios {
+  play(() => {
+    NearScene { rae, .. } = near_scene("정호")
+    (longer, dae_geun) = (enter(rae, "정호석"), enter_dae_geun(rae))
+    expect rae.send(Server.register.search("정호")).people.map(it => it.id) == [dae_geun, longer]
+  })
+}
