@@ -115,3 +115,31 @@ test "the usual ways of spelling a name abroad have its sound" {
   )
   expect sound(key(abroad)) == sound(name) and sound(key(abroad)) != sound("동수")
 }
+
+fn with_and_without_surname(given: Str) -> List<Text> {
+  [given, "한{given}", "韓 {given}", "Han {given}", "{given} Han", "{given} (Han)"]
+}
+
+test "whether an other name matches doesn't depend on which side wrote the surname" {
+  given = ["정호", "正浩", "Peter", "J", "Dong-su", "철수진"]
+  for entered in given {
+    for other_names in with_and_without_surname(entered) {
+      someone = Details { ..called("대근"), other_names }
+      for remembered in given {
+        for answer in with_and_without_surname(remembered) {
+          expect is_called(someone, answer) == (remembered == entered)
+        }
+      }
+    }
+  }
+}
+
+test "a surname comes off both forms of an other name, but leaves no lone syllable" {
+  someone = Details {
+    ..called("한대근"),
+    other_names: "한정호 (韓正浩), 한 훈, 韓勳, Han 민, Han-su, 김철호",
+  }
+
+  expect is_called(someone, each("정호 (正浩)", "한훈", "韓勳"))
+  expect not is_called(someone, each("훈", "Hun", "勳", "민", "Su", "철호", "대근"))
+}
