@@ -44,6 +44,7 @@ Names:
 - A name matches an entry's name, its hanja, any of its other names, or the Revised Romanization of any of those. Case, spaces and punctuation don't count, so Seong-u matches both 성우 and 선구 (Seon-gu). A name in Hangul also matches an entry whose name is its romanization.
 - A name may have its hanja in brackets, as in 동수 (東秀). In an answer both have to match, and in an entry either does.
 - It matches with or without a surname that the registrars have listed. In Latin letters, a hyphen or an apostrophe doesn't set a surname apart, so Han-su isn't Su.
+- An other name counts both as it's written and without a listed surname, in matching, in the search and in the check on messages. So a family that gave 정호 may be asked about 김정호. In Hangul or hanja, the surname only comes off if two syllables or more are left. It never comes off the name that someone is entered under.
 - A name that only sounds alike, such as Young-soo for 영수, is found by the register's search, and can make a line near. It matches only once a registrar adds it to the entry.
 - An answer with no letters or digits, such as "?", is a blank. An inquiry needs at least one name, and goes back at most 12 generations.
 - A blank after the oldest name is dropped when the answers are saved.

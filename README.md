@@ -76,6 +76,8 @@ Some things are beyond the app. The page is in English only. A registrar can't h
 - a name of two syllables that's split by a space and has a particle, as in "병 철이었나요?"
 - a name with the same romanization as one that the family gave, such as 선구 for 성우
 
+In Hangul or hanja, a listed surname comes off an other name only if two syllables or more are left. So the other name 김정호 matches 정호, but 김훈 doesn't match 훈, which has to be entered as another.
+
 With 20,000 people and 3,000 inquiries, open or unproven, the desk's list took under 0.5 s and each of the other calls that test/large_register.py times took under 0.2 s. That includes an inquiry's page with 14,500 near lines. slow/all_unproven.sh runs that with all 3,000 closed. The lines that each has seen are held in memory, and the server then peaked at about 300 MB.
 
 ## Where things are

@@ -7,10 +7,9 @@ import ./names
 spec fn matches_or_sounds_like(entry: Entry, part: Str, surnames: [Text]) -> Bool {
   opaque
 
-  lineage.goes_by(entry.person.details, part, surnames)
-    or any reading in names.readings(part, surnames) {
-      names.is_all_latin(reading) and names.sound(reading) == entry.sound()
-    }
+  lineage.goes_by(entry, part, surnames) or any reading in names.readings(part, surnames) {
+    names.is_all_latin(reading) and names.sound(reading) == entry.sound()
+  }
 }
 
 // Anyone agrees with a blank. If a name is given with its hanja, both have to agree, unless the

@@ -3,7 +3,8 @@ import ./person { Details, Person }
 
 fn is_agreed(answer: Text?, name: Str, hanja: Str = "", other_names: Str = "") -> Bool {
   details = Details { name, hanja, other_names, source: "Vol. 1" }
-  agreeing([Echo(answer, ["김", "Kim"])], Entry("id", Person { details, generation: 1 }))[0]
+  surnames = names.listed("김, Kim")
+  agreeing([Echo(answer, surnames)], Entry("id", Person { details, generation: 1 }, surnames))[0]
 }
 
 test "a blank, a name that matches and one in Latin letters that sounds the same all agree" {
@@ -44,10 +45,8 @@ test "as in the search, someone's other names have to match" {
 }
 
 fn entered(name: Str, other_names: Str = "") -> Entry {
-  Entry("id", Person {
-    details: Details { name, hanja: "永洙", other_names, source: "Vol. 1" },
-    generation: 1,
-  })
+  details = Details { name, hanja: "永洙", other_names, source: "Vol. 1" }
+  Entry("id", Person { details, generation: 1 }, [])
 }
 
 test "the spelling to add is as the family wrote it, without the surname, hanja or commas" {
@@ -93,8 +92,9 @@ test "the form that the register lacks is added without the surname, and the nam
     ("甲洙", "갑수 (甲秀) (甲洙)", ["갑수 甲秀"]),
   )
   (surnames, details) = (names.listed("김, 金, Kim"), Details { name, source: "Vol. 1" })
-  before = Entry("id", Person { details, generation: 1 })
+  before = Entry("id", Person { details, generation: 1 }, surnames)
   expect spellings_for(answer, before, surnames) == added
   with_them = Details { ..details, other_names: added.join(", ") }
-  expect Clue.of(answer, surnames).fits(Entry("id", Person { details: with_them, generation: 1 }))
+  after = Entry("id", Person { details: with_them, generation: 1 }, surnames)
+  expect Clue.of(answer, surnames).fits(after)
 }

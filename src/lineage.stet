@@ -1,25 +1,25 @@
 // Finding the lines of descent that fit what a family remembers. Generations are counted `back`
 // from the applicant, so 1 is their parent, and a line is known by the id of that parent.
 import ./names
-import ./person { Details, GivenName, Person }
+import ./person { GivenName, Person }
 
 // No line is longer than this, since each parent is one `Generation` above their child.
 pub const most_generations = 150
 
-// A person, with the keys of their names worked out once.
+// A person, with the keys of their names worked out once, for the register's surnames.
 pub type Entry {
   pub readonly id: Text,
   pub readonly person: Person,
   pub readonly spellings: List<Text>,
   pub readonly written: names.Written,
 }
-  claim @spellings == names.spellings(@person.details)
   claim @written == names.Written.of(@person.details)
 
-pub fn Entry.new(id: Str, take saved: Person) -> Entry {
+pub fn Entry.new(id: Str, take saved: Person, surnames: [Text]) -> Entry {
   claim result.id == id and result.person == old saved
+  claim result.spellings == names.spellings(result.person.details, surnames)
 
-  (spellings, written) = (names.spellings(saved.details), names.Written.of(saved.details))
+  (spellings, written) = (names.spellings(saved.details, surnames), names.Written.of(saved.details))
   Entry { id, person: saved, spellings, written }
 }
 
@@ -37,7 +37,7 @@ pub fn Reading.fits(self, entry: Entry) -> Bool {
 
 pub fn readings_of(part: Str, surnames: [Text]) -> List<Reading> {
   claim every entry: Entry {
-    (any reading in result { reading.fits(entry) }) == goes_by(entry.person.details, part, surnames)
+    (any reading in result { reading.fits(entry) }) == goes_by(entry, part, surnames)
   }
 
   names.readings(part, surnames).map(key => Reading { key, latin: names.in_latin(key) })
@@ -60,9 +60,7 @@ pub fn Clue.of(forebear: Text?, surnames: [Text]) -> Clue {
   claim (result is :blank) == (forebear is none)
 
   // A clue picks out just those who go by the name that was supplied.
-  claim every entry: Entry {
-    result.admits(entry) == may_be(entry.person.details, forebear, surnames)
-  }
+  claim every entry: Entry { result.admits(entry) == may_be(entry, forebear, surnames) }
 
   name = forebear else return :blank
   :name(names.parts(name).map(part => readings_of(part, surnames)))
@@ -123,7 +121,7 @@ pub fn Register.clues(self, forebears: [GivenName?]) -> List<Clue> {
   // Each clue picks out just those who go by the name that was supplied for its generation.
   claim every i in 0..forebears.size {
     every _, entry in @entries {
-      result[i].admits(entry) == may_be(entry.person.details, forebears[i], @surnames)
+      result[i].admits(entry) == may_be(entry, forebears[i], @surnames)
     }
   }
 
@@ -152,17 +150,16 @@ pub proof fn Register.stays_ended(self, id: Text, last: Int, back: Int) {
   if back > last { @stays_ended(id, last, back - 1) }
 }
 
-pub spec fn goes_by(someone: Details, name: Str, surnames: [Text]) -> Bool {
+pub spec fn goes_by(someone: Entry, name: Str, surnames: [Text]) -> Bool {
   opaque
 
   any reading in names.readings(name, surnames) {
-    names.spellings(someone).has(reading)
-      or names.Written.of(someone).is_only(names.in_latin(reading))
+    someone.spellings.has(reading) or someone.written.is_only(names.in_latin(reading))
   }
 }
 
 // Anyone may stand in a blank. If a name is given with its hanja, they have to have both.
-pub spec fn may_be(someone: Details, forebear: Text?, surnames: [Text]) -> Bool {
+pub spec fn may_be(someone: Entry, forebear: Text?, surnames: [Text]) -> Bool {
   opaque
 
   name = forebear else return true
@@ -173,8 +170,7 @@ pub spec fn may_be(someone: Details, forebear: Text?, surnames: [Text]) -> Bool 
 // back, and each has the name that was supplied for them.
 pub spec fn Register.is_remembered(self, id: Text, forebears: [GivenName?]) -> Bool {
   every steps in 0..forebears.size {
-    @forebear(id, steps + 1) is some(forebear)
-      and may_be(forebear.person.details, forebears[steps], @surnames)
+    @forebear(id, steps + 1) is some(forebear) and may_be(forebear, forebears[steps], @surnames)
   }
 }
 

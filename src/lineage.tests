@@ -9,7 +9,7 @@ pub fn register_of(rows: [(Str, Str, Str)]) -> Register {
     details = Details { name, hanja: hanja else "", source: "Vol. 1" }
     parent_id: Text? = if parent.is_empty() { none } else { parent }
     generation = (entries.get(parent)?.person.generation else 0) + 1
-    entries[id] = Entry(id, Person { details, generation, parent_id })
+    entries[id] = Entry(id, Person { details, generation, parent_id }, [])
   }
 
   Register { entries }

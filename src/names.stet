@@ -114,14 +114,18 @@ spec fn is_spelling_of(spelling: Str, names: [Text]) -> Bool {
 }
 
 // The keys of every name that someone goes by.
-pub fn spellings(details: Details) -> List<Text> {
-  spec entered = [details.name, details.hanja] + listed(details.other_names)
+pub fn spellings(details: Details, surnames: [Text]) -> List<Text> {
+  spec entered = parts(details.name) + parts(details.hanja) + other_names(details)
+  spec short = other_names(details).flat_map(name => shortened(name, surnames))
   claim every spelling: Text {
-    result.has(spelling) == is_spelling_of(spelling, entered.flat_map(name => parts(name)))
+    result.has(spelling) == is_spelling_of(spelling, entered + short)
   }
 
-  names =
-    ([details.name, details.hanja] + listed(details.other_names)).flat_map(name => parts(name))
+  others = other_names(details)
+  names = parts(details.name)
+    + parts(details.hanja)
+    + others
+    + others.flat_map(name => shortened(name, surnames))
   var keys = List<Text>()
   for done, name in names {
     invariant every spelling: Text {
@@ -134,6 +138,25 @@ pub fn spellings(details: Details) -> List<Text> {
   }
 
   keys
+}
+
+pub fn other_names(details: Details) -> List<Text> {
+  listed(details.other_names).flat_map(name => parts(name))
+}
+
+// The keys of an other name without its surname, which a legal name is often entered with. Many
+// given names of two syllables begin like a surname, so those are left whole.
+pub fn shortened(other_name: Str, surnames: [Text]) -> List<Text> {
+  claim every reading in result {
+    is_reading_of(reading, key(other_name), surnames.map(it => key(it)))
+  }
+
+  whole = key(other_name)
+  readings(other_name, surnames).filter(it => it != whole and not is_one_syllable(it))
+}
+
+fn is_one_syllable(name_key: Str) -> Bool {
+  name_key.char_count() == 1 and (hangul.has_syllables(name_key) or is_hanja(name_key))
 }
 
 // The keys of a branch's name. It has just one field, so each script in that is a name too, however

@@ -4,7 +4,7 @@ import ./person { GivenName, Person }
 const surnames: List<Text> = ["한", "韓", "Han"]
 
 fn is_called(details: Details, remembered: GivenName) -> Bool {
-  Clue.of(remembered, surnames).fits(Entry("id", Person { details, generation: 1 }))
+  Clue.of(remembered, surnames).fits(Entry("id", Person { details, generation: 1 }, surnames))
 }
 
 fn called(name: Str) -> Details { Details { name, source: "Vol. 1" } }
@@ -117,7 +117,9 @@ test "the usual ways of spelling a name abroad have its sound" {
 }
 
 fn with_and_without_surname(given: Str) -> List<Text> {
-  [given, "한{given}", "韓 {given}", "Han {given}", "{given} Han", "{given} (Han)"]
+  // "正浩 (Han)" would be the name Han, with its hanja.
+  bracketed = if is_hanja(given) { "韓" } else { "Han" }
+  [given, "한{given}", "韓 {given}", "Han {given}", "{given} Han", "{given} ({bracketed})"]
 }
 
 test "whether an other name matches doesn't depend on which side wrote the surname" {

@@ -310,7 +310,7 @@ fn fits(people: People, surnames: Str, parent_id: Text, forebears: [GivenName?])
     id = next else return false
     row = people.get(id) else return false
     someone = row.read(reader) else return false
-    if not Clue.of(forebear, listed).fits(Entry(id, someone)) { return false }
+    if not Clue.of(forebear, listed).fits(Entry(id, someone, listed)) { return false }
     next = someone.parent_id
   }
 

@@ -3,7 +3,7 @@
 // net for slips, and can't stop a registrar who means to tell.
 import unicode
 import ./inquiry { Forebears }
-import ./lineage { Register }
+import ./lineage { Entry, Register }
 import ./names
 import ./near
 
@@ -111,24 +111,32 @@ fn unknown_to_family(register: Register, forebears: Forebears) -> Secrets {
     + near.lines_or_lookalikes(register, forebears).map(it => copy it.parent_id)
   parts = clues.flat_map(clue => if clue is :name(readings) { readings } else { [] })
   given = parts.flat_map(readings => readings.map(it => copy it.latin))
-  keys =
-    spellings_in_lines(register, lines).keys().filter(key => not given.has(names.in_latin(key)))
-  given_sounds = given.map(key => names.sound(key))
+  people = people_in(register, lines)
+  known = Set.of(given + people.flat_map(it => in_full(given, it, register.surnames)))
+  spellings = people.flat_map(it => it.spellings + names.branch_spellings(it.person.details.branch))
+  keys = Set.of(spellings).keys().filter(key => not known.has(names.in_latin(key)))
+  known_sounds = Set.of(known.keys().map(key => names.sound(key)))
   Secrets {
     keys: Set.of(keys),
-    sounds: Set.of(keys.map(key => names.sound(key)).filter(sound => not given_sounds.has(sound))),
+    sounds: Set.of(keys.map(key => names.sound(key)).filter(sound => not known_sounds.has(sound))),
   }
 }
 
+// Gives, in Latin letters, those of their other names that were `given` without the surname.
+fn in_full(given: [Text], entry: Entry, surnames: [Text]) -> List<Text> {
+  names.other_names(entry.person.details)
+    .filter(name => names.shortened(name, surnames).any(key => given.has(names.in_latin(key))))
+    .map(name => names.in_latin(names.key(name)))
+}
+
 // Lines share most of their ancestors, so this follows each only until it joins another.
-fn spellings_in_lines(register: Register, lines: [Text]) -> Set<Text> {
-  var visited = Set<Text>(), found = Set<Text>()
+fn people_in(register: Register, lines: [Text]) -> List<Entry> {
+  var visited = Set<Text>(), found = List<Entry>()
   for youngest in lines {
     var next: Text? = youngest
     while next is some(id) and not visited.has(id) {
       entry = register.entries.get(id) else panic("everyone's parent is in the register")
-      for spelling in entry.spellings { found.add(spelling) }
-      for spelling in names.branch_spellings(entry.person.details.branch) { found.add(spelling) }
+      found.push(entry)
       visited.add(id)
       next = entry.person.parent_id
     }

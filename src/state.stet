@@ -67,14 +67,18 @@ pub fn read_register(people: People, surnames: Str, reader: Reader) -> Register 
   }
 
   claim every id, entry in result.entries { entry.id == id }
+  claim every _, entry in result.entries {
+    entry.spellings == names.spellings(entry.person.details, result.surnames)
+  }
 
+  surname_list = listed(surnames)
   var entries = Map<Text, Entry>()
   for row in people.all() {
     (id, stored) = (row.key(), row.value())
-    if stored.read(reader) is some(saved) { entries[id] = Entry(id, saved) }
+    if stored.read(reader) is some(saved) { entries[id] = Entry(id, saved, surname_list) }
   }
 
-  Register { entries, surnames: listed(surnames) }
+  Register { entries, surnames: surname_list }
 }
 
 pub fn State.save_person(edit self, id: Str, take saved: Person) {
