@@ -1,0 +1,42 @@
+import calls { Edit }
+import test_tabs { css }
+import server/scenarios { TestClient }
+import ./account { joined, signed_in }
+import ./inquiry { Answers }
+import ./main { play }
+import ./near_lines { enter }
+import ./corrections
+import ./inquiries
+
+fn found_ids(registrar: TestClient, typed: Str) -> List<Text> {
+  registrar.send(Server.register.search(typed)).people.map(it => copy it.id)
+}
+
+test "following a name with its hanja from the desk finds that person" with scenarios, test_tabs {
+  play(() => {
+    rae = signed_in("admin")
+    _ = enter(rae, "병철 동수/東秀")
+    answers = Answers { applicant: "Grace Kim", forebears: ["동수 (東秀)", "태식"] }
+    id = joined("ann").send(Server.inquiries.send(answers))
+    tab = rae.open_tab("/desk/{id}")
+    expect tab.has_text(css(".advice"), "1 person has this name")
+    tab.click(css(".advice a", text: "동수 (東秀)"))
+    expect tab.is_visible("1 person found")
+    expect tab.has_text(css(".results"), "child of Byeong-cheol")
+  })
+}
+
+test "a search for a name with its hanja lists those who match, and then those who agree"
+    with scenarios {
+  play(() => {
+    rae = signed_in("admin")
+    _ = rae.send(Server.corrections.set_surnames(Edit.of("", "김, Kim, 金")))
+    (agreeing, matching) = (enter(rae, "규현 동수"), enter(rae, "병철 동수/東秀"))
+    _ = enter(rae, "태호 동수/東洙")
+    for typed in ["동수 (東秀)", "동수(東秀)", "김동수 (金東秀)"] {
+      expect found_ids(rae, typed) == [matching, agreeing]
+    }
+
+    expect found_ids(rae, "Dong-soo (東秀)") == [agreeing, matching]
+  })
+}
