@@ -5,6 +5,7 @@ import ./account { joined, signed_in }
 import ./inquiry { Answers }
 import ./main { play }
 import ./near_lines { enter }
+import ./scripts { Entered, Form, Name }
 import ./corrections
 import ./inquiries
 
@@ -38,5 +39,28 @@ test "a search for a name with its hanja lists those who match, and then those w
     }
 
     expect found_ids(rae, "Dong-soo (東秀)") == [agreeing, matching]
+  })
+}
+
+test "a name with its hanja finds everyone who has it in each form that they're entered under"
+    with scenarios {
+  play(() => {
+    rae = signed_in("admin")
+    people = Name.all.flat_map(name => Form.all.map(form => Entered { name, form }))
+    ids = people.map(someone => enter(rae, someone.written()))
+    for name in Name.all {
+      for typed in [
+        "{name.hangul} ({name.hanja})",
+        "{name.latin}({name.hanja})",
+        "{name.hanja}（{name.hangul}）",
+      ] {
+        found = found_ids(rae, typed)
+        for i, someone in people {
+          expect found.has(ids[i])
+            == ((not someone.form.has_spoken or someone.name.hangul == name.hangul)
+              and (not someone.form.has_hanja or someone.name.hanja == name.hanja))
+        }
+      }
+    }
   })
 }
