@@ -46,6 +46,7 @@ Names:
 - It matches with or without a surname that the registrars have listed. In Latin letters, a hyphen or an apostrophe doesn't set a surname apart, so Han-su isn't Su.
 - An other name counts both as it's written and without a listed surname, in matching, in the search and in the check on messages. So a family that gave 정호 may be asked about 김정호. In Hangul or hanja, the surname only comes off if two syllables or more are left. It never comes off the name that someone is entered under.
 - A name that only sounds alike, such as Young-soo for 영수, is found by the register's search, and can make a line near. It matches only once a registrar adds it to the entry.
+- A search for a name with its hanja finds everyone whom it agrees with, and lists those whom it matches first.
 - An answer with no letters or digits, such as "?", is a blank. An inquiry needs at least one name, and goes back at most 12 generations.
 - A blank after the oldest name is dropped when the answers are saved.
 - Two lines differ only where two people are entered under different names, and not where one just hasn't been entered any further. A name that's only in hanja is only compared with other hanja. The registrar is warned of each line that an answer would rule out because the register lacks that name.

@@ -3,7 +3,8 @@ import extra/viewers/trees
 import server/backend { Staff }
 import ../share/hangul
 import ./access { Registrar }
-import ./lineage { Entry, Register }
+import ./agreement { Echo }
+import ./lineage { Clue, Entry, Register }
 import ./names
 import ./person { Details, Person, ShortText }
 import ./state { State }
@@ -72,9 +73,13 @@ export query search(staff: Staff, db: State, typed: ShortText) -> Found {
   register = access.registrar(staff).register(db)
   readings = names.readings(typed, register.surnames)
   sounds = readings.map(reading => names.sound(reading))
+  has_both_forms = names.parts(typed).size == 2
+  (clue, echoes) = (Clue.of(typed, register.surnames), [Echo(typed, register.surnames)])
   var found = List<(Likeness, Relative)>()
   for _, entry in register.entries {
-    if likeness(entry, readings, sounds) is some(how) {
+    if has_both_forms and agreement.agreeing(echoes, entry)[0] {
+      found.push((if clue.fits(entry) { :whole_name } else { :alike }, Relative(register, entry)))
+    } else if likeness(entry, readings, sounds) is some(how) {
       found.push((how, Relative(register, entry)))
     }
   }
@@ -83,12 +88,12 @@ export query search(staff: Staff, db: State, typed: ShortText) -> Found {
   Found { people: found[..min(most_found, found.size)].map(it => copy it.1), total: found.size }
 }
 
-type Likeness = whole_name | part_of_name | same_sound
+type Likeness = whole_name | part_of_name | alike
 
 fn likeness(entry: Entry, readings: [Text], sounds: [Text]) -> Likeness? {
   if entry.spellings.any(name => readings.has(name)) { return :whole_name }
   if entry.spellings.any(name => readings.any(part => name.contains(part))) { return :part_of_name }
-  if sounds.has(entry.sound()) { :same_sound } else { none }
+  if sounds.has(entry.sound()) { :alike } else { none }
 }
 
 // Where someone stands in the register, as a registrar saw it when they chose to move or remove
