@@ -32,20 +32,23 @@ pub fn first_in(message: Str, register: Register, forebears: Forebears) -> Text?
   first_between_marks(message, secrets, long)
 }
 
+// This has room for a mark after every letter of a name that isn't `is_long`. A long one is found
+// in any number of pieces, unless it only sounds alike.
+const most_pieces = 12
+
 // Punctuation sets a name apart as a space does. It may be inside the name too, as in
 // "In·su/In·ho", so this tries each run of pieces that's within two words.
 fn first_between_marks(message: Str, secrets: Secrets, long: [Text]) -> Text? {
   pieces = pieces_of(message)
   texts = pieces.map(it => message[it.start..it.end])
-  longest = secrets.keys.keys().map(key => key.size).max() else 0
   for i, first in pieces {
-    for last in pieces[i..] {
+    for last in pieces[i..min(i + most_pieces, pieces.size)] {
       run = message[first.start..last.end]
       if unicode.words(run).count(word => not names.key(word).is_empty()) > 2 { break }
       if secrets.has_whole(run) { return run }
-      if names.sound(names.key(run)).size > longest { break }
     }
 
+    if message[..first.start].ends_with(" ") { continue }  // `first_in` has tried it from there.
     if opening_name(texts[i..], long) is some(run) { return run }
   }
 
@@ -130,8 +133,10 @@ fn in_full(given: [Text], entry: Entry, surnames: [Text]) -> List<Text> {
 }
 
 // Lines share most of their ancestors, so this follows each only until it joins another.
-fn people_in(register: Register, lines: [Text]) -> List<Entry> {
-  var visited = Set<Text>(), found = List<Entry>()
+fn people_in(register: Register, lines: [Text]) -> List<read Entry> {
+  from register
+
+  var visited = Set<Text>(), found = List<read Entry>()
   for youngest in lines {
     var next: Text? = youngest
     while next is some(id) and not visited.has(id) {

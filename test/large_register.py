@@ -61,7 +61,7 @@ def enter_register(registrar):
     pick = random.Random(1).choice
     lines = [[pick("영동병상규") + pick("수호철일국민준현") for _ in range(40)] for _ in range(500)]
     for names in lines:
-        line = {"people": [{"name": name, "hanja": "永洙"} for name in names], "source": "Vol. 1"}
+        line = {"people": [{"name": name, "hanja": "永洙"} for name in names], "source": "Vol. 1", "branch": "쾅" * 200}
         registrar.call("entries/start_line", generation=1, line=line)
     return lines
 
@@ -122,6 +122,14 @@ def check_near(registrar, applicant, lines):
     registrar.timed("corrections/add_spellings", seen={
         "inquiry_id": inquiry, "answers": review["answers"], "parent_id": line["parent_id"], "spellings": line["spellings"]})
     assert registrar.call("desk/review", id=inquiry)["standing"] == "one_line"
+
+    # Everyone who wasn't given that spelling now begins a lookalike.
+    inquiry = inquire(applicant, [abroad[names[0]]])
+    review = registrar.timed("desk/review", id=inquiry)
+    namesakes = sum(line.count(names[0]) for line in lines)
+    assert review["lookalikes"]["line_count"] == namesakes - names.count(names[0])
+    assert registrar.timed("register/search", typed=f"{abroad[names[0]]} (永洙)")["total"] == namesakes
+    registrar.timed("decisions/ask", seen=review["basis"], back=2, in_hanja=False, message="X/" * 1000)
 
 
 def check_undo(applicant):
