@@ -11,12 +11,26 @@ pub spec fn agrees_at(register: Register, id: Text, back: Int, answer: GivenName
   register.forebear(id, back) is some(entry) and agreement.agrees(entry, answer, register.surnames)
 }
 
-// This is true of a line that fits, too.
 pub spec fn all_agree(register: Register, answers: Forebears, id: Text) -> Bool {
   opaque
 
   register.entries.has(id)
     and every steps in 0..answers.size { agrees_at(register, id, steps + 1, answers[steps]) }
+}
+
+// So a rule about the lines that agree covers those that fit.
+pub proof fn fitting_lines_agree(register: Register, answers: Forebears, id: Text) {
+  require register.entries.has(id) and register.is_remembered(id, answers)
+
+  claim all_agree(register, answers, id)
+
+  prove every entry: lineage.Entry {
+    every answer: Text? {
+      if lineage.may_be(entry, answer, register.surnames) {
+        agreement.agrees(entry, answer, register.surnames)
+      }
+    }
+  }
 }
 
 pub spec fn has_agreeing_child(register: Register, id: Text, answer: GivenName?) -> Bool {
