@@ -12,3 +12,4 @@ th b { margin-inline-end: .25rem; font: 600 1.1rem var(--font-heading); color: v
 i { margin-inline-end: .25rem; font-size: 1rem; font-weight: 400; color: var(--muted-foreground) }
 tr.differing > * { background: var(--warning-soft) }
 tr.differing .badge { background: var(--card) }
+th .badge { white-space: normal }
