@@ -1,6 +1,6 @@
 # Finding Our Branch
 
-The inquiry desk of a Korean lineage association. A descendant gives the names that their family remembers, with blanks where memory fails. Registrars enter lines from the family books, and the desk lays every line that fits side by side and points to the name that would tell them apart. A registrar asks for it, and then confirms a placement or closes the inquiry as unproven. When no line fits, the desk lists those that nearly do, with what would explain each and what to do about it. An unproven inquiry comes back to the desk when a new line fits it. A family can undo their last change to the answers. NOTES.md has the rules.
+The inquiry desk of a Korean lineage association. A descendant gives the names that their family remembers, with blanks where memory fails. Registrars enter lines from the family books, and the desk lays every line that fits side by side and points to the name that would tell them apart. A registrar asks for it, and then confirms a placement or closes the inquiry as unproven. When no line fits, the desk lists those that nearly do, with what would explain each and what to do about it. When some fit, it also lists the lookalikes, which don't fit though every answer agrees with them. An unproven inquiry comes back to the desk when a new line fits it. A family can undo their last change to the answers. NOTES.md has the rules.
 
     ADMIN_EMAIL=you@example.com ADMIN_PASSWORD=… stet run --watch    # at http://127.0.0.1:8081
     stet prove
@@ -15,20 +15,21 @@ Finding the lines:
 
 | Proved | Only tested |
 |-|-|
-| A registrar who opens an inquiry is sent just the lines in the saved register that have each supplied name at the right generation and exactly one person for each blank. Each is on one page, with the people that the register has | Each line's number and branch, and the counts of namesakes |
+| A registrar who opens an inquiry is sent just the lines in the saved register that have each supplied name at the right generation and exactly one person for each blank. Each is on one page, with the people that the register has | Each line's number and branch, the counts of namesakes, and the register's search |
 | The quick count behind the desk's list is right about whether no line fits, one or several | That the list shows each open inquiry's standing by it |
 | The desk's list puts an unproven inquiry under To review exactly when a new line fits, and otherwise under Closed. A line is new unless it was saved as seen when the inquiry was last closed or left closed. No other inquiry is listed as "A new line fits" | Which lines are marked as new |
-| A name matches an entry's name, its hanja, its other names and their romanizations. A name in Hangul also matches an entry that has only its romanization. A name that's given with its hanja has to match in both. Only a listed surname is ever left out to make a match | Which spellings count as the same, the romanization, telling a name from its hanja, which scripts an entry has, and when a surname is left out |
+| A name matches an entry's name, its hanja, its other names with or without a listed surname, and their romanizations. A name in Hangul also matches an entry that has only its romanization. A name that's given with its hanja has to match in both. Only a listed surname is ever left out to make a match | Which spellings count as the same, the romanization, telling a name from its hanja, which scripts an entry has, and when a surname is left out |
 | Dropping the last blanks, or putting in a reply, moves no name to another generation | Which answers count as blanks, that a reply keeps a name beside its hanja, and that the result is what's saved |
 | The desk suggests asking for the nearest generation, up to 12 back, that the family hasn't named and where two fitting lines differ. After those, it suggests the hanja of a name that they gave, if the lines differ in them. It skips what the family doesn't know, and always suggests something while any of these is left | Putting the books' names in the form that's compared, keeping track of what the family doesn't know, and what each answer would leave |
 
-Near lines:
+Near lines and lookalikes:
 
 | Proved | Only tested |
 |-|-|
 | While no line fits an open or unproven inquiry, a registrar who opens it is sent every line in the saved register that one of the five explanations makes near, and no other. Each is on one page, once. Otherwise none is sent | The people and marks that are shown beside the answers, and the question, reply or form that each offers |
 | Each has its best explanation, and they're in order: more agreeing names, then the order of the explanations, then the nearer generation | The order of lines that tie |
-| A name agrees with someone just if it matches, or if it's in Latin letters and sounds like theirs. No line that's listed as near fits | Which names are in Latin letters, and which sound the same |
+| While lines fit an open or unproven inquiry, a registrar who opens it is also sent every line that doesn't fit though every answer agrees with it, and no other. Each is on one page, once | The people and marks that are shown, including which form of a name the register lacks |
+| A name agrees with someone just if it matches, or if it's in Latin letters and sounds like theirs. One with its hanja has to agree in both forms, or in the only one that they're entered under. No line that's listed as near or as a lookalike fits | Which names are in Latin letters, which sound the same, and which forms someone is entered under |
 | Adding the family's spellings changes nothing but people's other names | Which names it adds and to whom, that it keeps those that were there, that the new ones then match, and that it's refused if anything has changed since the registrar looked |
 | Putting a generation in or taking one out moves each older answer by one, along with what the family didn't know, and changes no other answer. A blank that's put in counts as a name that they don't know | That a family's yes saves that, and that "No" and "We don't know" change no answer |
 
@@ -36,7 +37,8 @@ Changes to the saved data. These are proved for every mutation, and checked agai
 
 | Proved | Only tested |
 |-|-|
-| A placement is only proposed on a line that fits. Changing the answers or closing the inquiry cancels it | That a sound one is accepted, and that one of several lines takes a reason |
+| A placement is only proposed on a line that fits. Changing the answers or closing the inquiry cancels it | That a sound one is accepted |
+| No line is proposed or confirmed without a written reason while another fits, or agrees with every answer | That the only such line needs no reason |
 | After any change to the register or the surname, every proposal that's left still fits | |
 | A placement is only confirmed on the line that was proposed, while it still fits. The answers can't change while the inquiry is placed | That a sound one is accepted |
 | A placement isn't confirmed while a line fits that its proposal doesn't list | That a proposal lists just the lines that fitted when it was made |
@@ -67,7 +69,7 @@ Those proofs don't cover what a registrar's step gives the family, such as a que
 
 The proofs of secrecy also take the accounts' names and roles, the time and any new ids to be the same, and no account's id to be "registrars". They say nothing of how long a call takes. All of the proofs are about calls that return, and take the store's word for how its tables work.
 
-The tests also run the real server beside a plain model, src/model.tests, on drawn orders of answers, replies, undos, decisions and corrections to the register. src/near.tests compares the near lines with a plain search, on drawn registers. src/scripts.tests checks the desk's advice on names that are entered in any mix of Hangul, hanja and Latin letters.
+The tests also run the real server beside a plain model, src/model.tests, on drawn orders of answers, replies, undos, decisions and corrections to the register. src/near.tests compares the near lines with a plain search, on drawn registers. src/scripts.tests checks the desk's advice, and which lines it shows, on names that are entered in any mix of Hangul, hanja and Latin letters.
 
 Some things are beyond the app. The page is in English only. A registrar can't have an open inquiry, but the app can't know of a second account, or what a former registrar remembers. Registrars write to families in their own words, and a check looks for the name of a person or a branch from a fitting line, a near line or a lookalike. Years, hints and odd spellings are left to the registrar's care, and the check also misses:
 - the Hangul of a name or a branch that's entered in Latin letters, such as 병철 for Byeong-cheol
@@ -78,16 +80,16 @@ Some things are beyond the app. The page is in English only. A registrar can't h
 
 In Hangul or hanja, a listed surname comes off an other name only if two syllables or more are left. So the other name 김정호 matches 정호, but 김훈 doesn't match 훈, which has to be entered as another.
 
-With 20,000 people and 3,000 inquiries, open or unproven, the desk's list took under 0.5 s and each of the other calls that test/large_register.py times took under 0.2 s. That includes an inquiry's page with 14,500 near lines. slow/all_unproven.sh runs that with all 3,000 closed. The lines that each has seen are held in memory, and the server then peaked at about 300 MB.
+With 20,000 people and 3,000 inquiries, open or unproven, the desk's list took under 0.5 s and each of the other calls that test/large_register.py times took under 0.3 s. That includes an inquiry's page with 14,500 near lines. slow/all_unproven.sh runs that with all 3,000 closed. The lines that each has seen are held in memory, and the server then peaked at about 300 MB. In a register that was made to have 9,500 lookalikes, their page took 0.2 s, and checking the longest message took under 0.6 s.
 
 ## Where things are
 - src/lineage.stet finds the lines, src/differences.stet finds the further name, and src/names.stet compares names. src/comparison.stet puts those together for the desk, and src/index.stet counts lines and finds new ones quickly for its list.
-- src/agreement.stet says whether a name agrees, src/near.stet finds the near lines, and src/near_lines.stet lays them out for the desk. src/nearness.stet is the rule that they're proved against.
+- src/agreement.stet says whether a name agrees, src/near.stet finds the near lines and the lookalikes, and src/near_lines.stet lays them out for the desk. src/nearness.stet is the rule that they're proved against.
 - src/state.stet has the saved data and lists its rules, whose tests are in src/rules.stet. src/access.stet says who may read what, and src/secrecy.stet proves that applicants learn nothing more.
 - src/inquiries.stet is what applicants call. Registrars call desk, decisions, register, entries and corrections.
 - site/src/ is the page, and share/ is what both sides use.
 
-The page uses Stet's data_table, tree_view, combobox, dialog, tabs and toasts. The board that compares lines is a plain table, since its columns are the records, and its rows are generations that mustn't be sorted. So is each near line, though their pages use data_table's Pagination. The tree isn't `movable`, since a slip of a drag would renumber a whole branch. The register's two columns aren't extra/panes, since they have to stack on a phone.
+The page uses Stet's data_table, tree_view, combobox, dialog, tabs and toasts. The board that compares lines is a plain table, since its columns are the records, and its rows are generations that mustn't be sorted. So is each near line or lookalike, though their pages use data_table's Pagination. The tree isn't `movable`, since a slip of a drag would renumber a whole branch. The register's two columns aren't extra/panes, since they have to stack on a phone.
 
 ## Putting it online
 For a hosting service, run `stet release --verify --target x86_64-linux-gnu` and then `stet deploy docker`, which adds a Dockerfile and out/backup. Ship everything in out/, and give it these settings. `stet doc DEPLOY BACKUPS` has the rest.

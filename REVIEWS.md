@@ -1,4 +1,5 @@
 # Reviews
+Each review says what it found at its commit. Since then, bugs 2 and 7 have been fixed, and so has bug 1 apart from "병 철이었나요?" and 선구. So has the first item that each review left for the owner to decide.
 
 ## 2027-01-09, at 31b5263
 I read the server and the page, called the built server over HTTP, and drove the page in scenes and in Chromium at a phone's width. I tried names in each script, odd blanks, messages to the family, the 200th step, 1,300 accounts, and moving a tree of 20,000 people that's 126 generations deep. I also tried strangers, six undos racing a change, an undo after killing the server, and forms and dialogs that another step had overtaken. Nothing was lost, panicked or slow, and every undo put back the right answers.

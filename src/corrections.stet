@@ -27,8 +27,8 @@ export mutation correct(staff: Staff, edit db: State, id: Text, typed: Edit<Deta
   details
 }
 
-// Gives those in a near line or a lookalike the names that a family knows them by, where those agree
-// but don't match.
+// Gives those in a near line or a lookalike the names that a family knows them by, where those
+// agree but don't match.
 export mutation add_spellings(staff: Staff, edit db: State, seen: Seen<SpellingBasis>) {
   // Like any correction, this leaves no mark on the inquiry or in its history.
   claim identical(db, State { ..old db, register: db.register })

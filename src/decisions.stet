@@ -73,7 +73,12 @@ export mutation propose(
   forebears = case.inquiry.answers.forebears
   rivals = Set.of(register.lines_for(forebears).filter(id => id != parent_id))
   if reason.is_blank() and near.another_agrees(register, forebears, parent_id) {
-    others = if rivals.is_empty() { "Another line agrees with every answer" } else { "Other lines fit" }
+    others = if rivals.is_empty() {
+      "Another line agrees with every answer"
+    } else {
+      "Other lines fit"
+    }
+
     fail calls.invalid("{others} too, so say why it's this one.", field: "reason")
   }
 

@@ -170,7 +170,13 @@ pub data Review {
   events: List<ShownEvent>,
 }
 
-export query review(staff: Staff, db: State, id: Text, page: Int = 1, lookalike_page: Int = 1) -> Review {
+export query review(
+  staff: Staff,
+  db: State,
+  id: Text,
+  page: Int = 1,
+  lookalike_page: Int = 1,
+) -> Review {
   // Nobody is shown the lines for their own inquiry.
   claim succeeds == access.is_someone_elses(db, id, staff.id)
 
@@ -180,7 +186,8 @@ export query review(staff: Staff, db: State, id: Text, page: Int = 1, lookalike_
       and result.answers == saved.answers
       and result.comparison == comparison.compare(rules.whole_register(db), saved, page)
       and result.near == near_lines.page_of(rules.whole_register(db), saved, page)
-      and result.lookalikes == near_lines.lookalikes(rules.whole_register(db), saved, lookalike_page)
+      and result.lookalikes
+        == near_lines.lookalikes(rules.whole_register(db), saved, lookalike_page)
   }
 
   registrar = access.registrar(staff)

@@ -325,8 +325,10 @@ fn Model.taking(self, step: Step) -> Model? {
       weighed: @fitting(),
     }
     (:drop_proposal, _) if is_open => Model { ..self, proposed: none }
-    (:confirm, _) if @proposed is some(parent) and @fitting().all(it => @weighed.has(it)) and @may_choose(parent, @has_reason) =>
-      @moved_to(:placed(@copy_of(parent)))
+    (:confirm, _)
+      if @proposed is some(parent)
+        and @fitting().all(it => @weighed.has(it))
+        and @may_choose(parent, @has_reason) => @moved_to(:placed(@copy_of(parent)))
     (:update, :placed(told)) if @is_outdated() and @fits(told.line[0].0) =>
       @moved_to(:placed(@copy_of(told.line[0].0)))
     (:close, _) if is_open => Model { ..self, seen: @fitting() }.moved_to(:unproven)

@@ -43,7 +43,11 @@ pub view DecisionDialog(decision: Decision, review: Review, on.close) {
           await on.close()
         }
       >
-        <ProposalFields line={line} line_count={review.basis.line_count} lookalike_count={review.lookalikes?.line_count else 0}/>
+        <ProposalFields
+          line={line}
+          line_count={review.basis.line_count}
+          lookalike_count={review.lookalikes?.line_count else 0}
+        />
         <Buttons on.cancel={on.close()}>"Propose it"</Buttons>
       </form>
       :close => <form

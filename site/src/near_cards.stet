@@ -178,14 +178,14 @@ view NearRow(row: Row, answers: Forebears) {
 }
 
 table labels(mark: Mark) -> List<Text> {
-  :sounds_alike => ["Only sounds alike"]
-  :lacks_hanja(true) => ["Only sounds alike", "Register lacks the hanja"]
-  :lacks_hanja(false) => ["Register lacks the hanja"]
-  :lacks_hangul => ["Register lacks the Hangul"]
-  :differs => ["Differs"]
-  :not_entered => ["Not entered"]
-  :left_out => ["Left out"]
-  :one_too_many => ["One too many"]
+  :sounds_alike                => ["Only sounds alike"]
+  :lacks_hanja(true)           => ["Only sounds alike", "Register lacks the hanja"]
+  :lacks_hanja(false)          => ["Register lacks the hanja"]
+  :lacks_hangul                => ["Register lacks the Hangul"]
+  :differs                     => ["Differs"]
+  :not_entered                 => ["Not entered"]
+  :left_out                    => ["Left out"]
+  :one_too_many                => ["One too many"]
   :matches or :blank or :older => []
 }
 

@@ -12,7 +12,11 @@ import ./near_cards { Lookalikes, NearLines }
 import ./next_step { NextStep }
 import ./parts { Background, History, Remembered }
 
-view ReviewScreen(id: Text, edit page: Int = 1, edit lookalike_page: Int = 1) at "/desk/{id}" in Shell {
+view ReviewScreen(
+  id: Text,
+  edit page: Int = 1,
+  edit lookalike_page: Int = 1,
+) at "/desk/{id}" in Shell {
   live review = await Server.desk.review(id, @page, @lookalike_page)
   live answers = @review.answers
   var deciding: Decision? = none
