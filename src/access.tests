@@ -135,6 +135,7 @@ fn try_other_routes(outsiders: [TestClient], id: Str, person_id: Str) {
   for outsider in outsiders {
     _ = outsider.post_call(Server.decisions.propose(seen, person_id, "The years agree."))
     _ = outsider.post_call(Server.decisions.ask_about(seen, :left_out(2), ""))
+    _ = outsider.post_call(Server.desk.review(id))
     _ = outsider.post_call(Server.desk.not_entered(id, person_id))
     _ = outsider.post_call(Server.decisions.confirm(seen))
     _ = outsider.post_call(Server.decisions.update_placement(seen))
