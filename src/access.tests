@@ -4,10 +4,11 @@ import server/scenarios { TestClient, anonymous, checkpoint }
 import server/two_worlds
 import ../share/kin { Doubt }
 import ./account { joined, mailed_code, signed_in }
+import ./corrections
 import ./decisions { Scene, ask_for, basis, scene, version }
 import ./desk { Basis }
 import ./doubts { ask_about_doubt }
-import ./entries { line_of, profile_of }
+import ./entries { profile_of }
 import ./inquiries { change_names, inquire }
 import ./main { play }
 import ./new_lines { close }
@@ -17,10 +18,10 @@ import ./proposals { propose_line }
 import ./register { Position }
 import ./reset
 import ./roles { Role }
+import ./samples { line_of }
 import ./spellings { spellings_seen }
-import ./corrections
 
-// For a test that makes its own State.
+// For a test that makes its own State. It has to be here, since only access.stet can build one.
 pub fn fake_registrar(id: Str) -> Registrar {
   Registrar { id, reader: private_rows.read_as(registrars) }
 }

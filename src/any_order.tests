@@ -8,7 +8,7 @@ import ./corrections { position_of }
 import ./decisions { Scene, basis, scene, version }
 import ./desk { reviewed }
 import ./entries { profile_of }
-import ./inquiries { own, remembering }
+import ./inquiries { own }
 import ./inquiry { Answers }
 import ./main { play }
 import ./model { Copied, Memory, Model, Step, Who, doubt_at, first_generation }
@@ -18,6 +18,7 @@ import ./people { id_of }
 import ./person { Details, GivenName }
 import ./register
 import ./roles { Role }
+import ./samples { remembering }
 
 // Gives the ids in the order of `Who`.
 fn ids_of(setting: Scene) -> List<Text> {

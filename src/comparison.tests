@@ -1,5 +1,4 @@
-import ./inquiries { remembering }
-import ./lineage { register_of }
+import ./samples { asking, register_of }
 
 // Sang-ho has six grandsons by two sons, and a great-grandson.
 fn compared(remembered: Str, page: Int = 1) -> Comparison {
@@ -16,8 +15,7 @@ fn compared(remembered: Str, page: Int = 1) -> Comparison {
     ("b3", "영준", "b"),
     ("c", "영수", "a2"),
   ])
-  answers = remembering(remembered)
-  compare(register, Inquiry { answers, sent_at: Moment.epoch(), changed_at: Moment.epoch() }, page)
+  compare(register, asking(remembered), page)
 }
 
 test "every line is on one page, and a page that isn't there gives the nearest" {
@@ -37,8 +35,7 @@ test "the suggestion takes in the lines on every page" {
 
 test "an answer that may begin with the surname isn't said to settle the match" {
   people = register_of([("a", "한수", ""), ("b", "수", ""), ("x", "영수", "a"), ("y", "영수", "b")])
-  answers = remembering("영수")
-  inquiry = Inquiry { answers, sent_at: Moment.epoch(), changed_at: Moment.epoch() }
+  inquiry = asking("영수")
   suggestion = compare(Register { ..people, surnames: ["한"] }, inquiry, 1).suggestion else never
   expect suggestion.outcomes.map(it => "{it.name} {it.lines_left}") == ["한수 2", "수 1"]
 }

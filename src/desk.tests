@@ -2,14 +2,14 @@ import calls { Edit }
 import server/scenarios { TestClient }
 import ./access { fake_registrar }
 import ./account { joined, signed_in }
+import ./corrections
+import ./decisions { version }
 import ./entries { enter_family }
 import ./inquiries { inquire }
 import ./inquiry { Inquiry }
 import ./main { play }
 import ./roles { give_role }
-import ./state { with_inquiry }
-import ./corrections
-import ./decisions { version }
+import ./samples { with_inquiry }
 
 with scenarios
 

@@ -4,14 +4,15 @@ import test_tabs { BrowserTab, css }
 import server/scenarios { becomes_true, wait }
 import ./account { joined, signed_in }
 import ./decisions { Scene, ask_for, scene, version }
-import ./entries { add_below, enter_family, line_of }
+import ./entries { add_below, enter_family }
 import ./inquiries { change_names, inquire, own }
 import ./main { play }
+import ./samples { line_of }
 
 with scenarios, test_tabs
 
 // Gives the names in one line's column, from the parent back.
-pub fn column(tab: BrowserTab, line: Int) -> List<Text> {
+fn column(tab: BrowserTab, line: Int) -> List<Text> {
   tab.texts(css(".board td:nth-of-type({line}) b"))
 }
 

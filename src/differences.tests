@@ -1,4 +1,5 @@
-import ./lineage { Register, register_of }
+import ./lineage { Register }
+import ./samples { Given, drawn_register, register_of }
 
 fn lines_for(register: Register, forebears: [GivenName?]) -> List<List<Entry>> {
   register.fitting_lines(register.clues(forebears)).map(id => register.line(id))
@@ -70,20 +71,6 @@ test "someone who is entered only in hanja doesn't differ from a namesake" {
   lines = lines_for(register, ["영수"])
   expect further_names(lines, ["영수"]) == [Wanted { back: 3 }]
   expect count_silent(lines, Wanted { back: 2 }) == 1
-}
-
-pub type Given = dong_su | dong_il | yeong_su
-
-// Each row is a name and a number that picks a parent from the rows before it.
-pub fn drawn_register(rows: [(Given, u8)]) -> Register {
-  ids = List.filled_by(rows.size, i => "{i}")
-  var picked = List<(Str, Str, Str)>()
-  for i, (given, pick) in rows {
-    parent = Int(pick) % (i + 1)
-    picked.push((ids[i], given.name, if parent == i { "" } else { ids[parent] }))
-  }
-
-  register_of(picked)
 }
 
 test "a true answer keeps the family's line, and leaves as many as was foretold" (

@@ -10,12 +10,12 @@ import ./decisions { ask_for, basis, version }
 import ./desk { reviewed }
 import ./inquiries { change_names, own }
 import ./inquiry { Answers }
-import ./lineage { forebears_in }
 import ./main { play }
 import ./near_lines { NearScene, enter, explained, near_scene }
 import ./new_lines { close }
 import ./person { GivenName }
 import ./proposals { propose_line }
+import ./samples { forebears_in }
 
 with scenarios, test_tabs
 

@@ -4,20 +4,9 @@ import ./account { joined, signed_in }
 import ./main { play }
 import ./people { invited }
 import ./register { Profile }
+import ./samples { line_of }
 
 with scenarios
-
-// Reads names such as "상호/相鎬/1868 동수", oldest first. Each may have hanja, and then a year.
-pub fn line_of(written: Str, branch: Str = "") -> NewLine {
-  var people = List<NewPerson>()
-  for word in written.words() {
-    parts = word.split('/').list()
-    born = Year.of(parts.get(2)?.to_int() else 0)
-    people.push(NewPerson { name: parts[0], hanja: parts.get(1) else "", born })
-  }
-
-  NewLine { people, source: "1987 edition, vol. 3, p. 112", branch }
-}
 
 pub fn add_below(registrar: TestClient, parent_id: Str, written: Str, branch: Str = "") -> Text {
   registrar.send(Server.entries.add_descendants(parent_id, line_of(written, branch)))

@@ -1,4 +1,4 @@
-import ./differences { Given, drawn_register }
+import ./samples { Given, drawn_register }
 
 type Rows = List<(Given, u8)> where it.size <= 30
 type Nearer = List<Given?> where it.size <= 3

@@ -1,13 +1,9 @@
 import server/scenarios { TestClient, anonymous, kill, start }
 import ./account { joined }
-import ./lineage { forebears_in }
 import ./main { play }
+import ./samples { remembering }
 
 with scenarios
-
-pub fn remembering(remembered: Str) -> Answers {
-  Answers { applicant: "Grace Han", forebears: forebears_in(remembered) }
-}
 
 pub fn inquire(applicant: TestClient, remembered: Str) -> Text {
   applicant.send(Server.inquiries.send(remembering(remembered)))

@@ -1,33 +1,4 @@
-import ./person { Details }
-
-// Builds a register from rows such as ("c", "영수/永洙", "b"), which are an id, a name with any
-// hanja, and the parent's id or "".
-pub fn register_of(rows: [(Str, Str, Str)]) -> Register {
-  var entries = Map<Text, Entry>()
-  for (id, written, parent) in rows {
-    (name, hanja) = written.cut('/')
-    details = Details { name, hanja: hanja else "", source: "Vol. 1" }
-    parent_id: Text? = if parent.is_empty() { none } else { parent }
-    generation = (entries.get(parent)?.person.generation else 0) + 1
-    entries[id] = Entry(id, Person { details, generation, parent_id }, [])
-  }
-
-  Register { entries }
-}
-
-pub fn begin_branch(edit register: Register, id: Str, branch: Str) {
-  register.entries[id].person.details.branch = branch
-}
-
-// Reads names such as "영수 _ 상호", where "_" is a blank.
-pub fn forebears_in(remembered: Str) -> List<GivenName?> {
-  var forebears = List<GivenName?>()
-  for name in remembered.words() {
-    forebears.push(if name == "_" { none } else { name })
-  }
-
-  forebears
-}
+import ./samples { forebears_in, register_of }
 
 // Three men are called Yeong-su. One is Sang-ho's son, and two are his grandsons.
 fn cousins() -> Register {

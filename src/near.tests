@@ -1,5 +1,5 @@
 import random
-import ./lineage { forebears_in, register_of }
+import ./samples { forebears_in, register_of }
 
 // The line 상호, 병철, 동수, 영수, and these people too.
 fn register_with(more: [(Str, Str, Str)]) -> Register {

@@ -5,14 +5,15 @@ import ./account { joined, signed_in }
 import ./corrections { parent_of, rename }
 import ./decisions { version }
 import ./desk { reviewed }
-import ./entries { add_below, line_of }
-import ./inquiries { remembering }
+import ./entries { add_below }
+import ./inquiries
 import ./inquiry { Answers }
 import ./main { play }
 import ./new_lines { close }
 import ./person { GivenName }
 import ./placement { confirm_line }
 import ./proposals { propose_line }
+import ./samples { line_of, remembering }
 
 with scenarios
 

@@ -2,14 +2,14 @@
 import calls { Edit }
 import test_tabs { BrowserTab, css }
 import server/scenarios { becomes_true, kill, start }
+import ./corrections
 import ./entries { add_below, profile_of }
 import ./inquiries { change_names, own }
-import ./lineage { forebears_in }
 import ./lookalikes { Twins, twins }
 import ./main { play }
 import ./near_lines { NearScene, enter, near_scene }
 import ./new_lines { close }
-import ./corrections
+import ./samples { forebears_in }
 
 with scenarios, test_tabs
 

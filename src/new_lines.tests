@@ -6,12 +6,13 @@ import ./account { joined, signed_in }
 import ./corrections { parent_of, position_of, rename }
 import ./decisions { basis, version }
 import ./desk { Tray, reviewed }
-import ./entries { line_of }
+import ./entries
 import ./inquiries { inquire, own }
 import ./main { play }
 import ./people { invited }
 import ./placement { confirm_line }
 import ./proposals { propose_line }
+import ./samples { line_of }
 
 with scenarios
 

@@ -4,12 +4,13 @@ import server/scenarios { TestClient, kill, start }
 import ./corrections { parent_of, rename }
 import ./decisions { Scene, basis, scene, version }
 import ./desk { reviewed }
-import ./entries { add_below, line_of, profile_of }
-import ./inquiries { change_names, own, remembering }
+import ./entries { add_below, profile_of }
+import ./inquiries { change_names, own }
 import ./main { play }
 import ./people { invited }
 import ./person { Details }
 import ./proposals { propose_line }
+import ./samples { line_of, remembering }
 
 with scenarios
 

@@ -2,12 +2,12 @@ import calls { Edit }
 import test_tabs { css }
 import server/scenarios { TestClient }
 import ./account { joined, signed_in }
+import ./corrections
+import ./inquiries
 import ./inquiry { Answers }
 import ./main { play }
 import ./near_lines { enter }
-import ./scripts { Entered, Form, Name }
-import ./corrections
-import ./inquiries
+import ./samples { Entered, Form, Name }
 
 fn found_ids(registrar: TestClient, typed: Str) -> List<Text> {
   registrar.send(Server.register.search(typed)).people.map(it => copy it.id)

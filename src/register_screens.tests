@@ -4,9 +4,10 @@ import server/scenarios { wait }
 import ./account { joined, signed_in }
 import ./corrections { parent_of }
 import ./decisions { Scene, scene }
-import ./entries { enter_family, line_of }
+import ./entries { enter_family }
 import ./main { play }
 import ./placement { placed_scene }
+import ./samples { line_of }
 
 with scenarios, test_tabs
 

@@ -5,11 +5,12 @@ import server/scenarios { TestClient, stored_rows, wait }
 import ./account { joined, signed_in }
 import ./corrections { parent_of, rename }
 import ./decisions { Scene, ask_for, basis, scene, version }
-import ./inquiries { inquire, own, remembering }
+import ./inquiries { inquire, own }
 import ./inquiry { Answers }
 import ./main { play }
 import ./people { id_of, invited }
 import ./placement { placed_scene }
+import ./samples { remembering }
 
 with scenarios
 

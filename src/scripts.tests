@@ -3,41 +3,9 @@
 import ../share/kin { Wanted }
 import ./comparison { Comparison }
 import ./inquiry { Answers, Forebears, Inquiry }
-import ./lineage { Register, register_of }
+import ./lineage { Register }
 import ./near
-
-pub table Name  | hangul: Str | latin: Str | hanja: Str {
-  dong_su       | "동수"      | "Dong-su"  | "東洙"
-  other_dong_su | "동수"      | "Dong-su"  | "東秀"
-  dong_il       | "동일"      | "Dong-il"  | "東一"
-  han_su        | "한수"      | "Han-su"   | "漢洙"
-  su            | "수"        | "Su"       | "洙"
-}
-
-// The ways of entering a name. After a slash comes what's put in the field for hanja.
-pub table Form | has_spoken: Bool | has_hanja: Bool {
-  hangul       | true             | false
-  latin        | true             | false
-  hanja        | false            | true
-  hanja_twice  | false            | true
-  both         | true             | true
-  latin_both   | true             | true
-  bracketed    | true             | true
-}
-
-pub data Entered { name: Name, form: Form }
-
-pub fn Entered.written(self) -> Text {
-  match @form {
-    :hangul => @name.hangul
-    :latin => @name.latin
-    :hanja => @name.hanja
-    :hanja_twice => "{@name.hanja}/{@name.hanja}"
-    :both => "{@name.hangul}/{@name.hanja}"
-    :latin_both => "{@name.latin}/{@name.hanja}"
-    :bracketed => "{@name.hangul}({@name.hanja})"
-  }
-}
+import ./samples { Entered, Name, register_of }
 
 fn Entered.has(self, in_hanja: Bool) -> Bool {
   if in_hanja { @form.has_hanja } else { @form.has_spoken }

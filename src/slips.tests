@@ -2,11 +2,11 @@ import server/scenarios
 import ../share/hangul
 import ./account { joined, signed_in }
 import ./decisions { Scene, ask_for, basis, scene }
-import ./entries { line_of }
+import ./entries
 import ./inquiries { inquire }
-import ./lineage { begin_branch, forebears_in, register_of }
 import ./main { play }
 import ./near_lines { NearScene, enter, near_scene }
+import ./samples { begin_branch, forebears_in, line_of, register_of }
 
 fn slip(message: Str) -> Text? {
   register = register_of([

@@ -4,9 +4,10 @@ import calls { Edit, Seen }
 import server/backend
 import ../share/kin { Wanted }
 import ../share/stage { Ancestor, Placement, Question, Stage }
-import ./inquiries { remembering }
+import ./inquiries
 import ./inquiry { Answers }
-import ./person { Details, Generation }
+import ./person { Details }
+import ./samples { asking, remembering, someone, with_inquiry, with_register }
 
 // Rae and Sun are registrars, and everyone else is an applicant.
 fn broken_rule(before: State, user_id: Str, make_edit: fn(edit State)) -> Text? {
@@ -15,19 +16,6 @@ fn broken_rule(before: State, user_id: Str, make_edit: fn(edit State)) -> Text? 
   make_edit(edit after)
   saved_state.run_rules(before, after, edit tx)
   tx.broken_rule.map(error => "{error.text()}")
-}
-
-fn someone(name: Str, generation: Generation, parent_id: Text?) -> Person {
-  Person { details: Details { name, source: "Vol. 1" }, generation, parent_id }
-}
-
-// Sang-ho has two sons.
-fn with_register() -> State {
-  var db = State {}
-  db.save_person("sang-ho", someone("상호", 20, none))
-  db.save_person("dong-su", someone("동수", 21, "sang-ho"))
-  db.save_person("dong-il", someone("동일", 21, "sang-ho"))
-  db
 }
 
 test "only a registrar can set someone else's name" {
@@ -67,20 +55,9 @@ test "nobody is given the name of a sibling" {
   expect broken_rule(before, "rae", db => db.save_person(id, with_year)) is none
 }
 
-fn asking(remembered: Str) -> Inquiry {
-  Inquiry { answers: remembering(remembered), sent_at: Moment.epoch(), changed_at: Moment.epoch() }
-}
-
 // Ann's inquiry, once she has changed its names.
 fn changed_to(remembered: Str) -> Inquiry {
   asking("_ 상호").with_answers(remembering(remembered), Moment.epoch())
-}
-
-// Ann remembers that her grandfather was Sang-ho, which fits both of his sons.
-pub fn with_inquiry() -> State {
-  var db = with_register()
-  db.save_inquiry("q", "ann", asking("_ 상호"))
-  db
 }
 
 test "an inquiry is never deleted or given to someone else" {

@@ -7,14 +7,14 @@ import ./account { joined }
 import ./decisions { ask_for, basis, version }
 import ./desk { reviewed }
 import ./doubts { ask_about_doubt, cannot_say, say_yes }
-import ./inquiries { change_names, own, remembering }
+import ./inquiries { change_names, own }
 import ./inquiry { Answers }
-import ./lineage { forebears_in }
 import ./main { play }
 import ./near_lines { NearScene, enter, near_scene, near_to }
 import ./new_lines { close }
 import ./placement { confirm_line }
 import ./proposals { propose_line }
+import ./samples { forebears_in, remembering }
 
 with scenarios
 

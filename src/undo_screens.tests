@@ -3,10 +3,11 @@ import test_tabs { css }
 import server/scenarios { becomes_true, wait }
 import ./decisions { ask_for }
 import ./doubts { ask_about_doubt }
-import ./inquiries { change_names, own, remembering }
+import ./inquiries { change_names, own }
 import ./inquiry { Answers }
 import ./main { play }
 import ./near_lines { NearScene, near_scene }
+import ./samples { remembering }
 import ./undo { save_form }
 
 with scenarios, test_tabs
