@@ -4,22 +4,21 @@ import server/scenarios { TestClient, anonymous, checkpoint }
 import server/two_worlds
 import ../share/kin { Doubt }
 import ./account { joined, mailed_code, signed_in }
+import ./applicant_steps { change_names, inquire, version }
 import ./corrections
-import ./decisions { Scene, ask_for, basis, scene, version }
+import ./decisions { Scene, scene }
 import ./desk { Basis }
-import ./doubts { ask_about_doubt }
-import ./entries { profile_of }
-import ./inquiries { change_names, inquire }
+import ./entries
+import ./inquiries
 import ./main { play }
-import ./new_lines { close }
 import ./people { invited }
-import ./placement { confirm_line }
-import ./proposals { propose_line }
 import ./register { Position }
+import ./registrar_steps {
+  ask_about_doubt, ask_for, basis, close, confirm_line, profile_of, propose_line, spellings_seen,
+}
 import ./reset
 import ./roles { Role }
 import ./samples { line_of }
-import ./spellings { spellings_seen }
 
 // For a test that makes its own State. It has to be here, since only access.stet can build one.
 pub fn fake_registrar(id: Str) -> Registrar {

@@ -4,19 +4,20 @@ import random
 import server/scenarios { Reply, TestClient }
 import ../share/stage { Placement }
 import ./account
-import ./corrections { position_of }
-import ./decisions { Scene, basis, scene, version }
-import ./desk { reviewed }
-import ./entries { profile_of }
-import ./inquiries { own }
+import ./applicant_steps { own, version }
+import ./corrections
+import ./decisions { Scene, scene }
+import ./desk
+import ./inquiries
 import ./inquiry { Answers }
 import ./main { play }
 import ./model { Copied, Memory, Model, Step, Who, doubt_at, first_generation }
 import ./near { Explanation }
-import ./near_lines { NearPage, SpellingBasis, near_to }
+import ./near_lines { NearPage, SpellingBasis }
 import ./people { id_of }
 import ./person { Details, GivenName }
 import ./register
+import ./registrar_steps { basis, near_to, position_of, profile_of, reviewed }
 import ./roles { Role }
 import ./samples { remembering }
 

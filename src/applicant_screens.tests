@@ -3,8 +3,9 @@ import test_tabs { css, open_tab }
 import server/scenarios { wait }
 import ../share/stage { registrars_cant_inquire }
 import ./account { join_by_form, joined }
-import ./decisions { Scene, scene, version }
-import ./inquiries { inquire }
+import ./applicant_steps { inquire, version }
+import ./decisions { Scene, scene }
+import ./inquiries
 import ./main { play }
 
 with scenarios, test_tabs

@@ -1,22 +1,10 @@
-import server/scenarios { TestClient }
+import server/scenarios
 import ./account { joined, signed_in }
-import ./entries { add_below, enter_family, profile_of }
+import ./entries { enter_family }
 import ./main { play }
+import ./registrar_steps { add_below, parent_of, position_of, profile_of, rename }
 
 with scenarios
-
-pub fn position_of(registrar: TestClient, id: Str) -> Seen<Position> {
-  Seen.of(profile_of(registrar, id).position)
-}
-
-pub fn parent_of(registrar: TestClient, id: Str) -> Text {
-  profile_of(registrar, id).position.parent_id else panic("they have no parent")
-}
-
-pub fn rename(registrar: TestClient, id: Str, name: Str) {
-  details = profile_of(registrar, id).details
-  _ = registrar.send(Server.corrections.correct(id, Edit.of(details, Details { ..details, name })))
-}
 
 test "someone who is moved takes their descendants along, and all are counted again" {
   play(() => {

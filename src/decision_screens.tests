@@ -1,14 +1,11 @@
 // How an inquiry ends, as the registrar and the family each see it.
 import test_tabs { css }
 import server/scenarios { becomes_true, wait }
-import ./corrections { parent_of, rename }
+import ./applicant_steps { change_names, own }
 import ./decisions { Scene, scene }
-import ./entries { add_below }
-import ./inquiries { change_names, own }
 import ./main { play }
-import ./new_lines { close }
 import ./placement { placed_scene }
-import ./proposals { propose_line }
+import ./registrar_steps { add_below, close, parent_of, propose_line, rename }
 
 with scenarios, test_tabs
 

@@ -1,11 +1,12 @@
 import calls { Edit }
 import server/scenarios { TestClient }
 import ./account { joined, signed_in }
-import ./desk { reviewed }
+import ./applicant_steps { change_names, inquire, own, version }
 import ./entries { Family, enter_family }
-import ./inquiries { Version, change_names, inquire, own }
+import ./inquiries
 import ./inquiry { Answers }
 import ./main { play }
+import ./registrar_steps { ask_for, basis, reviewed }
 
 with scenarios
 
@@ -15,24 +16,6 @@ pub data Scene { rae: TestClient, ann: TestClient, family: Family, id: Text }
 pub fn scene(remembered: Str) -> Scene {
   (rae, ann) = (signed_in("admin"), joined("ann"))
   Scene { family: enter_family(rae), id: inquire(ann, remembered), rae, ann }
-}
-
-pub fn basis(registrar: TestClient, id: Str) -> Seen<Basis> {
-  Seen.of(reviewed(registrar, id).basis)
-}
-
-pub fn version(applicant: TestClient, id: Str) -> Seen<Version> {
-  Seen.of(own(applicant, id).version)
-}
-
-pub fn ask_for(
-  registrar: TestClient,
-  id: Str,
-  back: Back,
-  in_hanja: Bool = false,
-  message: Str = "",
-) {
-  registrar.send(Server.decisions.ask(basis(registrar, id), back, in_hanja, message))
 }
 
 test "a reply goes in the generation that was asked about, with blanks up to it" {

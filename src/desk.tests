@@ -2,18 +2,17 @@ import calls { Edit }
 import server/scenarios { TestClient }
 import ./access { fake_registrar }
 import ./account { joined, signed_in }
+import ./applicant_steps { inquire, version }
 import ./corrections
-import ./decisions { version }
+import ./decisions
 import ./entries { enter_family }
-import ./inquiries { inquire }
+import ./inquiries
 import ./inquiry { Inquiry }
 import ./main { play }
-import ./roles { give_role }
+import ./registrar_steps { give_role, reviewed }
 import ./samples { with_inquiry }
 
 with scenarios
-
-pub fn reviewed(registrar: TestClient, id: Str) -> Review { registrar.send(Server.desk.review(id)) }
 
 test "the desk says how many lines fit, and follows the register and the surname" {
   play(() => {

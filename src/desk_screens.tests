@@ -3,10 +3,12 @@ import calls { Seen }
 import test_tabs { BrowserTab, css }
 import server/scenarios { becomes_true, wait }
 import ./account { joined, signed_in }
-import ./decisions { Scene, ask_for, scene, version }
-import ./entries { add_below, enter_family }
-import ./inquiries { change_names, inquire, own }
+import ./applicant_steps { change_names, inquire, own, version }
+import ./decisions { Scene, scene }
+import ./entries { enter_family }
+import ./inquiries
 import ./main { play }
+import ./registrar_steps { add_below, ask_for }
 import ./samples { line_of }
 
 with scenarios, test_tabs

@@ -3,33 +3,21 @@
 import calls { Edit }
 import tasks
 import test_tabs { css }
-import server/scenarios { TestClient, becomes_true, checkpoint, last_as_reply, wait }
+import server/scenarios { becomes_true, checkpoint, last_as_reply, wait }
 import ../share/kin { Doubt, Wanted }
 import ./account { joined }
-import ./decisions { ask_for, basis, version }
-import ./desk { reviewed }
-import ./inquiries { change_names, own }
+import ./applicant_steps { cannot_say, change_names, own, say_yes, version }
+import ./decisions
+import ./inquiries
 import ./inquiry { Answers }
 import ./main { play }
-import ./near_lines { NearScene, enter, explained, near_scene }
-import ./new_lines { close }
-import ./person { GivenName }
-import ./proposals { propose_line }
+import ./near_lines { NearScene, near_scene }
+import ./registrar_steps {
+  ask_about_doubt, ask_for, basis, close, enter, explained, propose_line, reviewed,
+}
 import ./samples { forebears_in }
 
 with scenarios, test_tabs
-
-pub fn ask_about_doubt(registrar: TestClient, id: Str, doubt: Doubt, message: Str = "") {
-  registrar.send(Server.decisions.ask_about(basis(registrar, id), doubt, message))
-}
-
-pub fn say_yes(applicant: TestClient, id: Str, name: GivenName? = none) {
-  applicant.send(Server.inquiries.say_yes(version(applicant, id), name))
-}
-
-pub fn cannot_say(applicant: TestClient, id: Str) {
-  applicant.send(Server.inquiries.cannot_say(version(applicant, id)))
-}
 
 test "a family that left out a generation is asked about it in their own words, and says yes" {
   play(() => {

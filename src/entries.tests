@@ -3,18 +3,11 @@ import server/scenarios { TestClient }
 import ./account { joined, signed_in }
 import ./main { play }
 import ./people { invited }
-import ./register { Profile }
+import ./register
+import ./registrar_steps { add_below, profile_of }
 import ./samples { line_of }
 
 with scenarios
-
-pub fn add_below(registrar: TestClient, parent_id: Str, written: Str, branch: Str = "") -> Text {
-  registrar.send(Server.entries.add_descendants(parent_id, line_of(written, branch)))
-}
-
-pub fn profile_of(registrar: TestClient, id: Str) -> Profile {
-  registrar.send(Server.register.profile(id))
-}
 
 // The ids of those whom scenes use most.
 pub data Family { sang_ho: Text, elder: Text, middle: Text, younger: Text }

@@ -1,22 +1,10 @@
-import server/scenarios { TestClient, anonymous, kill, start }
+import server/scenarios { anonymous, kill, start }
 import ./account { joined }
+import ./applicant_steps { change_names, inquire, own }
 import ./main { play }
 import ./samples { remembering }
 
 with scenarios
-
-pub fn inquire(applicant: TestClient, remembered: Str) -> Text {
-  applicant.send(Server.inquiries.send(remembering(remembered)))
-}
-
-pub fn own(applicant: TestClient, id: Str) -> OwnInquiry {
-  applicant.send(Server.inquiries.one(id))
-}
-
-pub fn change_names(applicant: TestClient, id: Str, remembered: Str) {
-  change = Edit.of(own(applicant, id).answers, remembering(remembered))
-  _ = applicant.send(Server.inquiries.change(id, change))
-}
 
 test "blanks keep their places, except after the oldest name" {
   play(() => {

@@ -3,16 +3,16 @@ import calls { Edit }
 import server/scenarios { TestClient }
 import ../share/kin { Wanted }
 import ./account { joined, signed_in }
-import ./decisions { ask_for, basis, version }
-import ./desk { reviewed }
-import ./inquiries { change_names, inquire, own }
-import ./main { play }
-import ./near_lines { NearScene, enter, explained, near_scene, near_to }
-import ./new_lines { close, listed }
-import ./placement { confirm_line }
-import ./proposals { propose_line }
-import ./spellings { add_spellings }
+import ./applicant_steps { change_names, inquire, own, version }
 import ./corrections
+import ./decisions
+import ./inquiries
+import ./main { play }
+import ./near_lines { NearScene, near_scene }
+import ./registrar_steps {
+  add_spellings, ask_for, basis, close, confirm_line, enter, explained, listed, near_to,
+  propose_line, reviewed,
+}
 
 with scenarios
 

@@ -2,17 +2,17 @@
 import calls { Edit }
 import server/scenarios { TestClient }
 import ./account { joined, signed_in }
-import ./corrections { parent_of, rename }
-import ./decisions { version }
-import ./desk { reviewed }
-import ./entries { add_below }
+import ./applicant_steps { version }
+import ./corrections
+import ./desk
+import ./entries
 import ./inquiries
 import ./inquiry { Answers }
 import ./main { play }
-import ./new_lines { close }
 import ./person { GivenName }
-import ./placement { confirm_line }
-import ./proposals { propose_line }
+import ./registrar_steps {
+  add_below, close, confirm_line, explained, near_to, parent_of, propose_line, rename, reviewed,
+}
 import ./samples { line_of, remembering }
 
 with scenarios
@@ -30,20 +30,6 @@ pub fn near_scene(remembered: Str) -> NearScene {
   forebears = typed.forebears.map(name => GivenName.of((name else "").replace("+", " ")))
   id = ann.send(Server.inquiries.send(Answers { ..typed, forebears }))
   NearScene { rae, ann, yeong_su, id }
-}
-
-pub fn enter(registrar: TestClient, line: Str) -> Text {
-  registrar.send(Server.entries.start_line(20, line_of(line)))
-}
-
-// Gives the lookalikes if a line fits.
-pub fn near_to(registrar: TestClient, id: Str) -> List<NearLine> {
-  review = reviewed(registrar, id)
-  (review.near else review.lookalikes)?.lines else []
-}
-
-pub fn explained(registrar: TestClient, id: Str) -> List<(Text, Explanation)> {
-  near_to(registrar, id).map(line => (copy line.parent_id, line.why))
 }
 
 fn marks(line: NearLine) -> List<(Int, Text, Mark)> {

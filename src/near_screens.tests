@@ -2,13 +2,12 @@
 import calls { Edit }
 import test_tabs { BrowserTab, css }
 import server/scenarios { becomes_true, kill, start }
+import ./applicant_steps { change_names, own }
 import ./corrections
-import ./entries { add_below, profile_of }
-import ./inquiries { change_names, own }
 import ./lookalikes { Twins, twins }
 import ./main { play }
-import ./near_lines { NearScene, enter, near_scene }
-import ./new_lines { close }
+import ./near_lines { NearScene, near_scene }
+import ./registrar_steps { add_below, close, enter, profile_of }
 import ./samples { forebears_in }
 
 with scenarios, test_tabs

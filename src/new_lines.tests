@@ -1,37 +1,22 @@
 // An unproven inquiry comes back to the desk when a new line fits it.
 import calls { Edit }
 import tasks
-import server/scenarios { TestClient, checkpoint, kill, start, wait }
+import server/scenarios { checkpoint, kill, start, wait }
 import ./account { joined, signed_in }
-import ./corrections { parent_of, position_of, rename }
-import ./decisions { basis, version }
-import ./desk { Tray, reviewed }
+import ./applicant_steps { inquire, own, version }
+import ./corrections
+import ./decisions
 import ./entries
-import ./inquiries { inquire, own }
+import ./inquiries
 import ./main { play }
 import ./people { invited }
-import ./placement { confirm_line }
-import ./proposals { propose_line }
+import ./registrar_steps {
+  basis, close, confirm_line, enter, leave_closed, listed, parent_of, position_of, propose_line,
+  rename, reviewed,
+}
 import ./samples { line_of }
 
 with scenarios
-
-fn enter(registrar: TestClient, line: Str) -> Text {
-  registrar.send(Server.entries.start_line(20, line_of(line)))
-}
-
-pub fn close(registrar: TestClient, id: Str) {
-  registrar.send(Server.decisions.close_unproven(basis(registrar, id), "Sorry."))
-  wait(1m)  // for its mail
-}
-
-fn leave_closed(registrar: TestClient, id: Str) {
-  registrar.send(Server.decisions.leave_closed(basis(registrar, id)))
-}
-
-pub fn listed(registrar: TestClient) -> List<(Tray, Text)> {
-  registrar.send(Server.desk.list()).map(it => (it.standing.tray, Text(it.standing.label)))
-}
 
 test "an unproven inquiry is to be reviewed while a new line fits, and its family sees nothing" {
   play(() => {

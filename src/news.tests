@@ -1,9 +1,7 @@
 import server/scenarios { checkpoint, kill, last_as_reply, start, wait }
-import ./corrections { rename }
-import ./decisions { Scene, ask_for, basis, scene }
+import ./decisions { Scene, scene }
 import ./main { play }
-import ./placement { confirm_line }
-import ./proposals { propose_line }
+import ./registrar_steps { ask_for, basis, confirm_line, propose_line, rename }
 
 with scenarios
 

@@ -1,14 +1,11 @@
 // Other names that are entered with the surname. Each scene has 김 and Kim listed.
 import calls { Edit }
 import server/scenarios { TestClient }
-import ./decisions { ask_for }
-import ./desk { reviewed }
-import ./main { play }
-import ./near_lines { NearScene, enter, near_scene }
-import ./proposals { propose_line }
-import ./spellings { set_other_names }
 import ./corrections
+import ./main { play }
+import ./near_lines { NearScene, near_scene }
 import ./register
+import ./registrar_steps { ask_for, enter, propose_line, reviewed, set_other_names }
 
 fn enter_dae_geun(registrar: TestClient) -> Text {
   id = enter(registrar, "우석 광일 대근")

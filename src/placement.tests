@@ -1,22 +1,20 @@
 import calls { Edit }
 import tasks
 import server/scenarios { TestClient, kill, start }
-import ./corrections { parent_of, rename }
-import ./decisions { Scene, basis, scene, version }
-import ./desk { reviewed }
-import ./entries { add_below, profile_of }
-import ./inquiries { change_names, own }
+import ./applicant_steps { change_names, own, version }
+import ./corrections
+import ./decisions { Scene, scene }
+import ./entries
+import ./inquiries
 import ./main { play }
 import ./people { invited }
 import ./person { Details }
-import ./proposals { propose_line }
+import ./registrar_steps {
+  add_below, basis, confirm_line, parent_of, profile_of, propose_line, rename, reviewed,
+}
 import ./samples { line_of, remembering }
 
 with scenarios
-
-pub fn confirm_line(registrar: TestClient, id: Str) {
-  registrar.send(Server.decisions.confirm(basis(registrar, id)))
-}
 
 // Ann has been placed under the youngest Yeong-su.
 pub fn placed_scene() -> Scene {

@@ -1,17 +1,14 @@
 import calls { Edit }
 import server/scenarios { TestClient }
-import ./corrections { parent_of, position_of, rename }
-import ./decisions { Scene, ask_for, basis, scene, version }
-import ./desk { reviewed }
-import ./inquiries { change_names, inquire, own }
+import ./applicant_steps { change_names, inquire, own, version }
+import ./corrections
+import ./decisions { Scene, scene }
+import ./inquiries
 import ./inquiry { Answers }
 import ./main { play }
+import ./registrar_steps { ask_for, parent_of, position_of, propose_line, rename, reviewed }
 
 with scenarios
-
-pub fn propose_line(registrar: TestClient, id: Str, parent_id: Str, reason: Str = "") {
-  registrar.send(Server.decisions.propose(basis(registrar, id), parent_id, reason))
-}
 
 fn is_proposed(registrar: TestClient, id: Str) -> Bool {
   reviewed(registrar, id).basis.pending is not none

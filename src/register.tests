@@ -6,7 +6,7 @@ import ./corrections
 import ./inquiries
 import ./inquiry { Answers }
 import ./main { play }
-import ./near_lines { enter }
+import ./registrar_steps { enter }
 import ./samples { Entered, Form, Name }
 
 fn found_ids(registrar: TestClient, typed: Str) -> List<Text> {

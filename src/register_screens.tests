@@ -2,11 +2,11 @@
 import test_tabs { css }
 import server/scenarios { wait }
 import ./account { joined, signed_in }
-import ./corrections { parent_of }
 import ./decisions { Scene, scene }
 import ./entries { enter_family }
 import ./main { play }
 import ./placement { placed_scene }
+import ./registrar_steps { parent_of }
 import ./samples { line_of }
 
 with scenarios, test_tabs

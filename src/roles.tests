@@ -1,30 +1,18 @@
 // Nobody has both a registrar's powers and an open inquiry.
 import calls { Edit }
 import tasks
-import server/scenarios { TestClient, stored_rows, wait }
+import server/scenarios { stored_rows, wait }
 import ./account { joined, signed_in }
-import ./corrections { parent_of, rename }
-import ./decisions { Scene, ask_for, basis, scene, version }
-import ./inquiries { inquire, own }
-import ./inquiry { Answers }
+import ./applicant_steps { change_hometown, inquire, own, version }
+import ./decisions { Scene, scene }
+import ./inquiries
 import ./main { play }
 import ./people { id_of, invited }
 import ./placement { placed_scene }
+import ./registrar_steps { ask_for, basis, give_role, parent_of, rename }
 import ./samples { remembering }
 
 with scenarios
-
-pub fn give_role(admin: TestClient, name: Str, role: Role) {
-  admin.send(Server.people.set_role(id_of(admin, name), role))
-}
-
-fn change_hometown(applicant: TestClient, id: Str) {
-  was = own(applicant, id).answers
-  _ = applicant.send(Server.inquiries.change(id, Edit.of(was, Answers {
-    ..was,
-    hometown: "Seoul",
-  })))
-}
 
 test "a registrar or an admin can't send an inquiry" {
   play(() => {

@@ -1,11 +1,12 @@
 import server/scenarios
 import ../share/hangul
 import ./account { joined, signed_in }
-import ./decisions { Scene, ask_for, basis, scene }
+import ./applicant_steps { inquire }
+import ./decisions { Scene, scene }
 import ./entries
-import ./inquiries { inquire }
 import ./main { play }
-import ./near_lines { NearScene, enter, near_scene }
+import ./near_lines { NearScene, near_scene }
+import ./registrar_steps { ask_for, basis, enter }
 import ./samples { begin_branch, forebears_in, line_of, register_of }
 
 fn slip(message: Str) -> Text? {

@@ -1,49 +1,25 @@
 // Adding a family's spellings to a near line. `near_scene` says what's in the register.
-import calls { Edit, Seen }
+import calls { Seen }
 import tasks
 import server/scenarios { TestClient, checkpoint, wait }
-import ./corrections { parent_of }
-import ./decisions { ask_for, version }
-import ./desk { reviewed }
-import ./entries { profile_of }
-import ./inquiries { change_names, own }
+import ./applicant_steps { change_names, own, version }
+import ./corrections
+import ./inquiries
 import ./main { play }
-import ./near_lines { NearScene, SpellingBasis, enter, explained, near_scene, near_to }
-import ./new_lines { close, listed }
+import ./near_lines { NearScene, near_scene }
 import ./people { invited }
-import ./person { Details }
-import ./roles { give_role }
+import ./registrar_steps {
+  add_spellings, ask_for, close, enter, explained, give_role, listed, parent_of, profile_of,
+  reviewed, set_other_names, spellings_seen,
+}
 
 with scenarios
-
-// This is for the first near line or lookalike.
-pub fn spellings_seen(registrar: TestClient, id: Str) -> Seen<SpellingBasis> {
-  line = near_to(registrar, id)[0]
-  Seen.of(SpellingBasis {
-    inquiry_id: id,
-    answers: reviewed(registrar, id).answers,
-    parent_id: line.parent_id,
-    spellings: line.spellings,
-  })
-}
-
-pub fn add_spellings(registrar: TestClient, id: Str) {
-  registrar.send(Server.corrections.add_spellings(spellings_seen(registrar, id)))
-}
 
 // Lists those of this person and then of each ancestor.
 fn other_names(registrar: TestClient, id: Str) -> List<Text> {
   profile = profile_of(registrar, id)
   older = profile.position.parent_id.map(parent => other_names(registrar, parent)) else []
   [Text(profile.details.other_names)] + older
-}
-
-pub fn set_other_names(registrar: TestClient, id: Str, names: Str) {
-  was = profile_of(registrar, id).details
-  _ = registrar.send(Server.corrections.correct(id, Edit.of(was, Details {
-    ..was,
-    other_names: names,
-  })))
 }
 
 test "adding the spellings makes the line fit, and the family sees nothing of it" {

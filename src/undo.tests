@@ -1,30 +1,21 @@
 // A family undoes their last change. `near_scene` says what's in the register.
-import calls { Edit }
 import tasks
 import server/scenarios { TestClient, checkpoint, kill, start, wait }
 import ../share/kin { Wanted }
 import ./account { joined }
-import ./decisions { ask_for, basis, version }
-import ./desk { reviewed }
-import ./doubts { ask_about_doubt, cannot_say, say_yes }
-import ./inquiries { change_names, own }
+import ./applicant_steps { cannot_say, change_names, own, save_form, say_yes, undo, version }
+import ./decisions
+import ./desk
+import ./inquiries
 import ./inquiry { Answers }
 import ./main { play }
-import ./near_lines { NearScene, enter, near_scene, near_to }
-import ./new_lines { close }
-import ./placement { confirm_line }
-import ./proposals { propose_line }
+import ./near_lines { NearScene, near_scene }
+import ./registrar_steps {
+  ask_about_doubt, ask_for, basis, close, confirm_line, enter, near_to, propose_line, reviewed,
+}
 import ./samples { forebears_in, remembering }
 
 with scenarios
-
-fn undo(applicant: TestClient, id: Str) {
-  applicant.send(Server.inquiries.undo(version(applicant, id)))
-}
-
-pub fn save_form(applicant: TestClient, id: Str, typed: Answers) {
-  _ = applicant.send(Server.inquiries.change(id, Edit.of(own(applicant, id).answers, typed)))
-}
 
 fn check_nothing_to_undo(applicant: TestClient, id: Str) {
   (was, events) = (own(applicant, id), applicant.send(Server.inquiries.events(id)))

@@ -1,14 +1,12 @@
 // Undoing a change on the family's page. `near_scene` says what's in the register.
 import test_tabs { css }
 import server/scenarios { becomes_true, wait }
-import ./decisions { ask_for }
-import ./doubts { ask_about_doubt }
-import ./inquiries { change_names, own }
+import ./applicant_steps { change_names, own, save_form }
 import ./inquiry { Answers }
 import ./main { play }
 import ./near_lines { NearScene, near_scene }
+import ./registrar_steps { ask_about_doubt, ask_for }
 import ./samples { remembering }
-import ./undo { save_form }
 
 with scenarios, test_tabs
 

@@ -1,0 +1,128 @@
+// What a registrar reads and does in a scene. Each step acts on things as they are just then.
+import calls { Edit, Seen }
+import server/scenarios { TestClient, wait }
+import ../share/kin { Back, Doubt }
+import ./corrections
+import ./decisions
+import ./desk { Basis, Review, Tray }
+import ./entries
+import ./near { Explanation }
+import ./near_lines { NearLine, SpellingBasis }
+import ./people { id_of }
+import ./person { Details }
+import ./register { Position, Profile }
+import ./roles { Role }
+import ./samples { line_of }
+
+// ## Reading the register
+
+pub fn profile_of(registrar: TestClient, id: Str) -> Profile {
+  registrar.send(Server.register.profile(id))
+}
+
+pub fn position_of(registrar: TestClient, id: Str) -> Seen<Position> {
+  Seen.of(profile_of(registrar, id).position)
+}
+
+pub fn parent_of(registrar: TestClient, id: Str) -> Text {
+  profile_of(registrar, id).position.parent_id else panic("they have no parent")
+}
+
+// ## Changing the register
+
+pub fn enter(registrar: TestClient, line: Str) -> Text {
+  registrar.send(Server.entries.start_line(20, line_of(line)))
+}
+
+pub fn add_below(registrar: TestClient, parent_id: Str, written: Str, branch: Str = "") -> Text {
+  registrar.send(Server.entries.add_descendants(parent_id, line_of(written, branch)))
+}
+
+pub fn rename(registrar: TestClient, id: Str, name: Str) {
+  details = profile_of(registrar, id).details
+  _ = registrar.send(Server.corrections.correct(id, Edit.of(details, Details { ..details, name })))
+}
+
+pub fn set_other_names(registrar: TestClient, id: Str, names: Str) {
+  was = profile_of(registrar, id).details
+  _ = registrar.send(Server.corrections.correct(id, Edit.of(was, Details {
+    ..was,
+    other_names: names,
+  })))
+}
+
+// This is for the first near line or lookalike.
+pub fn spellings_seen(registrar: TestClient, id: Str) -> Seen<SpellingBasis> {
+  line = near_to(registrar, id)[0]
+  Seen.of(SpellingBasis {
+    inquiry_id: id,
+    answers: reviewed(registrar, id).answers,
+    parent_id: line.parent_id,
+    spellings: line.spellings,
+  })
+}
+
+pub fn add_spellings(registrar: TestClient, id: Str) {
+  registrar.send(Server.corrections.add_spellings(spellings_seen(registrar, id)))
+}
+
+// ## Reading the desk
+
+pub fn listed(registrar: TestClient) -> List<(Tray, Text)> {
+  registrar.send(Server.desk.list()).map(it => (it.standing.tray, Text(it.standing.label)))
+}
+
+pub fn reviewed(registrar: TestClient, id: Str) -> Review { registrar.send(Server.desk.review(id)) }
+
+pub fn basis(registrar: TestClient, id: Str) -> Seen<Basis> {
+  Seen.of(reviewed(registrar, id).basis)
+}
+
+// Gives the lookalikes if a line fits.
+pub fn near_to(registrar: TestClient, id: Str) -> List<NearLine> {
+  review = reviewed(registrar, id)
+  (review.near else review.lookalikes)?.lines else []
+}
+
+pub fn explained(registrar: TestClient, id: Str) -> List<(Text, Explanation)> {
+  near_to(registrar, id).map(line => (copy line.parent_id, line.why))
+}
+
+// ## Deciding
+
+pub fn ask_for(
+  registrar: TestClient,
+  id: Str,
+  back: Back,
+  in_hanja: Bool = false,
+  message: Str = "",
+) {
+  registrar.send(Server.decisions.ask(basis(registrar, id), back, in_hanja, message))
+}
+
+pub fn ask_about_doubt(registrar: TestClient, id: Str, doubt: Doubt, message: Str = "") {
+  registrar.send(Server.decisions.ask_about(basis(registrar, id), doubt, message))
+}
+
+pub fn propose_line(registrar: TestClient, id: Str, parent_id: Str, reason: Str = "") {
+  registrar.send(Server.decisions.propose(basis(registrar, id), parent_id, reason))
+}
+
+pub fn confirm_line(registrar: TestClient, id: Str) {
+  registrar.send(Server.decisions.confirm(basis(registrar, id)))
+}
+
+pub fn close(registrar: TestClient, id: Str) {
+  registrar.send(Server.decisions.close_unproven(basis(registrar, id), "Sorry."))
+  wait(1m)  // for its mail
+}
+
+pub fn leave_closed(registrar: TestClient, id: Str) {
+  registrar.send(Server.decisions.leave_closed(basis(registrar, id)))
+}
+
+// ## As an admin
+
+pub fn give_role(admin: TestClient, name: Str, role: Role) {
+  admin.send(Server.people.set_role(id_of(admin, name), role))
+}
