@@ -4,7 +4,9 @@ import server/scenarios { TestClient, anonymous, checkpoint }
 import server/two_worlds
 import ../share/kin { Doubt }
 import ./account { joined, mailed_code, signed_in }
-import ./applicant_steps { change_names, inquire, version }
+import ./applicant_steps {
+  cannot_say, change_names, give_name, inquire, own_history, say_no, undo, version,
+}
 import ./corrections
 import ./decisions { Scene, scene }
 import ./desk { Basis }
@@ -14,7 +16,8 @@ import ./main { play }
 import ./people { invited }
 import ./register { Position }
 import ./registrar_steps {
-  ask_about_doubt, ask_for, basis, close, confirm_line, profile_of, propose_line, spellings_seen,
+  ask_about_doubt, ask_for, basis, close, confirm_line, enter, profile_of, propose_line, reopen,
+  spellings_seen,
 }
 import ./reset
 import ./roles { Role }
@@ -63,8 +66,8 @@ test "an applicant can't tell whether the register has a line that fits them" wi
     )
     change_names(ann, id, "영수 태식 상호")
     answer_questions(rae, ann, id)
-    rae.send(Server.decisions.close_unproven(basis(rae, id), "The years don't agree."))
-    rae.send(Server.decisions.reopen(basis(rae, id), "We'll look again."))
+    close(rae, id, "The years don't agree.")
+    reopen(rae, id)
     try_other_routes([ann, anonymous()], id, family.sang_ho)
   })
 }
@@ -75,7 +78,7 @@ test "an applicant can't tell that a placement was proposed, even by canceling i
     Scene { rae, ann, family, id } = scene("영수 동일")
     proposing = Server.decisions.propose(basis(rae, id), family.middle, "The years agree.")
     _ = worlds.secretly(owner: rae, outsiders: [ann, anonymous()], () => rae.post_call(proposing))
-    _ = ann.send(Server.inquiries.events(id))
+    _ = own_history(ann, id)
     try_other_routes([ann, anonymous()], id, family.middle)
     answer_questions(rae, ann, id)
     change_names(ann, id, "영수 동일 병철")
@@ -99,7 +102,7 @@ test "a family can't tell that a line has come to fit, or that their inquiry was
       }
     })
 
-    _ = ann.send(Server.inquiries.events(id))
+    _ = own_history(ann, id)
     try_other_routes([ann, anonymous()], id, family.sang_ho)
     change_names(ann, id, "영수 태식 상호")
     answer_questions(rae, ann, id)
@@ -115,7 +118,7 @@ test "a family can't tell that a line is near, or that their spellings were adde
       rae.post_call(Server.corrections.add_spellings(spellings_seen(rae, id)))
     })
 
-    _ = ann.send(Server.inquiries.events(id))
+    _ = own_history(ann, id)
     try_other_routes([ann, anonymous()], id, family.sang_ho)
     answer_questions(rae, ann, id)
   })
@@ -153,19 +156,19 @@ fn try_other_routes(outsiders: [TestClient], id: Str, person_id: Str) {
 
 fn answer_questions(registrar: TestClient, applicant: TestClient, id: Str) {
   ask_for(registrar, id, 3)
-  applicant.send(Server.inquiries.cannot_say(version(applicant, id)))
+  cannot_say(applicant, id)
   ask_for(registrar, id, 2)
-  applicant.send(Server.inquiries.reply(version(applicant, id), "상호"))
+  give_name(applicant, id, "상호")
   ask_about_doubt(registrar, id, :left_out(2))
-  applicant.send(Server.inquiries.say_no(version(applicant, id)))
+  say_no(applicant, id)
   for doubt in [Doubt.left_out(2), Doubt.one_too_many(2)] {
     ask_about_doubt(registrar, id, doubt)
     applicant.send(Server.inquiries.say_yes(version(applicant, id), none))
   }
 
   ask_for(registrar, id, 5)
-  applicant.send(Server.inquiries.reply(version(applicant, id), "규현"))
-  applicant.send(Server.inquiries.undo(version(applicant, id)))
+  give_name(applicant, id, "규현")
+  undo(applicant, id)
 }
 
 // List what a lower role may use after `except`, so that a route that's added later is refused too.
@@ -191,13 +194,13 @@ fn set_up_users(name: Str) -> Customer {
     (invited("clerk-{name}", :registrar), invited("left-{name}", :registrar))
   (_, promoted_id) = invited("promoted-{name}")
   for role in [Role.admin, Role.registrar] { admin.send(Server.people.set_role(promoted_id, role)) }
-  someone = admin.send(Server.entries.start_line(20, line_of("상호 동수")))
+  someone = enter(admin, "상호 동수")
   _ = profile_of(admin, someone)
   id = inquire(user, "동수")
   answer_questions(admin, user, id)
   propose_line(admin, id, someone, reason: "The years agree.")
   confirm_line(admin, id)
-  admin.send(Server.decisions.reopen(basis(admin, id), "We'll look again."))
+  reopen(admin, id)
   Customer {
     people: [copy user],
     staff: [copy admin, copy clerk],  // They may see every user's data.

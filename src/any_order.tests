@@ -4,7 +4,7 @@ import random
 import server/scenarios { Reply, TestClient }
 import ../share/stage { Placement }
 import ./account
-import ./applicant_steps { own, version }
+import ./applicant_steps { own, own_history, version }
 import ./corrections
 import ./decisions { Scene, scene }
 import ./desk
@@ -157,7 +157,7 @@ fn check_family(setting: Scene, ids: [Text], model: Model) {
   expect (shown.answers.hometown == "Seoul") == model.is_from_seoul
   expect shown.before_change?.forebears.map(name => Text(name else ""))
     == model.before_change()?.names.map(it => it.shown())
-  expect setting.ann.send(Server.inquiries.events(setting.id)).size == model.event_count
+  expect own_history(setting.ann, setting.id).size == model.event_count
   match model.status {
     :open => expect shown.stage is :open
     :asked(topic) => expect shown.stage is :asked(question) and question.topic == topic

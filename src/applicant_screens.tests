@@ -3,7 +3,7 @@ import test_tabs { css, open_tab }
 import server/scenarios { wait }
 import ../share/stage { registrars_cant_inquire }
 import ./account { join_by_form, joined }
-import ./applicant_steps { inquire, version }
+import ./applicant_steps { inquire, withdraw }
 import ./decisions { Scene, scene }
 import ./inquiries
 import ./main { play }
@@ -67,7 +67,7 @@ test "an admin is told why a role has to wait, and a registrar why there's no fo
     office = rae.open_tab("/people")
     office.click("Make ann@example.com registrar")
     expect office.has_text(css("body"), "ann has an open inquiry")
-    ann.send(Server.inquiries.withdraw(version(ann, id)))
+    withdraw(ann, id)
     office.click("Make ann@example.com registrar")
 
     for address in [Text("/inquiries/new"), "/inquiries/{id}/answers"] {

@@ -1,10 +1,10 @@
-import calls { Edit }
 import server/scenarios { TestClient }
 import ./account { joined, signed_in }
-import ./applicant_steps { change_names, inquire, own, version }
+import ./applicant_steps {
+  cannot_say, change_hometown, change_names, give_name, inquire, own, version, withdraw,
+}
 import ./entries { Family, enter_family }
 import ./inquiries
-import ./inquiry { Answers }
 import ./main { play }
 import ./registrar_steps { ask_for, basis, reviewed }
 
@@ -23,11 +23,11 @@ test "a reply goes in the generation that was asked about, with blanks up to it"
     Scene { rae, ann, id, .. } = scene("영수")
     ask_for(rae, id, 3)
     expect reviewed(rae, id).standing is :asked
-    expect ann.send(Server.inquiries.reply(version(ann, id), "?")) fails e and e.kind is :invalid
-    ann.send(Server.inquiries.reply(version(ann, id), " 병국 "))
+    expect give_name(ann, id, "?") fails e and e.kind is :invalid
+    give_name(ann, id, " 병국 ")
     expect own(ann, id).answers.forebears == ["영수", none, "병국"]
     expect reviewed(rae, id).standing is :one_line
-    expect ann.send(Server.inquiries.reply(version(ann, id), "병철")) fails e
+    expect give_name(ann, id, "병철") fails e
       and e.message == "There's no question waiting for you."
   })
 }
@@ -36,12 +36,12 @@ test "a name still counts after the family has given its hanja" {
   play(() => {
     Scene { rae, ann, id, .. } = scene("영수 동수")
     ask_for(rae, id, 2, in_hanja: true)
-    ann.send(Server.inquiries.reply(version(ann, id), "東一"))  // Those are Dong-il's hanja.
+    give_name(ann, id, "東一")  // Those are Dong-il's hanja.
     expect reviewed(rae, id).standing is :no_line
     expect own(ann, id).answers.forebears == ["영수", "동수 (東一)"]
 
     ask_for(rae, id, 2, in_hanja: true)
-    ann.send(Server.inquiries.reply(version(ann, id), "東秀"))
+    give_name(ann, id, "東秀")
     expect reviewed(rae, id).standing is :one_line
     expect own(ann, id).answers.forebears == ["영수", "동수 (東秀)"]
   })
@@ -51,8 +51,7 @@ test "a reply is refused if there's no room for it beside the name" {
   play(() => {
     Scene { rae, ann, id, .. } = scene("수".repeat(56))
     ask_for(rae, id, 1, in_hanja: true)
-    expect ann.send(Server.inquiries.reply(version(ann, id), "永洙")) fails e
-      and e.message.contains("too long")
+    expect give_name(ann, id, "永洙") fails e and e.message.contains("too long")
   })
 }
 
@@ -62,7 +61,7 @@ test "when the family doesn't know a name, the desk goes on to the next that wou
     for wanted in [Wanted { back: 3 }, Wanted { back: 2, in_hanja: true }] {
       expect reviewed(rae, id).comparison.suggestion?.wanted == wanted
       ask_for(rae, id, wanted.back, in_hanja: wanted.in_hanja)
-      ann.send(Server.inquiries.cannot_say(version(ann, id)))
+      cannot_say(ann, id)
     }
 
     expect reviewed(rae, id).comparison.suggestion is none
@@ -85,8 +84,7 @@ test "a question stands until the names change" {
   play(() => {
     Scene { rae, ann, id, .. } = scene("영수")
     ask_for(rae, id, 2)
-    was = own(ann, id).answers
-    _ = ann.send(Server.inquiries.change(id, Edit.of(was, Answers { ..was, hometown: "Andong" })))
+    change_hometown(ann, id)
     expect own(ann, id).stage is :asked(_)
     change_names(ann, id, "영수 _ 병국")
     expect own(ann, id).stage is :open
@@ -98,7 +96,7 @@ test "only a registrar asks, and only about an open inquiry that they've seen as
     Scene { rae, ann, id, .. } = scene("영수")
     asking = Server.decisions.ask(basis(rae, id), 2, false, "")
     expect ann.send(asking) fails e and e.kind is :forbidden
-    ann.send(Server.inquiries.withdraw(version(ann, id)))
+    withdraw(ann, id)
     expect rae.send(asking) fails e and e.code == "changed_elsewhere"
     expect ask_for(rae, id, 2) fails e and e.message == "This inquiry is closed."
   })

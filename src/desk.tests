@@ -1,15 +1,12 @@
-import calls { Edit }
 import server/scenarios { TestClient }
 import ./access { fake_registrar }
 import ./account { joined, signed_in }
-import ./applicant_steps { inquire, version }
-import ./corrections
+import ./applicant_steps { inquire, own_history, withdraw }
 import ./decisions
 import ./entries { enter_family }
-import ./inquiries
 import ./inquiry { Inquiry }
 import ./main { play }
-import ./registrar_steps { give_role, reviewed }
+import ./registrar_steps { give_role, reviewed, set_surnames }
 import ./samples { with_inquiry }
 
 with scenarios
@@ -23,7 +20,7 @@ test "the desk says how many lines fit, and follows the register and the surname
     _ = enter_family(rae)
     expect rae.send(Server.desk.list()).map(it => it.standing)
       == [:several_lines, :one_line, :no_line]
-    _ = rae.send(Server.corrections.set_surnames(Edit.of("", "한, Han")))
+    set_surnames(rae, "한, Han")
     expect rae.send(Server.desk.list())[2].standing is :one_line
   })
 }
@@ -32,7 +29,7 @@ test "the desk says how many lines fit, and follows the register and the surname
 fn former_applicant() -> (TestClient, Text) {
   sun = joined("sun")
   id = inquire(sun, "영수")
-  sun.send(Server.inquiries.withdraw(version(sun, id)))
+  withdraw(sun, id)
   give_role(signed_in("admin"), "sun", :registrar)
   (sun, id)
 }
@@ -53,7 +50,7 @@ test "a note is for the other registrars, and never for the applicant, even a re
     (rae, (sun, id)) = (signed_in("admin"), former_applicant())
     rae.send(Server.decisions.add_note(id, "It's surely 동일's son."))
     expect reviewed(rae, id).events.map(it => it.is_private) == [false, false, true]
-    expect sun.send(Server.inquiries.events(id)).map(it => it.summary)
+    expect own_history(sun, id).map(it => it.summary)
       == ["Sent the inquiry", "Withdrew the inquiry"]
     expect sun.send(Server.decisions.add_note(id, "Place me.")) fails e and e.kind is :forbidden
   })

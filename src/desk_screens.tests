@@ -1,15 +1,12 @@
 // What a registrar sees at the desk. `Family`, in entries.tests, has a drawing of the register.
-import calls { Seen }
 import test_tabs { BrowserTab, css }
 import server/scenarios { becomes_true, wait }
 import ./account { joined, signed_in }
-import ./applicant_steps { change_names, inquire, own, version }
+import ./applicant_steps { cannot_say, change_names, inquire, withdraw }
 import ./decisions { Scene, scene }
 import ./entries { enter_family }
-import ./inquiries
 import ./main { play }
-import ./registrar_steps { add_below, ask_for }
-import ./samples { line_of }
+import ./registrar_steps { add_below, ask_for, enter }
 
 with scenarios, test_tabs
 
@@ -27,7 +24,7 @@ test "the desk lists open inquiries apart from closed ones, with the longest wai
       inquire(ann, names)
     })
 
-    ann.send(Server.inquiries.withdraw(Seen.of(own(ann, ids[3]).version)))
+    withdraw(ann, ids[3])
     change_names(ann, ids[1], "영수 동일 병철")
 
     tab = rae.open_tab("/")
@@ -68,7 +65,7 @@ test "a registrar is warned of a line that stops short, and can page through man
   play(() => {
     rae = signed_in("admin")
     _ = add_below(rae, enter_family(rae).sang_ho, "영수")
-    _ = rae.send(Server.entries.start_line(30, line_of("영수")))
+    _ = enter(rae, "영수", generation: 30)
     tab = rae.open_tab("/desk/{inquire(joined("ann"), "영수")}")
     expect tab.has_text(css(".advice"), "The register lacks that name for 1 line,")
     tab.click(css("nav button", text: "2"))
@@ -126,7 +123,7 @@ test "when only the hanja are left to tell two lines apart, that's what the fami
   play(() => {
     Scene { rae, ann, id, .. } = scene("영수 동수 _ 상호")
     ask_for(rae, id, 3)
-    ann.send(Server.inquiries.cannot_say(version(ann, id)))
+    cannot_say(ann, id)
 
     desk = rae.open_tab("/desk/{id}")
     expect desk.texts(css(".outcomes li")) == ["東洙 leaves 1 line", "東秀 leaves 1 line"]

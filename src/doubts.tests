@@ -1,15 +1,15 @@
 // Asking a family whether they left out a generation, or counted one too many. `near_scene` says
 // what's in the register.
-import calls { Edit }
 import tasks
 import test_tabs { css }
 import server/scenarios { becomes_true, checkpoint, last_as_reply, wait }
 import ../share/kin { Doubt, Wanted }
 import ./account { joined }
-import ./applicant_steps { cannot_say, change_names, own, say_yes, version }
+import ./applicant_steps {
+  cannot_say, change_hometown, change_names, give_name, own, own_history, say_yes, version,
+}
 import ./decisions
 import ./inquiries
-import ./inquiry { Answers }
 import ./main { play }
 import ./near_lines { NearScene, near_scene }
 import ./registrar_steps {
@@ -111,7 +111,7 @@ test "a proposal stands when the family says no or doesn't know, and their yes c
 
     question =
       "“Was there another generation between 영수 (the parent) and 동수 (the grandparent)?”"
-    expect ann.send(Server.inquiries.events(id))[1..].map(it => (it.summary, it.detail)) == [
+    expect own_history(ann, id)[1..].map(it => (it.summary, it.detail)) == [
       ("Asked {question}", ""),
       ("Replied “{reply}” to {question}", ""),
       ("Asked {question}", ""),
@@ -145,15 +145,13 @@ test "a doubt stands until the names change, and takes only its own kind of repl
     ask_for(rae, id, 3)
     expect say_yes(ann, id) fails e and e.message == "This question asks for a name."
     ask_about_doubt(rae, id, :left_out(3))
-    expect ann.send(Server.inquiries.reply(version(ann, id), "병철")) fails e
-      and e.message == "This question takes a yes or a no."
+    expect give_name(ann, id, "병철") fails e and e.message == "This question takes a yes or a no."
     for other in [rae, joined("bo")] {
       expect other.send(Server.inquiries.say_yes(version(ann, id), none)) fails e
         and e.kind is :not_found
     }
 
-    was = own(ann, id).answers
-    _ = ann.send(Server.inquiries.change(id, Edit.of(was, Answers { ..was, hometown: "Andong" })))
+    change_hometown(ann, id)
     expect own(ann, id).stage is :asked(_)
     change_names(ann, id, "영수")
     expect say_yes(ann, id) fails e and e.message == "There's no question waiting for you."

@@ -4,7 +4,7 @@ import ./account { joined, signed_in }
 import ./main { play }
 import ./people { invited }
 import ./register
-import ./registrar_steps { add_below, profile_of }
+import ./registrar_steps { add_below, enter, profile_of }
 import ./samples { line_of }
 
 with scenarios
@@ -19,7 +19,7 @@ pub data Family { sang_ho: Text, elder: Text, middle: Text, younger: Text }
 //     29     Dong-su 東洙    Dong-il        Dong-su 東秀
 //     30       Yeong-su       Yeong-su       Yeong-su
 pub fn enter_family(registrar: TestClient) -> Family {
-  sang_ho = registrar.send(Server.entries.start_line(26, line_of("규현/圭鉉/1840 상호/相鎬/1868")))
+  sang_ho = enter(registrar, "규현/圭鉉/1840 상호/相鎬/1868", generation: 26)
   byeong_cheol = add_below(registrar, sang_ho, "병철/炳哲/1895", branch: "Cheongju")
   Family {
     elder: add_below(registrar, byeong_cheol, "동수/東洙/1921 영수/永洙/1948"),
@@ -37,7 +37,7 @@ pub fn enter_family(registrar: TestClient) -> Family {
 test "an applicant can't enter a line, or look at the register" {
   play(() => {
     (ann, family) = (joined("ann"), enter_family(signed_in("admin")))
-    expect ann.send(Server.entries.start_line(20, line_of("상호"))) fails e and e.kind is :forbidden
+    expect enter(ann, "상호") fails e and e.kind is :forbidden
     expect add_below(ann, family.elder, "은혜") fails e and e.kind is :forbidden
     expect profile_of(ann, family.elder) fails e and e.kind is :forbidden
     expect ann.send(Server.register.search("영수")) fails e and e.kind is :forbidden
@@ -47,7 +47,7 @@ test "an applicant can't enter a line, or look at the register" {
 test "generations are counted down from a line's first person, and up from it" {
   play(() => {
     rae = signed_in("admin")
-    first = rae.send(Server.entries.start_line(20, line_of("상호")))
+    first = enter(rae, "상호")
     last = add_below(rae, first, "동수 영수", branch: "Andong")
     _ = rae.send(Server.entries.add_ancestors(first, line_of("재원 규현", branch: "Main")))
     shown = profile_of(rae, last)
@@ -65,7 +65,7 @@ test "a line can't run past the last generation, or before the first" {
     rae = signed_in("admin")
     entering = Server.entries.start_line(150, line_of("상호 동수"))
     expect rae.send(entering) fails e and e.message.contains("generation 151")
-    founder = rae.send(Server.entries.start_line(1, line_of("상호")))
+    founder = enter(rae, "상호", generation: 1)
     expect rae.send(Server.entries.add_ancestors(founder, line_of("규현"))) fails e
       and e.message.contains("generation 0")
   })
@@ -75,7 +75,7 @@ test "two registrars who enter the same child at once make one entry" {
   play(() => {
     simulate(only: [], () => {
       registrars = [signed_in("admin"), invited("sun", :registrar).0]
-      parent = registrars[0].send(Server.entries.start_line(20, line_of("상호")))
+      parent = enter(registrars[0], "상호")
       entering = Server.entries.add_descendants(parent, line_of("동수/東洙"))
       replies = tasks.map_index(2, i => registrars[i].post_call(entering))
       expect replies.count(reply => reply.contains("already has a child called 동수")) == 1
@@ -89,7 +89,7 @@ test "two registrars who enter the same child at once make one entry" {
 test "a child is taken for a sibling when they have a name in common, and only then" {
   play(() => {
     rae = signed_in("admin")
-    parent = rae.send(Server.entries.start_line(20, line_of("상호")))
+    parent = enter(rae, "상호")
     for child in ["?", "동일", "東洙", "?", "동호/東浩"] { _ = add_below(rae, parent, child) }
     expect add_below(rae, parent, each("동수/東洙", "東浩", "Dong-il")) fails e
       and e.message.contains("already has a child")

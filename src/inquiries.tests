@@ -1,6 +1,6 @@
 import server/scenarios { anonymous, kill, start }
 import ./account { joined }
-import ./applicant_steps { change_names, inquire, own }
+import ./applicant_steps { change_names, inquire, own, own_history, version }
 import ./main { play }
 import ./samples { remembering }
 
@@ -22,7 +22,7 @@ test "an inquiry is only its applicant's to see, change or withdraw" {
     (id, change) = (seen.version.id, Edit.of(seen.answers, remembering("영철")))
     expect bo.send(Server.inquiries.mine()).is_empty()
     expect own(bo, id) fails e and e.kind is :not_found
-    expect bo.send(Server.inquiries.events(id)) fails e and e.kind is :not_found
+    expect own_history(bo, id) fails e and e.kind is :not_found
     expect bo.send(Server.inquiries.change(id, change)) fails e and e.kind is :not_found
     expect bo.send(Server.inquiries.withdraw(Seen.of(seen.version))) fails e
       and e.kind is :not_found
@@ -34,12 +34,12 @@ test "a withdrawn inquiry is opened again by new answers, and not by the same on
   play(() => {
     ann = joined("ann")
     id = inquire(ann, "영수")
-    ann.send(Server.inquiries.withdraw(Seen.of(own(ann, id).version)))
+    ann.send(Server.inquiries.withdraw(version(ann, id)))
     change_names(ann, id, "영수 _")
     expect own(ann, id).stage is :withdrawn
     change_names(ann, id, "영수 _ 상호")
     expect own(ann, id).stage is :open
-    expect ann.send(Server.inquiries.events(id)).map(it => (it.summary, it.detail)) == [
+    expect own_history(ann, id).map(it => (it.summary, it.detail)) == [
       ("Sent the inquiry", "영수"),
       ("Withdrew the inquiry", ""),
       ("Changed the answers", "영수, (blank), 상호"),
@@ -84,10 +84,10 @@ test "an inquiry can't be changed for ever, but can still be withdrawn" {
     id = inquire(ann, "영수")
     for i in 1..200 { change_names(ann, id, "영수 동수{i}") }
     expect change_names(ann, id, "영수") fails e and e.message.contains("send a new one")
-    expect ann.send(Server.inquiries.undo(Seen.of(own(ann, id).version))) fails e
+    expect ann.send(Server.inquiries.undo(version(ann, id))) fails e
       and e.message.contains("send a new one")
-    ann.send(Server.inquiries.withdraw(Seen.of(own(ann, id).version)))
+    ann.send(Server.inquiries.withdraw(version(ann, id)))
     expect change_names(ann, id, "영수") fails e and e.message.contains("send a new one")
-    expect ann.send(Server.inquiries.events(id)).size == 201
+    expect own_history(ann, id).size == 201
   })
 }

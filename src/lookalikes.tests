@@ -1,17 +1,13 @@
 // The lines that are listed beside those that fit, since every answer agrees with them too.
-import calls { Edit }
 import server/scenarios { TestClient }
 import ../share/kin { Wanted }
 import ./account { joined, signed_in }
-import ./applicant_steps { change_names, inquire, own, version }
-import ./corrections
-import ./decisions
-import ./inquiries
+import ./applicant_steps { change_names, inquire, own, own_history, withdraw }
 import ./main { play }
 import ./near_lines { NearScene, near_scene }
 import ./registrar_steps {
-  add_spellings, ask_for, basis, close, confirm_line, enter, explained, listed, near_to,
-  propose_line, reviewed,
+  add_spellings, ask_for, close, confirm_line, enter, explained, listed, near_to, propose_line,
+  reopen, reviewed, set_surnames,
 }
 
 with scenarios
@@ -21,7 +17,7 @@ pub data Twins { rae: TestClient, ann: TestClient, id: Text, fitting: Text, look
 
 pub fn twins() -> Twins {
   (rae, ann) = (signed_in("admin"), joined("ann"))
-  _ = rae.send(Server.corrections.set_surnames(Edit.of("", "김, Kim")))
+  set_surnames(rae, "김, Kim")
   (fitting, lookalike) = (enter(rae, "상호 동수 영수"), enter(rae, "병철 동수 영수"))
   id = inquire(ann, "Young-soo Dong-soo")
   add_spellings(rae, id)
@@ -57,7 +53,7 @@ test "a proposal with no reason isn't confirmed once another line agrees" {
 test "a lookalike is listed with its spellings, and isn't counted until they're added" {
   play(() => {
     Twins { rae, ann, id, fitting, lookalike } = twins()
-    (page, events) = (own(ann, id), ann.send(Server.inquiries.events(id)))
+    (page, events) = (own(ann, id), own_history(ann, id))
     review = reviewed(rae, id)
     expect review.comparison.lines.map(it => it.parent_id) == [fitting] and review.near is none
     expect explained(rae, id) == [(lookalike, :spelling)]
@@ -68,7 +64,7 @@ test "a lookalike is listed with its spellings, and isn't counted until they're 
     both = reviewed(rae, id)
     expect both.comparison.line_count == 2 and both.lookalikes?.line_count == 0
     expect both.comparison.suggestion?.wanted == Wanted { back: 3 }
-    expect own(ann, id) == page and ann.send(Server.inquiries.events(id)) == events
+    expect own(ann, id) == page and own_history(ann, id) == events
   })
 }
 
@@ -90,11 +86,9 @@ test "a message that names someone in a lookalike isn't sent" {
     Twins { rae, id, .. } = twins()
     telling = "Was it 병철?"
     expect ask_for(rae, id, 3, message: telling) fails e and e.message.contains("mustn't see")
-    expect rae.send(Server.decisions.close_unproven(basis(rae, id), telling)) fails e
-      and e.message.contains("mustn't see")
-    rae.send(Server.decisions.close_unproven(basis(rae, id), "Who was Dong-soo's father?"))
-    expect rae.send(Server.decisions.reopen(basis(rae, id), telling)) fails e
-      and e.message.contains("mustn't see")
+    expect close(rae, id, telling) fails e and e.message.contains("mustn't see")
+    close(rae, id, "Who was Dong-soo's father?")
+    expect reopen(rae, id, telling) fails e and e.message.contains("mustn't see")
   })
 }
 
@@ -104,7 +98,7 @@ test "lookalikes are shown for an unproven inquiry, and don't bring it back" {
     ending = each("unproven", "withdrawn", "placed")
     match ending {
       "unproven" => close(rae, id)
-      "withdrawn" => ann.send(Server.inquiries.withdraw(version(ann, id)))
+      "withdrawn" => withdraw(ann, id)
       else => {
         propose_line(rae, id, fitting, reason: "The years.")
         confirm_line(rae, id)

@@ -1,19 +1,17 @@
 // What the desk sends of the near lines. Each scene begins with the line 상호, 병철, 동수, 영수.
-import calls { Edit }
 import server/scenarios { TestClient }
 import ./account { joined, signed_in }
-import ./applicant_steps { version }
-import ./corrections
+import ./applicant_steps { withdraw }
 import ./desk
-import ./entries
 import ./inquiries
 import ./inquiry { Answers }
 import ./main { play }
 import ./person { GivenName }
 import ./registrar_steps {
-  add_below, close, confirm_line, explained, near_to, parent_of, propose_line, rename, reviewed,
+  add_below, close, confirm_line, enter, explained, near_to, parent_of, propose_line, rename,
+  reviewed, set_surnames,
 }
-import ./samples { line_of, remembering }
+import ./samples { remembering }
 
 with scenarios
 
@@ -23,9 +21,8 @@ pub data NearScene { rae: TestClient, ann: TestClient, yeong_su: Text, id: Text 
 // A "+" in a name stands for a space.
 pub fn near_scene(remembered: Str) -> NearScene {
   (rae, ann) = (signed_in("admin"), joined("ann"))
-  _ = rae.send(Server.corrections.set_surnames(Edit.of("", "김, Kim")))
-  line = line_of("상호 병철 동수 영수", branch: "충정공파")
-  yeong_su = rae.send(Server.entries.start_line(20, line))
+  set_surnames(rae, "김, Kim")
+  yeong_su = enter(rae, "상호 병철 동수 영수", branch: "충정공파")
   typed = remembering(remembered)
   forebears = typed.forebears.map(name => GivenName.of((name else "").replace("+", " ")))
   id = ann.send(Server.inquiries.send(Answers { ..typed, forebears }))
@@ -108,7 +105,7 @@ test "near lines are shown for an unproven inquiry, but not for a withdrawn or a
     ending = each("unproven", "withdrawn", "placed")
     match ending {
       "unproven" => close(rae, id)
-      "withdrawn" => ann.send(Server.inquiries.withdraw(version(ann, id)))
+      "withdrawn" => withdraw(ann, id)
       else => {
         propose_line(rae, id, yeong_su)
         confirm_line(rae, id)

@@ -1,13 +1,11 @@
 // The near lines on the page. `near_scene`, in near_lines.tests, says what's in the register.
-import calls { Edit }
 import test_tabs { BrowserTab, css }
 import server/scenarios { becomes_true, kill, start }
 import ./applicant_steps { change_names, own }
-import ./corrections
 import ./lookalikes { Twins, twins }
 import ./main { play }
 import ./near_lines { NearScene, near_scene }
-import ./registrar_steps { add_below, close, enter, profile_of }
+import ./registrar_steps { add_below, close, enter, profile_of, set_surnames }
 import ./samples { forebears_in }
 
 with scenarios, test_tabs
@@ -200,7 +198,7 @@ test "the form has the older generation first, and a blank has to be filled in" 
 test "the form has the family's hanja too, without the surname" {
   play(() => {
     NearScene { rae, id, .. } = near_scene("金智勳 Kim,+Min-ho+(金敏浩) 영수 동수")
-    _ = rae.send(Server.corrections.set_surnames(Edit.of("김, Kim", "김, Kim, 金")))
+    set_surnames(rae, "김, Kim, 金")
     tab = rae.open_tab("/desk/{id}")
     tab.click("Enter the missing descendants")
     expect ["Name 1", "Hanja 1", "Name 2", "Hanja 2"].map(it => tab.value(it))

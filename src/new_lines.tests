@@ -1,18 +1,16 @@
 // An unproven inquiry comes back to the desk when a new line fits it.
-import calls { Edit }
 import tasks
 import server/scenarios { checkpoint, kill, start, wait }
 import ./account { joined, signed_in }
-import ./applicant_steps { inquire, own, version }
+import ./applicant_steps { inquire, own, own_history, withdraw }
 import ./corrections
 import ./decisions
 import ./entries
-import ./inquiries
 import ./main { play }
 import ./people { invited }
 import ./registrar_steps {
   basis, close, confirm_line, enter, leave_closed, listed, parent_of, position_of, propose_line,
-  rename, reviewed,
+  rename, reopen, reviewed, set_surnames,
 }
 import ./samples { line_of }
 
@@ -23,17 +21,17 @@ test "an unproven inquiry is to be reviewed while a new line fits, and its famil
     (rae, ann) = (signed_in("admin"), joined("ann"))
     id = inquire(ann, "재원 태식")
     close(rae, id)
-    (since, page, events) = (checkpoint(), own(ann, id), ann.send(Server.inquiries.events(id)))
+    (since, page, events) = (checkpoint(), own(ann, id), own_history(ann, id))
     _ = enter(rae, "병철 재원")
     expect listed(rae) == [(:closed, "Unproven")]
 
     jae_won = enter(rae, "태식 재원")
     expect listed(rae) == [(:to_review, "A new line fits")]
-    expect own(ann, id) == page and ann.send(Server.inquiries.events(id)) == events
+    expect own(ann, id) == page and own_history(ann, id) == events
 
     rename(rae, parent_of(rae, jae_won), "태준")
     expect listed(rae) == [(:closed, "Unproven")]
-    expect own(ann, id) == page and ann.send(Server.inquiries.events(id)) == events
+    expect own(ann, id) == page and own_history(ann, id) == events
     wait(1m)
     expect since.outgoing_calls("MAIL").is_empty()
   })
@@ -72,12 +70,12 @@ test "a new surname brings an inquiry back, and the family is only mailed once i
     id = inquire(joined("ann"), "김재원 김태식")
     close(rae, id)
     since = checkpoint()
-    _ = rae.send(Server.corrections.set_surnames(Edit.of("", "김")))
+    set_surnames(rae, "김")
     expect listed(rae) == [(:to_review, "A new line fits")]
     wait(1m)
     expect since.outgoing_calls("MAIL").is_empty()
 
-    rae.send(Server.decisions.reopen(basis(rae, id), "We have more books now."))
+    reopen(rae, id, "We have more books now.")
     expect listed(rae) == [(:to_review, "One line fits")]
     wait(1m)
     expect since.outgoing_calls("MAIL ann@example.com").size == 1
@@ -90,7 +88,7 @@ test "a placed or a withdrawn inquiry doesn't come back for a new line" {
     (placed, withdrawn) = (inquire(ann, "재원 태식"), inquire(ann, "재원 태식"))
     propose_line(rae, placed, enter(rae, "태식 재원"))
     confirm_line(rae, placed)
-    ann.send(Server.inquiries.withdraw(version(ann, withdrawn)))
+    withdraw(ann, withdrawn)
     _ = enter(rae, "규현 태식 재원")
     expect listed(rae) == [(:closed, "Placed"), (:closed, "Withdrawn")]
   })

@@ -1,7 +1,9 @@
 import server/scenarios { checkpoint, kill, last_as_reply, start, wait }
 import ./decisions { Scene, scene }
 import ./main { play }
-import ./registrar_steps { ask_for, basis, confirm_line, propose_line, rename }
+import ./registrar_steps {
+  ask_for, basis, close, confirm_line, propose_line, rename, reopen, update_placement,
+}
 
 with scenarios
 
@@ -37,9 +39,9 @@ test "every decision is mailed in the same words, and the desk's own work isn't 
     propose_line(rae, id, family.middle)
     confirm_line(rae, id)
     rename(rae, family.middle, "영주")
-    rae.send(Server.decisions.update_placement(basis(rae, id)))
-    rae.send(Server.decisions.reopen(basis(rae, id), "We misread the book."))
-    rae.send(Server.decisions.close_unproven(basis(rae, id), "The years don't agree."))
+    update_placement(rae, id)
+    reopen(rae, id, "We misread the book.")
+    close(rae, id, "The years don't agree.")
     wait(1m)
 
     mails = since.outgoing_calls(to_ann)

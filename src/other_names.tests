@@ -1,11 +1,9 @@
 // Other names that are entered with the surname. Each scene has 김 and Kim listed.
-import calls { Edit }
 import server/scenarios { TestClient }
-import ./corrections
 import ./main { play }
 import ./near_lines { NearScene, near_scene }
 import ./register
-import ./registrar_steps { ask_for, enter, propose_line, reviewed, set_other_names }
+import ./registrar_steps { ask_for, enter, propose_line, reviewed, set_other_names, set_surnames }
 
 fn enter_dae_geun(registrar: TestClient) -> Text {
   id = enter(registrar, "우석 광일 대근")
@@ -48,7 +46,7 @@ test "dropping the surname cancels a proposal that rested on an other name witho
   play(() => {
     NearScene { rae, id, .. } = near_scene("정호 광일")
     propose_line(rae, id, enter_dae_geun(rae))
-    _ = rae.send(Server.corrections.set_surnames(Edit.of("김, Kim", "Kim")))
+    set_surnames(rae, "Kim")
     basis = reviewed(rae, id).basis
     expect basis.line_count == 0 and basis.pending is none
   })

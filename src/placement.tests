@@ -1,7 +1,7 @@
 import calls { Edit }
 import tasks
 import server/scenarios { TestClient, kill, start }
-import ./applicant_steps { change_names, own, version }
+import ./applicant_steps { change_names, own, withdraw }
 import ./corrections
 import ./decisions { Scene, scene }
 import ./entries
@@ -10,7 +10,8 @@ import ./main { play }
 import ./people { invited }
 import ./person { Details }
 import ./registrar_steps {
-  add_below, basis, confirm_line, parent_of, profile_of, propose_line, rename, reviewed,
+  add_below, basis, close, confirm_line, parent_of, profile_of, propose_line, rename, reopen,
+  reviewed, update_placement,
 }
 import ./samples { line_of, remembering }
 
@@ -38,7 +39,7 @@ test "a confirmed placement gives the family their line, and outlasts a restart"
     expect told.generation == 31 and told.branch == "Andong"
     expect names_told(ann, id) == ["영수", "동수", "병국", "상호", "규현"]
     expect change_names(ann, id, "영수") fails e and e.message.contains("has been confirmed")
-    expect ann.send(Server.inquiries.withdraw(version(ann, id))) fails e and e.kind is :invalid
+    expect withdraw(ann, id) fails e and e.kind is :invalid
   })
 }
 
@@ -134,9 +135,8 @@ test "an unproven inquiry loses its proposal, and new answers open it again" {
   play(() => {
     Scene { rae, ann, family, id } = scene("영수 동일")
     propose_line(rae, id, family.middle)
-    expect rae.send(Server.decisions.close_unproven(basis(rae, id), " ")) fails e
-      and e.kind is :invalid
-    rae.send(Server.decisions.close_unproven(basis(rae, id), "The years don't agree."))
+    expect close(rae, id, " ") fails e and e.kind is :invalid
+    close(rae, id, "The years don't agree.")
     expect own(ann, id).stage == :unproven("The years don't agree.")
     expect confirm_line(rae, id) fails e and e.message == "This inquiry is closed."
     change_names(ann, id, "영수 동일 병철")
@@ -153,11 +153,10 @@ test "a correction to a confirmed line is flagged, and reaches the family when a
 
     rename(rae, parent_of(rae, family.younger), "동주")
     expect reviewed(rae, id).standing is :outdated and names_told(ann, id)[1] == "동수"
-    rae.send(Server.decisions.update_placement(basis(rae, id)))
+    update_placement(rae, id)
     expect reviewed(rae, id).standing is :placed
     expect names_told(ann, id) == ["영수", "동주", "병국", "상호", "규현", "재원"]
-    expect rae.send(Server.decisions.update_placement(basis(rae, id))) fails e
-      and e.message.contains("already up to date")
+    expect update_placement(rae, id) fails e and e.message.contains("already up to date")
   })
 }
 
@@ -166,9 +165,8 @@ test "a confirmed line that no longer fits can only be reopened" {
     Scene { rae, ann, family, id } = placed_scene()
     rename(rae, family.younger, "영주")
     expect reviewed(rae, id).standing is :outdated and reviewed(rae, id).basis.pending is none
-    expect rae.send(Server.decisions.update_placement(basis(rae, id))) fails e
-      and e.message.contains("doesn't fit")
-    rae.send(Server.decisions.reopen(basis(rae, id), "We misread the book."))
+    expect update_placement(rae, id) fails e and e.message.contains("doesn't fit")
+    reopen(rae, id, "We misread the book.")
     expect own(ann, id).stage is :open and reviewed(rae, id).standing is :no_line
   })
 }

@@ -1,12 +1,11 @@
-import calls { Edit }
 import server/scenarios { TestClient }
-import ./applicant_steps { change_names, inquire, own, version }
+import ./applicant_steps { cannot_say, change_hometown, change_names, give_name, inquire, withdraw }
 import ./corrections
 import ./decisions { Scene, scene }
-import ./inquiries
-import ./inquiry { Answers }
 import ./main { play }
-import ./registrar_steps { ask_for, parent_of, position_of, propose_line, rename, reviewed }
+import ./registrar_steps {
+  ask_for, parent_of, position_of, propose_line, rename, reviewed, set_surnames,
+}
 
 with scenarios
 
@@ -37,17 +36,11 @@ test "any change to the answers cancels a proposal, even if its line still fits"
     Scene { rae, ann, family, id } = scene("영수 동일")
     propose_line(rae, id, family.middle)
     ask_for(rae, id, 3)
-    was = own(ann, id).answers
     match each(Change.fitting_name, Change.hometown, Change.reply, Change.withdrawal) {
       :fitting_name => change_names(ann, id, "영수 동일 병철")
-      :hometown => {
-        _ = ann.send(Server.inquiries.change(id, Edit.of(was, Answers {
-          ..was,
-          hometown: "Seoul",
-        })))
-      }
-      :reply => ann.send(Server.inquiries.reply(version(ann, id), "병철"))
-      :withdrawal => ann.send(Server.inquiries.withdraw(version(ann, id)))
+      :hometown => change_hometown(ann, id)
+      :reply => give_name(ann, id, "병철")
+      :withdrawal => withdraw(ann, id)
     }
 
     expect not is_proposed(rae, id)
@@ -58,9 +51,9 @@ test "dropping a surname cancels the proposals that rested on it, and no others"
   play(() => {
     Scene { rae, ann, family, id } = scene("한영수 동일")
     other = inquire(ann, "영수 동일")
-    _ = rae.send(Server.corrections.set_surnames(Edit.of("", "한")))
+    set_surnames(rae, "한")
     for each_id in [id, other] { propose_line(rae, each_id, family.middle) }
-    _ = rae.send(Server.corrections.set_surnames(Edit.of("한", "김")))
+    set_surnames(rae, "김")
     expect not is_proposed(rae, id) and is_proposed(rae, other)
   })
 }
@@ -71,7 +64,7 @@ test "a proposal stays if the answers do, and doesn't come back when they're cha
     propose_line(rae, id, family.middle)
     change_names(ann, id, "영수 동일 _")
     ask_for(rae, id, 3)
-    ann.send(Server.inquiries.cannot_say(version(ann, id)))
+    cannot_say(ann, id)
     expect is_proposed(rae, id)
 
     change_names(ann, id, "영수")

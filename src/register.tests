@@ -1,12 +1,10 @@
-import calls { Edit }
 import test_tabs { css }
 import server/scenarios { TestClient }
 import ./account { joined, signed_in }
-import ./corrections
 import ./inquiries
 import ./inquiry { Answers }
 import ./main { play }
-import ./registrar_steps { enter }
+import ./registrar_steps { enter, set_surnames }
 import ./samples { Entered, Form, Name }
 
 fn found_ids(registrar: TestClient, typed: Str) -> List<Text> {
@@ -31,7 +29,7 @@ test "a search for a name with its hanja lists those who match, and then those w
     with scenarios {
   play(() => {
     rae = signed_in("admin")
-    _ = rae.send(Server.corrections.set_surnames(Edit.of("", "김, Kim, 金")))
+    set_surnames(rae, "김, Kim, 金")
     (agreeing, matching) = (enter(rae, "규현 동수"), enter(rae, "병철 동수/東秀"))
     _ = enter(rae, "태호 동수/東洙")
     for typed in ["동수 (東秀)", "동수(東秀)", "김동수 (金東秀)"] {

@@ -6,8 +6,7 @@ import ./decisions { Scene, scene }
 import ./entries { enter_family }
 import ./main { play }
 import ./placement { placed_scene }
-import ./registrar_steps { parent_of }
-import ./samples { line_of }
+import ./registrar_steps { enter, parent_of }
 
 with scenarios, test_tabs
 
@@ -88,9 +87,7 @@ test "a registrar corrects an entry, moves it and removes it" {
 test "someone can be moved under the second of two people who look the same" {
   play(() => {
     rae = signed_in("admin")
-    ids = ["동수", "동수", "영수"].map(
-      name => rae.send(Server.entries.start_line(20, line_of(name)))
-    )
+    ids = ["동수", "동수", "영수"].map(name => enter(rae, name))
     tab = rae.open_tab("/register/{ids[2]}")
     tab.click("Move")
     tab.type("Their parent", "동수")

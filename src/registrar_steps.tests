@@ -30,8 +30,14 @@ pub fn parent_of(registrar: TestClient, id: Str) -> Text {
 
 // ## Changing the register
 
-pub fn enter(registrar: TestClient, line: Str) -> Text {
-  registrar.send(Server.entries.start_line(20, line_of(line)))
+pub fn set_surnames(registrar: TestClient, surnames: Str) {
+  was = registrar.send(Server.register.overview()).surnames
+  _ = registrar.send(Server.corrections.set_surnames(Edit.of(was, surnames)))
+}
+
+// Like `add_below`, this takes what `line_of` reads, and gives the id of the youngest.
+pub fn enter(registrar: TestClient, written: Str, branch: Str = "", generation: Int = 20) -> Text {
+  registrar.send(Server.entries.start_line(generation, line_of(written, branch)))
 }
 
 pub fn add_below(registrar: TestClient, parent_id: Str, written: Str, branch: Str = "") -> Text {
@@ -112,9 +118,17 @@ pub fn confirm_line(registrar: TestClient, id: Str) {
   registrar.send(Server.decisions.confirm(basis(registrar, id)))
 }
 
-pub fn close(registrar: TestClient, id: Str) {
-  registrar.send(Server.decisions.close_unproven(basis(registrar, id), "Sorry."))
+pub fn update_placement(registrar: TestClient, id: Str) {
+  registrar.send(Server.decisions.update_placement(basis(registrar, id)))
+}
+
+pub fn close(registrar: TestClient, id: Str, message: Str = "Sorry.") {
+  registrar.send(Server.decisions.close_unproven(basis(registrar, id), message))
   wait(1m)  // for its mail
+}
+
+pub fn reopen(registrar: TestClient, id: Str, message: Str = "We'll look again.") {
+  registrar.send(Server.decisions.reopen(basis(registrar, id), message))
 }
 
 pub fn leave_closed(registrar: TestClient, id: Str) {

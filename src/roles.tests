@@ -3,13 +3,15 @@ import calls { Edit }
 import tasks
 import server/scenarios { stored_rows, wait }
 import ./account { joined, signed_in }
-import ./applicant_steps { change_hometown, inquire, own, version }
+import ./applicant_steps { change_hometown, inquire, own, own_history, withdraw }
 import ./decisions { Scene, scene }
 import ./inquiries
 import ./main { play }
 import ./people { id_of, invited }
 import ./placement { placed_scene }
-import ./registrar_steps { ask_for, basis, give_role, parent_of, rename }
+import ./registrar_steps {
+  ask_for, basis, close, give_role, parent_of, rename, reopen, update_placement,
+}
 import ./samples { remembering }
 
 with scenarios
@@ -27,7 +29,7 @@ test "a registrar or an admin can't send an inquiry" {
 test "an applicant is only given a role once all her inquiries are closed, and can still read them" {
   play(() => {
     Scene { rae, ann, id: first, .. } = scene("영수")
-    ann.send(Server.inquiries.withdraw(version(ann, first)))
+    withdraw(ann, first)
     second = inquire(ann, "동수")
     ask_for(rae, second, 2)
     for role in [Role.registrar, Role.admin] {
@@ -35,22 +37,21 @@ test "an applicant is only given a role once all her inquiries are closed, and c
     }
 
     expect not ann.send(Server.account.is_registrar())
-    ann.send(Server.inquiries.withdraw(version(ann, second)))
+    withdraw(ann, second)
     give_role(rae, "ann", :registrar)
     expect ann.send(Server.account.is_registrar())
     expect ann.send(Server.inquiries.mine()) == [own(ann, second), own(ann, first)]
-    expect ann.send(Server.inquiries.events(second)).size == 3
+    expect own_history(ann, second).size == 3
   })
 }
 
 test "nothing opens an inquiry again while its applicant is a registrar" {
   play(() => {
     Scene { rae, ann, id, .. } = scene("영수")
-    rae.send(Server.decisions.close_unproven(basis(rae, id), "Sorry."))
+    close(rae, id)
     give_role(rae, "ann", :registrar)
     expect change_hometown(ann, id) fails e and e.message.contains("can read the register")
-    expect rae.send(Server.decisions.reopen(basis(rae, id), "We'll look again.")) fails e
-      and e.message.contains("is now a registrar")
+    expect reopen(rae, id) fails e and e.message.contains("is now a registrar")
     expect own(ann, id).stage == :unproven("Sorry.")
 
     give_role(rae, "ann", :applicant)
@@ -64,9 +65,8 @@ test "a registrar's placement can be updated by another, but not reopened" {
     Scene { rae, ann, family, id } = placed_scene()
     give_role(rae, "ann", :registrar)
     rename(rae, parent_of(rae, family.younger), "동주")
-    rae.send(Server.decisions.update_placement(basis(rae, id)))
-    expect rae.send(Server.decisions.reopen(basis(rae, id), "We'll look again.")) fails e
-      and e.message.contains("is now a registrar")
+    update_placement(rae, id)
+    expect reopen(rae, id) fails e and e.message.contains("is now a registrar")
     expect own(ann, id).stage is :placed(told) and told.line[1].name == "동주"
   })
 }
@@ -74,7 +74,7 @@ test "a registrar's placement can be updated by another, but not reopened" {
 test "of a role and a step that opens an inquiry, sent at once, just one is saved" {
   play(() => {
     Scene { rae, ann, id, .. } = scene("영수")
-    rae.send(Server.decisions.close_unproven(basis(rae, id), "Sorry."))
+    close(rae, id)
     giving = rae.new_call(Server.people.set_role(id_of(rae, "ann"), :registrar))
     opening = each(
       ann.new_call(Server.inquiries.send(remembering("동수"))),

@@ -3,11 +3,10 @@ import ../share/hangul
 import ./account { joined, signed_in }
 import ./applicant_steps { inquire }
 import ./decisions { Scene, scene }
-import ./entries
 import ./main { play }
 import ./near_lines { NearScene, near_scene }
-import ./registrar_steps { ask_for, basis, enter }
-import ./samples { begin_branch, forebears_in, line_of, register_of }
+import ./registrar_steps { ask_for, close, enter, reopen }
+import ./samples { begin_branch, forebears_in, register_of }
 
 fn slip(message: Str) -> Text? {
   register = register_of([
@@ -156,11 +155,10 @@ test "a question, a finding or a reopening that names a candidate isn't sent" wi
     Scene { rae, id, .. } = scene("영수")
     expect ask_for(rae, id, 2, message: "Was he Dong-il?") fails e
       and e.message.contains("Dong-il?")
-    closing = Server.decisions.close_unproven(basis(rae, id), "It may be 병국's line.")
-    expect rae.send(closing) fails e and e.message.contains("names someone")
-    rae.send(Server.decisions.close_unproven(basis(rae, id), "Sorry."))
-    reopening = Server.decisions.reopen(basis(rae, id), "We've found Byeong guk.")
-    expect rae.send(reopening) fails e and e.message.contains("names someone")
+    expect close(rae, id, "It may be 병국's line.") fails e and e.message.contains("names someone")
+    close(rae, id)
+    expect reopen(rae, id, "We've found Byeong guk.") fails e
+      and e.message.contains("names someone")
   })
 }
 
@@ -168,21 +166,17 @@ test "a question, a finding or a reopening that names a candidate's branch isn't
     with scenarios {
   play(() => {
     rae = signed_in("admin")
-    _ = rae.send(Server.entries.start_line(20, line_of("상호 동수 영수", branch: "충정공파")))
-    _ = rae.send(
-      Server.entries.start_line(20, line_of("병철 동수 영수", branch: "문간공파 (文簡公派)"))
-    )
+    _ = enter(rae, "상호 동수 영수", branch: "충정공파")
+    _ = enter(rae, "병철 동수 영수", branch: "문간공파 (文簡公派)")
     id = inquire(joined("ann"), "영수 동수")
     telling = each("혹시 충정공파이신가요?", "Are you of 文簡公派?", "Is it Chungjeonggong-pa?")
     for harmless in ["Do you know your branch?", "어느 파인지 아십니까?"] {
       expect ask_for(rae, id, 3, message: telling) fails e and e.message.contains("a branch")
       ask_for(rae, id, 3, message: harmless)
-      expect rae.send(Server.decisions.close_unproven(basis(rae, id), telling)) fails e
-        and e.message.contains("a branch")
-      rae.send(Server.decisions.close_unproven(basis(rae, id), harmless))
-      expect rae.send(Server.decisions.reopen(basis(rae, id), telling)) fails e
-        and e.message.contains("a branch")
-      rae.send(Server.decisions.reopen(basis(rae, id), harmless))
+      expect close(rae, id, telling) fails e and e.message.contains("a branch")
+      close(rae, id, harmless)
+      expect reopen(rae, id, telling) fails e and e.message.contains("a branch")
+      reopen(rae, id, harmless)
     }
   })
 }
@@ -209,11 +203,9 @@ test "a question, a finding or a reopening that gives away a near line isn't sen
     NearScene { rae, id, .. } = near_scene("영수 동수 상호")
     telling = each("Was it 병철?", "충정공파이신가요?")
     expect ask_for(rae, id, 3, message: telling) fails e and e.message.contains("mustn't see")
-    expect rae.send(Server.decisions.close_unproven(basis(rae, id), telling)) fails e
-      and e.message.contains("mustn't see")
-    rae.send(Server.decisions.close_unproven(basis(rae, id), "상호 isn't the father of 동수."))
-    expect rae.send(Server.decisions.reopen(basis(rae, id), telling)) fails e
-      and e.message.contains("mustn't see")
+    expect close(rae, id, telling) fails e and e.message.contains("mustn't see")
+    close(rae, id, "상호 isn't the father of 동수.")
+    expect reopen(rae, id, telling) fails e and e.message.contains("mustn't see")
   })
 }
 
@@ -228,13 +220,12 @@ test "a question or a finding isn't sent if only punctuation sets a candidate's 
       "His father—In-su—was from Andong.",
     ] {
       expect ask_for(rae, id, 3, message: telling) fails e and e.message.contains("mustn't see")
-      expect rae.send(Server.decisions.close_unproven(basis(rae, id), telling)) fails e
-        and e.message.contains("mustn't see")
+      expect close(rae, id, telling) fails e and e.message.contains("mustn't see")
     }
 
     harmless = each("Do you know the year and/or the town?", "Was Yeong-su/Dong-su born in Andong?")
     ask_for(rae, id, 3, message: harmless)
-    rae.send(Server.decisions.close_unproven(basis(rae, id), harmless))
+    close(rae, id, harmless)
   })
 }
 

@@ -2,9 +2,8 @@
 import calls { Seen }
 import tasks
 import server/scenarios { TestClient, checkpoint, wait }
-import ./applicant_steps { change_names, own, version }
+import ./applicant_steps { change_names, own, own_history, withdraw }
 import ./corrections
-import ./inquiries
 import ./main { play }
 import ./near_lines { NearScene, near_scene }
 import ./people { invited }
@@ -25,12 +24,12 @@ fn other_names(registrar: TestClient, id: Str) -> List<Text> {
 test "adding the spellings makes the line fit, and the family sees nothing of it" {
   play(() => {
     NearScene { rae, ann, yeong_su, id } = near_scene("Kim,+Young-soo Dong-soo Byung-chul")
-    (since, page, events) = (checkpoint(), own(ann, id), ann.send(Server.inquiries.events(id)))
+    (since, page, events) = (checkpoint(), own(ann, id), own_history(ann, id))
     add_spellings(rae, id)
     expect other_names(rae, yeong_su) == ["Young-soo", "Dong-soo", "Byung-chul", ""]
     expect listed(rae) == [(:to_review, "One line fits")] and reviewed(rae, id).near is none
     wait(1m)
-    expect own(ann, id) == page and ann.send(Server.inquiries.events(id)) == events
+    expect own(ann, id) == page and own_history(ann, id) == events
     expect since.outgoing_calls("MAIL").is_empty()
   })
 }
@@ -69,7 +68,7 @@ test "a near line brings no unproven inquiry back, until its spellings make it f
   play(() => {
     NearScene { rae, ann, yeong_su, id } = near_scene("Young-soo Dong-soo")
     close(rae, id)
-    (since, page, events) = (checkpoint(), own(ann, id), ann.send(Server.inquiries.events(id)))
+    (since, page, events) = (checkpoint(), own(ann, id), own_history(ann, id))
     expect listed(rae) == [(:closed, "Unproven")] and explained(rae, id) == [(yeong_su, :spelling)]
     second = enter(rae, "규현 동수 영수")
     expect explained(rae, id) == [(yeong_su, :spelling), (second, :spelling)]
@@ -79,7 +78,7 @@ test "a near line brings no unproven inquiry back, until its spellings make it f
     expect listed(rae) == [(:to_review, "A new line fits")]
       and other_names(rae, second) == ["", "", ""]
     wait(1m)
-    expect own(ann, id) == page and ann.send(Server.inquiries.events(id)) == events
+    expect own(ann, id) == page and own_history(ann, id) == events
     expect since.outgoing_calls("MAIL").is_empty()
   })
 }
@@ -92,7 +91,7 @@ test "spellings are refused if the answers or those entries have changed, but no
     match change {
       "answers" => change_names(ann, id, "Young-soo Dong-soo 병철")
       "entry" => set_other_names(rae, parent_of(rae, yeong_su), "청계")
-      "withdrawal" => ann.send(Server.inquiries.withdraw(version(ann, id)))
+      "withdrawal" => withdraw(ann, id)
       else => ask_for(rae, id, 3)
     }
 

@@ -3,7 +3,10 @@ import tasks
 import server/scenarios { TestClient, checkpoint, kill, start, wait }
 import ../share/kin { Wanted }
 import ./account { joined }
-import ./applicant_steps { cannot_say, change_names, own, save_form, say_yes, undo, version }
+import ./applicant_steps {
+  cannot_say, change_hometown, change_names, give_name, own, own_history, save_form, say_no,
+  say_yes, undo, version, withdraw,
+}
 import ./decisions
 import ./desk
 import ./inquiries
@@ -18,10 +21,10 @@ import ./samples { forebears_in, remembering }
 with scenarios
 
 fn check_nothing_to_undo(applicant: TestClient, id: Str) {
-  (was, events) = (own(applicant, id), applicant.send(Server.inquiries.events(id)))
+  (was, events) = (own(applicant, id), own_history(applicant, id))
   expect was.before_change is none
   expect undo(applicant, id) fails e and e.message == "There's no change to undo."
-  expect own(applicant, id) == was and applicant.send(Server.inquiries.events(id)) == events
+  expect own(applicant, id) == was and own_history(applicant, id) == events
 }
 
 test "a yes is undone once, without its question coming back, and with no mail" {
@@ -36,7 +39,7 @@ test "a yes is undone once, without its question coming back, and with no mail" 
     undo(ann, id)
     expect own(ann, id).answers.forebears == forebears_in("영수 동수 병철")
     expect own(ann, id).stage is :open and reviewed(rae, id).standing is :one_line
-    expect ann.send(Server.inquiries.events(id))[2..].map(it => (it.summary, it.detail)) == [
+    expect own_history(ann, id)[2..].map(it => (it.summary, it.detail)) == [
       ("Replied “Yes” to “Is 동수 (the grandparent) one generation too many?”", "영수, 병철"),
       ("Undid the last change", "영수, 동수, 병철"),
     ]
@@ -109,7 +112,7 @@ test "their no to an earlier question comes back" {
   play(() => {
     NearScene { rae, ann, id, .. } = near_scene("영수 동수 춘삼 병철")
     ask_about_doubt(rae, id, :one_too_many(3))
-    ann.send(Server.inquiries.say_no(version(ann, id)))
+    say_no(ann, id)
     check_nothing_to_undo(ann, id)
 
     change_names(ann, id, "영수 동수 태식 병철")
@@ -126,11 +129,11 @@ test "a question that's still waiting stays, and one that was answered doesn't c
     NearScene { rae, ann, id, .. } = near_scene("영수 동수")
     ask_for(rae, id, 3)
     asked = own(ann, id)
-    save_form(ann, id, Answers { ..asked.answers, hometown: "경주" })
+    change_hometown(ann, id)
     undo(ann, id)
     expect own(ann, id).answers == asked.answers and own(ann, id).stage == asked.stage
 
-    ann.send(Server.inquiries.reply(version(ann, id), "병철"))
+    give_name(ann, id, "병철")
     undo(ann, id)
     expect own(ann, id).answers == asked.answers and own(ann, id).stage is :open
   })
@@ -139,11 +142,7 @@ test "a question that's still waiting stays, and one that was answered doesn't c
 test "an inquiry that a change opened again stays open" {
   play(() => {
     NearScene { rae, ann, id, .. } = near_scene("영수 동식")
-    if each(true, false) {
-      close(rae, id)
-    } else {
-      ann.send(Server.inquiries.withdraw(version(ann, id)))
-    }
+    if each(true, false) { close(rae, id) } else { withdraw(ann, id) }
 
     check_nothing_to_undo(ann, id)
 
@@ -166,9 +165,9 @@ test "there's nothing to undo after sending, or once another step has followed t
       :question => ask_for(rae, id, 3)
       :same_name => {
         ask_for(rae, id, 2)
-        ann.send(Server.inquiries.reply(version(ann, id), "동수"))
+        give_name(ann, id, "동수")
       }
-      :withdrawal => ann.send(Server.inquiries.withdraw(version(ann, id)))
+      :withdrawal => withdraw(ann, id)
       :closing => close(rae, id)
       :placement => {
         propose_line(rae, id, yeong_su)

@@ -1,7 +1,7 @@
 // Undoing a change on the family's page. `near_scene` says what's in the register.
 import test_tabs { css }
 import server/scenarios { becomes_true, wait }
-import ./applicant_steps { change_names, own, save_form }
+import ./applicant_steps { change_hometown, change_names, own, save_form }
 import ./inquiry { Answers }
 import ./main { play }
 import ./near_lines { NearScene, near_scene }
@@ -99,7 +99,7 @@ test "after an undo, the family can reply to the waiting question or withdraw at
   play(() => {
     NearScene { rae, ann, id, .. } = near_scene("영수 동수")
     ask_for(rae, id, 3)
-    save_form(ann, id, Answers { ..remembering("영수 동수"), hometown: "경주" })
+    change_hometown(ann, id)
     home = ann.open_tab("/inquiries/{id}")
     for button in [undo_button, "Undo the change"] { home.click(button) }
     home.type("Their name", "병철")
