@@ -8,7 +8,7 @@ import ./applicant_steps {
   cannot_say, change_names, give_name, inquire, own_history, say_no, undo, version,
 }
 import ./corrections
-import ./decisions { Scene, scene }
+import ./decisions
 import ./desk { Basis }
 import ./entries
 import ./inquiries
@@ -22,6 +22,7 @@ import ./registrar_steps {
 import ./reset
 import ./roles { Role }
 import ./samples { line_of }
+import ./scenes { Scene, enter_family, scene }
 
 // For a test that makes its own State. It has to be here, since only access.stet can build one.
 pub fn fake_registrar(id: Str) -> Registrar {
@@ -57,7 +58,8 @@ test "only registrars can tell what a member's email address is" with scenarios 
 test "an applicant can't tell whether the register has a line that fits them" with scenarios {
   set_time_limit(5m)
   two_worlds.run(play, worlds => {
-    Scene { rae, ann, family, id } = scene("영수 태식")
+    Scene { rae, ann, id } = scene("영수 태식")
+    family = enter_family(rae)
     _ = worlds.secretly_either(
       owner: rae,
       outsiders: [ann, anonymous()],
@@ -75,7 +77,8 @@ test "an applicant can't tell whether the register has a line that fits them" wi
 test "an applicant can't tell that a placement was proposed, even by canceling it" with scenarios {
   set_time_limit(5m)
   two_worlds.run(play, worlds => {
-    Scene { rae, ann, family, id } = scene("영수 동일")
+    Scene { rae, ann, id } = scene("영수 동일")
+    family = enter_family(rae)
     proposing = Server.decisions.propose(basis(rae, id), family.middle, "The years agree.")
     _ = worlds.secretly(owner: rae, outsiders: [ann, anonymous()], () => rae.post_call(proposing))
     _ = own_history(ann, id)
@@ -91,7 +94,8 @@ test "a family can't tell that a line has come to fit, or that their inquiry was
   set_time_limit(5m)
   is_left_closed = each(false, true)
   two_worlds.run(play, worlds => {
-    Scene { rae, ann, family, id } = scene("영수 태식")
+    Scene { rae, ann, id } = scene("영수 태식")
+    family = enter_family(rae)
     close(rae, id)
     _ = worlds.secretly(owner: rae, outsiders: [ann, anonymous()], () => {
       entered = rae.post_call(Server.entries.add_descendants(family.sang_ho, line_of("태식 영수")))
@@ -112,7 +116,8 @@ test "a family can't tell that a line has come to fit, or that their inquiry was
 test "a family can't tell that a line is near, or that their spellings were added" with scenarios {
   set_time_limit(5m)
   two_worlds.run(play, worlds => {
-    Scene { rae, ann, family, id } = scene("민호 Jae-woo Tae-shik")
+    Scene { rae, ann, id } = scene("민호 Jae-woo Tae-shik")
+    family = enter_family(rae)
     _ = worlds.secretly(owner: rae, outsiders: [ann, anonymous()], () => {
       _ = rae.send(Server.entries.add_descendants(family.sang_ho, line_of("태식 재우")))
       rae.post_call(Server.corrections.add_spellings(spellings_seen(rae, id)))

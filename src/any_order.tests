@@ -6,7 +6,7 @@ import ../share/stage { Placement }
 import ./account
 import ./applicant_steps { own, own_history, version }
 import ./corrections
-import ./decisions { Scene, scene }
+import ./decisions
 import ./desk
 import ./inquiries
 import ./inquiry { Answers }
@@ -20,12 +20,13 @@ import ./register
 import ./registrar_steps { basis, near_to, position_of, profile_of, reviewed }
 import ./roles { Role }
 import ./samples { remembering }
+import ./scenes { Family, Scene, enter_family, scene }
 
 // Gives the ids in the order of `Who`.
-fn ids_of(setting: Scene) -> List<Text> {
+fn ids_of(registrar: TestClient, family: Family) -> List<Text> {
   var ids = Set<Text>()
-  for id in [setting.family.elder, setting.family.middle, setting.family.younger] {
-    for ancestor in profile_of(setting.rae, id).ancestors { ids.add(ancestor.id) }
+  for id in [family.elder, family.middle, family.younger] {
+    for ancestor in profile_of(registrar, id).ancestors { ids.add(ancestor.id) }
     ids.add(id)
   }
 
@@ -38,7 +39,7 @@ fn correct(registrar: TestClient, id: Text, change: fn(Details) -> Details) -> R
 }
 
 fn take_step(setting: Scene, ids: [Text], step: Step) -> Reply {
-  Scene { rae, ann, id, .. } = setting
+  Scene { rae, ann, id } = setting
   (seen, answers) = (basis(rae, id), own(ann, id).answers)
   match step {
     :change(memory) => {
@@ -172,8 +173,8 @@ fn check_family(setting: Scene, ids: [Text], model: Model) {
 
 fn check_steps(steps: [Step]) {
   play(() => {
-    setting = scene(Memory.father.names)
-    ids = ids_of(setting)
+    setting = scene(Memory.father.names, surnames: "")
+    ids = ids_of(setting.rae, enter_family(setting.rae))
     var model = Model {}
     for step in steps {
       if not model.offers(step) { continue }

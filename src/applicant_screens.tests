@@ -4,9 +4,9 @@ import server/scenarios { wait }
 import ../share/stage { registrars_cant_inquire }
 import ./account { join_by_form, joined }
 import ./applicant_steps { inquire, withdraw }
-import ./decisions { Scene, scene }
 import ./inquiries
 import ./main { play }
+import ./scenes { Scene, enter_family, scene }
 
 with scenarios, test_tabs
 
@@ -63,7 +63,8 @@ test "an inquiry is sent once, whatever the network does" {
 
 test "an admin is told why a role has to wait, and a registrar why there's no form" {
   play(() => {
-    Scene { rae, ann, id, .. } = scene("영수")
+    Scene { rae, ann, id } = scene("영수")
+    _ = enter_family(rae)
     office = rae.open_tab("/people")
     office.click("Make ann@example.com registrar")
     expect office.has_text(css("body"), "ann has an open inquiry")

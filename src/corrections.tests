@@ -1,8 +1,8 @@
 import server/scenarios
 import ./account { joined, signed_in }
-import ./entries { enter_family }
 import ./main { play }
 import ./registrar_steps { add_below, parent_of, position_of, profile_of, rename }
+import ./scenes { enter_family }
 
 with scenarios
 

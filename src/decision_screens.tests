@@ -2,16 +2,16 @@
 import test_tabs { css }
 import server/scenarios { becomes_true, wait }
 import ./applicant_steps { change_names, own }
-import ./decisions { Scene, scene }
 import ./main { play }
-import ./placement { placed_scene }
-import ./registrar_steps { add_below, close, parent_of, propose_line, rename }
+import ./registrar_steps { add_below, close, parent_of, place, propose_line, rename }
+import ./scenes { Scene, enter_family, scene }
 
 with scenarios, test_tabs
 
 test "the family sees nothing of a proposal, and their whole line once it's confirmed" {
   play(() => {
-    Scene { rae, ann, id, .. } = scene("영수 동수")
+    Scene { rae, ann, id } = scene("영수 동수")
+    _ = enter_family(rae)
     (desk, home) = (rae.open_tab("/desk/{id}"), ann.open_tab("/inquiries/{id}"))
     at_first = home.screen()
     desk.click("Propose line 2")
@@ -49,7 +49,8 @@ test "the family sees nothing of a proposal, and their whole line once it's conf
 
 test "a confirmation that's overtaken by new answers is refused, and the registrar is told" {
   play(() => {
-    Scene { rae, ann, family, id } = scene("영수 동일")
+    Scene { rae, ann, id } = scene("영수 동일")
+    family = enter_family(rae)
     propose_line(rae, id, family.middle)
     desk = rae.open_tab("/desk/{id}")
     desk.click("Confirm the placement")
@@ -64,7 +65,8 @@ test "a confirmation that's overtaken by new answers is refused, and the registr
 
 test "a registrar drops a proposal, closes the inquiry as unproven, and then reopens it" {
   play(() => {
-    Scene { rae, ann, id, .. } = scene("영수 동일")
+    Scene { rae, ann, id } = scene("영수 동일")
+    _ = enter_family(rae)
     desk = rae.open_tab("/desk/{id}")
     desk.click("Propose this line")
     desk.click("Propose it")
@@ -86,7 +88,9 @@ test "a registrar drops a proposal, closes the inquiry as unproven, and then reo
 
 test "a placement goes back to the desk when its line is corrected" {
   play(() => {
-    Scene { rae, ann, family, id } = placed_scene()
+    Scene { rae, ann, id } = scene("영수 _ 병국")
+    family = enter_family(rae)
+    place(rae, id, family.younger)
     rename(rae, parent_of(rae, family.younger), "동주")
     desk = rae.open_tab("/desk")
     expect desk.texts(css("tbody .badge")) == ["Register has changed"]
@@ -98,7 +102,8 @@ test "a placement goes back to the desk when its line is corrected" {
 
 test "a registrar leaves an inquiry closed for one new line, and reopens it for the next" {
   play(() => {
-    Scene { rae, ann, family, id } = scene("영수 동일")
+    Scene { rae, ann, id } = scene("영수 동일")
+    family = enter_family(rae)
     close(rae, id)
     home = ann.open_tab("/inquiries/{id}")
     at_first = home.screen()

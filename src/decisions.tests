@@ -1,26 +1,18 @@
-import server/scenarios { TestClient }
-import ./account { joined, signed_in }
+import server/scenarios
 import ./applicant_steps {
-  cannot_say, change_hometown, change_names, give_name, inquire, own, version, withdraw,
+  cannot_say, change_hometown, change_names, give_name, own, version, withdraw,
 }
-import ./entries { Family, enter_family }
 import ./inquiries
 import ./main { play }
 import ./registrar_steps { ask_for, basis, reviewed }
+import ./scenes { Scene, enter_family, scene }
 
 with scenarios
 
-// Rae is a registrar, who has entered the family. Ann has sent the inquiry `id`.
-pub data Scene { rae: TestClient, ann: TestClient, family: Family, id: Text }
-
-pub fn scene(remembered: Str) -> Scene {
-  (rae, ann) = (signed_in("admin"), joined("ann"))
-  Scene { family: enter_family(rae), id: inquire(ann, remembered), rae, ann }
-}
-
 test "a reply goes in the generation that was asked about, with blanks up to it" {
   play(() => {
-    Scene { rae, ann, id, .. } = scene("영수")
+    Scene { rae, ann, id } = scene("영수")
+    _ = enter_family(rae)
     ask_for(rae, id, 3)
     expect reviewed(rae, id).standing is :asked
     expect give_name(ann, id, "?") fails e and e.kind is :invalid
@@ -34,7 +26,8 @@ test "a reply goes in the generation that was asked about, with blanks up to it"
 
 test "a name still counts after the family has given its hanja" {
   play(() => {
-    Scene { rae, ann, id, .. } = scene("영수 동수")
+    Scene { rae, ann, id } = scene("영수 동수")
+    _ = enter_family(rae)
     ask_for(rae, id, 2, in_hanja: true)
     give_name(ann, id, "東一")  // Those are Dong-il's hanja.
     expect reviewed(rae, id).standing is :no_line
@@ -49,7 +42,8 @@ test "a name still counts after the family has given its hanja" {
 
 test "a reply is refused if there's no room for it beside the name" {
   play(() => {
-    Scene { rae, ann, id, .. } = scene("수".repeat(56))
+    Scene { rae, ann, id } = scene("수".repeat(56))
+    _ = enter_family(rae)
     ask_for(rae, id, 1, in_hanja: true)
     expect give_name(ann, id, "永洙") fails e and e.message.contains("too long")
   })
@@ -57,7 +51,8 @@ test "a reply is refused if there's no room for it beside the name" {
 
 test "when the family doesn't know a name, the desk goes on to the next that would help" {
   play(() => {
-    Scene { rae, ann, id, .. } = scene("영수 동수")
+    Scene { rae, ann, id } = scene("영수 동수")
+    _ = enter_family(rae)
     for wanted in [Wanted { back: 3 }, Wanted { back: 2, in_hanja: true }] {
       expect reviewed(rae, id).comparison.suggestion?.wanted == wanted
       ask_for(rae, id, wanted.back, in_hanja: wanted.in_hanja)
@@ -72,7 +67,8 @@ test "when the family doesn't know a name, the desk goes on to the next that wou
 
 test "a reply to a question that has been replaced is refused" {
   play(() => {
-    Scene { rae, ann, id, .. } = scene("영수")
+    Scene { rae, ann, id } = scene("영수")
+    _ = enter_family(rae)
     ask_for(rae, id, 2)
     seen = version(ann, id)
     ask_for(rae, id, 3)
@@ -82,7 +78,8 @@ test "a reply to a question that has been replaced is refused" {
 
 test "a question stands until the names change" {
   play(() => {
-    Scene { rae, ann, id, .. } = scene("영수")
+    Scene { rae, ann, id } = scene("영수")
+    _ = enter_family(rae)
     ask_for(rae, id, 2)
     change_hometown(ann, id)
     expect own(ann, id).stage is :asked(_)
@@ -93,7 +90,8 @@ test "a question stands until the names change" {
 
 test "only a registrar asks, and only about an open inquiry that they've seen as it is" {
   play(() => {
-    Scene { rae, ann, id, .. } = scene("영수")
+    Scene { rae, ann, id } = scene("영수")
+    _ = enter_family(rae)
     asking = Server.decisions.ask(basis(rae, id), 2, false, "")
     expect ann.send(asking) fails e and e.kind is :forbidden
     withdraw(ann, id)

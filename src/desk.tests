@@ -3,11 +3,11 @@ import ./access { fake_registrar }
 import ./account { joined, signed_in }
 import ./applicant_steps { inquire, own_history, withdraw }
 import ./decisions
-import ./entries { enter_family }
 import ./inquiry { Inquiry }
 import ./main { play }
 import ./registrar_steps { give_role, reviewed, set_surnames }
 import ./samples { with_inquiry }
+import ./scenes { enter_family }
 
 with scenarios
 

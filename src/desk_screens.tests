@@ -1,12 +1,12 @@
-// What a registrar sees at the desk. `Family`, in entries.tests, has a drawing of the register.
+// What a registrar sees at the desk. `enter_family`, in scenes.tests, has a drawing of the
+// register.
 import test_tabs { BrowserTab, css }
 import server/scenarios { becomes_true, wait }
 import ./account { joined, signed_in }
 import ./applicant_steps { cannot_say, change_names, inquire, withdraw }
-import ./decisions { Scene, scene }
-import ./entries { enter_family }
 import ./main { play }
 import ./registrar_steps { add_below, ask_for, enter }
+import ./scenes { Scene, enter_family, scene }
 
 with scenarios, test_tabs
 
@@ -92,7 +92,8 @@ test "when no line fits, the desk says which name the register lacks" {
 
 test "a registrar asks for the suggested names until the family's reply settles it" {
   play(() => {
-    Scene { rae, ann, id, .. } = scene("영수")
+    Scene { rae, ann, id } = scene("영수")
+    _ = enter_family(rae)
     (desk, home) = (rae.open_tab("/desk/{id}"), ann.open_tab("/inquiries/{id}"))
     desk.click("Ask for that name")
     desk.type("A message, if you like", "An aunt may know.")
@@ -121,7 +122,8 @@ test "a registrar asks for the suggested names until the family's reply settles 
 
 test "when only the hanja are left to tell two lines apart, that's what the family is asked for" {
   play(() => {
-    Scene { rae, ann, id, .. } = scene("영수 동수 _ 상호")
+    Scene { rae, ann, id } = scene("영수 동수 _ 상호")
+    _ = enter_family(rae)
     ask_for(rae, id, 3)
     cannot_say(ann, id)
 

@@ -1,5 +1,4 @@
-// Asking a family whether they left out a generation, or counted one too many. `near_scene` says
-// what's in the register.
+// Asking a family whether they left out a generation, or counted one too many.
 import tasks
 import test_tabs { css }
 import server/scenarios { becomes_true, checkpoint, last_as_reply, wait }
@@ -11,17 +10,18 @@ import ./applicant_steps {
 import ./decisions
 import ./inquiries
 import ./main { play }
-import ./near_lines { NearScene, near_scene }
 import ./registrar_steps {
   ask_about_doubt, ask_for, basis, close, enter, explained, propose_line, reviewed,
 }
 import ./samples { forebears_in }
+import ./scenes { Scene, enter_one_line, scene }
 
 with scenarios, test_tabs
 
 test "a family that left out a generation is asked about it in their own words, and says yes" {
   play(() => {
-    NearScene { rae, ann, yeong_su, id } = near_scene("영수 동수 상호")
+    Scene { rae, ann, id } = scene("영수 동수 상호")
+    yeong_su = enter_one_line(rae)
     expect explained(rae, id) == [(yeong_su, :miscounted(:left_out(3)))]
     since = checkpoint()
     for telling in ["Was it 병철?", "충정공파이신가요?"] {
@@ -54,7 +54,8 @@ test "a family that left out a generation is asked about it in their own words, 
 
 test "what the family didn't know moves nearer when a blank is taken out" {
   play(() => {
-    NearScene { rae, ann, yeong_su, id } = near_scene("영수 _ _ 병철")
+    Scene { rae, ann, id } = scene("영수 _ _ 병철")
+    yeong_su = enter_one_line(rae)
     second = enter(rae, "규현 병철 동수 영수")
     ask_for(rae, id, 5)
     cannot_say(ann, id)
@@ -76,7 +77,8 @@ test "what the family didn't know moves nearer when a blank is taken out" {
 
 test "what they didn't know moves back for a blank that's put in, which they don't know either" {
   play(() => {
-    NearScene { rae, ann, id, .. } = near_scene("영수 병철")
+    Scene { rae, ann, id } = scene("영수 병철")
+    _ = enter_one_line(rae)
     _ = enter(rae, "규현 병철 동일 영수")
     for back in [3, 12] {
       ask_for(rae, id, back)
@@ -93,7 +95,8 @@ test "what they didn't know moves back for a blank that's put in, which they don
 
 test "a proposal stands when the family says no or doesn't know, and their yes cancels it" {
   play(() => {
-    NearScene { rae, ann, yeong_su, id } = near_scene("영수 동수")
+    Scene { rae, ann, id } = scene("영수 동수")
+    yeong_su = enter_one_line(rae)
     propose_line(rae, id, yeong_su)
     ask_about_doubt(rae, id, :left_out(2))
     home = ann.open_tab("/inquiries/{id}")
@@ -130,7 +133,8 @@ test "a doubt is only raised where a near line could have it, and while the inqu
     ("영수 _ 상호", :one_too_many(3)),
   )
   play(() => {
-    NearScene { rae, id, .. } = near_scene(remembered)
+    Scene { rae, id, .. } = scene(remembered)
+    _ = enter_one_line(rae)
     expect ask_about_doubt(rae, id, doubt) fails e and e.kind is :invalid
     ask_about_doubt(rae, id, :one_too_many(2))
     close(rae, id)
@@ -141,7 +145,8 @@ test "a doubt is only raised where a near line could have it, and while the inqu
 
 test "a doubt stands until the names change, and takes only its own kind of reply" {
   play(() => {
-    NearScene { rae, ann, id, .. } = near_scene("영수 동수 상호")
+    Scene { rae, ann, id } = scene("영수 동수 상호")
+    _ = enter_one_line(rae)
     ask_for(rae, id, 3)
     expect say_yes(ann, id) fails e and e.message == "This question asks for a name."
     ask_about_doubt(rae, id, :left_out(3))
@@ -160,7 +165,8 @@ test "a doubt stands until the names change, and takes only its own kind of repl
 
 test "a yes that crosses with another question moves the answers only as the family was asked" {
   play(() => {
-    NearScene { rae, ann, id, .. } = near_scene("영수 동수 상호")
+    Scene { rae, ann, id } = scene("영수 동수 상호")
+    _ = enter_one_line(rae)
     ask_about_doubt(rae, id, :left_out(3))
     racing = [
       ann.new_call(Server.inquiries.say_yes(version(ann, id), none)),
@@ -176,7 +182,8 @@ test "a yes that crosses with another question moves the answers only as the fam
 
 test "a yes is stopped if the question has just changed on the family's screen" {
   play(() => {
-    NearScene { rae, ann, id, .. } = near_scene("영수 동수 상호")
+    Scene { rae, ann, id } = scene("영수 동수 상호")
+    _ = enter_one_line(rae)
     ask_about_doubt(rae, id, :left_out(3))
     home = ann.open_tab("/inquiries/{id}")
     ask_about_doubt(rae, id, :one_too_many(2))

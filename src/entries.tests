@@ -1,38 +1,14 @@
 import tasks
-import server/scenarios { TestClient }
+import server/scenarios
 import ./account { joined, signed_in }
 import ./main { play }
 import ./people { invited }
 import ./register
 import ./registrar_steps { add_below, enter, profile_of }
 import ./samples { line_of }
+import ./scenes { enter_family }
 
 with scenarios
-
-// The ids of those whom scenes use most.
-pub data Family { sang_ho: Text, elder: Text, middle: Text, younger: Text }
-
-// Sang-ho has three great-grandsons called Yeong-su, whom `Family` has in this order.
-//
-//     27 Sang-ho
-//     28   Byeong-cheol (Cheongju)        Byeong-guk (Andong)
-//     29     Dong-su 東洙    Dong-il        Dong-su 東秀
-//     30       Yeong-su       Yeong-su       Yeong-su
-pub fn enter_family(registrar: TestClient) -> Family {
-  sang_ho = enter(registrar, "규현/圭鉉/1840 상호/相鎬/1868", generation: 26)
-  byeong_cheol = add_below(registrar, sang_ho, "병철/炳哲/1895", branch: "Cheongju")
-  Family {
-    elder: add_below(registrar, byeong_cheol, "동수/東洙/1921 영수/永洙/1948"),
-    middle: add_below(registrar, byeong_cheol, "동일/東一/1926 영수/永洙/1955"),
-    younger: add_below(
-      registrar,
-      sang_ho,
-      "병국/炳國/1901 동수/東秀/1929 영수/永洙/1957",
-      branch: "Andong",
-    ),
-    sang_ho,
-  }
-}
 
 test "an applicant can't enter a line, or look at the register" {
   play(() => {

@@ -1,32 +1,21 @@
 // The lines that are listed beside those that fit, since every answer agrees with them too.
-import server/scenarios { TestClient }
+import server/scenarios
 import ../share/kin { Wanted }
-import ./account { joined, signed_in }
+import ./account { joined }
 import ./applicant_steps { change_names, inquire, own, own_history, withdraw }
 import ./main { play }
-import ./near_lines { NearScene, near_scene }
 import ./registrar_steps {
   add_spellings, ask_for, close, confirm_line, enter, explained, listed, near_to, propose_line,
-  reopen, reviewed, set_surnames,
+  reopen, reviewed,
 }
+import ./scenes { Scene, enter_with_lookalike, scene }
 
 with scenarios
 
-// Rae has added Ann's spellings to the line of 상호, which now fits, and not to that of 병철.
-pub data Twins { rae: TestClient, ann: TestClient, id: Text, fitting: Text, lookalike: Text }
-
-pub fn twins() -> Twins {
-  (rae, ann) = (signed_in("admin"), joined("ann"))
-  set_surnames(rae, "김, Kim")
-  (fitting, lookalike) = (enter(rae, "상호 동수 영수"), enter(rae, "병철 동수 영수"))
-  id = inquire(ann, "Young-soo Dong-soo")
-  add_spellings(rae, id)
-  Twins { rae, ann, id, fitting, lookalike }
-}
-
 test "a proposal takes a reason while another line agrees, for a later family too" {
   play(() => {
-    Twins { rae, id, fitting, lookalike, .. } = twins()
+    Scene { rae, id, .. } = scene("Young-soo Dong-soo")
+    (fitting, lookalike) = enter_with_lookalike(rae, id)
     for inquiry_id in [id, inquire(joined("bo"), each("Young-soo Dong-soo", "Young-soo"))] {
       expect reviewed(rae, inquiry_id).standing is :one_line
       expect propose_line(rae, inquiry_id, fitting, reason: " ") fails e
@@ -40,7 +29,8 @@ test "a proposal takes a reason while another line agrees, for a later family to
 
 test "a proposal with no reason isn't confirmed once another line agrees" {
   play(() => {
-    Twins { rae, ann, id, fitting, .. } = twins()
+    Scene { rae, ann, id } = scene("Young-soo Dong-soo")
+    (fitting, _) = enter_with_lookalike(rae, id)
     change_names(ann, id, "Young-soo Dong-soo 상호")
     propose_line(rae, id, fitting)
     _ = enter(rae, "상호 동수 영수")
@@ -52,7 +42,8 @@ test "a proposal with no reason isn't confirmed once another line agrees" {
 
 test "a lookalike is listed with its spellings, and isn't counted until they're added" {
   play(() => {
-    Twins { rae, ann, id, fitting, lookalike } = twins()
+    Scene { rae, ann, id } = scene("Young-soo Dong-soo")
+    (fitting, lookalike) = enter_with_lookalike(rae, id)
     (page, events) = (own(ann, id), own_history(ann, id))
     review = reviewed(rae, id)
     expect review.comparison.lines.map(it => it.parent_id) == [fitting] and review.near is none
@@ -70,20 +61,22 @@ test "a lookalike is listed with its spellings, and isn't counted until they're 
 
 test "one name is enough for a lookalike, and a further name rules it out" {
   play(() => {
-    Twins { rae, fitting, lookalike, .. } = twins()
+    Scene { rae, id, .. } = scene("Young-soo Dong-soo")
+    (fitting, lookalike) = enter_with_lookalike(rae, id)
     bo = joined("bo")
-    id = inquire(bo, "Young-soo")
-    expect reviewed(rae, id).standing is :one_line
-      and explained(rae, id) == [(lookalike, :spelling)]
-    change_names(bo, id, "Young-soo Dong-soo 상호")
-    expect reviewed(rae, id).standing is :one_line and explained(rae, id) == []
-    propose_line(rae, id, fitting)
+    later = inquire(bo, "Young-soo")
+    expect reviewed(rae, later).standing is :one_line
+      and explained(rae, later) == [(lookalike, :spelling)]
+    change_names(bo, later, "Young-soo Dong-soo 상호")
+    expect reviewed(rae, later).standing is :one_line and explained(rae, later) == []
+    propose_line(rae, later, fitting)
   })
 }
 
 test "a message that names someone in a lookalike isn't sent" {
   play(() => {
-    Twins { rae, id, .. } = twins()
+    Scene { rae, id, .. } = scene("Young-soo Dong-soo")
+    _ = enter_with_lookalike(rae, id)
     telling = "Was it 병철?"
     expect ask_for(rae, id, 3, message: telling) fails e and e.message.contains("mustn't see")
     expect close(rae, id, telling) fails e and e.message.contains("mustn't see")
@@ -94,7 +87,8 @@ test "a message that names someone in a lookalike isn't sent" {
 
 test "lookalikes are shown for an unproven inquiry, and don't bring it back" {
   play(() => {
-    Twins { rae, ann, id, fitting, .. } = twins()
+    Scene { rae, ann, id } = scene("Young-soo Dong-soo")
+    (fitting, _) = enter_with_lookalike(rae, id)
     ending = each("unproven", "withdrawn", "placed")
     match ending {
       "unproven" => close(rae, id)
@@ -113,7 +107,7 @@ test "lookalikes are shown for an unproven inquiry, and don't bring it back" {
 
 test "a line that lacks the family's hanja is a lookalike, and one with other hanja isn't" {
   play(() => {
-    NearScene { rae, id, .. } = near_scene("갑수+(甲洙) 갑철")
+    Scene { rae, id, .. } = scene("갑수+(甲洙) 갑철")
     (fitting, lookalike) = (enter(rae, "갑호 갑철 갑수/甲洙"), enter(rae, "만호 갑철 갑수"))
     _ = enter(rae, "태호 갑철 갑수/甲秀")
     expect reviewed(rae, id).comparison.lines.map(it => it.parent_id) == [fitting]

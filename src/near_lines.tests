@@ -1,33 +1,14 @@
-// What the desk sends of the near lines. Each scene begins with the line 상호, 병철, 동수, 영수.
-import server/scenarios { TestClient }
-import ./account { joined, signed_in }
+// What the desk sends of the near lines.
+import server/scenarios
 import ./applicant_steps { withdraw }
 import ./desk
-import ./inquiries
-import ./inquiry { Answers }
 import ./main { play }
-import ./person { GivenName }
 import ./registrar_steps {
-  add_below, close, confirm_line, enter, explained, near_to, parent_of, propose_line, rename,
-  reviewed, set_surnames,
+  add_below, close, explained, near_to, parent_of, place, propose_line, rename, reviewed,
 }
-import ./samples { remembering }
+import ./scenes { Scene, enter_one_line, scene }
 
 with scenarios
-
-// Rae is a registrar, and Ann has sent the inquiry `id`.
-pub data NearScene { rae: TestClient, ann: TestClient, yeong_su: Text, id: Text }
-
-// A "+" in a name stands for a space.
-pub fn near_scene(remembered: Str) -> NearScene {
-  (rae, ann) = (signed_in("admin"), joined("ann"))
-  set_surnames(rae, "김, Kim")
-  yeong_su = enter(rae, "상호 병철 동수 영수", branch: "충정공파")
-  typed = remembering(remembered)
-  forebears = typed.forebears.map(name => GivenName.of((name else "").replace("+", " ")))
-  id = ann.send(Server.inquiries.send(Answers { ..typed, forebears }))
-  NearScene { rae, ann, yeong_su, id }
-}
 
 fn marks(line: NearLine) -> List<(Int, Text, Mark)> {
   line.rows.map(row => (Int(row.back else 0), Text(row.forebear?.details.name else ""), row.mark))
@@ -35,7 +16,8 @@ fn marks(line: NearLine) -> List<(Int, Text, Mark)> {
 
 test "a near line isn't counted as fitting, and can't be proposed" {
   play(() => {
-    NearScene { rae, yeong_su, id, .. } = near_scene("Kim,+Young-soo Dong-soo Byung-chul")
+    Scene { rae, id, .. } = scene("Kim,+Young-soo Dong-soo Byung-chul")
+    yeong_su = enter_one_line(rae)
     expect explained(rae, id) == [(yeong_su, :spelling)]
     review = reviewed(rae, id)
     expect review.basis.line_count == 0 and review.comparison.lines == []
@@ -81,14 +63,16 @@ test "each row has an answer, the person who stands there, and how they compare"
     ),
   )
   play(() => {
-    NearScene { rae, id, .. } = near_scene(remembered)
+    Scene { rae, id, .. } = scene(remembered)
+    _ = enter_one_line(rae)
     expect near_to(rae, id).map(line => marks(line)) == [rows]
   })
 }
 
 test "every near line is on one page, and a page that isn't there gives the nearest" {
   play(() => {
-    NearScene { rae, yeong_su, id, .. } = near_scene("민호 영수 동수")
+    Scene { rae, id, .. } = scene("민호 영수 동수")
+    yeong_su = enter_one_line(rae)
     sons = ["민수", "민준", "민철", "민기", "민우"].map(name => add_below(rae, yeong_su, name))
     pages =
       [each(0, 1), each(2, 9)].map(page => rae.send(Server.desk.review(id, page)).near else never)
@@ -100,16 +84,14 @@ test "every near line is on one page, and a page that isn't there gives the near
 
 test "near lines are shown for an unproven inquiry, but not for a withdrawn or a placed one" {
   play(() => {
-    NearScene { rae, ann, yeong_su, id } = near_scene("영수 동수 병철")
+    Scene { rae, ann, id } = scene("영수 동수 병철")
+    yeong_su = enter_one_line(rae)
     expect reviewed(rae, id).near is none
     ending = each("unproven", "withdrawn", "placed")
     match ending {
       "unproven" => close(rae, id)
       "withdrawn" => withdraw(ann, id)
-      else => {
-        propose_line(rae, id, yeong_su)
-        confirm_line(rae, id)
-      }
+      else => place(rae, id, yeong_su)
     }
 
     rename(rae, parent_of(rae, yeong_su), "동식")

@@ -1,12 +1,11 @@
-// The near lines on the page. `near_scene`, in near_lines.tests, says what's in the register.
+// The near lines and the lookalikes on the page.
 import test_tabs { BrowserTab, css }
 import server/scenarios { becomes_true, kill, start }
 import ./applicant_steps { change_names, own }
-import ./lookalikes { Twins, twins }
 import ./main { play }
-import ./near_lines { NearScene, near_scene }
-import ./registrar_steps { add_below, close, enter, profile_of, set_surnames }
+import ./registrar_steps { add_below, close, enter, profile_of }
 import ./samples { forebears_in }
+import ./scenes { Scene, enter_one_line, enter_with_lookalike, scene }
 
 with scenarios, test_tabs
 
@@ -21,7 +20,8 @@ fn people_in(tab: BrowserTab, number: Int) -> List<Text> {
 
 test "the near lines are listed in order, each beside the answers and with its explanation" {
   play(() => {
-    NearScene { rae, yeong_su, id, .. } = near_scene("민호 영수 동수")
+    Scene { rae, id, .. } = scene("민호 영수 동수")
+    yeong_su = enter_one_line(rae)
     _ = add_below(rae, yeong_su, "민수")
     for line in ["갑돌 동수 영식 민호", "규현 동수 태식 영수 민호"] { _ = enter(rae, line) }
     tab = rae.open_tab("/desk/{id}")
@@ -67,7 +67,8 @@ test "the near lines are listed in order, each beside the answers and with its e
 
 test "the desk says so when no line is near" {
   play(() => {
-    NearScene { rae, id, .. } = near_scene(each("영수 동식", "용수 동수", "Young-soo"))
+    Scene { rae, id, .. } = scene(each("영수 동식", "용수 동수", "Young-soo"))
+    _ = enter_one_line(rae)
     tab = rae.open_tab("/desk/{id}")
     expect tab.is_visible("No line is near.") and tab.count(css(".near-line")) == 0
     expect tab.has_text(css(".advice"), "search for those that sound like it")
@@ -80,7 +81,8 @@ test "the desk says so when no line is near" {
 test "the box at the top says how many lines are near, and its main button brings them into view" {
   (width, height) = each((1280, 720), (390, 844))
   play(() => {
-    NearScene { rae, id, .. } = near_scene("Young-soo Dong-soo")
+    Scene { rae, id, .. } = scene("Young-soo Dong-soo")
+    _ = enter_one_line(rae)
     tab = rae.open_tab("/desk/{id}")
     tab.resize(width, height)
     expect tab.has_text(css(".advice"), "1 line is near.")
@@ -110,7 +112,8 @@ fn is_in_view(tab: BrowserTab, target: Str, height: Int) -> Bool {
 
 test "a registrar adds the family's spellings, and then the line fits" {
   play(() => {
-    NearScene { rae, yeong_su, id, .. } = near_scene("Kim,+Young-soo Dong-soo Byung-chul")
+    Scene { rae, id, .. } = scene("Kim,+Young-soo Dong-soo Byung-chul")
+    yeong_su = enter_one_line(rae)
     tab = rae.open_tab("/desk/{id}")
     expect tab.is_visible("1 line is near.") and tab.is_visible("Near line 1: Spelling")
     expect answers_in(tab, 1) == [
@@ -149,7 +152,7 @@ test "a near line says which form of a name the register lacks" {
     ),
   )
   play(() => {
-    NearScene { rae, id, .. } = near_scene("갑수+(甲洙) Kap-chul+(甲哲)")
+    Scene { rae, id, .. } = scene("갑수+(甲洙) Kap-chul+(甲哲)")
     _ = enter(rae, line)
     tab = rae.open_tab("/desk/{id}")
     expect answers_in(tab, 1)[..2] == marked and tab.has_text(css(".step"), added)
@@ -160,7 +163,8 @@ test "a near line says which form of a name the register lacks" {
 
 test "a father who is too young for the book is entered from the family's answers" {
   play(() => {
-    NearScene { rae, yeong_su, id, .. } = near_scene("김민호 Young-soo 동수")
+    Scene { rae, id, .. } = scene("김민호 Young-soo 동수")
+    yeong_su = enter_one_line(rae)
     tab = rae.open_tab("/desk/{id}")
     expect tab.texts(css(".near-line h3")) == ["Near line 1: Not entered"]
     expect answers_in(tab, 1)[..2]
@@ -182,7 +186,8 @@ test "a father who is too young for the book is entered from the family's answer
 
 test "the form has the older generation first, and a blank has to be filled in" {
   play(() => {
-    NearScene { rae, yeong_su, id, .. } = near_scene("지훈 _ 영수 동수")
+    Scene { rae, id, .. } = scene("지훈 _ 영수 동수")
+    yeong_su = enter_one_line(rae)
     tab = rae.open_tab("/desk/{id}")
     tab.click("Enter the missing descendants")
     expect tab.value("Name 1") == "" and tab.value("Name 2") == "지훈"
@@ -197,8 +202,8 @@ test "the form has the older generation first, and a blank has to be filled in" 
 
 test "the form has the family's hanja too, without the surname" {
   play(() => {
-    NearScene { rae, id, .. } = near_scene("金智勳 Kim,+Min-ho+(金敏浩) 영수 동수")
-    set_surnames(rae, "김, Kim, 金")
+    Scene { rae, id, .. } = scene("金智勳 Kim,+Min-ho+(金敏浩) 영수 동수")
+    _ = enter_one_line(rae)
     tab = rae.open_tab("/desk/{id}")
     tab.click("Enter the missing descendants")
     expect ["Name 1", "Hanja 1", "Name 2", "Hanja 2"].map(it => tab.value(it))
@@ -210,7 +215,8 @@ test "the form has the family's hanja too, without the surname" {
 
 test "a line stays near after the family's no, and the question can then only be asked by hand" {
   play(() => {
-    NearScene { rae, ann, id, .. } = near_scene("영수 동수 춘삼 병철")
+    Scene { rae, ann, id } = scene("영수 동수 춘삼 병철")
+    _ = enter_one_line(rae)
     (desk, question) =
       (rae.open_tab("/desk/{id}"), "Is 춘삼 (the great-grandparent) one generation too many?")
     expect desk.texts(css(".why"))
@@ -252,7 +258,8 @@ test "a line stays near after the family's no, and the question can then only be
 
 test "a question about a near line is checked for its names, and is offered again for new answers" {
   play(() => {
-    NearScene { rae, ann, id, .. } = near_scene("영수 동수 상호")
+    Scene { rae, ann, id } = scene("영수 동수 상호")
+    _ = enter_one_line(rae)
     desk = rae.open_tab("/desk/{id}")
     desk.click("Ask if there was another generation")
     desk.type("A message, if you like", "Was it 병철?")
@@ -274,7 +281,8 @@ test "a question about a near line is checked for its names, and is offered agai
 
 test "a line with another name offers to ask for that name, until the family doesn't know it" {
   play(() => {
-    NearScene { rae, ann, id, .. } = near_scene("영수 동식 병철")
+    Scene { rae, ann, id } = scene("영수 동식 병철")
+    _ = enter_one_line(rae)
     desk = rae.open_tab("/desk/{id}")
     desk.click("Ask for the grandparent's name")
     desk.click("Send the question")
@@ -294,7 +302,8 @@ test "a line with another name offers to ask for that name, until the family doe
 
 test "a lookalike is shown under the line that fits, until its spellings are added too" {
   play(() => {
-    Twins { rae, id, .. } = twins()
+    Scene { rae, id, .. } = scene("Young-soo Dong-soo")
+    _ = enter_with_lookalike(rae, id)
     tab = rae.open_tab("/desk/{id}")
     expect tab.texts(css(".advice :is(h2, b)"))
       == ["One line fits.", "1 other line agrees with every answer."]
@@ -311,7 +320,8 @@ test "a lookalike is shown under the line that fits, until its spellings are add
 
 test "the form asks for a reason, and each box at the top counts the lookalikes" {
   play(() => {
-    Twins { rae, ann, id, .. } = twins()
+    Scene { rae, ann, id } = scene("Young-soo Dong-soo")
+    _ = enter_with_lookalike(rae, id)
     change_names(ann, id, "Young-soo")
     (tab, count) = (rae.open_tab("/desk/{id}"), css(".notice .lookalike-count b"))
     expect tab.texts(css(".why + p")) == ["1 name agrees. No branch entered."]
@@ -335,7 +345,8 @@ test "the form asks for a reason, and each box at the top counts the lookalikes"
 
 test "the lookalikes have their own pages" {
   play(() => {
-    Twins { rae, id, .. } = twins()
+    Scene { rae, id, .. } = scene("Young-soo Dong-soo")
+    _ = enter_with_lookalike(rae, id)
     for oldest in ["갑돌", "규현", "재원", "태식"] {
       for rest in ["동수 영수", "Dong-soo Young-soo"] { _ = enter(rae, "{oldest} {rest}") }
     }

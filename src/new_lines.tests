@@ -9,8 +9,8 @@ import ./entries
 import ./main { play }
 import ./people { invited }
 import ./registrar_steps {
-  basis, close, confirm_line, enter, leave_closed, listed, parent_of, position_of, propose_line,
-  rename, reopen, reviewed, set_surnames,
+  basis, close, enter, leave_closed, listed, parent_of, place, position_of, rename, reopen,
+  reviewed, set_surnames,
 }
 import ./samples { line_of }
 
@@ -86,8 +86,7 @@ test "a placed or a withdrawn inquiry doesn't come back for a new line" {
   play(() => {
     (rae, ann) = (signed_in("admin"), joined("ann"))
     (placed, withdrawn) = (inquire(ann, "재원 태식"), inquire(ann, "재원 태식"))
-    propose_line(rae, placed, enter(rae, "태식 재원"))
-    confirm_line(rae, placed)
+    place(rae, placed, enter(rae, "태식 재원"))
     withdraw(ann, withdrawn)
     _ = enter(rae, "규현 태식 재원")
     expect listed(rae) == [(:closed, "Placed"), (:closed, "Withdrawn")]

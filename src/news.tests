@@ -1,15 +1,17 @@
 import server/scenarios { checkpoint, kill, last_as_reply, start, wait }
-import ./decisions { Scene, scene }
+import ./decisions
 import ./main { play }
 import ./registrar_steps {
   ask_for, basis, close, confirm_line, propose_line, rename, reopen, update_placement,
 }
+import ./scenes { Scene, enter_family, scene }
 
 with scenarios
 
 test "the family is mailed a link for a question and a placement, and nothing for a proposal" {
   play(() => {
-    Scene { rae, family, id, .. } = scene("영수 동일")
+    Scene { rae, id, .. } = scene("영수 동일")
+    family = enter_family(rae)
     (since, to_ann) = (checkpoint(), "MAIL ann@example.com")
     propose_line(rae, id, family.middle)
     wait(1m)
@@ -30,7 +32,8 @@ test "the family is mailed a link for a question and a placement, and nothing fo
 
 test "every decision is mailed in the same words, and the desk's own work isn't mailed" {
   play(() => {
-    Scene { rae, family, id, .. } = scene("_ 동일")
+    Scene { rae, id, .. } = scene("_ 동일")
+    family = enter_family(rae)
     (since, to_ann) = (checkpoint(), "MAIL ann@example.com")
     ask_for(rae, id, 1, message: "Who was your father?")
     propose_line(rae, id, family.middle)

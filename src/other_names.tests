@@ -1,9 +1,9 @@
-// Other names that are entered with the surname. Each scene has 김 and Kim listed.
+// Other names that are entered with the surname. `scene` lists 김 and Kim.
 import server/scenarios { TestClient }
 import ./main { play }
-import ./near_lines { NearScene, near_scene }
 import ./register
 import ./registrar_steps { ask_for, enter, propose_line, reviewed, set_other_names, set_surnames }
+import ./scenes { Scene, scene }
 
 fn enter_dae_geun(registrar: TestClient) -> Text {
   id = enter(registrar, "우석 광일 대근")
@@ -15,7 +15,7 @@ test "an other name matches with or without the surname, if that leaves two syll
     with scenarios {
   parent = each("정호", "김정호", "Kim+Jeong-ho", "Peter", "Peter+Kim", "김훈", "훈")
   play(() => {
-    NearScene { rae, id, .. } = near_scene("{parent} 광일")
+    Scene { rae, id, .. } = scene("{parent} 광일")
     _ = enter_dae_geun(rae)
     standing = reviewed(rae, id).standing
     expect standing == if parent == "훈" { :no_line } else { :one_line }
@@ -26,7 +26,7 @@ test "a message with an other name is refused, unless the family gave it in eith
     with scenarios {
   parent = each("대근", "정호", "김정호")
   play(() => {
-    NearScene { rae, id, .. } = near_scene("{parent} 광일")
+    Scene { rae, id, .. } = scene("{parent} 광일")
     _ = enter_dae_geun(rae)
     for name in ["Jeong-ho", "Kim Jeong-ho", "정호", "김정호"] {
       message = "Was he also called {name}?"
@@ -44,7 +44,7 @@ test "a message with an other name is refused, unless the family gave it in eith
 test "dropping the surname cancels a proposal that rested on an other name without it"
     with scenarios {
   play(() => {
-    NearScene { rae, id, .. } = near_scene("정호 광일")
+    Scene { rae, id, .. } = scene("정호 광일")
     propose_line(rae, id, enter_dae_geun(rae))
     set_surnames(rae, "Kim")
     basis = reviewed(rae, id).basis
@@ -54,7 +54,7 @@ test "dropping the surname cancels a proposal that rested on an other name witho
 
 test "the search takes an other name without its surname for a whole name" with scenarios {
   play(() => {
-    NearScene { rae, .. } = near_scene("정호")
+    Scene { rae, .. } = scene("정호")
     (longer, dae_geun) = (enter(rae, "정호석"), enter_dae_geun(rae))
     expect rae.send(Server.register.search("정호")).people.map(it => it.id) == [dae_geun, longer]
   })

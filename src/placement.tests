@@ -3,27 +3,20 @@ import tasks
 import server/scenarios { TestClient, kill, start }
 import ./applicant_steps { change_names, own, withdraw }
 import ./corrections
-import ./decisions { Scene, scene }
+import ./decisions
 import ./entries
 import ./inquiries
 import ./main { play }
 import ./people { invited }
 import ./person { Details }
 import ./registrar_steps {
-  add_below, basis, close, confirm_line, parent_of, profile_of, propose_line, rename, reopen,
+  add_below, basis, close, confirm_line, parent_of, place, profile_of, propose_line, rename, reopen,
   reviewed, update_placement,
 }
 import ./samples { line_of, remembering }
+import ./scenes { Scene, enter_family, scene }
 
 with scenarios
-
-// Ann has been placed under the youngest Yeong-su.
-pub fn placed_scene() -> Scene {
-  placed = scene("영수 _ 병국")
-  propose_line(placed.rae, placed.id, placed.family.younger)
-  confirm_line(placed.rae, placed.id)
-  placed
-}
 
 fn names_told(applicant: TestClient, id: Str) -> List<Text> {
   :placed(told) = own(applicant, id).stage else return []
@@ -32,7 +25,8 @@ fn names_told(applicant: TestClient, id: Str) -> List<Text> {
 
 test "a confirmed placement gives the family their line, and outlasts a restart" {
   play(() => {
-    Scene { ann, id, .. } = placed_scene()
+    Scene { rae, ann, id } = scene("영수 _ 병국")
+    place(rae, id, enter_family(rae).younger)
     kill()
     start([])
     :placed(told) = own(ann, id).stage else never
@@ -45,7 +39,8 @@ test "a confirmed placement gives the family their line, and outlasts a restart"
 
 test "a placement can't be confirmed once the answers have changed, or by the applicant" {
   play(() => {
-    Scene { rae, ann, family, id } = scene("영수 동일")
+    Scene { rae, ann, id } = scene("영수 동일")
+    family = enter_family(rae)
     propose_line(rae, id, family.middle)
     confirming = Server.decisions.confirm(basis(rae, id))
     expect ann.send(confirming) fails e and e.kind is :forbidden
@@ -57,7 +52,8 @@ test "a placement can't be confirmed once the answers have changed, or by the ap
 
 test "of a confirmation and a change of answers that are sent at once, just one is saved" {
   play(() => {
-    Scene { rae, ann, family, id } = scene("영수 동일")
+    Scene { rae, ann, id } = scene("영수 동일")
+    family = enter_family(rae)
     propose_line(rae, id, family.middle)
     confirming = Server.decisions.confirm(basis(rae, id))
     changing = Server.inquiries.change(id, Edit.of(own(ann, id).answers, remembering("영수 동수")))
@@ -78,7 +74,8 @@ test "of a confirmation and a change of answers that are sent at once, just one 
 
 test "a confirmation that crosses a correction never gives the family a line that didn't fit" {
   play(() => {
-    Scene { rae, ann, family, id } = scene("영수 동일")
+    Scene { rae, ann, id } = scene("영수 동일")
+    family = enter_family(rae)
     (sun, _) = invited("sun", :registrar)
     propose_line(rae, id, family.middle)
     confirming = Server.decisions.confirm(basis(rae, id))
@@ -109,7 +106,8 @@ test "a confirmation that crosses a correction never gives the family a line tha
 
 test "a line that was the only one isn't confirmed without a reason once another fits" {
   play(() => {
-    Scene { rae, family, id, .. } = scene("영수 동일")
+    Scene { rae, id, .. } = scene("영수 동일")
+    family = enter_family(rae)
     propose_line(rae, id, family.middle)
     confirming = Server.decisions.confirm(basis(rae, id))
     _ = add_below(rae, family.sang_ho, "병민 동일 영수")
@@ -120,7 +118,8 @@ test "a line that was the only one isn't confirmed without a reason once another
 
 test "a reason that was written before another line fitted doesn't answer for that line" {
   play(() => {
-    Scene { rae, ann, family, id } = scene(each("영수 동수 병국", "영수 동수"))
+    Scene { rae, ann, id } = scene(each("영수 동수 병국", "영수 동수"))
+    family = enter_family(rae)
     propose_line(rae, id, family.younger, reason: "I checked page 112.")
     _ = add_below(rae, family.sang_ho, "병국/秉國 동수 영수")
     expect confirm_line(rae, id) fails e and e.message.contains("Another line fits now")
@@ -133,7 +132,8 @@ test "a reason that was written before another line fitted doesn't answer for th
 
 test "an unproven inquiry loses its proposal, and new answers open it again" {
   play(() => {
-    Scene { rae, ann, family, id } = scene("영수 동일")
+    Scene { rae, ann, id } = scene("영수 동일")
+    family = enter_family(rae)
     propose_line(rae, id, family.middle)
     expect close(rae, id, " ") fails e and e.kind is :invalid
     close(rae, id, "The years don't agree.")
@@ -146,7 +146,9 @@ test "an unproven inquiry loses its proposal, and new answers open it again" {
 
 test "a correction to a confirmed line is flagged, and reaches the family when a registrar says" {
   play(() => {
-    Scene { rae, ann, family, id } = placed_scene()
+    Scene { rae, ann, id } = scene("영수 _ 병국")
+    family = enter_family(rae)
+    place(rae, id, family.younger)
     _ = rae.send(Server.entries.add_ancestors(parent_of(rae, family.sang_ho), line_of("재원")))
     rename(rae, family.elder, "영호")
     expect reviewed(rae, id).standing is :placed
@@ -162,7 +164,9 @@ test "a correction to a confirmed line is flagged, and reaches the family when a
 
 test "a confirmed line that no longer fits can only be reopened" {
   play(() => {
-    Scene { rae, ann, family, id } = placed_scene()
+    Scene { rae, ann, id } = scene("영수 _ 병국")
+    family = enter_family(rae)
+    place(rae, id, family.younger)
     rename(rae, family.younger, "영주")
     expect reviewed(rae, id).standing is :outdated and reviewed(rae, id).basis.pending is none
     expect update_placement(rae, id) fails e and e.message.contains("doesn't fit")

@@ -1,11 +1,11 @@
 import server/scenarios { TestClient }
 import ./applicant_steps { cannot_say, change_hometown, change_names, give_name, inquire, withdraw }
 import ./corrections
-import ./decisions { Scene, scene }
 import ./main { play }
 import ./registrar_steps {
   ask_for, parent_of, position_of, propose_line, rename, reviewed, set_surnames,
 }
+import ./scenes { Scene, enter_family, scene }
 
 with scenarios
 
@@ -15,7 +15,8 @@ fn is_proposed(registrar: TestClient, id: Str) -> Bool {
 
 test "only a line that fits can be proposed, and one of several needs a reason" {
   play(() => {
-    Scene { rae, family, id, .. } = scene("영수 동수")
+    Scene { rae, id, .. } = scene("영수 동수")
+    family = enter_family(rae)
     expect propose_line(
       rae,
       id,
@@ -33,7 +34,8 @@ type Change = fitting_name | hometown | reply | withdrawal
 
 test "any change to the answers cancels a proposal, even if its line still fits" {
   play(() => {
-    Scene { rae, ann, family, id } = scene("영수 동일")
+    Scene { rae, ann, id } = scene("영수 동일")
+    family = enter_family(rae)
     propose_line(rae, id, family.middle)
     ask_for(rae, id, 3)
     match each(Change.fitting_name, Change.hometown, Change.reply, Change.withdrawal) {
@@ -49,7 +51,8 @@ test "any change to the answers cancels a proposal, even if its line still fits"
 
 test "dropping a surname cancels the proposals that rested on it, and no others" {
   play(() => {
-    Scene { rae, ann, family, id } = scene("한영수 동일")
+    Scene { rae, ann, id } = scene("한영수 동일")
+    family = enter_family(rae)
     other = inquire(ann, "영수 동일")
     set_surnames(rae, "한")
     for each_id in [id, other] { propose_line(rae, each_id, family.middle) }
@@ -60,7 +63,8 @@ test "dropping a surname cancels the proposals that rested on it, and no others"
 
 test "a proposal stays if the answers do, and doesn't come back when they're changed back" {
   play(() => {
-    Scene { rae, ann, family, id } = scene("영수 동일")
+    Scene { rae, ann, id } = scene("영수 동일")
+    family = enter_family(rae)
     propose_line(rae, id, family.middle)
     change_names(ann, id, "영수 동일 _")
     ask_for(rae, id, 3)
@@ -76,7 +80,8 @@ test "a proposal stays if the answers do, and doesn't come back when they're cha
 
 test "a correction to the register cancels a proposal only if its line no longer fits" {
   play(() => {
-    Scene { rae, family, id, .. } = scene("영수 _ 병국")
+    Scene { rae, id, .. } = scene("영수 _ 병국")
+    family = enter_family(rae)
     propose_line(rae, id, family.younger)
     father = parent_of(rae, family.younger)
     rename(rae, father, "동주")

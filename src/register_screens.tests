@@ -2,11 +2,9 @@
 import test_tabs { css }
 import server/scenarios { wait }
 import ./account { joined, signed_in }
-import ./decisions { Scene, scene }
-import ./entries { enter_family }
 import ./main { play }
-import ./placement { placed_scene }
-import ./registrar_steps { enter, parent_of }
+import ./registrar_steps { enter, parent_of, place }
+import ./scenes { Scene, enter_family, scene }
 
 with scenarios, test_tabs
 
@@ -99,7 +97,9 @@ test "someone can be moved under the second of two people who look the same" {
 
 test "the desk asks for the surname until it's set, and full names then match" {
   play(() => {
-    tab = scene("한영수 韓東一").rae.open_tab("/desk")
+    rae = scene("한영수 韓東一", surnames: "").rae
+    _ = enter_family(rae)
+    tab = rae.open_tab("/desk")
     expect tab.is_visible("No line fits")
     tab.click("Set the surname")
     tab.type("Ways of writing the surname", "한, 韓, Han")
@@ -111,7 +111,8 @@ test "the desk asks for the surname until it's set, and full names then match" {
 
 test "a spelling from abroad is found by its sound, and matches once it's added to the entry" {
   play(() => {
-    Scene { rae, family, id, .. } = scene("Young-soo Dong-il")
+    Scene { rae, id, .. } = scene("Young-soo Dong-il")
+    family = enter_family(rae)
     tab = rae.open_tab("/desk/{id}")
     expect tab.is_visible("No line in the register fits.")
     tab.click("Young-soo")
@@ -127,7 +128,9 @@ test "a spelling from abroad is found by its sound, and matches once it's added 
 
 test "an entry lists the families that have been placed under it" {
   play(() => {
-    Scene { rae, family, .. } = placed_scene()
+    Scene { rae, id, .. } = scene("영수 _ 병국")
+    family = enter_family(rae)
+    place(rae, id, family.younger)
     tab = rae.open_tab("/register/{family.younger}")
     expect tab.texts(css(".placed")) == ["Grace Han Placed by inquiry"]
     tab.visit("/register/{family.elder}")

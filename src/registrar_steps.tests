@@ -118,6 +118,11 @@ pub fn confirm_line(registrar: TestClient, id: Str) {
   registrar.send(Server.decisions.confirm(basis(registrar, id)))
 }
 
+pub fn place(registrar: TestClient, id: Str, parent_id: Str) {
+  propose_line(registrar, id, parent_id)
+  confirm_line(registrar, id)
+}
+
 pub fn update_placement(registrar: TestClient, id: Str) {
   registrar.send(Server.decisions.update_placement(basis(registrar, id)))
 }

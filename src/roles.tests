@@ -4,15 +4,15 @@ import tasks
 import server/scenarios { stored_rows, wait }
 import ./account { joined, signed_in }
 import ./applicant_steps { change_hometown, inquire, own, own_history, withdraw }
-import ./decisions { Scene, scene }
+import ./decisions
 import ./inquiries
 import ./main { play }
 import ./people { id_of, invited }
-import ./placement { placed_scene }
 import ./registrar_steps {
-  ask_for, basis, close, give_role, parent_of, rename, reopen, update_placement,
+  ask_for, basis, close, give_role, parent_of, place, rename, reopen, update_placement,
 }
 import ./samples { remembering }
+import ./scenes { Scene, enter_family, scene }
 
 with scenarios
 
@@ -28,7 +28,8 @@ test "a registrar or an admin can't send an inquiry" {
 
 test "an applicant is only given a role once all her inquiries are closed, and can still read them" {
   play(() => {
-    Scene { rae, ann, id: first, .. } = scene("영수")
+    Scene { rae, ann, id: first } = scene("영수")
+    _ = enter_family(rae)
     withdraw(ann, first)
     second = inquire(ann, "동수")
     ask_for(rae, second, 2)
@@ -47,7 +48,8 @@ test "an applicant is only given a role once all her inquiries are closed, and c
 
 test "nothing opens an inquiry again while its applicant is a registrar" {
   play(() => {
-    Scene { rae, ann, id, .. } = scene("영수")
+    Scene { rae, ann, id } = scene("영수")
+    _ = enter_family(rae)
     close(rae, id)
     give_role(rae, "ann", :registrar)
     expect change_hometown(ann, id) fails e and e.message.contains("can read the register")
@@ -62,7 +64,9 @@ test "nothing opens an inquiry again while its applicant is a registrar" {
 
 test "a registrar's placement can be updated by another, but not reopened" {
   play(() => {
-    Scene { rae, ann, family, id } = placed_scene()
+    Scene { rae, ann, id } = scene("영수 _ 병국")
+    family = enter_family(rae)
+    place(rae, id, family.younger)
     give_role(rae, "ann", :registrar)
     rename(rae, parent_of(rae, family.younger), "동주")
     update_placement(rae, id)
@@ -73,7 +77,8 @@ test "a registrar's placement can be updated by another, but not reopened" {
 
 test "of a role and a step that opens an inquiry, sent at once, just one is saved" {
   play(() => {
-    Scene { rae, ann, id, .. } = scene("영수")
+    Scene { rae, ann, id } = scene("영수")
+    _ = enter_family(rae)
     close(rae, id)
     giving = rae.new_call(Server.people.set_role(id_of(rae, "ann"), :registrar))
     opening = each(

@@ -8,11 +8,11 @@ import ./state { State }
 
 // ## What a family remembers
 
-// Reads names such as "영수 _ 상호", where "_" is a blank.
+// Reads names such as "영수 _ 상호", from the parent back. "_" is a blank, and "+" is a space.
 pub fn forebears_in(remembered: Str) -> List<GivenName?> {
   var forebears = List<GivenName?>()
   for name in remembered.words() {
-    forebears.push(if name == "_" { none } else { name })
+    forebears.push(if name == "_" { none } else { name.replace("+", " ") })
   }
 
   forebears

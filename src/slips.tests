@@ -2,11 +2,10 @@ import server/scenarios
 import ../share/hangul
 import ./account { joined, signed_in }
 import ./applicant_steps { inquire }
-import ./decisions { Scene, scene }
 import ./main { play }
-import ./near_lines { NearScene, near_scene }
 import ./registrar_steps { ask_for, close, enter, reopen }
 import ./samples { begin_branch, forebears_in, register_of }
+import ./scenes { Scene, enter_family, enter_one_line, scene }
 
 fn slip(message: Str) -> Text? {
   register = register_of([
@@ -153,6 +152,7 @@ test "a name of several words is caught, unless the family gave it" {
 test "a question, a finding or a reopening that names a candidate isn't sent" with scenarios {
   play(() => {
     Scene { rae, id, .. } = scene("영수")
+    _ = enter_family(rae)
     expect ask_for(rae, id, 2, message: "Was he Dong-il?") fails e
       and e.message.contains("Dong-il?")
     expect close(rae, id, "It may be 병국's line.") fails e and e.message.contains("names someone")
@@ -200,7 +200,8 @@ test "a name from any near line is caught, but only while no line fits" {
 
 test "a question, a finding or a reopening that gives away a near line isn't sent" with scenarios {
   play(() => {
-    NearScene { rae, id, .. } = near_scene("영수 동수 상호")
+    Scene { rae, id, .. } = scene("영수 동수 상호")
+    _ = enter_one_line(rae)
     telling = each("Was it 병철?", "충정공파이신가요?")
     expect ask_for(rae, id, 3, message: telling) fails e and e.message.contains("mustn't see")
     expect close(rae, id, telling) fails e and e.message.contains("mustn't see")
@@ -212,7 +213,8 @@ test "a question, a finding or a reopening that gives away a near line isn't sen
 test "a question or a finding isn't sent if only punctuation sets a candidate's name apart"
     with scenarios {
   play(() => {
-    NearScene { rae, id, .. } = near_scene("영수 동수")
+    Scene { rae, id, .. } = scene("영수 동수")
+    _ = enter_one_line(rae)
     for oldest in ["인수", "인호"] { _ = enter(rae, "{oldest} 동수 영수") }
     for telling in [
       "Was it In-su/In-ho?",

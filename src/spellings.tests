@@ -1,16 +1,16 @@
-// Adding a family's spellings to a near line. `near_scene` says what's in the register.
+// Adding a family's spellings to a near line.
 import calls { Seen }
 import tasks
 import server/scenarios { TestClient, checkpoint, wait }
 import ./applicant_steps { change_names, own, own_history, withdraw }
 import ./corrections
 import ./main { play }
-import ./near_lines { NearScene, near_scene }
 import ./people { invited }
 import ./registrar_steps {
   add_spellings, ask_for, close, enter, explained, give_role, listed, parent_of, profile_of,
   reviewed, set_other_names, spellings_seen,
 }
+import ./scenes { Scene, enter_one_line, scene }
 
 with scenarios
 
@@ -23,7 +23,8 @@ fn other_names(registrar: TestClient, id: Str) -> List<Text> {
 
 test "adding the spellings makes the line fit, and the family sees nothing of it" {
   play(() => {
-    NearScene { rae, ann, yeong_su, id } = near_scene("Kim,+Young-soo Dong-soo Byung-chul")
+    Scene { rae, ann, id } = scene("Kim,+Young-soo Dong-soo Byung-chul")
+    yeong_su = enter_one_line(rae)
     (since, page, events) = (checkpoint(), own(ann, id), own_history(ann, id))
     add_spellings(rae, id)
     expect other_names(rae, yeong_su) == ["Young-soo", "Dong-soo", "Byung-chul", ""]
@@ -44,7 +45,8 @@ test "only the names that agree but don't match are added, each to the person wh
     ("영수 Dong-shik+(東一) Byung-chul", ["청계", "", "Byung-chul", ""]),
   )
   play(() => {
-    NearScene { rae, yeong_su, id, .. } = near_scene(remembered)
+    Scene { rae, id, .. } = scene(remembered)
+    yeong_su = enter_one_line(rae)
     set_other_names(rae, yeong_su, "청계")
     add_spellings(rae, id)
     expect other_names(rae, yeong_su) == added
@@ -55,7 +57,7 @@ test "a line that has just one form of each name is near, and fits once the othe
   (line, added): (Str, List<Text>) =
     each(("갑호 갑철 갑수", ["甲洙", "甲哲", ""]), ("甲鎬 甲哲 甲洙", ["갑수", "갑철", ""]))
   play(() => {
-    NearScene { rae, id, .. } = near_scene("갑수+(甲洙) 갑철+(甲哲)")
+    Scene { rae, id, .. } = scene("갑수+(甲洙) 갑철+(甲哲)")
     gap_su = enter(rae, line)
     expect listed(rae) == [(:to_review, "No line fits")]
     expect explained(rae, id) == [(gap_su, :spelling)]
@@ -66,7 +68,8 @@ test "a line that has just one form of each name is near, and fits once the othe
 
 test "a near line brings no unproven inquiry back, until its spellings make it fit" {
   play(() => {
-    NearScene { rae, ann, yeong_su, id } = near_scene("Young-soo Dong-soo")
+    Scene { rae, ann, id } = scene("Young-soo Dong-soo")
+    yeong_su = enter_one_line(rae)
     close(rae, id)
     (since, page, events) = (checkpoint(), own(ann, id), own_history(ann, id))
     expect listed(rae) == [(:closed, "Unproven")] and explained(rae, id) == [(yeong_su, :spelling)]
@@ -85,7 +88,8 @@ test "a near line brings no unproven inquiry back, until its spellings make it f
 
 test "spellings are refused if the answers or those entries have changed, but not for a question" {
   play(() => {
-    NearScene { rae, ann, yeong_su, id } = near_scene("Young-soo Dong-soo")
+    Scene { rae, ann, id } = scene("Young-soo Dong-soo")
+    yeong_su = enter_one_line(rae)
     adding = Server.corrections.add_spellings(spellings_seen(rae, id))
     change = each("answers", "entry", "withdrawal", "question")
     match change {
@@ -103,7 +107,8 @@ test "spellings are refused if the answers or those entries have changed, but no
 
 test "if one entry has no room for its spelling, none is saved" {
   play(() => {
-    NearScene { rae, yeong_su, id, .. } = near_scene("Young-soo Dong-soo")
+    Scene { rae, id, .. } = scene("Young-soo Dong-soo")
+    yeong_su = enter_one_line(rae)
     set_other_names(rae, parent_of(rae, yeong_su), "계".repeat(191))
     expect add_spellings(rae, id) fails e and e.message.contains("no room for “Dong-soo”")
     expect other_names(rae, yeong_su)[0] == ""
@@ -114,7 +119,8 @@ test "if one entry has no room for its spelling, none is saved" {
 
 test "nobody adds the spellings for their own inquiry, or any that the family didn't give" {
   play(() => {
-    NearScene { rae, ann, id, .. } = near_scene("Young-soo Dong-soo")
+    Scene { rae, ann, id } = scene("Young-soo Dong-soo")
+    _ = enter_one_line(rae)
     seen = spellings_seen(rae, id)
     expect ann.send(Server.corrections.add_spellings(seen)) fails e and e.kind is :forbidden
     var forged = copy seen.value
@@ -131,7 +137,8 @@ test "nobody adds the spellings for their own inquiry, or any that the family di
 
 test "two registrars who add the same spellings at once add them once" {
   play(() => {
-    NearScene { rae, yeong_su, id, .. } = near_scene("민호 Young-soo Dong-soo")
+    Scene { rae, id, .. } = scene("민호 Young-soo Dong-soo")
+    yeong_su = enter_one_line(rae)
     adding = Server.corrections.add_spellings(spellings_seen(rae, id))
     racing = [rae.new_call(adding), invited("sun", :registrar).0.new_call(adding)]
     replies = simulate(only: [], () => tasks.map_index(2, i => racing[i].send()))

@@ -1,4 +1,4 @@
-// A family undoes their last change. `near_scene` says what's in the register.
+// A family undoes their last change.
 import tasks
 import server/scenarios { TestClient, checkpoint, kill, start, wait }
 import ../share/kin { Wanted }
@@ -12,11 +12,11 @@ import ./desk
 import ./inquiries
 import ./inquiry { Answers }
 import ./main { play }
-import ./near_lines { NearScene, near_scene }
 import ./registrar_steps {
-  ask_about_doubt, ask_for, basis, close, confirm_line, enter, near_to, propose_line, reviewed,
+  ask_about_doubt, ask_for, basis, close, enter, near_to, place, propose_line, reviewed,
 }
 import ./samples { forebears_in, remembering }
+import ./scenes { Scene, enter_one_line, scene }
 
 with scenarios
 
@@ -29,7 +29,8 @@ fn check_nothing_to_undo(applicant: TestClient, id: Str) {
 
 test "a yes is undone once, without its question coming back, and with no mail" {
   play(() => {
-    NearScene { rae, ann, id, .. } = near_scene("영수 동수 병철")
+    Scene { rae, ann, id } = scene("영수 동수 병철")
+    _ = enter_one_line(rae)
     ask_about_doubt(rae, id, :one_too_many(2))
     wait(1m)  // for the question's mail
     since = checkpoint()
@@ -77,7 +78,8 @@ test "every answer comes back, even after a restart, and only from before the la
 
 test "what the family didn't know comes back" {
   play(() => {
-    NearScene { rae, ann, id, .. } = near_scene("영수 동수")
+    Scene { rae, ann, id } = scene("영수 동수")
+    _ = enter_one_line(rae)
     _ = enter(rae, "규현 병철 동수 영수")
     expect reviewed(rae, id).comparison.suggestion?.wanted == Wanted { back: 4 }
     ask_for(rae, id, 4)
@@ -95,7 +97,8 @@ test "what the family didn't know comes back" {
 
 test "undoing a yes moves what they didn't know back, and forgets the blank that it put in" {
   play(() => {
-    NearScene { rae, ann, id, .. } = near_scene("영수 동수")
+    Scene { rae, ann, id } = scene("영수 동수")
+    _ = enter_one_line(rae)
     _ = enter(rae, "규현 태식 동수 영수")
     ask_for(rae, id, 4)
     cannot_say(ann, id)
@@ -110,7 +113,8 @@ test "undoing a yes moves what they didn't know back, and forgets the blank that
 
 test "their no to an earlier question comes back" {
   play(() => {
-    NearScene { rae, ann, id, .. } = near_scene("영수 동수 춘삼 병철")
+    Scene { rae, ann, id } = scene("영수 동수 춘삼 병철")
+    _ = enter_one_line(rae)
     ask_about_doubt(rae, id, :one_too_many(3))
     say_no(ann, id)
     check_nothing_to_undo(ann, id)
@@ -126,7 +130,8 @@ test "their no to an earlier question comes back" {
 
 test "a question that's still waiting stays, and one that was answered doesn't come back" {
   play(() => {
-    NearScene { rae, ann, id, .. } = near_scene("영수 동수")
+    Scene { rae, ann, id } = scene("영수 동수")
+    _ = enter_one_line(rae)
     ask_for(rae, id, 3)
     asked = own(ann, id)
     change_hometown(ann, id)
@@ -141,7 +146,8 @@ test "a question that's still waiting stays, and one that was answered doesn't c
 
 test "an inquiry that a change opened again stays open" {
   play(() => {
-    NearScene { rae, ann, id, .. } = near_scene("영수 동식")
+    Scene { rae, ann, id } = scene("영수 동식")
+    _ = enter_one_line(rae)
     if each(true, false) { close(rae, id) } else { withdraw(ann, id) }
 
     check_nothing_to_undo(ann, id)
@@ -158,7 +164,8 @@ type Later = question | same_name | withdrawal | closing | placement
 
 test "there's nothing to undo after sending, or once another step has followed the change" {
   play(() => {
-    NearScene { rae, ann, yeong_su, id } = near_scene("영수")
+    Scene { rae, ann, id } = scene("영수")
+    yeong_su = enter_one_line(rae)
     check_nothing_to_undo(ann, id)
     change_names(ann, id, "영수 동수")
     match each(Later.all) {
@@ -169,10 +176,7 @@ test "there's nothing to undo after sending, or once another step has followed t
       }
       :withdrawal => withdraw(ann, id)
       :closing => close(rae, id)
-      :placement => {
-        propose_line(rae, id, yeong_su)
-        confirm_line(rae, id)
-      }
+      :placement => place(rae, id, yeong_su)
     }
 
     check_nothing_to_undo(ann, id)
@@ -181,7 +185,8 @@ test "there's nothing to undo after sending, or once another step has followed t
 
 test "only the family can undo, and only the change that they've seen" {
   play(() => {
-    NearScene { rae, ann, id, .. } = near_scene("영수")
+    Scene { rae, ann, id } = scene("영수")
+    _ = enter_one_line(rae)
     change_names(ann, id, "영수 동수")
     (changed, undoing) = (own(ann, id), Server.inquiries.undo(version(ann, id)))
     for other in [rae, joined("bo")] { expect other.send(undoing) fails e and e.kind is :not_found }
@@ -195,7 +200,8 @@ test "only the family can undo, and only the change that they've seen" {
 
 test "the desk's own work doesn't take the undo away, and undoing cancels a proposal" {
   play(() => {
-    NearScene { rae, ann, yeong_su, id } = near_scene("영수")
+    Scene { rae, ann, id } = scene("영수")
+    yeong_su = enter_one_line(rae)
     change_names(ann, id, "영수 동수")
     changed = own(ann, id)
     rae.send(Server.decisions.add_note(id, "This looks right."))
@@ -209,7 +215,8 @@ test "the desk's own work doesn't take the undo away, and undoing cancels a prop
 
 test "of two undos and a confirmation at the same time, just one goes through" {
   play(() => {
-    NearScene { rae, ann, yeong_su, id } = near_scene("영수 동식")
+    Scene { rae, ann, id } = scene("영수 동식")
+    yeong_su = enter_one_line(rae)
     change_names(ann, id, "영수 동수")
     propose_line(rae, id, yeong_su)
     racing = [

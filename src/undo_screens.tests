@@ -1,12 +1,12 @@
-// Undoing a change on the family's page. `near_scene` says what's in the register.
+// Undoing a change on the family's page.
 import test_tabs { css }
 import server/scenarios { becomes_true, wait }
 import ./applicant_steps { change_hometown, change_names, own, save_form }
 import ./inquiry { Answers }
 import ./main { play }
-import ./near_lines { NearScene, near_scene }
 import ./registrar_steps { ask_about_doubt, ask_for }
 import ./samples { remembering }
+import ./scenes { Scene, scene }
 
 with scenarios, test_tabs
 
@@ -14,7 +14,7 @@ const undo_button = "Undo my last change"
 
 test "a family sees what their yes took out, backs out, and then undoes it" {
   play(() => {
-    NearScene { rae, ann, id, .. } = near_scene("영수 동수 병철")
+    Scene { rae, ann, id } = scene("영수 동수 병철")
     ask_about_doubt(rae, id, :one_too_many(2))
     home = ann.open_tab("/inquiries/{id}")
     expect not home.is_visible(undo_button)
@@ -36,7 +36,7 @@ test "a family sees what their yes took out, backs out, and then undoes it" {
 
 test "the name, the home town and the story are shown first too, or that there were none" {
   play(() => {
-    NearScene { ann, id, .. } = near_scene("영수")
+    Scene { ann, id, .. } = scene("영수")
     save_form(ann, id, Answers {
       applicant: "Grace Kim",
       forebears: ["영수"],
@@ -61,7 +61,7 @@ test "the name, the home town and the story are shown first too, or that there w
 
 test "an undo is refused if a second tab has made a change since the answers were shown" {
   play(() => {
-    NearScene { ann, id, .. } = near_scene("영수")
+    Scene { ann, id, .. } = scene("영수")
     change_names(ann, id, "영수 동수")
     (first, second) = (ann.open_tab("/inquiries/{id}"), ann.open_tab("/inquiries/{id}/answers"))
     first.click(undo_button)
@@ -83,7 +83,7 @@ test "an undo is refused if a second tab has made a change since the answers wer
 
 test "the button goes when a registrar asks a question" {
   play(() => {
-    NearScene { rae, ann, id, .. } = near_scene("영수")
+    Scene { rae, ann, id } = scene("영수")
     change_names(ann, id, "영수 동수")
     home = ann.open_tab("/inquiries/{id}")
     home.click(undo_button)
@@ -97,7 +97,7 @@ test "the button goes when a registrar asks a question" {
 
 test "after an undo, the family can reply to the waiting question or withdraw at the first press" {
   play(() => {
-    NearScene { rae, ann, id, .. } = near_scene("영수 동수")
+    Scene { rae, ann, id } = scene("영수 동수")
     ask_for(rae, id, 3)
     change_hometown(ann, id)
     home = ann.open_tab("/inquiries/{id}")
@@ -113,7 +113,7 @@ test "after an undo, the family can reply to the waiting question or withdraw at
 
 test "a change is undone once, whatever the network does" {
   play(() => {
-    NearScene { ann, id, .. } = near_scene("영수")
+    Scene { ann, id, .. } = scene("영수")
     change_names(ann, id, "영수 동수")
     home = ann.open_tab("/inquiries/{id}")
     home.click(undo_button)
