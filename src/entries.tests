@@ -71,14 +71,3 @@ test "a child is taken for a sibling when they have a name in common, and only t
       and e.message.contains("already has a child")
   })
 }
-
-test "a search finds part of a name in any script, and tells namesakes apart" {
-  play(() => {
-    rae = signed_in("admin")
-    _ = enter_family(rae)
-    found = rae.send(Server.register.search(each("동", "dong", "東")))
-    expect found.people.map(it => "{it.hanja} {it.parent else ""}")
-      == ["東洙 병철", "東一 병철", "東秀 병국"]
-    expect rae.send(Server.register.search("?")).total == 0
-  })
-}

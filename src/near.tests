@@ -71,7 +71,7 @@ test "a blank is only put in within 12 generations" {
   expect found("12 _ _ _ _ _ _ _ _ _ _ 0", rows) == []
 }
 
-// ## A plain version, from the ticket's words
+// ## A plain version, from the five explanations in NOTES.md
 
 const given: [Str] = ["영수", "동수", "병철", "상호"]
 const abroad: [Str] = ["Young-soo", "Dong-soo", "Byung-chul", "Sang-hoo"]
@@ -85,7 +85,7 @@ fn all_agree(answers: [Text?], line: [Text]) -> Bool {
     and List.filled_by(answers.size, i => plainly_agrees(answers[i], line[i])).all(it => it)
 }
 
-// Gives each way to explain a line, in the ticket's order, with the answers that then agree.
+// Gives each way to explain a line, in their order there, with the answers that then agree.
 fn plain_ways(answers: [Text?], line: [Text], sons: [Text]) -> List<(Explanation, List<Text?>)> {
   var ways: List<(Explanation, List<Text?>)> = [(:spelling, answers.list())]
   for missing in 1..=min(2, answers.size) {

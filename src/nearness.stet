@@ -1,5 +1,5 @@
-// What it is for a line to be near, in the ticket's words. Only the proofs use this, and
-// src/near.stet is proved to follow it.
+// What it is for a line to be near or a lookalike, as NOTES.md lists the explanations. Only the
+// proofs use this, and src/near.stet is proved to follow it.
 import ./agreement
 import ./inquiry { Forebears }
 import ./lineage { Register }

@@ -1,7 +1,6 @@
 // Other names that are entered with the surname. `scene` lists 김 and Kim.
 import server/scenarios { TestClient }
 import ./main { play }
-import ./register
 import ./registrar_steps { ask_for, enter, propose_line, reviewed, set_other_names, set_surnames }
 import ./scenes { Scene, scene }
 
@@ -49,13 +48,5 @@ test "dropping the surname cancels a proposal that rested on an other name witho
     set_surnames(rae, "Kim")
     basis = reviewed(rae, id).basis
     expect basis.line_count == 0 and basis.pending is none
-  })
-}
-
-test "the search takes an other name without its surname for a whole name" with scenarios {
-  play(() => {
-    Scene { rae, .. } = scene("정호")
-    (longer, dae_geun) = (enter(rae, "정호석"), enter_dae_geun(rae))
-    expect rae.send(Server.register.search("정호")).people.map(it => it.id) == [dae_geun, longer]
   })
 }

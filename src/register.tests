@@ -1,22 +1,31 @@
+// The register's search.
 import test_tabs { css }
 import server/scenarios { TestClient }
-import ./account { joined, signed_in }
-import ./inquiries
-import ./inquiry { Answers }
+import ./account { signed_in }
 import ./main { play }
-import ./registrar_steps { enter, set_surnames }
+import ./registrar_steps { enter, set_other_names, set_surnames }
 import ./samples { Entered, Form, Name }
+import ./scenes { Scene, enter_family, scene }
 
 fn found_ids(registrar: TestClient, typed: Str) -> List<Text> {
   registrar.send(Server.register.search(typed)).people.map(it => copy it.id)
 }
 
-test "following a name with its hanja from the desk finds that person" with scenarios, test_tabs {
+test "a search finds part of a name in any script, and tells namesakes apart" with scenarios {
   play(() => {
     rae = signed_in("admin")
+    _ = enter_family(rae)
+    found = rae.send(Server.register.search(each("동", "dong", "東")))
+    expect found.people.map(it => "{it.hanja} {it.parent else ""}")
+      == ["東洙 병철", "東一 병철", "東秀 병국"]
+    expect rae.send(Server.register.search("?")).total == 0
+  })
+}
+
+test "following a name with its hanja from the desk finds that person" with scenarios, test_tabs {
+  play(() => {
+    Scene { rae, id, .. } = scene("동수+(東秀) 태식")
     _ = enter(rae, "병철 동수/東秀")
-    answers = Answers { applicant: "Grace Kim", forebears: ["동수 (東秀)", "태식"] }
-    id = joined("ann").send(Server.inquiries.send(answers))
     tab = rae.open_tab("/desk/{id}")
     expect tab.has_text(css(".advice"), "1 person has this name")
     tab.click(css(".advice a", text: "동수 (東秀)"))
@@ -60,5 +69,15 @@ test "a name with its hanja finds everyone who has it in each form that they're 
         }
       }
     }
+  })
+}
+
+test "the search takes an other name without its surname for a whole name" with scenarios {
+  play(() => {
+    rae = signed_in("admin")
+    set_surnames(rae, "김, Kim")
+    (longer, dae_geun) = (enter(rae, "정호석"), enter(rae, "우석 광일 대근"))
+    set_other_names(rae, dae_geun, "김정호, Kim Peter, 김훈")
+    expect found_ids(rae, "정호") == [dae_geun, longer]
   })
 }
