@@ -9,6 +9,7 @@ import ./registrar_steps {
   reopen, reviewed,
 }
 import ./scenes { Scene, enter_with_lookalike, scene }
+import ./desk
 
 with scenarios
 
@@ -113,5 +114,41 @@ test "a line that lacks the family's hanja is a lookalike, and one with other ha
     expect reviewed(rae, id).comparison.lines.map(it => it.parent_id) == [fitting]
     expect explained(rae, id) == [(lookalike, :spelling)]
     expect propose_line(rae, id, fitting) fails e and e.message.contains("say why")
+  })
+}
+
+test "a lookalike's branch is kept secret, and once it fits the proposal has to be made again" {
+  play(() => {
+    Scene { rae, ann, id } = scene("Young-soo Dong-soo")
+    fitting = enter(rae, "상호 동수 영수")
+    _ = enter(rae, "병철 동수 영수", branch: "문간공파")
+    add_spellings(rae, id)
+    expect ask_for(rae, id, 3, message: "문간공파이신가요?") fails e
+      and e.message.contains("mustn't see")
+
+    propose_line(rae, id, fitting, reason: "The years.")
+    add_spellings(rae, id)
+    both = reviewed(rae, id)
+    expect both.comparison.line_count == 2 and both.standing is :proposed
+    expect confirm_line(rae, id) fails e and e.message.starts_with("Another line fits now too.")
+
+    propose_line(rae, id, fitting, reason: "The other line's years are too early.")
+    confirm_line(rae, id)
+    expect own(ann, id).stage is :placed(told) and told.parent_id == fitting
+  })
+}
+
+test "the lines and the lookalikes each give the nearest page to one that isn't there" {
+  (page, lookalike_page, lines, lookalikes): (Int, Int, List<Int>, List<Int>) =
+    each((9, 0, [5], [1, 2, 3, 4]), (0, 9, [1, 2, 3, 4], [5]))
+  play(() => {
+    Scene { rae, id, .. } = scene("Young-soo")
+    fathers = ["상호", "병철", "규현", "재원", "태식"]
+    sons = fathers.map(it => (enter(rae, "{it} Young-soo"), enter(rae, "{it} 영수")))
+    review = rae.send(Server.desk.review(id, page, lookalike_page))
+    expect review.comparison.lines.map(it => (it.number, copy it.parent_id))
+      == lines.map(number => (number, copy sons[number - 1].0))
+    expect review.lookalikes?.lines.map(it => (it.number, copy it.parent_id))
+      == lookalikes.map(number => (number, copy sons[number - 1].1))
   })
 }

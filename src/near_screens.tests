@@ -3,7 +3,7 @@ import test_tabs { BrowserTab, css }
 import server/scenarios { becomes_true, kill, start }
 import ./applicant_steps { change_names, own }
 import ./main { play }
-import ./registrar_steps { add_below, close, enter, profile_of }
+import ./registrar_steps { add_below, close, enter, explained, other_names_in_line, profile_of }
 import ./samples { forebears_in }
 import ./scenes { Scene, enter_one_line, enter_with_lookalike, scene }
 
@@ -210,6 +210,39 @@ test "the form has the family's hanja too, without the surname" {
       == ["Min-ho", "敏浩", "智勳", ""]
     tab.click("Cancel")
     expect tab.is_visible("1 line is near.")
+  })
+}
+
+test "a name of one syllable is entered without its surname, and so are the hanja that it lacks" {
+  play(() => {
+    Scene { rae, id, .. } = scene("김훈+(金勳) 영수 동수")
+    yeong_su = enter(rae, "상호 동수 영수")
+    tab = rae.open_tab("/desk/{id}")
+    tab.click("Enter the missing descendants")
+    expect tab.value("Name 1") == "훈" and tab.value("Hanja 1") == "勳"
+    tab.type("Hanja 1", "")
+    tab.type("Book and page", "A gravestone")
+    tab.click("Save the line")
+    hun = profile_of(rae, yeong_su).children[0].id
+    expect explained(rae, id) == [(copy hun, :spelling)]
+    tab.click("Add the family's spellings")
+    expect profile_of(rae, hun).details.other_names == "勳" and tab.is_visible("One line fits.")
+  })
+}
+
+test "a line with another name gets the spellings of the rest, and is still near" {
+  play(() => {
+    Scene { rae, id, .. } = scene("갑수+(甲洙) 만철 Kap-ho")
+    gap_su = enter(rae, "갑호 갑철 갑수")
+    tab = rae.open_tab("/desk/{id}")
+    expect explained(rae, id) == [(gap_su, :another_name(2))]
+    expect tab.texts(css("th .badge"))
+      == ["Register lacks the hanja", "Differs", "Only sounds alike"]
+    tab.click("Add the family's spellings")
+    expect other_names_in_line(rae, gap_su) == ["甲洙", "", "Kap-ho"]
+    expect explained(rae, id) == [(gap_su, :another_name(2))]
+    expect tab.texts(css("th .badge")) == ["Differs"]
+    expect tab.texts(css(".step button")) == ["Ask for the grandparent's name"]
   })
 }
 

@@ -1,9 +1,13 @@
 import server/scenarios { TestClient }
-import ./applicant_steps { cannot_say, change_hometown, change_names, give_name, inquire, withdraw }
+import ./applicant_steps {
+  cannot_say, change_hometown, change_names, give_name, inquire, own_history, say_yes, undo,
+  withdraw,
+}
 import ./corrections
 import ./main { play }
 import ./registrar_steps {
-  ask_for, parent_of, position_of, propose_line, rename, reviewed, set_surnames,
+  ask_about_doubt, ask_for, enter, parent_of, position_of, propose_line, rename, reviewed,
+  set_surnames,
 }
 import ./scenes { Scene, enter_family, scene }
 
@@ -30,23 +34,49 @@ test "only a line that fits can be proposed, and one of several needs a reason" 
   })
 }
 
-type Change = fitting_name | hometown | reply | withdrawal
+type Change = fitting_name | hometown | reply | yes | undo | withdrawal
 
 test "any change to the answers cancels a proposal, even if its line still fits" {
+  change = each(Change.all)
   play(() => {
-    Scene { rae, ann, id } = scene("영수 동일")
-    family = enter_family(rae)
-    propose_line(rae, id, family.middle)
-    ask_for(rae, id, 3)
-    match each(Change.fitting_name, Change.hometown, Change.reply, Change.withdrawal) {
-      :fitting_name => change_names(ann, id, "영수 동일 병철")
+    Scene { rae, ann, id } = scene("영수 동수")
+    yeong_su = enter(rae, "상호 동수 영수")
+    match change {
+      :yes => ask_about_doubt(rae, id, :left_out(2))
+      :undo => change_hometown(ann, id)
+      else => ask_for(rae, id, 3)
+    }
+
+    propose_line(rae, id, yeong_su)
+    match change {
+      :fitting_name => change_names(ann, id, "영수 동수 상호")
       :hometown => change_hometown(ann, id)
-      :reply => give_name(ann, id, "병철")
+      :reply => give_name(ann, id, "상호")
+      :yes => say_yes(ann, id)
+      :undo => undo(ann, id)
       :withdrawal => withdraw(ann, id)
     }
 
     expect not is_proposed(rae, id)
+    step = change.summary()
+    ending: List<(Text, Bool)> = if change is :withdrawal {
+      [(step, false)]
+    } else {
+      [(step, false), ("The new answers canceled the proposal", true)]
+    }
+
+    events = reviewed(rae, id).events.map(it => (copy it.summary, it.is_private))
+    expect events[events.size - ending.size..] == ending
+    expect own_history(ann, id).last()?.summary == step
   })
+}
+
+table Change.summary(self) -> Str {
+  :fitting_name or :hometown => "Changed the answers"
+  :reply                     => "Gave the great-grandparent's name"
+  :yes                       => "Replied “Yes” to “Was there another generation between 영수 (the parent) and 동수 (the grandparent)?”"
+  :undo                      => "Undid the last change"
+  :withdrawal                => "Withdrew the inquiry"
 }
 
 test "dropping a surname cancels the proposals that rested on it, and no others" {

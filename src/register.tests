@@ -81,3 +81,21 @@ test "the search takes an other name without its surname for a whole name" with 
     expect found_ids(rae, "정호") == [dae_geun, longer]
   })
 }
+
+test "a search lists whole names, then parts and then sounds, and shows the first 50"
+    with scenarios, test_tabs {
+  play(() => {
+    rae = signed_in("admin")
+    set_surnames(rae, "김, Kim, 金")
+    for (name, generation) in [("용수", 10), ("영수진", 20), ("영수", 40), ("영수", 30)] {
+      _ = enter(rae, name, generation: generation)
+    }
+
+    expect rae.send(Server.register.search("Yeong-su")).people.map(it => it.generation)
+      == [30, 40, 20, 10]
+
+    for _ in 0..51 { _ = enter(rae, "철수") }
+    tab = rae.open_tab("/register?find=철수")
+    expect tab.is_visible("51 people found, of whom the first 50 are here")
+  })
+}

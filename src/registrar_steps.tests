@@ -28,6 +28,13 @@ pub fn parent_of(registrar: TestClient, id: Str) -> Text {
   profile_of(registrar, id).position.parent_id else panic("they have no parent")
 }
 
+// Lists those of this person and then of each ancestor.
+pub fn other_names_in_line(registrar: TestClient, id: Str) -> List<Text> {
+  profile = profile_of(registrar, id)
+  older = profile.position.parent_id.map(parent => other_names_in_line(registrar, parent)) else []
+  [Text(profile.details.other_names)] + older
+}
+
 // ## Changing the register
 
 pub fn set_surnames(registrar: TestClient, surnames: Str) {

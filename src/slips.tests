@@ -261,3 +261,18 @@ test "a name that's caught between spaces is caught between any marks" (before: 
     expect slip_among_many("Was it{marks[before]}{word}{marks[after]}or not?") is none
   }
 }
+
+test "a refusal quotes a name between spaces before one that only a mark sets apart"
+    with scenarios {
+  play(() => {
+    Scene { rae, id, .. } = scene("영수 동수")
+    for older in ["병철 인수", "인호"] { _ = enter(rae, "{older} 동수 영수") }
+    for (message, quoted) in [
+      ("Was it In-ho/In-su?", "“In-ho”"),
+      ("Was it In-ho/In-su, or 병철?", "“병철?”"),
+      ("Was it In·su?", "“In·su?”"),
+    ] {
+      expect ask_for(rae, id, 3, message: message) fails e and e.message.starts_with(quoted)
+    }
+  })
+}

@@ -1,25 +1,18 @@
 // Adding a family's spellings to a near line.
 import calls { Seen }
 import tasks
-import server/scenarios { TestClient, checkpoint, wait }
+import server/scenarios { checkpoint, wait }
 import ./applicant_steps { change_names, own, own_history, withdraw }
 import ./corrections
 import ./main { play }
 import ./people { invited }
 import ./registrar_steps {
-  add_spellings, ask_for, close, enter, explained, give_role, listed, parent_of, profile_of,
-  reviewed, set_other_names, spellings_seen,
+  add_spellings, ask_for, close, enter, explained, give_role, listed, other_names_in_line,
+  parent_of, reviewed, set_other_names, spellings_seen,
 }
 import ./scenes { Scene, enter_one_line, scene }
 
 with scenarios
-
-// Lists those of this person and then of each ancestor.
-fn other_names(registrar: TestClient, id: Str) -> List<Text> {
-  profile = profile_of(registrar, id)
-  older = profile.position.parent_id.map(parent => other_names(registrar, parent)) else []
-  [Text(profile.details.other_names)] + older
-}
 
 test "adding the spellings makes the line fit, and the family sees nothing of it" {
   play(() => {
@@ -27,7 +20,7 @@ test "adding the spellings makes the line fit, and the family sees nothing of it
     yeong_su = enter_one_line(rae)
     (since, page, events) = (checkpoint(), own(ann, id), own_history(ann, id))
     add_spellings(rae, id)
-    expect other_names(rae, yeong_su) == ["Young-soo", "Dong-soo", "Byung-chul", ""]
+    expect other_names_in_line(rae, yeong_su) == ["Young-soo", "Dong-soo", "Byung-chul", ""]
     expect listed(rae) == [(:to_review, "One line fits")] and reviewed(rae, id).near is none
     wait(1m)
     expect own(ann, id) == page and own_history(ann, id) == events
@@ -49,7 +42,7 @@ test "only the names that agree but don't match are added, each to the person wh
     yeong_su = enter_one_line(rae)
     set_other_names(rae, yeong_su, "청계")
     add_spellings(rae, id)
-    expect other_names(rae, yeong_su) == added
+    expect other_names_in_line(rae, yeong_su) == added
   })
 }
 
@@ -62,7 +55,8 @@ test "a line that has just one form of each name is near, and fits once the othe
     expect listed(rae) == [(:to_review, "No line fits")]
     expect explained(rae, id) == [(gap_su, :spelling)]
     add_spellings(rae, id)
-    expect other_names(rae, gap_su) == added and listed(rae) == [(:to_review, "One line fits")]
+    expect other_names_in_line(rae, gap_su) == added
+      and listed(rae) == [(:to_review, "One line fits")]
   })
 }
 
@@ -79,7 +73,7 @@ test "a near line brings no unproven inquiry back, until its spellings make it f
 
     add_spellings(rae, id)
     expect listed(rae) == [(:to_review, "A new line fits")]
-      and other_names(rae, second) == ["", "", ""]
+      and other_names_in_line(rae, second) == ["", "", ""]
     wait(1m)
     expect own(ann, id) == page and own_history(ann, id) == events
     expect since.outgoing_calls("MAIL").is_empty()
@@ -101,7 +95,7 @@ test "spellings are refused if the answers or those entries have changed, but no
 
     if change == "question" { return rae.send(adding) }
     expect rae.send(adding) fails e and e.code == "changed_elsewhere"
-    expect other_names(rae, yeong_su)[0] == ""
+    expect other_names_in_line(rae, yeong_su)[0] == ""
   })
 }
 
@@ -111,7 +105,7 @@ test "if one entry has no room for its spelling, none is saved" {
     yeong_su = enter_one_line(rae)
     set_other_names(rae, parent_of(rae, yeong_su), "계".repeat(191))
     expect add_spellings(rae, id) fails e and e.message.contains("no room for “Dong-soo”")
-    expect other_names(rae, yeong_su)[0] == ""
+    expect other_names_in_line(rae, yeong_su)[0] == ""
     set_other_names(rae, parent_of(rae, yeong_su), "계".repeat(190))
     add_spellings(rae, id)
   })
@@ -144,6 +138,6 @@ test "two registrars who add the same spellings at once add them once" {
     replies = simulate(only: [], () => tasks.map_index(2, i => racing[i].send()))
     expect replies.count(it => it.status() == 200) == 1
     expect replies.count(it => it.contains("changed_elsewhere")) == 1
-    expect other_names(rae, yeong_su) == ["Young-soo", "Dong-soo", "", ""]
+    expect other_names_in_line(rae, yeong_su) == ["Young-soo", "Dong-soo", "", ""]
   })
 }
