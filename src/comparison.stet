@@ -3,6 +3,7 @@ import ../share/kin { Wanted, most_forebears }
 import ./differences { Outcome, is_given, turn }
 import ./inquiry { Forebears, Inquiry }
 import ./lineage { Entry, Register, most_generations }
+import ./paging { Page }
 import ./person { Details }
 
 pub data Forebear { id: Text, generation: Int, details: Details }
@@ -28,8 +29,6 @@ pub data Comparison {
   suggestion: Suggestion?,    // the first of the rest
   namesakes: List<Int>,       // how many people in the register fit each of the answers by itself
 }
-
-const lines_per_page = 4
 
 // Two of the lines that fit have people this far back whose names differ.
 spec fn lines_differ(register: Register, forebears: Forebears, back: Int, in_hanja: Bool) -> Bool {
@@ -66,13 +65,11 @@ spec fn shows_line(line: Line, register: Register, depth: Int) -> Bool {
 pub fn compare(register: Register, inquiry: Inquiry, wanted_page: Int) -> Comparison {
   spec given = inquiry.answers.forebears
   spec fitting = register.remembered_lines(given)
+  spec shown = result.lines.map(line => line.parent_id)
 
   // The pages share out the lines that fit, and have no others.
   claim result.line_count == fitting.size
-  claim result.page_count == max(1, fitting.size.ceil_div(lines_per_page))
-  claim result.page == wanted_page.clamp(1, result.page_count)
-  claim result.lines.map(line => line.parent_id)
-    == fitting[(result.page - 1) * lines_per_page..min(result.page * lines_per_page, fitting.size)]
+  claim paging.is_page_of(shown, fitting, wanted_page, result.page, result.page_count)
 
   // Each is shown as the register has it, far enough back to take in the answers and the
   // suggestion.
@@ -110,12 +107,11 @@ pub fn compare(register: Register, inquiry: Inquiry, wanted_page: Int) -> Compar
   longest = lines.map(line => line.size).max() else 0
   depth = max(forebears.size, min(at_issue + 1, longest))
 
-  page_count = max(1, ids.size.ceil_div(lines_per_page))
-  page = wanted_page.clamp(1, page_count)
+  page = Page(ids.size, wanted_page)
   Comparison {
     line_count: ids.size,
-    page,
-    page_count,
+    page: page.number,
+    page_count: page.page_count,
     lines: lines_on_page(register, ids, page, depth),
     depth,
     differences: found,
@@ -141,16 +137,13 @@ fn suggest(
   }
 }
 
-fn lines_on_page(register: Register, ids: [Text], page: Int, depth: Int) -> List<Line> {
-  require 0 <= depth <= most_generations and page >= 1 and (page - 1) * lines_per_page <= ids.size
+fn lines_on_page(register: Register, ids: [Text], page: Page, depth: Int) -> List<Line> {
+  require 0 <= depth <= most_generations and page.start <= page.end <= ids.size
 
-  claim result.map(line => line.parent_id)
-    == ids[(page - 1) * lines_per_page..min(page * lines_per_page, ids.size)]
+  claim result.map(line => line.parent_id) == ids[page.start..page.end]
   claim every line in result { shows_line(line, register, depth) }
 
-  first = (page - 1) * lines_per_page
-  count = min(lines_per_page, ids.size - first)
-  List.filled_by(count, i => shown_line(register, ids[first + i], first + i + 1, depth))
+  page.positions().map(at => shown_line(register, ids[at], at + 1, depth))
 }
 
 fn shown_line(register: Register, parent_id: Text, number: Int, depth: Int) -> Line {

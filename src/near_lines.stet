@@ -7,6 +7,7 @@ import ./inquiry { Answers, Forebears, Inquiry }
 import ./lineage { Clue, Entry, Register }
 import ./names { Scripts }
 import ./near { Explanation, Near }
+import ./paging { Page }
 
 pub type Mark =
   | matches
@@ -48,17 +49,12 @@ pub data NearLine {
 
 pub data NearPage { line_count: Size, page: Size, page_count: Size, lines: List<NearLine> }
 
-const lines_per_page = 4
-
 fn is_unsettled(inquiry: Inquiry) -> Bool { inquiry.stage is not (:placed(_) | :withdrawn) }
 
-// The pages share out `all`, and have no other lines.
 spec fn is_page_of(shown: NearPage, all: [Near], wanted_page: Int) -> Bool {
+  lines = shown.lines.map(line => Near { parent_id: line.parent_id, why: line.why })
   shown.line_count == all.size
-    and shown.page_count == max(1, all.size.ceil_div(lines_per_page))
-    and shown.page == wanted_page.clamp(1, shown.page_count)
-    and shown.lines.map(line => Near { parent_id: line.parent_id, why: line.why })
-      == all[(shown.page - 1) * lines_per_page..min(shown.page * lines_per_page, all.size)]
+    and paging.is_page_of(lines, all, wanted_page, shown.page, shown.page_count)
 }
 
 // Gives none if a line fits, or if the inquiry is placed or withdrawn.
@@ -89,14 +85,9 @@ pub fn lookalikes(register: Register, inquiry: Inquiry, wanted_page: Int) -> Nea
 fn paged(register: Register, inquiry: Inquiry, found: [Near], wanted_page: Int) -> NearPage {
   claim is_page_of(result, found, wanted_page)
 
-  page_count = max(1, found.size.ceil_div(lines_per_page))
-  page = wanted_page.clamp(1, page_count)
-  first = (page - 1) * lines_per_page
-  lines = List.filled_by(
-    min(lines_per_page, found.size - first),
-    i => shown_line(register, inquiry, found[first + i], first + i + 1),
-  )
-  NearPage { line_count: found.size, page, page_count, lines }
+  page = Page(found.size, wanted_page)
+  lines = page.positions().map(at => shown_line(register, inquiry, found[at], at + 1))
+  NearPage { line_count: found.size, page: page.number, page_count: page.page_count, lines }
 }
 
 // Gives none unless that line is on one of the pages.
