@@ -112,15 +112,15 @@ fn explanations(forebears: Forebears) -> List<Explanation> {
 }
 
 // What's known of one person. Each list has an item for each answer.
-data Standing { parent: Int?, agrees: List<Bool>, has_agreeing_child: List<Bool> }
+data Surveyed { parent: Int?, agrees: List<Bool>, has_agreeing_child: List<Bool> }
 
 // Compares everyone with each answer just once, since they may be in thousands of lines. They're
 // listed by their positions in the register.
-fn survey(register: Register, forebears: Forebears) -> List<Standing> {
+fn survey(register: Register, forebears: Forebears) -> List<Surveyed> {
   claim describes(result, register, forebears)
 
   echoes = forebears.map(forebear => Echo(forebear, register.surnames))
-  var people = register.entries.map((_, entry) => Standing {
+  var people = register.entries.map((_, entry) => Surveyed {
     parent: if entry.person.parent_id is some(id) { register.entries.position(id) } else { none },
     agrees: agreement.agreeing(echoes, entry),
     has_agreeing_child: List.filled(forebears.size, false),
@@ -150,7 +150,7 @@ fn survey(register: Register, forebears: Forebears) -> List<Standing> {
 }
 
 // Gives the positions of this person and their ancestors, as far back as answers can go.
-fn line_from(people: [Standing], youngest: Int) -> List<Int> {
+fn line_from(people: [Surveyed], youngest: Int) -> List<Int> {
   claim is_line(result, people) and result[0] == youngest
 
   var line: List<Int> = [youngest]
@@ -164,7 +164,7 @@ fn line_from(people: [Standing], youngest: Int) -> List<Int> {
   line
 }
 
-fn Explanation.explains(self, line: [Int], people: [Standing], answer_count: Int) -> Bool {
+fn Explanation.explains(self, line: [Int], people: [Surveyed], answer_count: Int) -> Bool {
   claim result == @holds(line, people, answer_count)
 
   if self is :not_entered(missing) and people[line[0]].has_agreeing_child[missing - 1] {
@@ -179,6 +179,57 @@ fn Explanation.explains(self, line: [Int], people: [Standing], answer_count: Int
   }
 
   true
+}
+
+// Lists each line that one of `candidates` explains, with the first that does, in the order in
+// which the lines were entered.
+fn explained_lines(
+  register: Register,
+  forebears: Forebears,
+  candidates: [Explanation],
+) -> List<Near> {
+  proved require every why in candidates { nearness.is_possible(why, forebears) }
+
+  claim every near in result { is_first_of(candidates, register, forebears, near) }
+  claim every id, _ in register.entries {
+    is_unexplained(candidates, register, forebears, id)
+      or any near in result { near.parent_id == id }
+  }
+
+  claim every j in 0..result.size {
+    every i in 0..j { result[i].parent_id != result[j].parent_id }
+  }
+
+  people = survey(register, forebears)
+  var found = List<Near>()
+  for youngest, parent_id in register.entries.keys() {
+    invariant every near in found {
+      is_first_of(candidates, register, forebears, near)
+        and (register.entries.position(near.parent_id) else youngest) < youngest
+    }
+
+    invariant every j in 0..found.size {
+      every i in 0..j { found[i].parent_id != found[j].parent_id }
+    }
+
+    invariant every done in 0..youngest {
+      is_unexplained(candidates, register, forebears, register.entries.key_at(done))
+        or any near in found { near.parent_id == register.entries.key_at(done) }
+    }
+
+    line = line_from(people, youngest)
+    prove every why in candidates {
+      why.holds(line, people, forebears.size)
+        == nearness.explains(register, forebears, parent_id, why)
+    } by {
+      why.holds_if_it_explains(line, people, register, forebears)
+    }
+
+    why = candidates.first_where(it => it.explains(line, people, forebears.size)) else continue
+    found.push(Near { parent_id, why })
+  }
+
+  found
 }
 
 // Lists the best first. There are none while a line fits.
@@ -215,35 +266,8 @@ pub fn lines(register: Register, forebears: Forebears) -> List<Near> {
 
   candidates = explanations(forebears)
   if candidates.is_empty() or not register.lines_for(forebears).is_empty() { return [] }
-  people = survey(register, forebears)
-  var found = List<Near>()
-  for youngest, parent_id in register.entries.keys() {
-    invariant every near in found {
-      is_best(register, forebears, near)
-        and (register.entries.position(near.parent_id) else youngest) < youngest
-    }
-
-    invariant every j in 0..found.size {
-      every i in 0..j { found[i].parent_id != found[j].parent_id }
-    }
-
-    invariant every done in 0..youngest {
-      is_far(register, forebears, register.entries.key_at(done))
-        or any near in found { near.parent_id == register.entries.key_at(done) }
-    }
-
-    line = line_from(people, youngest)
-    prove every why in candidates {
-      why.holds(line, people, forebears.size)
-        == nearness.is_near(register, forebears, parent_id, why)
-    } by {
-      why.holds_if_it_explains(line, people, register, forebears)
-    }
-
-    why = candidates.first_where(it => it.explains(line, people, forebears.size)) else continue
-    found.push(Near { parent_id, why })
-  }
-
+  found = explained_lines(register, forebears, candidates)
+  prove every near in found { is_best(register, forebears, near) }
   prove every near in found { nearness.is_possible(near.why, forebears) }
   found.sorted_by(near => near.why.rank(forebears))
 }
@@ -258,25 +282,7 @@ fn agreeing_lines(register: Register, forebears: Forebears) -> List<Text> {
     every i in 0..j { result[i] != result[j] }
   }
 
-  people = survey(register, forebears)
-  var found = List<Text>()
-  for youngest, parent_id in register.entries.keys() {
-    invariant every id: Text {
-      found.has(id)
-        == (nearness.all_agree(register, forebears, id)
-          and (register.entries.position(id) else youngest) < youngest)
-    }
-
-    invariant every j in 0..found.size {
-      every i in 0..j { found[i] != found[j] }
-    }
-
-    line = line_from(people, youngest)
-    proof Explanation.spelling.holds_if_it_explains(line, people, register, forebears)
-    if Explanation.spelling.explains(line, people, forebears.size) { found.push(parent_id) }
-  }
-
-  found
+  explained_lines(register, forebears, [:spelling]).map(it => copy it.parent_id)
 }
 
 // Whether the family could as well belong to some line other than this one.

@@ -1,7 +1,7 @@
 // The steps from the positions that near.stet works with to the rule in nearness.stet.
 part of near
 
-spec fn is_compared(people: [Standing], at: Int, register: Register, forebears: Forebears) -> Bool {
+spec fn is_compared(people: [Surveyed], at: Int, register: Register, forebears: Forebears) -> Bool {
   entry = register.entries.value_at(at)
   people[at].parent
       == (if entry.person.parent_id is some(id) { register.entries.position(id) } else { none })
@@ -11,7 +11,7 @@ spec fn is_compared(people: [Standing], at: Int, register: Register, forebears: 
     }
 }
 
-spec fn describes(people: [Standing], register: Register, forebears: Forebears) -> Bool {
+spec fn describes(people: [Surveyed], register: Register, forebears: Forebears) -> Bool {
   people.size == register.entries.size and every at in 0..people.size {
     is_compared(people, at, register, forebears)
       and people[at].has_agreeing_child.size == forebears.size
@@ -22,13 +22,13 @@ spec fn describes(people: [Standing], register: Register, forebears: Forebears) 
   }
 }
 
-spec fn is_line(line: [Int], people: [Standing]) -> Bool {
+spec fn is_line(line: [Int], people: [Surveyed]) -> Bool {
   1 <= line.size <= most_forebears
     and (every steps in 1..line.size { people.get(line[steps - 1])?.parent == line[steps] })
     and (line.size == most_forebears or people.get(line[line.size - 1])?.parent is none)
 }
 
-spec fn Explanation.holds(self, line: [Int], people: [Standing], answer_count: Int) -> Bool {
+spec fn Explanation.holds(self, line: [Int], people: [Surveyed], answer_count: Int) -> Bool {
   opaque
 
   not (self is :not_entered(missing)
@@ -44,7 +44,7 @@ spec fn Explanation.holds(self, line: [Int], people: [Standing], answer_count: I
 
 proof fn follows_register(
   line: [Int],
-  people: [Standing],
+  people: [Surveyed],
   register: Register,
   forebears: Forebears,
   steps: Int,
@@ -125,7 +125,7 @@ proof fn Explanation.lines_up_if_it_explains(
 proof fn Explanation.holds_if_it_explains(
   self,
   line: [Int],
-  people: [Standing],
+  people: [Surveyed],
   register: Register,
   forebears: Forebears,
 ) {
@@ -173,8 +173,30 @@ spec fn is_best(register: Register, forebears: Forebears, near: Near) -> Bool {
   }
 }
 
-spec fn is_far(register: Register, forebears: Forebears, id: Text) -> Bool {
+spec fn is_first_of(
+  candidates: [Explanation],
+  register: Register,
+  forebears: Forebears,
+  near: Near,
+) -> Bool {
   opaque
 
-  every why: Explanation { not nearness.is_near(register, forebears, id, why) }
+  register.entries.has(near.parent_id) and any at in 0..candidates.size {
+    candidates[at] == near.why
+      and nearness.explains(register, forebears, near.parent_id, near.why)
+      and every earlier in 0..at {
+        not nearness.explains(register, forebears, near.parent_id, candidates[earlier])
+      }
+  }
+}
+
+spec fn is_unexplained(
+  candidates: [Explanation],
+  register: Register,
+  forebears: Forebears,
+  id: Text,
+) -> Bool {
+  opaque
+
+  every why in candidates { not nearness.explains(register, forebears, id, why) }
 }
