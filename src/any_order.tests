@@ -5,19 +5,19 @@ import server/scenarios { Reply, TestClient }
 import ../share/stage { Placement }
 import ./account
 import ./applicant_steps { own, own_history, version }
+import ./cards { CardPage, SpellingBasis }
 import ./corrections
 import ./decisions
 import ./desk
 import ./inquiries
 import ./inquiry { Answers }
 import ./main { play }
+import ./misfits { Explanation }
 import ./model { Copied, Memory, Model, Step, Who, doubt_at, first_generation }
-import ./near { Explanation }
-import ./near_lines { NearPage, SpellingBasis }
 import ./people { id_of }
 import ./person { Details, GivenName }
 import ./register
-import ./registrar_steps { basis, near_to, position_of, profile_of, reviewed }
+import ./registrar_steps { basis, cards_of, position_of, profile_of, reviewed }
 import ./roles { Role }
 import ./samples { remembering }
 import ./scenes { Family, Scene, enter_family, scene }
@@ -65,7 +65,7 @@ fn take_step(setting: Scene, ids: [Text], step: Step) -> Reply {
       rae.post_call(Server.decisions.ask_about(seen, doubt_at(back, is_left_out), ""))
     :add_spellings(who) => {
       parent_id = ids[Int(who)]
-      line = near_to(rae, id).first_where(it => it.parent_id == parent_id) else never
+      line = cards_of(rae, id).first_where(it => it.parent_id == parent_id) else never
       shown = SpellingBasis { inquiry_id: id, answers, parent_id, spellings: line.spellings }
       rae.post_call(Server.corrections.add_spellings(Seen.of(shown)))
     }
@@ -120,7 +120,7 @@ table numbered(why: Explanation) -> (Int, Int) {
   :another_name(back)              => (5, back)
 }
 
-fn check_near(ids: [Text], shown: NearPage?, model: Model) {
+fn check_near(ids: [Text], shown: CardPage?, model: Model) {
   expect shown?.line_count == model.near()?.size
   ways = model.near() else return
   for i, line in shown?.lines else [] {

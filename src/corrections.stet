@@ -2,9 +2,9 @@
 import calls { Edit, Seen }
 import server/backend { Staff }
 import ./access { Registrar }
+import ./cards { SpellingBasis }
 import ./entries
 import ./names { Written }
-import ./near_lines { SpellingBasis }
 import ./person { Details, Generation, Person, ShortText }
 import ./register { Position }
 import ./rules
@@ -42,7 +42,7 @@ export mutation add_spellings(staff: Staff, edit db: State, seen: Seen<SpellingB
 
   registrar = access.registrar(staff)
   case = registrar.case(db, seen.value.inquiry_id)
-  line = near_lines.find(registrar.register(db), case.inquiry, seen.value.parent_id)
+  line = cards.find(registrar.register(db), case.inquiry, seen.value.parent_id)
   spellings = line?.spellings else []
   seen.check_unchanged(
     SpellingBasis { ..seen.value, answers: case.inquiry.answers, spellings },

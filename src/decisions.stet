@@ -9,7 +9,7 @@ import ./desk { Basis }
 import ./history
 import ./inquiry { Inquiry, Proposal, SeenLines }
 import ./lineage { Register }
-import ./near
+import ./misfits
 import ./news
 import ./person { LongText }
 import ./placement
@@ -72,7 +72,7 @@ export mutation propose(
   check_fits(register, case, parent_id)
   forebears = case.inquiry.answers.forebears
   rivals = Set.of(register.lines_for(forebears).filter(id => id != parent_id))
-  if reason.is_blank() and near.another_agrees(register, forebears, parent_id) {
+  if reason.is_blank() and misfits.another_agrees(register, forebears, parent_id) {
     others = if rivals.is_empty() {
       "Another line agrees with every answer"
     } else {
@@ -104,7 +104,7 @@ export mutation confirm(staff: Staff, edit db: State, edit tx: Tx, seen: Seen<Ba
     )
   }
 
-  if proposal.reason.is_blank() and near.another_agrees(register, forebears, proposal.parent_id) {
+  if proposal.reason.is_blank() and misfits.another_agrees(register, forebears, proposal.parent_id) {
     fail calls.invalid(
       "Another line agrees with every answer too. Drop this proposal, then choose again and say why."
     )

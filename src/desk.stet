@@ -6,13 +6,13 @@ import server/backend { Staff }
 import ../share/stage { Placement, Stage }
 import ./access { Case, Registrar }
 import ./account
+import ./cards { CardPage }
 import ./comparison { Comparison }
 import ./history { ShownEvent }
 import ./index { Index }
 import ./inquiry { Answers, Proposal, recite }
 import ./lineage { Clue, Register }
 import ./names { Scripts }
-import ./near_lines { NearPage }
 import ./placement
 import ./rules
 import ./state { State }
@@ -164,8 +164,8 @@ pub data Review {
   stage: Stage,
   standing: Standing,
   comparison: Comparison,
-  near: NearPage?,
-  lookalikes: NearPage?,
+  near: CardPage?,
+  lookalikes: CardPage?,
   new_lines: List<Int>,
   events: List<ShownEvent>,
 }
@@ -185,9 +185,9 @@ export query review(
     rules.opened(db.inquiries.row(id)) is some(saved)
       and result.answers == saved.answers
       and result.comparison == comparison.compare(rules.whole_register(db), saved, page)
-      and result.near == near_lines.page_of(rules.whole_register(db), saved, page)
+      and result.near == cards.near_page(rules.whole_register(db), saved, page)
       and result.lookalikes
-        == near_lines.lookalikes(rules.whole_register(db), saved, lookalike_page)
+        == cards.lookalike_page(rules.whole_register(db), saved, lookalike_page)
   }
 
   registrar = access.registrar(staff)
@@ -201,8 +201,8 @@ export query review(
     stage: case.inquiry.stage,
     standing: standing(db, registrar, index, case),
     comparison: comparison.compare(register, case.inquiry, page),
-    near: near_lines.page_of(register, case.inquiry, page),
-    lookalikes: near_lines.lookalikes(register, case.inquiry, lookalike_page),
+    near: cards.near_page(register, case.inquiry, page),
+    lookalikes: cards.lookalike_page(register, case.inquiry, lookalike_page),
     new_lines: new_lines(db, registrar, register, case),
     events: case.events(db).map(((event, is_private)) => history.shown(db, event, is_private)),
   }
@@ -211,5 +211,5 @@ export query review(
 // Gives the names that the form for a near line's missing generations starts with.
 export query not_entered(staff: Staff, db: State, id: Text, parent_id: Text) -> List<Scripts> {
   registrar = access.registrar(staff)
-  near_lines.not_entered(registrar.register(db), registrar.case(db, id).inquiry, parent_id)
+  cards.not_entered(registrar.register(db), registrar.case(db, id).inquiry, parent_id)
 }

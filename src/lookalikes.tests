@@ -3,13 +3,13 @@ import server/scenarios
 import ../share/kin { Wanted }
 import ./account { joined }
 import ./applicant_steps { change_names, inquire, own, own_history, withdraw }
+import ./desk
 import ./main { play }
 import ./registrar_steps {
-  add_spellings, ask_for, close, confirm_line, enter, explained, listed, near_to, propose_line,
+  add_spellings, ask_for, close, confirm_line, enter, explained, listed, cards_of, propose_line,
   reopen, reviewed,
 }
 import ./scenes { Scene, enter_with_lookalike, scene }
-import ./desk
 
 with scenarios
 
@@ -49,7 +49,7 @@ test "a lookalike is listed with its spellings, and isn't counted until they're 
     review = reviewed(rae, id)
     expect review.comparison.lines.map(it => it.parent_id) == [fitting] and review.near is none
     expect explained(rae, id) == [(lookalike, :spelling)]
-    expect near_to(rae, id)[0].spellings.map(it => it.name) == ["Young-soo", "Dong-soo"]
+    expect cards_of(rae, id)[0].spellings.map(it => it.name) == ["Young-soo", "Dong-soo"]
     expect listed(rae) == [(:to_review, "One line fits")]
 
     add_spellings(rae, id)

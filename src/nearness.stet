@@ -1,9 +1,9 @@
 // What it is for a line to be near or a lookalike, as NOTES.md lists the explanations. Only the
-// proofs use this, and src/near.stet is proved to follow it.
+// proofs use this, and src/misfits.stet is proved to follow it.
 import ./agreement
 import ./inquiry { Forebears }
 import ./lineage { Register }
-import ./near { Explanation }
+import ./misfits { Explanation }
 import ./person { GivenName }
 
 // The line of `id` has someone this far back, who agrees with the answer.

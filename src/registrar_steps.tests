@@ -2,12 +2,12 @@
 import calls { Edit, Seen }
 import server/scenarios { TestClient, wait }
 import ../share/kin { Back, Doubt }
+import ./cards { Card, SpellingBasis }
 import ./corrections
 import ./decisions
 import ./desk { Basis, Review, Tray }
 import ./entries
-import ./near { Explanation }
-import ./near_lines { NearLine, SpellingBasis }
+import ./misfits { Explanation }
 import ./people { id_of }
 import ./person { Details }
 import ./register { Position, Profile }
@@ -66,7 +66,7 @@ pub fn set_other_names(registrar: TestClient, id: Str, names: Str) {
 
 // This is for the first near line or lookalike.
 pub fn spellings_seen(registrar: TestClient, id: Str) -> Seen<SpellingBasis> {
-  line = near_to(registrar, id)[0]
+  line = cards_of(registrar, id)[0]
   Seen.of(SpellingBasis {
     inquiry_id: id,
     answers: reviewed(registrar, id).answers,
@@ -91,14 +91,14 @@ pub fn basis(registrar: TestClient, id: Str) -> Seen<Basis> {
   Seen.of(reviewed(registrar, id).basis)
 }
 
-// Gives the lookalikes if a line fits.
-pub fn near_to(registrar: TestClient, id: Str) -> List<NearLine> {
+// Gives the first page of misfits, whether they're near lines or lookalikes.
+pub fn cards_of(registrar: TestClient, id: Str) -> List<Card> {
   review = reviewed(registrar, id)
   (review.near else review.lookalikes)?.lines else []
 }
 
 pub fn explained(registrar: TestClient, id: Str) -> List<(Text, Explanation)> {
-  near_to(registrar, id).map(line => (copy line.parent_id, line.why))
+  cards_of(registrar, id).map(line => (copy line.parent_id, line.why))
 }
 
 // ## Deciding

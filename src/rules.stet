@@ -5,8 +5,8 @@ import server/members { Members }
 import server/private_rows { Private }
 import ./inquiry { Earlier, Inquiry, Proposal, most_revisions }
 import ./lineage { Clue, Entry, Register }
+import ./misfits
 import ./names { Written }
-import ./near
 import ./person { GivenName }
 import ./placement
 import ./roles { Role }
@@ -194,7 +194,7 @@ pub fn choices_have_reasons(before: State, after: State) -> Bool {
 
 fn is_explained(db: State, inquiry: Inquiry, proposal: Proposal) -> Bool {
   not proposal.reason.is_blank()
-    or not near.another_agrees(whole_register(db), inquiry.answers.forebears, proposal.parent_id)
+    or not misfits.another_agrees(whole_register(db), inquiry.answers.forebears, proposal.parent_id)
 }
 
 pub fn seen_lines_are_sound(before: State, after: State, user_id: Str, is_registrar: Bool) -> Bool {

@@ -4,7 +4,7 @@ import ../share/kin { Wanted }
 import ./comparison { Comparison }
 import ./inquiry { Answers, Forebears, Inquiry }
 import ./lineage { Register }
-import ./near
+import ./misfits
 import ./samples { Entered, Name, register_of }
 
 fn Entered.has(self, in_hanja: Bool) -> Bool {
@@ -63,8 +63,8 @@ test "whatever forms a family gives, a line is shown unless the register has ano
   ]
   for (answer, forms) in ways {
     forebears: Forebears = ["영수", answer]
-    shown = register.lines_for(forebears)
-      + near.lines_or_lookalikes(register, forebears).map(it => copy it.parent_id)
+    shown =
+      register.lines_for(forebears) + misfits.all(register, forebears).map(it => copy it.parent_id)
     for i, father in fathers {
       shared = forms.filter(in_hanja => father.has(in_hanja))
       is_same = shared.all(in_hanja => father.name.answer(in_hanja) == remembered.answer(in_hanja))

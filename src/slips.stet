@@ -4,8 +4,8 @@
 import unicode
 import ./inquiry { Forebears }
 import ./lineage { Entry, Register }
+import ./misfits
 import ./names
-import ./near
 
 // The keys of the names that the family hasn't given, and their `names.sound`s.
 data Secrets { keys: Set<Text>, sounds: Set<Text> }
@@ -111,7 +111,7 @@ fn Secrets.has_whole(self, written: Str) -> Bool {
 fn unknown_to_family(register: Register, forebears: Forebears) -> Secrets {
   clues = register.clues(forebears)
   lines = register.fitting_lines(clues)
-    + near.lines_or_lookalikes(register, forebears).map(it => copy it.parent_id)
+    + misfits.all(register, forebears).map(it => copy it.parent_id)
   parts = clues.flat_map(clue => if clue is :name(readings) { readings } else { [] })
   given = parts.flat_map(readings => readings.map(it => copy it.latin))
   people = people_in(register, lines)

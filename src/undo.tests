@@ -13,7 +13,7 @@ import ./inquiries
 import ./inquiry { Answers }
 import ./main { play }
 import ./registrar_steps {
-  ask_about_doubt, ask_for, basis, close, enter, near_to, place, propose_line, reviewed,
+  ask_about_doubt, ask_for, basis, close, enter, cards_of, place, propose_line, reviewed,
 }
 import ./samples { forebears_in, remembering }
 import ./scenes { Scene, enter_one_line, scene }
@@ -120,11 +120,11 @@ test "their no to an earlier question comes back" {
     check_nothing_to_undo(ann, id)
 
     change_names(ann, id, "영수 동수 태식 병철")
-    expect near_to(rae, id) is [line]
+    expect cards_of(rae, id) is [line]
       and line.reply is none
       and line.question == :doubt(:one_too_many(3))
     undo(ann, id)
-    expect near_to(rae, id) is [again] and again.reply == :no and again.question is none
+    expect cards_of(rae, id) is [again] and again.reply == :no and again.question is none
   })
 }
 

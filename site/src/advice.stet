@@ -59,7 +59,7 @@ view Outcomes(suggestion: Suggestion) {
   }
 }
 
-// This lists names and not lines. Those that nearly fit are shown apart, in near_cards.stet.
+// This lists names and not lines. Those that nearly fit are shown apart, in misfit_cards.stet.
 view NoLine(answers: Forebears, namesakes: [Int], near_count: Int) {
   <h2>"No line in the register fits."</h2>
   <p>

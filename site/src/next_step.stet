@@ -8,7 +8,7 @@ import ../../src/desk { Pending, Review }
 import ./advice { Advice }
 import ./certificate { Certificate }
 import ./decision_forms { Decision }
-import ./near_cards { LookalikeCount }
+import ./misfit_cards { LookalikeCount }
 import ./parts { Notice }
 
 pub view NextStep(review: Review, on.decide: Decision) {
@@ -64,7 +64,7 @@ view StillOpen(review: Review, on.decide: Decision) {
         </div>
       } else if @near_count > 0 {
         <div class="row">
-          <button class="primary" on.click={near_cards.go_to_near_lines()}>
+          <button class="primary" on.click={misfit_cards.go_to_misfits()}>
             if @near_count == 1 { "See the near line" } else { "See the near lines" }
           </button>
           <a class="button" href="/register/new">"Enter a line from the books"</a>

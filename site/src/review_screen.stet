@@ -8,7 +8,7 @@ import ./board { Board }
 import ./decision_forms { Decision, DecisionDialog }
 import ./desk_screen { StandingBadge }
 import ./layout { Shell }
-import ./near_cards { Lookalikes, NearLines }
+import ./misfit_cards { Lookalikes, NearLines }
 import ./next_step { NextStep }
 import ./parts { Background, History, Remembered }
 

@@ -1,12 +1,12 @@
-// Lays each near line or lookalike beside the family's answers, for the desk. These have types of
-// their own, so that nothing can take one for a line that fits.
+// Lays each misfit, whether a near line or a lookalike, on a card beside the family's answers.
+// Cards have types of their own, so that nothing can take one for a line that fits.
 import ../share/kin { Back, Denial, Topic, Wanted }
 import ./agreement
 import ./comparison { Forebear }
 import ./inquiry { Answers, Forebears, Inquiry }
 import ./lineage { Clue, Entry, Register }
+import ./misfits { Explanation, Misfit }
 import ./names { Scripts }
-import ./near { Explanation, Near }
 import ./paging { Page }
 
 pub type Mark =
@@ -35,7 +35,7 @@ pub data SpellingBasis {
   spellings: List<Spelling>,
 }
 
-pub data NearLine {
+pub data Card {
   number: Int,
   parent_id: Text,
   branch: Text,
@@ -47,55 +47,55 @@ pub data NearLine {
   question: Topic?,  // that question, if it's worth asking now
 }
 
-pub data NearPage { line_count: Size, page: Size, page_count: Size, lines: List<NearLine> }
+pub data CardPage { line_count: Size, page: Size, page_count: Size, lines: List<Card> }
 
 fn is_unsettled(inquiry: Inquiry) -> Bool { inquiry.stage is not (:placed(_) | :withdrawn) }
 
-spec fn is_page_of(shown: NearPage, all: [Near], wanted_page: Int) -> Bool {
-  lines = shown.lines.map(line => Near { parent_id: line.parent_id, why: line.why })
+spec fn is_page_of(shown: CardPage, all: [Misfit], wanted_page: Int) -> Bool {
+  lines = shown.lines.map(line => Misfit { parent_id: line.parent_id, why: line.why })
   shown.line_count == all.size
     and paging.is_page_of(lines, all, wanted_page, shown.page, shown.page_count)
 }
 
 // Gives none if a line fits, or if the inquiry is placed or withdrawn.
-pub fn page_of(register: Register, inquiry: Inquiry, wanted_page: Int) -> NearPage? {
+pub fn near_page(register: Register, inquiry: Inquiry, wanted_page: Int) -> CardPage? {
   claim (result is not none)
     == (inquiry.stage is :open | :asked(_) | :unproven(_)
       and register.remembered_lines(inquiry.answers.forebears).is_empty())
   claim if result is some(shown) {
-    is_page_of(shown, near.lines(register, inquiry.answers.forebears), wanted_page)
+    is_page_of(shown, misfits.near_lines(register, inquiry.answers.forebears), wanted_page)
   }
 
   forebears = inquiry.answers.forebears
   if not is_unsettled(inquiry) or not register.lines_for(forebears).is_empty() { return none }
-  paged(register, inquiry, near.lines(register, forebears), wanted_page)
+  paged(register, inquiry, misfits.near_lines(register, forebears), wanted_page)
 }
 
 // Gives none if the inquiry is placed or withdrawn.
-pub fn lookalikes(register: Register, inquiry: Inquiry, wanted_page: Int) -> NearPage? {
+pub fn lookalike_page(register: Register, inquiry: Inquiry, wanted_page: Int) -> CardPage? {
   claim (result is not none) == (inquiry.stage is :open | :asked(_) | :unproven(_))
   claim if result is some(shown) {
-    is_page_of(shown, near.lookalikes(register, inquiry.answers.forebears), wanted_page)
+    is_page_of(shown, misfits.lookalikes(register, inquiry.answers.forebears), wanted_page)
   }
 
   if not is_unsettled(inquiry) { return none }
-  paged(register, inquiry, near.lookalikes(register, inquiry.answers.forebears), wanted_page)
+  paged(register, inquiry, misfits.lookalikes(register, inquiry.answers.forebears), wanted_page)
 }
 
-fn paged(register: Register, inquiry: Inquiry, found: [Near], wanted_page: Int) -> NearPage {
+fn paged(register: Register, inquiry: Inquiry, found: [Misfit], wanted_page: Int) -> CardPage {
   claim is_page_of(result, found, wanted_page)
 
   page = Page(found.size, wanted_page)
-  lines = page.positions().map(at => shown_line(register, inquiry, found[at], at + 1))
-  NearPage { line_count: found.size, page: page.number, page_count: page.page_count, lines }
+  lines = page.positions().map(at => card_for(register, inquiry, found[at], at + 1))
+  CardPage { line_count: found.size, page: page.number, page_count: page.page_count, lines }
 }
 
 // Gives none unless that line is on one of the pages.
-pub fn find(register: Register, inquiry: Inquiry, parent_id: Str) -> NearLine? {
+pub fn find(register: Register, inquiry: Inquiry, parent_id: Str) -> Card? {
   if not is_unsettled(inquiry) { return none }
-  found = near.lines_or_lookalikes(register, inquiry.answers.forebears)
+  found = misfits.all(register, inquiry.answers.forebears)
   at = try found.find_where(it => it.parent_id == parent_id)
-  shown_line(register, inquiry, found[at], at + 1)
+  card_for(register, inquiry, found[at], at + 1)
 }
 
 // Gives the family's names for those whom the register lacks below this person, oldest first. A
@@ -111,14 +111,14 @@ pub fn not_entered(register: Register, inquiry: Inquiry, parent_id: Str) -> List
   })
 }
 
-fn shown_line(register: Register, inquiry: Inquiry, found: Near, number: Int) -> NearLine {
+fn card_for(register: Register, inquiry: Inquiry, found: Misfit, number: Int) -> Card {
   claim result.parent_id == found.parent_id and result.why == found.why
 
   (forebears, line) = (inquiry.answers.forebears, register.line(found.parent_id))
   topic = topic_for(found.why)
   reply = topic.map(it => inquiry.reply_to(it)) else none
   is_waiting = inquiry.stage is :asked(question) and question.topic == topic
-  NearLine {
+  Card {
     number,
     parent_id: found.parent_id,
     branch: lineage.branch_of(line),

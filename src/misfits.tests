@@ -11,7 +11,7 @@ fn register_with(more: [(Str, Str, Str)]) -> Register {
 }
 
 fn found(remembered: Str, more: [(Str, Str, Str)] = []) -> List<(Text, Explanation)> {
-  lines(register_with(more), forebears_in(remembered)).map(it => (copy it.parent_id, it.why))
+  near_lines(register_with(more), forebears_in(remembered)).map(it => (copy it.parent_id, it.why))
 }
 
 test "each explanation makes a line near" {
@@ -110,14 +110,14 @@ fn plain_ways(answers: [Text?], line: [Text], sons: [Text]) -> List<(Explanation
   ways.filter(((_, rest)) => all_agree(rest, line) and rest.count(it => it is not none) >= 2)
 }
 
-fn plain_lines(register: Register, answers: [Text?]) -> List<Near> {
-  var ranked = List<(Int, Near)>()
+fn plain_lines(register: Register, answers: [Text?]) -> List<Misfit> {
+  var ranked = List<(Int, Misfit)>()
   for id, _ in register.entries {
     line = register.line(id).map(it => copy it.person.details.name)
     if all_agree(answers, line) and not answers.any(it => abroad.has(it else "")) { return [] }
     sons = register.entries.values().filter(it => it.person.parent_id == id)
     ways = plain_ways(answers, line, sons.map(it => copy it.person.details.name))
-    scores = ways.map(((why, rest)) => (plain_score(why, rest), Near { parent_id: id, why }))
+    scores = ways.map(((why, rest)) => (plain_score(why, rest), Misfit { parent_id: id, why }))
     if scores.min_by(it => it.0) is some(best) { ranked.push(best) }
   }
 
@@ -172,6 +172,6 @@ test "the near lines are those that a plain search finds, in its order" (seed: I
   for _ in 0..10 {
     answers = drawn_answers(edit rng, register)
     forebears = answers.map(it => GivenName.of(it else ""))
-    expect lines(register, forebears) == plain_lines(register, answers)
+    expect near_lines(register, forebears) == plain_lines(register, answers)
   }
 }

@@ -1,16 +1,16 @@
-// What the desk sends of the near lines.
+// The cards that the desk sends for near lines. Those for lookalikes are in lookalikes.tests.
 import server/scenarios
 import ./applicant_steps { withdraw }
 import ./desk
 import ./main { play }
 import ./registrar_steps {
-  add_below, close, explained, near_to, parent_of, place, propose_line, rename, reviewed,
+  add_below, close, explained, cards_of, parent_of, place, propose_line, rename, reviewed,
 }
 import ./scenes { Scene, enter_one_line, scene }
 
 with scenarios
 
-fn marks(line: NearLine) -> List<(Int, Text, Mark)> {
+fn marks(line: Card) -> List<(Int, Text, Mark)> {
   line.rows.map(row => (Int(row.back else 0), Text(row.forebear?.details.name else ""), row.mark))
 }
 
@@ -65,7 +65,7 @@ test "each row has an answer, the person who stands there, and how they compare"
   play(() => {
     Scene { rae, id, .. } = scene(remembered)
     _ = enter_one_line(rae)
-    expect near_to(rae, id).map(line => marks(line)) == [rows]
+    expect cards_of(rae, id).map(line => marks(line)) == [rows]
   })
 }
 

@@ -1,5 +1,5 @@
-// The steps from the positions that near.stet works with to the rule in nearness.stet.
-part of near
+// The steps from the positions that misfits.stet works with to the rule in nearness.stet.
+part of misfits
 
 spec fn is_compared(people: [Surveyed], at: Int, register: Register, forebears: Forebears) -> Bool {
   entry = register.entries.value_at(at)
@@ -163,7 +163,7 @@ proof fn Explanation.holds_if_it_explains(
   @lines_up_if_it_explains(register, forebears, id)
 }
 
-spec fn is_best(register: Register, forebears: Forebears, near: Near) -> Bool {
+spec fn is_best(register: Register, forebears: Forebears, near: Misfit) -> Bool {
   opaque
 
   nearness.is_near(register, forebears, near.parent_id, near.why) and every other: Explanation {
@@ -177,15 +177,15 @@ spec fn is_first_of(
   candidates: [Explanation],
   register: Register,
   forebears: Forebears,
-  near: Near,
+  misfit: Misfit,
 ) -> Bool {
   opaque
 
-  register.entries.has(near.parent_id) and any at in 0..candidates.size {
-    candidates[at] == near.why
-      and nearness.explains(register, forebears, near.parent_id, near.why)
+  register.entries.has(misfit.parent_id) and any at in 0..candidates.size {
+    candidates[at] == misfit.why
+      and nearness.explains(register, forebears, misfit.parent_id, misfit.why)
       and every earlier in 0..at {
-        not nearness.explains(register, forebears, near.parent_id, candidates[earlier])
+        not nearness.explains(register, forebears, misfit.parent_id, candidates[earlier])
       }
   }
 }

@@ -3,21 +3,21 @@
 import calls
 import extra/data_table/pagination { Pagination }
 import ../../share/kin
+import ../../src/cards { Mark, Card, CardPage, Row, SpellingBasis }
 import ../../src/corrections
 import ../../src/desk { Review }
 import ../../src/inquiry { Forebears }
-import ../../src/near { Explanation }
-import ../../src/near_lines { Mark, NearLine, NearPage, Row, SpellingBasis }
+import ../../src/misfits { Explanation }
 import ./board { Cell }
 import ./decision_forms { Decision }
 
 // The focus goes too, so that a keyboard or a screen reader carries on from there.
-pub fn go_to_near_lines() {
+pub fn go_to_misfits() {
   Window.focus("near-lines")
   Window.scroll_to("near-lines")
 }
 
-pub view NearLines(review: Review, near: NearPage, on.page: Int, on.decide: Decision) {
+pub view NearLines(review: Review, near: CardPage, on.page: Int, on.decide: Decision) {
   <section class="near stack">
     if near.line_count == 0 {
       <h2>"No line is near."</h2>
@@ -54,13 +54,13 @@ pub view LookalikeCount(review: Review) {
   <div class="row lookalike-count">
     <b>{others_agree(@count)}</b>
     " "
-    <button class="small" on.click={go_to_near_lines()}>
+    <button class="small" on.click={go_to_misfits()}>
       if @count == 1 { "See the lookalike" } else { "See the lookalikes" }
     </button>
   </div>
 }
 
-pub view Lookalikes(review: Review, lookalikes: NearPage, on.page: Int) {
+pub view Lookalikes(review: Review, lookalikes: CardPage, on.page: Int) {
   <section class="near stack">
     <h2 id="near-lines" tabindex="-1">{others_agree(lookalikes.line_count)}</h2>
     <p class="muted">
@@ -84,7 +84,7 @@ fn others_agree(count: Int) -> Text {
   "{count.with_noun("other line agrees", "other lines agree")} with every answer."
 }
 
-view NearCard(review: Review, line: NearLine, on.decide: Decision) {
+view NearCard(review: Review, line: Card, on.decide: Decision) {
   live answers = review.answers.forebears
   live kind = if review.near is none { "Lookalike" } else { "Near line" }
 
@@ -136,7 +136,7 @@ view NearCard(review: Review, line: NearLine, on.decide: Decision) {
   </article>
 }
 
-view AddSpellings(review: Review, line: NearLine) {
+view AddSpellings(review: Review, line: Card) {
   live decision = calls.deciding_on(SpellingBasis {
     inquiry_id: review.basis.id,
     answers: review.answers,

@@ -1,5 +1,6 @@
-// Finding the lines that nearly fit: the near ones for when none does, and the lookalikes for when
-// some do. As in lineage.stet, a line is known by the id of its youngest person.
+// Finding the misfits, which are the lines that the desk shows though they don't fit. While no line
+// fits, they're the near lines, and while some do, they're the lookalikes. As in lineage.stet, a
+// line is known by the id of its youngest person.
 import ../share/kin { Back, Doubt, most_forebears }
 import ./agreement { Echo }
 import ./inquiry { Forebears }
@@ -7,7 +8,7 @@ import ./lineage { Register }
 import ./nearness
 import ./person { GivenName }
 
-part near_proofs
+part misfit_proofs
 
 // How many of the youngest generations the register may lack.
 pub type Missing = Int where 1 <= it <= 2
@@ -15,7 +16,7 @@ pub type Missing = Int where 1 <= it <= 2
 // Why a line doesn't fit, though the rest of it agrees with the answers.
 pub type Explanation = spelling | not_entered(Missing) | miscounted(Doubt) | another_name(Back)
 
-pub data Near { parent_id: Text, why: Explanation }
+pub data Misfit { parent_id: Text, why: Explanation }
 
 // How many steps above the line's youngest person the answer at `at` stands. It's none if the line
 // has nobody for it.
@@ -187,13 +188,13 @@ fn explained_lines(
   register: Register,
   forebears: Forebears,
   candidates: [Explanation],
-) -> List<Near> {
+) -> List<Misfit> {
   proved require every why in candidates { nearness.is_possible(why, forebears) }
 
-  claim every near in result { is_first_of(candidates, register, forebears, near) }
+  claim every misfit in result { is_first_of(candidates, register, forebears, misfit) }
   claim every id, _ in register.entries {
     is_unexplained(candidates, register, forebears, id)
-      or any near in result { near.parent_id == id }
+      or any misfit in result { misfit.parent_id == id }
   }
 
   claim every j in 0..result.size {
@@ -201,11 +202,11 @@ fn explained_lines(
   }
 
   people = survey(register, forebears)
-  var found = List<Near>()
+  var found = List<Misfit>()
   for youngest, parent_id in register.entries.keys() {
-    invariant every near in found {
-      is_first_of(candidates, register, forebears, near)
-        and (register.entries.position(near.parent_id) else youngest) < youngest
+    invariant every misfit in found {
+      is_first_of(candidates, register, forebears, misfit)
+        and (register.entries.position(misfit.parent_id) else youngest) < youngest
     }
 
     invariant every j in 0..found.size {
@@ -214,7 +215,7 @@ fn explained_lines(
 
     invariant every done in 0..youngest {
       is_unexplained(candidates, register, forebears, register.entries.key_at(done))
-        or any near in found { near.parent_id == register.entries.key_at(done) }
+        or any misfit in found { misfit.parent_id == register.entries.key_at(done) }
     }
 
     line = line_from(people, youngest)
@@ -226,14 +227,14 @@ fn explained_lines(
     }
 
     why = candidates.first_where(it => it.explains(line, people, forebears.size)) else continue
-    found.push(Near { parent_id, why })
+    found.push(Misfit { parent_id, why })
   }
 
   found
 }
 
 // Lists the best first. There are none while a line fits.
-pub fn lines(register: Register, forebears: Forebears) -> List<Near> {
+pub fn near_lines(register: Register, forebears: Forebears) -> List<Misfit> {
   spec none_fits = register.remembered_lines(forebears).is_empty()
 
   // Every near line is listed with its best explanation, and no other line is.
@@ -295,14 +296,14 @@ pub fn another_agrees(register: Register, forebears: Forebears, parent_id: Text)
 }
 
 // Lists the lines that don't fit though every answer agrees. There are none unless a line fits.
-pub fn lookalikes(register: Register, forebears: Forebears) -> List<Near> {
-  claim every near in result {
-    near.why is :spelling and nearness.is_lookalike(register, forebears, near.parent_id)
+pub fn lookalikes(register: Register, forebears: Forebears) -> List<Misfit> {
+  claim every misfit in result {
+    misfit.why is :spelling and nearness.is_lookalike(register, forebears, misfit.parent_id)
   }
 
   claim every id: Text {
     if nearness.is_lookalike(register, forebears, id) {
-      any near in result { near.parent_id == id }
+      any misfit in result { misfit.parent_id == id }
     }
   }
 
@@ -313,10 +314,10 @@ pub fn lookalikes(register: Register, forebears: Forebears) -> List<Near> {
   if register.lines_for(forebears).is_empty() { return [] }
   clues = register.clues(forebears)
   unfitting = agreeing_lines(register, forebears).filter(id => not register.fits(id, clues))
-  unfitting.map(parent_id => Near { parent_id, why: :spelling })
+  unfitting.map(parent_id => Misfit { parent_id, why: :spelling })
 }
 
-// Lists every line that the desk shows though it doesn't fit.
-pub fn lines_or_lookalikes(register: Register, forebears: Forebears) -> List<Near> {
-  lines(register, forebears) + lookalikes(register, forebears)
+// Lists whichever kind there are.
+pub fn all(register: Register, forebears: Forebears) -> List<Misfit> {
+  near_lines(register, forebears) + lookalikes(register, forebears)
 }
