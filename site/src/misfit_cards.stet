@@ -1,5 +1,5 @@
-// The near lines and the lookalikes. Each has a card of its own, unlike the lines that fit, which
-// share a board.
+// The misfits, which are the near lines and the lookalikes. Each has a card of its own, unlike the
+// lines that fit, which share a board.
 import calls
 import extra/data_table/pagination { Pagination }
 import ../../share/kin
@@ -11,38 +11,56 @@ import ../../src/misfits { Explanation }
 import ./board { Cell }
 import ./decision_forms { Decision }
 
+pub table Kind | noun: Str   | pages_label: Str {
+  near         | "Near line" | "Pages of near lines"
+  lookalike    | "Lookalike" | "Pages of lookalikes"
+}
+
+fn Kind.counted(self, count: Int) -> Text {
+  match self {
+    :near => "{count.with_noun("line is", "lines are")} near."
+    :lookalike => "{count.with_noun("other line agrees", "other lines agree")} with every answer."
+  }
+}
+
+table Kind.caution(self) -> Str {
+  :near      => "A near line doesn't fit the answers, so it can't be proposed."
+  :lookalike => "A lookalike doesn't fit as the register has it, so it can't be proposed. But the family could as well belong to it, so proposing another line takes a reason."
+}
+
 // The focus goes too, so that a keyboard or a screen reader carries on from there.
 pub fn go_to_misfits() {
   Window.focus("near-lines")
   Window.scroll_to("near-lines")
 }
 
-pub view NearLines(review: Review, near: CardPage, on.page: Int, on.decide: Decision) {
+// A screen has at most one of these, and both kinds have a near line's look.
+pub view Misfits(kind: Kind, review: Review, shown: CardPage, on.page: Int, on.decide: Decision) {
   <section class="near stack">
-    if near.line_count == 0 {
-      <h2>"No line is near."</h2>
-      <p class="muted">
-        "None agrees with two or more of the names, and has just one thing to explain the rest."
-      </p>
-    } else {
-      <h2 id="near-lines" tabindex="-1">
-        "{near.line_count.with_noun("line is", "lines are")} near."
-      </h2>
-      <p class="muted">"A near line doesn't fit the answers, so it can't be proposed."</p>
-      <div class="near-lines">
-        for line in near.lines key line.parent_id {
-          <NearCard review={review} line={line} on.decide={on.decide(value)}/>
-        }
-      </div>
-    }
-    if near.page_count > 1 {
+    <h2 id="near-lines" tabindex="-1">{kind.counted(shown.line_count)}</h2>
+    <p class="muted">{kind.caution()}</p>
+    <div class="near-lines">
+      for line in shown.lines key line.parent_id {
+        <MisfitCard kind={kind} review={review} line={line} on.decide={on.decide(value)}/>
+      }
+    </div>
+    if shown.page_count > 1 {
       <Pagination
-        label="Pages of near lines"
-        page={near.page}
-        page_count={near.page_count}
+        label={kind.pages_label}
+        page={shown.page}
+        page_count={shown.page_count}
         on.change={on.page(value)}
       />
     }
+  </section>
+}
+
+pub view NoneNear() {
+  <section class="near stack">
+    <h2>"No line is near."</h2>
+    <p class="muted">
+      "None agrees with two or more of the names, and has just one thing to explain the rest."
+    </p>
   </section>
 }
 
@@ -52,7 +70,7 @@ pub view LookalikeCount(review: Review) {
 
   if @count == 0 { return }
   <div class="row lookalike-count">
-    <b>{others_agree(@count)}</b>
+    <b>{Kind.lookalike.counted(@count)}</b>
     " "
     <button class="small" on.click={go_to_misfits()}>
       if @count == 1 { "See the lookalike" } else { "See the lookalikes" }
@@ -60,37 +78,12 @@ pub view LookalikeCount(review: Review) {
   </div>
 }
 
-pub view Lookalikes(review: Review, lookalikes: CardPage, on.page: Int) {
-  <section class="near stack">
-    <h2 id="near-lines" tabindex="-1">{others_agree(lookalikes.line_count)}</h2>
-    <p class="muted">
-      "A lookalike doesn't fit as the register has it, so it can't be proposed. But the family could as well belong to it, so proposing another line takes a reason."
-    </p>
-    <div class="near-lines">
-      for line in lookalikes.lines key line.parent_id { <NearCard review={review} line={line}/> }
-    </div>
-    if lookalikes.page_count > 1 {
-      <Pagination
-        label="Pages of lookalikes"
-        page={lookalikes.page}
-        page_count={lookalikes.page_count}
-        on.change={on.page(value)}
-      />
-    }
-  </section>
-}
-
-fn others_agree(count: Int) -> Text {
-  "{count.with_noun("other line agrees", "other lines agree")} with every answer."
-}
-
-view NearCard(review: Review, line: Card, on.decide: Decision) {
+view MisfitCard(kind: Kind, review: Review, line: Card, on.decide: Decision) {
   live answers = review.answers.forebears
-  live kind = if review.near is none { "Lookalike" } else { "Near line" }
 
-  <article class="near-line stack" aria-label="{@kind} {line.number}">
+  <article class="near-line stack" aria-label="{kind.noun} {line.number}">
     <div class="row">
-      <h3>"{@kind} {line.number}: {title(line.why)}"</h3>
+      <h3>"{kind.noun} {line.number}: {title(line.why)}"</h3>
       " "
       <span class="badge end">"Doesn't fit"</span>
     </div>
@@ -104,7 +97,7 @@ view NearCard(review: Review, line: Card, on.decide: Decision) {
         <tr><th scope="col">"The family remembers"</th><th scope="col">"The register has"</th></tr>
       </thead>
       <tbody>
-        for i, row in line.rows key i { <NearRow row={row} answers={@answers}/> }
+        for i, row in line.rows key i { <CardRow row={row} answers={@answers}/> }
       </tbody>
     </table>
     if line.reply is some(reply) {
@@ -154,7 +147,7 @@ view AddSpellings(review: Review, line: Card) {
   </div>
 }
 
-view NearRow(row: Row, answers: Forebears) {
+view CardRow(row: Row, answers: Forebears) {
   live differs = row.mark is :differs | :not_entered | :left_out | :one_too_many
 
   <tr class.differing={@differs}>

@@ -8,7 +8,7 @@ import ./board { Board }
 import ./decision_forms { Decision, DecisionDialog }
 import ./desk_screen { StandingBadge }
 import ./layout { Shell }
-import ./misfit_cards { Lookalikes, NearLines }
+import ./misfit_cards { Misfits, NoneNear }
 import ./next_step { NextStep }
 import ./parts { Background, History, Remembered }
 
@@ -45,7 +45,7 @@ view ReviewScreen(
   <NextStep review={@review} on.decide={@deciding = value}/>
   <Lines review={@review} on.page={@page = value} on.decide={@deciding = value}/>
   if @review.lookalikes is some(lookalikes) and lookalikes.line_count > 0 {
-    <Lookalikes review={@review} lookalikes={lookalikes} on.page={@lookalike_page = value}/>
+    <Misfits kind={:lookalike} review={@review} shown={lookalikes} on.page={@lookalike_page = value}/>
   }
   <div class="columns">
     <section>
@@ -71,8 +71,11 @@ view Lines(review: Review, on.page: Int, on.decide: Decision) {
 
   if @comparison.line_count == 0 {
     <Remembered forebears={review.answers.forebears}/>
-    if review.near is some(near) {
-      <NearLines review={review} near={near} on.page={on.page(value)} on.decide={on.decide(value)}/>
+    near = review.near else return
+    if near.line_count == 0 {
+      <NoneNear/>
+    } else {
+      <Misfits kind={:near} review={review} shown={near} on.page={on.page(value)} on.decide={on.decide(value)}/>
     }
     return
   }
