@@ -1,7 +1,7 @@
 // Whether an answer agrees with someone. That's looser than matching, since a name in Latin letters
 // only has to sound the same, and the register may lack one of a name's two forms. So it can make a
 // line near or a lookalike, and never makes one fit.
-import ./lineage { Entry, Reading }
+import ./lineage { Entry, Part }
 import ./names
 
 spec fn matches_or_sounds_like(entry: Entry, part: Str, surnames: [Text]) -> Bool {
@@ -24,36 +24,42 @@ pub spec fn agrees(entry: Entry, forebear: Text?, surnames: [Text]) -> Bool {
     }
 }
 
-// One of an answer's `names.parts`. `sounds` are those of its readings in Latin letters.
-data Part { readings: List<Reading>, sounds: List<Text>, is_hanja: Bool }
+// How one part of an answer compares with someone.
+pub type Likeness = matches | sounds_alike | differs
 
-spec fn Part.admits(self, entry: Entry) -> Bool {
+// A Part, and the sounds of those of its readings that are in Latin letters.
+data SoundedPart { written: Text, part: Part, sounds: List<Text>, is_hanja: Bool }
+
+spec fn SoundedPart.admits(self, entry: Entry) -> Bool {
   opaque
 
-  @sounds.has(entry.sound()) or any reading in @readings { reading.fits(entry) }
+  @part.matches(entry) or @sounds.has(entry.sound())
 }
 
-fn Part.new(part: Str, surnames: [Text]) -> Part {
+fn SoundedPart.new(written: Str, surnames: [Text]) -> SoundedPart {
+  claim result.is_hanja == names.is_hanja(written)
   claim every entry: Entry {
-    result.admits(entry) == matches_or_sounds_like(entry, part, surnames)
+    result.admits(entry) == matches_or_sounds_like(entry, written, surnames)
   }
 
-  sounds = latin_readings(part, surnames).map(reading => names.sound(reading))
-  Part { readings: lineage.readings_of(part, surnames), sounds, is_hanja: names.is_hanja(part) }
+  sounds = latin_readings(written, surnames).map(reading => names.sound(reading))
+  SoundedPart { written, part: Part(written, surnames), sounds, is_hanja: names.is_hanja(written) }
 }
 
-fn Part.agrees(self, entry: Entry, sound: Text) -> Bool {
-  claim if sound == entry.sound() { result == @admits(entry) }
+// `sound` is the entry's. It's slow to work out, so callers do that once for each person.
+fn SoundedPart.compare(self, entry: Entry, sound: Text) -> Likeness {
+  claim if sound == entry.sound() { (result is not :differs) == @admits(entry) }
 
-  @sounds.has(sound) or @readings.any(reading => reading.fits(entry))
+  if @part.matches(entry) { return :matches }
+  if @sounds.has(sound) { :sounds_alike } else { :differs }
 }
 
-fn latin_readings(part: Str, surnames: [Text]) -> List<Text> {
-  names.readings(part, surnames).filter(reading => names.is_all_latin(reading))
+fn latin_readings(written: Str, surnames: [Text]) -> List<Text> {
+  names.readings(written, surnames).filter(reading => names.is_all_latin(reading))
 }
 
 // An answer, made ready to compare with everyone in the register. A blank has no parts.
-pub type Echo { parts: List<Part> }
+pub type Echo { parts: List<SoundedPart> }
 
 pub spec fn Echo.admits(self, entry: Entry) -> Bool {
   opaque
@@ -66,7 +72,16 @@ pub fn Echo.new(forebear: Text?, surnames: [Text]) -> Echo {
   claim every entry: Entry { result.admits(entry) == agrees(entry, forebear, surnames) }
 
   name = forebear else return Echo { parts: [] }
-  Echo { parts: names.parts(name).map(part => Part(part, surnames)) }
+  Echo { parts: names.parts(name).map(part => SoundedPart(part, surnames)) }
+}
+
+// `sound` is the entry's.
+pub fn Echo.agrees_with(self, entry: Entry, sound: Text) -> Bool {
+  claim if sound == entry.sound() { result == @admits(entry) }
+
+  @parts.all(part => part.compare(entry, sound) is not :differs) or @parts.any(part => {
+    entry.written.has_just(part.is_hanja) and part.compare(entry, sound) is not :differs
+  })
 }
 
 // Says of each answer whether it agrees with this person.
@@ -75,22 +90,32 @@ pub fn agreeing(echoes: [Echo], entry: Entry) -> List<Bool> {
   claim every at in 0..echoes.size { result[at] == echoes[at].admits(entry) }
 
   sound = entry.sound()
-  echoes.map(echo => {
-    echo.parts.all(part => part.agrees(entry, sound))
-      or echo.parts.any(part => entry.written.has_just(part.is_hanja) and part.agrees(entry, sound))
-  })
+  echoes.map(echo => echo.agrees_with(entry, sound))
+}
+
+// Compares the answer's hanja with this person, or if not `in_hanja`, its spoken form. It's none if
+// the family didn't give that. If the answer agrees, a form that differs is one that the register
+// lacks.
+pub fn Echo.compare(self, entry: Entry, in_hanja: Bool) -> Likeness? {
+  part = try @parts.first_where(it => it.is_hanja == in_hanja)
+  part.compare(entry, entry.sound())
 }
 
 // For a name that agrees with this person, gives the other names that would make it match.
 pub fn spellings_for(name: Str, entry: Entry, surnames: [Text]) -> List<Text> {
   var spellings = List<Text>()
-  for part in names.parts(name) {
-    if lineage.readings_of(part, surnames).any(reading => reading.fits(entry)) { continue }
-    reading = latin_readings(part, surnames).first_where(it => names.sound(it) == entry.sound())
-      else lacking_form(part, entry, surnames)
+  sound = entry.sound()
+  for part in Echo(name, surnames).parts {
+    reading = match part.compare(entry, sound) {
+      :matches => continue
+      :sounds_alike => latin_readings(part.written, surnames)
+          .first_where(it => names.sound(it) == sound)
+        else panic("one of them has that sound")
+      :differs => lacking_form(part.written, entry, surnames)
+    }
 
     // A comma would make it two other names, and so would more hanja in brackets.
-    written = names.listed(names.as_written(part, reading)).join(" ")
+    written = names.listed(names.as_written(part.written, reading)).join(" ")
     spellings.push(names.parts(written).join(" "))
   }
 

@@ -1,10 +1,10 @@
 // Lays each misfit, whether a near line or a lookalike, on a card beside the family's answers.
 // Cards have types of their own, so that nothing can take one for a line that fits.
 import ../share/kin { Back, Denial, Topic, Wanted }
-import ./agreement
+import ./agreement { Echo, Likeness }
 import ./comparison { Forebear }
 import ./inquiry { Answers, Forebears, Inquiry }
-import ./lineage { Clue, Entry, Register }
+import ./lineage { Entry, Register }
 import ./misfits { Explanation, Misfit }
 import ./names { Scripts }
 import ./paging { Page }
@@ -124,7 +124,7 @@ fn card_for(register: Register, inquiry: Inquiry, found: Misfit, number: Int) ->
     branch: lineage.branch_of(line),
     why: found.why,
     agreeing_names: found.why.agreeing_names(forebears),
-    rows: rows_of(line, register.clues(forebears), found.why),
+    rows: rows_of(line, forebears, found.why, register.surnames),
     spellings: spellings_in(line, forebears, found.why, register.surnames),
     reply,
     question: if reply is none and not is_waiting and not inquiry.stage.is_closed() {
@@ -160,17 +160,23 @@ fn spellings_in(
   spellings
 }
 
-fn rows_of(line: [Entry], clues: [Clue], why: Explanation) -> List<Row> {
+fn rows_of(line: [Entry], forebears: Forebears, why: Explanation, surnames: [Text]) -> List<Row> {
   var rows = List<Row>()
-  for at, clue in clues {
+  for at, answer in forebears {
     back = at + 1
     if why == :miscounted(:left_out(back)) {
       rows.push(Row { back: none, forebear: Forebear(line[at]), mark: :left_out })
     }
 
     if why.place_of(at) is some(steps) {
-      mark = if why == :another_name(back) { :differs } else { agreeing_mark(clue, line[steps]) }
-      rows.push(Row { back, forebear: Forebear(line[steps]), mark })
+      (entry, echo) = (line[steps], Echo(answer, surnames))
+      mark = if why == :another_name(back) {
+        :differs
+      } else {
+        agreeing_mark(echo.compare(entry, in_hanja: false), echo.compare(entry, in_hanja: true))
+      }
+
+      rows.push(Row { back, forebear: Forebear(entry), mark })
     } else {
       mark: Mark = if why is :not_entered(_) { :not_entered } else { :one_too_many }
       rows.push(Row { back, forebear: none, mark })
@@ -185,11 +191,12 @@ fn rows_of(line: [Entry], clues: [Clue], why: Explanation) -> List<Row> {
   rows
 }
 
-fn agreeing_mark(clue: Clue, entry: Entry) -> Mark {
-  :name(parts) = clue else return :blank
-  unmatched = parts.filter(readings => not readings.any(reading => reading.fits(entry)))
-  if unmatched.is_empty() { return :matches }
-  if entry.written.has_just(in_hanja: true) { return :lacks_hangul }
-  lacks_hanja = unmatched.any(readings => names.is_hanja(readings[0].key))
-  if lacks_hanja { :lacks_hanja(sounds_alike: unmatched.size == 2) } else { :sounds_alike }
+// The answer agrees, so a form that differs is one that the register lacks.
+table agreeing_mark(spoken: Likeness?, hanja: Likeness?) -> Mark {
+  none                | none           => :blank
+  some(:differs)      | _              => :lacks_hangul
+  some(:sounds_alike) | some(:differs) => :lacks_hanja(sounds_alike: true)
+  _                   | some(:differs) => :lacks_hanja(sounds_alike: false)
+  some(:sounds_alike) | _              => :sounds_alike
+  _                   | _              => :matches
 }

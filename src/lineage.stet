@@ -29,30 +29,34 @@ pub spec fn Entry.has_key(self, key: Text) -> Bool { @spellings.has(key) or @wri
 pub fn Entry.sound(self) -> Text { names.sound(@written.latin) }
 
 // One of a name's `names.readings`, and its romanization.
-pub data Reading { key: Text, latin: Text }
+data Reading { key: Text, latin: Text }
 
-pub fn Reading.fits(self, entry: Entry) -> Bool {
+fn Reading.fits(self, entry: Entry) -> Bool {
   entry.spellings.has(@key) or entry.written.is_only(@latin)
 }
 
-pub fn readings_of(part: Str, surnames: [Text]) -> List<Reading> {
-  claim every entry: Entry {
-    (any reading in result { reading.fits(entry) }) == goes_by(entry, part, surnames)
-  }
+// One of an answer's `names.parts`: the name as it's spoken, or its hanja.
+pub type Part { readings: List<Reading> }
 
-  names.readings(part, surnames).map(key => Reading { key, latin: names.in_latin(key) })
+pub fn Part.new(written: Str, surnames: [Text]) -> Part {
+  claim every entry: Entry { result.matches(entry) == goes_by(entry, written, surnames) }
+
+  keys = names.readings(written, surnames)
+  Part { readings: keys.map(key => Reading { key, latin: names.in_latin(key) }) }
 }
 
-// What a family remembers of one generation. A name is held as the readings of each of its
-// `names.parts`.
-pub type Clue = blank | name(List<List<Reading>>)
+// Everything that asks whether an answer matches someone comes down to this.
+pub fn Part.matches(self, entry: Entry) -> Bool { @readings.any(reading => reading.fits(entry)) }
+
+// What a family remembers of one generation.
+pub type Clue = blank | name(List<Part>)
 
 pub spec fn Clue.admits(self, entry: Entry) -> Bool {
   opaque
 
   :name(parts) = self else return true
-  every readings in parts {
-    any reading in readings { reading.fits(entry) }
+  every part in parts {
+    any reading in part.readings { reading.fits(entry) }
   }
 }
 
@@ -63,7 +67,7 @@ pub fn Clue.of(forebear: Text?, surnames: [Text]) -> Clue {
   claim every entry: Entry { result.admits(entry) == may_be(entry, forebear, surnames) }
 
   name = forebear else return :blank
-  :name(names.parts(name).map(part => readings_of(part, surnames)))
+  :name(names.parts(name).map(part => Part(part, surnames)))
 }
 
 pub fn Clue.fits(self, entry: Entry) -> Bool {
@@ -71,8 +75,14 @@ pub fn Clue.fits(self, entry: Entry) -> Bool {
 
   match self {
     :blank => true
-    :name(parts) => parts.all(readings => readings.any(reading => reading.fits(entry)))
+    :name(parts) => parts.all(part => part.matches(entry))
   }
+}
+
+// Every way of reading this name, in Latin letters.
+pub fn Clue.romanized(self) -> List<Text> {
+  :name(parts) = self else return []
+  parts.flat_map(part => part.readings.map(it => copy it.latin))
 }
 
 // Whoever fits a name has one of these among their own keys, so an index can look them up. It's
@@ -86,7 +96,7 @@ pub fn Clue.keys(self) -> List<Text>? {
 
   :name(parts) = self else return none
   var keys = List<Text>()
-  readings = try parts.first()
+  readings = (try parts.first()).readings
   for done, reading in readings {
     invariant every earlier in readings[..done] {
       keys.has(earlier.key) and keys.has(earlier.latin)

@@ -110,10 +110,9 @@ fn Secrets.has_whole(self, written: Str) -> Bool {
 
 fn unknown_to_family(register: Register, forebears: Forebears) -> Secrets {
   clues = register.clues(forebears)
-  lines = register.fitting_lines(clues)
-    + misfits.all(register, forebears).map(it => copy it.parent_id)
-  parts = clues.flat_map(clue => if clue is :name(readings) { readings } else { [] })
-  given = parts.flat_map(readings => readings.map(it => copy it.latin))
+  lines =
+    register.fitting_lines(clues) + misfits.all(register, forebears).map(it => copy it.parent_id)
+  given = clues.flat_map(clue => clue.romanized())
   people = people_in(register, lines)
   known = Set.of(given + people.flat_map(it => in_full(given, it, register.surnames)))
   spellings = people.flat_map(it => it.spellings + names.branch_spellings(it.person.details.branch))
