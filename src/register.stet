@@ -71,29 +71,45 @@ const most_found = 50
 // Gives the closest first, and then the oldest.
 export query search(staff: Staff, db: State, typed: ShortText) -> Found {
   register = access.registrar(staff).register(db)
-  readings = names.readings(typed, register.surnames)
-  sounds = readings.map(reading => names.sound(reading))
-  has_both_forms = names.parts(typed).size == 2
-  (clue, echoes) = (Clue.of(typed, register.surnames), [Echo(typed, register.surnames)])
-  var found = List<(Likeness, Relative)>()
+  sought = Sought(typed, register.surnames)
+  var found = List<(Closeness, Relative)>()
   for _, entry in register.entries {
-    if has_both_forms and agreement.agreeing(echoes, entry)[0] {
-      found.push((if clue.fits(entry) { :whole_name } else { :alike }, Relative(register, entry)))
-    } else if likeness(entry, readings, sounds) is some(how) {
-      found.push((how, Relative(register, entry)))
-    }
+    if sought.closeness(entry) is some(how) { found.push((how, Relative(register, entry))) }
   }
 
   found.sort_by(((how, relative)) => (Int(how), relative.generation))
   Found { people: found[..min(most_found, found.size)].map(it => copy it.1), total: found.size }
 }
 
-type Likeness = whole_name | part_of_name | alike
+type Closeness = whole_name | part_of_name | alike
 
-fn likeness(entry: Entry, readings: [Text], sounds: [Text]) -> Likeness? {
-  if entry.spellings.any(name => readings.has(name)) { return :whole_name }
-  if entry.spellings.any(name => readings.any(part => name.contains(part))) { return :part_of_name }
-  if sounds.has(entry.sound()) { :alike } else { none }
+// What a registrar has typed. A search is looser than an answer, since it takes part of a name, and
+// the sound of one in any script. But a name with its hanja is also compared as an answer would be.
+data Sought { readings: List<Text>, sounds: List<Text>, as_answer: (Clue, Echo)? }
+
+fn Sought.new(typed: Text, surnames: [Text]) -> Sought {
+  readings = names.readings(typed, surnames)
+  has_both_forms = names.parts(typed).size == 2
+  Sought {
+    sounds: readings.map(reading => names.sound(reading)),
+    readings,
+    as_answer: if has_both_forms {
+      (Clue.of(typed, surnames), Echo(typed, surnames))
+    } else {
+      none
+    },
+  }
+}
+
+fn Sought.closeness(self, entry: Entry) -> Closeness? {
+  if @as_answer is some((clue, echo)) {
+    if clue.fits(entry) { return :whole_name }
+    if echo.agrees_with(entry, entry.sound()) { return :alike }
+  }
+
+  if entry.spellings.any(name => @readings.has(name)) { return :whole_name }
+  if entry.spellings.any(name => @readings.any(it => name.contains(it))) { return :part_of_name }
+  if @sounds.has(entry.sound()) { :alike } else { none }
 }
 
 // Where someone stands in the register, as a registrar saw it when they chose to move or remove
