@@ -111,7 +111,7 @@ pub fn spellings_for(name: Str, entry: Entry, surnames: [Text]) -> List<Text> {
       :sounds_alike => latin_readings(part.written, surnames)
           .first_where(it => names.sound(it) == sound)
         else panic("one of them has that sound")
-      :differs => lacking_form(part.written, entry, surnames)
+      :differs => names.shortened_to_add(part.written, entry.written, surnames)
     }
 
     // A comma would make it two other names, and so would more hanja in brackets.
@@ -120,11 +120,4 @@ pub fn spellings_for(name: Str, entry: Entry, surnames: [Text]) -> List<Text> {
   }
 
   spellings
-}
-
-// Gives its key, less any surname. But the 金 of 金洙 isn't one, for someone who's entered as 금수.
-fn lacking_form(part: Str, entry: Entry, surnames: [Text]) -> Text {
-  shortest = min(2, (entry.written.hangul + entry.written.hanja).char_count())
-  readings = names.readings(part, surnames).filter(it => it.char_count() >= shortest)
-  readings.min_by(it => it.size) else names.key(part)
 }

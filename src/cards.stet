@@ -105,8 +105,8 @@ pub fn not_entered(register: Register, inquiry: Inquiry, parent_id: Str) -> List
   inquiry.answers.forebears[..missing].reversed().map(forebear => {
     name = Scripts.of(forebear else "")
     Scripts {
-      spoken: names.without_surname(name.spoken, register.surnames),
-      hanja: names.without_surname(name.hanja, register.surnames),
+      spoken: names.shortened_to_enter(name.spoken, register.surnames),
+      hanja: names.shortened_to_enter(name.hanja, register.surnames),
     }
   })
 }

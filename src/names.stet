@@ -1,10 +1,24 @@
 // Comparing the names that families remember with those in the register. A match is never a guess:
 // two spellings in one script are the same name only if they differ in case, spacing or
 // punctuation.
+//
+// Names are compared by their `key`s. These types make each side ready for that:
+// - `Scripts` is a name as it was typed, split into its spoken form and its hanja. It's for showing
+//   a name and for filling in forms.
+// - `Written` has the keys of the name that someone is entered under, one for each script. An
+//   `Entry`, in lineage.stet, holds that and their `spellings`, which take in their other names.
+// - An answer has one `Part`, or two if it comes with its hanja. A Part has a `Reading` for each
+//   key that it may stand for, with or without a surname. Those are in lineage.stet too.
+// - A `Clue` is a blank, or an answer's Parts. It fits an Entry if each Part matches, and that's
+//   what makes a line fit.
+// - An `Echo`, in agreement.stet, is the same Parts along with their sounds. It says whether the
+//   answer agrees with an Entry, which is what makes a line near or a lookalike.
 import text_search
 import unicode
 import ../share/hangul
 import ./person { Details }
+
+// ## Keys and forms
 
 // What's left of a name to compare. Normalizing matters for hanja too, since Korean keyboards have
 // second copies of characters with two readings, such as 金 and 李.
@@ -107,6 +121,8 @@ pub fn Written.is_same_as(self, other: Written) -> Bool {
   not shared.is_empty() and shared.all(((a, b)) => a == b)
 }
 
+// ## The names that someone goes by
+
 spec fn is_spelling_of(spelling: Str, names: [Text]) -> Bool {
   not spelling.is_empty() and any name in names {
     spelling == key(name) or spelling == key(hangul.romanize(key(name)))
@@ -116,7 +132,7 @@ spec fn is_spelling_of(spelling: Str, names: [Text]) -> Bool {
 // The keys of every name that someone goes by.
 pub fn spellings(details: Details, surnames: [Text]) -> List<Text> {
   spec entered = parts(details.name) + parts(details.hanja) + other_names(details)
-  spec short = other_names(details).flat_map(name => shortened(name, surnames))
+  spec short = other_names(details).flat_map(name => shortened_to_match(name, surnames))
   claim every spelling: Text {
     result.has(spelling) == is_spelling_of(spelling, entered + short)
   }
@@ -125,7 +141,7 @@ pub fn spellings(details: Details, surnames: [Text]) -> List<Text> {
   names = parts(details.name)
     + parts(details.hanja)
     + others
-    + others.flat_map(name => shortened(name, surnames))
+    + others.flat_map(name => shortened_to_match(name, surnames))
   var keys = List<Text>()
   for done, name in names {
     invariant every spelling: Text {
@@ -142,21 +158,6 @@ pub fn spellings(details: Details, surnames: [Text]) -> List<Text> {
 
 pub fn other_names(details: Details) -> List<Text> {
   listed(details.other_names).flat_map(name => parts(name))
-}
-
-// The keys of an other name without its surname, which a legal name is often entered with. Many
-// given names of two syllables begin like a surname, so those are left whole.
-pub fn shortened(other_name: Str, surnames: [Text]) -> List<Text> {
-  claim every reading in result {
-    is_reading_of(reading, key(other_name), surnames.map(it => key(it)))
-  }
-
-  whole = key(other_name)
-  readings(other_name, surnames).filter(it => it != whole and not is_one_syllable(it))
-}
-
-fn is_one_syllable(name_key: Str) -> Bool {
-  name_key.char_count() == 1 and (hangul.has_syllables(name_key) or is_hanja(name_key))
 }
 
 // The keys of a branch's name. It has just one field, so each script in that is a name too, however
@@ -184,6 +185,8 @@ pub fn branch_spellings(branch: Str) -> List<Text> {
 fn add_new(edit keys: List<Text>, spelling: Text) {
   if not spelling.is_empty() and not keys.has(spelling) { keys.push(spelling) }
 }
+
+// ## Taking off a surname
 
 spec fn is_reading_of(reading: Str, whole: Str, surname_keys: [Text]) -> Bool {
   reading == whole
@@ -228,9 +231,42 @@ pub fn as_written(name: Str, reading: Str) -> Text {
   reading
 }
 
-pub fn without_surname(name: Str, surnames: [Text]) -> Text {
-  as_written(name, readings(name, surnames).min_by(it => it.size) else return name)
+// A surname comes off a name for three purposes. Many given names of two syllables begin like a
+// surname, so they differ in when they'll leave just one syllable, as 훈 is left of 김훈:
+// - To match an entry's other name, never, since nobody looks the result over.
+// - To add a form that the register lacks, only if the entry's own name is that short.
+// - To enter someone, always, since a registrar sees the name before it's saved.
+
+// Gives the keys of an other name without its surname, which a legal name is often entered with.
+pub fn shortened_to_match(other_name: Str, surnames: [Text]) -> List<Text> {
+  claim every reading in result {
+    is_reading_of(reading, key(other_name), surnames.map(it => key(it)))
+  }
+
+  whole = key(other_name)
+  readings(other_name, surnames).filter(it => it != whole and not is_one_syllable(it))
 }
+
+// Gives a key. The 金 of 金洙 isn't a surname, for someone who's `entered` as 금수.
+pub fn shortened_to_add(form: Str, entered: Written, surnames: [Text]) -> Text {
+  fewest = min(2, (entered.hangul + entered.hanja).char_count())
+  shortest_reading(form, surnames, fewest) else key(form)
+}
+
+// Gives the name as the family wrote it.
+pub fn shortened_to_enter(name: Str, surnames: [Text]) -> Text {
+  as_written(name, shortest_reading(name, surnames, fewest: 1) else return name)
+}
+
+fn shortest_reading(name: Str, surnames: [Text], fewest: Int) -> Text? {
+  readings(name, surnames).filter(it => it.char_count() >= fewest).min_by(it => it.size)
+}
+
+fn is_one_syllable(name_key: Str) -> Bool {
+  name_key.char_count() == 1 and (hangul.has_syllables(name_key) or is_hanja(name_key))
+}
+
+// ## Words, scripts and sounds
 
 // Gives the places in a name's key where its words end. A hyphen or an apostrophe only divides the
 // syllables of one word, as in Han-su or Han'gil.

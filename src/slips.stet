@@ -127,7 +127,7 @@ fn unknown_to_family(register: Register, forebears: Forebears) -> Secrets {
 // Gives, in Latin letters, those of their other names that were `given` without the surname.
 fn in_full(given: [Text], entry: Entry, surnames: [Text]) -> List<Text> {
   names.other_names(entry.person.details)
-    .filter(name => names.shortened(name, surnames).any(key => given.has(names.in_latin(key))))
+    .filter(name => names.shortened_to_match(name, surnames).any(key => given.has(names.in_latin(key))))
     .map(name => names.in_latin(names.key(name)))
 }
 
