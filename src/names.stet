@@ -148,9 +148,7 @@ pub fn spellings(details: Details, surnames: [Text]) -> List<Text> {
       keys.has(spelling) == is_spelling_of(spelling, names[..done])
     }
 
-    as_written = key(name)
-    add_new(edit keys, as_written)
-    add_new(edit keys, in_latin(as_written))
+    add_spelling(edit keys, key(name))
   }
 
   keys
@@ -160,26 +158,10 @@ pub fn other_names(details: Details) -> List<Text> {
   listed(details.other_names).flat_map(name => parts(name))
 }
 
-// The keys of a branch's name. It has just one field, so each script in that is a name too, however
-// they're set apart.
-pub fn branch_spellings(branch: Str) -> List<Text> {
-  var in_hangul = "", in_hanja = "", others = ""
-  whole = key(branch)
-  for c in whole.chars {
-    match unicode.script(c) {
-      :hangul => in_hangul.push_char(c)
-      :han => in_hanja.push_char(c)
-      else => others.push_char(c)
-    }
-  }
-
-  var keys = List<Text>()
-  for name in [whole, in_hangul, in_hanja, others] {
-    add_new(edit keys, name)
-    add_new(edit keys, in_latin(name))
-  }
-
-  keys
+// Adds a key and its romanization, unless they're empty or there already.
+pub fn add_spelling(edit keys: List<Text>, name_key: Text) {
+  add_new(edit keys, name_key)
+  add_new(edit keys, in_latin(name_key))
 }
 
 fn add_new(edit keys: List<Text>, spelling: Text) {
@@ -268,22 +250,29 @@ fn is_one_syllable(name_key: Str) -> Bool {
 
 // ## Words, scripts and sounds
 
-// Gives the places in a name's key where its words end. A hyphen or an apostrophe only divides the
-// syllables of one word, as in Han-su or Han'gil.
+// These divide the syllables of one word, as in Han-su or Han'gil.
+pub fn is_hyphen_or_apostrophe(c: Char) -> Bool {
+  c is '-' | '‐' | '‑' | '\'' | '‘' | '’' | '`' | '´'
+}
+
+// A dash or a middle dot may divide syllables or set words apart, so each use errs on its safe
+// side. In a name it joins, or Han·su would match Su. In a message it doesn't, or "In-su—In-ho"
+// would get past the check in slips.stet.
+fn may_join_syllables(c: Char) -> Bool {
+  is_hyphen_or_apostrophe(c) or c is '‒'..='―' | '−' | '·' or unicode.is_default_ignorable(c)
+}
+
+// Gives the places in a name's key where its words end.
 fn word_ends(name: Str) -> List<Int> {
   var ends = List<Int>()
   for word in unicode.split_where(
     unicode.nfkc(name),
-    c => not (unicode.is_word_char(c) or is_joiner(c)),
+    c => not (unicode.is_word_char(c) or may_join_syllables(c)),
   ) {
     ends.push((ends.last() else 0) + key(word).size)
   }
 
   ends
-}
-
-fn is_joiner(c: Char) -> Bool {
-  c is '-' | '‐'..='―' | '−' | '\'' | '`' | '‘' | '’' | '·' or unicode.is_default_ignorable(c)
 }
 
 fn is_latin(text: Str) -> Bool {
