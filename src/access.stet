@@ -6,7 +6,7 @@ import server/private_rows { Private, Reader }
 import ./inquiry { Event, Inquiry, Proposal }
 import ./lineage { Register }
 import ./person { Person }
-import ./rules
+import ./readers
 import ./state { State, registrars }
 
 // ## Applicants
@@ -110,7 +110,7 @@ pub fn Registrar.cases(self, db: State) -> List<Case> {
     result.any(case => case.id == id) == is_someone_elses(db, id, @id)
   }
 
-  claim every case in result { rules.opened(db.inquiries.row(case.id)) == case.inquiry }
+  claim every case in result { readers.opened(db.inquiries.row(case.id)) == case.inquiry }
 
   var cases = List<Case>()
   for row in db.inquiries.all() {
@@ -122,7 +122,7 @@ pub fn Registrar.cases(self, db: State) -> List<Case> {
 
 // Asking takes a registrar, since this looks at other people's inquiries.
 pub fn Registrar.finds_open_inquiry(self, db: State, applicant_id: Str) -> Bool {
-  claim if succeeds { result == rules.is_inquiring(db, applicant_id) }
+  claim if succeeds { result == readers.is_inquiring(db, applicant_id) }
 
   ids = db.inquiries.all_with_key(it => it.applicant, applicant_id).keys()
   ids.any(id => not @case(db, id).inquiry.stage.is_closed())

@@ -6,8 +6,8 @@ import ./cards { SpellingBasis }
 import ./entries
 import ./names { Written }
 import ./person { Details, Generation, Person, ShortText }
+import ./readers
 import ./register { Position }
-import ./rules
 import ./state { State }
 
 export mutation set_surnames(_: Staff, edit db: State, typed: Edit<ShortText>) -> ShortText {
@@ -62,7 +62,7 @@ export mutation add_spellings(staff: Staff, edit db: State, seen: Seen<SpellingB
 spec fn apart_from_other_names(db: State, id: Text) -> Person? {
   opaque
 
-  saved = try rules.opened(db.register.row(id))
+  saved = try readers.opened(db.register.row(id))
   Person { ..saved, details: Details { ..saved.details, other_names: "" } }
 }
 

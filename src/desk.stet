@@ -14,7 +14,7 @@ import ./inquiry { Answers, Proposal, recite }
 import ./lineage { Clue, Register }
 import ./names { Scripts }
 import ./placement
-import ./rules
+import ./readers
 import ./state { State }
 
 pub type Tray = to_review | waiting | closed
@@ -101,9 +101,9 @@ export query list(staff: Staff, db: State) -> List<Summary> {
   }
 
   claim succeeds and every summary in result {
-    if rules.opened(db.inquiries.row(summary.id)) is some(saved) and saved.stage is :unproven(_) {
+    if readers.opened(db.inquiries.row(summary.id)) is some(saved) and saved.stage is :unproven(_) {
       summary.standing.tray
-        == if has_unseen_line(db, rules.whole_register(db), summary.id, saved.answers) {
+        == if has_unseen_line(db, readers.whole_register(db), summary.id, saved.answers) {
           :to_review
         } else {
           :closed
@@ -182,12 +182,12 @@ export query review(
 
   // The lines come from the whole register, and from this inquiry's answers.
   claim if succeeds {
-    rules.opened(db.inquiries.row(id)) is some(saved)
+    readers.opened(db.inquiries.row(id)) is some(saved)
       and result.answers == saved.answers
-      and result.comparison == comparison.compare(rules.whole_register(db), saved, page)
-      and result.near == cards.near_page(rules.whole_register(db), saved, page)
+      and result.comparison == comparison.compare(readers.whole_register(db), saved, page)
+      and result.near == cards.near_page(readers.whole_register(db), saved, page)
       and result.lookalikes
-        == cards.lookalike_page(rules.whole_register(db), saved, lookalike_page)
+        == cards.lookalike_page(readers.whole_register(db), saved, lookalike_page)
   }
 
   registrar = access.registrar(staff)

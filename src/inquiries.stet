@@ -13,8 +13,8 @@ import ./names
 import ./news
 import ./person { GivenName }
 import ./proposals
+import ./readers
 import ./roles
-import ./rules
 import ./state { State }
 
 // Enough for someone who asks on behalf of relatives, and too few to flood the desk.
@@ -97,15 +97,15 @@ export mutation undo(user: User, edit db: State, edit tx: Tx, seen: Seen<Version
 
   claim succeeds
     == (stored?.owner == user.id
-      and rules.opened(stored) is some(was)
+      and readers.opened(stored) is some(was)
       and was.before_change is not none
       and was.revision == seen.value.revision
       and was.revision < most_revisions)
 
   // `State.rules` says that `before_change` is what the latest step replaced.
   claim if succeeds {
-    rules.opened(stored) is some(was)
-      and rules.opened(db.inquiries.row(seen.value.id)) is some(now)
+    readers.opened(stored) is some(was)
+      and readers.opened(db.inquiries.row(seen.value.id)) is some(now)
       and was.before_change
         == Earlier { answers: now.answers, forgotten: now.forgotten, denied: now.denied }
       and now.before_change is none

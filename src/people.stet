@@ -13,10 +13,10 @@ import ./access
 import ./account
 import ./account { UserName }
 import ./account_mail
+import ./readers
 import ./roles
 import ./roles { Role }
 import ./state { database, State }
-import ./rules
 
 // If the role went to whoever joined first, a stranger could take over a new server. If no admin
 // can sign in, a new ADMIN_EMAIL adds another, who can then disable the old ones.
@@ -86,7 +86,7 @@ export mutation set_role(staff: Staff, edit db: State, edit tx: Tx, id: Text, ro
 }
 
 pub fn give_role(staff: Staff, db: State, edit tx: Tx, id: Str, role: Role) {
-  claim if succeeds { role is :applicant or not rules.is_inquiring(db, id) }
+  claim if succeeds { role is :applicant or not readers.is_inquiring(db, id) }
 
   if role is not :applicant and access.registrar(staff).finds_open_inquiry(db, id) {
     fail calls.invalid(

@@ -1,7 +1,7 @@
 // Canceling a proposed placement, which applicants, registrars and corrections all do.
 import server/backend { Tx }
 import ./history
-import ./rules
+import ./readers
 import ./state { State, registrars }
 
 // Does nothing if the inquiry has no proposal. Either way, its applicant sees no sign of this.
@@ -22,18 +22,18 @@ spec fn only_adds_private_events(was: State, now: State) -> Bool {
 
 // Only `State.add_to_change` may call this, since it looks inside every proposal.
 pub fn cancel_unfitting(edit db: State, edit tx: Tx) {
-  claim every id: Text { db.proposals.row(id) is none or rules.stands(db, id) }
+  claim every id: Text { db.proposals.row(id) is none or readers.stands(db, id) }
   claim every id: Text {
     identical(
       db.proposals.row(id),
-      if rules.stands(old db, id) { old db.proposals.row(id) } else { none },
+      if readers.stands(old db, id) { old db.proposals.row(id) } else { none },
     )
   }
 
   claim only_adds_private_events(old db, db)
   claim identical(tx.members, old tx.members)
 
-  unfitting = rules.unfitting_proposals(db)
+  unfitting = readers.unfitting_proposals(db)
   for done, id in unfitting {
     invariant only_adds_private_events(old db, db)
     invariant identical(tx.members, old tx.members)

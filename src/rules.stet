@@ -1,22 +1,13 @@
 // The tests behind `State.rules` and `State.invariants`, which give each its name. Each compares
-// the State before a change with the State after it. Those that look inside rows can read every
-// private one, so the claim in main.stet keeps any export from calling them.
+// the State before a change with the State after it.
 import server/members { Members }
-import server/private_rows { Private }
 import ./inquiry { Earlier, Inquiry, Proposal, most_revisions }
-import ./lineage { Clue, Entry, Register }
 import ./misfits
 import ./names { Written }
-import ./person { GivenName }
 import ./placement
+import ./readers { fits, has_open_inquiry, is_open, opened, proposal_fits, stands, whole_register }
 import ./roles { Role }
 import ./state { People, State }
-
-// Claims in other modules use this and `whole_register` to say what's saved.
-pub fn opened<T: Copy>(stored: Private<T>?) -> T? {
-  row = try stored
-  row.read(private_rows.read_as(row.owner))
-}
 
 pub fn leaves_register(before: State, after: State) -> Bool {
   // `add_to_change` and three rules rest on this, so a slip here would switch them all off.
@@ -82,21 +73,6 @@ pub fn roles_wait_for_inquiries(after: State, accounts: Members) -> Bool {
     given.role < Role.registrar.rank() or not has_open_inquiry(after, given.id)
   })
 }
-
-pub spec fn is_inquiring(db: State, user_id: Str) -> Bool {
-  any id: Text {
-    db.inquiries.row(id)?.owner == user_id and is_open(db.inquiries.row(id))
-  }
-}
-
-fn has_open_inquiry(db: State, user_id: Str) -> Bool {
-  claim result == is_inquiring(db, user_id)
-
-  ids = db.inquiries.all_with_key(it => it.applicant, user_id).keys()
-  ids.any(id => is_open(db.inquiries.get(id)))
-}
-
-fn is_open(stored: Private<Inquiry>?) -> Bool { opened(stored)?.stage is some(:open | :asked(_)) }
 
 pub fn answers_are_own(before: State, after: State, user_id: Str) -> Bool {
   after.inquiries.all_changes(before.inquiries, (_, was, now) => {
@@ -267,52 +243,4 @@ pub fn placed_answers_are_fixed(before: State, after: State) -> Bool {
   after.inquiries.all_changes(before.inquiries, (_, was, now) => {
     opened(was)?.stage is not some(:placed(_)) or opened(was)?.answers == opened(now)?.answers
   })
-}
-
-// Gives the ids of the inquiries whose proposed lines don't fit.
-pub fn unfitting_proposals(db: State) -> List<Text> {
-  claim every id: Text {
-    result.has(id) == (db.proposals.row(id) is not none and not stands(db, id))
-  }
-
-  db.proposals.all().keys().filter(id => not proposal_fits(db, id))
-}
-
-pub spec fn stands(db: State, id: Text) -> Bool {
-  opened(db.proposals.row(id)) is some(proposal)
-    and opened(db.inquiries.row(id)) is some(inquiry)
-    and fits(db.register, db.surnames, proposal.parent_id, inquiry.answers.forebears)
-}
-
-fn proposal_fits(db: State, id: Text) -> Bool {
-  claim result == stands(db, id)
-
-  proposal = opened(db.proposals.get(id)) else return false
-  inquiry = opened(db.inquiries.get(id)) else return false
-  fits(db.register, db.surnames, proposal.parent_id, inquiry.answers.forebears)
-}
-
-pub fn whole_register(db: State) -> Register {
-  state.read_register(db.register, db.surnames, private_rows.read_as(state.registrars))
-}
-
-// This follows the one line through the saved rows, which is far quicker than reading them all.
-fn fits(people: People, surnames: Str, parent_id: Text, forebears: [GivenName?]) -> Bool {
-  spec register = state.read_register(people, surnames, private_rows.read_as(state.registrars))
-  claim result == register.is_remembered(parent_id, forebears)
-
-  (reader, listed) = (private_rows.read_as(state.registrars), names.listed(surnames))
-  var next: Text? = parent_id
-  for steps, forebear in forebears {
-    invariant next == register.above(parent_id, steps)
-    invariant register.is_remembered(parent_id, forebears[..steps])
-
-    id = next else return false
-    row = people.get(id) else return false
-    someone = row.read(reader) else return false
-    if not Clue.of(forebear, listed).fits(Entry(id, someone, listed)) { return false }
-    next = someone.parent_id
-  }
-
-  true
 }
