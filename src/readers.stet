@@ -18,7 +18,9 @@ pub fn whole_register(db: State) -> Register {
 
 // ## Open inquiries
 
-pub fn is_open(stored: Private<Inquiry>?) -> Bool { opened(stored)?.stage is some(:open | :asked(_)) }
+pub fn is_open(stored: Private<Inquiry>?) -> Bool {
+  opened(stored)?.stage is some(:open | :asked(_))
+}
 
 pub spec fn is_inquiring(db: State, user_id: Str) -> Bool {
   any id: Text {

@@ -1,6 +1,7 @@
 // The tests behind `State.rules` and `State.invariants`, which give each its name. Each compares
-// the State before a change with the State after it.
+// the State before a change with the State after it. They're grouped as in state.stet.
 import server/members { Members }
+import server/private_rows { Private }
 import ./inquiry { Earlier, Inquiry, Proposal, most_revisions }
 import ./misfits
 import ./names { Written }
@@ -8,6 +9,8 @@ import ./placement
 import ./readers { fits, has_open_inquiry, is_open, opened, proposal_fits, stands, whole_register }
 import ./roles { Role }
 import ./state { People, State }
+
+// ## The register
 
 pub fn leaves_register(before: State, after: State) -> Bool {
   // `add_to_change` and three rules rest on this, so a slip here would switch them all off.
@@ -54,6 +57,8 @@ fn is_called(db: State, id: Str, name: Written) -> Bool {
   opened(db.register.get(id)) is some(someone) and Written.of(someone.details).is_same_as(name)
 }
 
+// ## Who may do what to an inquiry
+
 pub fn inquiries_stay_with_applicants(before: State, after: State) -> Bool {
   after.inquiries.all_changes(before.inquiries, (_, was, now) => {
     was is none or now?.owner == was?.owner
@@ -79,6 +84,23 @@ pub fn answers_are_own(before: State, after: State, user_id: Str) -> Bool {
     opened(was)?.answers == opened(now)?.answers or now?.owner == user_id
   })
 }
+
+// All that an applicant can do is open their inquiry or withdraw it, and only until it's placed.
+pub fn decisions_are_registrars(
+  before: State,
+  after: State,
+  user_id: Str,
+  is_registrar: Bool,
+) -> Bool {
+  after.inquiries.all_changes(before.inquiries, (_, was, now) => {
+    (earlier, stage) = (opened(was)?.stage, opened(now)?.stage)
+    if stage == earlier { return true }
+    if now?.owner != user_id { return is_registrar }
+    stage is some(:open | :withdrawn) and earlier is not some(:placed(_))
+  })
+}
+
+// ## Proposals and placements
 
 // An applicant may cancel the proposal for their own inquiry, but never make one.
 pub fn proposals_are_sound(before: State, after: State, user_id: Str, is_registrar: Bool) -> Bool {
@@ -110,21 +132,6 @@ pub fn proposals_still_fit(before: State, after: State) -> Bool {
   leaves_register(before, after) or after.proposals.all().keys().all(id => proposal_fits(after, id))
 }
 
-// All that an applicant can do is open their inquiry or withdraw it, and only until it's placed.
-pub fn decisions_are_registrars(
-  before: State,
-  after: State,
-  user_id: Str,
-  is_registrar: Bool,
-) -> Bool {
-  after.inquiries.all_changes(before.inquiries, (_, was, now) => {
-    (earlier, stage) = (opened(was)?.stage, opened(now)?.stage)
-    if stage == earlier { return true }
-    if now?.owner != user_id { return is_registrar }
-    stage is some(:open | :withdrawn) and earlier is not some(:placed(_))
-  })
-}
-
 pub fn placements_are_sound(before: State, after: State) -> Bool {
   after.inquiries.all_changes(before.inquiries, (id, was, now) => {
     inquiry = opened(now) else return true
@@ -144,11 +151,9 @@ pub fn placements_are_sound(before: State, after: State) -> Bool {
   })
 }
 
-// Bringing a confirmed placement up to date chooses no line, so this leaves it out.
 pub fn rivals_are_weighed(before: State, after: State) -> Bool {
   after.inquiries.all_changes(before.inquiries, (id, was, now) => {
-    inquiry = opened(now) else return true
-    if inquiry.stage is not :placed(_) or opened(was)?.stage is some(:placed(_)) { return true }
+    inquiry = being_confirmed(was, now) else return true
     proposal = opened(before.proposals.get(id)) else return false
     proposal.has_weighed(whole_register(after).lines_for(inquiry.answers.forebears))
   })
@@ -162,16 +167,31 @@ pub fn choices_have_reasons(before: State, after: State) -> Bool {
   })
 
   when_proposed and after.inquiries.all_changes(before.inquiries, (id, was, now) => {
-    inquiry = opened(now) else return true
-    if inquiry.stage is not :placed(_) or opened(was)?.stage is some(:placed(_)) { return true }
+    inquiry = being_confirmed(was, now) else return true
     opened(before.proposals.get(id)) is some(proposal) and is_explained(after, inquiry, proposal)
   })
+}
+
+// Gives the inquiry if this change confirms its placement. Bringing a confirmed placement up to
+// date chooses no line, so that doesn't count.
+fn being_confirmed(was: Private<Inquiry>?, now: Private<Inquiry>?) -> Inquiry? {
+  inquiry = try opened(now)
+  was_placed = opened(was)?.stage is some(:placed(_))
+  if inquiry.stage is :placed(_) and not was_placed { inquiry } else { none }
 }
 
 fn is_explained(db: State, inquiry: Inquiry, proposal: Proposal) -> Bool {
   not proposal.reason.is_blank()
     or not misfits.another_agrees(whole_register(db), inquiry.answers.forebears, proposal.parent_id)
 }
+
+pub fn placed_answers_are_fixed(before: State, after: State) -> Bool {
+  after.inquiries.all_changes(before.inquiries, (_, was, now) => {
+    opened(was)?.stage is not some(:placed(_)) or opened(was)?.answers == opened(now)?.answers
+  })
+}
+
+// ## What's kept of an inquiry's past
 
 pub fn seen_lines_are_sound(before: State, after: State, user_id: Str, is_registrar: Bool) -> Bool {
   saved_at_closing = after.inquiries.all_changes(before.inquiries, (id, _, now) => {
@@ -188,15 +208,6 @@ fn has_seen_what_fits(db: State, id: Str) -> Bool {
     (opened(db.inquiries.get(id)), db.seen_lines.get(id)) else return false
   seen.owner == state.registrars
     and opened(some(seen))?.ids == Set.of(whole_register(db).lines_for(inquiry.answers.forebears))
-}
-
-// Without this, a note or a "Proposed the line of …" could be filed as the applicant's by mistake.
-pub fn family_events_follow_changes(before: State, after: State) -> Bool {
-  after.history.all_changes(before.history, ((id, _), _, event) => {
-    inquiry = after.inquiries.get(id)
-    event?.owner == state.registrars
-      or (event?.owner == inquiry?.owner and inquiry != before.inquiries.get(id))
-  })
 }
 
 // Past the limit, an applicant can only deal with a question or withdraw, and it takes a registrar
@@ -228,6 +239,17 @@ fn said_in(inquiry: Inquiry) -> Earlier {
   Earlier { answers: inquiry.answers, forgotten: inquiry.forgotten, denied: inquiry.denied }
 }
 
+// ## What a family can tell
+
+// Without this, a note or a "Proposed the line of …" could be filed as the applicant's by mistake.
+pub fn family_events_follow_changes(before: State, after: State) -> Bool {
+  after.history.all_changes(before.history, ((id, _), _, event) => {
+    inquiry = after.inquiries.get(id)
+    event?.owner == state.registrars
+      or (event?.owner == inquiry?.owner and inquiry != before.inquiries.get(id))
+  })
+}
+
 // Even a new revision would tell the family that a line had been found for them.
 pub fn desk_work_leaves_inquiries(before: State, after: State) -> Bool {
   proposes_quietly = after.proposals.all_changes(before.proposals, (id, _, now) => {
@@ -237,10 +259,4 @@ pub fn desk_work_leaves_inquiries(before: State, after: State) -> Bool {
   proposes_quietly
     and (leaves_register(before, after)
       or after.inquiries.all_changes(before.inquiries, (_, _, _) => false))
-}
-
-pub fn placed_answers_are_fixed(before: State, after: State) -> Bool {
-  after.inquiries.all_changes(before.inquiries, (_, was, now) => {
-    opened(was)?.stage is not some(:placed(_)) or opened(was)?.answers == opened(now)?.answers
-  })
 }

@@ -114,15 +114,20 @@ pub State is saved_state.Stored {
   }
 
   // This runs after every change, whichever mutation, job or sign-up made it. If a rule is broken,
-  // nothing is saved. state.tests breaks each one on purpose.
+  // nothing is saved. state.tests breaks each one on purpose. The groups can't be functions of
+  // their own, since only a `proved require` that stands here is proved of every mutation.
   fn rules(before: State, after: State, edit tx: saved_state.Tx) {
     // A new table won't compile until it's listed here.
     State { names, register: _, surnames: _, inquiries: _, proposals: _, history, seen_lines: _ } =
       after
     is_registrar = tx.role >= Role.registrar.rank()
 
+    // ## Accounts' names
+
     only_own_name = names.all_changes(before.names, (member_id, _, _) => member_id == tx.user_id)
     tx.guard_rule("only a registrar can set someone else's name", only_own_name or is_registrar)
+
+    // ## The register
 
     same_register = rules.leaves_register(before, after)
     kept_register =
@@ -130,6 +135,8 @@ pub State is saved_state.Stored {
     proved require kept_register
 
     tx.guard_rule("nobody is given the name of a sibling", rules.makes_no_twins(before, after))
+
+    // ## Who may do what to an inquiry
 
     kept_inquiries = tx.keeps_rule(
       "an inquiry is never deleted or given to someone else",
@@ -155,6 +162,14 @@ pub State is saved_state.Stored {
     )
     proved require kept_own_answers
 
+    kept_decisions = tx.keeps_rule(
+      "only a registrar who isn't the applicant asks, confirms, closes or takes back a placement",
+      rules.decisions_are_registrars(before, after, tx.user_id, is_registrar),
+    )
+    proved require kept_decisions
+
+    // ## Proposals and placements
+
     kept_proposals = tx.keeps_rule(
       "a placement is only proposed on a line that fits, by a registrar who isn't the applicant",
       rules.proposals_are_sound(before, after, tx.user_id, is_registrar),
@@ -172,12 +187,6 @@ pub State is saved_state.Stored {
       rules.proposals_still_fit(before, after),
     )
     proved require kept_fitting
-
-    kept_decisions = tx.keeps_rule(
-      "only a registrar who isn't the applicant asks, confirms, closes or takes back a placement",
-      rules.decisions_are_registrars(before, after, tx.user_id, is_registrar),
-    )
-    proved require kept_decisions
 
     kept_placements = tx.keeps_rule(
       "a placement is only confirmed after it was proposed, while it fits, and as the register has it",
@@ -203,21 +212,17 @@ pub State is saved_state.Stored {
     )
     proved require kept_placed_answers
 
-    kept_seen = tx.keeps_rule(
-      "the lines that count as seen are those that fitted when a registrar closed or left it closed",
-      rules.seen_lines_are_sound(before, after, tx.user_id, is_registrar),
-    )
-    proved require kept_seen
+    // ## What's kept of an inquiry's past
 
     kept_history =
       tx.keeps_rule("history is never rewritten", history.all_old_rows(before.history, _ => false))
     proved require kept_history
 
-    kept_events = tx.keeps_rule(
-      "a family only reads of the changes to their own inquiry",
-      rules.family_events_follow_changes(before, after),
+    kept_seen = tx.keeps_rule(
+      "the lines that count as seen are those that fitted when a registrar closed or left it closed",
+      rules.seen_lines_are_sound(before, after, tx.user_id, is_registrar),
     )
-    proved require kept_events
+    proved require kept_seen
 
     kept_limit = tx.keeps_rule(
       "an applicant can't go on changing an inquiry for ever",
@@ -225,17 +230,25 @@ pub State is saved_state.Stored {
     )
     proved require kept_limit
 
-    kept_quiet = tx.keeps_rule(
-      "proposing a line or changing the register leaves no mark on an inquiry",
-      rules.desk_work_leaves_inquiries(before, after),
-    )
-    proved require kept_quiet
-
     kept_undoing = tx.keeps_rule(
       "only the latest change can be undone, and that puts back just what it replaced",
       rules.only_the_latest_change_is_undone(before, after),
     )
     proved require kept_undoing
+
+    // ## What a family can tell
+
+    kept_events = tx.keeps_rule(
+      "a family only reads of the changes to their own inquiry",
+      rules.family_events_follow_changes(before, after),
+    )
+    proved require kept_events
+
+    kept_quiet = tx.keeps_rule(
+      "proposing a line or changing the register leaves no mark on an inquiry",
+      rules.desk_work_leaves_inquiries(before, after),
+    )
+    proved require kept_quiet
   }
 
   // This runs after every change too, and on all the rows when a new release starts.
