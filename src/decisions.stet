@@ -104,7 +104,8 @@ export mutation confirm(staff: Staff, edit db: State, edit tx: Tx, seen: Seen<Ba
     )
   }
 
-  if proposal.reason.is_blank() and misfits.another_agrees(register, forebears, proposal.parent_id) {
+  if proposal.reason.is_blank()
+      and misfits.another_agrees(register, forebears, proposal.parent_id) {
     fail calls.invalid(
       "Another line agrees with every answer too. Drop this proposal, then choose again and say why."
     )

@@ -45,7 +45,12 @@ view ReviewScreen(
   <NextStep review={@review} on.decide={@deciding = value}/>
   <Lines review={@review} on.page={@page = value} on.decide={@deciding = value}/>
   if @review.lookalikes is some(lookalikes) and lookalikes.line_count > 0 {
-    <Misfits kind={:lookalike} review={@review} shown={lookalikes} on.page={@lookalike_page = value}/>
+    <Misfits
+      kind={:lookalike}
+      review={@review}
+      shown={lookalikes}
+      on.page={@lookalike_page = value}
+    />
   }
   <div class="columns">
     <section>
@@ -75,7 +80,13 @@ view Lines(review: Review, on.page: Int, on.decide: Decision) {
     if near.line_count == 0 {
       <NoneNear/>
     } else {
-      <Misfits kind={:near} review={review} shown={near} on.page={on.page(value)} on.decide={on.decide(value)}/>
+      <Misfits
+        kind={:near}
+        review={review}
+        shown={near}
+        on.page={on.page(value)}
+        on.decide={on.decide(value)}
+      />
     }
     return
   }
