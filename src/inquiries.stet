@@ -20,8 +20,6 @@ import ./state { State }
 // Enough for someone who asks on behalf of relatives, and too few to flood the desk.
 const most_inquiries = 20
 
-const new_answers = "The new answers canceled the proposal"
-
 pub data Version { id: Text, revision: Int }
 
 pub data OwnInquiry {
@@ -86,9 +84,8 @@ export mutation change(
   if saved.stage.is_closed() { check_may_inquire(user, tx) }
   check_may_change(saved)
 
-  db.save_inquiry(id, user.id, saved.with_answers(answers, tx.now))
-  history.record(edit db, edit tx, id, user.id, "Changed the answers", recite(answers.forebears))
-  proposals.cancel(edit db, edit tx, id, new_answers)
+  (changed, detail) = (saved.with_answers(answers, tx.now), recite(answers.forebears))
+  take_step(edit db, edit tx, user, id, saved, changed, "Changed the answers", detail)
   answers
 }
 
@@ -120,16 +117,8 @@ export mutation undo(user: User, edit db: State, edit tx: Tx, seen: Seen<Version
   undone = saved.undone(tx.now) else fail calls.invalid("There's no change to undo.")
   check_may_change(saved)
 
-  db.save_inquiry(id, user.id, undone)
-  history.record(
-    edit db,
-    edit tx,
-    id,
-    user.id,
-    "Undid the last change",
-    recite(undone.answers.forebears),
-  )
-  proposals.cancel(edit db, edit tx, id, new_answers)
+  detail = recite(undone.answers.forebears)
+  take_step(edit db, edit tx, user, id, saved, undone, "Undid the last change", detail)
 }
 
 // Puts the name that a registrar asked for in its place among the answers. Hanja go beside a name
@@ -154,17 +143,16 @@ export mutation reply(
   )
 
   answers = tidied(with_name(saved.answers, wanted.back, whole))
-  db.save_inquiry(id, user.id, Inquiry { ..saved.with_answers(answers, tx.now), stage: :open })
-  history.record(edit db, edit tx, id, user.id, "Gave the {wanted.words()}", name)
-  if answers != saved.answers { proposals.cancel(edit db, edit tx, id, new_answers) }
+  answered = Inquiry { ..saved.with_answers(answers, tx.now), stage: :open }
+  take_step(edit db, edit tx, user, id, saved, answered, "Gave the {wanted.words()}", name)
 }
 
 export mutation cannot_say(user: User, edit db: State, edit tx: Tx, seen: Seen<Version>) {
   (id, saved) = (seen.value.id, inquiry_as_seen(db, user, seen))
   :name(wanted) = topic_of(saved) else return deny(edit db, edit tx, user, id, saved, :unknown)
   forgotten = saved.forgotten.filter(it => it != wanted) + [wanted]
-  db.save_inquiry(id, user.id, Inquiry { ..saved.revised(tx.now), stage: :open, forgotten })
-  history.record(edit db, edit tx, id, user.id, "Didn't know the {wanted.words()}")
+  answered = Inquiry { ..saved.revised(tx.now), stage: :open, forgotten }
+  take_step(edit db, edit tx, user, id, saved, answered, "Didn't know the {wanted.words()}")
 }
 
 // Agrees that they miscounted. `name` is for a generation that was left out, and none is a blank.
@@ -178,10 +166,8 @@ export mutation say_yes(
   (id, saved) = (seen.value.id, inquiry_as_seen(db, user, seen))
   doubt = doubt_in(saved)
   recounted = saved.recounted(doubt, as_name(name else ""), tx.now)
-  summary = replied("Yes", doubt, saved)
-  db.save_inquiry(id, user.id, recounted)
-  history.record(edit db, edit tx, id, user.id, summary, recite(recounted.answers.forebears))
-  proposals.cancel(edit db, edit tx, id, new_answers)
+  (summary, detail) = (replied("Yes", doubt, saved), recite(recounted.answers.forebears))
+  take_step(edit db, edit tx, user, id, saved, recounted, summary, detail)
 }
 
 export mutation say_no(user: User, edit db: State, edit tx: Tx, seen: Seen<Version>) {
@@ -191,8 +177,8 @@ export mutation say_no(user: User, edit db: State, edit tx: Tx, seen: Seen<Versi
 fn deny(edit db: State, edit tx: Tx, user: User, id: Str, saved: Inquiry, reply: Denial) {
   doubt = doubt_in(saved)
   denied = saved.denied.filter(it => it.doubt != doubt) + [Denied { doubt, reply }]
-  db.save_inquiry(id, user.id, Inquiry { ..saved.revised(tx.now), stage: :open, denied })
-  history.record(edit db, edit tx, id, user.id, replied(reply.words, doubt, saved))
+  answered = Inquiry { ..saved.revised(tx.now), stage: :open, denied }
+  take_step(edit db, edit tx, user, id, saved, answered, replied(reply.words, doubt, saved))
 }
 
 fn replied(words: Str, doubt: Doubt, saved: Inquiry) -> Text {
@@ -203,9 +189,29 @@ export mutation withdraw(user: User, edit db: State, edit tx: Tx, seen: Seen<Ver
   (id, saved) = (seen.value.id, inquiry_as_seen(db, user, seen))
   if saved.stage.is_closed() { fail calls.invalid("This inquiry is already closed.") }
 
-  db.save_inquiry(id, user.id, Inquiry { ..saved.revised(tx.now), stage: :withdrawn })
-  history.record(edit db, edit tx, id, user.id, "Withdrew the inquiry")
-  db.proposals.remove(id)
+  withdrawn = Inquiry { ..saved.revised(tx.now), stage: :withdrawn }
+  take_step(edit db, edit tx, user, id, saved, withdrawn, "Withdrew the inquiry")
+}
+
+// Every step after sending ends here. This puts `next` in place of `saved`, writes the step in the
+// history, and ends any proposal that it has overtaken.
+fn take_step(
+  edit db: State,
+  edit tx: Tx,
+  user: User,
+  id: Str,
+  saved: Inquiry,
+  next: Inquiry,
+  summary: Str,
+  detail: Str = "",
+) {
+  db.save_inquiry(id, user.id, next)
+  history.record(edit db, edit tx, id, user.id, summary, detail)
+  if next.answers != saved.answers {
+    proposals.cancel(edit db, edit tx, id, "The new answers canceled the proposal")
+  }
+
+  if next.stage.is_closed() { db.proposals.remove(id) }
 }
 
 fn check_may_inquire(user: User, tx: Tx) {
