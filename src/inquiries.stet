@@ -8,7 +8,7 @@ import ../share/kin { Back, Denial, Doubt, Topic, Wanted, most_forebears }
 import ../share/stage { Stage, registrars_cant_inquire }
 import ./access
 import ./history { ShownEvent }
-import ./inquiry { Answers, Denied, Earlier, Inquiry, most_revisions, name_at, recite }
+import ./inquiry { Answers, Earlier, Inquiry, most_revisions, name_at, recite }
 import ./names
 import ./news
 import ./person { GivenName }
@@ -149,10 +149,13 @@ export mutation reply(
 
 export mutation cannot_say(user: User, edit db: State, edit tx: Tx, seen: Seen<Version>) {
   (id, saved) = (seen.value.id, inquiry_as_seen(db, user, seen))
-  :name(wanted) = topic_of(saved) else return deny(edit db, edit tx, user, id, saved, :unknown)
-  forgotten = saved.forgotten.filter(it => it != wanted) + [wanted]
-  answered = Inquiry { ..saved.revised(tx.now), stage: :open, forgotten }
-  take_step(edit db, edit tx, user, id, saved, answered, "Didn't know the {wanted.words()}")
+  (answered, summary) = match topic_of(saved) {
+    :name(wanted) => (saved.forgetting(wanted, tx.now), Text("Didn't know the {wanted.words()}"))
+    :doubt(doubt) =>
+      (saved.denying(doubt, :unknown, tx.now), replied(Denial.unknown.words, doubt, saved))
+  }
+
+  take_step(edit db, edit tx, user, id, saved, answered, summary)
 }
 
 // Agrees that they miscounted. `name` is for a generation that was left out, and none is a blank.
@@ -171,14 +174,10 @@ export mutation say_yes(
 }
 
 export mutation say_no(user: User, edit db: State, edit tx: Tx, seen: Seen<Version>) {
-  deny(edit db, edit tx, user, seen.value.id, inquiry_as_seen(db, user, seen), :no)
-}
-
-fn deny(edit db: State, edit tx: Tx, user: User, id: Str, saved: Inquiry, reply: Denial) {
+  (id, saved) = (seen.value.id, inquiry_as_seen(db, user, seen))
   doubt = doubt_in(saved)
-  denied = saved.denied.filter(it => it.doubt != doubt) + [Denied { doubt, reply }]
-  answered = Inquiry { ..saved.revised(tx.now), stage: :open, denied }
-  take_step(edit db, edit tx, user, id, saved, answered, replied(reply.words, doubt, saved))
+  (answered, summary) = (saved.denying(doubt, :no, tx.now), replied(Denial.no.words, doubt, saved))
+  take_step(edit db, edit tx, user, id, saved, answered, summary)
 }
 
 fn replied(words: Str, doubt: Doubt, saved: Inquiry) -> Text {

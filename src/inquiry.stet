@@ -126,6 +126,18 @@ fn moved(back: Back, doubt: Doubt) -> Back? {
   }
 }
 
+// The family doesn't know a name that they were asked for.
+pub fn Inquiry.forgetting(self, wanted: Wanted, now: Moment) -> Inquiry {
+  forgotten = @forgotten.filter(it => it != wanted) + [wanted]
+  Inquiry { ..@revised(now), stage: :open, forgotten }
+}
+
+// The family says that they didn't miscount, or that they don't know.
+pub fn Inquiry.denying(self, doubt: Doubt, reply: Denial, now: Moment) -> Inquiry {
+  denied = @denied.filter(it => it.doubt != doubt) + [Denied { doubt, reply }]
+  Inquiry { ..@revised(now), stage: :open, denied }
+}
+
 pub fn Inquiry.reply_to(self, topic: Topic) -> Denial? {
   match topic {
     :name(wanted) => if @has_forgotten(wanted) { :unknown } else { none }
