@@ -30,8 +30,7 @@ Inquiries and the register:
 
 ## Other rules
 Names:
-- A name matches an entry's name, its hanja, any of its other names, or the Revised Romanization of any of those. Case, spaces and punctuation don't count. A name in Hangul also matches an entry whose name is its romanization.
-- A name may have its hanja in brackets, as in 동수 (東秀). In an answer both have to match, and in an entry either does.
+- Case, spaces and punctuation don't count in a name, and the romanization is the Revised one. A name may have its hanja in brackets, as in 동수 (東秀), and an entry that's written so goes by either.
 - An answer counts both as it's written and without a listed surname. So does an entry's other name, unless that leaves one syllable of Hangul or hanja: 김정호 matches 정호, but 김훈 doesn't match 훈. The name that someone is entered under keeps its surname. In Latin letters, a hyphen or an apostrophe doesn't set a surname apart, so Han-su isn't Su.
 - A name agrees by sound only if it's in Latin letters, apart from a listed surname. Agreeing by sound, or in the only form that the register has, goes by the name that someone is entered under, and not by their other names. Anyone agrees with a blank.
 - The register's search lists whole names, then parts of names, then names that sound alike, each with the oldest generation first, and shows the first 50. A name with its hanja finds those whom it matches, and then those whom it only agrees with.
@@ -55,12 +54,12 @@ Near lines and lookalikes:
 Inquiries:
 - An account can send 20 inquiries. Once an inquiry has 200 steps in the history that its family sees, they can still reply or withdraw, but can't change the answers or undo a change.
 - A registrar may ask for any generation's name. They may also ask whether a generation was left out, or is one too many, at any place that those explanations allow, and that's worded from the family's answers alone. A question stands until the family replies, their names change, another is asked or the inquiry is closed.
-- The family's yes puts in a name or a blank, or takes that answer out, and the older answers move by one generation. What they didn't know moves with its generation, and a blank that's put in counts as a name that they don't know.
+- The family's yes puts in a name or a blank, or takes that answer out. A blank that's put in counts as a name that they don't know.
 - A reply in hanja goes beside the name that the family gave for that generation, and the other way round. It replaces only what they gave in the same form.
-- After the generations that the family hasn't named, the desk suggests the hanja of a name that they gave, if the lines differ in them. "We don't know" to a name covers its hanja too, and holds until that generation's answer changes.
+- "We don't know" to a name covers its hanja too, and holds until that generation's answer changes.
 - Changing the answers opens an unproven or withdrawn inquiry again.
-- Closing as unproven and reopening each take a message for the family. A message or a question is refused if the check finds a person or a branch from a line that fits, a near line or a lookalike. It looks for each one's Hangul, hanja and romanization, as far as the register has them, but not for a name that the family gave.
-- The check finds a name that's written as one word or as two, or as more if it has nine letters or three syllables. A short name, or one that only sounds alike, needs a capital. Punctuation sets a name apart as a space does, except that a single hyphen or apostrophe joins syllables.
+- Closing as unproven and reopening each take a message for the family. A message or a question is refused if the check finds a person or a branch from a line that fits, a near line or a lookalike. It looks for each spelling that the register has, and its romanization, unless that's romanized the same as a name that the family gave.
+- Apart from its known limits, the check finds a name that's written as one word or as two, or as more if it has nine letters or three syllables. A short name, or one that only sounds alike, needs a capital. Punctuation sets a name apart as a space does, except that a single hyphen or apostrophe joins syllables.
 - "Leave it closed" is only for an inquiry that a new line has brought back, and is written in the registrars' own history. Like any decision, it's refused if the lines that fit have changed since the registrar looked, even if there are as many.
 - A line is known by the person who would be the applicant's parent. So one that fitted isn't new because its ancestors have been corrected or added to, and one whose youngest is removed and entered again is. If an inquiry was closed before its lines were saved, every line is new.
 - The applicant is mailed a link, with no names, whenever a registrar asks, confirms, updates a placement, closes or reopens.
@@ -77,4 +76,4 @@ The register:
 - Each person has one parent, the one that the book enters them under. An adopted heir's (양자) birth parent goes in the entry's note, and isn't matched.
 - A child can't be entered, moved or renamed so as to have a sibling of the same name, unless their hanja differ. A name with no letters, such as "?", is nobody's namesake. Someone with children can't be removed.
 - A line's branch is the nearest one that begins with someone in it.
-- A confirmed placement is a copy, and doesn't add the applicant to the register. If what the family was given is corrected, the inquiry comes back to the desk, where a registrar updates their copy or reopens it.
+- A confirmed placement is a copy, and doesn't add the applicant to the register. If what the family was given is corrected, the inquiry comes back to the desk, for a registrar to update their copy or reopen it.

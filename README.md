@@ -1,93 +1,80 @@
 # Finding Our Branch
 
-The inquiry desk of a Korean lineage association. A descendant gives the names that their family remembers, with blanks where memory fails. Registrars enter lines from the family books, and the desk lays every line that fits side by side and points to the name that would tell them apart. A registrar asks for it, and then confirms a placement or closes the inquiry as unproven. When no line fits, the desk lists those that nearly do, with what would explain each and what to do about it. When some fit, it also lists the lookalikes, which don't fit though every answer agrees with them. An unproven inquiry comes back to the desk when a new line fits it. A family can undo their last change to the answers. NOTES.md has the rules.
+This is the inquiry desk of a Korean lineage association. A descendant asks to be placed in the family's genealogy, and gives the names of a parent, a grandparent and earlier forebears, with blanks where memory fails. Registrars copy lines of descent from the family books into the register. The desk shows them every line that the answers could belong to, and which further name would settle it. A registrar asks the family for that name, and then confirms a placement or closes the inquiry as unproven. The family sees no line until theirs is confirmed.
 
-    ADMIN_EMAIL=you@example.com ADMIN_PASSWORD=… stet run --watch    # at http://127.0.0.1:8081
-    stet prove
-    stet test --scripts    # needs Node 22.15 or later, Chromium and Python 3
+The desk shows three kinds of line:
+- A line **fits** if each name that the family gave *matches* the person at that generation, with exactly one person for each blank. 영수 matches Yeong-su, which is its standard romanization. Only a line that fits can be proposed and confirmed.
+- A line is a **lookalike** if it doesn't fit, though every answer *agrees* with it. An answer agrees if it matches, if it only sounds the same, as Young-soo does, or if it's a name with its hanja and agrees in the only one of the two that the register has. Lookalikes are listed under the lines that fit, since the family could as well belong to one.
+- A line is **near** if at least two names agree with it, and one thing explains why it doesn't fit. That's a spelling, a parent or grandparent who hasn't been entered, a generation left out, a generation too many, or one different name. Near lines are listed while no line fits, each with what to do about it.
 
-Sign in as the admin, set the surname under Register, and enter a line. Anyone can join as an applicant, with a code that's mailed to them, which `stet run` prints. Admins make registrars under Accounts, and can demote or disable each other. A registrar or an admin can't send an inquiry, so trying the desk takes a second account.
+NOTES.md has the exact rules.
 
-## What's proved
-The proofs are about the server. Nothing about the page is proved, and REVIEWS.md lists the known bugs.
+## Place a family
+Start the server from this folder, and open http://127.0.0.1:8081.
 
-Finding the lines:
+    ADMIN_EMAIL=admin@example.com ADMIN_PASSWORD=a-long-password stet run --watch
 
-| Proved | Only tested |
-|-|-|
-| A registrar who opens an inquiry is sent just the lines in the saved register that have each supplied name at the right generation and exactly one person for each blank. Each is on one page, with the people that the register has | Each line's number and branch, the counts of namesakes, and the register's search |
-| The quick count behind the desk's list is right about whether no line fits, one or several | That the list shows each open inquiry's standing by it |
-| The desk's list puts an unproven inquiry under To review exactly when a new line fits, and otherwise under Closed. A line is new unless it was saved as seen when the inquiry was last closed or left closed. No other inquiry is listed as "A new line fits" | Which lines are marked as new |
-| A name matches an entry's name, its hanja, its other names with or without a listed surname, and their romanizations. A name in Hangul also matches an entry that has only its romanization. A name that's given with its hanja has to match in both. Only a listed surname is ever left out to make a match | Which spellings count as the same, the romanization, telling a name from its hanja, which scripts an entry has, and when a surname is left out |
-| Dropping the last blanks, or putting in a reply, moves no name to another generation | Which answers count as blanks, that a reply keeps a name beside its hanja, and that the result is what's saved |
-| The desk suggests asking for the nearest generation, up to 12 back, that the family hasn't named and where two fitting lines differ. After those, it suggests the hanja of a name that they gave, if the lines differ in them. It skips what the family doesn't know, and always suggests something while any of these is left | Putting the books' names in the form that's compared, keeping track of what the family doesn't know, and what each answer would leave |
+1. Sign in with that address and password. An admin is a registrar too.
+2. Press **Register**, type `김, Kim, 金` as the surname, and press **Save the surname**.
+3. Press **Enter a new line**. Type `20` as the first generation and `상호` as the name. Press **Add their child** for `동수`, and again for `영수`. Type `Vol. 1` as the book and page, and press **Save the line**.
+4. Enter a second line in the same way, with `병철`, `동수` and `영수`.
+5. A registrar can't send an inquiry, so open the same address in a private window, as the family. Press **Create an account**, fill in `grace@example.com`, `Grace` and `another-password`, and press **Join**. The server prints the mail with your code. Type that code, and press **Join** again.
+6. As the family, press **Start an inquiry**. Type `Kim Yeong-su` as the parent and `Dong-su` as the grandparent, and press **Send to the registrars**.
+7. As the registrar, press **Desk** and open the inquiry. It says "2 lines fit. Ask for the great-grandparent's name." Press **Ask for that name**, and then **Send the question**.
+8. As the family, type `Sang-ho` and press **Send the name**.
+9. The desk now says "One line fits." Press **Propose this line** and **Propose it**, and then **Confirm the placement** and **Place them**.
 
-Near lines and lookalikes:
+The family's page now shows them in generation 23, under Sang-ho, Dong-su and Yeong-su. If you can't type Hangul, the registrar can type Sang-ho, Dong-su, Yeong-su and Byeong-cheol instead. src/walkthrough.tests takes these steps.
 
-| Proved | Only tested |
-|-|-|
-| While no line fits an open or unproven inquiry, a registrar who opens it is sent every line in the saved register that one of the five explanations makes near, and no other. Each is on one page, once. Otherwise none is sent | The people and marks that are shown beside the answers, and the question, reply or form that each offers |
-| Each has its best explanation, and they're in order: more agreeing names, then the order of the explanations, then the nearer generation | The order of lines that tie |
-| While lines fit an open or unproven inquiry, a registrar who opens it is also sent every line that doesn't fit though every answer agrees with it, and no other. Each is on one page, once | The people and marks that are shown, including which form of a name the register lacks |
-| A name agrees with someone just if it matches, or if it's in Latin letters and sounds like theirs. One with its hanja has to agree in both forms, or in the only one that they're entered under. No line that's listed as near or as a lookalike fits | Which names are in Latin letters, which sound the same, and which forms someone is entered under |
-| Adding the family's spellings changes nothing but people's other names | Which names it adds and to whom, that it keeps those that were there, that the new ones then match, and that it's refused if anything has changed since the registrar looked |
-| Putting a generation in or taking one out moves each older answer by one, along with what the family didn't know, and changes no other answer. A blank that's put in counts as a name that they don't know | That a family's yes saves that, and that "No" and "We don't know" change no answer |
+## What's proved, and what's only tested
+    stet prove --thorough
+    stet test --thorough --scripts    # needs Node 22.15 or later, Chromium and Python 3
 
-Changes to the saved data. These are proved for every mutation, and checked again as each is saved:
+The proofs are about the server, and the page is only tested. They cover calls that return, and take the store's word for how its tables work.
 
-| Proved | Only tested |
-|-|-|
-| A placement is only proposed on a line that fits. Changing the answers or closing the inquiry cancels it | That a sound one is accepted |
-| No line is proposed or confirmed without a written reason while another fits, or agrees with every answer | That the only such line needs no reason |
-| After any change to the register or the surname, every proposal that's left still fits | |
-| A placement is only confirmed on the line that was proposed, while it still fits. The answers can't change while the inquiry is placed | That a sound one is accepted |
-| A placement isn't confirmed while a line fits that its proposal doesn't list | That a proposal lists just the lines that fitted when it was made |
-| When a placement is confirmed or updated, the family is given the generation, source and nearest branch that the register has, and all of their ancestors up to 150 back | That a later correction brings it back to the desk |
-| Only the applicant changes their answers. Only a registrar who isn't the applicant asks, proposes, confirms, closes as unproven or takes back a placement | Joining, signing in, and who may give out roles |
-| Only the latest step can be undone, and only if it altered the answers. What's kept for the undo is exactly what came before: the answers, what the family didn't know and their replies | Which replies alter the answers, and that the family is first shown what will come back |
-| No inquiry is sent or opened again while its applicant is a registrar or an admin | Reading the account's role, and that an inquiry which was already open goes on |
-| When an inquiry is closed as unproven, just the lines that fit are saved as seen. Only a registrar who isn't the applicant can change that list, and only to the lines that fit at the time | That leaving it closed saves them, and is refused if the lines have changed since the registrar looked |
-| Only registrars change the register. No inquiry is deleted, and no history is rewritten | That each step is written in the history, and the mail |
-| Once an inquiry has had 200 steps, its applicant can only end a registrar's question or withdraw | That the steps counted are those in the family's history, and the limit of 20 inquiries |
-| Proposing a line or changing the register changes no inquiry. An event that a family can read is only written along with a change to their inquiry | |
+**Names.** It's proved that a name matches just an entry's name, its hanja, its other names and their romanizations, or in Hangul, an entry that has only its romanization. A name with its hanja has to match in both, and only a listed surname is ever left out, of an answer or of an other name. It's also proved that a name agrees just in the three ways above. Which spellings count as the same or sound alike, the romanization, telling a name from its hanja, which scripts an entry has, and when a surname comes off are only tested.
 
-It's proved that an undo is accepted exactly when the applicant asks for it, there's a change to undo, no step has followed the one that they saw, and the inquiry has had fewer than 200 steps. It puts back what was kept, leaves the inquiry open with any question that's waiting, can't itself be undone, and sends no news by mail. Its line in the history is only tested.
+**The lines.** It's proved that a registrar who opens an inquiry is sent just the lines in the saved register that fit, each once and with the people that the register has. For an open or unproven inquiry, they're also sent just the near lines or the lookalikes, each once, and none of those fits. Each near line has its best explanation, and the best come first. Adding a family's spellings changes nothing in the register but people's other names. The order of ties, each line's number and branch, the counts of namesakes and the register's search are only tested. So are the people, marks and offers on a near line or a lookalike, and which spellings are added to whom.
 
-A correction to the register cancels no proposal that still fits. That's proved of the check which follows every correction. That the corrections cancel nothing by themselves is only tested.
+**The further name.** It's proved that the desk suggests the nearest generation, up to 12 back, that the family hasn't named and where two fitting lines differ, and after those the hanja of a name that they gave. It skips what they don't know, and suggests something while any of these is left. Putting the books' names in the form that's compared, keeping track of what the family doesn't know, and what each answer would leave are only tested.
 
-Four rules are checked on every change, and aren't proved: that everyone's parent is in the register, one generation above them, that nobody is given the name of a sibling, that only a registrar sets someone else's name, and that nobody with an open inquiry is made a registrar or an admin. For the last, it's proved that the one function which gives roles refuses to.
+**The desk's list.** It's proved that it has every inquiry but the registrar's own, and that its quick count is right about whether no line fits, one or several. An unproven inquiry is under To review exactly when a line fits that wasn't saved as seen, and no other inquiry says "A new line fits". Only another registrar saves lines as seen, and just those that fit, as closing always does. That the list shows the count, that "Leave it closed" saves the lines, and which lines are marked as new are only tested.
 
-Secrets:
+**Placements.** These are proved of every change to the saved data, and checked again as each is saved:
+- A line is only proposed if it fits. Changing the answers or closing the inquiry cancels the proposal, and after a change to the register or the surname, every proposal that's left still fits.
+- No line is proposed or confirmed without a written reason while another fits, or agrees with every answer.
+- Only the proposed line is confirmed, while it still fits and no line fits that the proposal doesn't list. The answers can't change while the inquiry is placed.
+- A family that's placed, or whose placement is updated, is given the generation, source, nearest branch and ancestors that the register has, up to 150 back.
 
-| Proved | Only tested |
-|-|-|
-| When an applicant reads, sends or changes an inquiry, the reply or refusal that they get doesn't depend on the register, the surnames, the proposals, the lines saved as seen, the registrars' own history or other people's inquiries. Nor does what's saved for them to read | That applicants are refused every other route but those for their account, and that those give nothing away |
-| Leaving an inquiry closed changes no inquiry, so its family has no new event to read, and it sends them no news by mail | |
-| The desk lists every inquiry but the registrar's own, and won't show the lines for that one | |
+It's also proved that the check which follows a correction cancels no proposal that still fits. That a sound proposal or confirmation is accepted, that a proposal lists just the lines that fitted, that a correction cancels nothing by itself, and that a corrected placement comes back to the desk are only tested.
 
-Those proofs don't cover what a registrar's step gives the family, such as a question, a message or an entry in their history. So it isn't proved that these give nothing away, and the check for names in a message is only tested.
+**Who may do what.** It's proved of every change that only the applicant changes their answers, and only registrars change the register. Only a registrar who isn't the applicant asks, proposes, confirms, closes as unproven or takes back a placement. No inquiry is sent or opened again while its applicant is a registrar, none is deleted, and no history is rewritten. After 200 steps, an applicant can only end a question or withdraw. Joining, signing in, reading and giving out roles, the limit of 20 inquiries, the mail, and that each step is written in the history and counted are only tested.
 
-The proofs of secrecy also take the accounts' names and roles, the time and any new ids to be the same, and no account's id to be "registrars". They say nothing of how long a call takes. All of the proofs are about calls that return, and take the store's word for how its tables work.
+Four rules are checked on every change, and aren't proved. Everyone's parent is in the register, one generation above them. Nobody is given the name of a sibling. Only a registrar sets someone else's name. Nobody with an open inquiry is made a registrar or an admin, though it's proved that the one function which gives roles refuses to.
 
-The tests also run the real server beside a plain model, src/model.tests, on drawn orders of answers, replies, undos, decisions and corrections to the register. src/near.tests compares the near lines with a plain search, on drawn registers. src/scripts.tests checks the desk's advice, and which lines it shows, on names that are entered in any mix of Hangul, hanja and Latin letters.
+**Changing the answers.** It's proved that dropping the last blanks or putting in a reply moves no name to another generation, and that putting a generation in or taking one out moves each older answer by one, along with what the family didn't know. An undo is accepted exactly when the applicant asks for it, the step that they saw is the latest and altered the answers, and there have been fewer than 200. It puts back just what came before, leaves the inquiry open with any question that's waiting, can't itself be undone, and sends no mail. Which answers are blanks, which replies alter the answers, that a reply keeps a name beside its hanja, and that a reply or a yes saves what was worked out are only tested.
 
-Some things are beyond the app. The page is in English only. A registrar can't have an open inquiry, but the app can't know of a second account, or what a former registrar remembers. Registrars write to families in their own words, and a check looks for the name of a person or a branch from a fitting line, a near line or a lookalike. Years, hints and odd spellings are left to the registrar's care, and the check also misses:
-- the Hangul of a name or a branch that's entered in Latin letters, such as 병철 for Byeong-cheol
-- most names of one syllable, and part of a name, such as 충정공 without its 파
-- a short name, or one that only sounds alike, if it has no capital or is joined to other letters, as in "In-su-or-In-ho"
-- a name of two syllables that's split by a space and has a particle, as in "병 철이었나요?"
-- a name with the same romanization as one that the family gave, such as 선구 for 성우
+**Secrets.** It's proved that when an applicant reads, sends or changes an inquiry, neither the reply nor what's saved for them depends on the register, the surnames, the proposals, the lines saved as seen, the registrars' history or other people's inquiries. Proposing a line, changing the register and leaving an inquiry closed change no inquiry, and a family only gets a new event along with a change to theirs. Nobody is shown the lines for their own inquiry. These proofs take the accounts' names and roles, the time and any new ids to be the same, and no account's id to be "registrars". They say nothing of how long a call takes, or of what a registrar's question or message gives away. The check on messages is only tested, and so is that applicants are refused every other route but those for their account.
 
-In Hangul or hanja, a listed surname comes off an other name only if two syllables or more are left. So the other name 김정호 matches 정호, but 김훈 doesn't match 훈, which has to be entered as another.
+The tests also run the real server beside a plain model on drawn orders of steps, and compare the near lines with a plain search. test/large_register.py runs the built server with 20,000 people and 3,000 inquiries. The desk's list then took under 0.5 s, and each other call under 0.3 s. With all 3,000 unproven, as in slow/all_unproven.sh, the server peaked at about 300 MB.
 
-With 20,000 people and 3,000 inquiries, open or unproven, the desk's list took under 0.5 s and each of the other calls that test/large_register.py times took under 0.3 s. That includes an inquiry's page with 14,500 near lines. slow/all_unproven.sh runs that with all 3,000 closed. The lines that each has seen are held in memory, and the server then peaked at about 300 MB. In a register that was made to have 9,500 lookalikes, their page took 0.2 s, and checking the longest message took under 0.6 s.
+## Known limits
+- **Some answers are misread, with no warning.** 모름, "unknown", 〇〇, ㅇㅇ and ㅡ count as names, 만○ counts as 만, and "동수 東秀" without brackets matches neither. "Hee" isn't taken to sound like 희. With the surname 정, 정만 also fits 만, and "Enter the missing descendants" fills in 민 for 정민.
+- **A reply can go wrong.** Repeating 동수 for "동수(東秀)" respaces the answer, which counts as a change, so it cancels a proposal and wipes an earlier "No". Correcting "만철 (萬哲)" to 만식 keeps the wrong hanja. A yes that's an inquiry's 200th step can't be undone.
+- **The desk's advice can miss or repeat.** Seong-u fits both 성우 and 선구, and the desk points to no difference. It can ask again for hanja that the family gave, if those are also another line's other name, or for hanja that they didn't know, once they add the name. A near line offers its question again after the family has confirmed that name.
+- **The check on messages lets some names through.** It misses the Hangul of a name or branch that's entered in Latin letters, most names of one syllable, and a split name with a particle, as in "병 철이었나요?". It misses part of a name, such as 충정공, or 충정공파 for the branch "김해 김씨 충정공파", and 선구 if the family gave 성우. A short name or a likeness gets by without a capital, or when joined as in "In-su-or-In-ho". Years and hints aren't checked.
+- **It also refuses some harmless messages.** The family's own Yeong-dal is refused if the line has a 영, and the word "branch" if it's in a hidden branch's name, as in "충정공파 branch".
+- **A placement doesn't follow the register in every way.** It stays under Closed when a second line comes to fit, and ancestors who are entered later can't be added without reopening it. A registrar's own placement that stops fitting stays under To review while they have the role.
+- **Move can't find every parent.** It lists only the first 50 namesakes, without saying so, and nobody who's entered as "?".
+- **The app can't know what a person has seen.** A former registrar can send an inquiry at once, and so can a registrar's second account.
+- **The page is in English only.**
 
 ## Where things are
-- src/lineage.stet finds the lines, src/differences.stet finds the further name, and src/names.stet compares names. src/comparison.stet puts those together for the desk, and src/index.stet counts lines and finds new ones quickly for its list.
-- src/agreement.stet says whether a name agrees, src/near.stet finds the near lines and the lookalikes, and src/near_lines.stet lays them out for the desk. src/nearness.stet is the rule that they're proved against.
-- src/state.stet has the saved data and lists its rules, whose tests are in src/rules.stet. src/access.stet says who may read what, and src/secrecy.stet proves that applicants learn nothing more.
+- src/names.stet compares names, and begins with a map of the types for that. src/lineage.stet finds the lines that fit, and src/differences.stet the further name. src/comparison.stet puts those together for the desk, and src/index.stet counts lines quickly for its list.
+- The code calls a near line or a lookalike a *misfit*. src/agreement.stet says whether a name agrees, src/misfits.stet finds the misfits, and src/cards.stet lays them out. src/nearness.stet is the rule that they're proved against.
+- src/state.stet has the saved data and lists its rules, whose tests are in src/rules.stet. src/access.stet says who may read what, src/secrecy.stet proves that applicants learn nothing more, and src/slips.stet checks messages.
 - src/inquiries.stet is what applicants call. Registrars call desk, decisions, register, entries and corrections.
-- site/src/ is the page, and share/ is what both sides use.
+- site/src/ is the page, and share/ is what both sides use. AGENTS.md says where the tests' helpers are.
 
 The page uses Stet's data_table, tree_view, combobox, dialog, tabs and toasts. The board that compares lines is a plain table, since its columns are the records, and its rows are generations that mustn't be sorted. So is each near line or lookalike, though their pages use data_table's Pagination. The tree isn't `movable`, since a slip of a drag would renumber a whole branch. The register's two columns aren't extra/panes, since they have to stack on a phone.
 
