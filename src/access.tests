@@ -58,7 +58,7 @@ test "only registrars can tell what a member's email address is" with scenarios 
 test "an applicant can't tell whether the register has a line that fits them" with scenarios {
   set_time_limit(5m)
   two_worlds.run(play, worlds => {
-    Scene { rae, ann, id } = scene("영수 태식")
+    Scene { rae, ann, id } = scene("영수 태식", surnames: "")
     family = enter_family(rae)
     _ = worlds.secretly_either(
       owner: rae,
@@ -77,7 +77,7 @@ test "an applicant can't tell whether the register has a line that fits them" wi
 test "an applicant can't tell that a placement was proposed, even by canceling it" with scenarios {
   set_time_limit(5m)
   two_worlds.run(play, worlds => {
-    Scene { rae, ann, id } = scene("영수 동일")
+    Scene { rae, ann, id } = scene("영수 동일", surnames: "")
     family = enter_family(rae)
     proposing = Server.decisions.propose(basis(rae, id), family.middle, "The years agree.")
     _ = worlds.secretly(owner: rae, outsiders: [ann, anonymous()], () => rae.post_call(proposing))
@@ -94,7 +94,7 @@ test "a family can't tell that a line has come to fit, or that their inquiry was
   set_time_limit(5m)
   is_left_closed = each(false, true)
   two_worlds.run(play, worlds => {
-    Scene { rae, ann, id } = scene("영수 태식")
+    Scene { rae, ann, id } = scene("영수 태식", surnames: "")
     family = enter_family(rae)
     close(rae, id)
     _ = worlds.secretly(owner: rae, outsiders: [ann, anonymous()], () => {
@@ -116,7 +116,7 @@ test "a family can't tell that a line has come to fit, or that their inquiry was
 test "a family can't tell that a line is near, or that their spellings were added" with scenarios {
   set_time_limit(5m)
   two_worlds.run(play, worlds => {
-    Scene { rae, ann, id } = scene("민호 Jae-woo Tae-shik")
+    Scene { rae, ann, id } = scene("민호 Jae-woo Tae-shik", surnames: "")
     family = enter_family(rae)
     _ = worlds.secretly(owner: rae, outsiders: [ann, anonymous()], () => {
       _ = rae.send(Server.entries.add_descendants(family.sang_ho, line_of("태식 재우")))

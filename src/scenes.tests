@@ -10,7 +10,7 @@ pub data Scene { rae: TestClient, ann: TestClient, id: Text }
 // `remembered` is what `forebears_in` reads. Nobody is in the register yet.
 pub fn scene(remembered: Str, surnames: Str = "김, Kim, 金") -> Scene {
   (rae, ann) = (signed_in("admin"), joined("ann"))
-  set_surnames(rae, surnames)
+  if not surnames.is_empty() { set_surnames(rae, surnames) }
   Scene { id: inquire(ann, remembered), rae, ann }
 }
 
