@@ -56,7 +56,7 @@ Four rules are checked on every change, and aren't proved. Everyone's parent is 
 
 **Secrets.** It's proved that when an applicant reads, sends or changes an inquiry, neither the reply nor what's saved for them depends on the register, the surnames, the proposals, the lines saved as seen, the registrars' history or other people's inquiries. Proposing a line, changing the register and leaving an inquiry closed change no inquiry, and a family only gets a new event along with a change to theirs. Nobody is shown the lines for their own inquiry. These proofs take the accounts' names and roles, the time and any new ids to be the same, and no account's id to be "registrars". They say nothing of how long a call takes, or of what a registrar's question or message gives away. The check on messages is only tested, and so is that applicants are refused every other route but those for their account.
 
-The tests also run the real server beside a plain model on drawn orders of steps, and compare the near lines with a plain search. test/large_register.py runs the built server with 20,000 people and 3,000 inquiries. The desk's list then took under 0.5 s, and each other call under 0.3 s. With all 3,000 unproven, as in slow/all_unproven.sh, the server peaked at about 300 MB.
+The tests also run the real server beside a plain model on drawn orders of steps, and compare the near lines with a plain search. test/large_register.py runs the built server with 20,000 people and 3,000 inquiries. The desk's list then took under 0.5 s, and each other call under 0.3 s. With all 3,000 unproven, as in slow/all_unproven.sh, the list took about 0.7 s, and the server peaked at about 300 MB.
 
 ## Known limits
 - **Some answers are misread, with no warning.** 모름, "unknown", 〇〇, ㅇㅇ and ㅡ count as names, 만○ counts as 만, and "동수 東秀" without brackets matches neither. "Hee" isn't taken to sound like 희. With the surname 정, 정만 also fits 만, and "Enter the missing descendants" fills in 민 for 정민.

@@ -1,5 +1,5 @@
 #!/bin/sh
-# Runs test/large_register.py with all 3,000 inquiries closed as unproven, which takes about ten minutes.
+# Runs test/large_register.py with all 3,000 inquiries closed as unproven, which takes ten to 25 minutes.
 set -e
 cd "$(dirname "$0")/.."
 stet build
